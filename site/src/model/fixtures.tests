@@ -1,0 +1,16 @@
+// Small bridges and trucks whose bending can be worked out by hand.
+import ./project { Axle, AxleWeight, Bending, Id, Span, SpanLength, Truck }
+
+pub fn span(length: SpanLength, limit: Bending = 100_000) -> Span {
+  Span { length, sagging_limit: limit, hogging_limit: limit }
+}
+
+// A truck that's a single axle, which is a point load.
+pub fn roller(id: Id, weight: AxleWeight = 100) -> Truck {
+  Truck { id, name: "T{id}", front_weight: weight, rear_axles: [] }
+}
+
+// 50 kN in front, and 100 kN four metres behind.
+pub fn van(id: Id) -> Truck {
+  Truck { id, name: "T{id}", front_weight: 50, rear_axles: [Axle { spacing: 4, weight: 100 }] }
+}

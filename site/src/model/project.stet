@@ -1,0 +1,116 @@
+// Everything that the engineer enters. The limits on counts keep a search to a few seconds.
+import json { Json }
+
+pub const max_spans = 8
+pub const max_lanes = 4
+pub const max_trucks = 12
+pub const max_axles = 9
+pub const max_sections = 12
+
+pub type Metres = Decimal(2)
+pub type Kilonewtons = Decimal(1)
+pub type Ratio = Decimal(2)
+
+pub type Id = Size
+pub type Name = Text where not it.is_blank() and it.char_count() <= 40, "must be 1 to 40 characters"
+pub type SpanLength = Metres where 2 <= it <= 150, "must be from 2 to 150 m"
+pub type Stiffness = Ratio where 0.1 <= it <= 10, "must be from 0.1 to 10"
+pub type AxleWeight = Kilonewtons where 1 <= it <= 1000, "must be from 1 to 1000 kN"
+pub type AxleSpacing = Metres where 0.5 <= it <= 15, "must be from 0.5 to 15 m"
+pub type Gap = Metres where 1 <= it <= 100, "must be from 1 to 100 m"
+pub type SampleStep = Metres where 0.25 <= it <= 5, "must be from 0.25 to 5 m"
+pub type StageRise = Int where 10 <= it <= 200, "must be a whole number from 10 to 200"
+pub type LaneCount = Int where 1 <= it <= max_lanes
+pub type Lane = Int where 0 <= it < max_lanes
+
+// A distance from the left abutment. A truck's front axle may stand beyond either end of the deck.
+pub type Chainage = Metres where 0 <= it <= 1200, "must be from 0 to 1200 m"
+pub type FrontPosition = Metres where -120 <= it <= 1320, "must be from -120 to 1320 m"
+
+// The size of a bending moment, in kN·m.
+pub type Bending = Int where 1 <= it <= 1_000_000, "must be a whole number from 1 to 1,000,000"
+
+pub table Sense | sign: Int | label: Str {
+  sagging       | 1         | "Sagging"
+  hogging       | -1        | "Hogging"
+}
+
+// The end that a truck drives on from. It drives forward, so this is also which way it faces.
+pub table End | direction: Int {
+  left        | 1
+  right       | -1
+}
+
+pub table Access | label: Str {
+  both           | "Either end"
+  left           | "The left end only"
+  right          | "The right end only"
+}
+
+pub data Span is Json {
+  length: SpanLength,
+  stiffness: Stiffness = 1,
+  sagging_limit: Bending,
+  hogging_limit: Bending,
+}
+
+// `spacing` is the distance from the axle in front.
+pub data Axle is Json { spacing: AxleSpacing, weight: AxleWeight }
+
+pub data Truck is Json { key id: Id, name: Name, front_weight: AxleWeight, rear_axles: List<Axle> }
+  where rear_axles.size < max_axles
+
+// A section's own limits apply as well as its span's. One with no target is only watched.
+pub data Section is Json {
+  key id: Id,
+  name: Name,
+  at: Chainage,
+  sense: Sense = :sagging,
+  target: Bending? = none,
+  sagging_limit: Bending? = none,
+  hogging_limit: Bending? = none,
+}
+
+// An area where no truck may park. With no lane, it covers the deck's whole width.
+pub data Block is Json {
+  key id: Id,
+  from: Chainage,
+  to: Chainage,
+  lane: Lane? = none,
+  can_cross: Bool = true,
+}
+
+// Holds a truck in one place, in the load case for the section that has this id.
+pub data Pin is Json { section: Id, truck: Id, lane: Lane, end: End, front: FrontPosition }
+
+pub data Project {
+  name: Name,
+  spans: List<Span>,
+  lanes: LaneCount = 2,
+  access: Access = :both,
+  trucks: List<Truck> = [],
+  sections: List<Section> = [],
+  blocks: List<Block> = [],
+  pins: List<Pin> = [],
+  gap: Gap = 3,
+  sample_step: SampleStep = 0.5,
+  stage_rise: StageRise = 40,
+  seed: u32 = 0,
+} where 1 <= spans.size <= max_spans and trucks.size <= max_trucks and sections.size <= max_sections
+
+pub Sense is Json
+pub End is Json
+pub Access is Json
+pub Project is Json
+
+// From the front axle to the last, in centimetres, as are all lengths that are plain Ints.
+pub fn Truck.length(self) -> Int { @rear_axles.sum(axle => axle.spacing.units) }
+
+pub fn Truck.weight(self) -> Kilonewtons { @front_weight + @rear_axles.sum(axle => axle.weight) }
+
+// Supports are numbered from 0, which is the left abutment.
+pub fn support_at(spans: [Span], support: Size) -> Int {
+  spans[..support].sum(span => span.length.units)
+}
+
+pub fn Project.length(self) -> Int { support_at(@spans, @spans.size) }
