@@ -1,5 +1,6 @@
 // Small bridges and trucks whose bending can be worked out by hand.
-import ./project { Axle, AxleWeight, Bending, Id, Span, SpanLength, Truck }
+import ./placement { Placement }
+import ./project { Axle, AxleWeight, Bending, Id, Lane, Span, SpanLength, Truck }
 
 pub fn span(length: SpanLength, limit: Bending = 100_000) -> Span {
   Span { length, sagging_limit: limit, hogging_limit: limit }
@@ -13,4 +14,12 @@ pub fn roller(id: Id, weight: AxleWeight = 100) -> Truck {
 // 50 kN in front, and 100 kN four metres behind.
 pub fn van(id: Id) -> Truck {
   Truck { id, name: "T{id}", front_weight: 50, rear_axles: [Axle { spacing: 4, weight: 100 }] }
+}
+
+pub fn from_left(truck: Truck, front: Int, lane: Lane = 0) -> Placement {
+  Placement { truck, lane, end: :left, front }
+}
+
+pub fn from_right(truck: Truck, front: Int, lane: Lane = 0) -> Placement {
+  Placement { truck, lane, end: :right, front }
 }

@@ -114,3 +114,15 @@ pub fn support_at(spans: [Span], support: Size) -> Int {
 }
 
 pub fn Project.length(self) -> Int { support_at(@spans, @spans.size) }
+
+// A block's ends may be entered in either order.
+pub fn Block.low(self) -> Int { min(@from.units, @to.units) }
+pub fn Block.high(self) -> Int { max(@from.units, @to.units) }
+
+pub fn Access.allows(self, end: End) -> Bool {
+  match self {
+    :both => true
+    :left => end is :left
+    :right => end is :right
+  }
+}

@@ -1,0 +1,47 @@
+// Where a truck parks, and the room that it takes up there and on its way.
+import ./beam { Influence }
+import ./project { Block, End, Lane, Truck }
+
+// `front` is the front axle's distance from the left abutment.
+pub data Placement { truck: Truck, lane: Lane, end: End, front: Int }
+
+// The stretch of a lane from a truck's leftmost axle to its rightmost.
+pub data Footprint { lane: Lane, end: End, low: Int, high: Int }
+
+pub fn Placement.footprint(self) -> Footprint {
+  match @end {
+    :left => Footprint { lane: @lane, end: @end, low: @front - @truck.length(), high: @front }
+    :right => Footprint { lane: @lane, end: @end, low: @front, high: @front + @truck.length() }
+  }
+}
+
+// How far the front axle goes past the abutment that it enters by.
+pub fn Placement.travel(self, deck_length: Int) -> Int {
+  if @end is :left { @front } else { deck_length - @front }
+}
+
+// Where the front axle is when it has gone this far past that abutment.
+pub fn front_after(end: End, travel: Int, deck_length: Int) -> Int {
+  if end is :left { travel } else { deck_length - travel }
+}
+
+pub fn Footprint.is_on_deck(self, deck_length: Int) -> Bool { @high > 0 and @low < deck_length }
+
+// Whether a truck can drive to here and stay at least `gap` from one that's parked.
+pub fn Footprint.stays_clear_of(self, parked: Footprint, gap: Int) -> Bool {
+  if @lane != parked.lane { return true }
+  if @end is :left { @high + gap <= parked.low } else { parked.high + gap <= @low }
+}
+
+// Whether a truck here stands in the block, or had to cross it and may not.
+pub fn Footprint.is_barred_by(self, block: Block) -> Bool {
+  if block.lane is some(lane) and lane != @lane { return false }
+  is_short_of_it = if @end is :left { @high < block.low() } else { @low > block.high() }
+  is_past_it = if @end is :left { @low > block.high() } else { @high < block.low() }
+  not is_short_of_it and not (is_past_it and block.can_cross)
+}
+
+// The bending from some parked trucks, in N·m.
+pub fn bending_under(line: Influence, parked: [Placement]) -> Int {
+  parked.sum(each => line.bending(each.truck, each.end, each.front))
+}
