@@ -2,8 +2,11 @@
 import ./beam { Influence }
 import ./project { Block, End, Lane, Truck }
 
-// `front` is the front axle's distance from the left abutment.
-pub data Placement { truck: Truck, lane: Lane, end: End, front: Int }
+// A distance from the left abutment, which reaches a truck's length beyond the longest deck.
+pub type Front = Int where -12_000 <= it <= 132_000
+
+// `front` is where the front axle is.
+pub data Placement { truck: Truck, lane: Lane, end: End, front: Front }
 
 // The stretch of a lane from a truck's leftmost axle to its rightmost.
 pub data Footprint { lane: Lane, end: End, low: Int, high: Int }

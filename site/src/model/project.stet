@@ -104,7 +104,12 @@ pub Access is Json
 pub Project is Json
 
 // From the front axle to the last, in centimetres, as are all lengths that are plain Ints.
-pub fn Truck.length(self) -> Int { @rear_axles.sum(axle => axle.spacing.units) }
+pub fn Truck.length(self) -> Int {
+  claim never panics
+  claim 0 <= result <= 12_000
+
+  @rear_axles.sum(axle => axle.spacing.units)
+}
 
 pub fn Truck.weight(self) -> Kilonewtons { @front_weight + @rear_axles.sum(axle => axle.weight) }
 

@@ -33,9 +33,9 @@ spec fn is_within_after(
 // The limits hold with the truck at every whole number of steps past its abutment, and parked.
 pub spec fn keeps_limit(site: Site, check: Check, parked: [Placement], next: Placement) -> Bool {
   samples = next.travel(site.project.length()).ceil_div(site.project.sample_step.units)
-  at_rest = check.line.bending(next.truck, next.end, next.front)
   (every steps in 0..samples { is_within_after(site, check, parked, next, steps) })
-    and is_within(check, bending_under(check.line, parked) + at_rest)
+    and parked.size < Size.max_items()  // A proof's lists have no limit, so it has to be told.
+    and is_within(check, bending_under(check.line, parked + [next]))
 }
 
 pub spec fn has_room(site: Site, parked: [Placement], next: Placement) -> Bool {
@@ -101,7 +101,7 @@ fn overload(site: Site, check: Check, parked: [Placement], next: Placement) -> S
     if exceeded(check, standing + moving) is some(sense) { return sense }
   }
 
-  exceeded(check, standing + check.line.bending(next.truck, next.end, next.front))
+  exceeded(check, bending_under(check.line, parked + [next]))
 }
 
 // Which of the check's limits this bending is beyond, if either.

@@ -1,0 +1,55 @@
+// How near a plan comes to a target.
+import ./beam { Influence }
+import ./placement { bending_under }
+import ./plan { LoadCase }
+import ./project { Bending, Sense }
+import ./site { per_kilo }
+
+// The bending that a section should reach.
+pub data Target { line: Influence, sense: Sense, bending: Bending }
+
+pub data StageIndex { case: Size, stage: Size }
+
+// `bending` is the most in the target's sense at any stage, in N·m, and `best` is the first stage
+// that has it. What a truck does on its way doesn't count, since nobody takes readings then.
+pub data Outcome { bending: Int, best: StageIndex?, percent: Int }
+
+pub fn Outcome.is_reached(self) -> Bool { @percent >= 100 }
+
+fn Target.bending_at(self, case: LoadCase, stage: Size) -> Int {
+  bending = bending_under(@line, case.stage(stage))
+  if @sense is :sagging { bending } else { -bending }
+}
+
+pub fn Target.outcome(self, cases: [LoadCase]) -> Outcome {
+  claim every case in cases {
+    every stage in 0..case.stage_sizes.size { @bending_at(case, stage) <= result.bending }
+  }
+
+  claim match result.best {
+    some(best) => best.case < cases.size
+      and best.stage < cases[best.case].stage_sizes.size
+      and result.bending == @bending_at(cases[best.case], best.stage)
+    none => result.bending == 0
+  }
+
+  // The percentage is rounded down, so a near miss is never reported as 100.
+  claim result.percent * @bending * 10 <= result.bending < (result.percent + 1) * @bending * 10
+  claim result.is_reached() == (result.bending >= @bending * 1000)
+
+  var bending = 0
+  var best: StageIndex? = none
+  for index, case in cases {
+    for stage in 0..case.stage_sizes.size {
+      reached = @bending_at(case, stage)
+      if reached > bending {
+        (bending, best) = (reached, StageIndex { case: index, stage })
+      }
+    }
+  }
+
+  Outcome { bending, best, percent: percent_of(bending, @bending * per_kilo) }
+}
+
+// Rounds toward zero.
+pub fn percent_of(part: Int, whole: Int) -> Int { part * 100 / whole }

@@ -1,0 +1,30 @@
+import ./fixtures { from_left, roller, span }
+
+// On a 20 m span, these stages bend the middle by 250, then 500, and then 750 kN·m.
+fn two_cases() -> List<LoadCase> {
+  (middle, quarter) = (from_left(roller(1), 1000), from_left(roller(2), 500))
+  [
+    LoadCase { goals: [], arrivals: [quarter], stage_sizes: [1] },
+    LoadCase { goals: [], arrivals: [middle, quarter], stage_sizes: [1, 2] },
+  ]
+}
+
+fn at_middle(sense: Sense, bending: Bending) -> Target {
+  Target { line: Influence([span(20)], 1000), sense, bending }
+}
+
+test "a target is measured against the best stage of any case" {
+  expect at_middle(:sagging, 1000).outcome(two_cases())
+    == Outcome { bending: 750_000, best: StageIndex { case: 1, stage: 1 }, percent: 75 }
+}
+
+test "a near miss isn't rounded up to a hit" {
+  expect at_middle(:sagging, 750).outcome(two_cases()).is_reached()
+  expect at_middle(:sagging, 751).outcome(two_cases()).percent == 99
+}
+
+test "bending the wrong way achieves nothing, and nor does an empty plan" {
+  nothing = Outcome { bending: 0, best: none, percent: 0 }
+  expect at_middle(:hogging, 100).outcome(two_cases()) == nothing
+  expect at_middle(:sagging, 100).outcome([]) == nothing
+}
