@@ -11,12 +11,16 @@ pub data Placement { truck: Truck, lane: Lane, end: End, front: Front }
 // The stretch of a lane from a truck's leftmost axle to its rightmost.
 pub data Footprint { lane: Lane, end: End, low: Int, high: Int }
 
-pub fn Placement.footprint(self) -> Footprint {
-  match @end {
-    :left => Footprint { lane: @lane, end: @end, low: @front - @truck.length(), high: @front }
-    :right => Footprint { lane: @lane, end: @end, low: @front, high: @front + @truck.length() }
+pub fn Footprint.new(truck: Truck, lane: Lane, end: End, front: Front) -> Footprint {
+  match end {
+    :left => Footprint { lane, end, low: front - truck.length(), high: front }
+    :right => Footprint { lane, end, low: front, high: front + truck.length() }
   }
 }
+
+pub fn Placement.footprint(self) -> Footprint { Footprint(@truck, @lane, @end, @front) }
+
+pub fn Footprint.middle(self) -> Int { (@low + @high) / 2 }
 
 // How far the front axle goes past the abutment that it enters by.
 pub fn Placement.travel(self, deck_length: Int) -> Int {

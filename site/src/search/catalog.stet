@@ -1,0 +1,94 @@
+// The places where each truck could stop, with its bending worked out ahead, so that the search can
+// rate an arrangement by adding up a few lists.
+import ../model/placement { Footprint, Placement, front_after }
+import ../model/project { End, Lane, Truck }
+import ../model/site { Site }
+
+// Stops are a multiple of this apart, in centimetres, which is easy to mark on a deck.
+const finest_pitch = 25
+const most_stops = 400
+
+// Each list has a bending for each of the site's checks. `highest` and `lowest` are the extremes
+// from the abutment up to and including this stop.
+pub data Stop { front: Int, parked: List<F64>, highest: List<F64>, lowest: List<F64> }
+
+// One truck's stops from one end, in the order that it passes them.
+pub data Route { truck: Truck, end: End, pitch: Int, stops: List<Stop> }
+
+// A truck's part in an arrangement, by its indexes in the catalog.
+pub data Choice { route: Size, stop: Size, footprint: Footprint }
+
+pub type Catalog { pub readonly site: Site, pub readonly routes: List<Route> }
+
+pub fn Catalog.new(take site: Site) -> Catalog { Catalog { site, routes: [] } }
+
+pub fn Catalog.add_truck(edit self, truck: Truck) {
+  reach = @site.project.length() + truck.length()
+  pitch = reach.ceil_div(most_stops * finest_pitch) * finest_pitch
+  travels = List.filled_by((reach - 1) / pitch, index => (index + 1) * pitch)
+  for end in End.all {
+    if not @site.project.access.allows(end) { continue }
+    @routes.push(Route { truck, end, pitch, stops: sweep(@site, truck, end, travels) })
+  }
+}
+
+// A pin may be anywhere, so it gets a route of its own. That has a single stop, and no pitch.
+pub fn Catalog.add_pin(edit self, pin: Placement) -> Choice {
+  stops = sweep(@site, pin.truck, pin.end, [pin.travel(@site.project.length())])
+  @routes.push(Route { truck: pin.truck, end: pin.end, pitch: 0, stops })
+  @choose(@routes.size - 1, 0, pin.lane)
+}
+
+pub fn Route.is_pin(self) -> Bool { @pitch == 0 }
+
+pub fn Catalog.choose(self, route: Size, stop: Size, lane: Lane) -> Choice {
+  way = @routes[route]
+  footprint = Footprint(way.truck, lane, way.end, way.stops[stop].front)
+  Choice { route, stop, footprint }
+}
+
+// The stop of a route that's nearest to having the truck's middle at `middle`.
+pub fn Catalog.choose_near(self, route: Size, middle: Int, lane: Lane) -> Choice {
+  way = @routes[route]
+  to_middle = if way.end is :left { middle } else { @site.project.length() - middle }
+  travel = to_middle + way.truck.length() / 2
+  @choose(route, ((travel + way.pitch / 2) / way.pitch - 1).clamp(0, way.stops.size - 1), lane)
+}
+
+pub fn Catalog.placement(self, choice: Choice) -> Placement {
+  way = @routes[choice.route]
+  front = way.stops[choice.stop].front
+  Placement { truck: way.truck, lane: choice.footprint.lane, end: way.end, front }
+}
+
+// Drives a truck along the deck, and notes a stop at each of `travels`, which are in order.
+fn sweep(site: Site, truck: Truck, end: End, travels: [Int]) -> List<Stop> {
+  length = site.project.length()
+  var highest = List.filled(site.checks.size, 0.0), lowest = List.filled(site.checks.size, 0.0)
+  var stops = List<Stop>(), sample = 0
+  for travel in travels {
+    while sample < travel {
+      passing = bendings(site, truck, end, front_after(end, sample, length))
+      widen(edit highest, edit lowest, passing)
+      sample += site.project.sample_step.units
+    }
+
+    front = front_after(end, travel, length)
+    var stop = Stop { front, parked: bendings(site, truck, end, front), highest, lowest }
+    widen(edit stop.highest, edit stop.lowest, stop.parked)
+    stops.push(stop)
+  }
+
+  stops
+}
+
+fn bendings(site: Site, truck: Truck, end: End, front: Int) -> List<F64> {
+  site.checks.map(check => F64(check.line.bending(truck, end, front)))
+}
+
+fn widen(edit highest: List<F64>, edit lowest: List<F64>, bendings: [F64]) {
+  for index, bending in bendings {
+    highest[index] = max(highest[index], bending)
+    lowest[index] = min(lowest[index], bending)
+  }
+}

@@ -1,0 +1,114 @@
+// How good an arrangement of trucks is, and how it divides into stages.
+import ../model/project { Id, Section }
+import ../model/site { Site, per_kilo }
+import ./catalog { Catalog, Choice }
+
+// A target at one of the site's checks. `bending` is in N·m, and is negative for hogging.
+pub data Goal { section: Id, check: Size, bending: F64 }
+
+pub fn Goal.for_section(site: Site, section: Section) -> Goal? {
+  target = try section.target
+  check = site.checks.find_where(each => each.at() == section.at.units)
+    else panic("every section is checked")
+  Goal { section: section.id, check, bending: F64(section.sense.sign * target * per_kilo) }
+}
+
+// `shares` is how much of each goal the last stage reaches, where 1 is all of it, and `overshoot`
+// is how far past them the trucks ever go. `usage` is the most of any limit that's used. `jumps`
+// adds up how far single trucks go beyond the rise that's wanted for a stage.
+pub data Rating {
+  shares: List<F64>,
+  overshoot: F64,
+  usage: F64,
+  stage_sizes: List<Size>,
+  jumps: F64,
+}
+
+pub fn rate(catalog: Catalog, goals: [Goal], choices: [Choice]) -> Rating {
+  var shares = List<F64>(), overshoot = 0.0
+  for goal in goals {
+    var share = 0.0, peak = 1.0
+    for choice in choices {
+      stop = catalog.routes[choice.route].stops[choice.stop]
+      extreme = if goal.bending > 0.0 { stop.highest[goal.check] } else { stop.lowest[goal.check] }
+      peak = max(peak, (share + extreme) / goal.bending)
+      share += stop.parked[goal.check]
+    }
+
+    shares.push(share / goal.bending)
+    overshoot += peak - 1.0
+  }
+
+  (stage_sizes, jumps) = divide_into_stages(catalog, goals, choices)
+  Rating { shares, overshoot, usage: usage(catalog, choices), stage_sizes, jumps }
+}
+
+pub fn Rating.is_safe(self) -> Bool { @usage <= 1.0 }
+
+// Lower is better. The weights put the limits first, then the targets, then gentle stages and few
+// of them. What's left decides between arrangements that are otherwise as good.
+pub fn Rating.cost(self) -> F64 {
+  var cost = 8.0 * F64(@stage_sizes.size) + 2.0 * F64(@stage_sizes.last() else 0)
+  if not @is_safe() { cost += 30.0 + 3000.0 * F64(@shares.size) * (@usage - 1.0) }
+  for share in @shares {
+    if share < 1.0 { cost += 30.0 + 1000.0 * (1.0 - share) }
+  }
+
+  if @jumps > 0.0 { cost += 12.0 + 100.0 * @jumps }
+  cost + 30.0 * @overshoot + 5.0 * @usage
+}
+
+fn usage(catalog: Catalog, choices: [Choice]) -> F64 {
+  checks = catalog.site.checks
+  var standing = List.filled(checks.size, 0.0)
+  var highest = List.filled(checks.size, 0.0), lowest = List.filled(checks.size, 0.0)
+  for choice in choices {
+    stop = catalog.routes[choice.route].stops[choice.stop]
+    for index in 0..checks.size {
+      highest[index] = max(highest[index], standing[index] + stop.highest[index])
+      lowest[index] = min(lowest[index], standing[index] + stop.lowest[index])
+      standing[index] += stop.parked[index]
+    }
+  }
+
+  var most = 0.0
+  for index, check in checks {
+    most = max(most, highest[index] / F64(check.sagging_limit))
+    most = max(most, -lowest[index] / F64(check.hogging_limit))
+  }
+
+  most
+}
+
+// A stage takes trucks for as long as no goal rises by more than is wanted. It always takes one.
+fn divide_into_stages(catalog: Catalog, goals: [Goal], choices: [Choice]) -> (List<Size>, F64) {
+  wanted = F64(catalog.site.project.stage_rise) / 100.0
+  var sizes = List<Size>(), jumps = 0.0, start: Size = 0
+  while start < choices.size {
+    jumps += max(0.0, rise(catalog, goals, choices[start..start + 1]) - wanted)
+    var end: Size = start + 1
+    while end < choices.size and rise(catalog, goals, choices[start..end + 1]) <= wanted {
+      end += 1
+    }
+
+    sizes.push(end)
+    start = end
+  }
+
+  (sizes, jumps)
+}
+
+// The largest share of any goal that these trucks add.
+fn rise(catalog: Catalog, goals: [Goal], choices: [Choice]) -> F64 {
+  var most = 0.0
+  for goal in goals {
+    var added = 0.0
+    for choice in choices {
+      added += catalog.routes[choice.route].stops[choice.stop].parked[goal.check]
+    }
+
+    most = max(most, added / goal.bending)
+  }
+
+  most
+}

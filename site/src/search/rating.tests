@@ -1,0 +1,50 @@
+import ../model/fixtures { from_left, roller, span, van }
+import ../model/project { Project, StageRise }
+import ../model/rules
+
+// On this 20 m span, 100 kN at x metres bends the middle by 50x kN·m, and the target is 1,000.
+fn rate_rollers(fronts: [Int], stage_rise: StageRise = 40) -> Rating {
+  middle = Section { id: 1, name: "A", at: 10, target: 1000 }
+  site =
+    Site(Project { name: "Test", spans: [span(20, limit: 2000)], sections: [middle], stage_rise })
+  var catalog = Catalog(site), choices = List<Choice>()
+  for id, front in fronts { choices.push(catalog.add_pin(from_left(roller(id), front))) }
+  rate(catalog, [Goal.for_section(site, middle) else panic("it has a target")], choices)
+}
+
+test "trucks share a stage for as long as it stays gentle" {
+  rating = rate_rollers([200, 200, 300, 600, 100, 700])
+  expect rating.stage_sizes == [3, 5, 6]
+  expect rating.shares == [1.05] and rating.jumps == 0.0
+}
+
+test "a truck that's too much for one stage gets its own, and counts as a jump" {
+  rating = rate_rollers([100, 1000, 100], stage_rise: 25)
+  expect rating.stage_sizes == [1, 2, 3] and rating.jumps == 0.25
+}
+
+test "usage counts the way on, and not only where a truck parks" {
+  rating = rate_rollers([1800])
+  expect rating.shares == [0.1] and rating.usage == 0.25
+}
+
+test "a stop is rated safe just when the rules would allow it" {
+  site = Site(Project {
+    name: "Test",
+    spans: [span(12, limit: 230), span(9, limit: 230)],
+    trucks: [van(1)],
+  })
+
+  var catalog = Catalog(site), allowed = Set<Bool>()
+  catalog.add_truck(van(1))
+  for route, way in catalog.routes {
+    for stop in 0..way.stops.size {
+      choice = catalog.choose(route, stop, 0)
+      is_allowed = rules.refusal(site, [], catalog.placement(choice)) is none
+      expect rate(catalog, [], [choice]).is_safe() == is_allowed
+      _ = allowed.add(is_allowed)
+    }
+  }
+
+  expect allowed.size == 2
+}
