@@ -45,13 +45,14 @@ pub fn rate(catalog: Catalog, goals: [Goal], choices: [Choice]) -> Rating {
 
 pub fn Rating.is_safe(self) -> Bool { @usage <= 1.0 }
 
-// Lower is better. The weights put the limits first, then the targets, then gentle stages and few
-// of them. What's left decides between arrangements that are otherwise as good.
+// Lower is better. The weights put the targets first, and then gentle stages and few of them. The
+// rest decides between arrangements that are otherwise as good. An overload earns nothing, since
+// the shares are scaled back as if the trucks were light enough to be safe.
 pub fn Rating.cost(self) -> F64 {
   var cost = 8.0 * F64(@stage_sizes.size) + 2.0 * F64(@stage_sizes.last() else 0)
-  if not @is_safe() { cost += 30.0 + 3000.0 * F64(@shares.size) * (@usage - 1.0) }
   for share in @shares {
-    if share < 1.0 { cost += 30.0 + 1000.0 * (1.0 - share) }
+    safe_share = share / max(1.0, @usage)
+    if safe_share < 1.0 { cost += 30.0 + 1000.0 * (1.0 - safe_share) }
   }
 
   if @jumps > 0.0 { cost += 12.0 + 100.0 * @jumps }
