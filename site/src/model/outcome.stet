@@ -2,11 +2,26 @@
 import ./beam { Influence }
 import ./placement { bending_under }
 import ./plan { LoadCase }
-import ./project { Bending, Sense }
+import ./project { Bending, Section, Sense, Span }
 import ./site { per_kilo }
 
 // The bending that a section should reach.
 pub data Target { line: Influence, sense: Sense, bending: Bending }
+
+pub fn Target.for_section(spans: [Span], section: Section) -> Target? {
+  claim (result is none) == (section.target is none)
+  claim if result is some(target) {
+    target.line.section == section.at.units
+      and target.sense == section.sense
+      and section.target == some(target.bending)
+  }
+
+  Target {
+    line: Influence(spans, section.at.units),
+    sense: section.sense,
+    bending: try section.target,
+  }
+}
 
 pub data StageIndex { case: Size, stage: Size }
 

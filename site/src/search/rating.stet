@@ -59,23 +59,18 @@ pub fn Rating.cost(self) -> F64 {
   cost + 30.0 * @overshoot + 5.0 * @usage
 }
 
+// The search spends most of its time here.
 fn usage(catalog: Catalog, choices: [Choice]) -> F64 {
-  checks = catalog.site.checks
-  var standing = List.filled(checks.size, 0.0)
-  var highest = List.filled(checks.size, 0.0), lowest = List.filled(checks.size, 0.0)
+  var standing = List.filled(catalog.site.checks.size, 0.0), most = 0.0
   for choice in choices {
     stop = catalog.routes[choice.route].stops[choice.stop]
-    for index in 0..checks.size {
-      highest[index] = max(highest[index], standing[index] + stop.highest[index])
-      lowest[index] = min(lowest[index], standing[index] + stop.lowest[index])
+    for index, check in catalog.site.checks {
+      sagging = (standing[index] + stop.highest[index]) / F64(check.sagging_limit)
+      hogging = -(standing[index] + stop.lowest[index]) / F64(check.hogging_limit)
+      if sagging > most { most = sagging }
+      if hogging > most { most = hogging }
       standing[index] += stop.parked[index]
     }
-  }
-
-  var most = 0.0
-  for index, check in checks {
-    most = max(most, highest[index] / F64(check.sagging_limit))
-    most = max(most, -lowest[index] / F64(check.hogging_limit))
   }
 
   most

@@ -1,0 +1,113 @@
+// Makes a plan for a project. Each target first gets a load case of its own, and then two cases are
+// merged wherever one can do the work of both in fewer stages. The same project always gives the
+// same plan.
+import random
+import ../model/plan { LoadCase, Plan }
+import ../model/project { Id, Project, Truck }
+import ../model/site { Site }
+import ./anneal { Draft, anneal }
+import ./catalog { Catalog }
+import ./pins { BrokenPin }
+import ./rating { Goal, rate }
+
+pub data Proposal { plan: Plan, broken_pins: List<BrokenPin> }
+
+// The work is cut into short jobs, so that a page can draw between them. A draft is known by the
+// section of its first goal, which is the one that any pins belong to.
+type Job = tabulate(Truck) | solve(Goal) | merge(Id, Id) | check(Id)
+
+pub type Search {
+  catalog: Catalog,
+  jobs: List<Job>,
+  jobs_done: Size = 0,
+  drafts: List<Draft> = [],
+  pub readonly proposal: Proposal,
+}
+
+pub fn Search.new(project: Project) -> Search {
+  site = Site(project)
+  goals = project.sections.filter_map(section => Goal.for_section(site, section))
+  var jobs = project.trucks.map(truck => Job.tabulate(truck)) + goals.map(goal => Job.solve(goal))
+  for index, goal in goals {
+    for earlier in goals[..index] { jobs.push(:merge(earlier.section, goal.section)) }
+  }
+
+  for goal in goals { jobs.push(:check(goal.section)) }
+
+  Search { catalog: Catalog(site), jobs, proposal: Proposal { plan: Plan(site), broken_pins: [] } }
+}
+
+pub fn Search.is_done(self) -> Bool { @jobs_done == @jobs.size }
+
+pub fn Search.percent_done(self) -> Int {
+  if @is_done() { 100 } else { @jobs_done * 100 / @jobs.size }
+}
+
+pub fn Search.advance(edit self) {
+  // Each job has its own stream of numbers, so that a pin in one case doesn't disturb the others.
+  var rng = random.stream(@catalog.site.project.seed, @jobs_done)
+  match @jobs[@jobs_done] {
+    :tabulate(truck) => @catalog.add_truck(truck)
+    :solve(goal) => {
+      draft = pins.solve(edit @catalog, goal, edit @proposal.broken_pins, edit rng)
+      if not draft.choices.is_empty() { @drafts.push(draft) }
+    }
+    :merge(first, second) => @merge(first, second, edit rng)
+    :check(section) => @add_to_plan(section)
+  }
+
+  @jobs_done += 1
+}
+
+fn Search.draft_for(self, section: Id) -> Size? {
+  @drafts.find_where(draft => draft.goals[0].section == section)
+}
+
+fn Search.has_pins(self, section: Id) -> Bool {
+  @catalog.site.project.pins.any(pin => pin.section == section)
+}
+
+fn Search.merge(edit self, first: Id, second: Id, edit rng: random.Rng) {
+  if @has_pins(first) and @has_pins(second) { return }
+  (host, guest) = if @has_pins(second) { (second, first) } else { (first, second) }
+  host_index = @draft_for(host) else return
+  guest_index = @draft_for(guest) else return
+  goals = @drafts[host_index].goals + @drafts[guest_index].goals
+
+  // Cases that bend each other's sections the wrong way seldom merge, so they aren't worth the
+  // time.
+  if rate(@catalog, goals, @drafts[host_index].choices).shares.any(share => share < 0.0) { return }
+  both = anneal(@catalog, goals, @drafts[host_index].choices, edit rng) else return
+  if not does_the_work_of(both, @drafts[host_index], @drafts[guest_index]) { return }
+  @drafts[host_index] = both
+  _ = @drafts.remove(guest_index)
+}
+
+// Stages are never saved by giving up part of a target, or by loading less gently.
+fn does_the_work_of(both: Draft, host: Draft, guest: Draft) -> Bool {
+  for index, share in host.rating.shares + guest.rating.shares {
+    if both.rating.shares[index] < min(share, 1.0) { return false }
+  }
+
+  both.rating.jumps <= host.rating.jumps + guest.rating.jumps
+    and both.rating.stage_sizes.size < host.rating.stage_sizes.size + guest.rating.stage_sizes.size
+}
+
+fn Search.add_to_plan(edit self, section: Id) {
+  draft = @drafts[@draft_for(section) else return]
+  case = LoadCase {
+    goals: draft.goals.map(goal => goal.section),
+    arrivals: draft.choices.map(choice => @catalog.placement(choice)),
+    stage_sizes: draft.rating.stage_sizes,
+  }
+
+  @proposal.plan.add(case) catch _ { panic("the search proposed a load case that breaks a rule") }
+}
+
+// Runs a whole search at once.
+pub fn propose(project: Project) -> Proposal {
+  var search = Search(project)
+  while not search.is_done() { search.advance() }
+
+  search.proposal
+}

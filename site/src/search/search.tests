@@ -1,0 +1,145 @@
+import ../model/examples { Example }
+import ../model/fixtures { from_left, roller, span, van }
+import ../model/outcome { Target }
+import ../model/project { Block, FrontPosition, Pin, Section, Span }
+
+fn percents(plan: Plan) -> List<Int> {
+  project = plan.site.project
+  targets = project.sections.filter_map(section => Target.for_section(project.spans, section))
+  targets.map(target => target.outcome(plan.cases).percent)
+}
+
+fn stage_count(plan: Plan) -> Int { plan.cases.sum(case => case.stage_sizes.size) }
+
+// Each roller can bend the middle of this span by at most 500 kN·m.
+fn simple_span(target: project.Bending, limit: project.Bending = 9000) -> Project {
+  Project {
+    name: "Test",
+    spans: [span(20, limit: limit)],
+    trucks: [roller(1), roller(2), roller(3), roller(4)],
+    sections: [Section { id: 1, name: "Middle", at: 10, target }],
+  }
+}
+
+fn pin(truck: Id, front: FrontPosition) -> Pin {
+  Pin { section: 1, truck, lane: 0, end: :left, front }
+}
+
+test "the examples reach their targets, with two of them sharing a load case" {
+  (example, stages) = each((Example.viaduct, 6), (Example.creek, 3))
+  plan = propose(example.project()).plan
+  expect percents(plan).all(percent => 100 <= percent <= 105)
+  expect plan.cases[0].goals == [1, 2]
+  expect stage_count(plan) <= stages + 1
+}
+
+test "a target takes the fewest stages that the rise allows" {
+  (stage_rise, stages) = each((100, 1), (60, 2), (40, 3), (30, 4))
+  plan = propose(Project { ..simple_span(1000), stage_rise }).plan
+  expect percents(plan) == [100] and stage_count(plan) == stages
+}
+
+test "with too few trucks, they all go where they help most" {
+  // Two lanes each have rollers at 10 m and 7 m, or at 8.5 m and 11.5 m, which give 850 kN·m.
+  expect percents(propose(simple_span(3400)).plan) == [50]
+}
+
+test "a limit holds a target back, and is used to the full" {
+  expect percents(propose(simple_span(1000, limit: 750)).plan) == [75]
+}
+
+test "trucks stay out of a block" {
+  // The nearest stops are 6.75 m and 13.25 m, which each give 337.5 kN·m.
+  plan = propose(Project { ..simple_span(2700), blocks: [Block { id: 1, from: 7, to: 13 }] }).plan
+  expect percents(plan) == [50]
+}
+
+test "there's no load case where no truck can help" {
+  project = each(
+    Project { ..simple_span(1000), trucks: [] },
+    Project { ..simple_span(1000), blocks: [Block { id: 1, from: 0, to: 20 }] },
+    Project { ..simple_span(1000), sections: [Section { id: 1, name: "Off", at: 25, target: 9 }] },
+    Project { ..simple_span(1000), sections: [] },
+  )
+  expect propose(project).plan.cases.is_empty()
+}
+
+test "pinned trucks stay put, in whichever order they were pinned" {
+  proposal = propose(Project { ..simple_span(1000), pins: [pin(1, 2.37), pin(2, 16.01)] })
+  arrivals = proposal.plan.cases[0].arrivals
+  expect arrivals.has(from_left(roller(1), 237)) and arrivals.has(from_left(roller(2), 1601))
+  expect percents(proposal.plan) == [100] and proposal.broken_pins.is_empty()
+}
+
+test "a pin that crowds an earlier one is reported, and the earlier one is kept" {
+  proposal = propose(Project { ..simple_span(1000), pins: [pin(1, 5), pin(2, 7.99)] })
+  expect proposal.broken_pins == [BrokenPin { pin: pin(2, 7.99), reason: :too_close("T1") }]
+  expect proposal.plan.cases[0].arrivals.has(from_left(roller(1), 500))
+}
+
+test "a pin that overloads the deck is reported" {
+  proposal = propose(Project { ..simple_span(400, limit: 499), pins: [pin(1, 10)] })
+  expect proposal.broken_pins == [BrokenPin { pin: pin(1, 10), reason: :overload(1000, :sagging) }]
+  expect percents(proposal.plan) == [100]
+}
+
+test "the same project gives the same plan" {
+  expect propose(simple_span(900)).plan.cases == propose(simple_span(900)).plan.cases
+}
+
+fn draw_project(edit rng: random.Rng) -> Project {
+  spans = List.filled_by(rng.between(1, 3), _ => Span {
+    length: project.Metres.units(rng.between(200, 3000)),
+    sagging_limit: rng.between(50, 1500),
+    hogging_limit: rng.between(50, 1500),
+  })
+
+  length = project.support_at(spans, spans.size)
+  sections = List.filled_by(2, id => Section {
+    id,
+    name: "S{id}",
+    at: project.Metres.units(rng.below(length + 100)),
+    sense: project.Sense.all[rng.below(2)],
+    target: rng.between(1, 1500),
+  })
+
+  pins = List.filled_by(rng.below(4), _ => Pin {
+    section: rng.below(2),
+    truck: rng.below(3),
+    lane: rng.below(2),
+    end: project.End.all[rng.below(2)],
+    front: project.Metres.units(rng.below(length + 600) - 300),
+  })
+
+  from = project.Metres.units(rng.below(length))
+  Project {
+    name: "Test",
+    spans,
+    lanes: rng.between(1, 2),
+    access: project.Access.all[rng.below(3)],
+    trucks: [van(0), van(1), roller(2)],
+    sections,
+    blocks: [Block { id: 1, from, to: from + 2, lane: rng.below(2), can_cross: rng.chance(0.5) }],
+    pins,
+    sample_step: project.Metres.units(rng.between(25, 500)),
+  }
+}
+
+// A search panics if the plan turns down one of its cases, so this tests that the two agree too.
+test "on any bridge, each pin is kept or reported, and the last stage has every truck" {
+  set_time_limit(120s)
+  var rng = random.new(each(0..60))
+  project = draw_project(edit rng)
+  proposal = propose(project)
+  for case in proposal.plan.cases { expect case.stage_sizes.last() == case.arrivals.size }
+
+  for each_pin in project.pins {
+    case = proposal.plan.cases.first_where(case => case.goals[0] == each_pin.section)
+    is_kept = (case?.arrivals else []).any(parked => {
+      (parked.truck.id, parked.lane, parked.end, parked.front)
+        == (each_pin.truck, each_pin.lane, each_pin.end, each_pin.front.units)
+    })
+
+    expect is_kept or proposal.broken_pins.any(broken => broken.pin == each_pin)
+  }
+}
