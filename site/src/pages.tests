@@ -1,0 +1,46 @@
+// What the page's tests share.
+import json
+import test_tabs { BrowserTab, becomes_true, css, open_blank_tab }
+import ./model/fixtures { roller, span }
+import ./model/project { Bending, FrontPosition, Id, Lane, Pin, Project, Section }
+
+// A 20 m span, on which each of these 100 kN point loads bends the middle by 50 kN·m for every
+// metre that it stands from the nearer abutment.
+pub fn simple_span(target: Bending = 1000, limit: Bending = 2000) -> Project {
+  Project {
+    name: "Test span",
+    spans: [span(20, limit: limit)],
+    trucks: [roller(1), roller(2), roller(3)],
+    sections: [Section { id: 1, name: "Middle", at: 10, target }],
+  }
+}
+
+pub fn pin(truck: Id, front: FrontPosition, lane: Lane = 0) -> Pin {
+  Pin { section: 1, truck, lane, end: :left, front }
+}
+
+// The pins leave the search no choice but their order, which the lane settles: T1 gives 300 kN·m at
+// the middle, T2 gives 400 and T3 gives 200.
+pub fn pinned_span(target: Bending = 900) -> Project {
+  Project {
+    ..simple_span(target: target),
+    pins: [pin(1, 14), pin(2, 8), pin(3, 4)],
+    stage_rise: 50,
+  }
+}
+
+pub fn open_project(project: Project) -> BrowserTab {
+  tab = open_blank_tab()
+  tab.store(:local, "project", json.encode(project))
+  tab.visit("/")
+  finish_search(tab)
+  tab
+}
+
+pub fn finish_search(tab: BrowserTab) {
+  expect becomes_true(10s, () => not tab.is_visible("Searching…"))
+}
+
+pub fn saved_project(tab: BrowserTab) -> Project {
+  json.decode<Project>(tab.stored(:local, "project") else "")
+}

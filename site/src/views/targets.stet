@@ -1,0 +1,56 @@
+// A card for each target, which says how much of it the plan achieves.
+import icons { Icon }
+import ../model/outcome { Outcome, Target }
+import ../model/project { Section }
+import ../state/planner
+import ../state/playback
+import ./wording
+
+pub view Targets() {
+  live project = planner.site.project
+
+  <ul class="targets" aria-label="Targets">
+    for index, section in @project.sections key section.id {
+      target = Target.for_section(@project.spans, section) else continue
+      <li><TargetCard index={index} section={section} outcome={target.outcome(planner.cases)}/></li>
+    }
+  </ul>
+}
+
+view TargetCard(index: Size, section: Section, outcome: Outcome) {
+  <button
+    class="plain target"
+    class.missed={not outcome.is_reached()}
+    aria-label="{section.name}: {outcome.percent}% of its target"
+    on.click={if outcome.best is some(best) { playback.show_stage(best.case, best.stage) }}
+  >
+    <span class="letter">{wording.letter(index)}</span>
+    <span class="name">{section.name}</span>
+    <strong class="percent">"{outcome.percent}%"</strong>
+    <span class="meter"><span style.width="{min(outcome.percent, 100)}%"></span></span>
+    <small class="amount">
+      "{wording.kilo(outcome.bending)} of {(section.target else 0).with_commas()} kN·m {section.sense.name}"
+    </small>
+    <small class="verdict">
+      <Icon name={if outcome.is_reached() { icons.check } else { icons.triangle_alert }}/>
+      {verdict(section, outcome, planner.site.project.length())}
+    </small>
+  </button>
+}
+
+fn verdict(section: Section, outcome: Outcome, deck_length: Int) -> Text {
+  if section.at.units > deck_length { return "Not reached: it's off the deck" }
+  best = outcome.best else return "Not reached"
+  stage = wording.stage_number(best.case, best.stage)
+  if outcome.is_reached() {
+    "Reached at stage {stage}"
+  } else {
+    "Not reached: best at stage {stage}"
+  }
+}
+
+expect verdict(
+  Section { id: 1, name: "A", at: 9 },
+  Outcome { bending: 0, best: none, percent: 0 },
+  800,
+) == "Not reached: it's off the deck"

@@ -1,0 +1,27 @@
+// How figures and places are put into words, on the screen and on the field sheet.
+import ../model/plan { LoadCase }
+import ../model/project { Id, Metres, Project }
+import ../model/site { per_kilo }
+
+// Whole kN·m, rounded toward zero so that a near miss never reads as its target.
+pub fn kilo(bending: Int) -> Text { (bending / per_kilo).with_commas().replace("-", "−") }
+
+pub fn metres(centimetres: Int) -> Text { "{Metres.units(centimetres)} m" }
+
+// Sections are lettered in the order that they're listed.
+pub fn letter(index: Size) -> Text { "{Char(u8(65 + index))}" }
+
+pub fn stage_number(case: Size, stage: Size) -> Text { "{case + 1}.{stage + 1}" }
+
+pub fn section_name(project: Project, id: Id) -> Text {
+  project.sections.first_where(section => section.id == id)?.name else "a removed section"
+}
+
+pub fn case_title(project: Project, case: LoadCase) -> Text {
+  project.sections
+    .filter(section => case.goals.has(section.id))
+    .map(section => section.name)
+    .join(" + ")
+}
+
+expect kilo(2_399_999) == "2,399" and kilo(-1_500_000) == "−1,500" and kilo(-400) == "0"
