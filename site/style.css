@@ -43,3 +43,16 @@ main { display: grid; grid-template-columns: minmax(0, 1fr); align-content: star
   font-size: 0.75rem;
   font-weight: 700;
 }
+
+.panel { overflow: hidden; border: 1px solid var(--border); border-radius: var(--radius); background: var(--card) }
+.panel > [role="tabpanel"] { margin: 0; padding: 0 }
+
+/* The trucks' colours, which are light enough for a dark name in either theme. */
+.paint-0 { --paint: #c7b299 }
+.paint-1 { --paint: #f6b73c }
+.paint-2 { --paint: #5cc2e8 }
+.paint-3 { --paint: #f58a6e }
+.paint-4 { --paint: #7fcf8b }
+.paint-5 { --paint: #b9a0f0 }
+.paint-6 { --paint: #f39ac6 }
+.paint-7 { --paint: #cbd65a }

@@ -1,5 +1,5 @@
 import test_tabs { css, open_tab }
-import ./pages { finish_search, open_project, pinned_span, simple_span }
+import ./pages { drawing_width, finish_search, open_project, pinned_span, simple_span, two_cases }
 
 with test_tabs
 
@@ -26,4 +26,23 @@ test "a target that isn't reached has the percentage achieved" {
 
 test "a limit holds the plan back" {
   expect open_project(simple_span(limit: 750)).texts(css(".target .percent")) == ["75%"]
+}
+
+test "the trucks are drawn where they park" {
+  tab = open_project(pinned_span())
+  expect tab.is_visible(css("[aria-label='T2 in lane 1 from the left, front axle at 8.00 m']"))
+
+  // The deck is 600 pixels long, in the middle of the drawing.
+  left = (drawing_width(tab) - 600) / 2
+  expect tab.attribute(css(".shape.paint-1"), "transform") == "translate({left + 420} 93)"
+  expect tab.attribute(css(".shape.paint-3"), "transform") == "translate({left + 120} 93)"
+}
+
+test "a tab or a target's card shows its load case" {
+  tab = open_project(two_cases())
+  expect tab.texts(css(".case-tabs [role=tab]")) == ["Case 1: West", "Case 2: East"]
+  tab.click("Case 2: East")
+  expect tab.texts(css(".truck text")) == ["T2"]
+  tab.click("West: 101% of its target")
+  expect tab.texts(css(".truck text")) == ["T1"]
 }

@@ -44,3 +44,23 @@ pub fn finish_search(tab: BrowserTab) {
 pub fn saved_project(tab: BrowserTab) -> Project {
   json.decode<Project>(tab.stored(:local, "project") else "")
 }
+
+// Two 20 m spans, each with its own truck pinned at its middle, where that gives 406.25 kN·m.
+pub fn two_cases() -> Project {
+  Project {
+    name: "Two spans",
+    spans: [span(20, limit: 500), span(20, limit: 500)],
+    trucks: [roller(1), roller(2)],
+    sections: [
+      Section { id: 1, name: "West", at: 10, target: 400 },
+      Section { id: 2, name: "East", at: 30, target: 406 },
+    ],
+    pins: [pin(1, 10), Pin { section: 2, truck: 2, lane: 1, end: :right, front: 30 }],
+    stage_rise: 200,
+  }
+}
+
+pub fn drawing_width(tab: BrowserTab) -> Int {
+  view_box = tab.attribute(css(".deck"), "viewBox") else panic("there's no deck")
+  view_box.split(' ').list()[2].to_int() else panic("its width isn't whole")
+}

@@ -4,3 +4,5 @@
 
 .results { display: grid; grid-template-columns: minmax(0, 1fr); gap: 1rem; transition: opacity 0.15s }
 .results.stale { opacity: 0.55 }
+
+.case-tabs { padding: 0.25rem 0.75rem 0 }

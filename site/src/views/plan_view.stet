@@ -1,5 +1,9 @@
 // The main screen: how the targets fare, and then one load case at a time.
+import widgets/tabs
 import ../state/planner
+import ../state/playback
+import ./stage_view { StageView }
+import ./wording
 import ./targets { Targets }
 
 pub view PlanView() {
@@ -11,7 +15,27 @@ pub view PlanView() {
   </div>
   <div class="results" class.stale={planner.is_searching}>
     <Targets/>
+    <section class="panel" aria-label="Load case">
+      if not planner.cases.is_empty() { <CaseTabs/> }
+      <tabs.Panel id="cases"><StageView/></tabs.Panel>
+    </section>
   </div>
+}
+
+view CaseTabs() {
+  <tabs.Tabs
+    id="cases"
+    class="case-tabs"
+    aria-label="Load cases"
+    items={List.filled_by(planner.cases.size, index => index)}
+    selected={playback.case_index}
+    on.select={playback.show_case(value)}
+  >
+    view label(index) {
+      case = planner.cases.get(index) else return
+      "Case {index + 1}: {wording.case_title(planner.site.project, case)}"
+    }
+  </tabs.Tabs>
 }
 
 fn headline() -> Text {

@@ -1,4 +1,5 @@
 // How figures and places are put into words, on the screen and on the field sheet.
+import ../model/placement { Placement }
 import ../model/plan { LoadCase }
 import ../model/project { Id, Metres, Project }
 import ../model/site { per_kilo }
@@ -12,6 +13,10 @@ pub fn metres(centimetres: Int) -> Text { "{Metres.units(centimetres)} m" }
 pub fn letter(index: Size) -> Text { "{Char(u8(65 + index))}" }
 
 pub fn stage_number(case: Size, stage: Size) -> Text { "{case + 1}.{stage + 1}" }
+
+pub fn placement(parked: Placement) -> Text {
+  "{parked.truck.name} in lane {parked.lane + 1} from the {parked.end.name}, front axle at {metres(parked.front)}"
+}
 
 pub fn section_name(project: Project, id: Id) -> Text {
   project.sections.first_where(section => section.id == id)?.name else "a removed section"

@@ -1,0 +1,72 @@
+// A truck from the side. Its wheels are to scale, and its body is only a likeness.
+import ../model/placement { Placement }
+import ./scale { Scale, points }
+
+// The class that gives a truck its colour.
+pub fn paint(truck_id: Size) -> Int { truck_id % 8 }
+
+// It's drawn facing right with its front axle at the origin, and mirrored if need be.
+pub view TruckShape(parked: Placement, scale: Scale, road: F64, height: F64) {
+  wheel = (scale.pixels(50)).clamp(2.0, height * 0.16)
+  overhang = max(scale.pixels(100), 3.0)
+  tail = -max(scale.pixels(parked.truck.length()), 4.0 * overhang) - overhang
+  (floor, cab_back) = (-1.7 * wheel, -0.8 * overhang)
+  (roof, waist) = (-0.9 * height, -0.52 * height)
+  direction = F64(parked.end.direction)
+
+  <g
+    class="shape paint-{paint(parked.truck.id)}"
+    transform="translate({scale.x(parked.front)} {road})"
+  >
+    <g transform="scale({direction} 1)">
+      <rect class="chassis" x={tail} y={floor} width={overhang - tail} height={wheel * 0.7}/>
+      <rect
+        class="body"
+        x={tail}
+        y={-height}
+        width={cab_back - 1.0 - tail}
+        height={height + floor - 0.5}
+        rx="2"
+      />
+      <polygon
+        class="cab"
+        points={points([
+          (cab_back, floor),
+          (cab_back, roof),
+          (overhang * 0.55, roof),
+          (overhang, waist),
+          (overhang, floor),
+        ])}
+      />
+      <polygon
+        class="glass"
+        points={points([
+          (cab_back * 0.4, waist),
+          (cab_back * 0.4, roof * 0.9),
+          (overhang * 0.45, roof * 0.9),
+          (overhang * 0.8, waist),
+        ])}
+      />
+      for index in 0..=parked.truck.rear_axles.size {
+        behind = parked.truck.rear_axles[..index].sum(axle => axle.spacing.units)
+        <circle class="wheel" cx={-scale.pixels(behind)} cy={-wheel} r={wheel}/>
+      }
+    </g>
+    <text x={direction * (tail + cab_back) / 2.0} y={(floor - height) / 2.0}>
+      {fitted(parked.truck.name, cab_back - tail)}
+    </text>
+  </g>
+}
+
+// As much of a name as fits in this many pixels, and never less than two letters.
+fn fitted(name: Str, pixels: F64) -> Text {
+  var kept = ""
+  for letter in name.chars {
+    if kept.char_count() >= 2 and F64(kept.char_count() + 1) * 6.5 > pixels { break }
+    kept.push_char(letter)
+  }
+
+  kept
+}
+
+expect fitted("Tipper 12", 40.0) == "Tipper" and fitted("T1", 3.0) == "T1"
