@@ -47,8 +47,7 @@ pub view TruckShape(parked: Placement, scale: Scale, road: F64, height: F64) {
           (overhang * 0.8, waist),
         ])}
       />
-      for index in 0..=parked.truck.rear_axles.size {
-        behind = parked.truck.rear_axles[..index].sum(axle => axle.spacing.units)
+      for behind in parked.truck.axle_offsets() {
         <circle class="wheel" cx={-scale.pixels(behind)} cy={-wheel} r={wheel}/>
       }
     </g>

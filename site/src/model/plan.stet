@@ -14,6 +14,10 @@ pub data LoadCase { goals: List<Id>, arrivals: List<Placement>, stage_sizes: Lis
 // The trucks that are on the deck at a stage.
 pub fn LoadCase.stage(self, index: Size) -> [Placement] { @arrivals[..@stage_sizes[index]] }
 
+pub fn LoadCase.stages_before(self, index: Size) -> List<List<Placement>> {
+  List.filled_by(index, earlier => @stage(earlier))
+}
+
 // The stage in which a truck drives on.
 pub fn LoadCase.stage_of(self, arrival: Size) -> Size {
   @stage_sizes.count(size => size <= arrival)

@@ -111,6 +111,11 @@ pub fn Truck.length(self) -> Int {
   @rear_axles.sum(axle => axle.spacing.units)
 }
 
+// How far each axle is behind the front one.
+pub fn Truck.axle_offsets(self) -> List<Int> {
+  List.filled_by(@rear_axles.size + 1, axle => @rear_axles[..axle].sum(each => each.spacing.units))
+}
+
 pub fn Truck.weight(self) -> Kilonewtons { @front_weight + @rear_axles.sum(axle => axle.weight) }
 
 // Supports are numbered from 0, which is the left abutment.

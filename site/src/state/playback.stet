@@ -23,6 +23,10 @@ pub live trucks = if @case is some(case) and @frame is some(frame) {
   []
 }
 
+pub live stage = @frame?.stage else 0
+pub live review = planner.reviews.get(@case_index)?.get(@stage)
+pub live earlier_stages = @case.map(shown => shown.stages_before(@stage)) else []
+
 pub fn show_last_stage() { @chosen_frame = none }
 
 pub fn show_case(index: Size) {

@@ -1,6 +1,8 @@
 // The drawings of the moment that's on show.
+import ../drawing/curve { Axis }
 import ../drawing/deck { Deck, TruckInLane }
 import ../drawing/deck_layout { DeckLayout }
+import ../drawing/diagram { Chart, Diagram, Legend }
 import ../drawing/scale { Scale }
 import ../state/planner
 import ../state/playback
@@ -23,6 +25,7 @@ live width = F64(
 pub view StageView() {
   live project = planner.site.project
   live layout = DeckLayout(Scale(@width, @project.length()), @project.lanes)
+  live axis = Axis(250.0, @project, planner.reviews.flat_map(stages => stages))
 
   <Deck project={@project} layout={@layout} role="group" aria-label="The deck">
     for parked in playback.trucks key parked.truck.id {
@@ -31,4 +34,13 @@ pub view StageView() {
       </g>
     }
   </Deck>
+  <Diagram
+    aria-label="Bending along the bridge"
+    project={@project}
+    chart={Chart { scale: @layout.scale, axis: @axis }}
+    trucks={playback.trucks}
+    earlier={playback.earlier_stages}
+    swings={playback.review?.swings else []}
+  />
+  <Legend/>
 }
