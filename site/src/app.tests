@@ -1,4 +1,4 @@
-import test_tabs { css, open_tab }
+import test_tabs { becomes_true, css, open_tab, wait }
 import ./model/fixtures { span }
 import ./model/project
 import ./pages { drawing_width, finish_search, open_project, pinned_span, simple_span, two_cases }
@@ -72,4 +72,42 @@ test "the diagram has the bending of this stage and of those before" {
   expect read_line(tab, ".diagram .bending + .earlier") == ["0: 00", "14: 420", "20: 00"]
   expect tab.texts(css(".diagram .figure")) == ["900"]
   expect number(tab, ".diagram .goal", "cy") == number(tab, ".diagram .reading", "cy")
+}
+
+test "a stage's button shows its trucks and its bending" {
+  tab = open_project(pinned_span())
+  expect tab.texts(css(".stages small")) == ["+ T1", "+ T2", "+ T3"]
+  tab.click("Stage 1.2")
+  expect tab.texts(css(".truck text")) == ["T1", "T2"]
+  expect tab.texts(css(".diagram .figure, .moment")) == ["700", "Stage 1.2: hold for readings"]
+}
+
+test "the slider goes through the sampled positions" {
+  tab = open_project(pinned_span())
+
+  // T1 takes 29 frames, and T2 is then 6 steps of half a metre along.
+  tab.type("Sampled position", "35")
+  expect tab.texts(css(".diagram .figure, .moment"))
+    == ["450", "Stage 1.2: T2 driving on, at 3.00 m"]
+}
+
+test "Play starts from an empty deck, holds at each stage, and stops at the end" {
+  tab = open_project(pinned_span())
+  tab.click("Play")
+  expect tab.texts(css(".diagram .figure")) == ["0"]
+  for stage in 1..=3 {
+    expect becomes_true(5s, () => tab.is_visible("Stage 1.{stage}: hold for readings"))
+  }
+
+  wait(1s)
+  expect tab.is_visible("Play") and tab.texts(css(".diagram .figure")) == ["900"]
+}
+
+test "choosing a stage stops the playing" {
+  tab = open_project(pinned_span())
+  tab.click("Play")
+  wait(500ms)
+  tab.click("Stage 1.2")
+  wait(3s)
+  expect tab.is_visible("Play") and tab.is_visible("Stage 1.2: hold for readings")
 }

@@ -14,6 +14,11 @@ pub data LoadCase { goals: List<Id>, arrivals: List<Placement>, stage_sizes: Lis
 // The trucks that are on the deck at a stage.
 pub fn LoadCase.stage(self, index: Size) -> [Placement] { @arrivals[..@stage_sizes[index]] }
 
+// The trucks that drive on in a stage.
+pub fn LoadCase.newcomers(self, index: Size) -> [Placement] {
+  @stage(index)[if index == 0 { 0 } else { @stage_sizes[index - 1] }..]
+}
+
 pub fn LoadCase.stages_before(self, index: Size) -> List<List<Placement>> {
   List.filled_by(index, earlier => @stage(earlier))
 }

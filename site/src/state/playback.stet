@@ -3,11 +3,16 @@ import ../model/project { Id }
 import ../model/timeline
 import ./planner
 
+const crossing_time_ms = 2500.0
+const pause_for_reading = 900ms
+
 // A load case is remembered by one of its targets, which outlasts a new search.
 var chosen_section: Id? = none
 
 // None is the end of the case.
 var chosen_frame: Size? = none
+
+pub var is_playing = false
 
 pub live case_index =
   planner.cases.find_where(case => case.goals.any(id => @chosen_section == id)) else 0
@@ -27,7 +32,9 @@ pub live stage = @frame?.stage else 0
 pub live review = planner.reviews.get(@case_index)?.get(@stage)
 pub live earlier_stages = @case.map(shown => shown.stages_before(@stage)) else []
 
-pub fn show_last_stage() { @chosen_frame = none }
+pub fn show_last_stage() { (@chosen_frame, @is_playing) = (none, false) }
+
+pub fn show_frame(index: Size) { (@chosen_frame, @is_playing) = (index, false) }
 
 pub fn show_case(index: Size) {
   @chosen_section = planner.cases[index].goals[0]
@@ -37,4 +44,35 @@ pub fn show_case(index: Size) {
 pub fn show_stage(index: Size, stage: Size) {
   show_case(index)
   @chosen_frame = @film.find_where(frame => frame.stage == stage and frame.is_reading)
+}
+
+pub fn toggle_playing() {
+  if @film.is_empty() { return }
+  if not @is_playing and @position == @film.size - 1 { @chosen_frame = 0 }
+  @is_playing = not @is_playing
+}
+
+// Plays to the end of the case. Frames are skipped to keep the pace, but never one that's a
+// reading.
+task play {
+  run while @is_playing
+
+  project = planner.site.project
+  frame_ms = crossing_time_ms * F64(project.sample_step.units) / F64(project.length())
+  var last_time = await Window.next_frame(), unplayed_ms = 0.0
+  while @position < @film.size - 1 {
+    now = await Window.next_frame()
+    unplayed_ms += min(now - last_time, 100.0)
+    last_time = now
+    while unplayed_ms >= frame_ms and @position < @film.size - 1 {
+      unplayed_ms -= frame_ms
+      @chosen_frame = @position + 1
+      if @film[@position].is_reading {
+        await sleep(pause_for_reading)
+        unplayed_ms = 0.0
+      }
+    }
+  }
+
+  @is_playing = false
 }

@@ -2,6 +2,7 @@
 import widgets/tabs
 import ../state/planner
 import ../state/playback
+import ./stage_bar { StageBar }
 import ./stage_view { StageView }
 import ./wording
 import ./targets { Targets }
@@ -17,7 +18,10 @@ pub view PlanView() {
     <Targets/>
     <section class="panel" aria-label="Load case">
       if not planner.cases.is_empty() { <CaseTabs/> }
-      <tabs.Panel id="cases"><StageView/></tabs.Panel>
+      <tabs.Panel id="cases">
+        <StageView/>
+        if playback.case is some(case) { <StageBar case={case}/> }
+      </tabs.Panel>
     </section>
   </div>
 }

@@ -18,6 +18,10 @@ pub fn placement(parked: Placement) -> Text {
   "{parked.truck.name} in lane {parked.lane + 1} from the {parked.end.name}, front axle at {metres(parked.front)}"
 }
 
+pub fn truck_names(trucks: [Placement]) -> Text {
+  trucks.map(parked => parked.truck.name).join(", ")
+}
+
 pub fn section_name(project: Project, id: Id) -> Text {
   project.sections.first_where(section => section.id == id)?.name else "a removed section"
 }

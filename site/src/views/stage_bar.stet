@@ -1,0 +1,49 @@
+// The controls that step or play through a load case.
+import icons { Icon }
+import ../model/plan { LoadCase }
+import ../state/playback
+import ./wording
+
+pub view StageBar(case: LoadCase) {
+  <div class="stage-bar">
+    <button class="primary play" on.click={playback.toggle_playing()}>
+      if playback.is_playing {
+        <Icon name={icons.pause}/>"Pause"
+      } else {
+        <Icon name={icons.play}/>"Play"
+      }
+    </button>
+    <div class="stages" role="group" aria-label="Stages">
+      for stage in 0..case.stage_sizes.size {
+        number = wording.stage_number(playback.case_index, stage)
+        <button
+          aria-label="Stage {number}"
+          aria-pressed={stage == playback.stage}
+          on.click={playback.show_stage(playback.case_index, stage)}
+        >
+          <strong>{number}</strong>
+          <small>"+ {wording.truck_names(case.newcomers(stage))}"</small>
+        </button>
+      }
+    </div>
+    <div class="scrubber">
+      <small class="moment">{moment(case)}</small>
+      <input
+        type="range"
+        aria-label="Sampled position"
+        aria-valuetext={moment(case)}
+        min="0"
+        max={playback.film.size - 1}
+        value={playback.position}
+        on.input={playback.show_frame(value)}
+      />
+    </div>
+  </div>
+}
+
+fn moment(case: LoadCase) -> Text {
+  frame = playback.frame else return ""
+  number = wording.stage_number(playback.case_index, frame.stage)
+  if frame.is_reading { return "Stage {number}: hold for readings" }
+  "Stage {number}: {case.arrivals[frame.arrival].truck.name} driving on, at {wording.metres(frame.front)}"
+}
