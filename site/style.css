@@ -4,9 +4,18 @@
 
 :root { --font-size: 14px; --radius: 8px }
 
-.app { min-height: 100dvh; background: var(--sidebar) }
+.app {
+  display: grid;
+  grid-template: "bar bar" auto "setup main" 1fr / 26rem minmax(0, 1fr);
+  min-height: 100dvh;
+  background: var(--sidebar);
+}
 
 .top-bar {
+  grid-area: bar;
+  position: sticky;
+  top: 0;
+  z-index: 5;
   display: flex;
   align-items: center;
   gap: 0.35rem;
@@ -28,7 +37,7 @@
   white-space: nowrap;
 }
 
-main { display: grid; grid-template-columns: minmax(0, 1fr); align-content: start; gap: 0.6rem; padding: 0.75rem 1.25rem 2rem }
+main { grid-area: main; display: grid; grid-template-columns: minmax(0, 1fr); align-content: start; gap: 0.6rem; padding: 0.75rem 1.25rem 2rem }
 
 /* A section's letter, which is also on its flag in the drawing. */
 .letter {
@@ -56,3 +65,38 @@ main { display: grid; grid-template-columns: minmax(0, 1fr); align-content: star
 .paint-5 { --paint: #b9a0f0 }
 .paint-6 { --paint: #f39ac6 }
 .paint-7 { --paint: #cbd65a }
+
+.setup {
+  grid-area: setup;
+  position: sticky;
+  top: 3.25rem;
+  display: grid;
+  grid-template-rows: auto minmax(0, 1fr);
+  height: calc(100dvh - 3.25rem);
+  border-right: 1px solid var(--border);
+  background: var(--background);
+}
+.setup [role="tablist"] { padding: 0.5rem 1rem 0 }
+.setup [role="tabpanel"] {
+  display: grid;
+  grid-template-columns: minmax(0, 1fr);
+  align-content: start;
+  gap: 0.65rem;
+  overflow-y: auto;
+  margin: 0;
+  padding: 0.85rem 1rem 1.5rem;
+}
+.setup h3 { margin: 0.6rem 0 0; font-size: 1rem }
+input:invalid { border-color: var(--destructive) }
+.hint { margin: 0; color: var(--muted-foreground); font-size: 0.9rem }
+.fields { display: grid; grid-template-columns: 1fr 1fr; gap: 0.45rem 0.6rem }
+.fields.three { grid-template-columns: 1fr 1fr 1fr }
+input.title { flex: 1; width: 0; padding-inline: 0.35rem; border-color: transparent; background: none; box-shadow: none; font-weight: 600 }
+input.title:is(:hover, :focus) { border-color: var(--input) }
+.swatch { display: inline-block; flex: none; width: 1.1rem; height: 0.8rem; border-radius: 3px; background: var(--paint) }
+
+@media screen and (width <= 1000px) {
+  .app { grid-template: "bar" auto "main" auto "setup" 1fr / minmax(0, 1fr) }
+  main { padding: 0.5rem 1rem 1rem }
+  .setup { position: static; height: auto; border-top: 1px solid var(--border); border-right: 0 }
+}

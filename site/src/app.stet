@@ -1,14 +1,58 @@
 // Plans where to park weighed trucks for a bridge's load test.
 import icons { Icon }
+import widgets/shortcuts { Command }
+import widgets/toasts
+import widgets/tooltips
+import ./setup/setup { Setup }
 import ./state/workspace
 import ./views/plan_view { PlanView }
 
+type Shortcut = undo | redo
+
+const commands: List<Command<Shortcut>> = [
+  Command { id: :undo, label: "Undo", keys: "mod+z" },
+  Command { id: :redo, label: "Redo", keys: "mod+shift+z" },
+]
+
 view Page() {
-  <div class="app">
-    <header class="top-bar">
-      <h1><Icon name={icons.truck}/>"Bridge Load Test Positions"</h1>
-      <span class="project-name">{workspace.project.name}</span>
-    </header>
+  var listener = shortcuts.Listener()
+
+  <div
+    class="app"
+    on.keydown={match @listener.press(event, commands) else return {
+      :undo => workspace.undo_change()
+      :redo => workspace.redo_change()
+    }}
+  >
+    <TopBar/>
+    <Setup/>
     <main><PlanView/></main>
+    <toasts.ToastList/>
+    <tooltips.Tooltips/>
   </div>
+}
+
+view TopBar() {
+  <header class="top-bar">
+    <h1><Icon name={icons.truck}/><span>"Bridge Load Test Positions"</span></h1>
+    <span class="project-name">{workspace.project.name}</span>
+    <button
+      class="ghost icon"
+      aria-label="Undo"
+      data-tip="Undo"
+      disabled={not workspace.can_undo}
+      on.click={workspace.undo_change()}
+    >
+      <Icon name={icons.undo_2}/>
+    </button>
+    <button
+      class="ghost icon"
+      aria-label="Redo"
+      data-tip="Redo"
+      disabled={not workspace.can_redo}
+      on.click={workspace.redo_change()}
+    >
+      <Icon name={icons.redo_2}/>
+    </button>
+  </header>
 }

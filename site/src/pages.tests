@@ -41,6 +41,12 @@ pub fn finish_search(tab: BrowserTab) {
   expect becomes_true(10s, () => not tab.is_visible("Searching…"))
 }
 
+pub fn enter(tab: BrowserTab, label: Str, text: Str) {
+  tab.type(label, text)
+  tab.press("enter")
+  finish_search(tab)
+}
+
 pub fn saved_project(tab: BrowserTab) -> Project {
   json.decode<Project>(tab.stored(:local, "project") else "")
 }

@@ -96,7 +96,22 @@ pub data Project {
   sample_step: SampleStep = 0.5,
   stage_rise: StageRise = 40,
   seed: u32 = 0,
-} where 1 <= spans.size <= max_spans and trucks.size <= max_trucks and sections.size <= max_sections
+}
+  where 1 <= spans.size <= max_spans
+    and trucks.size <= max_trucks
+    and sections.size <= max_sections
+    and are_distinct(trucks.map(truck => truck.id))
+    and are_distinct(trucks.map(truck => truck.name))
+    and are_distinct(sections.map(section => section.id))
+    and are_distinct(blocks.map(block => block.id))
+
+fn are_distinct<T: Equal>(items: [T]) -> Bool {
+  for index, item in items {
+    if items[..index].has(item) { return false }
+  }
+
+  true
+}
 
 pub Sense is Json
 pub End is Json

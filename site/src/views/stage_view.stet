@@ -19,7 +19,7 @@ task follow_window {
 
 // About the width that the style sheet gives the drawings, so that their text is a readable size.
 live width = F64(
-  (if @window_width > 1000 { @window_width - 440 } else { @window_width - 30 }).clamp(340, 1400)
+  (if @window_width > 1000 { @window_width - 400 } else { @window_width - 30 }).clamp(340, 1400)
 )
 
 pub view StageView() {

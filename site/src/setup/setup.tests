@@ -1,0 +1,73 @@
+import test_tabs { css, open_tab }
+import ../model/project { Axle, Span }
+import ../pages { enter, finish_search, open_project, pinned_span, saved_project, simple_span }
+
+with test_tabs
+
+test "a span's fields are saved, and the plan follows them" {
+  tab = open_project(simple_span())
+  enter(tab, "Sagging limit of span 1", "750")
+  expect tab.texts(css(".percent")) == ["75%"]
+  tab.click("Add a span")
+  enter(tab, "Length of span 2", "12.5")
+  enter(tab, "Stiffness of span 2", "0.8")
+  enter(tab, "Hogging limit of span 2", "640")
+  tab.click("Remove span 1")
+  tab.reload()
+  expect saved_project(tab).spans
+    == [Span { length: 12.5, stiffness: 0.8, sagging_limit: 750, hogging_limit: 640 }]
+  expect tab.value("Length of span 1") == "12.50" and tab.is_disabled("Remove span 1")
+}
+
+test "a number that's out of range, or isn't one, changes nothing" {
+  tab = open_project(simple_span())
+  for typed in ["1.99", "151", "-20", "abc", ""] { enter(tab, "Length of span 1", typed) }
+
+  enter(tab, "Sagging limit of span 1", "0")
+  expect saved_project(tab) == simple_span() and tab.is_disabled("Undo")
+}
+
+test "a truck's axles are entered one by one, and add up" {
+  tab = open_project(simple_span())
+  tab.click("Trucks")
+  tab.click("Add an axle to T2")
+  tab.click("Add an axle to T2")
+  enter(tab, "Weight of axle 1 of T2", "61.5")
+  enter(tab, "Weight of axle 2 of T2", "90")
+  enter(tab, "Spacing of axle 2 of T2", "4.2")
+  expect tab.texts(css(".gross")) == ["100.0 kN", "251.5 kN", "100.0 kN"]
+  tab.click("Take an axle off T2")
+  expect saved_project(tab).trucks[1].rear_axles == [Axle { spacing: 4.2, weight: 90 }]
+}
+
+test "two trucks can't have the same name" {
+  tab = open_project(simple_span())
+  tab.click("Trucks")
+  enter(tab, "Name of truck 2", " T1 ")
+  expect tab.is_visible("Another truck is already called T1.")
+  expect tab.value("Name of truck 2") == "T2"
+  enter(tab, "Name of truck 2", "Red Volvo")
+  expect saved_project(tab).trucks.map(truck => truck.name) == ["T1", "Red Volvo", "T3"]
+}
+
+test "removing a truck takes its pin too, and Undo brings both back" {
+  tab = open_project(pinned_span())
+  tab.click("Trucks")
+  tab.click("Remove T2")
+  finish_search(tab)
+  expect tab.texts(css(".percent")) == ["55%"] and saved_project(tab).pins.size == 2
+  tab.click("Undo")
+  expect saved_project(tab) == pinned_span()
+  tab.press("control+shift+z")
+  expect saved_project(tab).trucks.size == 2
+}
+
+test "a change in another tab is searched here too, and can't be undone from here" {
+  tab = open_project(simple_span())
+  enter(tab, "Project name", "Mine")
+  other = open_tab("/")
+  enter(other, "Sagging limit of span 1", "750")
+  finish_search(tab)
+  expect tab.texts(css(".percent")) == ["75%"] and tab.is_disabled("Undo")
+  expect saved_project(tab).name == "Mine"
+}
