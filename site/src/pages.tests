@@ -47,6 +47,11 @@ pub fn enter(tab: BrowserTab, label: Str, text: Str) {
   finish_search(tab)
 }
 
+pub fn choose(tab: BrowserTab, label: Str, option: Str) {
+  tab.type(label, option)
+  finish_search(tab)
+}
+
 pub fn saved_project(tab: BrowserTab) -> Project {
   json.decode<Project>(tab.stored(:local, "project") else "")
 }

@@ -1,6 +1,6 @@
 // The changes to a project that take more than setting a field.
 import ./examples
-import ./project { Axle, Id, Metres, Project, Section, Truck, support_at }
+import ./project { Axle, Block, Id, Lane, Metres, Project, Section, Truck, support_at }
 
 fn unused_id(used: [Id]) -> Id {
   var id = 1
@@ -58,6 +58,11 @@ pub fn add_section(edit project: Project) {
   free = usual.first_where(each => not project.sections.any(section => section.at == each.at))
   project.sections.push(free
     else Section { id, name: "Section {id}", at: Metres.units(usual[0].at.units / 2) })
+}
+
+pub fn add_block(edit project: Project, from: Int, to: Int, lane: Lane?) {
+  id = unused_id(project.blocks.map(block => block.id))
+  project.blocks.push(Block { id, from: Metres.units(from), to: Metres.units(to), lane })
 }
 
 // Pins go with their truck or their target, so that a new one that gets the same id starts clean.

@@ -6,7 +6,7 @@ import ./parts { AddButton, Field, Item }
 pub view BridgeForm() {
   live spans = workspace.project.spans
 
-  <Field label="Name" unit="">
+  <Field label="Name">
     <input
       aria-label="Project name"
       value={workspace.project.name}

@@ -1,8 +1,13 @@
 // The pieces that the setup forms are made of.
 import icons { Icon }
 
-pub view Field(label: Str, unit: Str, children: view()) {
-  <label class="field"><span>"{label} " <small>{unit}</small></span>children()</label>
+pub view Field(label: Str, unit: Str = "", children: view()) {
+  <label class="field">
+    <span>
+      "{label} " if not unit.is_empty() { <small class="muted">"({unit})"</small> }
+    </span>
+    children()
+  </label>
 }
 
 // One span, truck, section or block. `name` says which, to a screen reader.

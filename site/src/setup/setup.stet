@@ -1,11 +1,15 @@
 // The side panel, where the engineer describes the test.
 import widgets/tabs
 import ./bridge_form { BridgeForm }
+import ./sections_form { SectionsForm }
+import ./site_form { SiteForm }
 import ./trucks_form { TrucksForm }
 
 table Part | label: Str {
   bridge   | "Bridge"
   trucks   | "Trucks"
+  sections | "Targets"
+  site     | "Site"
 }
 
 var part = Part.bridge
@@ -25,6 +29,8 @@ pub view Setup() {
       match @part {
         :bridge => <BridgeForm/>
         :trucks => <TrucksForm/>
+        :sections => <SectionsForm/>
+        :site => <SiteForm/>
       }
     </tabs.Panel>
   </aside>

@@ -1,6 +1,8 @@
 import test_tabs { css, open_tab }
-import ../model/project { Axle, Span }
-import ../pages { enter, finish_search, open_project, pinned_span, saved_project, simple_span }
+import ../model/project { Axle, Block, Project, Section, Span }
+import ../pages {
+  choose, enter, finish_search, open_project, pinned_span, saved_project, simple_span,
+}
 
 with test_tabs
 
@@ -70,4 +72,77 @@ test "a change in another tab is searched here too, and can't be undone from her
   finish_search(tab)
   expect tab.texts(css(".percent")) == ["75%"] and tab.is_disabled("Undo")
   expect saved_project(tab).name == "Mine"
+}
+
+test "a section's fields are saved, and a blank one is none" {
+  tab = open_project(simple_span())
+  tab.click("Targets")
+  tab.click("Add a section")
+  enter(tab, "Name of section B", "Gauge 7")
+  enter(tab, "Position of section B", "9.5")
+  enter(tab, "Target of section B", "120")
+  choose(tab, "Sense of section B", "Hogging")
+  enter(tab, "Sagging limit of section B", "475")
+  enter(tab, "Hogging limit of section B", "300")
+  expect saved_project(tab).sections[1] == Section {
+    id: 2,
+    name: "Gauge 7",
+    at: 9.5,
+    sense: :hogging,
+    target: 120,
+    sagging_limit: 475,
+    hogging_limit: 300,
+  }
+
+  enter(tab, "Target of section B", "")
+  expect tab.texts(css(".target .name")) == ["Middle"]
+  expect tab.count(css(".target.missed")) == 1
+  enter(tab, "Sagging limit of section B", "")
+  expect tab.texts(css(".percent")) == ["100%"]
+}
+
+test "a target that can't be met as it's entered says why" {
+  tab = open_project(simple_span())
+  tab.click("Targets")
+  enter(tab, "Target of section A", "2001")
+  expect tab.is_visible("This target is above the sagging limit here, which is 2,000 kN·m.")
+  enter(tab, "Position of section A", "20.01")
+  expect tab.is_visible("This is off the deck, which ends at 20.00 m.")
+  expect tab.texts(css(".percent")) == ["0%"]
+}
+
+test "the site's rules are saved, and the plan keeps them" {
+  tab = open_project(simple_span(target: 2000))
+  tab.click("Site")
+  choose(tab, "Lanes", "1")
+  choose(tab, "Drive on from", "The right end only")
+  enter(tab, "Minimum spacing", "6")
+  enter(tab, "Check a drive every", "1")
+  enter(tab, "Preferred rise in a stage", "50")
+  expect saved_project(tab) == Project {
+    ..simple_span(target: 2000),
+    lanes: 1,
+    access: :right,
+    gap: 6,
+    sample_step: 1,
+    stage_rise: 50,
+  }
+
+  // The best is at 4 m, 10 m and 16 m, which gives 900 kN·m.
+  expect tab.texts(css(".percent")) == ["45%"]
+  expect tab.count(css(".truck[aria-label*='lane 1 from the right']")) == 3
+}
+
+test "an area can be blocked by its numbers" {
+  tab = open_project(simple_span())
+  tab.click("Site")
+  tab.click("Add a blocked area")
+  enter(tab, "End of area 1", "20")
+  expect tab.texts(css(".percent")) == ["0%"]
+  enter(tab, "Start of area 1", "3")
+  choose(tab, "Lane of area 1", "2")
+  tab.click("Trucks may drive across area 1")
+  finish_search(tab)
+  expect saved_project(tab).blocks == [Block { id: 1, from: 3, to: 20, lane: 1, can_cross: false }]
+  expect tab.texts(css(".block text")) == ["Closed"]
 }

@@ -1,8 +1,8 @@
 // How figures and places are put into words, on the screen and on the field sheet.
 import ../model/placement { Placement }
 import ../model/plan { LoadCase }
-import ../model/project { Id, Metres, Project }
-import ../model/site { per_kilo }
+import ../model/project { Id, Metres, Project, Section }
+import ../model/site { check_at, per_kilo }
 
 // Whole kN·m, rounded toward zero so that a near miss never reads as its target.
 pub fn kilo(bending: Int) -> Text { (bending / per_kilo).with_commas().replace("-", "−") }
@@ -31,6 +31,18 @@ pub fn case_title(project: Project, case: LoadCase) -> Text {
     .filter(section => case.goals.has(section.id))
     .map(section => section.name)
     .join(" + ")
+}
+
+// What's wrong with a section as it's entered, which no search could get round.
+pub fn section_problem(project: Project, section: Section) -> Text? {
+  if section.at.units > project.length() {
+    return "This is off the deck, which ends at {metres(project.length())}."
+  }
+
+  target = try section.target
+  limit = check_at(project, section.at.units).limit(section.sense)
+  if target * per_kilo <= limit { return none }
+  "This target is above the {section.sense.name} limit here, which is {kilo(limit)} kN·m."
 }
 
 expect kilo(2_399_999) == "2,399" and kilo(-1_500_000) == "−1,500" and kilo(-400) == "0"

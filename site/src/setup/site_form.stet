@@ -1,0 +1,109 @@
+import icons { Icon }
+import ../model/editing
+import ../model/project { Access, Block, max_lanes }
+import ../state/workspace { change }
+import ./parts { Field, Item }
+
+pub view SiteForm() {
+  live project = workspace.project
+
+  <div class="fields">
+    <Field label="Lanes">
+      <select aria-label="Lanes" value={@project.lanes} on.change={change(it => it.lanes = value)}>
+        for count in 1..=max_lanes { <option value="{count}">"{count}"</option> }
+      </select>
+    </Field>
+    <Field label="Drive on from">
+      <select
+        aria-label="Drive on from"
+        value={@project.access}
+        on.change={change(it => it.access = value)}
+      >
+        for access in Access.all { <option value={access.name}>{access.label}</option> }
+      </select>
+    </Field>
+    <Field label="Minimum spacing" unit="m">
+      <input
+        inputmode="decimal"
+        aria-label="Minimum spacing"
+        value={@project.gap}
+        on.change={change(it => it.gap = value)}
+      />
+    </Field>
+    <Field label="Check a drive every" unit="m">
+      <input
+        inputmode="decimal"
+        aria-label="Check a drive every"
+        value={@project.sample_step}
+        on.change={change(it => it.sample_step = value)}
+      />
+    </Field>
+  </div>
+  <p class="hint">
+    "Spacing is between the nearest axles of two trucks in a lane, so allow for their overhangs."
+  </p>
+  <Field label="Preferred rise in a stage" unit="% of target">
+    <input
+      inputmode="numeric"
+      aria-label="Preferred rise in a stage"
+      value={@project.stage_rise}
+      on.change={change(it => it.stage_rise = value)}
+    />
+  </Field>
+  <p class="hint">
+    "A smaller rise gives gentler stages, and more of them. If one truck alone adds more, the plan says so."
+  </p>
+
+  <h3>"Blocked areas"</h3>
+  for index, block in @project.blocks key block.id { <BlockItem index={index} block={block}/> }
+  <button on.click={change(it => editing.add_block(edit it, 0, 200, none))}>
+    <Icon name={icons.plus}/>"Add a blocked area"
+  </button>
+}
+
+view BlockItem(index: Size, block: Block) {
+  name = "area {index + 1}"
+
+  <Item name={name} on.remove={change(it => _ = it.blocks.remove(index))}>
+    view heading() { <strong>"Area {index + 1}"</strong> }
+    <div class="fields three">
+      <Field label="From" unit="m">
+        <input
+          inputmode="decimal"
+          aria-label="Start of {name}"
+          value={block.from}
+          on.change={change(it => it.blocks[index].from = value)}
+        />
+      </Field>
+      <Field label="To" unit="m">
+        <input
+          inputmode="decimal"
+          aria-label="End of {name}"
+          value={block.to}
+          on.change={change(it => it.blocks[index].to = value)}
+        />
+      </Field>
+      <Field label="Lane">
+        <select
+          aria-label="Lane of {name}"
+          value={block.lane}
+          on.change={change(it => it.blocks[index].lane = value)}
+        >
+          <option value="">"All"</option>
+          for lane in 0..max(workspace.project.lanes, (block.lane else 0) + 1) {
+            <option value="{lane}">"{lane + 1}"</option>
+          }
+        </select>
+      </Field>
+    </div>
+    <label>
+      <input
+        type="checkbox"
+        aria-label="Trucks may drive across {name}"
+        checked={block.can_cross}
+        on.change={change(it => it.blocks[index].can_cross = checked)}
+      />
+      "Trucks may drive across it"
+    </label>
+  </Item>
+}
