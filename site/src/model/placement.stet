@@ -2,8 +2,11 @@
 import ./beam { Influence }
 import ./project { Block, End, Lane, Truck }
 
+pub const leftmost_front = -12_000
+pub const rightmost_front = 132_000
+
 // A distance from the left abutment, which reaches a truck's length beyond the longest deck.
-pub type Front = Int where -12_000 <= it <= 132_000
+pub type Front = Int where leftmost_front <= it <= rightmost_front
 
 // `front` is where the front axle is.
 pub data Placement { truck: Truck, lane: Lane, end: End, front: Front }

@@ -1,5 +1,6 @@
 // Finds an arrangement around the trucks that the engineer has pinned.
 import random
+import ../model/pinning
 import ../model/placement { Placement }
 import ../model/plan
 import ../model/project { Pin }
@@ -37,8 +38,8 @@ fn pins_with_room(site: Site, goal: Goal, edit broken: List<BrokenPin>) -> List<
   for pin in site.project.pins {
     if pin.section != goal.section { continue }
     truck = site.project.trucks.first_where(each => each.id == pin.truck) else continue
-    placement = Placement { truck, lane: pin.lane, end: pin.end, front: pin.front.units }
-    match clash(site, held, placement) {
+    placement = pinning.placement_of(pin, truck)
+    match pinning.clash(site, held.map(each => each.placement), placement) {
       some(reason) => broken.push(BrokenPin { pin, reason })
       none => held.push(Held { pin, placement })
     }
@@ -46,14 +47,4 @@ fn pins_with_room(site: Site, goal: Goal, edit broken: List<BrokenPin>) -> List<
 
   held.sort_by(each => -each.placement.travel(site.project.length()))
   held
-}
-
-fn clash(site: Site, held: [Held], next: Placement) -> Refusal? {
-  if rules.lack_of_room(site, [], next) is some(reason) { return reason }
-  for other in held {
-    if rules.lack_of_room(site, [copy next], other.placement) is none { continue }
-    if rules.lack_of_room(site, [other.placement], next) is some(reason) { return reason }
-  }
-
-  none
 }

@@ -6,3 +6,4 @@
 .results.stale { opacity: 0.55 }
 
 .case-tabs { padding: 0.25rem 0.75rem 0 }
+.panel h3 { margin: 0; padding: 0.7rem 0.85rem 0.4rem; font-size: 1rem }

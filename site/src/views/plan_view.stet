@@ -2,6 +2,8 @@
 import widgets/tabs
 import ../state/planner
 import ../state/playback
+import ./notices { BrokenPins }
+import ./order_table { OrderTable }
 import ./stage_bar { StageBar }
 import ./stage_view { StageView }
 import ./wording
@@ -23,6 +25,13 @@ pub view PlanView() {
         if playback.case is some(case) { <StageBar case={case}/> }
       </tabs.Panel>
     </section>
+    <BrokenPins/>
+    if playback.case is some(case) {
+      <section class="panel" aria-labelledby="order">
+        <h3 id="order">"Loading order for case {playback.case_index + 1}"</h3>
+        <OrderTable case={case}/>
+      </section>
+    }
   </div>
 }
 

@@ -2,7 +2,9 @@
 import ../model/placement { Placement }
 import ../model/plan { LoadCase }
 import ../model/project { Id, Metres, Project, Section }
+import ../model/rules { Refusal }
 import ../model/site { check_at, per_kilo }
+import ../search/pins { BrokenPin }
 
 // Whole kN·m, rounded toward zero so that a near miss never reads as its target.
 pub fn kilo(bending: Int) -> Text { (bending / per_kilo).with_commas().replace("-", "−") }
@@ -43,6 +45,27 @@ pub fn section_problem(project: Project, section: Section) -> Text? {
   limit = check_at(project, section.at.units).limit(section.sense)
   if target * per_kilo <= limit { return none }
   "This target is above the {section.sense.name} limit here, which is {kilo(limit)} kN·m."
+}
+
+pub fn broken_pin(project: Project, broken: BrokenPin) -> Text {
+  pin = broken.pin
+  truck = project.trucks.first_where(each => each.id == pin.truck)?.name else "A truck"
+  place = "{pin.front} m in lane {pin.lane + 1}"
+  "The pin for {truck} at {place}, for {section_name(project, pin.section)}, isn't used: {refusal(broken.reason)}."
+}
+
+fn refusal(reason: Refusal) -> Text {
+  match reason {
+    :not_in_fleet => "there's no such truck"
+    :no_such_lane => "there's no such lane"
+    :end_closed => "trucks can't drive on from that end"
+    :off_deck => "that's off the deck"
+    :blocked => "a blocked area is in the way"
+    :already_on => "that truck is pinned twice"
+    :too_close(other) => "it's too close to {other}, or can't get past it"
+    :overload(at, sense) =>
+      "parking or driving there would exceed the {sense.name} limit at {metres(at)}"
+  }
 }
 
 expect kilo(2_399_999) == "2,399" and kilo(-1_500_000) == "−1,500" and kilo(-400) == "0"

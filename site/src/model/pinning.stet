@@ -1,0 +1,77 @@
+// Making and finding pins.
+import ./placement { Placement }
+import ./project { End, Id, Metres, Pin, Project, Truck }
+import ./rules
+import ./site { Site }
+
+pub fn pin_for(section: Id, parked: Placement) -> Pin {
+  Pin {
+    section,
+    truck: parked.truck.id,
+    lane: parked.lane,
+    end: parked.end,
+    front: Metres.units(parked.front),
+  }
+}
+
+pub fn placement_of(pin: Pin, truck: Truck) -> Placement {
+  Placement { truck, lane: pin.lane, end: pin.end, front: pin.front.units }
+}
+
+pub fn find(project: Project, section: Id, truck: Id) -> Pin? {
+  project.pins.first_where(pin => pin.section == section and pin.truck == truck)
+}
+
+pub fn unpin(edit project: Project, section: Id, truck: Id) {
+  project.pins.retain(pin => pin.section != section or pin.truck != truck)
+}
+
+// The newest pin goes last, so it's the one that gives way in a clash.
+pub fn set(edit project: Project, pin: Pin) {
+  unpin(edit project, pin.section, pin.truck)
+  project.pins.push(pin)
+}
+
+// The same stretch of lane, with the truck coming from this end.
+pub fn facing(parked: Placement, end: End) -> Placement {
+  footprint = parked.footprint()
+  front = if end is :left { footprint.high } else { footprint.low }
+  Placement {
+    ..parked,
+    end,
+    front: front.clamp(placement.leftmost_front, placement.rightmost_front),
+  }
+}
+
+// Moves a truck along, but not so far that its last axle leaves the deck.
+pub fn moved_to(parked: Placement, front: Int, deck_length: Int) -> Placement {
+  reach = deck_length + parked.truck.length() - 25
+  travel = (if parked.end is :left { front } else { deck_length - front }).clamp(25, reach)
+  Placement { ..parked, front: placement.front_after(parked.end, travel, deck_length) }
+}
+
+// The place nearest to `at` where a truck has room beside those that are there.
+pub fn free_place(site: Site, others: [Placement], truck: Truck, at: Int) -> Placement? {
+  fronts = List.filled_by(site.project.length() / 50, index => (index + 1) * 50)
+  for front in fronts.sorted_by(each => (each - at).abs()) {
+    for lane in 0..site.project.lanes {
+      for end in End.all {
+        candidate = Placement { truck: copy truck, lane, end, front }
+        if clash(site, others, candidate) is none { return candidate }
+      }
+    }
+  }
+
+  none
+}
+
+// Why there's no room for `next` among these trucks, in whichever order they drive on.
+pub fn clash(site: Site, others: [Placement], next: Placement) -> rules.Refusal? {
+  if rules.lack_of_room(site, [], next) is some(reason) { return reason }
+  for other in others {
+    if rules.lack_of_room(site, [copy next], other) is none { continue }
+    if rules.lack_of_room(site, [copy other], next) is some(reason) { return reason }
+  }
+
+  none
+}

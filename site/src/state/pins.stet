@@ -1,0 +1,50 @@
+// Pins trucks in the load case that's on show.
+import widgets/toasts
+import ../model/pinning
+import ../model/placement { Placement }
+import ../model/project { Id, Pin, Truck }
+import ./planner
+import ./playback
+import ./workspace
+
+// A case's pins belong to its first goal.
+live section = playback.case?.goals.first()
+
+fn honoured_pin(truck: Id) -> Pin? {
+  pin = try pinning.find(workspace.project, try @section, truck)
+  if planner.broken_pins.any(broken => broken.pin == pin) { none } else { pin }
+}
+
+pub fn is_pinned(parked: Placement) -> Bool { honoured_pin(parked.truck.id) is not none }
+
+// Where a truck is to be. While a search catches up with a new pin, that isn't where the plan has
+// it.
+pub fn intended(parked: Placement) -> Placement {
+  honoured_pin(parked.truck.id).map(pin => pinning.placement_of(pin, parked.truck)) else parked
+}
+
+pub fn pin(parked: Placement) {
+  id = @section else return
+  playback.show_case(playback.case_index)
+  workspace.change(it => pinning.set(edit it, pinning.pin_for(id, parked)))
+}
+
+pub fn toggle(parked: Placement) {
+  if honoured_pin(parked.truck.id) is some(held) { remove(held) } else { pin(parked) }
+}
+
+pub fn remove(held: Pin) {
+  workspace.change(it => pinning.unpin(edit it, held.section, held.truck))
+}
+
+pub fn remove_all() { workspace.change(it => it.pins.clear()) }
+
+// Pins a truck that the case doesn't use, as near to its first section as there's room.
+pub fn bring_on(truck: Truck) {
+  case = playback.case else return
+  at = planner.site.project.sections.first_where(each => each.id == case.goals[0])?.at.units else 0
+  match pinning.free_place(planner.site, case.arrivals.map(intended), truck, at) {
+    some(place) => pin(place)
+    none => toasts.show("There's no room on the deck for {truck.name}.", kind: :warning)
+  }
+}

@@ -1,0 +1,2 @@
+.notice { display: flex; align-items: center; justify-content: space-between; gap: 0.75rem; padding-block: 0.5rem }
+.notice button { flex: none }

@@ -1,0 +1,69 @@
+import test_tabs { css }
+import ../model/project { Pin, Project }
+import ../pages {
+  enter, finish_search, open_project, pin, pinned_span, saved_project, simple_span, two_cases,
+}
+
+with test_tabs
+
+test "the table lists the trucks in the order that they drive on" {
+  tab = open_project(Project { ..pinned_span(), stage_rise: 80 })
+  expect tab.texts(css(".order tbody td:nth-child(-n + 2)"))
+    == ["1.1", "T1", "1.1", "T2", "1.2", "T3"]
+  expect ["T1", "T2", "T3"].map(name => tab.value("Front axle of {name}"))
+    == ["14.00", "8.00", "4.00"]
+}
+
+test "typing a position pins the truck there, and the others make up the target" {
+  tab = open_project(simple_span())
+  enter(tab, "Front axle of T2", "6.4")
+  expect saved_project(tab).pins.map(each => (each.truck, each.front)) == [(2, 6.4)]
+  expect tab.count(css(".truck[aria-label^=T2][aria-label$='at 6.40 m']")) == 1
+  expect tab.texts(css(".percent")) == ["100%"]
+  expect tab.texts(css(".order [aria-pressed=true]")) == ["Pinned"]
+  tab.click("Pin T2")
+  expect saved_project(tab).pins.is_empty()
+}
+
+test "changes that are made before the search catches up all count" {
+  tab = open_project(pinned_span())
+  tab.type("Lane for T3", "2")
+  tab.type("End for T3", "The right")
+  enter(tab, "Front axle of T3", "12")
+  expect saved_project(tab).pins[2] == Pin { section: 1, truck: 3, lane: 1, end: :right, front: 12 }
+}
+
+test "a pin that can't be used says why, and can be removed" {
+  tab = open_project(pinned_span())
+  enter(tab, "Front axle of T3", "6")
+  expect tab.texts(css("[role=alert] span")) == [
+    "The pin for T3 at 6.00 m in lane 1, for Middle, isn't used: it's too close to T2, or can't get past it.",
+  ]
+  expect tab.attribute("Pin T3", "aria-pressed") == "false"
+  tab.click("Remove this pin")
+  finish_search(tab)
+  expect saved_project(tab).pins == [pin(1, 14), pin(2, 8)]
+    and not tab.is_visible("Remove this pin")
+}
+
+test "a pin can't get a truck past a limit" {
+  tab = open_project(Project {
+    ..simple_span(target: 400, limit: 499),
+    pins: [pin(1, 18)],
+    lanes: 1,
+  })
+
+  expect tab.has_text(css("[role=alert]"), "would exceed the sagging limit at 10.00 m")
+  expect tab.texts(css(".diagram .figure")) == ["400"]
+}
+
+test "a spare truck is pinned in the case that's on show, which stays on show" {
+  tab = open_project(two_cases())
+  tab.click("Case 2: East")
+  tab.click("Bring on T1")
+  finish_search(tab)
+  expect saved_project(tab).pins[2] == Pin { section: 2, truck: 1, lane: 0, end: :left, front: 30 }
+  expect tab.is_visible("Loading order for case 2")
+  tab.click("Remove the pins of every case")
+  expect saved_project(tab).pins.is_empty()
+}
