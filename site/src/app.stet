@@ -4,14 +4,16 @@ import widgets/shortcuts { Command }
 import widgets/toasts
 import widgets/tooltips
 import ./setup/setup { Setup }
+import ./state/gesture
 import ./state/workspace
 import ./views/plan_view { PlanView }
 
-type Shortcut = undo | redo
+type Shortcut = undo | redo | cancel
 
 const commands: List<Command<Shortcut>> = [
   Command { id: :undo, label: "Undo", keys: "mod+z" },
   Command { id: :redo, label: "Redo", keys: "mod+shift+z" },
+  Command { id: :cancel, label: "Cancel a drag", keys: "escape" },
 ]
 
 view Page() {
@@ -22,6 +24,7 @@ view Page() {
     on.keydown={match @listener.press(event, commands) else return {
       :undo => workspace.undo_change()
       :redo => workspace.redo_change()
+      :cancel => gesture.cancel()
     }}
   >
     <TopBar/>

@@ -33,11 +33,12 @@ pub view BlockShape(block: Block, layout: DeckLayout) {
   </g>
 }
 
-pub view TruckInLane(parked: Placement, layout: DeckLayout) {
+pub view TruckInLane(parked: Placement, layout: DeckLayout, is_pinned: Bool = false) {
   <TruckShape
     parked={parked}
     scale={layout.scale}
     road={layout.lane_top(parked.lane + 1) - 4.0}
     height={layout.truck_height}
+    is_pinned={is_pinned}
   />
 }

@@ -16,6 +16,11 @@ pub fn DeckLayout.lane_height(self) -> F64 { @truck_height + 11.0 }
 
 pub fn DeckLayout.lane_top(self, lane: Int) -> F64 { lanes_top + F64(lane) * @lane_height() }
 
+// The lane that's nearest to this height.
+pub fn DeckLayout.lane_at(self, y: F64) -> Lane {
+  ((y - lanes_top) / @lane_height()).floor().to_int_clamped(0, @lanes - 1)
+}
+
 pub fn DeckLayout.girder_top(self) -> F64 { @lane_top(@lanes) }
 
 pub fn DeckLayout.girder_bottom(self) -> F64 { @girder_top() + girder_depth }

@@ -6,7 +6,7 @@ import ./scale { Scale, points }
 pub fn paint(truck_id: Size) -> Int { truck_id % 8 }
 
 // It's drawn facing right with its front axle at the origin, and mirrored if need be.
-pub view TruckShape(parked: Placement, scale: Scale, road: F64, height: F64) {
+pub view TruckShape(parked: Placement, scale: Scale, road: F64, height: F64, is_pinned: Bool) {
   wheel = (scale.pixels(50)).clamp(2.0, height * 0.16)
   overhang = max(scale.pixels(100), 3.0)
   tail = -max(scale.pixels(parked.truck.length()), 4.0 * overhang) - overhang
@@ -54,6 +54,12 @@ pub view TruckShape(parked: Placement, scale: Scale, road: F64, height: F64) {
     <text x={direction * (tail + cab_back) / 2.0} y={(floor - height) / 2.0}>
       {fitted(parked.truck.name, cab_back - tail)}
     </text>
+    if is_pinned {
+      <g class="pin" transform="translate({direction * (tail + 3.0)} {3.0 - height})">
+        <line x2="0" y2="-8"/>
+        <circle cy="-8" r="4.5"/>
+      </g>
+    }
   </g>
 }
 

@@ -1,7 +1,7 @@
 // A load case as a film, whose frames are the positions at which the limits are checked.
 import ./placement { Front, Placement, front_after }
 import ./plan { LoadCase }
-import ./project { Project }
+import ./project { Id, Project }
 
 // One moment: the truck with this place in the order has its front axle at `front`, and those
 // before it have parked. At a reading, it has parked too and is the last of its stage.
@@ -35,4 +35,9 @@ pub fn frames(project: Project, case: LoadCase) -> List<Frame> {
 // The trucks that are on the deck, with the moving one last.
 pub fn Frame.trucks(self, case: LoadCase) -> List<Placement> {
   case.arrivals[..@arrival] + [Placement { ..case.arrivals[@arrival], front: @front }]
+}
+
+pub fn Frame.moving_truck(self, case: LoadCase) -> Id? {
+  latest = case.arrivals[@arrival]
+  if latest.front == @front { none } else { latest.truck.id }
 }

@@ -28,6 +28,7 @@ pub live trucks = if @case is some(case) and @frame is some(frame) {
   []
 }
 
+pub live moving_truck = if @case is some(case) { @frame?.moving_truck(case) } else { none }
 pub live stage = @frame?.stage else 0
 pub live review = planner.reviews.get(@case_index)?.get(@stage)
 pub live earlier_stages = @case.map(shown => shown.stages_before(@stage)) else []
@@ -35,6 +36,8 @@ pub live earlier_stages = @case.map(shown => shown.stages_before(@stage)) else [
 pub fn show_last_stage() { (@chosen_frame, @is_playing) = (none, false) }
 
 pub fn show_frame(index: Size) { (@chosen_frame, @is_playing) = (index, false) }
+
+pub fn pause() { @is_playing = false }
 
 pub fn show_case(index: Size) {
   @chosen_section = planner.cases[index].goals[0]

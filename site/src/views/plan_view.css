@@ -1,9 +1,13 @@
 .plan-heading { display: flex; align-items: center; gap: 1rem; min-height: 2.25rem }
-.plan-heading h2 { margin: 0; font-size: 1.15rem }
+.plan-heading h2 { margin: 0; font-size: 1.15rem; white-space: nowrap }
+.plan-heading button { flex: none; margin-left: auto }
 .plan-heading progress { width: 8rem }
 
 .results { display: grid; grid-template-columns: minmax(0, 1fr); gap: 1rem; transition: opacity 0.15s }
 .results.stale { opacity: 0.55 }
 
-.case-tabs { padding: 0.25rem 0.75rem 0 }
+.panel > header { display: flex; align-items: center; gap: 0.75rem; min-height: 2.9rem; padding: 0 0.6rem 0 0.85rem; border-bottom: 1px solid var(--border) }
+.panel > header > button { flex: none; margin-left: auto }
+.panel > header > button[aria-pressed="true"] { background: var(--primary); color: var(--primary-foreground) }
+.case-tabs { align-self: stretch; min-width: 0; border: 0; box-shadow: none }
 .panel h3 { margin: 0; padding: 0.7rem 0.85rem 0.4rem; font-size: 1rem }

@@ -1,7 +1,10 @@
 // The main screen: how the targets fare, and then one load case at a time.
+import icons { Icon }
 import widgets/tabs
+import ../state/gesture
 import ../state/planner
 import ../state/playback
+import ../state/workspace
 import ./notices { BrokenPins }
 import ./order_table { OrderTable }
 import ./stage_bar { StageBar }
@@ -14,12 +17,31 @@ pub view PlanView() {
     <h2 role="status">{headline()}</h2>
     if planner.percent_done is some(percent) {
       <progress aria-label="Search" max="100" value={percent}></progress>
+    } else {
+      <p class="hint">{advice()}</p>
     }
+    <button
+      class="end"
+      data-tip="Try other arrangements, with the same pins"
+      disabled={planner.is_searching}
+      on.click={workspace.change(it => it.seed +%= 1)}
+    >
+      <Icon name={icons.refresh_cw}/>"Search again"
+    </button>
   </div>
   <div class="results" class.stale={planner.is_searching}>
     <Targets/>
     <section class="panel" aria-label="Load case">
-      if not planner.cases.is_empty() { <CaseTabs/> }
+      <header>
+        if not planner.cases.is_empty() { <CaseTabs/> }
+        <button
+          class="small"
+          aria-pressed={gesture.is_blocking}
+          on.click={gesture.toggle_blocking()}
+        >
+          <Icon name={icons.construction}/>"Block off an area"
+        </button>
+      </header>
       <tabs.Panel id="cases">
         <StageView/>
         if playback.case is some(case) { <StageBar case={case}/> }
@@ -56,4 +78,22 @@ fn headline() -> Text {
   if planner.cases.is_empty() { return "No plan yet" }
   stages = planner.cases.sum(case => case.stage_sizes.size).with_noun("stage", "stages")
   "{stages} in {planner.cases.size.with_noun("load case", "load cases")}"
+}
+
+fn advice() -> Text {
+  project = planner.site.project
+  if gesture.is_blocking {
+    return "Drag along a lane, or across lanes to block them all. Escape cancels."
+  }
+
+  if project.trucks.is_empty() { return "Add your weighed trucks, under Trucks." }
+  if project.sections.all(section => section.target is none) {
+    return "Give a section a target, under Targets."
+  }
+
+  if planner.cases.is_empty() {
+    return "No truck could get nearer to a target within your limits and blocked areas."
+  }
+
+  "Drag a truck to pin it somewhere else, or click to pin it where it is."
 }

@@ -1,6 +1,8 @@
 // The controls that step or play through a load case.
 import icons { Icon }
 import ../model/plan { LoadCase }
+import ../state/gesture
+import ../state/planner
 import ../state/playback
 import ./wording
 
@@ -42,6 +44,11 @@ pub view StageBar(case: LoadCase) {
 }
 
 fn moment(case: LoadCase) -> Text {
+  if gesture.dragged_truck is some(dragged) {
+    return "Trying {dragged.truck.name} at {wording.metres(dragged.front)}: not checked yet"
+  }
+
+  if planner.is_searching { return "Not checked yet" }
   frame = playback.frame else return ""
   number = wording.stage_number(playback.case_index, frame.stage)
   if frame.is_reading { return "Stage {number}: hold for readings" }

@@ -1,12 +1,14 @@
 // The drawings of the moment that's on show.
 import ../drawing/curve { Axis }
-import ../drawing/deck { Deck, TruckInLane }
 import ../drawing/deck_layout { DeckLayout }
 import ../drawing/diagram { Chart, Diagram, Legend }
 import ../drawing/scale { Scale }
+import ../model/placement { Placement }
+import ../state/gesture
+import ../state/pins
 import ../state/planner
 import ../state/playback
-import ./wording
+import ./deck_editor { DeckEditor }
 
 var window_width = Window.size().0
 
@@ -22,23 +24,28 @@ live width = F64(
   (if @window_width > 1000 { @window_width - 400 } else { @window_width - 30 }).clamp(340, 1400)
 )
 
+live trucks = playback.trucks.map(as_drawn)
+
+// A truck is drawn where it's being put, before a search has checked that.
+fn as_drawn(planned: Placement) -> Placement {
+  if gesture.dragged_truck is some(dragged) and dragged.truck.id == planned.truck.id {
+    return dragged
+  }
+
+  if playback.moving_truck == planned.truck.id { planned } else { pins.intended(planned) }
+}
+
 pub view StageView() {
   live project = planner.site.project
   live layout = DeckLayout(Scale(@width, @project.length()), @project.lanes)
   live axis = Axis(250.0, @project, planner.reviews.flat_map(stages => stages))
 
-  <Deck project={@project} layout={@layout} role="group" aria-label="The deck">
-    for parked in playback.trucks key parked.truck.id {
-      <g class="truck" role="img" aria-label={wording.placement(parked)}>
-        <TruckInLane parked={parked} layout={@layout}/>
-      </g>
-    }
-  </Deck>
+  <DeckEditor layout={@layout} trucks={@trucks}/>
   <Diagram
     aria-label="Bending along the bridge"
     project={@project}
     chart={Chart { scale: @layout.scale, axis: @axis }}
-    trucks={playback.trucks}
+    trucks={@trucks}
     earlier={playback.earlier_stages}
     swings={playback.review?.swings else []}
   />

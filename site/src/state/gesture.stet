@@ -1,0 +1,77 @@
+// What the pointer is doing on the deck. Nothing is saved until it's let go.
+import ../model/editing
+import ../model/pinning
+import ../model/placement { Placement }
+import ../model/project { Block, Lane, Metres }
+import ./pins
+import ./planner
+import ./playback
+import ./workspace
+
+// In centimetres, like the search's own stops.
+pub const snap = 25
+
+// A place on the deck.
+pub data Spot { at: Int, lane: Lane }
+
+// `from` is where the pointer went down, and `truck` is the one that it went down on. A drag with
+// no truck marks out a block.
+data Drag { pointer: Int, from: Spot, to: Spot, truck: Placement? }
+
+var drag: Drag? = none
+
+// Whether the next drag marks out a block.
+pub var is_blocking = false
+
+pub live dragged_truck = @drag?.moved_truck(planner.site.project.length())
+pub live marked_block = @drag?.block(planner.site.project.length())
+
+fn Drag.distance(self) -> Int { (@to.at - @from.at + snap / 2).floor_div(snap) * snap }
+
+fn Drag.moved_truck(self, deck_length: Int) -> Placement? {
+  truck = try @truck
+  if @distance() == 0 { return Placement { ..truck, lane: @to.lane } }
+  pinning.moved_to(Placement { ..truck, lane: @to.lane }, truck.front + @distance(), deck_length)
+}
+
+// A drag that crosses from one lane to another blocks them all.
+fn Drag.block(self, deck_length: Int) -> Block? {
+  from = on_deck(min(@from.at, @to.at), deck_length)
+  to = on_deck(max(@from.at, @to.at), deck_length)
+  if @truck is not none or from == to { return none }
+  Block { id: 0, from, to, lane: if @from.lane == @to.lane { @to.lane } else { none } }
+}
+
+fn on_deck(at: Int, deck_length: Int) -> Metres {
+  Metres.units(((at + snap / 2).floor_div(snap) * snap).clamp(0, deck_length))
+}
+
+pub fn toggle_blocking() { (@is_blocking, @drag) = (not @is_blocking, none) }
+
+pub fn press(pointer: Int, spot: Spot, truck: Placement?) {
+  if @drag is not none or (truck is none and not @is_blocking) { return }
+  playback.pause()
+  @drag = Drag { pointer, from: spot, to: spot, truck: if @is_blocking { none } else { truck } }
+}
+
+pub fn follow(pointer: Int, spot: Spot) {
+  if edit @drag is some(held) and held.pointer == pointer { held.to = spot }
+}
+
+// A truck that's let go where it was has been clicked, which pins or frees it.
+pub fn release(pointer: Int) {
+  held = @drag else return
+  if held.pointer != pointer { return }
+  if @dragged_truck is some(moved) {
+    if held.truck == moved { pins.toggle(moved) } else { pins.pin(moved) }
+  } else if @marked_block is some(block) {
+    workspace.change(it => editing.add_block(edit it, block.low(), block.high(), block.lane))
+    @is_blocking = false
+  }
+
+  @drag = none
+}
+
+pub fn abandon() { @drag = none }
+
+pub fn cancel() { (@is_blocking, @drag) = (false, none) }

@@ -1,0 +1,98 @@
+import test_tabs { BrowserTab, css }
+import ../model/project { Block }
+import ../pages {
+  drawing_width, finish_search, open_project, pin, pinned_span, saved_project, simple_span,
+}
+
+with test_tabs
+
+// The 20 m deck is drawn 600 pixels long, and each lane is 63 high.
+fn point_at(tab: BrowserTab, metres: F64, lane: Int) {
+  left = F64(drawing_width(tab) - 600) / 2.0
+  tab.point_at(css(".deck"), left + 30.0 * metres, 34.0 + 63.0 * (F64(lane) + 0.5))
+}
+
+fn start_drag(tab: BrowserTab, from: (F64, Int), to: (F64, Int)) {
+  point_at(tab, from.0, from.1)
+  tab.pointer_down()
+  point_at(tab, to.0, to.1)
+}
+
+test "the bending follows a dragged truck, which is pinned where it's let go" {
+  tab = open_project(pinned_span())
+  start_drag(tab, (13.0, 0), (9.0, 1))
+  expect tab.texts(css(".diagram .figure, .moment"))
+    == ["1,100", "Trying T1 at 10.00 m: not checked yet"]
+  expect saved_project(tab) == pinned_span()
+  tab.pointer_up()
+  expect tab.texts(css(".diagram .figure")) == ["1,100"]
+  finish_search(tab)
+  expect saved_project(tab).pins == [pin(2, 8), pin(3, 4), pin(1, 10, lane: 1)]
+  expect tab.texts(css(".percent")) == ["122%"]
+}
+
+test "Escape puts a dragged truck back" {
+  tab = open_project(pinned_span())
+  start_drag(tab, (13.0, 0), (9.0, 1))
+  tab.press("escape")
+  tab.pointer_up()
+  expect saved_project(tab) == pinned_span() and tab.texts(css(".diagram .figure")) == ["900"]
+}
+
+test "a click frees a pinned truck, and a drag on the bare deck does nothing" {
+  tab = open_project(pinned_span())
+  start_drag(tab, (18.0, 1), (2.0, 1))
+  tab.pointer_up()
+  expect saved_project(tab) == pinned_span()
+  start_drag(tab, (7.0, 0), (7.0, 0))
+  tab.pointer_up()
+  expect saved_project(tab).pins == [pin(1, 14), pin(3, 4)]
+}
+
+test "the arrow keys move a truck, however fast they're pressed" {
+  tab = open_project(pinned_span())
+  tab.focus(css(".truck[aria-label^=T1]"))
+  for key in ["right", "right", "shift+right", "left", "down", "down"] { tab.press(key) }
+
+  expect saved_project(tab).pins[2] == pin(1, 15.25, lane: 1)
+}
+
+test "a truck that's still driving on can't be pinned" {
+  tab = open_project(pinned_span())
+  tab.type("Sampled position", "10")
+  tab.press_in(css(".truck"), "right")
+  expect saved_project(tab) == pinned_span()
+}
+
+test "an area is blocked by dragging, in one lane or in all" {
+  tab = open_project(simple_span())
+  tab.click("Block off an area")
+  start_drag(tab, (12.0, 1), (7.5, 1))
+  tab.pointer_up()
+  expect tab.attribute("Block off an area", "aria-pressed") == "false"
+  tab.click("Block off an area")
+  start_drag(tab, (17.0, 0), (22.0, 1))
+  tab.pointer_up()
+  expect saved_project(tab).blocks
+    == [Block { id: 1, from: 7.5, to: 12, lane: 1 }, Block { id: 2, from: 17, to: 20 }]
+  expect tab.count(css(".block")) == 2
+}
+
+test "a click with no drag blocks nothing, and doesn't pin the truck under it" {
+  tab = open_project(pinned_span())
+  tab.click("Block off an area")
+  start_drag(tab, (7.0, 0), (7.0, 0))
+  tab.pointer_up()
+  expect saved_project(tab) == pinned_span()
+}
+
+test "searching again finds another arrangement, and Undo brings back the first" {
+  tab = open_project(simple_span())
+  fronts = ["T1", "T2", "T3"].map(name => tab.value("Front axle of {name}"))
+  tab.click("Search again")
+  finish_search(tab)
+  expect ["T1", "T2", "T3"].map(name => tab.value("Front axle of {name}")) != fronts
+  tab.click("Undo")
+  finish_search(tab)
+  expect ["T1", "T2", "T3"].map(name => tab.value("Front axle of {name}")) == fronts
+}
