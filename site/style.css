@@ -1,6 +1,6 @@
 @import "stet/look";
 
-@palette { color: #12618c; gray: cool }
+@palette { color: #12618c; gray: neutral }
 
 :root { --font-size: 14px; --radius: 8px }
 
@@ -51,6 +51,7 @@ main { grid-area: main; display: grid; grid-template-columns: minmax(0, 1fr); al
   color: var(--background);
   font-size: 0.75rem;
   font-weight: 700;
+  line-height: 1;
 }
 
 .panel { overflow: hidden; border: 1px solid var(--border); border-radius: var(--radius); background: var(--card) }
@@ -100,3 +101,6 @@ input.title:is(:hover, :focus) { border-color: var(--input) }
   main { padding: 0.5rem 1rem 1rem }
   .setup { position: static; height: auto; border-top: 1px solid var(--border); border-right: 0 }
 }
+
+.panel :is(th, td):first-child { padding-left: 0.85rem }
+.panel :is(th, td):last-child { padding-right: 0.85rem }

@@ -1,7 +1,9 @@
 import test_tabs { becomes_true, css, open_tab, wait }
-import ./model/fixtures { span }
+import ./model/fixtures { roller, span }
 import ./model/project
-import ./pages { drawing_width, finish_search, open_project, pinned_span, simple_span, two_cases }
+import ./pages {
+  drawing_width, finish_search, open_project, pin, pinned_span, simple_span, two_cases,
+}
 
 with test_tabs
 
@@ -110,4 +112,47 @@ test "choosing a stage stops the playing" {
   tab.click("Stage 1.2")
   wait(3s)
   expect tab.is_visible("Play") and tab.is_visible("Stage 1.2: hold for readings")
+}
+
+test "each section's bending is predicted for each stage" {
+  quarter = project.Section { id: 2, name: "Quarter", at: 5 }
+  tab = open_project(project.Project {
+    ..pinned_span(),
+    sections: pinned_span().sections + [quarter],
+  })
+
+  expect tab.texts(css(".predictions th")) == ["Section", "Target", "1.1", "1.2", "1.3"]
+  expect tab.texts(css(".predictions td"))
+    == ["A: Middle", "900", "300", "700", "900", "B: Quarter", "", "150", "450", "750"]
+  expect tab.has_text(
+    css(".tightest"),
+    "Stage 1.3 comes nearest to a limit with 48% of the sagging limit at 8.00 m",
+  )
+  tab.click("Stage 1.1")
+  expect tab.has_text(
+    css(".tightest"),
+    "Stage 1.1 comes nearest to a limit with 25% of the sagging limit at 10.00 m",
+  )
+}
+
+test "a truck that's more than the preferred rise is pointed out" {
+  expect open_project(pinned_span()).count(css(".cautions li")) == 0
+  expect open_project(project.Project { ..pinned_span(), stage_rise: 44 })
+      .texts(css(".cautions li"))
+    == [
+      "Stage 1.2 adds 45% of a target with one truck, which is more than the 44% that you prefer.",
+    ]
+}
+
+test "a peak beyond the limit between checked sections is pointed out" {
+  tab = open_project(project.Project {
+    ..simple_span(target: 450, limit: 490),
+    pins: [pin(1, 9)],
+    trucks: [roller(1)],
+    stage_rise: 100,
+  })
+
+  expect tab.texts(css(".cautions li")) == [
+    "Stage 1.1 reaches 102% of the sagging limit at 9.00 m, which is between checked sections. Add a section there, or lower the span's limit.",
+  ]
 }

@@ -2,16 +2,16 @@
 import ../model/beam { Influence }
 import ../model/placement { Placement, bending_under }
 import ../model/project { Project, Section, Sense, support_at }
-import ../model/review { Swing }
+import ../model/review { Swing, corners }
 import ../model/site { per_kilo }
 import ../views/wording
-import ./curve { Axis }
+import ./axis { Axis }
 import ./scale { Scale, points }
 
 pub data Chart { scale: Scale, axis: Axis }
 
-fn Chart.line(self, corners: [(Int, Int)]) -> Text {
-  points(corners.map(((at, bending)) => (@scale.x(at), @axis.y(bending))))
+fn Chart.line(self, bendings: [(Int, Int)]) -> Text {
+  points(bendings.map(((at, bending)) => (@scale.x(at), @axis.y(bending))))
 }
 
 // `earlier` has the trucks of each stage that came before, and `swings` is how far the bending
@@ -31,9 +31,9 @@ pub view Diagram(
     <Grid project={project} chart={chart}/>
     <Limits project={project} chart={chart}/>
     <polygon class="swing" points={chart.line(band)}/>
-    <polygon class="bending" points={chart.line(curve.corners(project, trucks))}/>
+    <polygon class="bending" points={chart.line(corners(project, trucks))}/>
     for index, stage in earlier key index {
-      <polyline class="earlier" points={chart.line(curve.corners(project, stage))}/>
+      <polyline class="earlier" points={chart.line(corners(project, stage))}/>
     }
     <line
       class="beam"

@@ -1,8 +1,10 @@
 // What each stage of a load case does to the deck, for the drawing and the field sheet.
-import ./placement { bending_under }
+import ./beam { Influence }
+import ./placement { Placement, bending_under }
 import ./plan { LoadCase }
-import ./project { Sense }
-import ./site { Check, Site }
+import ./project { Project, Sense, support_at }
+import ./rules
+import ./site { Check, Site, check_at, per_kilo }
 import ./timeline { Frame }
 
 // The extremes of bending at a check while a stage's trucks drive on and park, in N·m.
@@ -11,7 +13,10 @@ pub data Swing { at: Int, lowest: Int, highest: Int }
 // How much of a limit is used. It's rounded up, so that the margin is never overstated.
 pub data Usage { at: Int, sense: Sense, percent: Int }
 
-pub data StageReview { swings: List<Swing>, tightest: Usage }
+// `tightest` is the nearest that a checked section comes to a limit, and `unchecked` is the worst
+// place between them that's beyond one once the trucks have parked. `rise` is the most that the
+// stage adds to any of its case's goals, as a percentage that's rounded up.
+pub data StageReview { swings: List<Swing>, tightest: Usage, unchecked: Usage?, rise: Int }
 
 pub fn Usage.new(check: Check, bending: Int) -> Usage {
   sense = if bending < 0 { Sense.hogging } else { Sense.sagging }
@@ -21,22 +26,51 @@ pub fn Usage.new(check: Check, bending: Int) -> Usage {
 pub fn review_stages(site: Site, case: LoadCase) -> List<StageReview> {
   film = timeline.frames(site.project, case)
   List.filled_by(case.stage_sizes.size, stage => {
-    review(site, case, film.filter(frame => frame.stage == stage))
+    drive = film.filter(frame => frame.stage == stage)
+    swings = site.checks.map(check => swing(check, case, drive))
+    StageReview {
+      swings,
+      tightest: tightest(site, swings),
+      unchecked: worst_unchecked(site.project, case.stage(stage)),
+      rise: rise(site.project, case, stage),
+    }
   })
 }
 
-fn review(site: Site, case: LoadCase, film: [Frame]) -> StageReview {
-  swings = site.checks.map(check => swing(check, case, film))
-  var tightest = Usage(site.checks[0], 0), most = 0.0
+fn tightest(site: Site, swings: [Swing]) -> Usage {
+  var nearest = Usage(site.checks[0], 0), most = 0.0
   for index, check in site.checks {
     for bending in [swings[index].lowest, swings[index].highest] {
       usage = Usage(check, bending)
       share = F64(bending.abs()) / F64(check.limit(usage.sense))
-      if share > most { (tightest, most) = (usage, share) }
+      if share > most { (nearest, most) = (usage, share) }
     }
   }
 
-  StageReview { swings, tightest }
+  nearest
+}
+
+fn worst_unchecked(project: Project, trucks: [Placement]) -> Usage? {
+  beyond = corners(project, trucks).filter_map(((at, bending)) => {
+    check = check_at(project, at)
+    if rules.exceeded(check, bending) is none { none } else { some(Usage(check, bending)) }
+  })
+
+  beyond.max_by(usage => usage.percent)
+}
+
+fn rise(project: Project, case: LoadCase, stage: Size) -> Int {
+  var most = 0
+  for section in project.sections {
+    if not case.goals.has(section.id) { continue }
+    added = bending_under(Influence(project.spans, section.at.units), case.newcomers(stage))
+    most = max(
+      most,
+      (section.sense.sign * added * 100).ceil_div((section.target else continue) * per_kilo),
+    )
+  }
+
+  most
 }
 
 fn swing(check: Check, case: LoadCase, film: [Frame]) -> Swing {
@@ -50,4 +84,18 @@ fn swing(check: Check, case: LoadCase, film: [Frame]) -> Swing {
   }
 
   Swing { at: check.at(), lowest, highest }
+}
+
+// Under axle loads the diagram is straight between supports and axles, so these corners are exact.
+// Each is a place and its bending.
+pub fn corners(project: Project, trucks: [Placement]) -> List<(Int, Int)> {
+  var places = List.filled_by(project.spans.size + 1, support => support_at(project.spans, support))
+  for parked in trucks {
+    for offset in parked.truck.axle_offsets() {
+      places.push(parked.front - parked.end.direction * offset)
+    }
+  }
+
+  places.retain(at => 0 <= at <= project.length())
+  places.sorted().map(at => (at, bending_under(Influence(project.spans, at), trucks)))
 }

@@ -1,5 +1,5 @@
-import ./fixtures { from_left, roller, span }
-import ./project { Project }
+import ./fixtures { from_left, from_right, roller, span, van }
+import ./project { Section }
 
 test "a stage's review has the worst of its own trucks' drive, on top of those before" {
   site = Site(Project { name: "Test", spans: [span(20, limit: 900)] })
@@ -19,4 +19,28 @@ test "hogging is measured against its own limit" {
   case = LoadCase { goals: [], arrivals: [from_left(roller(1), 1000)], stage_sizes: [1] }
   expect review_stages(Site(Project { name: "Test", spans }), case)[0].tightest
     == Usage { at: 2000, sense: :hogging, percent: 94 }
+}
+
+test "the diagram has a corner under each axle that's on the deck" {
+  project = Project { name: "Test", spans: [span(20)] }
+  expect corners(project, [from_left(van(1), 1000)])
+    == [(0, 0), (600, 570_000), (1000, 550_000), (2000, 0)]
+  expect corners(project, [from_right(van(1), 1800)]) == [(0, 0), (1800, 90_000), (2000, 0)]
+}
+
+test "a peak between two tenth points is found, and a stage's rise is its own trucks' share" {
+  sections: List<Section> = [Section { id: 1, name: "A", at: 10, target: 1000 }]
+  site = Site(Project { name: "Test", spans: [span(20, limit: 460)], sections })
+  case = LoadCase {
+    goals: [1],
+    arrivals: [from_left(roller(1), 100), from_left(roller(2), 901)],
+    stage_sizes: [1, 2],
+  }
+
+  stages = review_stages(site, case)
+  expect stages.map(stage => stage.rise) == [5, 46]
+
+  // Under T2, that's 495.1 kN·m from itself and 54.95 from T1.
+  expect stages.map(stage => stage.unchecked)
+    == [none, Usage { at: 901, sense: :sagging, percent: 120 }]
 }

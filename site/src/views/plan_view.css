@@ -11,3 +11,7 @@
 .panel > header > button[aria-pressed="true"] { background: var(--primary); color: var(--primary-foreground) }
 .case-tabs { align-self: stretch; min-width: 0; border: 0; box-shadow: none }
 .panel h3 { margin: 0; padding: 0.7rem 0.85rem 0.4rem; font-size: 1rem }
+
+.details { display: flex; flex-wrap: wrap; align-items: start; gap: 1rem }
+.details > * { flex: 1 1 auto; min-width: 0 }
+.tightest { width: 0; min-width: 100%; padding: 0.6rem 0.85rem }

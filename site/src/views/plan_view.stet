@@ -1,14 +1,17 @@
 // The main screen: how the targets fare, and then one load case at a time.
 import icons { Icon }
 import widgets/tabs
+import ../model/plan { LoadCase }
 import ../state/gesture
 import ../state/planner
 import ../state/playback
 import ../state/workspace
-import ./notices { BrokenPins }
+import ./listings
+import ./notices { BrokenPins, Cautions }
 import ./order_table { OrderTable }
 import ./stage_bar { StageBar }
 import ./stage_view { StageView }
+import ./text_table { TextTable }
 import ./wording
 import ./targets { Targets }
 
@@ -48,12 +51,28 @@ pub view PlanView() {
       </tabs.Panel>
     </section>
     <BrokenPins/>
-    if playback.case is some(case) {
-      <section class="panel" aria-labelledby="order">
-        <h3 id="order">"Loading order for case {playback.case_index + 1}"</h3>
-        <OrderTable case={case}/>
-      </section>
-    }
+    if playback.case is some(case) { <CaseDetails index={playback.case_index} case={case}/> }
+  </div>
+}
+
+view CaseDetails(index: Size, case: LoadCase) {
+  live predictions = listings.predictions(planner.site.project, index, case)
+
+  <Cautions index={index}/>
+  <div class="details">
+    <section class="panel" aria-labelledby="order">
+      <h3 id="order">"Loading order for case {index + 1}"</h3>
+      <OrderTable case={case}/>
+    </section>
+    <section class="panel" aria-labelledby="predictions">
+      <h3 id="predictions">{@predictions.title}</h3>
+      <TextTable class="predictions" listing={@predictions}/>
+      if playback.review is some(review) {
+        <p class="hint tightest">
+          "Stage {wording.stage_number(index, playback.stage)} comes nearest to a limit with {wording.usage(review.tightest)}, counting its drive on."
+        </p>
+      }
+    </section>
   </div>
 }
 

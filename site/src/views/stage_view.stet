@@ -1,5 +1,5 @@
 // The drawings of the moment that's on show.
-import ../drawing/curve { Axis }
+import ../drawing/axis { Axis }
 import ../drawing/deck_layout { DeckLayout }
 import ../drawing/diagram { Chart, Diagram, Legend }
 import ../drawing/scale { Scale }

@@ -2,6 +2,7 @@
 import ../model/placement { Placement }
 import ../model/plan { LoadCase }
 import ../model/project { Id, Metres, Project, Section }
+import ../model/review { Usage }
 import ../model/rules { Refusal }
 import ../model/site { check_at, per_kilo }
 import ../search/pins { BrokenPin }
@@ -22,6 +23,10 @@ pub fn placement(parked: Placement) -> Text {
 
 pub fn truck_names(trucks: [Placement]) -> Text {
   trucks.map(parked => parked.truck.name).join(", ")
+}
+
+pub fn usage(used: Usage) -> Text {
+  "{used.percent}% of the {used.sense.name} limit at {metres(used.at)}"
 }
 
 pub fn section_name(project: Project, id: Id) -> Text {

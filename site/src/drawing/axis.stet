@@ -1,24 +1,8 @@
-// The shape of a bending diagram, and its vertical axis. Sagging is drawn downward, on the side of
+// The vertical axis of a bending diagram. Sagging is drawn downward, on the side of
 // the beam that's in tension.
-import ../model/beam { Influence }
-import ../model/placement { Placement, bending_under }
-import ../model/project { Project, Sense, support_at }
+import ../model/project { Project, Sense }
 import ../model/review { StageReview }
 import ../model/site { per_kilo }
-
-// Under axle loads the diagram is straight between supports and axles, so these corners are exact.
-// Each is a place and its bending.
-pub fn corners(project: Project, trucks: [Placement]) -> List<(Int, Int)> {
-  var places = List.filled_by(project.spans.size + 1, support => support_at(project.spans, support))
-  for parked in trucks {
-    for offset in parked.truck.axle_offsets() {
-      places.push(parked.front - parked.end.direction * offset)
-    }
-  }
-
-  places.retain(at => 0 <= at <= project.length())
-  places.sorted().map(at => (at, bending_under(Influence(project.spans, at), trucks)))
-}
 
 // `hogging` and `sagging` are how much bending there's room for above and below the beam, in N·m.
 pub data Axis { height: F64, hogging: Int, sagging: Int }

@@ -1,0 +1,52 @@
+// The plan's figures as rows of text, which the screen, the field sheet and its CSV file all share.
+import ../model/beam { Influence }
+import ../model/placement { bending_under }
+import ../model/plan { LoadCase }
+import ../model/project { Project }
+import ../model/review { StageReview }
+import ../model/site { per_kilo }
+import ./text_table { Heading, Listing }
+import ./wording
+
+fn words(label: Str) -> Heading { Heading { label } }
+
+fn number(label: Str) -> Heading { Heading { label, is_number: true } }
+
+pub fn predictions(project: Project, index: Size, case: LoadCase) -> Listing {
+  stages = List.filled_by(case.stage_sizes.size, stage => stage)
+  var rows = List<List<Text>>()
+  for at, section in project.sections {
+    line = Influence(project.spans, section.at.units)
+    target = section.target.map(size => wording.kilo(section.sense.sign * size * per_kilo)) else ""
+    figures = stages.map(stage => wording.kilo(bending_under(line, case.stage(stage))))
+    rows.push(["{wording.letter(at)}: {section.name}", target] + figures)
+  }
+
+  Listing {
+    title: "Predicted bending in case {index + 1} (kN·m)",
+    headings: [words("Section"), number("Target")]
+      + stages.map(stage => number(wording.stage_number(index, stage))),
+    rows,
+  }
+}
+
+// What the engineer might not expect of a case, though it keeps every rule.
+pub fn cautions(project: Project, index: Size, stages: [StageReview]) -> List<Text> {
+  var found = List<Text>()
+  for stage, review in stages {
+    name = "Stage {wording.stage_number(index, stage)}"
+    if review.rise > project.stage_rise {
+      found.push(
+        "{name} adds {review.rise}% of a target with one truck, which is more than the {project.stage_rise}% that you prefer."
+      )
+    }
+
+    if review.unchecked is some(peak) {
+      found.push(
+        "{name} reaches {wording.usage(peak)}, which is between checked sections. Add a section there, or lower the span's limit."
+      )
+    }
+  }
+
+  found
+}
