@@ -83,6 +83,9 @@ pub data Block is Json {
 // Holds a truck in one place, in the load case for the section that has this id.
 pub data Pin is Json { section: Id, truck: Id, lane: Lane, end: End, front: FrontPosition }
 
+// A load case that's to stay as it is, with each truck's place in the form of a pin.
+pub data KeptCase is Json { goals: List<Id>, arrivals: List<Pin>, stage_sizes: List<Size> }
+
 pub data Project {
   name: Name,
   spans: List<Span>,
@@ -92,6 +95,7 @@ pub data Project {
   sections: List<Section> = [],
   blocks: List<Block> = [],
   pins: List<Pin> = [],
+  kept: List<KeptCase> = [],
   gap: Gap = 3,
   sample_step: SampleStep = 0.5,
   stage_rise: StageRise = 40,

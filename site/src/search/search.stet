@@ -7,6 +7,7 @@ import ../model/project { Id, Project, Truck }
 import ../model/site { Site }
 import ./anneal { Draft, anneal }
 import ./catalog { Catalog }
+import ./kept
 import ./pins { BrokenPin }
 import ./rating { Goal, rate }
 
@@ -26,6 +27,10 @@ pub type Search {
 
 pub fn Search.new(project: Project) -> Search {
   site = Site(project)
+  if kept.restore(site) is some(plan) {
+    return Search { catalog: Catalog(site), jobs: [], proposal: Proposal { plan, broken_pins: [] } }
+  }
+
   goals = project.sections.filter_map(section => Goal.for_section(site, section))
   var jobs = project.trucks.map(truck => Job.tabulate(truck)) + goals.map(goal => Job.solve(goal))
   for index, goal in goals {

@@ -1,8 +1,10 @@
 // Pins trucks in the load case that's on show.
 import widgets/toasts
+import ../model/editing
 import ../model/pinning
 import ../model/placement { Placement }
 import ../model/project { Id, Pin, Truck }
+import ../search/kept
 import ./planner
 import ./playback
 import ./workspace
@@ -29,8 +31,20 @@ pub fn pin(parked: Placement) {
   workspace.change(it => pinning.set(edit it, pinning.pin_for(id, parked)))
 }
 
+// Pins a truck where it stands, or frees it. A plan that's up to date still holds, so it's kept.
 pub fn toggle(parked: Placement) {
-  if honoured_pin(parked.truck.id) is some(held) { remove(held) } else { pin(parked) }
+  id = @section else return
+  var next = copy workspace.project
+  if is_pinned(parked) {
+    pinning.unpin(edit next, id, parked.truck.id)
+  } else {
+    pinning.set(edit next, pinning.pin_for(id, parked))
+  }
+
+  next.kept = if planner.is_searching { [] } else { kept.keep(planner.cases) }
+  editing.drop_stale_pins(edit next)
+  playback.show_case(playback.case_index)
+  workspace.replace_project(next)
 }
 
 pub fn remove(held: Pin) {

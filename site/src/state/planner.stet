@@ -14,7 +14,7 @@ pub live site = @proposal.plan.site
 pub live cases = @proposal.plan.cases
 pub live broken_pins = @proposal.broken_pins
 pub live reviews = @cases.map(case => review.review_stages(@site, case))
-pub live is_searching = @percent_done is not none
+pub live is_searching = @percent_done is not none or @site.project != workspace.project
 
 task search_project {
   restart on workspace.project

@@ -14,10 +14,15 @@ pub live project = @store.value
 pub live can_undo = @history.can_undo()
 pub live can_redo = @history.can_redo()
 
+// Any change ends a kept plan, so that there's a new search.
 pub fn change(make_change: fn(edit Project)) {
   var next = copy @project
   make_change(edit next)
   editing.drop_stale_pins(edit next)
+  if next != @project { replace_project(Project { ..next, kept: [] }) }
+}
+
+pub fn replace_project(next: Project) {
   if next == @project { return }
   @history.record(@project)
   @store.set(next)

@@ -67,3 +67,23 @@ test "a spare truck is pinned in the case that's on show, which stays on show" {
   tab.click("Remove the pins of every case")
   expect saved_project(tab).pins.is_empty()
 }
+
+fn fronts(tab: test_tabs.BrowserTab) -> List<Text> {
+  ["T1", "T2", "T3"].map(name => tab.value("Front axle of {name}"))
+}
+
+test "pinning trucks where they stand moves nothing, even after a reload, until the next search" {
+  tab = open_project(simple_span())
+  before = fronts(tab)
+  for name in ["T1", "T2", "T2"] {
+    tab.click("Pin {name}")
+    expect not tab.is_visible("Searching…")
+  }
+
+  tab.reload()
+  finish_search(tab)
+  expect fronts(tab) == before and saved_project(tab).pins.size == 1
+  tab.click("Search again")
+  finish_search(tab)
+  expect saved_project(tab).kept.is_empty() and fronts(tab)[0] == before[0]
+}

@@ -1,0 +1,59 @@
+// Keeps a plan as it stands while trucks are pinned or freed where they are, since a new search
+// would move all the others. A kept plan is saved with the project, so it's checked again when it's
+// read.
+import ../model/pinning
+import ../model/placement { Placement }
+import ../model/plan { LoadCase, Plan }
+import ../model/project { KeptCase, Project }
+import ../model/site { Site }
+
+pub fn keep(cases: [LoadCase]) -> List<KeptCase> {
+  cases.map(case => KeptCase {
+    goals: case.goals,
+    arrivals: case.arrivals.map(parked => pinning.pin_for(case.goals[0], parked)),
+    stage_sizes: case.stage_sizes,
+  })
+}
+
+// Returns none if there's no kept plan, or if it breaks a rule or misses a pin.
+pub fn restore(site: Site) -> Plan? {
+  project = site.project
+  places = project.kept.flat_map(case => case.arrivals)
+  if project.kept.is_empty() or not project.pins.all(pin => places.has(pin)) { return none }
+  var plan = Plan(site)
+  for case in project.kept {
+    plan.add(try load_case(project, case)) catch _ { return none }
+  }
+
+  plan
+}
+
+fn load_case(project: Project, kept: KeptCase) -> LoadCase? {
+  has_goals = kept.goals.all(
+    id => project.sections.any(section => section.id == id and section.target is not none)
+  )
+  if kept.goals.is_empty() or not has_goals or not is_staged(kept.stage_sizes, kept.arrivals.size) {
+    return none
+  }
+
+  var arrivals = List<Placement>()
+  for place in kept.arrivals {
+    if place.section != kept.goals[0] { return none }
+    arrivals.push(
+      pinning.placement_of(place, try project.trucks.first_where(truck => truck.id == place.truck))
+    )
+  }
+
+  LoadCase { goals: kept.goals, arrivals, stage_sizes: kept.stage_sizes }
+}
+
+// Every stage adds a truck, and the last has them all.
+fn is_staged(sizes: [Size], trucks: Size) -> Bool {
+  var before = 0
+  for size in sizes {
+    if size <= before { return false }
+    before = size
+  }
+
+  before == trucks and trucks > 0
+}
