@@ -104,3 +104,9 @@ input.title:is(:hover, :focus) { border-color: var(--input) }
 
 .panel :is(th, td):first-child { padding-left: 0.85rem }
 .panel :is(th, td):last-child { padding-right: 0.85rem }
+
+@media print {
+  .app { display: block; background: none }
+  .top-bar, .setup { display: none }
+  main { display: block; padding: 0 }
+}

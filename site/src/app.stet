@@ -4,6 +4,7 @@ import widgets/shortcuts { Command }
 import widgets/toasts
 import widgets/tooltips
 import ./setup/setup { Setup }
+import ./sheet/field_sheet { FieldSheet }
 import ./state/gesture
 import ./state/workspace
 import ./views/plan_view { PlanView }
@@ -15,6 +16,8 @@ const commands: List<Command<Shortcut>> = [
   Command { id: :redo, label: "Redo", keys: "mod+shift+z" },
   Command { id: :cancel, label: "Cancel a drag", keys: "escape" },
 ]
+
+var shows_sheet = false
 
 view Page() {
   var listener = shortcuts.Listener()
@@ -29,7 +32,9 @@ view Page() {
   >
     <TopBar/>
     <Setup/>
-    <main><PlanView/></main>
+    <main>
+      if @shows_sheet { <FieldSheet/> } else { <PlanView/> }
+    </main>
     <toasts.ToastList/>
     <tooltips.Tooltips/>
   </div>
@@ -56,6 +61,13 @@ view TopBar() {
       on.click={workspace.redo_change()}
     >
       <Icon name={icons.redo_2}/>
+    </button>
+    <button class="primary" on.click={@shows_sheet = not @shows_sheet}>
+      if @shows_sheet {
+        <Icon name={icons.arrow_left}/>"Back to plan"
+      } else {
+        <Icon name={icons.clipboard_list}/>"Field sheet"
+      }
     </button>
   </header>
 }

@@ -16,6 +16,7 @@
 
 text { fill: var(--muted-foreground); font-size: 11px; font-variant-numeric: tabular-nums }
 .tick { text-anchor: end; dominant-baseline: central }
+.senses .sagging { text-anchor: end }
 .figure {
   fill: var(--foreground);
   stroke: var(--card);

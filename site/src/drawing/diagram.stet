@@ -61,8 +61,10 @@ view Grid(project: Project, chart: Chart) {
     x = chart.scale.x(support_at(project.spans, support))
     <line class="rule" x1={x} x2={x} y1="0" y2={chart.axis.height}/>
   }
-  <text class="sense" x={left + 6.0} y="13">"Hogging, kN·m"</text>
-  <text class="sense" x={left + 6.0} y={chart.axis.height - 6.0}>"Sagging, kN·m"</text>
+  <g class="senses" transform="translate({right + 18.0} {chart.axis.y(0)}) rotate(-90)">
+    if chart.axis.y(0) > 50.0 { <text x="8">"Hogging"</text> }
+    <text class="sagging" x="-8">"Sagging"</text>
+  </g>
 }
 
 view Limits(project: Project, chart: Chart) {
@@ -107,7 +109,7 @@ pub view Legend() {
   <ul class="legend" aria-label="Key to the diagram">
     <li>
       <svg viewBox="0 0 18 12"><rect class="bending" x="1" y="1" width="16" height="10"/></svg>
-      "Bending"
+      "Bending (kN·m)"
     </li>
     <li>
       <svg viewBox="0 0 18 12"><rect class="swing" width="18" height="12"/></svg>

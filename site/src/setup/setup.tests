@@ -108,7 +108,7 @@ test "a target that can't be met as it's entered says why" {
   expect tab.is_visible("This target is above the sagging limit here, which is 2,000 kN·m.")
   enter(tab, "Position of section A", "20.01")
   expect tab.is_visible("This is off the deck, which ends at 20.00 m.")
-  expect tab.texts(css(".percent")) == ["0%"]
+  expect tab.texts(css(".percent, .verdict")) == ["0%", "Not reached: it's off the deck"]
 }
 
 test "the site's rules are saved, and the plan keeps them" {

@@ -8,9 +8,9 @@ import ../model/site { per_kilo }
 import ./text_table { Heading, Listing }
 import ./wording
 
-fn words(label: Str) -> Heading { Heading { label } }
+pub fn words(label: Str) -> Heading { Heading { label } }
 
-fn number(label: Str) -> Heading { Heading { label, is_number: true } }
+pub fn number(label: Str) -> Heading { Heading { label, is_number: true } }
 
 pub fn predictions(project: Project, index: Size, case: LoadCase) -> Listing {
   stages = List.filled_by(case.stage_sizes.size, stage => stage)

@@ -33,24 +33,7 @@ view TargetCard(index: Size, section: Section, outcome: Outcome) {
     </small>
     <small class="verdict">
       <Icon name={if outcome.is_reached() { icons.check } else { icons.triangle_alert }}/>
-      {verdict(section, outcome, planner.site.project.length())}
+      {wording.verdict(section, outcome, planner.site.project.length())}
     </small>
   </button>
 }
-
-fn verdict(section: Section, outcome: Outcome, deck_length: Int) -> Text {
-  if section.at.units > deck_length { return "Not reached: it's off the deck" }
-  best = outcome.best else return "Not reached"
-  stage = wording.stage_number(best.case, best.stage)
-  if outcome.is_reached() {
-    "Reached at stage {stage}"
-  } else {
-    "Not reached: best at stage {stage}"
-  }
-}
-
-expect verdict(
-  Section { id: 1, name: "A", at: 9 },
-  Outcome { bending: 0, best: none, percent: 0 },
-  800,
-) == "Not reached: it's off the deck"

@@ -1,4 +1,5 @@
 // How figures and places are put into words, on the screen and on the field sheet.
+import ../model/outcome { Outcome }
 import ../model/placement { Placement }
 import ../model/plan { LoadCase }
 import ../model/project { Id, Metres, Project, Section }
@@ -27,6 +28,17 @@ pub fn truck_names(trucks: [Placement]) -> Text {
 
 pub fn usage(used: Usage) -> Text {
   "{used.percent}% of the {used.sense.name} limit at {metres(used.at)}"
+}
+
+pub fn verdict(section: Section, outcome: Outcome, deck_length: Int) -> Text {
+  if section.at.units > deck_length { return "Not reached: it's off the deck" }
+  best = outcome.best else return "Not reached"
+  stage = stage_number(best.case, best.stage)
+  if outcome.is_reached() {
+    "Reached at stage {stage}"
+  } else {
+    "Not reached: best at stage {stage}"
+  }
 }
 
 pub fn section_name(project: Project, id: Id) -> Text {
