@@ -105,6 +105,13 @@ input.title:is(:hover, :focus) { border-color: var(--input) }
 .panel :is(th, td):first-child { padding-left: 0.85rem }
 .panel :is(th, td):last-child { padding-right: 0.85rem }
 
+@media screen and (width <= 800px) {
+  .top-bar { flex-wrap: wrap; position: static; height: auto; padding-block: 0.5rem }
+  .top-bar h1 { width: 100% }
+  .top-bar .primary { margin-left: auto }
+  .project-name { display: none }
+}
+
 @media print {
   .app { display: block; background: none }
   .top-bar, .setup { display: none }

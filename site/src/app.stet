@@ -8,6 +8,7 @@ import ./sheet/field_sheet { FieldSheet }
 import ./state/gesture
 import ./state/workspace
 import ./views/plan_view { PlanView }
+import ./views/project_menu { ProjectMenu }
 
 type Shortcut = undo | redo | cancel
 
@@ -44,6 +45,7 @@ view TopBar() {
   <header class="top-bar">
     <h1><Icon name={icons.truck}/><span>"Bridge Load Test Positions"</span></h1>
     <span class="project-name">{workspace.project.name}</span>
+    <ProjectMenu/>
     <button
       class="ghost icon"
       aria-label="Undo"
