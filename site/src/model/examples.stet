@@ -75,7 +75,7 @@ fn overpass() -> Project {
     sections: [
       Section { id: 1, name: "West span", at: 10.5, target: 2600 },
       Section { id: 2, name: "Pier", at: 26, sense: :hogging, target: 2200 },
-      Section { id: 3, name: "Repair", at: 38, sagging_limit: 2000 },
+      Section { id: 3, name: "Repair", at: 38, sagging_limit: 1500 },
       Section { id: 4, name: "East span", at: 41.5, target: 2600 },
     ],
     stage_rise: 50,

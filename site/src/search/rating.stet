@@ -15,13 +15,15 @@ pub fn Goal.for_section(site: Site, section: Section) -> Goal? {
 
 // `shares` is how much of each goal the last stage reaches, where 1 is all of it, and `overshoot`
 // is how far past them the trucks ever go. `usage` is the most of any limit that's used. `jumps`
-// adds up how far single trucks go beyond the rise that's wanted for a stage.
+// adds up how far single trucks go beyond the rise that's wanted for a stage, and `driving` is how
+// far they all go, in lengths of their routes.
 pub data Rating {
   shares: List<F64>,
   overshoot: F64,
   usage: F64,
   stage_sizes: List<Size>,
   jumps: F64,
+  driving: F64,
 }
 
 pub fn rate(catalog: Catalog, goals: [Goal], choices: [Choice]) -> Rating {
@@ -40,7 +42,14 @@ pub fn rate(catalog: Catalog, goals: [Goal], choices: [Choice]) -> Rating {
   }
 
   (stage_sizes, jumps) = divide_into_stages(catalog, goals, choices)
-  Rating { shares, overshoot, usage: usage(catalog, choices), stage_sizes, jumps }
+  Rating {
+    shares,
+    overshoot,
+    usage: usage(catalog, choices),
+    stage_sizes,
+    jumps,
+    driving: driving(catalog, choices),
+  }
 }
 
 pub fn Rating.is_safe(self) -> Bool { @usage <= 1.0 }
@@ -56,7 +65,7 @@ pub fn Rating.cost(self) -> F64 {
   }
 
   if @jumps > 0.0 { cost += 12.0 + 100.0 * @jumps }
-  cost + 30.0 * @overshoot + 5.0 * @usage
+  cost + 30.0 * @overshoot + 5.0 * @usage + @driving
 }
 
 // The search spends most of its time here.
@@ -74,6 +83,15 @@ fn usage(catalog: Catalog, choices: [Choice]) -> F64 {
   }
 
   most
+}
+
+fn driving(catalog: Catalog, choices: [Choice]) -> F64 {
+  var total = 0.0
+  for choice in choices {
+    total += F64(choice.stop) / F64(catalog.routes[choice.route].stops.size)
+  }
+
+  total
 }
 
 // A stage takes trucks for as long as no goal rises by more than is wanted. It always takes one.

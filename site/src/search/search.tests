@@ -30,7 +30,7 @@ test "the examples reach their targets, with two of them sharing a load case" {
   plan = propose(example.project()).plan
   expect percents(plan).all(percent => 100 <= percent <= 105)
   expect plan.cases[0].goals == [1, 2]
-  expect stage_count(plan) <= stages + 1
+  expect stage_count(plan) == stages
 }
 
 test "a target takes the fewest stages that the rise allows" {
@@ -142,4 +142,14 @@ test "on any bridge, each pin is kept or reported, and the last stage has every 
 
     expect is_kept or proposal.broken_pins.any(broken => broken.pin == each_pin)
   }
+}
+
+test "trucks come from the nearer end, where it makes no other difference" {
+  near_right = Project {
+    ..simple_span(100),
+    sections: [Section { id: 1, name: "A", at: 18, target: 100 }],
+    stage_rise: 200,
+  }
+
+  expect propose(near_right).plan.cases[0].arrivals.map(parked => parked.end) == [:right]
 }
