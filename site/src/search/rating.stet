@@ -64,7 +64,7 @@ pub fn Rating.cost(self) -> F64 {
     if safe_share < 1.0 { cost += 30.0 + 1000.0 * (1.0 - safe_share) }
   }
 
-  if @jumps > 0.0 { cost += 12.0 + 100.0 * @jumps }
+  if @jumps > 0.0 { cost += 12.0 + 400.0 * @jumps }
   cost + 30.0 * @overshoot + 5.0 * @usage + @driving
 }
 

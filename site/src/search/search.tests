@@ -145,11 +145,7 @@ test "on any bridge, each pin is kept or reported, and the last stage has every 
 }
 
 test "trucks come from the nearer end, where it makes no other difference" {
-  near_right = Project {
-    ..simple_span(100),
-    sections: [Section { id: 1, name: "A", at: 18, target: 100 }],
-    stage_rise: 200,
-  }
-
-  expect propose(near_right).plan.cases[0].arrivals.map(parked => parked.end) == [:right]
+  sections: List<Section> = [Section { id: 1, name: "A", at: 16, target: 900 }]
+  plan = propose(Project { ..simple_span(900), trucks: [roller(1)], sections }).plan
+  expect plan.cases[0].arrivals.map(parked => (parked.end, parked.front)) == [(:right, 1600)]
 }
