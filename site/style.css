@@ -66,6 +66,10 @@ main { grid-area: main; display: grid; grid-template-columns: minmax(0, 1fr); al
 .paint-5 { --paint: #b9a0f0 }
 .paint-6 { --paint: #f39ac6 }
 .paint-7 { --paint: #cbd65a }
+.paint-8 { --paint: #62d3c3 }
+.paint-9 { --paint: #93aef5 }
+.paint-10 { --paint: #f3e08a }
+.paint-11 { --paint: #b4bec7 }
 
 .setup {
   grid-area: setup;

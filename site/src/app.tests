@@ -24,12 +24,18 @@ test "a target that's reached says at which stage" {
 
 test "a target that isn't reached has the percentage achieved" {
   tab = open_project(pinned_span(target: 901))
-  expect tab.texts(css(".target.missed > :is(strong, small)"))
-    == ["99%", "900 of 901 kN·m sagging", "Not reached: best at stage 1.3"]
+  expect tab.texts(css(".target.missed > :is(strong, small)")) == [
+    "99%",
+    "900 of 901 kN·m sagging",
+    "Not reached: best at stage 1.3",
+    "Its case uses every truck.",
+  ]
 }
 
 test "a limit holds the plan back" {
-  expect open_project(simple_span(limit: 750)).texts(css(".target .percent")) == ["75%"]
+  tab = open_project(simple_span(limit: 750))
+  expect tab.texts(css(".target .percent")) == ["75%"]
+  expect tab.has_text(css(".obstacle"), "Its case uses 100% of the sagging limit")
 }
 
 test "the trucks are drawn where they park" {
@@ -155,4 +161,20 @@ test "a peak beyond the limit between checked sections is pointed out" {
   expect tab.texts(css(".cautions li")) == [
     "Stage 1.1 reaches 102% of the sagging limit at 9.00 m, which is between checked sections. Add a section there, or lower the span's limit.",
   ]
+}
+
+test "a phone has no need to scroll sideways" {
+  tab = open_tab("/")
+  tab.resize(360, 740)
+  finish_search(tab)
+  for label in ["Trucks", "Targets", "Site", "Field sheet"] {
+    tab.click(label)
+    expect not tab.overflows_horizontally(css("html"))
+  }
+}
+
+test "nothing that's clicked or typed at random breaks the page" {
+  set_time_limit(3m)
+  tab = open_project(two_cases())
+  tab.run_random_steps(120)
 }

@@ -27,6 +27,7 @@ text { fill: var(--muted-foreground); font-size: 11px; font-variant-numeric: tab
   font-weight: 700;
   dominant-baseline: central;
 }
+.figure.before { text-anchor: end }
 
 .legend {
   display: flex;

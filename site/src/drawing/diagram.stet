@@ -44,7 +44,13 @@ pub view Diagram(
     />
     for section in project.sections {
       bending = bending_under(Influence(project.spans, section.at.units), trucks)
-      <SectionMarks section={section} chart={chart} bending={bending}/>
+      further_on = bending_under(Influence(project.spans, section.at.units + 100), trucks)
+      <SectionMarks
+        section={section}
+        chart={chart}
+        bending={bending}
+        is_growing={further_on.abs() > bending.abs()}
+      />
     }
   </svg>
 }
@@ -86,7 +92,8 @@ view Limits(project: Project, chart: Chart) {
   }
 }
 
-view SectionMarks(section: Section, chart: Chart, bending: Int) {
+// The figure goes on the side where the curve falls away, so that the two don't cross.
+view SectionMarks(section: Section, chart: Chart, bending: Int, is_growing: Bool) {
   (x, y) = (chart.scale.x(section.at.units), chart.axis.y(bending))
 
   <line class="section" x1={x} x2={x} y1="0" y2={chart.axis.height}/>
@@ -100,7 +107,12 @@ view SectionMarks(section: Section, chart: Chart, bending: Int) {
     <circle class="goal" cx={x} cy={chart.axis.y(section.sense.sign * target * per_kilo)} r="7"/>
   }
   <circle class="reading" cx={x} cy={y} r="3.5"/>
-  <text class="figure" x={x + 12.0} y={y + if bending < 0 { -6.0 } else { 10.0 }}>
+  <text
+    class="figure"
+    class.before={is_growing}
+    x={x + if is_growing { -11.0 } else { 11.0 }}
+    y={y + if bending < 0 { -6.0 } else { 10.0 }}
+  >
     {wording.kilo(bending)}
   </text>
 }

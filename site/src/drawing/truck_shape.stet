@@ -3,7 +3,7 @@ import ../model/placement { Placement }
 import ./scale { Scale, points }
 
 // The class that gives a truck its colour.
-pub fn paint(truck_id: Size) -> Int { truck_id % 8 }
+pub fn paint(truck_id: Size) -> Int { truck_id % 12 }
 
 // It's drawn facing right with its front axle at the origin, and mirrored if need be.
 pub view TruckShape(parked: Placement, scale: Scale, road: F64, height: F64, is_pinned: Bool) {
@@ -63,15 +63,20 @@ pub view TruckShape(parked: Placement, scale: Scale, road: F64, height: F64, is_
   </g>
 }
 
-// As much of a name as fits in this many pixels, and never less than two letters.
+// A name that's too long for this many pixels is cut down to its initials and its numbers.
 fn fitted(name: Str, pixels: F64) -> Text {
-  var kept = ""
+  if name.char_count() <= 3 or F64(name.char_count()) * 6.5 <= pixels { return name }
+  var short = "", starts_word = true
   for letter in name.chars {
-    if kept.char_count() >= 2 and F64(kept.char_count() + 1) * 6.5 > pixels { break }
-    kept.push_char(letter)
+    if letter != ' ' and (starts_word or letter.is_digit()) and short.char_count() < 4 {
+      short.push_char(letter)
+    }
+
+    starts_word = letter == ' '
   }
 
-  kept
+  short
 }
 
-expect fitted("Tipper 12", 40.0) == "Tipper" and fitted("T1", 3.0) == "T1"
+expect fitted("Tipper 12", 60.0) == "Tipper 12" and fitted("Tipper 12", 40.0) == "T12"
+expect fitted("Red Volvo", 20.0) == "RV" and fitted("T1", 3.0) == "T1"

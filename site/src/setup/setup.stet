@@ -15,7 +15,7 @@ table Part | label: Str {
 var part = Part.bridge
 
 pub view Setup() {
-  <aside class="setup" aria-label="Setup">
+  <aside id="setup-panel" class="setup" aria-label="Setup">
     <tabs.Tabs
       id="setup"
       aria-label="Parts of the setup"

@@ -75,3 +75,12 @@ test "the CSV file has the same figures, as plain numbers" {
   expect lines.has("A: Middle,1000,100,500")
   expect lines.has("1.2,T1,right,2,12.00,16.00,Take readings,28% of the sagging limit at 12.00 m")
 }
+
+test "only the sheet is printed" {
+  tab = open_sheet()
+  expect tab.is_visible("Print") and tab.is_visible("Add a span")
+  tab.set_printing(true)
+  expect tab.is_visible("Checked by")
+    and not tab.is_visible("Print")
+    and not tab.is_visible("Add a span")
+}

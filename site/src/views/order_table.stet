@@ -36,7 +36,7 @@ pub view OrderTable(case: LoadCase) {
     truck => not case.arrivals.any(parked => parked.truck.id == truck.id)
   )
 
-  <data_table.Table table={@table} label="Loading order" class="order">
+  <data_table.Table table={@table} label="Loading order" class="order" cards={false}>
     view cell(row, field) {
       parked = case.arrivals.get(row.arrival) else return
       if field == "stage" {

@@ -39,6 +39,7 @@ test "a pin that can't be used says why, and can be removed" {
   expect tab.texts(css("[role=alert] span")) == [
     "The pin for T3 at 6.00 m in lane 1, for Middle, isn't used: it's too close to T2, or can't get past it.",
   ]
+  expect tab.is_visible("1 pin can't be used. See why under the drawing.")
   expect tab.attribute("Pin T3", "aria-pressed") == "false"
   tab.click("Remove this pin")
   finish_search(tab)

@@ -1,7 +1,9 @@
 .plan-heading { display: flex; align-items: center; gap: 1rem; min-height: 2.25rem }
 .plan-heading h2 { margin: 0; font-size: 1.15rem; white-space: nowrap }
-.plan-heading button { flex: none; margin-left: auto }
-.plan-heading progress { width: 8rem }
+.plan-heading button { flex: none }
+.advice { flex: 1; min-width: 0 }
+.advice p { margin: 0 }
+.advice progress { width: 10rem }
 
 .results { display: grid; grid-template-columns: minmax(0, 1fr); gap: 1rem; transition: opacity 0.15s }
 .results.stale { opacity: 0.55 }
@@ -15,3 +17,16 @@
 .details { display: flex; flex-wrap: wrap; align-items: start; gap: 1rem }
 .details > * { flex: 1 1 auto; min-width: 0 }
 .tightest { width: 0; min-width: 100%; padding: 0.6rem 0.85rem }
+
+@media (width > 1000px) {
+  .to-setup { display: none }
+}
+
+@media (width <= 700px) {
+  .plan-heading { flex-wrap: wrap; gap: 0.35rem 0.5rem }
+  .plan-heading h2, .advice { flex: 0 0 100% }
+  .advice { min-height: 2.8em }
+  .to-setup { order: 1 }
+  .panel > header { flex-wrap: wrap-reverse; gap: 0; padding-top: 0.5rem }
+  .case-tabs { width: 100%; order: -1 }
+}

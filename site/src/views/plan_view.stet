@@ -11,20 +11,26 @@ import ./notices { BrokenPins, Cautions }
 import ./order_table { OrderTable }
 import ./stage_bar { StageBar }
 import ./stage_view { StageView }
+import ./targets { Targets }
 import ./text_table { TextTable }
 import ./wording
-import ./targets { Targets }
 
 pub view PlanView() {
   <div class="plan-heading">
     <h2 role="status">{headline()}</h2>
-    if planner.percent_done is some(percent) {
-      <progress aria-label="Search" max="100" value={percent}></progress>
-    } else {
-      <p class="hint">{advice()}</p>
-    }
+    <div class="advice">
+      if planner.percent_done is some(percent) {
+        <progress aria-label="Search" max="100" value={percent}></progress>
+      } else if planner.broken_pins.is_empty() or gesture.is_blocking {
+        <p class="hint">{advice()}</p>
+      } else {
+        <p class="warning">
+          "{planner.broken_pins.size.with_noun("pin", "pins")} can't be used. See why under the drawing."
+        </p>
+      }
+    </div>
+    <a class="button ghost to-setup" href="#setup-panel">"Setup"</a>
     <button
-      class="end"
       data-tip="Try other arrangements, with the same pins"
       disabled={planner.is_searching}
       on.click={workspace.change(it => it.seed +%= 1)}

@@ -13,6 +13,7 @@
   --mark: var(--success-mark);
   display: grid;
   grid-template-columns: auto 1fr auto;
+  align-content: start;
   align-items: center;
   gap: 0.2rem 0.5rem;
   width: 100%;
@@ -28,7 +29,7 @@
 
 .name { overflow: hidden; font-weight: 600; text-overflow: ellipsis; white-space: nowrap }
 .percent { color: var(--tone); font-size: 1.25rem; font-variant-numeric: tabular-nums }
-.meter, .amount, .verdict { grid-column: 1 / -1 }
+.meter, .amount, .verdict, .obstacle { grid-column: 1 / -1 }
 .meter { height: 5px; margin-bottom: 0.15rem; border-radius: 3px; background: var(--accent) }
 .meter span { display: block; height: 100%; border-radius: inherit; background: var(--mark); transition: width 0.3s }
 .verdict { display: flex; align-items: center; gap: 0.3rem; color: var(--tone) }

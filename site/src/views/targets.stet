@@ -6,6 +6,8 @@ import ../state/planner
 import ../state/playback
 import ./wording
 
+const nearly_all = 97  // As a percentage of a limit.
+
 pub view Targets() {
   live project = planner.site.project
 
@@ -35,5 +37,17 @@ view TargetCard(index: Size, section: Section, outcome: Outcome) {
       <Icon name={if outcome.is_reached() { icons.check } else { icons.triangle_alert }}/>
       {wording.verdict(section, outcome, planner.site.project.length())}
     </small>
+    if obstacle(outcome) is some(reason) { <small class="obstacle">{reason}</small> }
   </button>
+}
+
+// What's likely to be in the way of a target that's missed.
+fn obstacle(outcome: Outcome) -> Text? {
+  if outcome.is_reached() { return none }
+  best = try outcome.best
+  reviews = try planner.reviews.get(best.case)
+  tightest = try reviews.map(stage => stage.tightest).max_by(usage => usage.percent)
+  if tightest.percent >= nearly_all { return "Its case uses {wording.usage(tightest)}." }
+  is_whole_fleet = planner.cases[best.case].arrivals.size == planner.site.project.trucks.size
+  if is_whole_fleet { "Its case uses every truck." } else { none }
 }
