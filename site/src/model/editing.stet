@@ -3,7 +3,7 @@ import ./examples
 import ./project { Axle, Block, Id, Lane, Metres, Project, Section, Truck, support_at }
 
 fn unused_id(used: [Id]) -> Id {
-  var id = 1
+  var id: Id = 1
   while used.has(id) { id += 1 }
 
   id

@@ -28,6 +28,7 @@ pub type Site { pub readonly project: Project, pub readonly checks: List<Check> 
     }
   }
   claim every check in @checks { keeps_limits(@project, check) }
+  claim every check in @checks { identical(check.line, Influence(@project.spans, check.at())) }
 
 // No limit that was entered for this place is tighter than the check's. A pier is in both its
 // spans.
@@ -84,6 +85,7 @@ fn checked_places(project: Project) -> List<Int> {
 // The check for any place, with the tightest of the limits that apply there.
 pub fn check_at(project: Project, at: Int) -> Check {
   claim result.at() == at and keeps_limits(project, result)
+  claim identical(result.line, Influence(project.spans, at))
 
   var sagging_limit = no_limit, hogging_limit = no_limit
   for index, span in project.spans {

@@ -1,0 +1,104 @@
+// The rules are about one truck's arrival, and go by the room that it takes up. These say again,
+// for whole stages and single axles, what must never happen in any plan.
+import ./placement { Placement, bending_under }
+import ./plan { LoadCase, Plan }
+import ./rules { is_within, may_drive_on }
+
+pub proof fn no_stage_is_overloaded(plan: Plan, case: LoadCase, stage: Size) {
+  require plan.cases.has(case), stage < case.stage_sizes.size
+  claim every check in plan.site.checks {
+    is_within(check, bending_under(check.line, case.stage(stage)))
+  }
+
+  // A stage is the moment when its last truck has parked.
+  spec size = case.stage_sizes[stage]
+  if size > 0 {
+    prove may_drive_on(plan.site, case.arrivals[..size - 1], case.arrivals[size - 1])
+    prove case.stage(stage) == case.arrivals[..size - 1] + [case.arrivals[size - 1]]
+  }
+}
+
+pub proof fn no_stage_repeats_or_crowds_a_truck(plan: Plan, case: LoadCase, stage: Size) {
+  require plan.cases.has(case), stage < case.stage_sizes.size
+
+  spec trucks = case.stage(stage)
+  claim every later in 0..trucks.size {
+    every earlier in 0..later {
+      trucks[earlier].truck.id != trucks[later].truck.id
+        and are_apart(trucks[earlier], trucks[later], plan.site.project.gap.units)
+    }
+  }
+
+  prove every later in 0..trucks.size {
+    every earlier in 0..later {
+      are_apart(trucks[earlier], trucks[later], plan.site.project.gap.units)
+    }
+  } by {
+    axles_are_in_footprint(trucks[later])
+    axles_are_in_footprint(trucks[earlier])
+  }
+}
+
+spec fn is_in_footprint(parked: Placement) -> Bool {
+  every axle in 0..=parked.truck.rear_axles.size {
+    parked.footprint().low <= axle_at(parked, axle) <= parked.footprint().high
+  }
+}
+
+proof fn axles_are_in_footprint(parked: Placement) { claim is_in_footprint(parked) }
+
+// `passing` is the later truck anywhere on its way to where it parks.
+pub proof fn no_truck_crowds_another_on_its_way(
+  plan: Plan,
+  case: LoadCase,
+  earlier: Size,
+  later: Size,
+  passing: Placement,
+) {
+  require plan.cases.has(case), earlier < later < case.arrivals.size
+  require is_on_the_way(passing, case.arrivals[later])
+  claim are_apart(case.arrivals[earlier], passing, plan.site.project.gap.units)
+
+  axles_are_in_footprint(case.arrivals[earlier])
+  axles_are_in_footprint(passing)
+}
+
+pub proof fn no_axle_enters_a_block(plan: Plan, case: LoadCase, arrival: Size, passing: Placement) {
+  require plan.cases.has(case), arrival < case.arrivals.size
+  require is_on_the_way(passing, case.arrivals[arrival])
+
+  spec is_parked = passing.front == case.arrivals[arrival].front
+  claim every block in plan.site.project.blocks {
+    if (is_parked or not block.can_cross) and (block.lane is none or block.lane == passing.lane) {
+      every axle in 0..=passing.truck.rear_axles.size {
+        at = axle_at(passing, axle)
+        not (block.from.units <= at <= block.to.units or block.to.units <= at <= block.from.units)
+      }
+    }
+  }
+
+  axles_are_in_footprint(passing)
+}
+
+spec fn is_on_the_way(passing: Placement, parked: Placement) -> Bool {
+  identical(passing, Placement { ..parked, front: passing.front })
+    and if parked.end is :left {
+      passing.front <= parked.front
+    } else {
+      passing.front >= parked.front
+    }
+}
+
+spec fn axle_at(parked: Placement, axle: Int) -> Int {
+  behind = parked.truck.rear_axles[..axle].sum(each => each.spacing.units)
+  if parked.end is :left { parked.front - behind } else { parked.front + behind }
+}
+
+// No axle of one truck is within `gap` of an axle of the other, in the same lane.
+spec fn are_apart(one: Placement, other: Placement, gap: Int) -> Bool {
+  one.lane != other.lane or every mine in 0..=one.truck.rear_axles.size {
+    every theirs in 0..=other.truck.rear_axles.size {
+      (axle_at(one, mine) - axle_at(other, theirs)).abs() >= gap
+    }
+  }
+}
