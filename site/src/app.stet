@@ -20,6 +20,12 @@ const commands: List<Command<Shortcut>> = [
 
 var shows_sheet = false
 
+// The deck goes out of sight, so it would never hear the end of a drag.
+fn toggle_sheet() {
+  gesture.cancel()
+  @shows_sheet = not @shows_sheet
+}
+
 view Page() {
   var listener = shortcuts.Listener()
 
@@ -34,6 +40,12 @@ view Page() {
     <TopBar/>
     <Setup/>
     <main>
+      if workspace.is_unreadable {
+        <p class="alert warning" role="alert">
+          "The project that this browser had saved couldn't be read, so this is an example."
+        </p>
+      }
+
       if @shows_sheet { <FieldSheet/> } else { <PlanView/> }
     </main>
     <toasts.ToastList/>
@@ -64,7 +76,7 @@ view TopBar() {
     >
       <Icon name={icons.redo_2}/>
     </button>
-    <button class="primary" on.click={@shows_sheet = not @shows_sheet}>
+    <button class="primary" on.click={toggle_sheet()}>
       if @shows_sheet {
         <Icon name={icons.arrow_left}/>"Back to plan"
       } else {

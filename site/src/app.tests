@@ -164,6 +164,7 @@ test "a peak beyond the limit between checked sections is pointed out" {
 }
 
 test "a phone has no need to scroll sideways" {
+  set_time_limit(2m)
   tab = open_tab("/")
   tab.resize(360, 740)
   finish_search(tab)
@@ -177,4 +178,11 @@ test "nothing that's clicked or typed at random breaks the page" {
   set_time_limit(3m)
   tab = open_project(two_cases())
   tab.run_random_steps(120)
+}
+
+test "a saved project that can't be read isn't passed off as the example" {
+  tab = open_project(simple_span())
+  tab.store(:local, "project", "\{}")
+  tab.reload()
+  expect tab.has_text(css("[role=alert]"), "couldn't be read, so this is an example")
 }

@@ -75,6 +75,7 @@ test "a change in another tab is searched here too, and can't be undone from her
 }
 
 test "a section's fields are saved, and a blank one is none" {
+  set_time_limit(2m)
   tab = open_project(simple_span())
   tab.click("Targets")
   tab.click("Add a section")

@@ -11,6 +11,7 @@ var history = undo.History<Project>.new()
 live store = storage.slot("project", Example.viaduct.project(), on.outside_change: @history.clear())
 
 pub live project = @store.value
+pub live is_unreadable = @store.is_unreadable
 pub live can_undo = @history.can_undo()
 pub live can_redo = @history.can_redo()
 

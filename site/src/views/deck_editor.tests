@@ -96,3 +96,22 @@ test "searching again finds another arrangement, and Undo brings back the first"
   finish_search(tab)
   expect ["T1", "T2", "T3"].map(name => tab.value("Front axle of {name}")) == fronts
 }
+
+test "a drag is dropped if the field sheet is opened in the middle of it" {
+  tab = open_project(pinned_span())
+  start_drag(tab, (13.0, 0), (9.0, 1))
+  tab.press_in("Field sheet", "enter")
+  tab.pointer_up()
+  tab.click("Back to plan")
+  expect saved_project(tab) == pinned_span() and tab.texts(css(".diagram .figure")) == ["900"]
+}
+
+test "a finger drags a truck too" {
+  tab = open_project(pinned_span())
+  left = F64(drawing_width(tab) - 600) / 2.0
+  tab.finger_down(css(".deck"), left + 390.0, 65.0)
+  tab.finger_move(css(".deck"), left + 420.0, 65.0)
+  tab.finger_move(css(".deck"), left + 450.0, 65.0)
+  tab.finger_up()
+  expect saved_project(tab).pins[2] == pin(1, 16)
+}
