@@ -1,5 +1,5 @@
 import test_tabs { becomes_true, css, open_tab, wait }
-import ./model/fixtures { roller, span }
+import ./model/fixtures { roller }
 import ./model/project
 import ./pages {
   drawing_width, finish_search, open_project, pin, pinned_span, simple_span, two_cases,
@@ -55,31 +55,6 @@ test "a tab or a target's card shows its load case" {
   expect tab.texts(css(".truck text")) == ["T2"]
   tab.click("West: 101% of its target")
   expect tab.texts(css(".truck text")) == ["T1"]
-}
-
-fn number(tab: test_tabs.BrowserTab, selector: Str, name: Str) -> F64 {
-  (tab.attribute(css(selector), name) else "").to_float() else panic("{selector} has no {name}")
-}
-
-// Reads a line of the diagram back in metres and kN·m, by the beam and by a limit of 1,000.
-fn read_line(tab: test_tabs.BrowserTab, selector: Str) -> List<Text> {
-  (left, zero) = (number(tab, ".diagram .beam", "x1"), number(tab, ".diagram .beam", "y1"))
-  thousand = number(tab, ".limit.sagging", "y1") - zero
-  (tab.attribute(css(selector), "points") else "").split(' ').list().map(point => {
-    [some(x), some(y)] =
-      point.split(',').list().map(part => part.to_float()) else panic("not a point")
-    "{((x - left) / 30.0).to_fixed(0)}: {((y - zero) / thousand * 100.0).abs().to_fixed(0)}0"
-  })
-}
-
-test "the diagram has the bending of this stage and of those before" {
-  tab = open_project(project.Project { ..pinned_span(), spans: [span(20, limit: 1000)] })
-
-  // The left reaction is 170 kN, and the shear falls by 100 kN at 4 m, 8 m and 14 m.
-  expect read_line(tab, ".diagram .bending") == ["0: 00", "4: 680", "8: 960", "14: 780", "20: 00"]
-  expect read_line(tab, ".diagram .bending + .earlier") == ["0: 00", "14: 420", "20: 00"]
-  expect tab.texts(css(".diagram .figure")) == ["900"]
-  expect number(tab, ".diagram .goal", "cy") == number(tab, ".diagram .reading", "cy")
 }
 
 test "a stage's button shows its trucks and its bending" {

@@ -1,0 +1,92 @@
+// Reads the drawings back, in metres and kN·m.
+import csv
+import test_tabs { BrowserTab, css }
+import ../model/fixtures { roller, span }
+import ../model/project { Block, Pin, Project, Section, Span }
+import ../pages { open_project, pinned_span, saved_project }
+
+with test_tabs
+
+fn number(tab: BrowserTab, selector: Str, name: Str) -> F64 {
+  (tab.attribute(css(selector), name) else "").to_float() else panic("{selector} has no {name}")
+}
+
+fn metres(tab: BrowserTab, x: F64) -> Int {
+  (left, right) = (number(tab, ".beam", "x1"), number(tab, ".beam", "x2"))
+  length = F64(saved_project(tab).length()) / 100.0
+  ((x - left) / (right - left) * length).round().to_int() else panic("the beam has no length")
+}
+
+// To the nearest ten, going by the first span's sagging limit, which these tests set to 1,000.
+fn bending(tab: BrowserTab, y: F64) -> Int {
+  zero = number(tab, ".beam", "y1")
+  thousand = number(tab, ".limit.sagging:not(.sagging ~ .sagging)", "y1") - zero
+  10 * (((y - zero) / thousand * 100.0).round().to_int() else panic("the axis has no height"))
+}
+
+fn read_line(tab: BrowserTab, selector: Str) -> List<Text> {
+  (tab.attribute(css(selector), "points") else "").split(' ').list().map(point => {
+    [some(x), some(y)] =
+      point.split(',').list().map(part => part.to_float()) else panic("not a point")
+    "{metres(tab, x)}: {bending(tab, y)}"
+  })
+}
+
+test "the diagram has the bending of this stage and of those before" {
+  tab = open_project(Project { ..pinned_span(), spans: [span(20, limit: 1000)] })
+
+  // The left reaction is 170 kN, and the shear falls by 100 kN at 4 m, 8 m and 14 m.
+  expect read_line(tab, ".diagram .bending") == ["0: 0", "4: 680", "8: 960", "14: 780", "20: 0"]
+  expect read_line(tab, ".diagram .bending + .earlier") == ["0: 0", "14: 420", "20: 0"]
+  expect tab.texts(css(".diagram .figure")) == ["900"]
+  expect number(tab, ".diagram .goal", "cy") == number(tab, ".diagram .reading", "cy")
+}
+
+// 160 kN crosses the second of two 20 m spans, and parks in the middle of the first. That gives
+// 13PL/64 under it and -3PL/32 at the pier.
+fn open_pier_test() -> BrowserTab {
+  open_project(Project {
+    name: "Pier",
+    spans: List.filled(2, Span { length: 20, sagging_limit: 1000, hogging_limit: 500 }),
+    trucks: [roller(1, weight: 160)],
+    sections: [
+      Section { id: 1, name: "Pier", at: 20, sense: :hogging, target: 280, hogging_limit: 400 },
+    ],
+    blocks: [Block { id: 1, from: 31, to: 25, lane: 1 }],
+    pins: [Pin { section: 1, truck: 1, lane: 0, end: :right, front: 10 }],
+  })
+}
+
+test "hogging is drawn above the beam, with its own target and limits" {
+  tab = open_pier_test()
+  expect read_line(tab, ".diagram .bending") == ["0: 0", "10: 650", "20: -300", "40: 0"]
+  expect bending(tab, number(tab, ".diagram .goal", "cy")) == -280
+  expect bending(tab, number(tab, ".own-limit", "y1")) == -400
+  expect bending(tab, number(tab, ".limit.hogging ~ .limit.hogging", "y1")) == -500
+  expect tab.texts(css(".predictions td")) == ["A: Pier", "−280", "−300"]
+}
+
+test "the band has the extremes of the drive on" {
+  // The pier's worst is 0.0962 PL, and half of that reaches the middle of the other span.
+  band = read_line(open_pier_test(), ".diagram .swing")
+  expect ["10: 650", "10: -150", "20: 0", "20: -310", "30: 650", "30: -150"].all(
+    point => band.has(point)
+  )
+}
+
+test "a block is drawn where it lies, and a truck faces away from its end" {
+  tab = open_pier_test()
+  (left, across) = (number(tab, ".block rect", "x"), number(tab, ".block rect", "width"))
+  expect (metres(tab, left), metres(tab, left + across)) == (25, 31)
+  expect number(tab, ".block rect", "y") > number(tab, ".lane-line", "y1")
+  expect metres(tab, number(tab, ".flag circle", "cx")) == 20
+  expect tab.attribute(css(".shape > g:first-child"), "transform") == "scale(-1 1)"
+}
+
+test "hogging is a plain negative number in the CSV file" {
+  tab = open_pier_test()
+  tab.click("Field sheet")
+  tab.click("Download CSV")
+  rows = csv.rows(tab.downloads()[0].text(), ',')
+  expect rows.any(row => row.join("|") == "A: Pier|-280|-300")
+}
