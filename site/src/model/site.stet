@@ -67,19 +67,35 @@ fn checked_places(project: Project) -> List<Int> {
     every tenth in 0..=10 { result.has(tenth_point(project.spans, index, tenth)) }
   }
 
-  var places = List<Int>()
-  for section in project.sections {
-    if not places.has(section.at.units) { places.push(section.at.units) }
-  }
-
+  var places = project.sections.map(section => section.at.units)
   for index in 0..project.spans.size {
-    for tenth in 0..=10 {
-      at = tenth_point(project.spans, index, tenth)
-      if not places.has(at) { places.push(at) }
+    invariant every section in project.sections { places.has(section.at.units) }
+    invariant every done in 0..index {
+      every tenth in 0..=10 { places.has(tenth_point(project.spans, done, tenth)) }
     }
+
+    places += tenth_points(project.spans, index)
   }
 
-  places.sorted()
+  without_repeats(places).sorted()
+}
+
+fn tenth_points(spans: [Span], index: Size) -> List<Int> {
+  claim result.size == 11
+    and every tenth in 0..=10 { result[tenth] == tenth_point(spans, index, tenth) }
+
+  List.filled_by(11, tenth => tenth_point(spans, index, tenth))
+}
+
+fn without_repeats(places: [Int]) -> List<Int> {
+  claim every at in places { result.has(at) }
+
+  var kept = List<Int>()
+  for at in places {
+    if not kept.has(at) { kept.push(at) }
+  }
+
+  kept
 }
 
 // The check for any place, with the tightest of the limits that apply there.
