@@ -14,7 +14,6 @@ pub proof fn no_stage_is_overloaded(plan: Plan, case: LoadCase, stage: Size) {
   spec size = case.stage_sizes[stage]
   if size > 0 {
     prove may_drive_on(plan.site, case.arrivals[..size - 1], case.arrivals[size - 1])
-    prove case.stage(stage) == case.arrivals[..size - 1] + [case.arrivals[size - 1]]
   }
 }
 

@@ -69,7 +69,6 @@ fn checked_places(project: Project) -> List<Int> {
 
   var places = project.sections.map(section => section.at.units)
   for index in 0..project.spans.size {
-    invariant every section in project.sections { places.has(section.at.units) }
     invariant every done in 0..index {
       every tenth in 0..=10 { places.has(tenth_point(project.spans, done, tenth)) }
     }
