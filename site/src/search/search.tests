@@ -149,3 +149,24 @@ test "trucks come from the nearer end, where it makes no other difference" {
   plan = propose(Project { ..simple_span(900), trucks: [roller(1)], sections }).plan
   expect plan.cases[0].arrivals.map(parked => (parked.end, parked.front)) == [(:right, 1600)]
 }
+
+test "the largest project gets a plan" {
+  set_time_limit(3m)
+  rear_axles = List.filled(project.max_axles - 1, project.Axle { spacing: 1.5, weight: 80 })
+  largest = Project {
+    name: "Largest",
+    spans: List.filled(project.max_spans, span(150, limit: 40_000)),
+    lanes: project.max_lanes,
+    trucks: List.filled_by(project.max_trucks, id => Truck { ..roller(id), rear_axles }),
+    sections: List.filled_by(project.max_sections, id => Section {
+      id,
+      name: "S{id}",
+      at: project.Metres.units((id + 1) * 7500),
+      sense: project.Sense.all[id % 2],
+      target: 25_000,
+    }),
+    sample_step: 0.25,
+  }
+
+  expect percents(propose(largest).plan).all(percent => percent >= 100)
+}
