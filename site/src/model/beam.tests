@@ -1,5 +1,9 @@
-import ./fixtures { roller, span, van }
+import random
+import ./drawn
+import ./fixtures { low_loader, roller, span, van }
+import ./placement { Placement }
 import ./project { SpanLength, Stiffness }
+import ./reference { Load }
 
 // The bending from 100 kN, in N·m.
 fn point_load(spans: [Span], section: Int, load: Int) -> Int {
@@ -39,51 +43,38 @@ test "a truck's rear axles trail toward the end that it came from" {
   expect quarter_point.bending(van(1), :left, 2200) == 100 * 500
 }
 
-// The bending of the whole deck as one simple span, for a unit load.
-fn unpropped(length: F64, load: F64, x: F64) -> F64 {
-  if x < load { x * (length - load) / length } else { load * (length - x) / length }
+test "each of nine axles counts, at its own place" {
+  // From the left they stand at 19, 16, 15, 13, 9, 8, 6, 3 and 1 m, and one kN at x metres bends
+  // this section by 0.75x kN·m before it and 0.25(20 - x) after it.
+  quarter_point = Influence([span(20)], 500)
+  expect quarter_point.bending(low_loader(1), :left, 1900)
+    == 10 * 250
+      + 20 * 1000
+      + 30 * 1250
+      + 40 * 1750
+      + 50 * 2750
+      + 60 * 3000
+      + 70 * 3500
+      + 80 * 2250
+      + 90 * 750
+
+  // From the right they stand at 1, 4, 5, 7, 11, 12, 14, 17 and 19 m.
+  expect quarter_point.bending(low_loader(1), :right, 100)
+    == 10 * 750
+      + 20 * 3000
+      + 30 * 3750
+      + 40 * 3250
+      + 50 * 2250
+      + 60 * 2000
+      + 70 * 1500
+      + 80 * 750
+      + 90 * 250
 }
 
-// How far a unit load at `load` deflects that simple span at `point`, by virtual work. Simpson's
-// rule is exact here, since both diagrams are straight between the cuts.
-fn deflection(spans: [Span], load: Int, point: Int) -> F64 {
-  length = F64(support_at(spans, spans.size))
-  var total = 0.0
-  for index, each_span in spans {
-    (start, end) = (support_at(spans, index), support_at(spans, index + 1))
-    cuts = [start, load.clamp(start, end), end].sorted()
-    for cut in 0..2 {
-      (from, to) = (F64(cuts[cut]), F64(cuts[cut + 1]))
-      for (x, weight) in [(from, 1.0), ((from + to) / 2.0, 4.0), (to, 1.0)] {
-        work = unpropped(length, F64(load), x) * unpropped(length, F64(point), x)
-        total += weight * (to - from) / 6.0 * work / F64(each_span.stiffness.units)
-      }
-    }
-  }
-
-  total
-}
-
-// A second method: take the piers away, and find the reactions that push the deck back up to them.
-fn by_reactions(spans: [Span], section: Int, load: Int) -> F64 {
-  piers = List.filled_by(spans.size - 1, index => support_at(spans, index + 1))
-  var rows = piers.map(pier => (piers + [load]).map(at => deflection(spans, at, pier)))
-  for pivot in 0..piers.size {
-    for row in 0..piers.size {
-      if row == pivot { continue }
-      factor = rows[row][pivot] / rows[pivot][pivot]
-      for column in 0..=piers.size { rows[row][column] -= factor * rows[pivot][column] }
-    }
-  }
-
-  length = F64(support_at(spans, spans.size))
-  var bending = unpropped(length, F64(load), F64(section))
-  for index, pier in piers {
-    bending -= rows[index][piers.size] / rows[index][index]
-      * unpropped(length, F64(pier), F64(section))
-  }
-
-  bending * 1000.0
+test "the axles that are on the deck count, though the front one or the last is off it" {
+  quarter_point = Influence([span(20)], 500)
+  expect quarter_point.bending(low_loader(1), :left, 3500) == 80 * 250 + 90 * 750
+  expect quarter_point.bending(low_loader(1), :right, 1650) == 10 * 875 + 20 * 125
 }
 
 test "any beam agrees with the force method" (
@@ -97,5 +88,27 @@ test "any beam agrees with the force method" (
   spans.truncate(project.max_spans)
   length = support_at(spans, spans.size)
   (section, load) = (length * section_share / 255, length * load_share / 255)
-  expect (F64(point_load(spans, section, load)) - by_reactions(spans, section, load)).abs() < 2.0
+  expected = reference.bendings(spans, [Load { at: load, weight: 100.0 }], [section])[0]
+  expect (F64(point_load(spans, section, load)) - expected).abs() < 2.0
+}
+
+test "a truck with any number of axles agrees with the force method, all the way across" (
+  seed: u32,
+) {
+  var rng = random.new(seed)
+  spans = drawn.spans(rng.between(1, project.max_spans), edit rng)
+  length = reference.supports(spans)[spans.size]
+  section = rng.between(0, length)
+  for axles in 1..=project.max_axles {
+    truck = drawn.truck(1, axles, edit rng)
+    for end in End.all {
+      for front in -3300..length + 3300 by 1100 {
+        loads = reference.axle_loads(Placement { truck, lane: 0, end, front })
+        expected = reference.bendings(spans, loads, [section])[0]
+
+        // Half of a N·m is the model's rounding.
+        expect (F64(Influence(spans, section).bending(truck, end, front)) - expected).abs() < 0.51
+      }
+    }
+  }
 }

@@ -16,6 +16,22 @@ pub fn van(id: Id) -> Truck {
   Truck { id, name: "T{id}", front_weight: 50, rear_axles: [Axle { spacing: 4, weight: 100 }] }
 }
 
+// The most axles that a truck can have. They weigh 10, 20 and so on up to 90 kN, and are 0, 3, 4, 6,
+// 10, 11, 13, 16 and 18 metres behind the front.
+pub fn low_loader(id: Id) -> Truck {
+  rear_axles: List<Axle> = [
+    Axle { spacing: 3, weight: 20 },
+    Axle { spacing: 1, weight: 30 },
+    Axle { spacing: 2, weight: 40 },
+    Axle { spacing: 4, weight: 50 },
+    Axle { spacing: 1, weight: 60 },
+    Axle { spacing: 2, weight: 70 },
+    Axle { spacing: 3, weight: 80 },
+    Axle { spacing: 2, weight: 90 },
+  ]
+  Truck { id, name: "T{id}", front_weight: 10, rear_axles }
+}
+
 pub fn from_left(truck: Truck, front: Int, lane: Lane = 0) -> Placement {
   Placement { truck, lane, end: :left, front }
 }
