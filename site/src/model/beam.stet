@@ -67,15 +67,40 @@ fn Influence.ordinate(self, load: F64) -> F64 {
   0.0
 }
 
+// Within ten kilometres, which is far beyond any place that a truck can be.
+spec fn is_near_a_deck(front: Int) -> Bool { front.abs() <= 1_000_000 }
+
+// The weight of each axle up to this one, times the ordinate where it stands. The front axle is 0.
+spec fn Influence.total_to(self, truck: Truck, end: End, front: Int, axle: Int) -> F64 {
+  require is_near_a_deck(front), 0 <= axle <= truck.rear_axles.size
+
+  if axle == 0 { return F64(truck.front_weight.units) * @ordinate(F64(front)) }
+  at = if end is :left {
+    front - truck.behind_front(axle)
+  } else {
+    front + truck.behind_front(axle)
+  }
+
+  @total_to(truck, end, front, axle - 1)
+    + F64(truck.rear_axles[axle - 1].weight.units) * @ordinate(F64(at))
+}
+
 // The bending from one truck whose front axle is at `front`, in N·m. It's rounded to a whole
 // number, so that several trucks add up to the same answer in any order.
 pub fn Influence.bending(self, truck: Truck, end: End, front: Int) -> Int {
+  claim if is_near_a_deck(front) {
+    @total_to(truck, end, front, truck.rear_axles.size).round().to_int() == result
+  }
+
   // A weight is in tenths of a kN and an ordinate in centimetres, so their product is in N·m.
-  var at = F64(front)
-  var total = F64(truck.front_weight.units) * @ordinate(at)
-  for axle in truck.rear_axles {
-    at -= F64(end.direction * axle.spacing.units)
-    total += F64(axle.weight.units) * @ordinate(at)
+  var at = front
+  var total = F64(truck.front_weight.units) * @ordinate(F64(at))
+  for index, axle in truck.rear_axles {
+    invariant at == front - end.direction * truck.behind_front(index)
+    invariant if is_near_a_deck(front) { identical(total, @total_to(truck, end, front, index)) }
+
+    at -= end.direction * axle.spacing.units
+    total += F64(axle.weight.units) * @ordinate(F64(at))
   }
 
   total.round().to_int() else panic("a truck's bending is finite")

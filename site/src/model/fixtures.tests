@@ -16,8 +16,8 @@ pub fn van(id: Id) -> Truck {
   Truck { id, name: "T{id}", front_weight: 50, rear_axles: [Axle { spacing: 4, weight: 100 }] }
 }
 
-// The most axles that a truck can have. They weigh 10, 20 and so on up to 90 kN, and are 0, 3, 4, 6,
-// 10, 11, 13, 16 and 18 metres behind the front.
+// The most axles that a truck can have. They weigh 10, 20 and so on up to 90 kN, and are 0, 3, 4,
+// 6, 10, 11, 13, 16 and 18 metres behind the front.
 pub fn low_loader(id: Id) -> Truck {
   rear_axles: List<Axle> = [
     Axle { spacing: 3, weight: 20 },

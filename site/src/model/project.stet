@@ -122,16 +122,25 @@ pub End is Json
 pub Access is Json
 pub Project is Json
 
+// How far an axle is behind the front one, which is axle 0.
+pub spec fn Truck.behind_front(self, axle: Int) -> Int {
+  @rear_axles[..axle].sum(each => each.spacing.units)
+}
+
 // From the front axle to the last, in centimetres, as are all lengths that are plain Ints.
 pub fn Truck.length(self) -> Int {
   claim never panics
   claim 0 <= result <= 12_000
+  claim result == @behind_front(@rear_axles.size)
 
   @rear_axles.sum(axle => axle.spacing.units)
 }
 
 // How far each axle is behind the front one.
 pub fn Truck.axle_offsets(self) -> List<Int> {
+  claim result.size == @rear_axles.size + 1
+  claim every axle in 0..result.size { result[axle] == @behind_front(axle) }
+
   List.filled_by(@rear_axles.size + 1, axle => @rear_axles[..axle].sum(each => each.spacing.units))
 }
 

@@ -1,4 +1,4 @@
-import ./fixtures { from_left, from_right, roller, span, van }
+import ./fixtures { from_left, from_right, low_loader, roller, span, van }
 import ./project { Section }
 
 test "a stage's review has the worst of its own trucks' drive, on top of those before" {
@@ -43,4 +43,20 @@ test "a peak between two tenth points is found, and a stage's rise is its own tr
   // Under T2, that's 495.1 kN·m from itself and 54.95 from T1.
   expect stages.map(stage => stage.unchecked)
     == [none, Usage { at: 901, sense: :sagging, percent: 120 }]
+}
+
+test "the corners are under all nine axles, whichever way the truck faces" {
+  project = Project { name: "Test", spans: [span(20)] }
+  expect corners(project, [from_left(low_loader(1), 1900)]).map(corner => corner.0)
+    == [0, 100, 300, 600, 800, 900, 1300, 1500, 1600, 1900, 2000]
+  expect corners(project, [from_right(low_loader(1), 100)]).map(corner => corner.0)
+    == [0, 100, 400, 500, 700, 1100, 1200, 1400, 1700, 1900, 2000]
+}
+
+test "a peak under a rear axle is found" {
+  // The sixth axle is at 8.5 m. The left reaction is 280.75 kN, and the three axles behind take off
+  // 90 × 7 + 80 × 5 + 70 × 2, which leaves 1,216.4 kN·m. The tenth point at 8 m has 1,196.
+  site = Site(Project { name: "Test", spans: [span(20, limit: 1200)] })
+  case = LoadCase { goals: [], arrivals: [from_left(low_loader(1), 1950)], stage_sizes: [1] }
+  expect review_stages(site, case)[0].unchecked == Usage { at: 850, sense: :sagging, percent: 102 }
 }
