@@ -79,6 +79,16 @@ pub proof fn no_axle_enters_a_block(plan: Plan, case: LoadCase, arrival: Size, p
   axles_are_in_footprint(passing)
 }
 
+// The truck has the weights and spacings that were entered, and its way on is one that exists.
+pub proof fn no_truck_is_made_up_or_has_no_way_on(plan: Plan, case: LoadCase, arrival: Size) {
+  require plan.cases.has(case), arrival < case.arrivals.size
+
+  spec project = plan.site.project
+  spec parked = case.arrivals[arrival]
+  claim project.trucks.has(parked.truck) and parked.lane < project.lanes
+  claim (project.access, parked.end) is not (:left, :right) | (:right, :left)
+}
+
 spec fn is_on_the_way(passing: Placement, parked: Placement) -> Bool {
   identical(passing, Placement { ..parked, front: passing.front })
     and if parked.end is :left {

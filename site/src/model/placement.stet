@@ -53,5 +53,12 @@ pub fn Footprint.is_barred_by(self, block: Block) -> Bool {
 
 // The bending from some parked trucks, in N·m.
 pub fn bending_under(line: Influence, parked: [Placement]) -> Int {
+  claim result == total_bending(line, parked)
+
   parked.sum(each => line.bending(each.truck, each.end, each.front))
+}
+
+// The rules and their check both use `bending_under`, so this says separately what it has to be.
+spec fn total_bending(line: Influence, trucks: [Placement]) -> Int {
+  trucks.sum(each => line.bending(each.truck, each.end, each.front))
 }

@@ -18,7 +18,7 @@ pub spec fn is_within(check: Check, bending: Int) -> Bool {
   -check.hogging_limit <= bending <= check.sagging_limit
 }
 
-spec fn is_within_after(
+pub spec fn is_within_after(
   site: Site,
   check: Check,
   parked: [Placement],

@@ -1,0 +1,109 @@
+// Says again that no plan overloads the deck, in terms of the project as the engineer entered it.
+// The rules share their helpers with the code that checks them, so this has its own definitions of
+// a checked section, a limit and a sampled position. Keep them apart. Only the bending is the
+// model's, and `Influence.bending` and `bending_under` have claims of their own.
+import ./harms
+import ./placement { Placement, bending_under }
+import ./plan { LoadCase, Plan }
+import ./project { Project }
+import ./rules
+import ./site { Check, Site, keeps_limits }
+
+pub proof fn sections_and_tenth_points_are_checked(site: Site, at: Int) {
+  require is_section_or_tenth_point(site.project, at)
+  claim any check in site.checks { check.line.section == at }
+}
+
+pub proof fn no_stage_exceeds_an_entered_limit(plan: Plan, case: LoadCase, stage: Size) {
+  require plan.cases.has(case), stage < case.stage_sizes.size
+  claim every check in plan.site.checks {
+    is_bearable(
+      plan.site.project,
+      check.line.section,
+      bending_under(check.line, case.arrivals[..case.stage_sizes[stage]]),
+    )
+  }
+
+  harms.no_stage_is_overloaded(plan, case, stage)
+  limits_agree(plan.site)
+}
+
+// The earlier trucks have parked, and `passing` is the next one on its way.
+pub proof fn no_drive_exceeds_an_entered_limit(
+  plan: Plan,
+  case: LoadCase,
+  arrival: Size,
+  passing: Placement,
+) {
+  require plan.cases.has(case), arrival < case.arrivals.size
+  require is_at_a_step(plan.site.project, passing, case.arrivals[arrival])
+  claim every check in plan.site.checks {
+    standing = bending_under(check.line, case.arrivals[..arrival])
+    moving = check.line.bending(passing.truck, passing.end, passing.front)
+    is_bearable(plan.site.project, check.line.section, standing + moving)
+  }
+
+  spec project = plan.site.project
+  spec parked = case.arrivals[..arrival]
+  spec steps = passing.travel(project.length()) / project.sample_step.units
+  prove rules.may_drive_on(plan.site, parked, case.arrivals[arrival])
+  prove 0
+    <= steps
+    < case.arrivals[arrival].travel(project.length()).ceil_div(project.sample_step.units)
+  prove passing.front
+    == placement.front_after(passing.end, steps * project.sample_step.units, project.length())
+  prove every check in plan.site.checks {
+    rules.is_within_after(plan.site, check, parked, case.arrivals[arrival], steps)
+  }
+
+  limits_agree(plan.site)
+}
+
+spec fn span_start(project: Project, index: Int) -> Int {
+  project.spans[..index].sum(span => span.length.units)
+}
+
+spec fn is_section_or_tenth_point(project: Project, at: Int) -> Bool {
+  (any section in project.sections { at == section.at.units }) or any index, span in project.spans {
+    any tenth in 0..=10 {
+      at == span_start(project, index) + span.length.units * tenth / 10
+    }
+  }
+}
+
+// The same truck is short of where it parks, and a whole number of steps past its abutment.
+spec fn is_at_a_step(project: Project, passing: Placement, parked: Placement) -> Bool {
+  right_abutment = span_start(project, project.spans.size)
+  step = project.sample_step.units
+  identical(passing, Placement { ..parked, front: passing.front })
+    and if parked.end is :left {
+      0 <= passing.front < parked.front and passing.front % step == 0
+    } else {
+      parked.front < passing.front <= right_abutment
+        and (right_abutment - passing.front) % step == 0
+    }
+}
+
+// Whether a bending in N·m is within every limit in kN·m that was entered for this place.
+spec fn is_bearable(project: Project, at: Int, bending: Int) -> Bool {
+  spans_bear_it = every index, span in project.spans {
+    if 0 <= at - span_start(project, index) <= span.length.units {
+      -span.hogging_limit * 1000 <= bending <= span.sagging_limit * 1000
+    }
+  }
+
+  spans_bear_it and every section in project.sections {
+    if section.at.units == at {
+      (if section.sagging_limit is some(limit) { bending <= limit * 1000 })
+        and (if section.hogging_limit is some(limit) { -bending <= limit * 1000 })
+    }
+  }
+}
+
+proof fn limits_agree(site: Site) {
+  claim every check in site.checks {
+    every bending: Int {
+      if rules.is_within(check, bending) { is_bearable(site.project, check.line.section, bending) }
+    }
+  }
+}
