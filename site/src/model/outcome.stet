@@ -11,7 +11,8 @@ pub data Target { line: Influence, sense: Sense, bending: Bending }
 pub fn Target.for_section(spans: [Span], section: Section) -> Target? {
   claim (result is none) == (section.target is none)
   claim if result is some(target) {
-    target.line.section == section.at.units
+    identical(target.line, Influence(spans, section.at.units))
+      and target.line.section == section.at.units
       and target.sense == section.sense
       and section.target == some(target.bending)
   }
@@ -32,6 +33,9 @@ pub data Outcome { bending: Int, best: StageIndex?, percent: Int }
 pub fn Outcome.is_reached(self) -> Bool { @percent >= 100 }
 
 fn Target.bending_at(self, case: LoadCase, stage: Size) -> Int {
+  // `outcome` and its claims both use this, so it says separately what it has to be.
+  claim result * @sense.sign == bending_under(@line, case.arrivals[..case.stage_sizes[stage]])
+
   bending = bending_under(@line, case.stage(stage))
   if @sense is :sagging { bending } else { -bending }
 }

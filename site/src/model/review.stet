@@ -19,6 +19,15 @@ pub data Usage { at: Int, sense: Sense, percent: Int }
 pub data StageReview { swings: List<Swing>, tightest: Usage, unchecked: Usage?, rise: Int }
 
 pub fn Usage.new(check: Check, bending: Int) -> Usage {
+  spec limit = if bending < 0 { check.hogging_limit } else { check.sagging_limit }
+  claim if limit > 0 {
+    (result.percent - 1) * limit < bending.abs() * 100 <= result.percent * limit
+  }
+
+  claim if check.sagging_limit > 0 and check.hogging_limit > 0 {
+    (result.percent > 100) == not rules.is_within(check, bending)
+  }
+
   sense = if bending < 0 { Sense.hogging } else { Sense.sagging }
   Usage { at: check.at(), sense, percent: (bending.abs() * 100).ceil_div(check.limit(sense)) }
 }

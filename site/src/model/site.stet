@@ -28,6 +28,7 @@ pub type Site { pub readonly project: Project, pub readonly checks: List<Check> 
     }
   }
   claim every check in @checks { keeps_limits(@project, check) }
+  claim every check in @checks { has_entered_limits(@project, check) }
   claim every check in @checks { identical(check.line, Influence(@project.spans, check.at())) }
 
 // No limit that was entered for this place is tighter than the check's. A pier is in both its
@@ -48,6 +49,29 @@ pub spec fn keeps_limits(project: Project, check: Check) -> Bool {
   }
 
   keeps_spans and keeps_sections and check.sagging_limit > 0 and check.hogging_limit > 0
+}
+
+// Each of the check's limits is one that was entered for this place, and so is no tighter than the
+// engineer asked, or else it's the largest that can be entered.
+spec fn has_entered_limits(project: Project, check: Check) -> Bool {
+  is_entered(project, check.at(), :sagging, check.sagging_limit)
+    and is_entered(project, check.at(), :hogging, check.hogging_limit)
+}
+
+spec fn is_entered(project: Project, at: Int, sense: Sense, limit: Int) -> Bool {
+  is_a_spans = any index, span in project.spans {
+    support_at(project.spans, index) <= at <= support_at(project.spans, index + 1)
+      and limit == 1000 * if sense is :sagging { span.sagging_limit } else { span.hogging_limit }
+  }
+
+  is_a_sections = any section in project.sections {
+    section.at.units == at
+      and (if sense is :sagging { section.sagging_limit } else { section.hogging_limit })
+        is some(own)
+      and limit == 1000 * own
+  }
+
+  is_a_spans or is_a_sections or limit == 1_000_000_000
 }
 
 pub fn Site.new(project: Project) -> Site {
@@ -99,7 +123,7 @@ fn without_repeats(places: [Int]) -> List<Int> {
 
 // The check for any place, with the tightest of the limits that apply there.
 pub fn check_at(project: Project, at: Int) -> Check {
-  claim result.at() == at and keeps_limits(project, result)
+  claim result.at() == at and keeps_limits(project, result) and has_entered_limits(project, result)
   claim identical(result.line, Influence(project.spans, at))
 
   var sagging_limit = no_limit, hogging_limit = no_limit
