@@ -37,9 +37,14 @@ pub spec fn is_allowed(site: Site, arrivals: [Placement]) -> Bool {
 pub type Plan { pub readonly site: Site, pub readonly cases: List<LoadCase> }
   claim every case in @cases { is_allowed(@site, case.arrivals) }
 
-pub fn Plan.new(take site: Site) -> Plan { Plan { site, cases: [] } }
+pub fn Plan.new(take site: Site) -> Plan {
+  claim identical(result.site, site) and result.cases.is_empty()
+
+  Plan { site, cases: [] }
+}
 
 pub fn Plan.add(edit self, case: LoadCase) fails Refused {
+  claim identical(@site, old @site)
   claim succeeds == is_allowed(@site, case.arrivals)
   claim if succeeds { @cases == old @cases + [case] } else { @cases == old @cases }
 

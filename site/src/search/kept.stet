@@ -17,6 +17,8 @@ pub fn keep(cases: [LoadCase]) -> List<KeptCase> {
 
 // Returns none if there's no kept plan, or if it breaks a rule or misses a pin.
 pub fn restore(site: Site) -> Plan? {
+  claim if result is some(plan) { identical(plan.site, site) }
+
   project = site.project
   places = project.kept.flat_map(case => case.arrivals)
   if project.kept.is_empty() or not project.pins.all(pin => places.has(pin)) { return none }

@@ -24,8 +24,12 @@ pub type Search {
   drafts: List<Draft> = [],
   pub readonly proposal: Proposal,
 }
+  // Arrangements are rated on the same site that the plan checks them on.
+  claim identical(@catalog.site, @proposal.plan.site)
 
 pub fn Search.new(project: Project) -> Search {
+  claim identical(result.proposal.plan.site.project, project)
+
   site = Site(project)
   if kept.restore(site) is some(plan) {
     return Search { catalog: Catalog(site), jobs: [], proposal: Proposal { plan, broken_pins: [] } }
@@ -49,6 +53,8 @@ pub fn Search.percent_done(self) -> Int {
 }
 
 pub fn Search.advance(edit self) {
+  claim identical(@proposal.plan.site, old @proposal.plan.site)
+
   // Each job has its own stream of numbers, so that a pin in one case doesn't disturb the others.
   var rng = random.stream(@catalog.site.project.seed, @jobs_done)
   match @jobs[@jobs_done] {
@@ -111,6 +117,8 @@ fn Search.add_to_plan(edit self, section: Id) {
 
 // Runs a whole search at once.
 pub fn propose(project: Project) -> Proposal {
+  claim identical(result.plan.site.project, project)
+
   var search = Search(project)
   while not search.is_done() { search.advance() }
 
