@@ -11,11 +11,25 @@ import ./site { Site }
 pub data LoadCase { goals: List<Id>, arrivals: List<Placement>, stage_sizes: List<Size> }
   where stage_sizes.all(size => size <= arrivals.size)
 
+pub spec fn LoadCase.is_staged(self) -> Bool {
+  not @arrivals.is_empty() and stages_grow_to(@stage_sizes, @arrivals.size)
+}
+
+// Every stage adds a truck, and the last has them all.
+pub spec fn stages_grow_to(sizes: [Size], trucks: Int) -> Bool {
+  (every stage, size in sizes {
+    size > 0 and every earlier in 0..stage { sizes[earlier] < size }
+  }) and (sizes.last() else 0) == trucks
+}
+
 // The trucks that are on the deck at a stage.
 pub fn LoadCase.stage(self, index: Size) -> [Placement] { @arrivals[..@stage_sizes[index]] }
 
 // The trucks that drive on in a stage.
 pub fn LoadCase.newcomers(self, index: Size) -> [Placement] {
+  claim if @is_staged() { not result.is_empty() }
+  claim @stage(index) == if index == 0 { result } else { @stage(index - 1) + result }
+
   @stage(index)[if index == 0 { 0 } else { @stage_sizes[index - 1] }..]
 }
 
@@ -25,6 +39,12 @@ pub fn LoadCase.stages_before(self, index: Size) -> List<List<Placement>> {
 
 // The stage in which a truck drives on.
 pub fn LoadCase.stage_of(self, arrival: Size) -> Size {
+  claim if @is_staged() and arrival < @arrivals.size {
+    result < @stage_sizes.size
+      and arrival < @stage_sizes[result]
+      and (result == 0 or @stage_sizes[result - 1] <= arrival)
+  }
+
   @stage_sizes.count(size => size <= arrival)
 }
 
@@ -36,6 +56,7 @@ pub spec fn is_allowed(site: Site, arrivals: [Placement]) -> Bool {
 
 pub type Plan { pub readonly site: Site, pub readonly cases: List<LoadCase> }
   claim every case in @cases { is_allowed(@site, case.arrivals) }
+  claim every case in @cases { case.is_staged() }
 
 pub fn Plan.new(take site: Site) -> Plan {
   claim identical(result.site, site) and result.cases.is_empty()
@@ -44,6 +65,7 @@ pub fn Plan.new(take site: Site) -> Plan {
 }
 
 pub fn Plan.add(edit self, case: LoadCase) fails Refused {
+  proved require case.is_staged()
   claim identical(@site, old @site)
   claim succeeds == is_allowed(@site, case.arrivals)
   claim if succeeds { @cases == old @cases + [case] } else { @cases == old @cases }

@@ -1,6 +1,7 @@
 // Looks for a good arrangement by simulated annealing. It takes every change that lowers the cost,
 // and some that don't, fewer and fewer of them as it cools.
 import random
+import ../model/plan { stages_grow_to }
 import ./catalog { Catalog, Choice }
 import ./moves
 import ./rating { Goal, Rating, rate }
@@ -12,7 +13,12 @@ const coolest = 0.3
 const strictness = 1000.0
 
 // A load case that's being worked on.
-pub data Draft { goals: List<Goal>, choices: List<Choice>, rating: Rating }
+pub type Draft {
+  pub readonly goals: List<Goal>,
+  pub readonly choices: List<Choice>,
+  pub readonly rating: Rating,
+}
+  claim stages_grow_to(@rating.stage_sizes, @choices.size)
 
 // Returns the best safe arrangement that it meets, which has all the pinned trucks of `start`. It
 // may pass through unsafe ones on the way, since that's often the short way round a tight limit.

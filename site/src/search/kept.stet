@@ -3,7 +3,7 @@
 // read.
 import ../model/pinning
 import ../model/placement { Placement }
-import ../model/plan { LoadCase, Plan }
+import ../model/plan { LoadCase, Plan, stages_grow_to }
 import ../model/project { KeptCase, Project }
 import ../model/site { Site }
 
@@ -51,6 +51,8 @@ fn load_case(project: Project, kept: KeptCase) -> LoadCase? {
 
 // Every stage adds a truck, and the last has them all.
 fn is_staged(sizes: [Size], trucks: Size) -> Bool {
+  claim result == (trucks > 0 and stages_grow_to(sizes, trucks))
+
   var before = 0
   for size in sizes {
     if size <= before { return false }

@@ -1,4 +1,5 @@
 // How good an arrangement of trucks is, and how it divides into stages.
+import ../model/plan { stages_grow_to }
 import ../model/project { Id, Section }
 import ../model/site { Site, per_kilo }
 import ./catalog { Catalog, Choice }
@@ -27,6 +28,8 @@ pub data Rating {
 }
 
 pub fn rate(catalog: Catalog, goals: [Goal], choices: [Choice]) -> Rating {
+  claim stages_grow_to(result.stage_sizes, choices.size)
+
   var shares = List<F64>(), overshoot = 0.0
   for goal in goals {
     var share = 0.0, peak = 1.0
@@ -96,6 +99,8 @@ fn driving(catalog: Catalog, choices: [Choice]) -> F64 {
 
 // A stage takes trucks for as long as no goal rises by more than is wanted. It always takes one.
 fn divide_into_stages(catalog: Catalog, goals: [Goal], choices: [Choice]) -> (List<Size>, F64) {
+  claim stages_grow_to(result.0, choices.size)
+
   wanted = F64(catalog.site.project.stage_rise) / 100.0
   var sizes = List<Size>(), jumps = 0.0, start: Size = 0
   while start < choices.size {

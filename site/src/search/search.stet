@@ -26,6 +26,7 @@ pub type Search {
 }
   // Arrangements are rated on the same site that the plan checks them on.
   claim identical(@catalog.site, @proposal.plan.site)
+  claim every draft in @drafts { not draft.choices.is_empty() }
 
 pub fn Search.new(project: Project) -> Search {
   claim identical(result.proposal.plan.site.project, project)
@@ -96,6 +97,7 @@ fn Search.merge(edit self, first: Id, second: Id, edit rng: random.Rng) {
 
 // Stages are never saved by giving up part of a target, or by loading less gently.
 fn does_the_work_of(both: Draft, host: Draft, guest: Draft) -> Bool {
+  if both.choices.is_empty() { return false }
   for index, share in host.rating.shares + guest.rating.shares {
     if both.rating.shares[index] < min(share, 1.0) { return false }
   }
