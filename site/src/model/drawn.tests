@@ -1,6 +1,7 @@
-// Bridges and trucks that are drawn at random, with no two spans or axles alike.
+// Projects that are drawn at random, with no two spans or axles alike.
 import random
-import ./project { Axle, Id, Kilonewtons, Metres, Ratio, Span, Truck }
+import ./placement { Placement }
+import ./project { Access, Axle, Block, End, Id, Kilonewtons, Metres, Project, Ratio, Section, Span, Truck, max_axles, max_lanes }
 
 pub fn spans(count: Size, edit rng: random.Rng) -> List<Span> {
   List.filled_by(count, _ => Span {
@@ -20,5 +21,57 @@ pub fn truck(id: Id, axles: Size, edit rng: random.Rng) -> Truck {
       spacing: Metres.units(rng.between(50, 400)),
       weight: Kilonewtons.units(rng.between(200, 900)),
     }),
+  }
+}
+
+// Its limits are low enough for the trucks to reach, and so are some of its targets.
+pub fn project(edit rng: random.Rng) -> Project {
+  deck = spans(rng.between(1, 4), edit rng)
+  length = deck.sum(span => span.length.units)
+  Project {
+    name: "Drawn",
+    spans: deck,
+    lanes: rng.between(1, 3),
+    access: if rng.chance(0.6) { :both } else { Access.all[rng.below(3)] },
+    trucks: List.filled_by(rng.between(2, 5), id => truck(id, rng.between(1, max_axles), edit rng)),
+    sections: List.filled_by(rng.between(1, 4), id => section(id, length, edit rng)),
+    blocks: List.filled_by(rng.below(3), id => block(id, length, edit rng)),
+    gap: Metres.units(rng.between(100, 600)),
+    sample_step: Metres.units(rng.between(25, 300)),
+    stage_rise: rng.between(20, 90),
+    seed: u32(rng.below(1000)),
+  }
+}
+
+fn section(id: Id, length: Int, edit rng: random.Rng) -> Section {
+  Section {
+    id,
+    name: "S{id}",
+    at: Metres.units(rng.below(length)),
+    sense: if rng.chance(0.7) { :sagging } else { :hogging },
+    target: if rng.chance(0.8) { rng.between(100, 1500) } else { none },
+    sagging_limit: if rng.chance(0.3) { rng.between(200, 2000) } else { none },
+    hogging_limit: if rng.chance(0.3) { rng.between(200, 2000) } else { none },
+  }
+}
+
+fn block(id: Id, length: Int, edit rng: random.Rng) -> Block {
+  from = rng.between(300, length)
+  Block {
+    id,
+    from: Metres.units(from),
+    to: Metres.units(from + rng.between(-300, 300)),
+    lane: if rng.chance(0.7) { rng.below(2) } else { none },
+    can_cross: rng.chance(0.7),
+  }
+}
+
+// A truck of the fleet in any place, which may well break a rule.
+pub fn placement(on: Project, edit rng: random.Rng) -> Placement {
+  Placement {
+    truck: on.trucks[rng.below(on.trucks.size)],
+    lane: rng.below(if rng.chance(0.9) { on.lanes } else { max_lanes }),
+    end: End.all[rng.below(2)],
+    front: rng.between(-300, on.spans.sum(span => span.length.units) + 300),
   }
 }

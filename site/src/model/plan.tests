@@ -1,3 +1,6 @@
+import random
+import ./audit
+import ./drawn
 import ./fixtures { from_left, roller, span }
 import ./project { Project }
 
@@ -26,4 +29,27 @@ test "the same places in the other order are refused, with the truck that's at f
   }
 
   expect plan.cases.is_empty()
+}
+
+test "the check refuses just the arrangements in which the audit finds a fault" {
+  var rng = random.new(1), verdicts = Map<Text, Int>()
+  for _ in 0..300 {
+    project = drawn.project(edit rng)
+    site = Site(project)
+    var arrivals = List<Placement>()
+    for _ in 0..6 {
+      tried = arrivals + [drawn.placement(project, edit rng)]
+      faults = audit.faults(project, tried)
+      expect (first_refused(site, tried) is none) == faults.is_empty()
+      if faults.is_empty() { arrivals = tried }
+      if faults.size <= 1 {
+        verdicts.get_or_insert(faults.first() else "allowed", 0) += 1
+      }
+    }
+  }
+
+  // Each rule is often the only one that's broken.
+  for verdict in ["allowed", "no way on", "blocked", "overloaded", "repeated", "crowded"] {
+    expect (verdicts.get(verdict) else 0) >= 20
+  }
 }

@@ -1,0 +1,112 @@
+// Works out what a load case does from the brief alone, an axle at a time, with the force method.
+// Like that method, it calls none of the model's functions.
+import ./placement { Placement }
+import ./project { Project, Sense }
+import ./reference { axle_loads, supports }
+
+// The model rounds each truck's bending to a whole N·m, so the two can differ by this much.
+pub const rounding = 0.5 * F64(project.max_trucks)
+
+// The sections and the tenth points.
+pub fn checked_places(project: Project) -> List<Int> {
+  var places = project.sections.map(section => section.at.units)
+  for index, span in project.spans {
+    for tenth in 0..=10 { places.push(supports(project.spans)[index] + span.length.units * tenth / 10) }
+  }
+
+  places
+}
+
+// In N·m. It's infinite where nothing was entered.
+pub fn limit_at(project: Project, at: Int, sense: Sense) -> F64 {
+  ends = supports(project.spans)
+  var entered = List<Int>()
+  for index, span in project.spans {
+    if ends[index] <= at <= ends[index + 1] {
+      entered.push(if sense is :sagging { span.sagging_limit } else { span.hogging_limit })
+    }
+  }
+
+  for section in project.sections {
+    own = if sense is :sagging { section.sagging_limit } else { section.hogging_limit }
+    if section.at.units == at and own is some(limit) { entered.push(limit) }
+  }
+
+  entered.min().map(limit => F64(limit) * 1000.0) else F64.infinity()
+}
+
+// In N·m.
+pub fn bendings(project: Project, trucks: [Placement], places: [Int]) -> List<F64> {
+  reference.bendings(project.spans, trucks.flat_map(axle_loads), places)
+}
+
+// The largest share of a limit that these trucks use at any of these places, where 1 is all of it.
+pub fn usage(project: Project, trucks: [Placement], places: [Int]) -> F64 {
+  var most = 0.0
+  for index, bending in bendings(project, trucks, places) {
+    limit = limit_at(project, places[index], if bending > 0.0 { :sagging } else { :hogging })
+    most = max(most, (bending.abs() - rounding) / limit)
+  }
+
+  most
+}
+
+// The same at the checked places, for the last of these trucks at each step of its way and parked.
+pub fn usage_of_drive(project: Project, trucks: [Placement]) -> F64 {
+  (earlier, last) = (trucks[..trucks.size - 1], trucks[trucks.size - 1])
+  places = checked_places(project)
+  var most = usage(project, trucks, places)
+  var front = if last.end is :left { 0 } else { supports(project.spans)[project.spans.size] }
+  while if last.end is :left { front < last.front } else { front > last.front } {
+    most = max(most, usage(project, earlier + [Placement { ..last, front }], places))
+    front += if last.end is :left { project.sample_step.units } else { -project.sample_step.units }
+  }
+
+  most
+}
+
+// The rules that these trucks break, if they drive on in this order.
+pub fn faults(project: Project, arrivals: [Placement]) -> List<Text> {
+  var found = List<Text>()
+  for index, next in arrivals {
+    if not has_a_way_on(project, next) { found.push("no way on") }
+    if is_in_a_block(project, next) { found.push("blocked") }
+    if usage_of_drive(project, arrivals[..index + 1]) > 1.0 { found.push("overloaded") }
+    for other in arrivals[..index] {
+      if other.truck.name == next.truck.name { found.push("repeated") }
+      if crowds(project, next, other) { found.push("crowded") }
+    }
+  }
+
+  found
+}
+
+fn has_a_way_on(project: Project, next: Placement) -> Bool {
+  length = supports(project.spans)[project.spans.size]
+  project.trucks.has(next.truck)
+    and next.lane < project.lanes
+    and (project.access is :both or project.access.name == next.end.name)
+    and axle_loads(next).any(axle => axle.at > 0)
+    and axle_loads(next).any(axle => axle.at < length)
+}
+
+// How near an axle comes to a place, as it drives in from far beyond its abutment.
+fn nearest_approach(next: Placement, axle: Int, place: Int) -> Int {
+  max(0, if next.end is :left { place - axle } else { axle - place })
+}
+
+fn crowds(project: Project, next: Placement, other: Placement) -> Bool {
+  next.lane == other.lane and axle_loads(next).any(mine => {
+    axle_loads(other).any(theirs => nearest_approach(next, mine.at, theirs.at) < project.gap.units)
+  })
+}
+
+fn is_in_a_block(project: Project, next: Placement) -> Bool {
+  axles = axle_loads(next).map(axle => axle.at)
+  project.blocks.any(block => {
+    edges = [block.from.units, block.to.units]
+    reaches_it = axles.any(axle => edges.any(edge => nearest_approach(next, axle, edge) == 0))
+    is_to_one_side = axles.all(axle => edges.all(edge => axle < edge)) or axles.all(axle => edges.all(edge => axle > edge))
+    (block.lane else next.lane) == next.lane and (not is_to_one_side or (reaches_it and not block.can_cross))
+  })
+}
