@@ -1,3 +1,6 @@
+import random
+import ./audit
+import ./drawn
 import ./fixtures { from_left, from_right, low_loader, roller, span, van }
 import ./project { Section }
 
@@ -59,4 +62,81 @@ test "a peak under a rear axle is found" {
   site = Site(Project { name: "Test", spans: [span(20, limit: 1200)] })
   case = LoadCase { goals: [], arrivals: [from_left(low_loader(1), 1950)], stage_sizes: [1] }
   expect review_stages(site, case)[0].unchecked == Usage { at: 850, sense: :sagging, percent: 102 }
+}
+
+// Up to four trucks, which keep no rule, in stages of one or two.
+fn draw_case(project: Project, edit rng: random.Rng) -> LoadCase {
+  arrivals = List.filled_by(rng.between(1, 4), _ => drawn.placement(project, edit rng))
+  var stage_sizes = List<Size>()
+  while stage_sizes.last() != arrivals.size {
+    stage_sizes.push(min((stage_sizes.last() else 0) + rng.between(1, 2), arrivals.size))
+  }
+
+  LoadCase {
+    goals: project.sections.filter(_ => rng.chance(0.6)).map(section => section.id),
+    arrivals,
+    stage_sizes,
+  }
+}
+
+// Whether a percentage is this share, rounded up. The margin is for the model's own rounding.
+fn is_rounded_up(percent: Int, share: F64) -> Bool {
+  share * 100.0 - 0.02 <= F64(percent) < share * 100.0 + 1.02
+}
+
+test "a stage's nearest limit is the one that the audit finds on its drive" {
+  var rng = random.new(each(0..100))
+  project = drawn.project(edit rng)
+  case = draw_case(project, edit rng)
+  for stage, review in review_stages(Site(project), case) {
+    var most = 0.0
+    for size in (case.stage_sizes[..stage].last() else 0) + 1..=case.stage_sizes[stage] {
+      most = max(most, audit.usage_of_drive(project, case.arrivals[..size]))
+    }
+
+    expect is_rounded_up(review.tightest.percent, most)
+  }
+}
+
+test "a parked stage is flagged just when some centimetre of the deck is beyond its limit" {
+  set_time_limit(2m)
+  var rng = random.new(1), flagged = 0, clear = 0
+  for _ in 0..40 {
+    project = Project { ..drawn.project(edit rng), sections: [] }
+    case = draw_case(project, edit rng)
+    everywhere = List.filled_by(project.length() + 1, at => at)
+    for stage, review in review_stages(Site(project), case) {
+      most = audit.usage(project, case.arrivals[..case.stage_sizes[stage]], everywhere)
+      match review.unchecked {
+        some(peak) => {
+          expect most > 1.0 and is_rounded_up(peak.percent, most)
+          flagged += 1
+        }
+        none => {
+          expect most <= 1.0
+          clear += 1
+        }
+      }
+    }
+  }
+
+  expect flagged >= 10 and clear >= 10
+}
+
+test "a stage's rise is the most that it adds to one of its own case's targets" {
+  var rng = random.new(each(0..100))
+  project = drawn.project(edit rng)
+  case = draw_case(project, edit rng)
+  for stage, review in review_stages(Site(project), case) {
+    var most = 0.0
+    for section in project.sections {
+      if not case.goals.has(section.id) { continue }
+      (before, after) = (case.stage_sizes[..stage].last() else 0, case.stage_sizes[stage])
+      added = audit.bendings(project, case.arrivals[before..after], [section.at.units])[0]
+      share = added / F64((section.target else continue) * 1000)
+      most = max(most, if section.sense is :sagging { share } else { -share })
+    }
+
+    expect is_rounded_up(review.rise, most)
+  }
 }

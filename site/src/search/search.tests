@@ -1,3 +1,5 @@
+import ../model/audit
+import ../model/drawn
 import ../model/examples { Example }
 import ../model/fixtures { from_left, roller, span, van }
 import ../model/outcome { Target }
@@ -142,6 +144,59 @@ test "on any bridge, each pin is kept or reported, and the last stage has every 
 
     expect is_kept or proposal.broken_pins.any(broken => broken.pin == each_pin)
   }
+}
+
+// What the audit finds at a section at each stage of each case, as percentages of its target.
+fn audited_percents(project: Project, section: Section, cases: [LoadCase]) -> List<List<F64>> {
+  target = F64(section.target else panic("it has a target"))
+    * if section.sense is :sagging { 10.0 } else { -10.0 }
+  cases.map(case => case.stage_sizes.map(size => {
+    audit.bendings(project, case.arrivals[..size], [section.at.units])[0] / target
+  }))
+}
+
+fn expect_to_pass_audit(project: Project, plan: Plan) {
+  expect plan.site.project == project
+  for case in plan.cases {
+    expect audit.faults(project, case.arrivals) == []
+    expect case.stage_sizes.last() == case.arrivals.size
+    for stage, size in case.stage_sizes { expect size > (case.stage_sizes[..stage].max() else 0) }
+  }
+
+  for section in project.sections {
+    outcome = Target.for_section(project.spans, section)?.outcome(plan.cases) else continue
+    audited = audited_percents(project, section, plan.cases)
+    most = max(0.0, audited.flat_map(stages => stages).max() else 0.0)
+    slack = audit.rounding / (10.0 * F64(section.target else 1))
+    expect F64(outcome.percent) <= most + slack and most - slack < F64(outcome.percent + 1)
+    expect (outcome.best.map(best => audited[best.case][best.stage]) else 0.0) >= most - 2.0 * slack
+  }
+}
+
+test "the examples' plans pass the audit" {
+  project = each(Example.viaduct, Example.overpass, Example.creek).project()
+  expect_to_pass_audit(project, propose(project).plan)
+}
+
+test "on any bridge, the plan passes the audit of its limits, spacing and percentages" {
+  set_time_limit(3m)
+  var rng = random.new(1), at_a_limit = 0, merged = 0, reached = 0, missed = 0
+  for _ in 0..60 {
+    project = drawn.project(edit rng)
+    plan = propose(project).plan
+    expect_to_pass_audit(project, plan)
+    at_a_limit += plan.cases.count(
+      case => case.stage_sizes.any(
+        size => audit.usage_of_drive(project, case.arrivals[..size]) > 0.99
+      )
+    )
+    merged += plan.cases.count(case => case.goals.size > 1)
+    reached += percents(plan).count(percent => percent >= 100)
+    missed += percents(plan).count(percent => 0 < percent < 100)
+  }
+
+  // Plans that were empty, or far inside their limits, would pass any audit.
+  expect at_a_limit >= 15 and merged >= 3 and reached >= 15 and missed >= 15
 }
 
 test "trucks come from the nearer end, where it makes no other difference" {
