@@ -1,6 +1,7 @@
+import csv
 import test_tabs { BrowserTab, css }
-import ../model/fixtures { roller, van }
-import ../model/project { Block, KeptCase, Pin, Project, Section }
+import ../model/fixtures { low_loader, roller, span, van }
+import ../model/project { Block, KeptCase, Pin, Project, Section, Span }
 import ../pages { finish_search, open_project, pin, pinned_span, simple_span }
 
 with test_tabs
@@ -83,4 +84,165 @@ test "only the sheet is printed" {
   expect tab.is_visible("Checked by")
     and not tab.is_visible("Print")
     and not tab.is_visible("Add a span")
+}
+
+// The two cases differ in their trucks, their order, their ends and their number of stages.
+fn open_two_cases() -> BrowserTab {
+  first: List<Pin> = [
+    Pin { section: 1, truck: 3, lane: 0, end: :left, front: 10 },
+    Pin { section: 1, truck: 2, lane: 0, end: :left, front: 3 },
+    Pin { section: 1, truck: 1, lane: 1, end: :right, front: 12 },
+  ]
+  second: List<Pin> = [Pin { section: 2, truck: 1, lane: 0, end: :left, front: 19 }]
+  tab = open_project(Project {
+    ..simple_span(),
+    trucks: [low_loader(1), van(2), roller(3)],
+    sections: [
+      Section { id: 1, name: "Middle", at: 10, target: 750 },
+      Section { id: 2, name: "Quarter", at: 5, target: 950 },
+    ],
+    kept: [
+      KeptCase { goals: [1], arrivals: first, stage_sizes: [2, 3] },
+      KeptCase { goals: [2], arrivals: second, stage_sizes: [1] },
+    ],
+    stage_rise: 200,
+  })
+
+  tab.click("Field sheet")
+  tab
+}
+
+// A table's rows, headings first, with a bar between cells.
+fn rows(tab: BrowserTab, table: Str) -> List<Text> {
+  headings = tab.texts(css("{table} th"))
+  [headings.join("|")]
+    + tab.texts(css("{table} td")).chunks(headings.size).map(row => row.join("|"))
+}
+
+const order_headings =
+  "Stage|Truck|From|Lane|Front axle (m)|Last axle (m)|Then|Nearest to a limit in this stage"
+
+// At the middle, T3 gives 500 kN·m, T2's front axle 75 and T1's first four axles 190. At the
+// quarter point they give 250, 112.5 and 95. In case 2, T1 gives 1,100 and 940, and 1,166 at 8 m.
+test "each case has its own trucks, stages and readings, with every last axle behind its front" {
+  tab = open_two_cases()
+  expect tab.texts(css(".case h3")) == ["Case 1: Middle", "Case 2: Quarter"]
+  expect rows(tab, ".case:nth-of-type(1) table[aria-label='Loading order for case 1']") == [
+    order_headings,
+    "1.1|T3|left|1|10.00|10.00|Next truck|",
+    "1.1|T2|left|1|3.00|-1.00|Take readings|29% of the sagging limit at 10.00 m",
+    "1.2|T1|right|2|12.00|30.00|Take readings|39% of the sagging limit at 10.00 m",
+  ]
+  expect rows(tab, ".case:nth-of-type(2) table[aria-label='Loading order for case 2']")
+    == [order_headings, "2.1|T1|left|1|19.00|1.00|Take readings|59% of the sagging limit at 8.00 m"]
+  expect rows(tab, ".case:nth-of-type(1) table[aria-label^='Predicted bending in case 1']")
+    == ["Section|Target|1.1|1.2", "A: Middle|750|575|765", "B: Quarter|950|362|457"]
+  expect rows(tab, ".case:nth-of-type(2) table[aria-label^='Predicted bending in case 2']")
+    == ["Section|Target|2.1", "A: Middle|750|1,100", "B: Quarter|950|940"]
+  expect tab.texts(css("table[aria-label^=Sections] td:last-child"))
+    == ["146%. Reached at stage 2.1", "98%. Not reached: best at stage 2.1"]
+}
+
+test "each case has its own drawings" {
+  tab = open_two_cases()
+  drawn = [1, 2].map(number => {
+    case = ".case:nth-of-type({number})"
+    labels = tab.texts(css("{case} .shape text, {case} .figure")).join(" ")
+    "{labels}, {tab.count(css("{case} .wheel"))} wheels, {tab.count(css("{case} .earlier"))} earlier"
+  })
+
+  expect drawn == ["T3 T2 T1 765 457, 12 wheels, 1 earlier", "T1 1,100 940, 9 wheels, 0 earlier"]
+}
+
+test "a truck's axles are listed front first" {
+  expect rows(open_two_cases(), "table[aria-label=Trucks]")[..2] == [
+    "Truck|Gross (kN)|Axles, front first (kN)|Spacings (m)",
+    "T1|450.0|10.0 · 20.0 · 30.0 · 40.0 · 50.0 · 60.0 · 70.0 · 80.0 · 90.0|3.00 · 1.00 · 2.00 · 4.00 · 1.00 · 2.00 · 3.00 · 2.00",
+  ]
+}
+
+// T1 at 9 m gives 495 kN·m under itself and 450 at the middle. T2 at 4 m gives 320 under itself.
+// T3's two pins can't be used.
+fn open_with_warnings() -> BrowserTab {
+  tab = open_project(Project {
+    name: "Warnings",
+    spans: [Span { length: 20, stiffness: 1.5, sagging_limit: 490, hogging_limit: 1200 }],
+    access: :left,
+    trucks: [roller(1), roller(2), roller(3)],
+    sections: [
+      Section { id: 1, name: "Middle", at: 10, target: 450 },
+      Section { id: 2, name: "Fifth", at: 4, target: 300 },
+    ],
+    blocks: [Block { id: 1, from: 16, to: 18 }],
+    pins: [
+      pin(1, 9),
+      pin(3, 7),
+      Pin { ..pin(2, 4), section: 2 },
+      Pin { section: 2, truck: 3, lane: 1, end: :right, front: 19 },
+    ],
+    gap: 2.5,
+    sample_step: 0.75,
+    stage_rise: 102,
+  })
+
+  tab.click("Field sheet")
+  tab
+}
+
+const general_notes: List<Text> = [
+  "Positions are from the left abutment. Sagging is positive, and all bending is what the trucks add.",
+  "Each case starts from an empty deck. Trucks drive on forward, one at a time, and back out in the reverse order.",
+  "Keep at least 2.50 m between the nearest axles of trucks in a lane.",
+  "Limits were checked at each section and tenth point, every 0.75 m of each drive.",
+  "Span 1 is 20.00 m, with a relative stiffness of 1.50 and limits of 490 kN·m sagging and 1,200 hogging.",
+  "No parking from 16.00 m to 18.00 m in any lane.",
+  "The pin for T3 at 7.00 m in lane 1, for Middle, isn't used: it's too close to T1, or can't get past it.",
+  "The pin for T3 at 19.00 m in lane 2, for Fifth, isn't used: trucks can't drive on from that end.",
+]
+
+const peak_caution = "Stage 1.1 reaches 102% of the sagging limit at 9.00 m, which is between checked sections. Add a section there, or lower the span's limit."
+
+const rise_caution =
+  "Stage 2.1 adds 107% of a target with one truck, which is more than the 102% that you prefer."
+
+test "the sheet has its unused pins and each case's cautions, on the screen and on paper" {
+  tab = open_with_warnings()
+  if each(false, true) { tab.set_printing(true) }
+  expect tab.texts(css(".sheet > .notes li")) == general_notes
+  expect tab.texts(css(".case:nth-of-type(1) .notes li")) == [peak_caution]
+  expect tab.texts(css(".case:nth-of-type(2) .notes li")) == [rise_caution]
+  for note in general_notes + [peak_caution, rise_caution, disclaimer, "Draft"] {
+    expect tab.is_visible(note)
+  }
+}
+
+test "every table and drawing is on the paper" {
+  tab = open_two_cases()
+  parts = css(".sheet :is(table, .deck, .diagram)")
+  tab.set_printing(true)
+  expect tab.bounding_boxes(parts).count(box => box.height > 0.0) == 10
+}
+
+fn download(tab: BrowserTab) -> List<Text> {
+  tab.click("Download CSV")
+  csv.rows(tab.downloads()[0].text(), ',')
+    .map(row => row.join("|"))
+    .filter(row => not row.is_empty())
+}
+
+test "the CSV file has every table of every case" {
+  tab = open_two_cases()
+  var expected = List<Text>()
+  for title in tab.texts(css(".sheet h4")) {
+    expected += [title] + rows(tab, "table[aria-label='{title}']")
+      .map(row => row.replace("1,100", "1100").replace("2,000", "2000"))
+  }
+
+  expect expected.size == 25 and download(tab)[1..=25] == expected
+}
+
+test "the CSV file ends with the notes, the unused pins and the cautions" {
+  notes = general_notes + [peak_caution, rise_caution, disclaimer]
+  lines = download(open_with_warnings())
+  expect lines[lines.size - notes.size..] == notes
 }
