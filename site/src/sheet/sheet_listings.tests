@@ -1,0 +1,91 @@
+// Parks the trucks as a crew would, by what the field sheet says and nothing else, and audits that.
+import random
+import test_tabs { BrowserTab, css }
+import ../model/audit
+import ../model/drawn
+import ../model/placement { Placement }
+import ../model/project { End, Section }
+import ../model/reference
+import ../pages { open_project }
+
+with test_tabs
+
+fn read_table(tab: BrowserTab, title: Str) -> List<List<Text>> {
+  table = "table[aria-label^='{title}']"
+  tab.texts(css("{table} td")).chunks(tab.count(css("{table} th"))).map(row => row)
+}
+
+fn read_number(cell: Str) -> F64 {
+  cell.replace(",", "").replace("−", "-").to_float() else panic("that isn't a number")
+}
+
+fn read_centimetres(cell: Str) -> Int { (Metres.read(cell) else panic("that isn't a place")).units }
+
+// The trucks that are on the deck at each of a case's readings.
+fn follow_order(tab: BrowserTab, project: Project, number: Int) -> List<List<Placement>> {
+  var parked = List<Placement>(), readings = List<List<Placement>>()
+  for row in read_table(tab, "Loading order for case {number}") {
+    [stage, name, from, lane, front, last, then, _] = row else panic("a row has eight cells")
+    next = Placement {
+      truck: project.trucks.first_where(truck => truck.name == name) else panic("no such truck"),
+      lane: (lane.to_int() else panic("no such lane")) - 1,
+      end: End.from_name(from) else panic("no such end"),
+      front: read_centimetres(front),
+    }
+
+    expect stage == "{number}.{readings.size + 1}"
+    expect reference.axle_loads(next).last()?.at == read_centimetres(last)
+    parked.push(next)
+    if then == "Take readings" { readings.push(parked) }
+  }
+
+  expect readings.last() == parked
+  expect audit.faults(project, parked) == []
+  readings
+}
+
+// In kN·m.
+fn gauge(project: Project, section: Section, trucks: [Placement]) -> F64 {
+  audit.bendings(project, trucks, [section.at.units])[0] / 1000.0
+}
+
+// Whether a figure is this one, rounded toward zero. The margin is for the model's own rounding.
+fn is_cut_from(shown: F64, exact: F64) -> Bool {
+  (shown - exact).abs() < 1.01 and shown.abs() < exact.abs() + 0.01
+}
+
+// Returns the number of cases.
+fn expect_sound_sheet(project: Project) -> Size {
+  tab = open_project(project)
+  tab.click("Field sheet")
+  cases = List.filled_by(tab.count(css(".case")), index => follow_order(tab, project, index + 1))
+  for index, readings in cases {
+    predictions = read_table(tab, "Predicted bending in case {index + 1}")
+    for at, section in project.sections {
+      expect predictions[at].size == 2 + readings.size
+      for stage, trucks in readings {
+        expect is_cut_from(read_number(predictions[at][2 + stage]), gauge(project, section, trucks))
+      }
+    }
+  }
+
+  for at, row in read_table(tab, "Sections and targets") {
+    section = project.sections[at]
+    target = F64(section.target else continue) * if section.sense is :sagging { 1.0 } else { -1.0 }
+    shares =
+      cases.flat_map(readings => readings.map(trucks => gauge(project, section, trucks) / target))
+    percent = read_number(row[5].cut('%').0)
+    expect is_cut_from(percent, 100.0 * max(0.0, shares.max() else 0.0))
+    expect row[5].contains("Not reached") == (percent < 100.0)
+  }
+
+  tab.close()
+  cases.size
+}
+
+test "a crew that follows the sheet keeps the rules, and gets the readings and percentages on it" {
+  set_time_limit(3m)
+  var rng = random.new(1)
+  case_counts = List.filled_by(10, _ => expect_sound_sheet(drawn.project(edit rng)))
+  expect case_counts.count(count => count > 1) >= 3
+}
