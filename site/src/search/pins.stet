@@ -7,8 +7,8 @@ import ../model/project { Pin }
 import ../model/rules { Refusal }
 import ../model/site { Site }
 import ./anneal { Draft, anneal }
-import ./catalog { Catalog }
-import ./rating { Goal }
+import ./catalog { Catalog, Choice }
+import ./rating { Goal, rate }
 
 // A pin that the plan can't honour.
 pub data BrokenPin { pin: Pin, reason: Refusal }
@@ -22,29 +22,56 @@ pub fn solve(
   edit broken: List<BrokenPin>,
   edit rng: random.Rng,
 ) -> Draft {
-  var held = pins_with_room(catalog.site, goal, edit broken)
+  var pins = catalog.site.project.pins.filter(pin => pin.section == goal.section)
   loop {
-    start = held.map(each => catalog.add_pin(each.placement))
-    if anneal(catalog, [goal], start, edit rng) is some(draft) { return draft }
-    refused = plan.first_refused(catalog.site, held.map(each => each.placement))
-      else panic("pins that are safe by themselves are an arrangement")
-    broken.push(BrokenPin { pin: held.remove(refused.arrival).pin, reason: refused.reason })
+    // This starts afresh each time, since a pin that's given up may make room for a newer one.
+    (held, crowded) = pins_with_room(catalog.site, pins)
+    choices = held.map(each => catalog.add_pin(each.placement))
+    if anneal(catalog, [goal], in_driving_order(catalog, choices), edit rng) is some(draft) {
+      broken += crowded
+      return draft
+    }
+
+    given_up = first_too_many(catalog, held, choices)
+    broken.push(given_up)
+    pins.retain(pin => pin != given_up.pin)
   }
 }
 
-// In an order in which they can drive on. Of two pins that clash, the earlier one is kept.
-fn pins_with_room(site: Site, goal: Goal, edit broken: List<BrokenPin>) -> List<Held> {
-  var held = List<Held>()
-  for pin in site.project.pins {
-    if pin.section != goal.section { continue }
+// The pins that have room, oldest first, and the rest. Of two that clash, the older one is kept.
+fn pins_with_room(site: Site, pins: [Pin]) -> (List<Held>, List<BrokenPin>) {
+  var held = List<Held>(), crowded = List<BrokenPin>()
+  for pin in pins {
     truck = site.project.trucks.first_where(each => each.id == pin.truck) else continue
     placement = pinning.placement_of(pin, truck)
     match pinning.clash(site, held.map(each => each.placement), placement) {
-      some(reason) => broken.push(BrokenPin { pin, reason })
+      some(reason) => crowded.push(BrokenPin { pin, reason })
       none => held.push(Held { pin, placement })
     }
   }
 
-  held.sort_by(each => -each.placement.travel(site.project.length()))
-  held
+  (held, crowded)
+}
+
+fn in_driving_order(catalog: Catalog, choices: [Choice]) -> List<Choice> {
+  choices.sorted_by(choice => turn(catalog.site, catalog.placement(choice)))
+}
+
+// Trucks can't overtake, so the one that goes furthest goes first.
+fn turn(site: Site, parked: Placement) -> Int { -parked.travel(site.project.length()) }
+
+// Of pins that overload the deck, as many of the oldest are kept as are safe together. This is the
+// next one.
+fn first_too_many(catalog: Catalog, held: [Held], choices: [Choice]) -> BrokenPin {
+  var safe: Size = held.size - 1
+  while not rate(catalog, [], in_driving_order(catalog, choices[..safe])).is_safe() { safe -= 1 }
+
+  reason = overload(catalog.site, held[..safe + 1].map(each => each.placement))
+    else panic("pins that are safe by themselves are an arrangement")
+  BrokenPin { pin: held[safe].pin, reason }
+}
+
+// Why these pinned trucks, which all have room, can't drive on by themselves.
+fn overload(site: Site, pinned: [Placement]) -> Refusal? {
+  plan.first_refused(site, pinned.sorted_by(parked => turn(site, parked)))?.reason
 }

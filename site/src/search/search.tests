@@ -85,6 +85,29 @@ test "a pin that overloads the deck is reported" {
   expect percents(proposal.plan) == [100]
 }
 
+test "of two pins that overload the deck between them, the older is kept" {
+  // Either is safe alone. Together they give 760 kN·m at 8 m.
+  (older, newer) = each((pin(1, 6), pin(2, 10)), (pin(2, 10), pin(1, 6)))
+  proposal = propose(Project { ..simple_span(700, limit: 750), pins: [older, newer] })
+  expect proposal.broken_pins == [BrokenPin { pin: newer, reason: :overload(800, :sagging) }]
+  expect proposal.plan.cases[0].arrivals.has(from_left(roller(older.truck), older.front.units))
+}
+
+test "older pins that balance each other are kept, though one is too heavy alone" {
+  // At 8 m, T1 gives 413 kN·m and T2 takes off 77. T3 would add 413.
+  pins: List<Pin> = [pin(1, 8), Pin { ..pin(2, 28), end: :right }, Pin { ..pin(3, 8), lane: 1 }]
+  spans: List<Span> = [span(20, limit: 400), span(20, limit: 500)]
+  proposal =
+    propose(Project { ..simple_span(300), spans, trucks: [roller(1), roller(2), roller(3)], pins })
+  expect proposal.broken_pins.map(broken => broken.pin) == [pins[2]]
+}
+
+test "a pin that isn't used is in no other pin's way" {
+  proposal = propose(Project { ..simple_span(400, limit: 499), pins: [pin(1, 10), pin(2, 8)] })
+  expect proposal.broken_pins == [BrokenPin { pin: pin(1, 10), reason: :overload(1000, :sagging) }]
+  expect proposal.plan.cases[0].arrivals == [from_left(roller(2), 800)]
+}
+
 test "the same project gives the same plan" {
   expect propose(simple_span(900)).plan.cases == propose(simple_span(900)).plan.cases
 }
