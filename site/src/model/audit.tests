@@ -11,7 +11,9 @@ pub const rounding = 0.5 * F64(project.max_trucks)
 pub fn checked_places(project: Project) -> List<Int> {
   var places = project.sections.map(section => section.at.units)
   for index, span in project.spans {
-    for tenth in 0..=10 { places.push(supports(project.spans)[index] + span.length.units * tenth / 10) }
+    for tenth in 0..=10 {
+      places.push(supports(project.spans)[index] + span.length.units * tenth / 10)
+    }
   }
 
   places
@@ -106,7 +108,9 @@ fn is_in_a_block(project: Project, next: Placement) -> Bool {
   project.blocks.any(block => {
     edges = [block.from.units, block.to.units]
     reaches_it = axles.any(axle => edges.any(edge => nearest_approach(next, axle, edge) == 0))
-    is_to_one_side = axles.all(axle => edges.all(edge => axle < edge)) or axles.all(axle => edges.all(edge => axle > edge))
-    (block.lane else next.lane) == next.lane and (not is_to_one_side or (reaches_it and not block.can_cross))
+    is_to_one_side = axles.all(axle => edges.all(edge => axle < edge))
+      or axles.all(axle => edges.all(edge => axle > edge))
+    (block.lane else next.lane) == next.lane
+      and (not is_to_one_side or (reaches_it and not block.can_cross))
   })
 }

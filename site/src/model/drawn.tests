@@ -1,7 +1,10 @@
 // Projects that are drawn at random, with no two spans or axles alike.
 import random
 import ./placement { Placement }
-import ./project { Access, Axle, Block, End, Id, Kilonewtons, Metres, Project, Ratio, Section, Span, Truck, max_axles, max_lanes }
+import ./project {
+  Access, Axle, Block, End, Id, Kilonewtons, Metres, Project, Ratio, Section, Span, Truck,
+  max_axles, max_lanes,
+}
 
 pub fn spans(count: Size, edit rng: random.Rng) -> List<Span> {
   List.filled_by(count, _ => Span {

@@ -6,6 +6,8 @@ import ../model/placement { Placement }
 import ../model/plan { LoadCase, Plan, stages_grow_to }
 import ../model/project { KeptCase, Project }
 import ../model/site { Site }
+import ./pins
+import ./search { Proposal }
 
 pub fn keep(cases: [LoadCase]) -> List<KeptCase> {
   cases.map(case => KeptCase {
@@ -15,19 +17,19 @@ pub fn keep(cases: [LoadCase]) -> List<KeptCase> {
   })
 }
 
-// Returns none if there's no kept plan, or if it breaks a rule or misses a pin.
-pub fn restore(site: Site) -> Plan? {
-  claim if result is some(plan) { identical(plan.site, site) }
+// Returns none if there's no kept plan, or if it breaks a rule or misses a pin that could be used.
+pub fn restore(site: Site) -> Proposal? {
+  claim if result is some(proposal) { identical(proposal.plan.site, site) }
 
   project = site.project
-  places = project.kept.flat_map(case => case.arrivals)
-  if project.kept.is_empty() or not project.pins.all(pin => places.has(pin)) { return none }
+  if project.kept.is_empty() { return none }
+  broken_pins = try pins.explain_unused(site, project.kept.flat_map(case => case.arrivals))
   var plan = Plan(site)
   for case in project.kept {
     plan.add(try load_case(project, case)) catch _ { return none }
   }
 
-  plan
+  Proposal { plan, broken_pins }
 }
 
 fn load_case(project: Project, kept: KeptCase) -> LoadCase? {

@@ -1,5 +1,6 @@
 import ../model/fixtures { from_left, roller, span }
 import ../model/project { Pin, Section }
+import ./pins { BrokenPin }
 
 fn two_stages() -> LoadCase {
   LoadCase {
@@ -20,7 +21,7 @@ fn kept_project() -> Project {
 }
 
 test "a kept plan comes back as it was" {
-  expect restore(Site(kept_project()))?.cases == [two_stages()]
+  expect restore(Site(kept_project()))?.plan.cases == [two_stages()]
 }
 
 test "a kept plan that no longer fits its project is thrown away" {
@@ -35,4 +36,17 @@ test "a kept plan that no longer fits its project is thrown away" {
     Project { ..sound, kept: [KeptCase { ..sound.kept[0], goals: [] }] },
   )
   expect restore(Site(project)) is none
+}
+
+test "a kept plan stands beside a pin that can't be used, which is still reported" {
+  used = Pin { section: 1, truck: 1, lane: 0, end: :left, front: 10 }
+  broken = each(
+    BrokenPin { pin: Pin { ..used, truck: 2, front: 8 }, reason: :too_close("T1") },
+    BrokenPin { pin: Pin { ..used, truck: 2, front: 6 }, reason: :overload(800, :sagging) },
+  )
+  restored = restore(Site(Project { ..kept_project(), pins: [used, broken.pin] }))
+  expect restored?.plan.cases == [two_stages()] and restored?.broken_pins == [broken]
+
+  // Once the older pin is freed, this one can be used, so there has to be a search.
+  expect restore(Site(Project { ..kept_project(), pins: [broken.pin] })) is none
 }

@@ -38,6 +38,26 @@ pub fn solve(
   }
 }
 
+// Says why each of the project's pins that isn't among `places` can't be used. Returns none if one
+// of them could be.
+pub fn explain_unused(site: Site, places: [Pin]) -> List<BrokenPin>? {
+  var used = List<Held>(), broken = List<BrokenPin>()
+  for pin in site.project.pins {
+    truck = try site.project.trucks.first_where(each => each.id == pin.truck)
+    placement = pinning.placement_of(pin, truck)
+    if places.has(pin) {
+      used.push(Held { pin, placement })
+      continue
+    }
+
+    older = used.filter(each => each.pin.section == pin.section).map(each => each.placement)
+    reason = pinning.clash(site, older, placement) else try overload(site, older + [placement])
+    broken.push(BrokenPin { pin, reason })
+  }
+
+  broken
+}
+
 // The pins that have room, oldest first, and the rest. Of two that clash, the older one is kept.
 fn pins_with_room(site: Site, pins: [Pin]) -> (List<Held>, List<BrokenPin>) {
   var held = List<Held>(), crowded = List<BrokenPin>()

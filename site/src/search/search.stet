@@ -32,8 +32,8 @@ pub fn Search.new(project: Project) -> Search {
   claim identical(result.proposal.plan.site.project, project)
 
   site = Site(project)
-  if kept.restore(site) is some(plan) {
-    return Search { catalog: Catalog(site), jobs: [], proposal: Proposal { plan, broken_pins: [] } }
+  if kept.restore(site) is some(proposal) {
+    return Search { catalog: Catalog(site), jobs: [], proposal }
   }
 
   goals = project.sections.filter_map(section => Goal.for_section(site, section))

@@ -1,8 +1,10 @@
 import ../model/audit
 import ../model/drawn
+import ../model/editing
 import ../model/examples { Example }
 import ../model/fixtures { from_left, roller, span, van }
 import ../model/outcome { Target }
+import ../model/pinning
 import ../model/project { Block, FrontPosition, Pin, Section, Span }
 
 fn percents(plan: Plan) -> List<Int> {
@@ -220,6 +222,31 @@ test "on any bridge, the plan passes the audit of its limits, spacing and percen
 
   // Plans that were empty, or far inside their limits, would pass any audit.
   expect at_a_limit >= 15 and merged >= 3 and reached >= 15 and missed >= 15
+}
+
+test "on any bridge, a plan that's kept comes back with the same pins unused, for the same reasons" {
+  set_time_limit(120s)
+  var rng = random.new(1), unused = 0
+  for _ in 0..40 {
+    var project = drawn.project(edit rng)
+    for _ in 0..6 {
+      pinning.set(edit project, pinning.pin_for(rng.below(2), drawn.placement(project, edit rng)))
+    }
+
+    editing.drop_stale_pins(edit project)
+    proposal = propose(project)
+    expect_to_pass_audit(project, proposal.plan)
+    if proposal.plan.cases.is_empty() { continue }
+    restored = kept.restore(Site(Project { ..project, kept: kept.keep(proposal.plan.cases) }))
+      else panic("the plan wasn't kept")
+    expect restored.plan.cases == proposal.plan.cases
+    expect restored.broken_pins.size == proposal.broken_pins.size
+    for broken in proposal.broken_pins { expect restored.broken_pins.has(broken) }
+
+    unused += proposal.broken_pins.count(broken => broken.reason is :overload(_, _))
+  }
+
+  expect unused >= 10
 }
 
 test "trucks come from the nearer end, where it makes no other difference" {

@@ -88,3 +88,13 @@ test "pinning trucks where they stand moves nothing, even after a reload, until 
   finish_search(tab)
   expect saved_project(tab).kept.is_empty() and fronts(tab)[0] == before[0]
 }
+
+test "pinning a truck where it stands moves nothing, though another pin can't be used" {
+  tab = open_project(Project { ..simple_span(), pins: [pin(3, 25)] })
+  before = fronts(tab)
+  tab.click("Pin T1")
+  finish_search(tab)
+  expect fronts(tab) == before
+  expect tab.texts(css("[role=alert] span"))
+    == ["The pin for T3 at 25.00 m in lane 1, for Middle, isn't used: that's off the deck."]
+}
