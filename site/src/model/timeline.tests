@@ -12,3 +12,9 @@ test "each truck is filmed at every step from its own end, and then where it par
   expect film.filter(frame => frame.is_reading).map(frame => frame.front) == [1600, 100]
   expect film[5].trucks(case) == [from_left(roller(1), 450), from_right(roller(2), 1800)]
 }
+
+test "the finest step is filmed too" {
+  project = Project { name: "Test", spans: [span(20)], sample_step: 0.25 }
+  case = LoadCase { goals: [], arrivals: [from_right(roller(1), 1940)], stage_sizes: [1] }
+  expect frames(project, case).map(frame => frame.front) == [2000, 1975, 1950, 1940]
+}

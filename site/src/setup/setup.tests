@@ -1,4 +1,5 @@
 import test_tabs { css, open_tab }
+import ../model/fixtures { low_loader, span, van }
 import ../model/project { Axle, Block, Project, Section, Span }
 import ../pages {
   choose, enter, finish_search, open_project, pinned_span, saved_project, simple_span,
@@ -146,4 +147,32 @@ test "an area can be blocked by its numbers" {
   finish_search(tab)
   expect saved_project(tab).blocks == [Block { id: 1, from: 3, to: 20, lane: 1, can_cross: false }]
   expect tab.texts(css(".block text")) == ["Closed"]
+}
+
+test "a field changes its own span, axle or area, and no other" {
+  set_time_limit(2m)
+  var project = Project {
+    ..simple_span(),
+    spans: [span(20), span(20), span(20)],
+    trucks: [van(1), low_loader(2)],
+    blocks: [Block { id: 1, from: 1, to: 2 }, Block { id: 2, from: 3, to: 4 }],
+  }
+
+  tab = open_project(project)
+  enter(tab, "Sagging limit of span 2", "900")
+  project.spans[1].sagging_limit = 900
+  tab.click("Remove span 3")
+  _ = project.spans.pop()
+  tab.click("Trucks")
+  enter(tab, "Weight of axle 9 of T2", "75")
+  project.trucks[1].rear_axles[7].weight = 75
+  enter(tab, "Spacing of axle 4 of T2", "1.3")
+  project.trucks[1].rear_axles[2].spacing = 1.3
+  tab.click("Site")
+  enter(tab, "Start of area 2", "30")
+  enter(tab, "End of area 2", "35")
+  choose(tab, "Lane of area 2", "1")
+  tab.click("Trucks may drive across area 2")
+  project.blocks[1] = Block { id: 2, from: 30, to: 35, lane: 0, can_cross: false }
+  expect saved_project(tab) == project
 }

@@ -7,8 +7,7 @@ import ../pages { finish_search, open_project, pin, pinned_span, simple_span }
 with test_tabs
 
 // T1 has 50 kN at 12 m and 100 kN at 16 m, which bend the middle by 400 kN·m and the quarter point
-// by
-// 200. T2 adds 100 and 150.
+// by 200. T2 adds 100 and 150.
 fn open_sheet() -> BrowserTab {
   arrivals: List<Pin> = [
     pin(2, 2, lane: 1),
@@ -245,4 +244,29 @@ test "the CSV file ends with the notes, the unused pins and the cautions" {
   notes = general_notes + [peak_caution, rise_caution, disclaimer]
   lines = download(open_with_warnings())
   expect lines[lines.size - notes.size..] == notes
+}
+
+test "the sheet lists every span and every area, and the limits at the end of the deck" {
+  tab = open_project(Project {
+    name: "Lists",
+    spans: [
+      Span { length: 20, sagging_limit: 900, hogging_limit: 800 },
+      Span { length: 12.5, stiffness: 0.5, sagging_limit: 700, hogging_limit: 600 },
+    ],
+    sections: [Section { id: 1, name: "End", at: 32.5 }, Section { id: 2, name: "Off", at: 32.51 }],
+    blocks: [Block { id: 1, from: 1, to: 2, lane: 1 }, Block { id: 2, from: 25, to: 26 }],
+  })
+
+  tab.click("Field sheet")
+  expect tab.texts(css(".sheet > .notes li"))[4..] == [
+    "Span 1 is 20.00 m, with a relative stiffness of 1.00 and limits of 900 kN·m sagging and 800 hogging.",
+    "Span 2 is 12.50 m, with a relative stiffness of 0.50 and limits of 700 kN·m sagging and 600 hogging.",
+    "No parking from 1.00 m to 2.00 m in lane 2.",
+    "No parking from 25.00 m to 26.00 m in any lane.",
+  ]
+  expect rows(tab, "table[aria-label^=Sections]") == [
+    "Section|From left (m)|Sagging limit (kN·m)|Hogging limit (kN·m)|Target (kN·m)|Achieved",
+    "A: End|32.50|700|600|None|",
+    "B: Off|32.51|||None|",
+  ]
 }

@@ -1,9 +1,9 @@
 // Reads the drawings back, in metres and kN·m.
 import csv
 import test_tabs { BrowserTab, css }
-import ../model/fixtures { roller, span }
-import ../model/project { Block, Pin, Project, Section, Span }
-import ../pages { open_project, pinned_span, saved_project }
+import ../model/fixtures { low_loader, roller, span }
+import ../model/project { Block, KeptCase, Pin, Project, Section, Span }
+import ../pages { open_project, pin, pinned_span, saved_project, simple_span }
 
 with test_tabs
 
@@ -38,6 +38,7 @@ test "the diagram has the bending of this stage and of those before" {
   // The left reaction is 170 kN, and the shear falls by 100 kN at 4 m, 8 m and 14 m.
   expect read_line(tab, ".diagram .bending") == ["0: 0", "4: 680", "8: 960", "14: 780", "20: 0"]
   expect read_line(tab, ".diagram .bending + .earlier") == ["0: 0", "14: 420", "20: 0"]
+  expect read_line(tab, ".diagram .earlier + .earlier") == ["0: 0", "8: 720", "14: 660", "20: 0"]
   expect tab.texts(css(".diagram .figure")) == ["900"]
   expect number(tab, ".diagram .goal", "cy") == number(tab, ".diagram .reading", "cy")
 }
@@ -89,4 +90,42 @@ test "hogging is a plain negative number in the CSV file" {
   tab.click("Download CSV")
   rows = csv.rows(tab.downloads()[0].text(), ',')
   expect rows.any(row => row.join("|") == "A: Pier|-280|-300")
+}
+
+// A number from each of the elements that match, in order.
+fn numbers(tab: BrowserTab, selector: Str, name: Str) -> List<F64> {
+  List.filled_by(tab.count(css(selector)), index => {
+    number(tab, "{selector}:nth-child({index + 1} of {selector})", name)
+  })
+}
+
+test "each span's limits are drawn over that span, and the axis is labelled truly" {
+  tab = open_project(Project {
+    ..simple_span(),
+    spans: [
+      Span { length: 20, sagging_limit: 1000, hogging_limit: 500 },
+      Span { length: 12, sagging_limit: 800, hogging_limit: 700 },
+    ],
+  })
+
+  expect numbers(tab, ".limit.sagging", "y1").map(y => bending(tab, y)) == [1000, 800]
+  expect numbers(tab, ".limit.hogging", "y1").map(y => bending(tab, y)) == [-500, -700]
+  expect numbers(tab, ".limit.sagging", "x1").map(x => metres(tab, x)) == [0, 20]
+  expect numbers(tab, ".limit.hogging", "x2").map(x => metres(tab, x)) == [20, 32]
+  expect numbers(tab, ".tick", "y").map(y => bending(tab, y)) == [-500, 0, 500, 1000]
+  expect tab.texts(css(".tick")) == ["−500", "0", "500", "1,000"]
+}
+
+test "a truck is drawn in its lane, with a wheel at each axle" {
+  tab = open_project(Project {
+    ..simple_span(),
+    trucks: [low_loader(1)],
+    kept: [KeptCase { goals: [1], arrivals: [pin(1, 19, lane: 1)], stage_sizes: [1] }],
+  })
+
+  // The second lane's road is 63 pixels below the first's, and a metre is 30 pixels.
+  left = number(tab, ".beam", "x1")
+  expect tab.attribute(css(".shape"), "transform") == "translate({left + 570.0} 156)"
+  expect numbers(tab, ".wheel", "cx").map(x => metres(tab, left - x))
+    == [0, 3, 4, 6, 10, 11, 13, 16, 18]
 }
