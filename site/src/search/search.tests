@@ -110,6 +110,39 @@ test "a pin that isn't used is in no other pin's way" {
   expect proposal.plan.cases[0].arrivals == [from_left(roller(2), 800)]
 }
 
+fn with_quarter(project: Project, target: project.Bending) -> Project {
+  Project {
+    ..project,
+    sections: project.sections + [Section { id: 2, name: "Quarter", at: 5, target }],
+  }
+}
+
+fn goals_of(plan: Plan) -> List<List<Id>> { plan.cases.map(case => case.goals) }
+
+test "two cases are merged if one serves both, but not at the cost of a target" {
+  // A roller gives 375 kN·m at the quarter point only if it stands there, and 250 from the middle.
+  (quarter, cases) = each((250, 1), (375, 2))
+  project = Project { ..with_quarter(simple_span(500), quarter), trucks: [roller(1)] }
+  plan = propose(Project { ..project, stage_rise: 200 }).plan
+  expect plan.cases.size == cases and percents(plan) == [100, 100]
+}
+
+test "two cases aren't merged if that would load a section less gently" {
+  // Each roller that the middle needs would add all of the quarter point's target at once.
+  plan = propose(Project { ..with_quarter(simple_span(1000), 250), stage_rise: 50 }).plan
+  expect goals_of(plan) == [[1], [2]]
+}
+
+test "a merged case keeps the pins of either target, and two with pins stay apart" {
+  project = Project { ..with_quarter(simple_span(500), 250), stage_rise: 200 }
+  second = Pin { ..pin(2, 10), section: 2 }
+  merged = propose(Project { ..project, pins: [second] }).plan
+  expect goals_of(merged) == [[2, 1]] and merged.cases[0].arrivals == [from_left(roller(2), 1000)]
+  apart = propose(Project { ..project, pins: [pin(1, 10), second] }).plan
+  expect apart.cases.map(case => case.arrivals)
+    == [[from_left(roller(1), 1000)], [from_left(roller(2), 1000)]]
+}
+
 test "the same project gives the same plan" {
   expect propose(simple_span(900)).plan.cases == propose(simple_span(900)).plan.cases
 }
