@@ -129,8 +129,9 @@ test "two cases are merged if one serves both, but not at the cost of a target" 
 
 test "two cases aren't merged if that would load a section less gently" {
   // Each roller that the middle needs would add all of the quarter point's target at once.
-  plan = propose(Project { ..with_quarter(simple_span(1000), 250), stage_rise: 50 }).plan
-  expect goals_of(plan) == [[1], [2]]
+  project = Project { ..with_quarter(simple_span(1000), 250), stage_rise: 50 }
+  trucks = project.trucks[..each(2, 4)]
+  expect goals_of(propose(Project { ..project, trucks }).plan) == [[1], [2]]
 }
 
 test "a merged case keeps the pins of either target, and two with pins stay apart" {

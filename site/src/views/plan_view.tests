@@ -100,6 +100,15 @@ test "a hogging target that's missed is measured against the hogging limit" {
     == "B: Pier|20.00|1,000|500|501 hogging|97%. Not reached: best at stage 2.2"
 }
 
+test "a pin that would hog the pier too much says so" {
+  var project = west_and_pier()
+  project.sections[1].hogging_limit = 299
+  tab = open_project(Project { ..project, pins: [project.kept[1].arrivals[0]], kept: [] })
+  expect tab.texts(css("[role=alert] span")) == [
+    "The pin for T3 at 30.00 m in lane 2, for Pier, isn't used: parking or driving there would exceed the hogging limit at 20.00 m.",
+  ]
+}
+
 test "a case that serves two targets is named for both" {
   var project = west_and_pier()
   project.kept = [KeptCase { ..project.kept[0], goals: [1, 2] }]
