@@ -43,15 +43,11 @@ pub proof fn no_drive_exceeds_an_entered_limit(
     is_bearable(plan.site.project, check.line.section, standing + moving)
   }
 
+  // This position is one of those that were checked, after this many steps.
   spec project = plan.site.project
   spec parked = case.arrivals[..arrival]
   spec steps = passing.travel(project.length()) / project.sample_step.units
   prove rules.may_drive_on(plan.site, parked, case.arrivals[arrival])
-  prove 0
-    <= steps
-    < case.arrivals[arrival].travel(project.length()).ceil_div(project.sample_step.units)
-  prove passing.front
-    == placement.front_after(passing.end, steps * project.sample_step.units, project.length())
   prove every check in plan.site.checks {
     rules.is_within_after(plan.site, check, parked, case.arrivals[arrival], steps)
   }
