@@ -20,23 +20,43 @@ stet release        # writes the site to site/dist
 
 ## The rules, and what's proved
 
-The search only proposes. The page shows a `Plan`, which is a type that can't hold a load case that breaks these rules. For every project, it's proved that:
+The search only proposes. The page shows a `Plan`, which is a type that can't hold a load case that breaks these rules.
 
-- **No stage exceeds a limit at a checked section.** Nor does any truck on its way, at each sampled position, with the earlier ones parked. The checked sections include yours and every tenth point of every span, and none has a looser limit than you entered for that place.
+### Proved, for every project
+
+- **No stage exceeds a limit at a checked section.** Nor does any truck on its way, at each sampled position from its abutment on, with the earlier ones parked. The checked sections include yours and every tenth point of every span, and each has the tightest of the limits that you entered for that place.
+- **Every axle of every truck counts toward the bending,** with its own weight and at its own place.
 - **Trucks keep their spacing.** No axle comes within the minimum spacing of another truck's in its lane, parked or anywhere on its way.
-- **A truck appears at most once in a stage.**
+- **A truck appears at most once in a stage.** It's one of yours, in a lane that exists, and comes from an end that's open.
 - **No axle parks in a blocked area,** or crosses one that's closed.
+- **Each stage adds at least one truck to the one before, and the last has all of its case's trucks.**
+- **A search's plan is for the project that it was given,** and so is a plan that's kept with a saved project.
 - **The check refuses nothing else:** it accepts every load case that keeps the rules in `rules.stet`.
-- **A target's percentage is that of the plan's best stage, rounded down,** and it counts as reached only if that stage has all of it.
+- **A target's percentage is that of the plan's best stage, rounded down,** at your section and in its sense. It counts as reached only if that stage has all of it.
+- **The share of a limit that a bending uses is rounded up,** so it's over 100% just when the limit is exceeded.
 
-These proofs are about the bending that the model works out, and are for calls that return. If the search ever proposed a case that the check refused, it would stop with an error and not show it.
+### Where the proofs stop
 
-These are only tested:
+- **At the influence line,** which gives a section's bending for one unit load. The proofs take its figures as they are, so that they're those of an elastic beam is only tested. Each truck's bending is rounded to a whole N·m before it's added up and compared with a limit.
+- **At the `Plan`.** That the page searches the project that you entered, and shows that plan's own figures, is only tested.
+- **At what's safe.** An empty plan keeps every rule, so that the search finds a useful one is only tested.
+- **At calls that return.** It isn't proved that the search or the model always finishes without an error.
 
-- **The beam model.** It's compared with textbook results, and with a second method on generated beams. Adding up the trucks, and finding where a truck is at each sampled step, are tested by hand-worked examples.
-- **That a checked section's limits are no tighter than you entered.**
+### Checked at run time
+
+- Each load case goes through the proved check as it's added to a plan. If the search ever proposed one that was refused, it would stop with an error and not show it.
+- A plan that's kept with a project is checked again whenever it's read. If it fails, there's a new search.
+- While the plan's project differs from the one that you've entered, the page says "Searching…" and withholds the field sheet.
+- A number that's typed or read from a file is refused if it's out of range.
+
+### Only tested
+
+- **The beam model.** It's compared with textbook results, and with a second method on generated beams, for trucks of one to nine axles all the way across.
 - **The search:** that it reaches targets, keeps pins or reports them, and uses few and gentle stages. It's a randomized search and may miss the best plan, so a target that isn't reached may still be reachable. On small cases it's compared with trying every arrangement.
-- **All that the page shows:** its drawings, tables, cautions and field sheet. A truck that you're dragging or have just moved is drawn before it's checked, and is labelled so.
+- **Finding what to warn of:** the place where a stage comes nearest to a limit, a peak between checked sections, and a steep stage. These are compared with the second method.
+- **All that the page shows:** its drawings, tables, cautions and field sheet, on the screen, on paper and as CSV. A truck that you're dragging or have just moved is drawn before it's checked, and is labelled so.
+
+An **audit** also works out whole plans' limits, spacing and percentages again, an axle at a time and by the second method. It's run on the examples' plans, on those of generated projects, and on the trucks as a crew would park them from the field sheet's text.
 
 ## The model, and choices that the brief left open
 
@@ -46,8 +66,8 @@ These are only tested:
 - Spacing and blocked areas go by axles, and not by bumpers. A truck may park with some axles off the deck.
 - Trucks drive on forward in one lane and never overtake. They back out in the reverse order, which retraces the positions that were checked.
 - The rise in a stage is a preference, and not a limit. A single truck may add more, and the plan then says so.
-- A pin belongs to one load case. One that would break a rule isn't used, and is reported with the reason. Of two pins that clash, the older is kept.
-- The same project always gives the same plan. Pinning or freeing a truck where it stands leaves the plan as it is, until the next change or search.
+- A pin belongs to one load case. One that would break a rule isn't used, and is reported with the reason. Of two pins that clash, the older is kept. Of pins that overload the deck between them, as many of the oldest are kept as are safe together.
+- The same project always gives the same plan. Pinning or freeing a truck where it stands leaves the plan as it is, until the next change or search. But if freeing it lets an unused pin be used, there's a new search.
 - Bending is shown in whole kN·m, rounded toward zero. The share of a limit is rounded up.
 - There's room for 8 spans of up to 150 m, 4 lanes, 12 trucks of up to 9 axles, and 12 sections. An example takes about a second to search, and the largest project about ten.
 
@@ -57,10 +77,12 @@ It's all in site/src.
 
 | Folder | What it has |
 |-|-|
-| model | The project, the beam and the rules. The claims are in site, rules, plan, harms and outcome. |
-| search | Simulated annealing for each target, and the merging of load cases. |
+| model | The project, the beam and the rules, with most of the claims. harms and overloads say what no plan may do. |
+| search | Simulated annealing for each target, and the merging of load cases. Its claims are about stages, and which project a plan is for. |
 | state | The saved project and its history, the running search, playback and gestures. |
 | setup, views, drawing, sheet | The forms, the plan's screen, its SVG and the field sheet. |
+
+In model, reference.tests is the second method and audit.tests is the audit. They and overloads.stet repeat some of the model's definitions on purpose, so that one slip can't be in both. Don't merge them with it.
 
 The page uses Stet's look, data_table, undo, uploads, icons, tabs, menus, toasts, tooltips and shortcuts. It leaves out these parts:
 
