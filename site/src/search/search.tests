@@ -104,6 +104,33 @@ test "older pins that balance each other are kept, though one is too heavy alone
   expect proposal.broken_pins.map(broken => broken.pin) == [pins[2]]
 }
 
+test "older pins that are only safe in another order outlast a newer one that's too heavy" {
+  // T1 has further to go, but T2 can't pass it at 8 m, and so has to drive on first.
+  older: List<Pin> = [Pin { ..pin(1, 8), end: :right, lane: 1 }, pin(2, 19)]
+  project = Project {
+    ..simple_span(400),
+    spans: [span(20, limit: 600), span(20, limit: 600)],
+    trucks: [roller(1), roller(2), roller(3, weight: 900)],
+    pins: older + [pin(3, 10)],
+  }
+
+  expect propose(Project { ..project, pins: older }).broken_pins == []
+  expect propose(project).broken_pins.map(broken => broken.pin) == [pin(3, 10)]
+}
+
+test "an older pin that a free truck balances outlasts a newer one that's too heavy" {
+  project = Project {
+    ..simple_span(400),
+    spans: [Span { ..span(20), sagging_limit: 480 }, span(20)],
+    trucks: [van(1), van(2), roller(3, weight: 900)],
+    pins: [pin(1, 12), Pin { ..pin(3, 10), lane: 1 }],
+    blocks: [Block { id: 1, from: 20, to: 40, lane: 1 }],
+  }
+
+  expect propose(Project { ..project, pins: [pin(1, 12)] }).broken_pins == []
+  expect propose(project).broken_pins.map(broken => broken.pin) == [project.pins[1]]
+}
+
 test "a pin that isn't used is in no other pin's way" {
   proposal = propose(Project { ..simple_span(400, limit: 499), pins: [pin(1, 10), pin(2, 8)] })
   expect proposal.broken_pins == [BrokenPin { pin: pin(1, 10), reason: :overload(1000, :sagging) }]
