@@ -310,6 +310,34 @@ test "on any bridge, a plan that's kept comes back with the same pins unused, fo
   expect unused >= 10
 }
 
+// The targets are out of reach, so that the plans whose trucks get pinned are right at the limits.
+test "on any bridge, a newer pin costs no older one its place, and moves nothing if it isn't used" {
+  set_time_limit(3m)
+  var rng = random.new(1), overloads = 0
+  for _ in 0..50 {
+    var project = drawn.project(edit rng)
+    project.sections = [Section { ..project.sections[0], target: 5000 }]
+    case = propose(project).plan.cases.first() else continue
+    project.pins = case.arrivals.filter(_ => rng.chance(0.8)).map(each => pinning.pin_for(0, each))
+    project.trucks.push(roller(9, weight: 700))
+    project.lanes += 1
+    newer = Pin {
+      ..pinning.pin_for(0, drawn.placement(project, edit rng)),
+      truck: 9,
+      lane: project.lanes - 1,
+    }
+
+    before = propose(project)
+    after = propose(Project { ..project, pins: project.pins + [newer] })
+    expect after.broken_pins.all(broken => broken.pin == newer or before.broken_pins.has(broken))
+    unused = after.broken_pins.first_where(broken => broken.pin == newer) else continue
+    expect after.plan.cases == before.plan.cases
+    if unused.reason is :overload(_, _) { overloads += 1 }
+  }
+
+  expect overloads >= 15
+}
+
 test "trucks come from the nearer end, where it makes no other difference" {
   sections: List<Section> = [Section { id: 1, name: "A", at: 16, target: 900 }]
   plan = propose(Project { ..simple_span(900), trucks: [roller(1)], sections }).plan
