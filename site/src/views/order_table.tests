@@ -1,4 +1,5 @@
 import test_tabs { css }
+import ../model/fixtures { span }
 import ../model/project { Pin, Project }
 import ../pages {
   enter, finish_search, open_project, pin, pinned_span, saved_project, simple_span, two_cases,
@@ -97,4 +98,29 @@ test "pinning a truck where it stands moves nothing, though another pin can't be
   expect fronts(tab) == before
   expect tab.texts(css("[role=alert] span"))
     == ["The pin for T3 at 25.00 m in lane 1, for Middle, isn't used: that's off the deck."]
+}
+
+test "freeing a truck lets in a pin that it kept out, though that needs another order" {
+  // T2 can't pass T1 at 8 m, and so has to drive on first. T3 is in its place, or adds too much.
+  in_the_way = each(pin(3, 19), Pin { ..pin(3, 3), lane: 1 })
+  rest: List<Pin> = [Pin { ..pin(1, 8), end: :right, lane: 1 }, pin(2, 19)]
+  tab = open_project(Project {
+    ..simple_span(target: 400),
+    spans: [span(20, limit: 560), span(20, limit: 560)],
+    pins: [in_the_way] + rest,
+  })
+
+  expect tab.has_text(css("[role=alert]"), "The pin for T2")
+  tab.click("Pin T3")
+  finish_search(tab)
+  expect tab.texts(css("[role=alert]")) == [] and tab.value("Front axle of T2") == "19.00"
+}
+
+test "freeing a truck moves nothing, if it was in the way of no other pin" {
+  unused = each(pin(3, 25), pin(3, 10))
+  tab = open_project(Project { ..simple_span(target: 450, limit: 499), pins: [unused, pin(1, 2)] })
+  before = tab.texts(css(".predictions td, .truck text"))
+  tab.click("Pin T1")
+  expect not tab.is_visible("Searching…") and saved_project(tab).pins == [unused]
+  expect tab.texts(css(".predictions td, .truck text")) == before
 }
