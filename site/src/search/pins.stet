@@ -3,7 +3,7 @@ import random
 import ../model/pinning
 import ../model/placement { Placement }
 import ../model/plan
-import ../model/project { Pin }
+import ../model/project { Pin, Project }
 import ../model/rules { Refusal }
 import ../model/site { Site }
 import ./anneal { Draft, anneal }
@@ -20,26 +20,48 @@ pub fn solve(
   edit catalog: Catalog,
   goal: Goal,
   edit broken: List<BrokenPin>,
-  edit rng: random.Rng,
+  rng: random.Rng,
 ) -> Draft {
   var pins = catalog.site.project.pins.filter(pin => pin.section == goal.section)
   loop {
     // This starts afresh each time, since a pin that's given up may make room for a newer one.
     (held, crowded) = pins_with_room(catalog.site, pins)
     choices = held.map(each => catalog.add_pin(each.placement))
-    if anneal(catalog, [goal], in_driving_order(catalog, choices), edit rng) is some(draft) {
+    if arrange(catalog, goal, choices, rng) is some(draft) {
       broken += crowded
       return draft
     }
 
-    given_up = first_too_many(catalog, held, choices)
-    broken.push(given_up)
-    pins.retain(pin => pin != given_up.pin)
+    index = first_too_many(catalog, goal, choices, rng)
+    reason = overload(catalog.site, held[..index + 1].map(each => each.placement))
+      else panic("pins that are safe by themselves are an arrangement")
+    broken.push(BrokenPin { pin: held[index].pin, reason })
+    pins.retain(pin => pin != held[index].pin)
   }
 }
 
+// Every try starts from the same numbers, so the same pins always give the same answer, whichever
+// others were tried first.
+fn arrange(catalog: Catalog, goal: Goal, pinned: [Choice], rng: random.Rng) -> Draft? {
+  var numbers = copy rng
+  anneal(catalog, [goal], in_driving_order(catalog, pinned), edit numbers)
+}
+
+// Whether `pin` may be what keeps out one of the unused pins. Only a search can tell for sure,
+// since that one may need another order, or a free truck to balance it.
+pub fn may_keep_out(project: Project, pin: Pin, unused: [BrokenPin]) -> Bool {
+  newer = project.pins[(project.pins.find(pin) else panic("it's one of the project's")) + 1..]
+  unused.any(broken => {
+    broken.pin.section == pin.section and newer.has(broken.pin) and match broken.reason {
+      :overload(_, _) => true
+      :too_close(name) => project.trucks.any(truck => truck.id == pin.truck and truck.name == name)
+      else => false
+    }
+  })
+}
+
 // Says why each of the project's pins that isn't among `places` can't be used. Returns none if one
-// of them could be.
+// of them is safe with just the older ones, furthest first.
 pub fn explain_unused(site: Site, places: [Pin]) -> List<BrokenPin>? {
   var used = List<Held>(), broken = List<BrokenPin>()
   for pin in site.project.pins {
@@ -80,15 +102,18 @@ fn in_driving_order(catalog: Catalog, choices: [Choice]) -> List<Choice> {
 // Trucks can't overtake, so the one that goes furthest goes first.
 fn turn(site: Site, parked: Placement) -> Int { -parked.travel(site.project.length()) }
 
-// Of pins that overload the deck, as many of the oldest are kept as are safe together. This is the
-// next one.
-fn first_too_many(catalog: Catalog, held: [Held], choices: [Choice]) -> BrokenPin {
-  var safe: Size = held.size - 1
-  while not rate(catalog, [], in_driving_order(catalog, choices[..safe])).is_safe() { safe -= 1 }
+// Of pins that overload the deck, as many of the oldest are kept as can be used together. This is
+// the index of the next one.
+fn first_too_many(catalog: Catalog, goal: Goal, pinned: [Choice], rng: random.Rng) -> Size {
+  var usable: Size = pinned.size - 1
+  while not rate(catalog, [], in_driving_order(catalog, pinned[..usable])).is_safe() { usable -= 1 }
 
-  reason = overload(catalog.site, held[..safe + 1].map(each => each.placement))
-    else panic("pins that are safe by themselves are an arrangement")
-  BrokenPin { pin: held[safe].pin, reason }
+  // More of them may be safe in another order, or with a free truck to balance them.
+  while usable + 1 < pinned.size and arrange(catalog, goal, pinned[..usable + 1], rng) is not none {
+    usable += 1
+  }
+
+  usable
 }
 
 // Why these pinned trucks, which all have room, can't drive on by themselves.

@@ -61,7 +61,7 @@ pub fn Search.advance(edit self) {
   match @jobs[@jobs_done] {
     :tabulate(truck) => @catalog.add_truck(truck)
     :solve(goal) => {
-      draft = pins.solve(edit @catalog, goal, edit @proposal.broken_pins, edit rng)
+      draft = pins.solve(edit @catalog, goal, edit @proposal.broken_pins, rng)
       if not draft.choices.is_empty() { @drafts.push(draft) }
     }
     :merge(first, second) => @merge(first, second, edit rng)

@@ -5,6 +5,7 @@ import ../model/pinning
 import ../model/placement { Placement }
 import ../model/project { Id, Pin, Truck }
 import ../search/kept
+import ../search/pins { may_keep_out }
 import ./planner
 import ./playback
 import ./workspace
@@ -31,17 +32,19 @@ pub fn pin(parked: Placement) {
   workspace.change(it => pinning.set(edit it, pinning.pin_for(id, parked)))
 }
 
-// Pins a truck where it stands, or frees it. A plan that's up to date still holds, so it's kept.
+// Pins a truck where it stands, or frees it. A plan that's up to date still holds, so it's kept,
+// unless another pin may have been waiting for this one to go.
 pub fn toggle(parked: Placement) {
   id = @section else return
-  var next = copy workspace.project
-  if is_pinned(parked) {
+  var next = copy workspace.project, needs_search = planner.is_searching
+  if honoured_pin(parked.truck.id) is some(held) {
+    needs_search = needs_search or may_keep_out(next, held, planner.broken_pins)
     pinning.unpin(edit next, id, parked.truck.id)
   } else {
     pinning.set(edit next, pinning.pin_for(id, parked))
   }
 
-  next.kept = if planner.is_searching { [] } else { kept.keep(planner.cases) }
+  next.kept = if needs_search { [] } else { kept.keep(planner.cases) }
   editing.drop_stale_pins(edit next)
   playback.show_case(playback.case_index)
   workspace.replace_project(next)
