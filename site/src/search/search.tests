@@ -58,6 +58,20 @@ test "trucks stay out of a block" {
   expect percents(plan) == [50]
 }
 
+test "a target is reached steeply, if blocks leave no gentler way" {
+  // Wherever it may park, a roller gives over 400 kN·m.
+  blocks: List<Block> = [Block { id: 1, from: 0, to: 8 }, Block { id: 2, from: 12, to: 20 }]
+  plan = propose(Project { ..simple_span(100), blocks }).plan
+  expect percents(plan) == [412] and stage_count(plan) == 1
+}
+
+test "part of a target is achieved, though the truck goes far beyond it on its way" {
+  // The roller gives 500 kN·m as it passes the middle, and 12.5 at the only stop that's left.
+  project = Project { ..simple_span(20), access: :left, lanes: 1 }
+  plan = propose(Project { ..project, blocks: [Block { id: 1, from: 0, to: 19.6 }] }).plan
+  expect percents(plan) == [62]
+}
+
 test "there's no load case where no truck can help" {
   project = each(
     Project { ..simple_span(1000), trucks: [] },
