@@ -324,6 +324,47 @@ test "on any bridge, a plan that's kept comes back with the same pins unused, fo
   expect unused >= 10
 }
 
+// The most of its target that any one truck can safely give the first section, as a percentage.
+fn best_of_one_truck(project: Project) -> Int {
+  site = Site(project)
+  target = Target.for_section(project.spans, project.sections[0]) else panic("it has a target")
+  var catalog = Catalog(site), best = 0
+  for truck in project.trucks { catalog.add_truck(truck) }
+
+  for route, way in catalog.routes {
+    for stop in 0..way.stops.size {
+      alone = catalog.placement(catalog.choose(route, stop, 0))
+      case = LoadCase { goals: [], arrivals: [alone], stage_sizes: [1] }
+      percent = target.outcome([case]).percent
+      if percent > best and plan.first_refused(site, case.arrivals) is none { best = percent }
+    }
+  }
+
+  best
+}
+
+// The targets are small, and the blocks keep trucks from the ends, where they'd add little.
+test "on any bridge, a target that one truck can reach is reached, and one that it can help isn't 0%" {
+  set_time_limit(3m)
+  var rng = random.new(1), steep = 0
+  for _ in 0..50 {
+    var project = drawn.project(edit rng)
+    length = project.length()
+    project.sections = [
+      Section { ..project.sections[0], target: rng.between(1, 1 << rng.below(9)) },
+    ]
+    project.stage_rise = rng.between(10, 50)
+    project.blocks = []
+    editing.add_block(edit project, 0, rng.below(length / 2), none)
+    editing.add_block(edit project, length - rng.below(length / 2), length, none)
+    (achieved, possible) = (percents(propose(project).plan)[0], best_of_one_truck(project))
+    expect achieved >= if possible >= 100 { 100 } else { min(possible, 1) }
+    if achieved > 400 { steep += 1 }
+  }
+
+  expect steep >= 5
+}
+
 // The targets are out of reach, so that the plans whose trucks get pinned are right at the limits.
 test "on any bridge, a newer pin costs no older one its place, and moves nothing if it isn't used" {
   set_time_limit(3m)
