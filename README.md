@@ -65,7 +65,7 @@ An **audit** also works out whole plans' limits, spacing and percentages again, 
 - A section's own limit can tighten its span's, but not loosen it. A pier has the tighter of its two spans' limits.
 - Spacing and blocked areas go by axles, and not by bumpers. A truck may park with some axles off the deck.
 - Trucks drive on forward in one lane and never overtake. They back out in the reverse order, which retraces the positions that were checked.
-- The rise in a stage is a preference, and not a limit. A single truck may add more, and the plan then says so.
+- The rise in a stage is a preference, and not a limit. A single truck may add more, and the plan then says so. The search would rather load steeply, or go well past a target, than miss it.
 - A pin belongs to one load case. One that would break a rule isn't used, and is reported with the reason. Of two pins that clash, the older is kept. Of pins that overload the deck between them, as many of the oldest are kept as the search can use together, in any order and with free trucks to balance them.
 - The same project always gives the same plan. Pinning or freeing a truck where it stands leaves the plan as it is, until the next change or search. But if freeing it may let an unused pin be used, there's a new search.
 - Bending is shown in whole kN·m, rounded toward zero. The share of a limit is rounded up.

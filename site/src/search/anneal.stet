@@ -42,7 +42,7 @@ fn cool(catalog: Catalog, start: Draft, edit best: Draft?, edit rng: random.Rng)
     if not moves.vary(catalog, start.goals, edit choices, edit rng) { continue }
     next = Draft { goals: start.goals, choices, rating: rate(catalog, start.goals, choices) }
     if next.rating.is_safe()
-        and (best.map(draft => next.rating.cost() < draft.rating.cost()) else true) {
+        and (best.map(draft => next.rating.is_better_than(draft.rating)) else true) {
       best = next
     }
 

@@ -57,9 +57,21 @@ pub fn rate(catalog: Catalog, goals: [Goal], choices: [Choice]) -> Rating {
 
 pub fn Rating.is_safe(self) -> Bool { @usage <= 1.0 }
 
-// Lower is better. The weights put the targets first, and then gentle stages and few of them. The
-// rest decides between arrangements that are otherwise as good. An overload earns nothing, since
-// the shares are scaled back as if the trucks were light enough to be safe.
+// Steep stages can cost more than a target is worth, but they're only a matter of preference. So
+// reaching a target, or getting it above 0%, comes before any cost.
+pub fn Rating.is_better_than(self, other: Rating) -> Bool {
+  (mine, theirs) = (@misses(), other.misses())
+  if mine == theirs { @cost() < other.cost() } else { mine < theirs }
+}
+
+// How many goals aren't reached, and how many would be reported as 0%.
+fn Rating.misses(self) -> (Int, Int) {
+  (@shares.count(share => share < 1.0), @shares.count(share => share < 0.01))
+}
+
+// Lower is better. The weights are mostly on the targets, and then on gentle stages and few of
+// them. The rest decides between arrangements that are otherwise as good. An overload earns
+// nothing, since the shares are scaled back as if the trucks were light enough to be safe.
 pub fn Rating.cost(self) -> F64 {
   var cost = 8.0 * F64(@stage_sizes.size) + 2.0 * F64(@stage_sizes.last() else 0)
   for share in @shares {

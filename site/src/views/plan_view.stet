@@ -117,7 +117,7 @@ fn advice() -> Text {
   }
 
   if planner.cases.is_empty() {
-    return "No truck could get nearer to a target within your limits and blocked areas."
+    return "The search found no way toward a target within your limits and blocked areas."
   }
 
   "Drag a truck to pin it somewhere else, or click to pin it where it is."
