@@ -48,3 +48,12 @@ test "a file that isn't a sound project is refused" {
   expect tab.has_text(css(".toast"), "That isn't a project that was saved here")
   expect saved_project(tab) == simple_span()
 }
+
+test "a click on the last bridge's plan pins nothing on the one that has been opened" {
+  tab = open_project(simple_span())
+  tab.click("Examples")
+  tab.click("Three-span river bridge")
+  expect tab.is_visible("Searching…")
+  tab.click("Pin T1")
+  expect saved_project(tab) == Example.viaduct.project()
+}
