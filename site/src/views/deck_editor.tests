@@ -1,5 +1,7 @@
+import json
 import test_tabs { BrowserTab, css }
-import ../model/project { Block }
+import ../model/fixtures { roller, span }
+import ../model/project { Block, Project, Section, Truck }
 import ../pages {
   drawing_width, finish_search, open_project, pin, pinned_span, saved_project, simple_span,
 }
@@ -114,4 +116,70 @@ test "a finger drags a truck too" {
   tab.finger_move(css(".deck"), left + 450.0, 65.0)
   tab.finger_up()
   expect saved_project(tab).pins[2] == pin(1, 16)
+}
+
+type Control = drag | block | arrow | pin | front | lane | end | bring_on | remove_pin
+
+// Pins T1 and T2 in one lane, and leaves T3 spare, with a pin that's off the deck.
+fn steerable_span() -> Project {
+  Project { ..simple_span(target: 700), pins: [pin(1, 14), pin(2, 8), pin(3, 25)] }
+}
+
+fn steer(tab: BrowserTab, control: Control) {
+  match control {
+    :drag | :block => {
+      if control is :block { tab.click("Block off an area") }
+      start_drag(tab, (13.0, 0), (9.0, 1))
+      tab.pointer_up()
+    }
+    :arrow => tab.press_in(css(".truck[aria-label^=T1]"), "right")
+    :pin => tab.click("Pin T1")
+    :front => {
+      tab.type("Front axle of T1", "12")
+      tab.press("enter")
+    }
+    :lane => tab.type("Lane for T1", "2")
+    :end => tab.type("End for T1", "The right")
+    :bring_on => tab.click("Bring on T3")
+    :remove_pin => tab.click("Remove this pin")
+  }
+}
+
+// As another tab would. The plan on show is then still the last project's.
+fn replace_project(tab: BrowserTab, project: Project) {
+  tab.store(:local, "project", json.encode(project))
+  expect tab.is_visible("Searching…")
+}
+
+test "nothing that's done to the plan of another bridge, fleet or target changes the project" {
+  set_time_limit(3m)
+  moved = Project { ..steerable_span(), pins: [pin(1, 15), pin(3, 5)] }
+  other = each(
+    Project { ..moved, spans: [span(30)] },
+    Project { ..moved, trucks: moved.trucks.map(truck => Truck { ..truck, name: "V{truck.id}" }) },
+    Project { ..moved, sections: [Section { ..moved.sections[0], at: 5 }] },
+  )
+
+  tab = open_project(steerable_span())
+  replace_project(tab, other)
+  for control in Control.all {
+    steer(tab, control)
+    expect (control, saved_project(tab)) == (control, other)
+  }
+
+  expect tab.is_visible("Searching…")
+}
+
+test "the plan can still be steered while a new limit or weight is searched" {
+  set_time_limit(3m)
+  changed = Project {
+    ..steerable_span(),
+    spans: [span(20, limit: 1500)],
+    trucks: [roller(1, weight: 90), roller(2), roller(3)],
+  }
+
+  tab = open_project(steerable_span())
+  replace_project(tab, changed)
+  steer(tab, each(Control.all))
+  expect saved_project(tab) != changed
 }
