@@ -18,6 +18,15 @@ pub fn placement_of(pin: Pin, truck: Truck) -> Placement {
   Placement { truck, lane: pin.lane, end: pin.end, front: pin.front.units }
 }
 
+// Whether a pin would be for the same bridge, truck and section in both projects.
+pub fn is_same_test(one: Project, other: Project) -> Bool {
+  one.name == other.name
+    and one.trucks.map(truck => (truck.id, truck.name))
+      == other.trucks.map(truck => (truck.id, truck.name))
+    and one.sections.map(section => (section.id, section.at))
+      == other.sections.map(section => (section.id, section.at))
+}
+
 pub fn find(project: Project, section: Id, truck: Id) -> Pin? {
   project.pins.first_where(pin => pin.section == section and pin.truck == truck)
 }

@@ -49,7 +49,7 @@ fn on_deck(at: Int, deck_length: Int) -> Metres {
 pub fn toggle_blocking() { (@is_blocking, @drag) = (not @is_blocking, none) }
 
 pub fn press(pointer: Int, spot: Spot, truck: Placement?) {
-  if @drag is not none or (truck is none and not @is_blocking) { return }
+  if @drag is not none or not planner.can_steer or (truck is none and not @is_blocking) { return }
   playback.pause()
   @drag = Drag { pointer, from: spot, to: spot, truck: if @is_blocking { none } else { truck } }
 }

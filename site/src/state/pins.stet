@@ -11,7 +11,7 @@ import ./playback
 import ./workspace
 
 // A case's pins belong to its first goal.
-live section = playback.case?.goals.first()
+live section = if planner.can_steer { playback.case?.goals.first() } else { none }
 
 fn honoured_pin(truck: Id) -> Pin? {
   pin = try pinning.find(workspace.project, try @section, truck)
@@ -50,9 +50,8 @@ pub fn toggle(parked: Placement) {
   workspace.replace_project(next)
 }
 
-pub fn remove(held: Pin) {
-  workspace.change(it => pinning.unpin(edit it, held.section, held.truck))
-}
+// Its notice may be from the last search, so this leaves any other pin that the truck has by now.
+pub fn remove(held: Pin) { workspace.change(it => it.pins.retain(each => each != held)) }
 
 pub fn remove_all() { workspace.change(it => it.pins.clear()) }
 

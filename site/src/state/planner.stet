@@ -1,5 +1,6 @@
 // Searches again whenever the project changes. The last plan stays until the next one is ready, and
 // has its own copy of the project, so it's never measured against the wrong one.
+import ../model/pinning
 import ../model/review
 import ../search/search { Search }
 import ./playback
@@ -15,6 +16,9 @@ pub live cases = @proposal.plan.cases
 pub live broken_pins = @proposal.broken_pins
 pub live reviews = @cases.map(case => review.review_stages(@site, case))
 pub live is_searching = @percent_done is not none or @site.project != workspace.project
+
+// The last plan can be steered during a search, unless it's for another bridge, fleet or target.
+pub live can_steer = pinning.is_same_test(@site.project, workspace.project)
 
 task search_project {
   restart on workspace.project

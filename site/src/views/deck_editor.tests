@@ -155,7 +155,7 @@ test "nothing that's done to the plan of another bridge, fleet or target changes
   set_time_limit(3m)
   moved = Project { ..steerable_span(), pins: [pin(1, 15), pin(3, 5)] }
   other = each(
-    Project { ..moved, spans: [span(30)] },
+    Project { ..moved, name: "Other span", spans: [span(30)] },
     Project { ..moved, trucks: moved.trucks.map(truck => Truck { ..truck, name: "V{truck.id}" }) },
     Project { ..moved, sections: [Section { ..moved.sections[0], at: 5 }] },
   )
