@@ -53,6 +53,18 @@ test "two trucks can't have the same name" {
   expect saved_project(tab).trucks.map(truck => truck.name) == ["T1", "Red Volvo", "T3"]
 }
 
+test "nor can they have names that a crew would read as the same" {
+  tab = open_project(simple_span())
+  tab.click("Trucks")
+  enter(tab, "Name of truck 1", "Red Volvo")
+  enter(
+    tab,
+    "Name of truck 2",
+    each("Red  Volvo", "Red Volvo\u{a0}", "Red\u{a0}Volvo", "red volvo"),
+  )
+  expect saved_project(tab).trucks.map(truck => truck.name) == ["Red Volvo", "T2", "T3"]
+}
+
 test "removing a truck takes its pin too, and Undo brings both back" {
   tab = open_project(pinned_span())
   tab.click("Trucks")
