@@ -1,4 +1,5 @@
 // The changes to a project that take more than setting a field.
+import unicode
 import ./examples
 import ./project { Axle, Block, Id, Lane, Metres, Project, Section, Truck, support_at }
 
@@ -12,12 +13,22 @@ fn unused_id(used: [Id]) -> Id {
 // A new span is like the last one.
 pub fn add_span(edit project: Project) { project.spans.push(project.spans[project.spans.size - 1]) }
 
+// The field sheet tells trucks apart by name alone, so capitals and spaces aren't enough.
+pub fn reads_the_same(name: Str, other: Str) -> Bool { spoken(name) == spoken(other) }
+
+fn spoken(name: Str) -> Text {
+  var letters = ""
+  for letter in unicode.name_key(name).chars { letters.add(unicode.trim("{letter}")) }
+
+  letters
+}
+
 // A new truck is like the last one, since a test's trucks are mostly hired as a set.
 pub fn add_truck(edit project: Project) {
   like = project.trucks.last() else examples.tipper(1, 68, 96)
   id = unused_id(project.trucks.map(truck => truck.id))
   var number = id
-  while project.trucks.any(truck => truck.name == "T{number}") { number += 1 }
+  while project.trucks.any(truck => reads_the_same(truck.name, "T{number}")) { number += 1 }
 
   project.trucks.push(Truck { ..like, id, name: "T{number}" })
 }

@@ -20,7 +20,7 @@ test "a new truck never takes a name that's in use" {
   var project = Project {
     name: "Test",
     spans: [span(20)],
-    trucks: [Truck { ..roller(1), name: "T2" }],
+    trucks: [Truck { ..roller(1), name: each("T2", "t 2") }],
   }
 
   add_truck(edit project)

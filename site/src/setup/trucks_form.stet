@@ -21,13 +21,13 @@ pub view TrucksForm() {
   />
 }
 
-// The field sheet tells trucks apart by name alone.
 fn rename(index: Size, typed: Name) {
   name = typed.trim()
-  if workspace.project.trucks.find_where(truck => truck.name == name) is some(other)
-      and other != index {
-    toasts.show("Another truck is already called {name}.", kind: :warning)
-    return
+  for at, other in workspace.project.trucks {
+    if at != index and editing.reads_the_same(other.name, name) {
+      toasts.show("Another truck is already called {other.name}.", kind: :warning)
+      return
+    }
   }
 
   change(it => it.trucks[index].name = name)
