@@ -1,7 +1,7 @@
 import csv
 import test_tabs { BrowserTab, css }
 import ../model/fixtures { low_loader, roller, span, van }
-import ../model/project { Block, KeptCase, Pin, Project, Section, Span }
+import ../model/project { Block, KeptCase, Pin, Project, Section, Span, Truck }
 import ../pages { finish_search, open_project, pin, pinned_span, simple_span }
 
 with test_tabs
@@ -269,4 +269,11 @@ test "the sheet lists every span and every area, and the limits at the end of th
     "A: End|32.50|700|600|None|",
     "B: Off|32.51|||None|",
   ]
+}
+
+test "trucks whose names are cut short in the drawing can still be told apart" {
+  trucks = pinned_span().trucks.map(truck => Truck { ..truck, name: "Hired unit 104{truck.id}" })
+  tab = open_project(Project { ..pinned_span(), spans: [span(150)], trucks })
+  tab.click("Field sheet")
+  expect tab.texts(css(".case .shape text")).sorted() == ["Hu1041", "Hu1042", "Hu1043"]
 }
