@@ -1,7 +1,8 @@
 import csv
+import random
 import test_tabs { BrowserTab, css }
 import ../model/fixtures { low_loader, roller, span, van }
-import ../model/project { Block, KeptCase, Pin, Project, Section, Span, Truck }
+import ../model/project { Block, KeptCase, Metres, Pin, Project, Section, Span, Truck }
 import ../pages { finish_search, open_project, pin, pinned_span, simple_span }
 
 with test_tabs
@@ -276,4 +277,25 @@ test "trucks whose names are cut short in the drawing can still be told apart" {
   tab = open_project(Project { ..pinned_span(), spans: [span(150)], trucks })
   tab.click("Field sheet")
   expect tab.texts(css(".case .shape text")).sorted() == ["Hu1041", "Hu1042", "Hu1043"]
+}
+
+test "in any fleet, no truck is drawn with another's label or name" {
+  var rng = random.new(each(0..10)), names = Set<Text>()
+  while names.size < 8 {
+    make = ["T", "Tipper ", "Tanker ", "Red Volvo ", "Red Van "][rng.below(5)]
+    _ = names.add("{make}{["1", "2", "1041", "1042"][rng.below(4)]}")
+  }
+
+  var trucks = List<Truck>()
+  for name in names { trucks.push(Truck { ..roller(trucks.size + 1), name }) }
+
+  pins = List.filled_by(trucks.size, index => pin(index + 1, Metres.units(1500 * (index + 1))))
+  tab = open_project(Project { ..simple_span(), spans: [span(150)], trucks, pins })
+  for next_screen in ["Field sheet", "Back to plan"] {
+    labels = trucks.map(truck => tab.texts(css(".shape.paint-{truck.id} text"))[0])
+    expect Set.of(labels).size == trucks.size
+    for index, label in labels { expect label == trucks[index].name or not names.has(label) }
+
+    tab.click(next_screen)
+  }
 }
