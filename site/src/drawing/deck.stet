@@ -1,6 +1,6 @@
 // The bridge with its trucks and blocks.
 import ../model/placement { Placement }
-import ../model/project { Block, Project }
+import ../model/project { Block, Project, Truck }
 import ./deck_layout { DeckLayout }
 import ./structure { SectionFlags, Structure }
 import ./truck_shape { TruckShape }
@@ -33,9 +33,15 @@ pub view BlockShape(block: Block, layout: DeckLayout) {
   </g>
 }
 
-pub view TruckInLane(parked: Placement, layout: DeckLayout, is_pinned: Bool = false) {
+pub view TruckInLane(
+  parked: Placement,
+  fleet: List<Truck>,
+  layout: DeckLayout,
+  is_pinned: Bool = false,
+) {
   <TruckShape
     parked={parked}
+    fleet={fleet}
     scale={layout.scale}
     road={layout.lane_top(parked.lane + 1) - 4.0}
     height={layout.truck_height}

@@ -1,12 +1,20 @@
 // A truck from the side. Its wheels are to scale, and its body is only a likeness.
 import ../model/placement { Placement }
+import ../model/project { Truck }
 import ./scale { Scale, points }
 
 // The class that gives a truck its colour.
 pub fn paint(truck_id: Size) -> Int { truck_id % 12 }
 
 // It's drawn facing right with its front axle at the origin, and mirrored if need be.
-pub view TruckShape(parked: Placement, scale: Scale, road: F64, height: F64, is_pinned: Bool) {
+pub view TruckShape(
+  parked: Placement,
+  fleet: List<Truck>,
+  scale: Scale,
+  road: F64,
+  height: F64,
+  is_pinned: Bool,
+) {
   wheel = (scale.pixels(50)).clamp(2.0, height * 0.16)
   overhang = max(scale.pixels(100), 3.0)
   tail = -max(scale.pixels(parked.truck.length()), 4.0 * overhang) - overhang
@@ -52,7 +60,7 @@ pub view TruckShape(parked: Placement, scale: Scale, road: F64, height: F64, is_
       }
     </g>
     <text x={direction * (tail + cab_back) / 2.0} y={(floor - height) / 2.0}>
-      {fitted(parked.truck.name, cab_back - tail)}
+      {fitted(parked.truck.name, fleet, cab_back - tail)}
     </text>
     if is_pinned {
       <g class="pin" transform="translate({direction * (tail + 3.0)} {3.0 - height})">
@@ -63,12 +71,22 @@ pub view TruckShape(parked: Placement, scale: Scale, road: F64, height: F64, is_
   </g>
 }
 
-// A name that's too long for this many pixels is cut down to its initials and its numbers.
-fn fitted(name: Str, pixels: F64) -> Text {
-  if name.char_count() <= 3 or F64(name.char_count()) * 6.5 <= pixels { return name }
+// A name that's too long for this many pixels is cut down, unless it could then be another truck's.
+fn fitted(name: Str, fleet: [Truck], pixels: F64) -> Text {
+  if F64(name.char_count()) * 6.5 <= pixels { return name }
+  short = shortened(name)
+  is_taken = fleet.any(
+    other => other.name != name and (other.name == short or shortened(other.name) == short)
+  )
+  if is_taken { name } else { short }
+}
+
+// Its first few initials, and its numbers.
+fn shortened(name: Str) -> Text {
+  if name.char_count() <= 3 { return name }
   var short = "", starts_word = true
   for letter in name.chars {
-    if letter != ' ' and (starts_word or letter.is_digit()) and short.char_count() < 4 {
+    if letter.is_digit() or (letter != ' ' and starts_word and short.char_count() < 4) {
       short.push_char(letter)
     }
 
@@ -78,5 +96,5 @@ fn fitted(name: Str, pixels: F64) -> Text {
   short
 }
 
-expect fitted("Tipper 12", 60.0) == "Tipper 12" and fitted("Tipper 12", 40.0) == "T12"
-expect fitted("Red Volvo", 20.0) == "RV" and fitted("T1", 3.0) == "T1"
+expect fitted("Tipper 12", [], 60.0) == "Tipper 12" and fitted("Tipper 12", [], 40.0) == "T12"
+expect fitted("Red Volvo", [], 20.0) == "RV" and fitted("T1", [], 3.0) == "T1"

@@ -61,7 +61,7 @@ view CaseSheet(index: Size, case: LoadCase, stages: List<StageReview>) {
       aria-label="The deck at the end of case {index + 1}"
     >
       for parked in case.arrivals key parked.truck.id {
-        <TruckInLane parked={parked} layout={layout}/>
+        <TruckInLane parked={parked} fleet={@project.trucks} layout={layout}/>
       }
     </Deck>
     <Diagram

@@ -49,6 +49,7 @@ pub view DeckEditor(layout: DeckLayout, trucks: List<Placement>) {
       >
         <TruckInLane
           parked={parked}
+          fleet={@project.trucks}
           layout={layout}
           is_pinned={is_parked and pins.is_pinned(parked)}
         />
