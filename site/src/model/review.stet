@@ -19,6 +19,8 @@ pub data Usage { at: Int, sense: Sense, percent: Int }
 pub data StageReview { swings: List<Swing>, tightest: Usage, unchecked: Usage?, rise: Int }
 
 pub fn Usage.new(check: Check, bending: Int) -> Usage {
+  claim result.at == check.line.section and (result.sense is :hogging) == (bending < 0)
+
   spec limit = if bending < 0 { check.hogging_limit } else { check.sagging_limit }
   claim if limit > 0 {
     (result.percent - 1) * limit < bending.abs() * 100 <= result.percent * limit
