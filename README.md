@@ -4,6 +4,16 @@ A web page that finds where to park weighed trucks on a beam bridge, so as to re
 
 It's written in Stet, whose pages are experimental, and has only been tried in Chromium. What it makes is a draft, for the engineer in charge to check.
 
+## Open questions for the owner
+
+The brief allows each of these, but they could do harm. The first two should be settled before a release.
+
+1. **Should a drive be checked between its sampled positions?** A limit can be exceeded there with no caution. Take a 20 m span with a limit of 380 kN·m at 7.5 m, and a step of 5 m. A 100 kN axle on its way to 15 m is shown as using 99% of the limit, and really uses 123%. On 100 generated bridges the worst was 110% with that step, and 100.1% with the usual 0.5 m. The page could also check wherever an axle crosses a section, or allow only short steps. A peak between checked sections is likewise pointed out only at a stage's readings, and not on the way.
+2. **Should spacing and blocked areas allow for a truck's body?** They go by axles, and the spacing can be as little as 1 m. Even at the usual 3 m, two trucks with long overhangs wouldn't fit where the sheet parks them. The form says to allow for that. Each truck could have its overhangs entered instead.
+3. **Should loading be gradual at every section?** The rise is measured only at a case's own targets. So one case can take another's section to 100% of its target in a single stage, and then to 200%, with no caution, before that section's own gentle case begins. The target is then reported as reached at the stage with 200%. Counting every target in every case would take more stages.
+4. **How far past a target may a plan go?** Only the limits bound it. If blocked areas leave no gentler way, a small target may be reached at 400%, with a caution. The alternative is to report it as missed.
+5. **Should replacing a project ask first?** Examples and Open overwrite the one project that the browser keeps. Undo brings it back, but not after a reload.
+
 ## Using it
 
 1. Enter the spans and their limits, the trucks' axles, your targets and the site's rules, or start from one of the examples. The page searches again after each change.
@@ -31,9 +41,9 @@ The search only proposes. The page shows a `Plan`, which is a type that can't ho
 - **No axle parks in a blocked area,** or crosses one that's closed.
 - **Each stage adds at least one truck to the one before, and the last has all of its case's trucks.**
 - **A search's plan is for the project that it was given,** and so is a plan that's kept with a saved project.
-- **The check refuses nothing else:** it accepts every load case that keeps the rules in `rules.stet`.
+- **The check accepts every load case that keeps the rules in `rules.stet`.** The two share their helpers, so that those rules are no stricter than the ones above is only tested.
 - **A target's percentage is that of the plan's best stage, rounded down,** at your section and in its sense. It counts as reached only if that stage has all of it.
-- **The share of a limit that a bending uses is rounded up,** so it's over 100% just when the limit is exceeded.
+- **The share of a limit that a bending uses is rounded up,** so it's over 100% just when the limit is exceeded. It names that limit's place and sense.
 
 ### Where the proofs stop
 
@@ -66,12 +76,12 @@ An **audit** also works out whole plans' limits, spacing and percentages again, 
 - Spacing and blocked areas go by axles, and not by bumpers. A truck may park with some axles off the deck.
 - Trucks drive on forward in one lane and never overtake. They back out in the reverse order, which retraces the positions that were checked.
 - The rise in a stage is a preference, and not a limit. A single truck may add more, and the plan then says so. The search would rather load steeply, or go well past a target, than miss it.
-- A pin belongs to one load case. One that would break a rule isn't used, and is reported with the reason. Of two pins that clash, the older is kept. Of pins that overload the deck between them, as many of the oldest are kept as the search can use together, in any order and with free trucks to balance them.
+- A pin belongs to one load case, and is removed with its truck or with that case's first target, even if the target is only left blank. One that would break a rule isn't used, and is reported with the reason. Of two pins that clash, the older is kept. Of pins that overload the deck between them, as many of the oldest are kept as the search can use together, in any order and with free trucks to balance them.
 - The last plan stays on show during a search. It can't be steered meanwhile if the project's name, the list of trucks or the sections' positions have changed.
 - The same project always gives the same plan. Pinning or freeing a truck where it stands leaves the plan as it is, until the next change or search. But if freeing it may let an unused pin be used, there's a new search.
 - A truck can't be given a name that differs from another's only in its capitals or spaces.
 - Bending is shown in whole kN·m, rounded toward zero. The share of a limit is rounded up.
-- There's room for 8 spans of up to 150 m, 4 lanes, 12 trucks of up to 9 axles, and 12 sections. An example takes about a second to search, and the largest project about ten.
+- There's room for 8 spans of up to 150 m, 4 lanes, 12 trucks of up to 9 axles, and 12 sections. An example takes about a second to search, and the largest project about ten, or forty if it's full of pins that can't be used.
 
 ## The code
 
