@@ -15,6 +15,11 @@ pub fn simple_span(target: Bending = 1000, limit: Bending = 2000) -> Project {
   }
 }
 
+// A 20 m span on which every truck comes from the left, and none can pass another.
+pub fn single_lane() -> Project {
+  Project { name: "Single lane", spans: [span(20, limit: 3000)], lanes: 1, access: :left }
+}
+
 pub fn pin(truck: Id, front: FrontPosition, lane: Lane = 0) -> Pin {
   Pin { section: 1, truck, lane, end: :left, front }
 }
@@ -51,6 +56,9 @@ pub fn choose(tab: BrowserTab, label: Str, option: Str) {
   tab.type(label, option)
   finish_search(tab)
 }
+
+// What the page says of each pin that isn't used.
+pub fn unused_pins(tab: BrowserTab) -> List<Text> { tab.texts(css(".notice span")) }
 
 pub fn saved_project(tab: BrowserTab) -> Project {
   json.decode<Project>(tab.stored(:local, "project") else "")
