@@ -53,15 +53,29 @@ pub fn usage(project: Project, trucks: [Placement], places: [Int]) -> F64 {
   most
 }
 
-// The same at the checked places, for the last of these trucks at each step of its way and parked.
+// Where a truck's front axle is, a centimetre at a time from its abutment until it's about to park,
+// whenever it has gone a whole number of steps or has an axle on a checked place.
+pub fn sampled_fronts(project: Project, parked: Placement) -> List<Int> {
+  places = Set.of(checked_places(project))
+  axles = axle_loads(parked).map(axle => axle.at - parked.front)
+  abutment = if parked.end is :left { 0 } else { supports(project.spans)[project.spans.size] }
+  var fronts = List<Int>(), front = abutment
+  while if parked.end is :left { front < parked.front } else { front > parked.front } {
+    is_at_a_step = (front - abutment) % project.sample_step.units == 0
+    if is_at_a_step or axles.any(axle => places.has(front + axle)) { fronts.push(front) }
+    front += if parked.end is :left { 1 } else { -1 }
+  }
+
+  fronts
+}
+
+// The largest share of a limit at a checked place, as the last of these trucks drives on and parks.
 pub fn usage_of_drive(project: Project, trucks: [Placement]) -> F64 {
   (earlier, last) = (trucks[..trucks.size - 1], trucks[trucks.size - 1])
   places = checked_places(project)
   var most = usage(project, trucks, places)
-  var front = if last.end is :left { 0 } else { supports(project.spans)[project.spans.size] }
-  while if last.end is :left { front < last.front } else { front > last.front } {
+  for front in sampled_fronts(project, last) {
     most = max(most, usage(project, earlier + [Placement { ..last, front }], places))
-    front += if last.end is :left { project.sample_step.units } else { -project.sample_step.units }
   }
 
   most

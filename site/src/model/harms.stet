@@ -98,7 +98,7 @@ spec fn is_on_the_way(passing: Placement, parked: Placement) -> Bool {
     }
 }
 
-spec fn axle_at(parked: Placement, axle: Int) -> Int {
+pub spec fn axle_at(parked: Placement, axle: Int) -> Int {
   behind = parked.truck.rear_axles[..axle].sum(each => each.spacing.units)
   if parked.end is :left { parked.front - behind } else { parked.front + behind }
 }

@@ -36,7 +36,8 @@ pub proof fn no_drive_exceeds_an_entered_limit(
   passing: Placement,
 ) {
   require plan.cases.has(case), arrival < case.arrivals.size
-  require is_at_a_step(plan.site.project, passing, case.arrivals[arrival])
+  require is_driving_on(plan.site.project, passing, case.arrivals[arrival])
+  require is_at_a_step(plan.site.project, passing) or has_an_axle_on_a_section(plan.site.project, passing)
   claim every check in plan.site.checks {
     standing = bending_under(check.line, case.arrivals[..arrival])
     moving = check.line.bending(passing.truck, passing.end, passing.front)
@@ -67,17 +68,27 @@ spec fn is_section_or_tenth_point(project: Project, at: Int) -> Bool {
   }
 }
 
-// The same truck is short of where it parks, and a whole number of steps past its abutment.
-spec fn is_at_a_step(project: Project, passing: Placement, parked: Placement) -> Bool {
-  right_abutment = span_start(project, project.spans.size)
-  step = project.sample_step.units
+// The same truck has reached its abutment, and is short of where it parks.
+spec fn is_driving_on(project: Project, passing: Placement, parked: Placement) -> Bool {
   identical(passing, Placement { ..parked, front: passing.front })
     and if parked.end is :left {
-      0 <= passing.front < parked.front and passing.front % step == 0
+      0 <= passing.front < parked.front
     } else {
-      parked.front < passing.front <= right_abutment
-        and (right_abutment - passing.front) % step == 0
+      parked.front < passing.front <= span_start(project, project.spans.size)
     }
+}
+
+// Its front axle is a whole number of steps from its abutment.
+spec fn is_at_a_step(project: Project, passing: Placement) -> Bool {
+  right_abutment = span_start(project, project.spans.size)
+  driven = if passing.end is :left { passing.front } else { right_abutment - passing.front }
+  driven % project.sample_step.units == 0
+}
+
+spec fn has_an_axle_on_a_section(project: Project, passing: Placement) -> Bool {
+  any axle in 0..=passing.truck.rear_axles.size {
+    is_section_or_tenth_point(project, harms.axle_at(passing, axle))
+  }
 }
 
 // Whether a bending in N·m is within every limit in kN·m that was entered for this place.
