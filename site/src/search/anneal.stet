@@ -10,7 +10,7 @@ const rounds = 4
 const tries_a_round = 4000
 const hottest = 30.0
 const coolest = 0.3
-const strictness = 1000.0
+const strictness = 100.0
 
 // A load case that's being worked on.
 pub type Draft {
@@ -54,7 +54,8 @@ fn cool(catalog: Catalog, start: Draft, edit best: Draft?, edit rng: random.Rng)
   }
 }
 
-// An overload matters little while it's hot, and more than anything else once it's cool.
+// An overload matters little while it's hot, and a great deal once it's cool. If it mattered
+// sooner, the search would settle for the first narrow gap between two limits that it found.
 fn energy(rating: Rating, temperature: F64) -> F64 {
   (rating.cost() + strictness / temperature * max(0.0, rating.usage - 1.0)) / temperature
 }
