@@ -8,7 +8,6 @@ It's written in Stet, whose pages are experimental, and has only been tried in C
 
 The brief allows each of these, but they could do harm. The first two should be settled before a release.
 
-1. **Should a drive be checked between its sampled positions?** A limit can be exceeded there with no caution. Take a 20 m span with a limit of 380 kN·m at 7.5 m, and a step of 5 m. A 100 kN axle on its way to 15 m is shown as using 99% of the limit, and really uses 123%. On 100 generated bridges the worst was 110% with that step, and 100.1% with the usual 0.5 m. The page could also check wherever an axle crosses a section, or allow only short steps. A peak between checked sections is likewise pointed out only at a stage's readings, and not on the way.
 2. **Should spacing and blocked areas allow for a truck's body?** They go by axles, and the spacing can be as little as 1 m. Even at the usual 3 m, two trucks with long overhangs wouldn't fit where the sheet parks them. The form says to allow for that. Each truck could have its overhangs entered instead.
 3. **Should loading be gradual at every section?** The rise is measured only at a case's own targets. So one case can take another's section to 100% of its target in a single stage, and then to 200%, with no caution, before that section's own gentle case begins. The target is then reported as reached at the stage with 200%. Counting every target in every case would take more stages.
 4. **How far past a target may a plan go?** Only the limits bound it. If blocked areas leave no gentler way, a small target may be reached at 400%, with a caution. The alternative is to report it as missed.
@@ -34,7 +33,7 @@ The search only proposes. The page shows a `Plan`, which is a type that can't ho
 
 ### Proved, for every project
 
-- **No stage exceeds a limit at a checked section.** Nor does any truck on its way, at each sampled position from its abutment on, with the earlier ones parked. The checked sections include yours and every tenth point of every span, and each has the tightest of the limits that you entered for that place.
+- **No stage exceeds a limit at a checked section.** Nor does any truck on its way, at each sampled position from its abutment on, with the earlier ones parked. A drive is sampled at every step, and whenever any of the truck's axles stands on any checked section. The checked sections include yours and every tenth point of every span, and each has the tightest of the limits that you entered for that place.
 - **Every axle of every truck counts toward the bending,** with its own weight and at its own place.
 - **Trucks keep their spacing.** No axle comes within the minimum spacing of another truck's in its lane, parked or anywhere on its way.
 - **A truck appears at most once in a stage.** It's one of yours, in a lane that exists, and comes from an end that's open.
@@ -71,7 +70,7 @@ An **audit** also works out whole plans' limits, spacing and percentages again, 
 ## The model, and choices that the brief left open
 
 - The deck is one elastic beam on rigid supports, with a stiffness for each span. Every lane loads it in full. There's no dead load, impact, skew or sharing between girders, so targets and limits are for the bending that the trucks add. Units are metres and kN.
-- Nothing is promised between checked sections, or between sampled positions. If a parked stage goes beyond a span's limit between them, the plan and the sheet say so.
+- Nothing is promised between checked sections, or between sampled positions. If a parked stage goes beyond a span's limit between sections, the plan and the sheet say so. They don't if a truck does that on its way.
 - A section's own limit can tighten its span's, but not loosen it. A pier has the tighter of its two spans' limits.
 - Spacing and blocked areas go by axles, and not by bumpers. A truck may park with some axles off the deck.
 - Trucks drive on forward in one lane and never overtake. They back out in the reverse order, which retraces the positions that were checked.

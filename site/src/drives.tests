@@ -1,6 +1,6 @@
 // Drives whose worst bending falls between two steps.
-import test_tabs { css }
-import ./model/fixtures { roller, span }
+import test_tabs { css, wait }
+import ./model/fixtures { low_loader, roller, span }
 import ./model/project { Axle, Bending, KeptCase, Project, Section, Span, Truck }
 import ./pages { open_project, pin, single_lane, unused_pins }
 
@@ -63,4 +63,23 @@ test "nor if an axle on one checked section would overload another" {
   expect unused_pins(tab) == [
     "The pin for T1 at 9.00 m in lane 1, for Near, isn't used: parking or driving there would exceed the hogging limit at 10.00 m.",
   ]
+}
+
+test "the slider stops where an axle is on a section" {
+  tab = open_project(Project { ..weak_section(469), pins: [pin(1, 15)] })
+
+  // Before it come 0, 2, 4, 5 and 6 m.
+  tab.type("Sampled position", "5")
+  expect tab.texts(css(".diagram .figure, .moment"))
+    == ["187", "468", "Stage 1.1: T1 driving on, at 7.50 m"]
+}
+
+test "a drive takes as long to play, however many positions it has" {
+  truck = each(roller(1), low_loader(1))
+  tab = open_project(Project { ..weak_section(3000), trucks: [truck], pins: [pin(1, 16)] })
+  tab.click("Play")
+  wait(1900ms)
+  expect tab.has_text(css(".moment"), "driving on")
+  wait(200ms)
+  expect tab.texts(css(".moment")) == ["Stage 1.1: hold for readings"]
 }

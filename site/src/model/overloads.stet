@@ -7,6 +7,7 @@ import ./placement { Placement, bending_under }
 import ./plan { LoadCase, Plan }
 import ./project { Project }
 import ./rules
+import ./sampling
 import ./site { Check, Site, keeps_limits }
 
 pub proof fn sections_and_tenth_points_are_checked(site: Site, at: Int) {
@@ -37,20 +38,22 @@ pub proof fn no_drive_exceeds_an_entered_limit(
 ) {
   require plan.cases.has(case), arrival < case.arrivals.size
   require is_driving_on(plan.site.project, passing, case.arrivals[arrival])
-  require is_at_a_step(plan.site.project, passing) or has_an_axle_on_a_section(plan.site.project, passing)
+  require is_at_a_step(plan.site.project, passing)
+    or has_an_axle_on_a_section(plan.site.project, passing)
   claim every check in plan.site.checks {
     standing = bending_under(check.line, case.arrivals[..arrival])
     moving = check.line.bending(passing.truck, passing.end, passing.front)
     is_bearable(plan.site.project, check.line.section, standing + moving)
   }
 
-  // This position is one of those that were checked, after this many steps.
+  // This position is one of those that were checked.
   spec project = plan.site.project
   spec parked = case.arrivals[..arrival]
-  spec steps = passing.travel(project.length()) / project.sample_step.units
+  spec travel = passing.travel(project.length())
+  prove sampling.is_sampled(plan.site, passing.truck, passing.end, travel)
   prove rules.may_drive_on(plan.site, parked, case.arrivals[arrival])
   prove every check in plan.site.checks {
-    rules.is_within_after(plan.site, check, parked, case.arrivals[arrival], steps)
+    rules.is_within_after(plan.site, check, parked, case.arrivals[arrival], travel)
   }
 
   limits_agree(plan.site)

@@ -25,10 +25,13 @@ pub fn Placement.footprint(self) -> Footprint { Footprint(@truck, @lane, @end, @
 
 pub fn Footprint.middle(self) -> Int { (@low + @high) / 2 }
 
-// How far the front axle goes past the abutment that it enters by.
-pub fn Placement.travel(self, deck_length: Int) -> Int {
-  if @end is :left { @front } else { deck_length - @front }
+// How far a place is past the abutment at this end.
+pub fn travel_to(end: End, at: Int, deck_length: Int) -> Int {
+  if end is :left { at } else { deck_length - at }
 }
+
+// How far the front axle goes past the abutment that it enters by.
+pub fn Placement.travel(self, deck_length: Int) -> Int { travel_to(@end, @front, deck_length) }
 
 // Where the front axle is when it has gone this far past that abutment.
 pub fn front_after(end: End, travel: Int, deck_length: Int) -> Int {

@@ -35,7 +35,7 @@ pub fn Usage.new(check: Check, bending: Int) -> Usage {
 }
 
 pub fn review_stages(site: Site, case: LoadCase) -> List<StageReview> {
-  film = timeline.frames(site.project, case)
+  film = timeline.frames(site, case)
   List.filled_by(case.stage_sizes.size, stage => {
     drive = film.filter(frame => frame.stage == stage)
     swings = site.checks.map(check => swing(check, case, drive))

@@ -2,6 +2,7 @@
 // promised, and are kept apart from the code that's proved to agree with them.
 import ./placement { Placement, bending_under, front_after }
 import ./project { Name, Sense }
+import ./sampling { is_sampled }
 import ./site { Check, Site }
 
 pub type Refusal =
@@ -23,17 +24,22 @@ pub spec fn is_within_after(
   check: Check,
   parked: [Placement],
   next: Placement,
-  steps: Int,
+  travel: Int,
 ) -> Bool {
-  front = front_after(next.end, steps * site.project.sample_step.units, site.project.length())
+  front = front_after(next.end, travel, site.project.length())
   moving = check.line.bending(next.truck, next.end, front)
   is_within(check, bending_under(check.line, parked) + moving)
 }
 
-// The limits hold with the truck at every whole number of steps past its abutment, and parked.
+// The limits hold with the truck at every sampled position on its way, and parked.
 pub spec fn keeps_limit(site: Site, check: Check, parked: [Placement], next: Placement) -> Bool {
-  samples = next.travel(site.project.length()).ceil_div(site.project.sample_step.units)
-  (every steps in 0..samples { is_within_after(site, check, parked, next, steps) })
+  keeps_it_on_the_way = every travel in 0..next.travel(site.project.length()) {
+    if is_sampled(site, next.truck, next.end, travel) {
+      is_within_after(site, check, parked, next, travel)
+    }
+  }
+
+  keeps_it_on_the_way
     and parked.size < Size.max_items()  // A proof's lists have no limit, so it has to be told.
     and is_within(check, bending_under(check.line, parked + [next]))
 }
@@ -61,8 +67,11 @@ pub fn refusal(site: Site, parked: [Placement], next: Placement) -> Refusal? {
   claim (result is none) == may_drive_on(site, parked, next)
 
   if lack_of_room(site, parked, next) is some(reason) { return reason }
+  travels = sampling.travels(site, next.truck, next.end, next.travel(site.project.length()))
   for check in site.checks {
-    if overload(site, check, parked, next) is some(sense) { return :overload(check.at(), sense) }
+    if overload(site, check, parked, next, travels) is some(sense) {
+      return :overload(check.at(), sense)
+    }
   }
 
   none
@@ -88,16 +97,30 @@ pub fn lack_of_room(site: Site, parked: [Placement], next: Placement) -> Refusal
   none
 }
 
-fn overload(site: Site, check: Check, parked: [Placement], next: Placement) -> Sense? {
+// Which of the check's limits is first exceeded, with the truck at each of `travels` and parked.
+fn overload(
+  site: Site,
+  check: Check,
+  parked: [Placement],
+  next: Placement,
+  travels: [Int],
+) -> Sense? {
+  proved require every travel: Int {
+    travels.has(travel)
+      == (0 <= travel < next.travel(site.project.length())
+        and is_sampled(site, next.truck, next.end, travel))
+  }
+
   claim (result is none) == keeps_limit(site, check, parked, next)
 
   length = site.project.length()
   standing = bending_under(check.line, parked)
-  step = site.project.sample_step.units
-  for steps in 0..next.travel(length).ceil_div(step) {
-    invariant every earlier in 0..steps { is_within_after(site, check, parked, next, earlier) }
+  for index, travel in travels {
+    invariant every earlier in travels[..index] {
+      is_within_after(site, check, parked, next, earlier)
+    }
 
-    moving = check.line.bending(next.truck, next.end, front_after(next.end, steps * step, length))
+    moving = check.line.bending(next.truck, next.end, front_after(next.end, travel, length))
     if exceeded(check, standing + moving) is some(sense) { return sense }
   }
 

@@ -1,18 +1,20 @@
 // A load case as a film, whose frames are the positions at which the limits are checked.
 import ./placement { Front, Placement, front_after }
 import ./plan { LoadCase }
-import ./project { Id, Project }
+import ./project { Id }
+import ./sampling
+import ./site { Site }
 
 // One moment: the truck with this place in the order has its front axle at `front`, and those
 // before it have parked. At a reading, it has parked too and is the last of its stage.
 pub data Frame { arrival: Size, front: Front, stage: Size, is_reading: Bool }
 
-pub fn frames(project: Project, case: LoadCase) -> List<Frame> {
-  (length, step) = (project.length(), project.sample_step.units)
+pub fn frames(site: Site, case: LoadCase) -> List<Frame> {
+  length = site.project.length()
   var film = List<Frame>()
   for arrival, next in case.arrivals {
     stage = case.stage_of(arrival)
-    for travel in 0..next.travel(length) by step {
+    for travel in sampling.travels(site, next.truck, next.end, next.travel(length)) {
       film.push(Frame {
         arrival,
         front: front_after(next.end, travel, length),

@@ -2,6 +2,7 @@
 // rate an arrangement by adding up a few lists.
 import ../model/placement { Footprint, Placement, front_after }
 import ../model/project { End, Lane, Truck }
+import ../model/sampling
 import ../model/site { Site }
 
 // Stops are a multiple of this apart, in centimetres, which is easy to mark on a deck.
@@ -65,12 +66,13 @@ pub fn Catalog.placement(self, choice: Choice) -> Placement {
 fn sweep(site: Site, truck: Truck, end: End, travels: [Int]) -> List<Stop> {
   length = site.project.length()
   var highest = List.filled(site.checks.size, 0.0), lowest = List.filled(site.checks.size, 0.0)
-  var stops = List<Stop>(), sample = 0
+  samples = sampling.travels(site, truck, end, travels.last() else 0)
+  var stops = List<Stop>(), passed = 0
   for travel in travels {
-    while sample < travel {
-      passing = bendings(site, truck, end, front_after(end, sample, length))
+    while passed < samples.size and samples[passed] < travel {
+      passing = bendings(site, truck, end, front_after(end, samples[passed], length))
       widen(edit highest, edit lowest, passing)
-      sample += site.project.sample_step.units
+      passed += 1
     }
 
     front = front_after(end, travel, length)

@@ -193,7 +193,7 @@ const general_notes: List<Text> = [
   "Positions are from the left abutment. Sagging is positive, and all bending is what the trucks add.",
   "Each case starts from an empty deck. Trucks drive on forward, one at a time, and back out in the reverse order.",
   "Keep at least 2.50 m between the nearest axles of trucks in a lane.",
-  "Limits were checked at each section and tenth point, every 0.75 m of each drive.",
+  "Limits were checked at each section and tenth point, every 0.75 m of each drive and whenever an axle stands on any of those places.",
   "Span 1 is 20.00 m, with a relative stiffness of 1.50 and limits of 490 kN·m sagging and 1,200 hogging.",
   "No parking from 16.00 m to 18.00 m in any lane.",
   "The pin for T3 at 7.00 m in lane 1, for Middle, isn't used: it's too close to T1, or can't get past it.",

@@ -98,7 +98,7 @@ pub fn assumptions(project: Project) -> List<Text> {
     "Positions are from the left abutment. Sagging is positive, and all bending is what the trucks add.",
     "Each case starts from an empty deck. Trucks drive on forward, one at a time, and back out in the reverse order.",
     "Keep at least {project.gap} m between the nearest axles of trucks in a lane.",
-    "Limits were checked at each section and tenth point, every {project.sample_step} m of each drive.",
+    "Limits were checked at each section and tenth point, every {project.sample_step} m of each drive and whenever an axle stands on any of those places.",
   ]
   for index, span in project.spans {
     limits = "{span.sagging_limit.with_commas()} kN·m sagging and {span.hogging_limit.with_commas()} hogging"

@@ -18,7 +18,7 @@ pub live case_index =
   planner.cases.find_where(case => case.goals.any(id => @chosen_section == id)) else 0
 
 pub live case = planner.cases.get(@case_index)
-pub live film = @case.map(shown => timeline.frames(planner.site.project, shown)) else []
+pub live film = @case.map(shown => timeline.frames(planner.site, shown)) else []
 pub live position = min(@chosen_frame else @film.size, @film.size - 1)
 pub live frame = @film.get(@position)
 
@@ -55,20 +55,25 @@ pub fn toggle_playing() {
   @is_playing = not @is_playing
 }
 
+// How long it takes to get to the next frame. They're unevenly spaced, and a truck keeps one speed.
+fn time_to_next_ms() -> F64 {
+  (here, next) = (@film[@position], @film[@position + 1])
+  distance = if here.arrival == next.arrival { (next.front - here.front).abs() } else { 0 }
+  crossing_time_ms * F64(distance) / F64(planner.site.project.length())
+}
+
 // Plays to the end of the case. Frames are skipped to keep the pace, but never one that's a
 // reading.
 task play {
   run while @is_playing
 
-  project = planner.site.project
-  frame_ms = crossing_time_ms * F64(project.sample_step.units) / F64(project.length())
   var last_time = await Window.next_frame(), unplayed_ms = 0.0
   while @position < @film.size - 1 {
     now = await Window.next_frame()
     unplayed_ms += min(now - last_time, 100.0)
     last_time = now
-    while unplayed_ms >= frame_ms and @position < @film.size - 1 {
-      unplayed_ms -= frame_ms
+    while @position < @film.size - 1 and unplayed_ms >= time_to_next_ms() {
+      unplayed_ms -= time_to_next_ms()
       @chosen_frame = @position + 1
       if @film[@position].is_reading {
         await sleep(pause_for_reading)
