@@ -34,9 +34,11 @@ pub fn pinned_span(target: Bending = 900) -> Project {
   }
 }
 
-pub fn open_project(project: Project) -> BrowserTab {
+pub fn open_project(project: Project) -> BrowserTab { open_saved(json.encode(project)) }
+
+pub fn open_saved(text: Str) -> BrowserTab {
   tab = open_blank_tab()
-  tab.store(:local, "project", json.encode(project))
+  tab.store(:local, "project", text)
   tab.visit("/")
   finish_search(tab)
   tab

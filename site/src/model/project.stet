@@ -17,6 +17,7 @@ pub type SpanLength = Metres where 2 <= it <= 150, "must be from 2 to 150 m"
 pub type Stiffness = Ratio where 0.1 <= it <= 10, "must be from 0.1 to 10"
 pub type AxleWeight = Kilonewtons where 1 <= it <= 1000, "must be from 1 to 1000 kN"
 pub type AxleSpacing = Metres where 0.5 <= it <= 15, "must be from 0.5 to 15 m"
+pub type Overhang = Metres where 0 <= it <= 10, "must be from 0 to 10 m"
 pub type Gap = Metres where 1 <= it <= 100, "must be from 1 to 100 m"
 pub type SampleStep = Metres where 0.25 <= it <= 5, "must be from 0.25 to 5 m"
 pub type StageRise = Int where 10 <= it <= 200, "must be a whole number from 10 to 200"
@@ -57,7 +58,16 @@ pub data Span is Json {
 // `spacing` is the distance from the axle in front.
 pub data Axle is Json { spacing: AxleSpacing, weight: AxleWeight }
 
-pub data Truck is Json { key id: Id, name: Name, front_weight: AxleWeight, rear_axles: List<Axle> }
+// Its body runs from its nose, which is `front_overhang` ahead of the front axle, to its tail, which
+// is `rear_overhang` behind the last.
+pub data Truck is Json {
+  key id: Id,
+  name: Name,
+  front_weight: AxleWeight,
+  rear_axles: List<Axle>,
+  front_overhang: Overhang = 0,
+  rear_overhang: Overhang = 0,
+}
   where rear_axles.size < max_axles
 
 // A section's own limits apply as well as its span's. One with no target is only watched.

@@ -43,6 +43,16 @@ test "a truck's axles are entered one by one, and add up" {
   expect saved_project(tab).trucks[1].rear_axles == [Axle { spacing: 4.2, weight: 90 }]
 }
 
+test "a truck's overhangs are saved, and the next truck has them too" {
+  tab = open_project(simple_span())
+  tab.click("Trucks")
+  enter(tab, "Front overhang of T3", "1.25")
+  enter(tab, "Rear overhang of T3", "10")
+  tab.click("Add a truck")
+  expect saved_project(tab).trucks.map(truck => "{truck.front_overhang} {truck.rear_overhang}")
+    == ["0.00 0.00", "0.00 0.00", "1.25 10.00", "1.25 10.00"]
+}
+
 test "two trucks can't have the same name" {
   tab = open_project(simple_span())
   tab.click("Trucks")

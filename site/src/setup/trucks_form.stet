@@ -4,13 +4,13 @@ import ../drawing/truck_shape { paint }
 import ../model/editing
 import ../model/project { Name, Truck, max_axles, max_trucks }
 import ../state/workspace { change }
-import ./parts { AddButton, Item }
+import ./parts { AddButton, Field, Item }
 
 pub view TrucksForm() {
   live trucks = workspace.project.trucks
 
   <p class="hint">
-    "Enter each axle as it was weighed, front first, with its distance from the axle ahead."
+    "Enter each axle as it was weighed, front first, with its distance from the axle ahead. Overhangs run from the first axle to the nose, and from the last to the tail."
   </p>
   for index, truck in @trucks key truck.id { <TruckItem index={index} truck={truck}/> }
   <AddButton
@@ -64,6 +64,24 @@ view TruckItem(index: Size, truck: Truck) {
       </button>
     }
     <Axles index={index} truck={truck}/>
+    <div class="fields">
+      <Field label="Front overhang" unit="m">
+        <input
+          inputmode="decimal"
+          aria-label="Front overhang of {truck.name}"
+          value={truck.front_overhang}
+          on.change={change(it => it.trucks[index].front_overhang = value)}
+        />
+      </Field>
+      <Field label="Rear overhang" unit="m">
+        <input
+          inputmode="decimal"
+          aria-label="Rear overhang of {truck.name}"
+          value={truck.rear_overhang}
+          on.change={change(it => it.trucks[index].rear_overhang = value)}
+        />
+      </Field>
+    </div>
   </Item>
 }
 

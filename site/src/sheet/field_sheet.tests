@@ -16,7 +16,7 @@ fn open_sheet() -> BrowserTab {
   ]
   tab = open_project(Project {
     ..simple_span(target: 1000),
-    trucks: [van(1), roller(2)],
+    trucks: [Truck { ..van(1), front_overhang: 1.25, rear_overhang: 2 }, roller(2)],
     sections: [
       Section { id: 1, name: "Middle", at: 10, target: 1000 },
       Section { id: 2, name: "Quarter", at: 5, hogging_limit: 70 },
@@ -38,7 +38,7 @@ test "the sheet has the targets, the trucks and the rules" {
   tab = open_sheet()
   expect cells(tab, "Sections")
     == "A: Middle|10.00|2,000|2,000|1,000 sagging|50%. Not reached: best at stage 1.2|B: Quarter|5.00|2,000|70|None|"
-  expect cells(tab, "Trucks") == "T1|150.0|50.0 · 100.0|4.00|T2|100.0|100.0|"
+  expect cells(tab, "Trucks") == "T1|150.0|50.0 · 100.0|4.00|1.25|2.00|T2|100.0|100.0||0.00|0.00"
   expect tab.is_visible("No parking or driving from 6.50 m to 8.00 m in lane 1.")
   expect tab.is_visible("Keep at least 3.00 m between the nearest axles of trucks in a lane.")
 }
@@ -73,6 +73,7 @@ test "the CSV file has the same figures, as plain numbers" {
   tab = open_sheet()
   tab.click("Download CSV")
   lines = tab.downloads()[0].text().lines()
+  expect lines.has("T1,150.0,50.0 · 100.0,4.00,1.25,2.00")
   expect lines.has("A: Middle,1000,100,500")
   expect lines.has("1.2,T1,right,2,12.00,16.00,Take readings,28% of the sagging limit at 12.00 m")
 }
@@ -156,8 +157,8 @@ test "each case has its own drawings" {
 
 test "a truck's axles are listed front first" {
   expect rows(open_two_cases(), "table[aria-label=Trucks]")[..2] == [
-    "Truck|Gross (kN)|Axles, front first (kN)|Spacings (m)",
-    "T1|450.0|10.0 · 20.0 · 30.0 · 40.0 · 50.0 · 60.0 · 70.0 · 80.0 · 90.0|3.00 · 1.00 · 2.00 · 4.00 · 1.00 · 2.00 · 3.00 · 2.00",
+    "Truck|Gross (kN)|Axles, front first (kN)|Spacings (m)|Front overhang (m)|Rear overhang (m)",
+    "T1|450.0|10.0 · 20.0 · 30.0 · 40.0 · 50.0 · 60.0 · 70.0 · 80.0 · 90.0|3.00 · 1.00 · 2.00 · 4.00 · 1.00 · 2.00 · 3.00 · 2.00|0.00|0.00",
   ]
 }
 

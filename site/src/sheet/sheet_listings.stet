@@ -48,12 +48,16 @@ pub fn trucks(project: Project) -> Listing {
       number("Gross (kN)"),
       words("Axles, front first (kN)"),
       words("Spacings (m)"),
+      number("Front overhang (m)"),
+      number("Rear overhang (m)"),
     ],
     rows: project.trucks.map(truck => [
       "{truck.name}",
       "{truck.weight()}",
       (["{truck.front_weight}"] + truck.rear_axles.map(axle => "{axle.weight}")).join(" · "),
       truck.rear_axles.map(axle => "{axle.spacing}").join(" · "),
+      "{truck.front_overhang}",
+      "{truck.rear_overhang}",
     ]),
   }
 }
