@@ -16,6 +16,12 @@ pub fn van(id: Id) -> Truck {
   Truck { id, name: "T{id}", front_weight: 50, rear_axles: [Axle { spacing: 4, weight: 100 }] }
 }
 
+// Its nose is 1.5 m ahead of its front axle, and its tail is 6.95 m behind that axle.
+pub fn tipper(id: Id) -> Truck {
+  rear_axles: List<Axle> = [Axle { spacing: 3.8, weight: 96.5 }, Axle { spacing: 1.35, weight: 96.5 }]
+  Truck { id, name: "T{id}", front_weight: 68, rear_axles, front_overhang: 1.5, rear_overhang: 1.8 }
+}
+
 // The most axles that a truck can have. They weigh 10, 20 and so on up to 90 kN, and are 0, 3, 4,
 // 6, 10, 11, 13, 16 and 18 metres behind the front.
 pub fn low_loader(id: Id) -> Truck {
