@@ -106,24 +106,34 @@ fn has_a_way_on(project: Project, next: Placement) -> Bool {
     and axle_loads(next).any(axle => axle.at < length)
 }
 
-// How near an axle comes to a place, as it drives in from far beyond its abutment.
-fn nearest_approach(next: Placement, axle: Int, place: Int) -> Int {
-  max(0, if next.end is :left { place - axle } else { axle - place })
+// Where a truck's nose and tail are.
+fn bumpers(parked: Placement) -> List<Int> {
+  axles = axle_loads(parked)
+  forward = if parked.end is :left { 1 } else { -1 }
+  [
+    axles[0].at + forward * parked.truck.front_overhang.units,
+    axles[axles.size - 1].at - forward * parked.truck.rear_overhang.units,
+  ]
+}
+
+// How near a bumper comes to a place, as it drives in from far beyond its abutment.
+fn nearest_approach(next: Placement, bumper: Int, place: Int) -> Int {
+  max(0, if next.end is :left { place - bumper } else { bumper - place })
 }
 
 fn crowds(project: Project, next: Placement, other: Placement) -> Bool {
-  next.lane == other.lane and axle_loads(next).any(mine => {
-    axle_loads(other).any(theirs => nearest_approach(next, mine.at, theirs.at) < project.gap.units)
+  next.lane == other.lane and bumpers(next).any(mine => {
+    bumpers(other).any(theirs => nearest_approach(next, mine, theirs) < project.gap.units)
   })
 }
 
 fn is_in_a_block(project: Project, next: Placement) -> Bool {
-  axles = axle_loads(next).map(axle => axle.at)
+  ends = bumpers(next)
   project.blocks.any(block => {
     edges = [block.from.units, block.to.units]
-    reaches_it = axles.any(axle => edges.any(edge => nearest_approach(next, axle, edge) == 0))
-    is_to_one_side = axles.all(axle => edges.all(edge => axle < edge))
-      or axles.all(axle => edges.all(edge => axle > edge))
+    reaches_it = ends.any(bumper => edges.any(edge => nearest_approach(next, bumper, edge) == 0))
+    is_to_one_side = ends.all(bumper => edges.all(edge => bumper < edge))
+      or ends.all(bumper => edges.all(edge => bumper > edge))
     (block.lane else next.lane) == next.lane
       and (not is_to_one_side or (reaches_it and not block.can_cross))
   })

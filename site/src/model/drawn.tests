@@ -24,6 +24,8 @@ pub fn truck(id: Id, axles: Size, edit rng: random.Rng) -> Truck {
       spacing: Metres.units(rng.between(50, 400)),
       weight: Kilonewtons.units(rng.between(200, 900)),
     }),
+    front_overhang: Metres.units(rng.below(250)),
+    rear_overhang: Metres.units(rng.below(250)),
   }
 }
 

@@ -1,5 +1,5 @@
 // The rules are about one truck's arrival, and go by the room that it takes up. These say again,
-// for whole stages and single axles, what must never happen in any plan.
+// for whole stages and each part of a truck, what must never happen in any plan.
 import ./placement { Placement, bending_under }
 import ./plan { LoadCase, Plan }
 import ./rules { is_within, may_drive_on }
@@ -27,24 +27,7 @@ pub proof fn no_stage_repeats_or_crowds_a_truck(plan: Plan, case: LoadCase, stag
         and are_apart(trucks[earlier], trucks[later], plan.site.project.gap.units)
     }
   }
-
-  prove every later in 0..trucks.size {
-    every earlier in 0..later {
-      are_apart(trucks[earlier], trucks[later], plan.site.project.gap.units)
-    }
-  } by {
-    axles_are_in_footprint(trucks[later])
-    axles_are_in_footprint(trucks[earlier])
-  }
 }
-
-spec fn is_in_footprint(parked: Placement) -> Bool {
-  every axle in 0..=parked.truck.rear_axles.size {
-    parked.footprint().low <= axle_at(parked, axle) <= parked.footprint().high
-  }
-}
-
-proof fn axles_are_in_footprint(parked: Placement) { claim is_in_footprint(parked) }
 
 // `passing` is the later truck anywhere on its way to where it parks.
 pub proof fn no_truck_crowds_another_on_its_way(
@@ -57,26 +40,20 @@ pub proof fn no_truck_crowds_another_on_its_way(
   require plan.cases.has(case), earlier < later < case.arrivals.size
   require is_on_the_way(passing, case.arrivals[later])
   claim are_apart(case.arrivals[earlier], passing, plan.site.project.gap.units)
-
-  axles_are_in_footprint(case.arrivals[earlier])
-  axles_are_in_footprint(passing)
 }
 
-pub proof fn no_axle_enters_a_block(plan: Plan, case: LoadCase, arrival: Size, passing: Placement) {
+pub proof fn no_truck_enters_a_block(plan: Plan, case: LoadCase, arrival: Size, passing: Placement) {
   require plan.cases.has(case), arrival < case.arrivals.size
   require is_on_the_way(passing, case.arrivals[arrival])
 
   spec is_parked = passing.front == case.arrivals[arrival].front
   claim every block in plan.site.project.blocks {
     if (is_parked or not block.can_cross) and (block.lane is none or block.lane == passing.lane) {
-      every axle in 0..=passing.truck.rear_axles.size {
-        at = axle_at(passing, axle)
-        not (block.from.units <= at <= block.to.units or block.to.units <= at <= block.from.units)
+      every at: Int {
+        if block.from.units <= at <= block.to.units or block.to.units <= at <= block.from.units { not covers(passing, at) }
       }
     }
   }
-
-  axles_are_in_footprint(passing)
 }
 
 // The truck has the weights and spacings that were entered, and its way on is one that exists.
@@ -103,11 +80,23 @@ pub spec fn axle_at(parked: Placement, axle: Int) -> Int {
   if parked.end is :left { parked.front - behind } else { parked.front + behind }
 }
 
-// No axle of one truck is within `gap` of an axle of the other, in the same lane.
+// Whether some part of a truck is over this place, from its nose to its tail.
+spec fn covers(parked: Placement, at: Int) -> Bool {
+  (first, last) = (axle_at(parked, 0), axle_at(parked, parked.truck.rear_axles.size))
+  (nose, tail) = (parked.truck.front_overhang.units, parked.truck.rear_overhang.units)
+  if parked.end is :left { last - tail <= at <= first + nose } else { first - nose <= at <= last + tail }
+}
+
+// So whatever is claimed of a truck's body is true of each of its axles.
+pub proof fn a_truck_covers_its_axles(parked: Placement) {
+  claim every axle in 0..=parked.truck.rear_axles.size { covers(parked, axle_at(parked, axle)) }
+}
+
+// No part of one truck is within `gap` of any part of the other, in the same lane.
 spec fn are_apart(one: Placement, other: Placement, gap: Int) -> Bool {
-  one.lane != other.lane or every mine in 0..=one.truck.rear_axles.size {
-    every theirs in 0..=other.truck.rear_axles.size {
-      (axle_at(one, mine) - axle_at(other, theirs)).abs() >= gap
+  one.lane != other.lane or every mine: Int {
+    every theirs: Int {
+      if covers(one, mine) and covers(other, theirs) { (mine - theirs).abs() >= gap }
     }
   }
 }
