@@ -8,14 +8,13 @@ It's written in Stet, whose pages are experimental, and has only been tried in C
 
 The brief allows each of these, but they could do harm. The first two should be settled before a release.
 
-2. **Should spacing and blocked areas allow for a truck's body?** They go by axles, and the spacing can be as little as 1 m. Even at the usual 3 m, two trucks with long overhangs wouldn't fit where the sheet parks them. The form says to allow for that. Each truck could have its overhangs entered instead.
 3. **Should loading be gradual at every section?** The rise is measured only at a case's own targets. So one case can take another's section to 100% of its target in a single stage, and then to 200%, with no caution, before that section's own gentle case begins. The target is then reported as reached at the stage with 200%. Counting every target in every case would take more stages.
 4. **How far past a target may a plan go?** Only the limits bound it. If blocked areas leave no gentler way, a small target may be reached at 400%, with a caution. The alternative is to report it as missed.
 5. **Should replacing a project ask first?** Examples and Open overwrite the one project that the browser keeps. Undo brings it back, but not after a reload.
 
 ## Using it
 
-1. Enter the spans and their limits, the trucks' axles, your targets and the site's rules, or start from one of the examples. The page searches again after each change.
+1. Enter the spans and their limits, the trucks' axles and overhangs, your targets and the site's rules, or start from one of the examples. The page searches again after each change.
 2. Look through the plan. It's made of **load cases**, each of which starts from an empty deck and serves one or more targets. A case's trucks drive on one at a time, and a **stage** is a pause for readings. Step through the stages, play the case, or slide through the sampled positions.
 3. Steer it. Drag a truck, move it with the arrow keys or type its position to **pin** it there, or click it to pin it where it stands. **Block off an area** of the deck. **Search again** tries other arrangements around your pins.
 4. Open the **field sheet**, to print it or download it as CSV. Save and Open keep a project in a file.
@@ -35,9 +34,9 @@ The search only proposes. The page shows a `Plan`, which is a type that can't ho
 
 - **No stage exceeds a limit at a checked section.** Nor does any truck on its way, at each sampled position from its abutment on, with the earlier ones parked. A drive is sampled at every step, and whenever any of the truck's axles stands on any checked section. The checked sections include yours and every tenth point of every span, and each has the tightest of the limits that you entered for that place.
 - **Every axle of every truck counts toward the bending,** with its own weight and at its own place.
-- **Trucks keep their spacing.** No axle comes within the minimum spacing of another truck's in its lane, parked or anywhere on its way.
+- **Trucks keep their spacing.** No part of a truck's body comes within the minimum spacing of another's in its lane, parked or anywhere on its way. A body runs from nose to tail, by the overhangs that you entered.
 - **A truck appears at most once in a stage.** It's one of yours, in a lane that exists, and comes from an end that's open.
-- **No axle parks in a blocked area,** or crosses one that's closed.
+- **No part of a body parks in a blocked area,** or enters one that's closed. Touching its edge counts as being in it.
 - **Each stage adds at least one truck to the one before, and the last has all of its case's trucks.**
 - **A search's plan is for the project that it was given,** and so is a plan that's kept with a saved project.
 - **The check accepts every load case that keeps the rules in `rules.stet`.** The two share their helpers, so that those rules are no stricter than the ones above is only tested.
@@ -72,7 +71,8 @@ An **audit** also works out whole plans' limits, spacing and percentages again, 
 - The deck is one elastic beam on rigid supports, with a stiffness for each span. Every lane loads it in full. There's no dead load, impact, skew or sharing between girders, so targets and limits are for the bending that the trucks add. Units are metres and kN.
 - Nothing is promised between checked sections, or between sampled positions. If a parked stage goes beyond a span's limit between sections, the plan and the sheet say so. They don't if a truck does that on its way.
 - A section's own limit can tighten its span's, but not loosen it. A pier has the tighter of its two spans' limits.
-- Spacing and blocked areas go by axles, and not by bumpers. A truck may park with some axles off the deck.
+- Spacing and blocked areas go by bodies, and exactly the minimum spacing is allowed. Bending, pins and the sheet's positions go by axles. A truck may park with some axles off the deck, but a nose or a tail alone doesn't put it on.
+- An overhang is from 0 to 10 m. A project that was saved before there were any opens with overhangs of 0 and its own spacing, so enter them before you rely on its plan.
 - Trucks drive on forward in one lane and never overtake. They back out in the reverse order, which retraces the positions that were checked.
 - The rise in a stage is a preference, and not a limit. A single truck may add more, and the plan then says so. The search would rather load steeply, or go well past a target, than miss it.
 - A pin belongs to one load case, and is removed with its truck or with that case's first target, even if the target is only left blank. One that would break a rule isn't used, and is reported with the reason. Of two pins that clash, the older is kept. Of pins that overload the deck between them, as many of the oldest are kept as the search can use together, in any order and with free trucks to balance them.

@@ -18,7 +18,10 @@ pub fn van(id: Id) -> Truck {
 
 // Its nose is 1.5 m ahead of its front axle, and its tail is 6.95 m behind that axle.
 pub fn tipper(id: Id) -> Truck {
-  rear_axles: List<Axle> = [Axle { spacing: 3.8, weight: 96.5 }, Axle { spacing: 1.35, weight: 96.5 }]
+  rear_axles: List<Axle> = [
+    Axle { spacing: 3.8, weight: 96.5 },
+    Axle { spacing: 1.35, weight: 96.5 },
+  ]
   Truck { id, name: "T{id}", front_weight: 68, rear_axles, front_overhang: 1.5, rear_overhang: 1.8 }
 }
 

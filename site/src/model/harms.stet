@@ -42,7 +42,12 @@ pub proof fn no_truck_crowds_another_on_its_way(
   claim are_apart(case.arrivals[earlier], passing, plan.site.project.gap.units)
 }
 
-pub proof fn no_truck_enters_a_block(plan: Plan, case: LoadCase, arrival: Size, passing: Placement) {
+pub proof fn no_truck_enters_a_block(
+  plan: Plan,
+  case: LoadCase,
+  arrival: Size,
+  passing: Placement,
+) {
   require plan.cases.has(case), arrival < case.arrivals.size
   require is_on_the_way(passing, case.arrivals[arrival])
 
@@ -50,7 +55,9 @@ pub proof fn no_truck_enters_a_block(plan: Plan, case: LoadCase, arrival: Size, 
   claim every block in plan.site.project.blocks {
     if (is_parked or not block.can_cross) and (block.lane is none or block.lane == passing.lane) {
       every at: Int {
-        if block.from.units <= at <= block.to.units or block.to.units <= at <= block.from.units { not covers(passing, at) }
+        if block.from.units <= at <= block.to.units or block.to.units <= at <= block.from.units {
+          not covers(passing, at)
+        }
       }
     }
   }
@@ -84,7 +91,11 @@ pub spec fn axle_at(parked: Placement, axle: Int) -> Int {
 spec fn covers(parked: Placement, at: Int) -> Bool {
   (first, last) = (axle_at(parked, 0), axle_at(parked, parked.truck.rear_axles.size))
   (nose, tail) = (parked.truck.front_overhang.units, parked.truck.rear_overhang.units)
-  if parked.end is :left { last - tail <= at <= first + nose } else { first - nose <= at <= last + tail }
+  if parked.end is :left {
+    last - tail <= at <= first + nose
+  } else {
+    first - nose <= at <= last + tail
+  }
 }
 
 // So whatever is claimed of a truck's body is true of each of its axles.

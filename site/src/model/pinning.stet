@@ -41,10 +41,9 @@ pub fn set(edit project: Project, pin: Pin) {
   project.pins.push(pin)
 }
 
-// The same stretch of lane, with the truck coming from this end.
+// The same stretch of lane between its outer axles, with the truck coming from this end.
 pub fn facing(parked: Placement, end: End) -> Placement {
-  footprint = parked.footprint()
-  front = if end is :left { footprint.high } else { footprint.low }
+  front = if end == parked.end { parked.front } else { parked.last_axle() }
   Placement {
     ..parked,
     end,

@@ -11,13 +11,14 @@ pub type Front = Int where leftmost_front <= it <= rightmost_front
 // `front` is where the front axle is.
 pub data Placement { truck: Truck, lane: Lane, end: End, front: Front }
 
-// The stretch of a lane from a truck's leftmost axle to its rightmost.
+// The stretch of a lane that a truck's body covers.
 pub data Footprint { lane: Lane, end: End, low: Int, high: Int }
 
 pub fn Footprint.new(truck: Truck, lane: Lane, end: End, front: Front) -> Footprint {
+  (nose, tail) = (truck.front_overhang.units, truck.to_tail())
   match end {
-    :left => Footprint { lane, end, low: front - truck.length(), high: front }
-    :right => Footprint { lane, end, low: front, high: front + truck.length() }
+    :left => Footprint { lane, end, low: front - tail, high: front + nose }
+    :right => Footprint { lane, end, low: front - nose, high: front + tail }
   }
 }
 
@@ -38,7 +39,12 @@ pub fn front_after(end: End, travel: Int, deck_length: Int) -> Int {
   if end is :left { travel } else { deck_length - travel }
 }
 
-pub fn Footprint.is_on_deck(self, deck_length: Int) -> Bool { @high > 0 and @low < deck_length }
+pub fn Placement.last_axle(self) -> Int { @front - @end.direction * @truck.length() }
+
+// This goes by axles, since a nose or a tail alone puts no load on the deck.
+pub fn Placement.is_on_deck(self, deck_length: Int) -> Bool {
+  max(@front, @last_axle()) > 0 and min(@front, @last_axle()) < deck_length
+}
 
 // Whether a truck can drive to here and stay at least `gap` from one that's parked.
 pub fn Footprint.stays_clear_of(self, parked: Footprint, gap: Int) -> Bool {

@@ -58,8 +58,8 @@ pub data Span is Json {
 // `spacing` is the distance from the axle in front.
 pub data Axle is Json { spacing: AxleSpacing, weight: AxleWeight }
 
-// Its body runs from its nose, which is `front_overhang` ahead of the front axle, to its tail, which
-// is `rear_overhang` behind the last.
+// Its body runs from its nose, which is `front_overhang` ahead of the front axle, to its tail,
+// which is `rear_overhang` behind the last.
 pub data Truck is Json {
   key id: Id,
   name: Name,
@@ -67,8 +67,7 @@ pub data Truck is Json {
   rear_axles: List<Axle>,
   front_overhang: Overhang = 0,
   rear_overhang: Overhang = 0,
-}
-  where rear_axles.size < max_axles
+} where rear_axles.size < max_axles
 
 // A section's own limits apply as well as its span's. One with no target is only watched.
 pub data Section is Json {
@@ -145,6 +144,9 @@ pub fn Truck.length(self) -> Int {
 
   @rear_axles.sum(axle => axle.spacing.units)
 }
+
+// From the front axle to the tail.
+pub fn Truck.to_tail(self) -> Int { @length() + @rear_overhang.units }
 
 // How far each axle is behind the front one.
 pub fn Truck.axle_offsets(self) -> List<Int> {

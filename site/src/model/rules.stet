@@ -49,7 +49,7 @@ pub spec fn has_room(site: Site, parked: [Placement], next: Placement) -> Bool {
   project.trucks.has(next.truck)
     and next.lane < project.lanes
     and project.access.allows(next.end)
-    and next.footprint().is_on_deck(project.length())
+    and next.is_on_deck(project.length())
     and (every block in project.blocks { not next.footprint().is_barred_by(block) })
     and every other in parked {
       other.truck.id != next.truck.id
@@ -85,7 +85,7 @@ pub fn lack_of_room(site: Site, parked: [Placement], next: Placement) -> Refusal
   if not project.trucks.has(next.truck) { return :not_in_fleet }
   if next.lane >= project.lanes { return :no_such_lane }
   if not project.access.allows(next.end) { return :end_closed }
-  if not footprint.is_on_deck(project.length()) { return :off_deck }
+  if not next.is_on_deck(project.length()) { return :off_deck }
   if project.blocks.any(block => footprint.is_barred_by(block)) { return :blocked }
   for other in parked {
     if other.truck.id == next.truck.id { return :already_on }

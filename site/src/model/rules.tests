@@ -1,4 +1,4 @@
-import ./fixtures { from_left, from_right, roller, span, van }
+import ./fixtures { from_left, from_right, roller, span, tipper, van }
 import ./project { Bending, Block, Project }
 
 fn yard() -> Project {
@@ -14,6 +14,19 @@ test "a truck has to be in the fleet, in a lane, on the deck, and from an open e
   expect refusal(site, [], from_left(van(1), 0)) == :off_deck
   expect refusal(site, [], from_left(van(1), 4399)) is none
   expect refusal(site, [], from_left(van(1), 4400)) == :off_deck
+}
+
+test "a nose or a tail alone doesn't put a truck on the deck" {
+  site = Site(Project { ..yard(), trucks: [tipper(1)] })
+  for (travel, reason) in [
+    (0, some(Refusal.off_deck)),
+    (1, none),
+    (4514, none),
+    (4515, some(Refusal.off_deck)),
+  ] {
+    expect refusal(site, [], from_left(tipper(1), travel)) == reason
+    expect refusal(site, [], from_right(tipper(1), 4000 - travel)) == reason
+  }
 }
 
 test "a truck can't be on the deck twice, even in another lane" {

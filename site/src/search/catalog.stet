@@ -48,11 +48,11 @@ pub fn Catalog.choose(self, route: Size, stop: Size, lane: Lane) -> Choice {
   Choice { route, stop, footprint }
 }
 
-// The stop of a route that's nearest to having the truck's middle at `middle`.
+// The stop of a route that's nearest to having the middle of the truck's body at `middle`.
 pub fn Catalog.choose_near(self, route: Size, middle: Int, lane: Lane) -> Choice {
   way = @routes[route]
   to_middle = if way.end is :left { middle } else { @site.project.length() - middle }
-  travel = to_middle + way.truck.length() / 2
+  travel = to_middle + (way.truck.to_tail() - way.truck.front_overhang.units) / 2
   @choose(route, ((travel + way.pitch / 2) / way.pitch - 1).clamp(0, way.stops.size - 1), lane)
 }
 

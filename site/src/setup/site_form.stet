@@ -40,7 +40,7 @@ pub view SiteForm() {
     </Field>
   </div>
   <p class="hint">
-    "Spacing is between the nearest axles of two trucks in a lane, so allow for their overhangs. A drive is also checked whenever an axle stands on a section or a tenth point."
+    "Spacing is between the bodies of two trucks in a lane, overhangs included. A drive is also checked whenever an axle stands on a section or a tenth point."
   </p>
   <Field label="Preferred rise in a stage" unit="% of target">
     <input

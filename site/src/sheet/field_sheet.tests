@@ -40,7 +40,9 @@ test "the sheet has the targets, the trucks and the rules" {
     == "A: Middle|10.00|2,000|2,000|1,000 sagging|50%. Not reached: best at stage 1.2|B: Quarter|5.00|2,000|70|None|"
   expect cells(tab, "Trucks") == "T1|150.0|50.0 · 100.0|4.00|1.25|2.00|T2|100.0|100.0||0.00|0.00"
   expect tab.is_visible("No parking or driving from 6.50 m to 8.00 m in lane 1.")
-  expect tab.is_visible("Keep at least 3.00 m between the nearest axles of trucks in a lane.")
+  expect tab.is_visible(
+    "Keep at least 3.00 m between the bodies of trucks in a lane, parked and on the way."
+  )
 }
 
 test "the sheet says where each truck parks, and what the gauges should read" {
@@ -193,7 +195,7 @@ fn open_with_warnings() -> BrowserTab {
 const general_notes: List<Text> = [
   "Positions are from the left abutment. Sagging is positive, and all bending is what the trucks add.",
   "Each case starts from an empty deck. Trucks drive on forward, one at a time, and back out in the reverse order.",
-  "Keep at least 2.50 m between the nearest axles of trucks in a lane.",
+  "Keep at least 2.50 m between the bodies of trucks in a lane, parked and on the way.",
   "Limits were checked at each section and tenth point, every 0.75 m of each drive and whenever an axle stands on any of those places.",
   "Span 1 is 20.00 m, with a relative stiffness of 1.50 and limits of 490 kN·m sagging and 1,200 hogging.",
   "No parking from 16.00 m to 18.00 m in any lane.",

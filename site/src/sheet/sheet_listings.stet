@@ -67,14 +67,13 @@ pub fn moves(index: Size, case: LoadCase, stages: [StageReview]) -> Listing {
   for arrival, parked in case.arrivals {
     stage = case.stage_of(arrival)
     is_hold = case.stage_sizes.has(arrival + 1)
-    rear = parked.front - parked.end.direction * parked.truck.length()
     rows.push([
       wording.stage_number(index, stage),
       "{parked.truck.name}",
       parked.end.name,
       "{parked.lane + 1}",
       "{Metres.units(parked.front)}",
-      "{Metres.units(rear)}",
+      "{Metres.units(parked.last_axle())}",
       if is_hold { "Take readings" } else { "Next truck" },
       if is_hold { wording.usage(stages[stage].tightest) } else { "" },
     ])
@@ -101,7 +100,7 @@ pub fn assumptions(project: Project) -> List<Text> {
   var lines: List<Text> = [
     "Positions are from the left abutment. Sagging is positive, and all bending is what the trucks add.",
     "Each case starts from an empty deck. Trucks drive on forward, one at a time, and back out in the reverse order.",
-    "Keep at least {project.gap} m between the nearest axles of trucks in a lane.",
+    "Keep at least {project.gap} m between the bodies of trucks in a lane, parked and on the way.",
     "Limits were checked at each section and tenth point, every {project.sample_step} m of each drive and whenever an axle stands on any of those places.",
   ]
   for index, span in project.spans {

@@ -86,6 +86,6 @@ fn expect_sound_sheet(project: Project) -> Size {
 test "a crew that follows the sheet keeps the rules, and gets the readings and percentages on it" {
   set_time_limit(3m)
   var rng = random.new(1)
-  case_counts = List.filled_by(10, _ => expect_sound_sheet(drawn.project(edit rng)))
+  case_counts = List.filled_by(14, _ => expect_sound_sheet(drawn.project(edit rng)))
   expect case_counts.count(count => count > 1) >= 3
 }
