@@ -16,6 +16,13 @@ test "new sections go to each midspan and pier in turn" {
     ]
 }
 
+test "every example has a spacing of 1 m, and its trucks and new ones have a tipper's overhangs" {
+  var project = each(examples.Example.all).project()
+  add_truck(edit project)
+  expect project.gap == 1
+  expect project.trucks.all(truck => truck.front_overhang == 1.5 and truck.rear_overhang == 1.8)
+}
+
 test "a new truck never takes a name that's in use" {
   var project = Project {
     name: "Test",

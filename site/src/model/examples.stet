@@ -16,6 +16,7 @@ pub fn Example.project(self) -> Project {
     :blank => Project {
       name: "New load test",
       spans: [Span { length: 20, sagging_limit: 2500, hogging_limit: 2500 }],
+      gap: 1,
     }
   }
 }
@@ -26,7 +27,7 @@ pub fn tipper(id: Id, front_weight: AxleWeight, rear: AxleWeight) -> Truck {
     Axle { spacing: 3.8, weight: rear },
     Axle { spacing: 1.35, weight: rear },
   ]
-  Truck { id, name: "T{id}", front_weight, rear_axles }
+  Truck { id, name: "T{id}", front_weight, rear_axles, front_overhang: 1.5, rear_overhang: 1.8 }
 }
 
 // A rigid lorry with two steering axles and a tandem.
@@ -36,7 +37,7 @@ fn eight_wheeler(id: Id, front: AxleWeight, rear: AxleWeight) -> Truck {
     Axle { spacing: 3.2, weight: rear },
     Axle { spacing: 1.35, weight: rear },
   ]
-  Truck { id, name: "T{id}", front_weight: front, rear_axles }
+  Truck { id, name: "T{id}", front_weight: front, rear_axles, front_overhang: 1.5, rear_overhang: 1.8 }
 }
 
 fn viaduct() -> Project {
@@ -63,6 +64,7 @@ fn viaduct() -> Project {
       Section { id: 4, name: "Splice", at: 58, sagging_limit: 1500, hogging_limit: 1900 },
     ],
     blocks: [Block { id: 1, from: 47, to: 54, lane: 1 }],
+    gap: 1,
   }
 }
 
@@ -78,6 +80,7 @@ fn overpass() -> Project {
       Section { id: 3, name: "Repair", at: 38, sagging_limit: 1500 },
       Section { id: 4, name: "East span", at: 41.5, target: 2600 },
     ],
+    gap: 1,
     stage_rise: 50,
   }
 }
@@ -92,5 +95,6 @@ fn creek() -> Project {
       Section { id: 1, name: "Midspan", at: 9, target: 1900 },
       Section { id: 2, name: "Quarter point", at: 4.5, target: 1400 },
     ],
+    gap: 1,
   }
 }
