@@ -73,6 +73,7 @@ An **audit** also works out whole plans' limits, spacing and percentages again, 
 - A section's own limit can tighten its span's, but not loosen it. A pier has the tighter of its two spans' limits.
 - Spacing and blocked areas go by bodies, and exactly the minimum spacing is allowed. Bending, pins and the sheet's positions go by axles. A truck may park with some axles off the deck, but a nose or a tail alone doesn't put it on.
 - An overhang is from 0 to 10 m. A project that was saved before there were any opens with overhangs of 0 and its own spacing, so enter them before you rely on its plan.
+- A body is drawn at its entered length, unless that's under 18 pixels. It then gets a longer tail.
 - Trucks drive on forward in one lane and never overtake. They back out in the reverse order, which retraces the positions that were checked.
 - The rise in a stage is a preference, and not a limit. A single truck may add more, and the plan then says so. The search would rather load steeply, or go well past a target, than miss it.
 - A pin belongs to one load case, and is removed with its truck or with that case's first target, even if the target is only left blank. One that would break a rule isn't used, and is reported with the reason. Of two pins that clash, the older is kept. Of pins that overload the deck between them, as many of the oldest are kept as the search can use together, in any order and with free trucks to balance them.

@@ -1,7 +1,10 @@
-// A truck from the side. Its wheels are to scale, and its body is only a likeness.
+// A truck from the side. Its axles and its length are to scale, and the rest is only a likeness.
 import ../model/placement { Placement }
 import ../model/project { Truck }
 import ./scale { Scale, points }
+
+// In pixels. A truck that would be too short to see or to drag gets a longer tail.
+const least_length = 18.0
 
 // The class that gives a truck its colour.
 pub fn paint(truck_id: Size) -> Int { truck_id % 12 }
@@ -16,9 +19,10 @@ pub view TruckShape(
   is_pinned: Bool,
 ) {
   wheel = (scale.pixels(50)).clamp(2.0, height * 0.16)
-  overhang = max(scale.pixels(100), 3.0)
-  tail = -max(scale.pixels(parked.truck.length()), 4.0 * overhang) - overhang
-  (floor, cab_back) = (-1.7 * wheel, -0.8 * overhang)
+  nose = scale.pixels(parked.truck.front_overhang.units)
+  tail = min(-scale.pixels(parked.truck.to_tail()), nose - least_length)
+  cab = min(max(scale.pixels(220), 5.0), 0.3 * (nose - tail))
+  (floor, cab_back) = (-1.7 * wheel, nose - cab)
   (roof, waist) = (-0.9 * height, -0.52 * height)
   direction = F64(parked.end.direction)
 
@@ -27,7 +31,7 @@ pub view TruckShape(
     transform="translate({scale.x(parked.front)} {road})"
   >
     <g transform="scale({direction} 1)">
-      <rect class="chassis" x={tail} y={floor} width={overhang - tail} height={wheel * 0.7}/>
+      <rect class="chassis" x={tail} y={floor} width={nose - tail} height={wheel * 0.7}/>
       <rect
         class="body"
         x={tail}
@@ -41,18 +45,18 @@ pub view TruckShape(
         points={points([
           (cab_back, floor),
           (cab_back, roof),
-          (overhang * 0.55, roof),
-          (overhang, waist),
-          (overhang, floor),
+          (nose - 0.25 * cab, roof),
+          (nose, waist),
+          (nose, floor),
         ])}
       />
       <polygon
         class="glass"
         points={points([
-          (cab_back * 0.4, waist),
-          (cab_back * 0.4, roof * 0.9),
-          (overhang * 0.45, roof * 0.9),
-          (overhang * 0.8, waist),
+          (nose - 0.73 * cab, waist),
+          (nose - 0.73 * cab, roof * 0.9),
+          (nose - 0.3 * cab, roof * 0.9),
+          (nose - 0.11 * cab, waist),
         ])}
       />
       for behind in parked.truck.axle_offsets() {

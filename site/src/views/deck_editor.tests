@@ -22,7 +22,7 @@ fn start_drag(tab: BrowserTab, from: (F64, Int), to: (F64, Int)) {
 
 test "the bending follows a dragged truck, which is pinned where it's let go" {
   tab = open_project(pinned_span())
-  start_drag(tab, (13.0, 0), (9.0, 1))
+  start_drag(tab, (13.75, 0), (9.75, 1))
   expect tab.texts(css(".diagram .figure, .moment"))
     == ["1,100", "Trying T1 at 10.00 m: not checked yet"]
   expect saved_project(tab) == pinned_span()
@@ -35,7 +35,7 @@ test "the bending follows a dragged truck, which is pinned where it's let go" {
 
 test "Escape puts a dragged truck back" {
   tab = open_project(pinned_span())
-  start_drag(tab, (13.0, 0), (9.0, 1))
+  start_drag(tab, (13.75, 0), (9.75, 1))
   tab.press("escape")
   tab.pointer_up()
   expect saved_project(tab) == pinned_span() and tab.texts(css(".diagram .figure")) == ["900"]
@@ -46,7 +46,7 @@ test "a click frees a pinned truck, and a drag on the bare deck does nothing" {
   start_drag(tab, (18.0, 1), (2.0, 1))
   tab.pointer_up()
   expect saved_project(tab) == pinned_span()
-  start_drag(tab, (7.0, 0), (7.0, 0))
+  start_drag(tab, (7.75, 0), (7.75, 0))
   tab.pointer_up()
   expect saved_project(tab).pins == [pin(1, 14), pin(3, 4)]
 }
@@ -83,7 +83,7 @@ test "an area is blocked by dragging, in one lane or in all" {
 test "a click with no drag blocks nothing, and doesn't pin the truck under it" {
   tab = open_project(pinned_span())
   tab.click("Block off an area")
-  start_drag(tab, (7.0, 0), (7.0, 0))
+  start_drag(tab, (7.75, 0), (7.75, 0))
   tab.pointer_up()
   expect saved_project(tab) == pinned_span()
 }
@@ -101,7 +101,7 @@ test "searching again finds another arrangement, and Undo brings back the first"
 
 test "a drag is dropped if the field sheet is opened in the middle of it" {
   tab = open_project(pinned_span())
-  start_drag(tab, (13.0, 0), (9.0, 1))
+  start_drag(tab, (13.75, 0), (9.75, 1))
   tab.press_in("Field sheet", "enter")
   tab.pointer_up()
   tab.click("Back to plan")
@@ -111,9 +111,9 @@ test "a drag is dropped if the field sheet is opened in the middle of it" {
 test "a finger drags a truck too" {
   tab = open_project(pinned_span())
   left = F64(drawing_width(tab) - 600) / 2.0
-  tab.finger_down(css(".deck"), left + 390.0, 65.0)
-  tab.finger_move(css(".deck"), left + 420.0, 65.0)
-  tab.finger_move(css(".deck"), left + 450.0, 65.0)
+  tab.finger_down(css(".deck"), left + 412.0, 65.0)
+  tab.finger_move(css(".deck"), left + 442.0, 65.0)
+  tab.finger_move(css(".deck"), left + 472.0, 65.0)
   tab.finger_up()
   expect saved_project(tab).pins[2] == pin(1, 16)
 }
@@ -129,7 +129,7 @@ fn steer(tab: BrowserTab, control: Control) {
   match control {
     :drag | :block => {
       if control is :block { tab.click("Block off an area") }
-      start_drag(tab, (13.0, 0), (9.0, 1))
+      start_drag(tab, (13.75, 0), (9.75, 1))
       tab.pointer_up()
     }
     :arrow => tab.press_in(css(".truck[aria-label^=T1]"), "right")

@@ -1,8 +1,8 @@
 // Reads the drawings back, in metres and kN·m.
 import csv
 import test_tabs { BrowserTab, css }
-import ../model/fixtures { low_loader, roller, span }
-import ../model/project { Block, KeptCase, Pin, Project, Section, Span }
+import ../model/fixtures { low_loader, roller, span, tipper }
+import ../model/project { Block, KeptCase, Pin, Project, Section, Span, Truck }
 import ../pages { open_project, pin, pinned_span, saved_project, simple_span }
 
 with test_tabs
@@ -128,4 +128,29 @@ test "a truck is drawn in its lane, with a wheel at each axle" {
   expect tab.attribute(css(".shape"), "transform") == "translate({left + 570.0} 156)"
   expect numbers(tab, ".wheel", "cx").map(x => metres(tab, left - x))
     == [0, 3, 4, 6, 10, 11, 13, 16, 18]
+}
+
+// Where the drawing has a truck's tail and nose, in pixels ahead of its front axle.
+fn body(tab: BrowserTab) -> (F64, F64) {
+  tail = number(tab, ".chassis", "x")
+  (tail.round(), (tail + number(tab, ".chassis", "width")).round())
+}
+
+test "a truck's body is drawn at its own length, on the plan and on the sheet" {
+  (truck, expected) = each(
+    (Truck { ..tipper(1), rear_overhang: 1.85 }, (-210.0, 45.0)),
+    (Truck { ..tipper(1), front_overhang: 0, rear_overhang: 9.85 }, (-450.0, 0.0)),
+    (Truck { ..roller(1), front_overhang: 0.5, rear_overhang: 0.2 }, (-6.0, 15.0)),
+  )
+
+  // A metre is 30 pixels.
+  tab = open_project(Project { ..simple_span(), trucks: [truck], pins: [pin(1, 18)] })
+  expect body(tab) == expected and number(tab, ".body", "x").round() == expected.0
+  tab.click("Field sheet")
+  expect body(tab) == expected
+}
+
+test "a truck that would be too short to see is drawn longer, with its nose in its place" {
+  truck = Truck { ..roller(1), front_overhang: 0.1 }
+  expect body(open_project(Project { ..simple_span(), trucks: [truck] })) == (-15.0, 3.0)
 }
