@@ -1,4 +1,4 @@
-import test_tabs { css }
+import test_tabs { BrowserTab, css, open_tab }
 import ../pages { enter, finish_search, open_project, pinned_span, saved_project, simple_span }
 
 with test_tabs
@@ -56,4 +56,30 @@ test "a click on the last bridge's plan pins nothing on the one that has been op
   expect tab.is_visible("Searching…")
   tab.click("Pin T1")
   expect saved_project(tab) == Example.viaduct.project()
+}
+
+fn choose_example(tab: BrowserTab, example: Example) {
+  tab.click("Examples")
+  tab.click(example.label)
+}
+
+test "looking at an example doesn't lose my project" {
+  set_time_limit(2m)
+  tab = open_tab("/")
+  enter(tab, "Project name", "Mill Lane")
+  mine = saved_project(tab)
+  choose_example(tab, :blank)
+  expect saved_project(tab).name == "Mill Lane"
+  expect tab.texts(css("dialog h2")) == ["Replace Mill Lane?"]
+  tab.click("Cancel")
+  tab.reload()
+  expect tab.value("Project name") == "Mill Lane" and saved_project(tab) == mine
+
+  choose_example(tab, :blank)
+  tab.click("Save and go on")
+  expect tab.downloads().map(file => json.decode<Project>(file.text())) == [mine]
+  expect tab.value("Project name") == "New load test"
+
+  choose_example(tab, :creek)
+  expect tab.count(css("dialog")) == 0 and saved_project(tab) == Example.creek.project()
 }
