@@ -1,5 +1,6 @@
 import test_tabs { BrowserTab, css, open_tab }
-import ../pages { enter, finish_search, open_project, pinned_span, saved_project, simple_span }
+import ../model/pinning
+import ../pages { enter, finish_search, open_project, pin, pinned_span, saved_project, simple_span }
 
 with test_tabs
 
@@ -46,7 +47,7 @@ test "a file that isn't a sound project is refused" {
   tab.add_file("bad.json", "application/json", text.bytes)
   tab.type(css("input[type=file]"), "bad.json")
   expect tab.has_text(css(".toast"), "That isn't a project that was saved here")
-  expect saved_project(tab) == simple_span()
+  expect saved_project(tab) == simple_span() and tab.count(css("dialog")) == 0
 }
 
 test "a click on the last bridge's plan pins nothing on the one that has been opened" {
@@ -82,4 +83,110 @@ test "looking at an example doesn't lose my project" {
 
   choose_example(tab, :creek)
   expect tab.count(css("dialog")) == 0 and saved_project(tab) == Example.creek.project()
+}
+
+fn choose_file(tab: BrowserTab, project: Project) {
+  tab.add_file("other.json", "application/json", json.encode(project).bytes)
+  tab.type(css("input[type=file]"), "other.json")
+}
+
+type Way = example | file
+
+// Returns the project that was asked for.
+fn ask_for_another(tab: BrowserTab, way: Way) -> Project {
+  match way {
+    :example => {
+      choose_example(tab, :blank)
+      Example.blank.project()
+    }
+    :file => {
+      choose_file(tab, simple_span())
+      simple_span()
+    }
+  }
+}
+
+type Part = name | span | truck | section | block | pin | rule | seed
+
+// The blank example, with the least work of some kind put into it.
+fn with_work_in(part: Part) -> Project {
+  var mine = Example.blank.project()
+  match part {
+    :name => mine.name = "Mine"
+    :span => mine.spans[0].hogging_limit += 1
+    :truck => editing.add_truck(edit mine)
+    :section => editing.add_section(edit mine)
+    :block => editing.add_block(edit mine, 0, 200, none)
+    :pin => pinning.set(edit mine, pin(1, 5))
+    :rule => mine.gap = 1.01
+    :seed => mine.seed += 1
+  }
+
+  mine
+}
+
+test "whatever I've changed, neither Examples nor Open replaces it until I answer" {
+  set_time_limit(2m)
+  mine = with_work_in(each(Part.all))
+  tab = open_project(mine)
+  _ = ask_for_another(tab, each(Way.all))
+  expect saved_project(tab) == mine
+  expect tab.texts(css("dialog h2")) == ["Replace {mine.name}?"]
+  tab.reload()
+  expect saved_project(tab) == mine and tab.count(css("dialog")) == 0
+}
+
+test "going on saves a file only if I say so, and Undo still brings my project back" {
+  mine = with_work_in(:name)
+  (answer, files) = each(("Save and go on", 1), ("Go on without saving", 0))
+  tab = open_project(mine)
+  next = ask_for_another(tab, each(Way.all))
+  tab.click(answer)
+  expect saved_project(tab) == next and tab.count(css("dialog")) == 0
+  expect tab.downloads().map(file => json.decode<Project>(file.text())) == List.filled(files, mine)
+  tab.click("Undo")
+  expect saved_project(tab) == mine
+}
+
+test "cancelling changes nothing, and I can ask for the same project again" {
+  (mine, way) = (with_work_in(:name), each(Way.all))
+  tab = open_project(mine)
+  _ = ask_for_another(tab, way)
+  if each(false, true) { tab.press("escape") } else { tab.click("Cancel") }
+  expect saved_project(tab) == mine and tab.count(css("dialog")) == 0
+  expect tab.downloads().is_empty() and tab.is_disabled("Undo")
+  next = ask_for_another(tab, way)
+  tab.click("Go on without saving")
+  expect saved_project(tab) == next
+}
+
+test "Undo's keys don't change my project behind the question" {
+  tab = open_project(Example.blank.project())
+  enter(tab, "Project name", "Mine")
+  _ = ask_for_another(tab, :file)
+  tab.press("control+z")
+  expect saved_project(tab).name == "Mine"
+}
+
+test "if another tab changes my project meanwhile, the question and the file have its change" {
+  tab = open_project(with_work_in(:name))
+  _ = ask_for_another(tab, :example)
+  other = open_tab("/")
+  enter(other, "Project name", "Newer")
+  expect tab.texts(css("dialog h2")) == ["Replace Newer?"]
+  tab.click("Save and go on")
+  expect json.decode<Project>(tab.downloads()[0].text()).name == "Newer"
+}
+
+test "there's no question for an unchanged example" {
+  set_time_limit(2m)
+  tab = open_project(each(Example.all).project())
+  next = ask_for_another(tab, each(Way.all))
+  expect saved_project(tab) == next and tab.count(css("dialog")) == 0
+}
+
+test "nor for a file that has the project on show" {
+  tab = open_project(pinned_span())
+  choose_file(tab, pinned_span())
+  expect tab.count(css("dialog")) == 0 and tab.is_disabled("Undo")
 }
