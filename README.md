@@ -10,7 +10,6 @@ The brief allows each of these, but they could do harm. The first two should be 
 
 3. **Should loading be gradual at every section?** The rise is measured only at a case's own targets. So one case can take another's section to 100% of its target in a single stage, and then to 200%, with no caution, before that section's own gentle case begins. The target is then reported as reached at the stage with 200%. Counting every target in every case would take more stages.
 4. **How far past a target may a plan go?** Only the limits bound it. If blocked areas leave no gentler way, a small target may be reached at 400%, with a caution. The alternative is to report it as missed.
-5. **Should replacing a project ask first?** Examples and Open overwrite the one project that the browser keeps. Undo brings it back, but not after a reload.
 
 ## Using it
 
@@ -18,6 +17,8 @@ The brief allows each of these, but they could do harm. The first two should be 
 2. Look through the plan. It's made of **load cases**, each of which starts from an empty deck and serves one or more targets. A case's trucks drive on one at a time, and a **stage** is a pause for readings. Step through the stages, play the case, or slide through the sampled positions.
 3. Steer it. Drag a truck, move it with the arrow keys or type its position to **pin** it there, or click it to pin it where it stands. **Block off an area** of the deck. **Search again** tries other arrangements around your pins.
 4. Open the **field sheet**, to print it or download it as CSV. Save and Open keep a project in a file.
+
+The browser keeps one project. Before Examples or Open replaces it, the page asks whether to save it to a file first, go on without saving, or cancel. Undo brings it back until you reload.
 
 ```
 stet run --watch    # serves it at http://127.0.0.1:8080
@@ -79,6 +80,7 @@ An **audit** also works out whole plans' limits, spacing and percentages again, 
 - A pin belongs to one load case, and is removed with its truck or with that case's first target, even if the target is only left blank. One that would break a rule isn't used, and is reported with the reason. Of two pins that clash, the older is kept. Of pins that overload the deck between them, as many of the oldest are kept as the search can use together, in any order and with free trucks to balance them.
 - The last plan stays on show during a search. It can't be steered meanwhile if the project's name, the list of trucks or the sections' positions have changed.
 - The same project always gives the same plan. Pinning or freeing a truck where it stands leaves the plan as it is, until the next change or search. But if freeing it may let an unused pin be used, there's a new search.
+- Examples and Open don't ask if the project on show is an unchanged example or the same as the new one. A pin or Search again counts as a change.
 - A truck can't be given a name that differs from another's only in its capitals or spaces.
 - Bending is shown in whole kN·m, rounded toward zero. The share of a limit is rounded up.
 - There's room for 8 spans of up to 150 m, 4 lanes, 12 trucks of up to 9 axles, and 12 sections. An example takes about a second to search, and the largest project about ten, or forty if it's full of pins that can't be used.
@@ -96,10 +98,9 @@ It's all in site/src.
 
 In model, reference.tests is the second method and audit.tests is the audit. They and overloads.stet repeat some of the model's definitions on purpose, so that one slip can't be in both. Don't merge them with it.
 
-The page uses Stet's look, data_table, undo, uploads, icons, tabs, menus, toasts, tooltips and shortcuts. It leaves out these parts:
+The page uses Stet's look, data_table, undo, uploads, icons, tabs, menus, dialog, toasts, tooltips and shortcuts. It leaves out these parts:
 
 - **sortable,** since the loading order is the search's to choose.
 - **zoomable,** since a drag on the drawing moves a truck.
 - **panes,** since the setup has a natural width, and goes below the plan on a phone.
 - **data_table's grid** for the setup, whose trucks have different numbers of axles. Those are forms.
-- **dialog,** since every change can be undone and so none has to be confirmed.

@@ -8,7 +8,7 @@ import ./sheet/field_sheet { FieldSheet }
 import ./state/gesture
 import ./state/workspace
 import ./views/plan_view { PlanView }
-import ./views/project_menu { ProjectMenu }
+import ./views/project_menu { ProjectMenu, ReplaceQuestion }
 
 type Shortcut = undo | redo | cancel
 
@@ -51,6 +51,8 @@ view Page() {
     <toasts.ToastList/>
     <tooltips.Tooltips/>
   </div>
+  // This is out of the shortcuts' hearing, so that Undo can't change the project that it asks about.
+  <ReplaceQuestion/>
 }
 
 view TopBar() {

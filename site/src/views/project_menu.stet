@@ -3,12 +3,16 @@ import browser
 import icons { Icon }
 import json
 import uploads
+import widgets/dialog
 import widgets/menus
 import widgets/toasts
 import ../model/editing
 import ../model/examples { Example }
 import ../model/project { Project }
 import ../state/workspace
+
+// The project that's to replace this one, once the engineer has agreed.
+var waiting: Project? = none
 
 pub view ProjectMenu() {
   <menus.Menu class="ghost" aria-label="Examples">
@@ -33,8 +37,43 @@ pub view ProjectMenu() {
   </button>
 }
 
+pub view ReplaceQuestion() {
+  next = @waiting else return
+  name = workspace.project.name
+
+  <dialog.AlertDialog aria-labelledby="replace" on.close={@waiting = none}>
+    <h2 id="replace">"Replace {name}?"</h2>
+    <p>
+      "This browser keeps one project, so opening {next.name} replaces {name}. Save it to a file if you may want it again."
+    </p>
+    <footer>
+      <button on.click={@waiting = none}>"Cancel"</button>
+      <button on.click={replace_with(next)}>"Go on without saving"</button>
+      <button
+        class="primary"
+        on.click={
+          save_file()
+          replace_with(next)
+        }
+      >
+        "Save and go on"
+      </button>
+    </footer>
+  </dialog.AlertDialog>
+}
+
+// Undo doesn't outlast a reload, so only an unchanged example is replaced without asking.
 fn start(project: Project) {
   if project == workspace.project { return }
+  if Example.all.any(example => example.project() == workspace.project) {
+    replace_with(project)
+  } else {
+    @waiting = project
+  }
+}
+
+fn replace_with(project: Project) {
+  @waiting = none
   toasts.show("Opened {project.name}. Undo brings back {workspace.project.name}.")
   workspace.replace_project(project)
 }

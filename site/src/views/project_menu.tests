@@ -8,6 +8,7 @@ test "an example replaces the project, until it's undone" {
   tab = open_project(pinned_span())
   tab.click("Examples")
   tab.click("Single-span creek bridge")
+  tab.click("Go on without saving")
   finish_search(tab)
   expect tab.texts(css(".target .name")) == ["Midspan", "Quarter point"]
   tab.click("Undo")
@@ -18,6 +19,7 @@ test "a blank project says what to add, until there's a plan" {
   tab = open_project(simple_span())
   tab.click("Examples")
   tab.click("Blank project")
+  tab.click("Go on without saving")
   finish_search(tab)
   expect tab.is_visible("No plan yet") and tab.is_visible("Add your weighed trucks, under Trucks.")
   tab.click("Trucks")
@@ -37,6 +39,7 @@ test "a saved file opens as the same project" {
   enter(tab, "Length of span 1", "30")
   tab.add_file("mine.json", "application/json", tab.downloads()[0].body)
   tab.type(css("input[type=file]"), "mine.json")
+  tab.click("Go on without saving")
   expect saved_project(tab) == pinned_span()
 }
 
@@ -54,6 +57,7 @@ test "a click on the last bridge's plan pins nothing on the one that has been op
   tab = open_project(simple_span())
   tab.click("Examples")
   tab.click("Three-span river bridge")
+  tab.click("Go on without saving")
   expect tab.is_visible("Searching…")
   tab.click("Pin T1")
   expect saved_project(tab) == Example.viaduct.project()
