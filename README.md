@@ -56,7 +56,7 @@ The search only proposes. The page shows a `Plan`, which is a type that can't ho
 - Each load case goes through the proved check as it's added to a plan. If the search ever proposed one that was refused, it would stop with an error and not show it.
 - A plan that's kept with a project is checked again whenever it's read. If it fails, there's a new search.
 - While the plan's project differs from the one that you've entered, the page says "Searching…" and withholds the field sheet.
-- A number that's typed or read from a file is refused if it's out of range.
+- A number that's typed or read from a file is refused if it's out of range. A field then says what it takes, as its tooltip does.
 
 ### Only tested
 
@@ -98,7 +98,7 @@ It's all in site/src.
 
 In model, reference.tests is the second method and audit.tests is the audit. They and overloads.stet repeat some of the model's definitions on purpose, so that one slip can't be in both. Don't merge them with it.
 
-The page uses Stet's look, data_table, undo, uploads, icons, tabs, menus, dialog, toasts, tooltips and shortcuts. It leaves out these parts:
+The page uses Stet's look, data_table, undo, uploads, icons, tabs, menus, dialog, toasts, notices, tooltips and shortcuts. It leaves out these parts:
 
 - **sortable,** since the loading order is the search's to choose.
 - **zoomable,** since a drag on the drawing moves a truck.

@@ -7,6 +7,7 @@ import ./setup/setup { Setup }
 import ./sheet/field_sheet { FieldSheet }
 import ./state/gesture
 import ./state/workspace
+import ./views/number_input { RefusedNumbers }
 import ./views/plan_view { PlanView }
 import ./views/project_menu { ProjectMenu, ReplaceQuestion }
 
@@ -48,10 +49,13 @@ view Page() {
 
       if @shows_sheet { <FieldSheet/> } else { <PlanView/> }
     </main>
+    <RefusedNumbers/>
     <toasts.ToastList/>
     <tooltips.Tooltips/>
   </div>
-  // This is out of the shortcuts' hearing, so that Undo can't change the project that it asks about.
+
+  // This is out of the shortcuts' hearing, so that Undo can't change the project that it asks
+  // about.
   <ReplaceQuestion/>
 }
 

@@ -37,7 +37,14 @@ fn eight_wheeler(id: Id, front: AxleWeight, rear: AxleWeight) -> Truck {
     Axle { spacing: 3.2, weight: rear },
     Axle { spacing: 1.35, weight: rear },
   ]
-  Truck { id, name: "T{id}", front_weight: front, rear_axles, front_overhang: 1.5, rear_overhang: 1.8 }
+  Truck {
+    id,
+    name: "T{id}",
+    front_weight: front,
+    rear_axles,
+    front_overhang: 1.5,
+    rear_overhang: 1.8,
+  }
 }
 
 fn viaduct() -> Project {

@@ -1,6 +1,7 @@
 import ../model/editing
 import ../model/project { Span, max_spans }
 import ../state/workspace { change }
+import ../views/number_input { NumberInput }
 import ./parts { AddButton, Field, Item }
 
 pub view BridgeForm() {
@@ -34,33 +35,33 @@ view SpanItem(index: Size, span: Span, can_remove: Bool) {
     view heading() { <strong>"Span {index + 1}"</strong> }
     <div class="fields">
       <Field label="Length" unit="m">
-        <input
-          inputmode="decimal"
-          aria-label="Length of {name}"
+        <NumberInput
+          label="Length of {name}"
+          takes={:span_length}
           value={span.length}
           on.change={change(it => it.spans[index].length = value)}
         />
       </Field>
       <Field label="Stiffness" unit="relative EI">
-        <input
-          inputmode="decimal"
-          aria-label="Stiffness of {name}"
+        <NumberInput
+          label="Stiffness of {name}"
+          takes={:stiffness}
           value={span.stiffness}
           on.change={change(it => it.spans[index].stiffness = value)}
         />
       </Field>
       <Field label="Sagging limit" unit="kN·m">
-        <input
-          inputmode="numeric"
-          aria-label="Sagging limit of {name}"
+        <NumberInput
+          label="Sagging limit of {name}"
+          takes={:bending}
           value={span.sagging_limit}
           on.change={change(it => it.spans[index].sagging_limit = value)}
         />
       </Field>
       <Field label="Hogging limit" unit="kN·m">
-        <input
-          inputmode="numeric"
-          aria-label="Hogging limit of {name}"
+        <NumberInput
+          label="Hogging limit of {name}"
+          takes={:bending}
           value={span.hogging_limit}
           on.change={change(it => it.spans[index].hogging_limit = value)}
         />

@@ -1,6 +1,7 @@
 import ../model/editing
 import ../model/project { Section, Sense, max_sections }
 import ../state/workspace { change }
+import ../views/number_input { NumberInput }
 import ../views/wording
 import ./parts { AddButton, Field, Item }
 
@@ -34,18 +35,18 @@ view SectionItem(index: Size, section: Section) {
     }
     <div class="fields three">
       <Field label="From left" unit="m">
-        <input
-          inputmode="decimal"
-          aria-label="Position of {name}"
+        <NumberInput
+          label="Position of {name}"
+          takes={:chainage}
           value={section.at}
           on.change={change(it => it.sections[index].at = value)}
         />
       </Field>
       <Field label="Target" unit="kN·m">
-        <input
-          inputmode="numeric"
+        <NumberInput
+          label="Target of {name}"
+          takes={:bending}
           placeholder="None"
-          aria-label="Target of {name}"
           value={section.target}
           on.change={change(it => it.sections[index].target = value)}
         />
@@ -62,19 +63,19 @@ view SectionItem(index: Size, section: Section) {
     </div>
     <div class="fields">
       <Field label="Sagging limit" unit="kN·m">
-        <input
-          inputmode="numeric"
+        <NumberInput
+          label="Sagging limit of {name}"
+          takes={:bending}
           placeholder="As the span"
-          aria-label="Sagging limit of {name}"
           value={section.sagging_limit}
           on.change={change(it => it.sections[index].sagging_limit = value)}
         />
       </Field>
       <Field label="Hogging limit" unit="kN·m">
-        <input
-          inputmode="numeric"
+        <NumberInput
+          label="Hogging limit of {name}"
+          takes={:bending}
           placeholder="As the span"
-          aria-label="Hogging limit of {name}"
           value={section.hogging_limit}
           on.change={change(it => it.sections[index].hogging_limit = value)}
         />

@@ -2,6 +2,7 @@ import icons { Icon }
 import ../model/editing
 import ../model/project { Access, Block, max_lanes }
 import ../state/workspace { change }
+import ../views/number_input { NumberInput }
 import ./parts { Field, Item }
 
 pub view SiteForm() {
@@ -23,17 +24,17 @@ pub view SiteForm() {
       </select>
     </Field>
     <Field label="Minimum spacing" unit="m">
-      <input
-        inputmode="decimal"
-        aria-label="Minimum spacing"
+      <NumberInput
+        label="Minimum spacing"
+        takes={:gap}
         value={@project.gap}
         on.change={change(it => it.gap = value)}
       />
     </Field>
     <Field label="Check a drive every" unit="m">
-      <input
-        inputmode="decimal"
-        aria-label="Check a drive every"
+      <NumberInput
+        label="Check a drive every"
+        takes={:sample_step}
         value={@project.sample_step}
         on.change={change(it => it.sample_step = value)}
       />
@@ -43,9 +44,9 @@ pub view SiteForm() {
     "Spacing is between the bodies of two trucks in a lane, overhangs included. A drive is also checked whenever an axle stands on a section or a tenth point."
   </p>
   <Field label="Preferred rise in a stage" unit="% of target">
-    <input
-      inputmode="numeric"
-      aria-label="Preferred rise in a stage"
+    <NumberInput
+      label="Preferred rise in a stage"
+      takes={:stage_rise}
       value={@project.stage_rise}
       on.change={change(it => it.stage_rise = value)}
     />
@@ -68,17 +69,17 @@ view BlockItem(index: Size, block: Block) {
     view heading() { <strong>"Area {index + 1}"</strong> }
     <div class="fields three">
       <Field label="From" unit="m">
-        <input
-          inputmode="decimal"
-          aria-label="Start of {name}"
+        <NumberInput
+          label="Start of {name}"
+          takes={:chainage}
           value={block.from}
           on.change={change(it => it.blocks[index].from = value)}
         />
       </Field>
       <Field label="To" unit="m">
-        <input
-          inputmode="decimal"
-          aria-label="End of {name}"
+        <NumberInput
+          label="End of {name}"
+          takes={:chainage}
           value={block.to}
           on.change={change(it => it.blocks[index].to = value)}
         />

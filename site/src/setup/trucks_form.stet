@@ -4,6 +4,7 @@ import ../drawing/truck_shape { paint }
 import ../model/editing
 import ../model/project { Name, Truck, max_axles, max_trucks }
 import ../state/workspace { change }
+import ../views/number_input { NumberInput }
 import ./parts { AddButton, Field, Item }
 
 pub view TrucksForm() {
@@ -66,17 +67,17 @@ view TruckItem(index: Size, truck: Truck) {
     <Axles index={index} truck={truck}/>
     <div class="fields">
       <Field label="Front overhang" unit="m">
-        <input
-          inputmode="decimal"
-          aria-label="Front overhang of {truck.name}"
+        <NumberInput
+          label="Front overhang of {truck.name}"
+          takes={:overhang}
           value={truck.front_overhang}
           on.change={change(it => it.trucks[index].front_overhang = value)}
         />
       </Field>
       <Field label="Rear overhang" unit="m">
-        <input
-          inputmode="decimal"
-          aria-label="Rear overhang of {truck.name}"
+        <NumberInput
+          label="Rear overhang of {truck.name}"
+          takes={:overhang}
           value={truck.rear_overhang}
           on.change={change(it => it.trucks[index].rear_overhang = value)}
         />
@@ -88,9 +89,9 @@ view TruckItem(index: Size, truck: Truck) {
 view Axles(index: Size, truck: Truck) {
   <div class="axles">
     <div class="axle">
-      <input
-        inputmode="decimal"
-        aria-label="Weight of axle 1 of {truck.name}"
+      <NumberInput
+        label="Weight of axle 1 of {truck.name}"
+        takes={:axle_weight}
         value={truck.front_weight}
         on.change={change(it => it.trucks[index].front_weight = value)}
       />
@@ -98,15 +99,15 @@ view Axles(index: Size, truck: Truck) {
     </div>
     for at, axle in truck.rear_axles key at {
       <div class="axle">
-        <input
-          inputmode="decimal"
-          aria-label="Weight of axle {at + 2} of {truck.name}"
+        <NumberInput
+          label="Weight of axle {at + 2} of {truck.name}"
+          takes={:axle_weight}
           value={axle.weight}
           on.change={change(it => it.trucks[index].rear_axles[at].weight = value)}
         />
-        <input
-          inputmode="decimal"
-          aria-label="Spacing of axle {at + 2} of {truck.name}"
+        <NumberInput
+          label="Spacing of axle {at + 2} of {truck.name}"
+          takes={:axle_spacing}
           value={axle.spacing}
           on.change={change(it => it.trucks[index].rear_axles[at].spacing = value)}
         />

@@ -1,4 +1,4 @@
-import test_tabs { BrowserTab, css }
+import test_tabs { BrowserTab, css, open_blank_tab }
 import ../model/fixtures { tipper }
 import ../model/project { Block, Project }
 import ../pages { open_project, saved_project, simple_span }
@@ -77,4 +77,19 @@ test "every number field takes just what it says that it takes" {
     expect (label, verdicts) == (label, [false, true, true, true, false])
     expect not accepts(tab, label, (low + least / 10.0).to_fixed(decimals + 1))
   }
+}
+
+test "a number is still read in the engineer's language" {
+  tab = open_blank_tab()
+  tab.set_language("de")
+  tab.visit("/")
+  type_in(tab, "Length of span 1", "22,5")
+  expect saved_project(tab).spans[0].length == 22.5
+}
+
+test "a notice that isn't about a number is still shown" {
+  tab = open_project(simple_span())
+  tab.set_storage_full(true)
+  type_in(tab, "Length of span 1", "22")
+  expect tab.has_text(css("[role=alert]"), "Your changes couldn't be saved")
 }

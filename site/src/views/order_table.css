@@ -1,6 +1,6 @@
 .truck-name { display: inline-flex; align-items: center; gap: 0.45rem; font-weight: 600 }
-input, select { min-height: 1.9rem; padding-block: 0.1rem }
-input { width: 5.5rem; text-align: right; font-variant-numeric: tabular-nums }
+.front, select { min-height: 1.9rem; padding-block: 0.1rem }
+.front { width: 5.5rem; text-align: right; font-variant-numeric: tabular-nums }
 .pin { min-width: 5.5rem }
 .pin[aria-pressed="true"] { background: var(--primary); color: var(--primary-foreground) }
 footer { --gap: 0.4rem; padding: 0.6rem 0.85rem }

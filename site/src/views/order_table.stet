@@ -10,6 +10,7 @@ import ../model/project { FrontPosition, Metres }
 import ../state/pins
 import ../state/planner
 import ../state/playback
+import ./number_input { NumberInput }
 import ./wording
 
 data Row { arrival: Size, truck: Size, stage: Text }
@@ -83,8 +84,10 @@ view OrderCell(parked: Placement, field: Str) {
     >
       for lane in 0..planner.site.project.lanes { <option value="{lane}">"{lane + 1}"</option> }
     </select>
-    "front" => <input
-      aria-label="Front axle of {name}"
+    "front" => <NumberInput
+      class="front"
+      label="Front axle of {name}"
+      takes={:front_position}
       value={front}
       on.change={pins.pin(Placement { ..parked, front: value.units })}
     />
