@@ -4,13 +4,6 @@ A web page that finds where to park weighed trucks on a beam bridge, so as to re
 
 It's written in Stet, whose pages are experimental, and has only been tried in Chromium. What it makes is a draft, for the engineer in charge to check.
 
-## Open questions for the owner
-
-The brief allows each of these, but they could do harm. The first two should be settled before a release.
-
-3. **Should loading be gradual at every section?** The rise is measured only at a case's own targets. So one case can take another's section to 100% of its target in a single stage, and then to 200%, with no caution, before that section's own gentle case begins. The target is then reported as reached at the stage with 200%. Counting every target in every case would take more stages.
-4. **How far past a target may a plan go?** Only the limits bound it. If blocked areas leave no gentler way, a small target may be reached at 400%, with a caution. The alternative is to report it as missed.
-
 ## Using it
 
 1. Enter the spans and their limits, the trucks' axles and overhangs, your targets and the site's rules, or start from one of the examples. The page searches again after each change.
@@ -63,7 +56,8 @@ The search only proposes. The page shows a `Plan`, which is a type that can't ho
 - **The beam model.** It's compared with textbook results, and with a second method on generated beams, for trucks of one to nine axles all the way across.
 - **The search:** that it reaches targets, keeps pins or reports them, and uses few and gentle stages. It's a randomized search and may miss the best plan, so a target that isn't reached may still be reachable. On small cases it's compared with trying every arrangement.
 - **Finding what to warn of:** the place where a stage comes nearest to a limit, a peak between checked sections, and a steep stage. These are compared with the second method.
-- **All that the page shows:** its drawings, tables, cautions and field sheet, on the screen, on paper and as CSV. A truck that you're dragging or have just moved is drawn before it's checked, and is labelled so.
+- **That Examples and Open ask before replacing your work,** and that each number field takes just what it says.
+- **All that the page shows:** its drawings, slider, tables, cautions and field sheet, on the screen, on paper and as CSV. A truck that you're dragging or have just moved is drawn before it's checked, and is labelled so.
 
 An **audit** also works out whole plans' limits, spacing and percentages again, an axle at a time and by the second method. It's run on the examples' plans, on those of generated projects, and on the trucks as a crew would park them from the field sheet's text.
 
@@ -77,13 +71,15 @@ An **audit** also works out whole plans' limits, spacing and percentages again, 
 - A body is drawn at its entered length, unless that's under 18 pixels. It then gets a longer tail.
 - Trucks drive on forward in one lane and never overtake. They back out in the reverse order, which retraces the positions that were checked.
 - The rise in a stage is a preference, and not a limit. A single truck may add more, and the plan then says so. The search would rather load steeply, or go well past a target, than miss it.
+- The rise is measured only at a case's own targets. So one case can take another's section to 100% of its target in a single stage, and then to 200%, with no caution, before that section's own gentle case begins. The target is then reported as reached at the stage with 200%.
+- Only the limits bound how far a plan goes past a target. If blocked areas leave no gentler way, a small target may be reached at 400%, with a caution.
 - A pin belongs to one load case, and is removed with its truck or with that case's first target, even if the target is only left blank. One that would break a rule isn't used, and is reported with the reason. Of two pins that clash, the older is kept. Of pins that overload the deck between them, as many of the oldest are kept as the search can use together, in any order and with free trucks to balance them.
 - The last plan stays on show during a search. It can't be steered meanwhile if the project's name, the list of trucks or the sections' positions have changed.
 - The same project always gives the same plan. Pinning or freeing a truck where it stands leaves the plan as it is, until the next change or search. But if freeing it may let an unused pin be used, there's a new search.
 - Examples and Open don't ask if the project on show is an unchanged example or the same as the new one. A pin or Search again counts as a change.
 - A truck can't be given a name that differs from another's only in its capitals or spaces.
 - Bending is shown in whole kN·m, rounded toward zero. The share of a limit is rounded up.
-- There's room for 8 spans of up to 150 m, 4 lanes, 12 trucks of up to 9 axles, and 12 sections. An example takes about a second to search, and the largest project about ten, or forty if it's full of pins that can't be used.
+- There's room for 8 spans of up to 150 m, 4 lanes, 12 trucks of up to 9 axles, and 12 sections. An example takes about a second to search, and the largest project about fifteen, or minutes if it's full of pins that can't be used.
 
 ## The code
 
@@ -91,12 +87,12 @@ It's all in site/src.
 
 | Folder | What it has |
 |-|-|
-| model | The project, the beam and the rules, with most of the claims. harms and overloads say what no plan may do. |
+| model | The project, the beam, the sampled positions and the rules, with most of the claims. harms and overloads say what no plan may do. |
 | search | Simulated annealing for each target, and the merging of load cases. Its claims are about stages, and which project a plan is for. |
 | state | The saved project and its history, the running search, playback and gestures. |
 | setup, views, drawing, sheet | The forms, the plan's screen, its SVG and the field sheet. |
 
-In model, reference.tests is the second method and audit.tests is the audit. They and overloads.stet repeat some of the model's definitions on purpose, so that one slip can't be in both. Don't merge them with it.
+In model, reference.tests is the second method and audit.tests is the audit. They, harms.stet and overloads.stet repeat some of the model's definitions on purpose, so that one slip can't be in both. Don't merge them with it.
 
 The page uses Stet's look, data_table, undo, uploads, icons, tabs, menus, dialog, toasts, notices, tooltips and shortcuts. It leaves out these parts:
 

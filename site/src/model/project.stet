@@ -1,4 +1,4 @@
-// Everything that the engineer enters. The limits on counts keep a search to about ten seconds.
+// Everything that the engineer enters. The limits on counts keep a search to about fifteen seconds.
 import json { Json }
 
 pub const max_spans = 8
