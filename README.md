@@ -7,7 +7,7 @@ It's written in Stet, whose pages are experimental, and has only been tried in C
 ## Using it
 
 1. Enter the spans and their limits, the trucks' axles and overhangs, your targets and the site's rules, or start from one of the examples. The page searches again after each change.
-2. Look through the plan. It's made of **load cases**, each of which starts from an empty deck and serves one or more targets. A case's trucks drive on one at a time, and a **stage** is a pause for readings. Step through the stages, play the case, or slide through the sampled positions.
+2. Look through the plan. It's made of **load cases**, each of which starts from an empty deck and serves one or more targets. A case's trucks drive on one at a time, and a **stage** ends with a pause for readings. A truck may **halt** for one on its way. Step through the stages, play the case, or slide through the sampled positions.
 3. Steer it. Drag a truck, move it with the arrow keys or type its position to **pin** it there, or click it to pin it where it stands. **Block off an area** of the deck. **Search again** tries other arrangements around your pins.
 4. Open the **field sheet**, to print it or download it as CSV. Save and Open keep a project in a file.
 
@@ -19,6 +19,16 @@ stet test           # runs the tests
 stet prove          # proves the claims
 stet release        # writes the site to site/dist
 ```
+
+## Halts and the rise
+
+- A truck may halt for readings at any whole centimetre where it could park, and then goes on forward in its lane. Each halt ends a stage, and counts toward targets like any other. The next truck starts once this one is in its final place.
+- The rise applies to every section with a target, in the target's sense, through the whole test. A section's **level read** is the most that it had at any earlier reading, in any case, and starts at 0. A stage's **rise** there is the most that it has in the stage, at the reading or at any sampled position, less the level read, as a percentage of the target. Exactly your rise is allowed.
+- A truck halts only to keep the rise, and at most 20 times in a case. After that it goes on to its final place. Where a blocked area forces a steep stage, it halts at the last place before the area and the first after it.
+- Each reading gives its stage's steepest rise, rounded up and never below 0%. A stage that's steeper than you prefer has a caution on the plan, the sheet and the CSV, which names the section.
+- The search puts reaching targets first, and then looks for gentle stages and few of them, counting halts. A case with no pins is left out if earlier cases reach all its targets, and each of those joins the first case that reaches it.
+- A pin holds a truck's final place, and pinned trucks halt too. A halt can't be typed or dragged. Clicking a halted truck pins or frees its final place.
+- On the sheet and the CSV, each case begins with a zero reading, and ends with backing out and reading the empty deck. These aren't stages.
 
 ## The rules, and what's proved
 
@@ -70,12 +80,11 @@ An **audit** also works out whole plans' limits, spacing and percentages again, 
 - An overhang is from 0 to 10 m. A project that was saved before there were any opens with overhangs of 0 and its own spacing, so enter them before you rely on its plan.
 - A body is drawn at its entered length, unless that's under 18 pixels. It then gets a longer tail.
 - Trucks drive on forward in one lane and never overtake. They back out in the reverse order, which retraces the positions that were checked.
-- The rise in a stage is a preference, and not a limit. A single truck may add more, and the plan then says so. The search would rather load steeply, or go well past a target, than miss it.
-- The rise is measured only at a case's own targets. So one case can take another's section to 100% of its target in a single stage, and then to 200%, with no caution, before that section's own gentle case begins. The target is then reported as reached at the stage with 200%.
+- The rise is a preference, and not a limit. The search would rather load steeply, or go well past a target, than miss it.
 - Only the limits bound how far a plan goes past a target. If blocked areas leave no gentler way, a small target may be reached at 400%, with a caution.
 - A pin belongs to one load case, and is removed with its truck or with that case's first target, even if the target is only left blank. One that would break a rule isn't used, and is reported with the reason. Of two pins that clash, the older is kept. Of pins that overload the deck between them, as many of the oldest are kept as the search can use together, in any order and with free trucks to balance them.
 - The last plan stays on show during a search. It can't be steered meanwhile if the project's name, the list of trucks or the sections' positions have changed.
-- The same project always gives the same plan. Pinning or freeing a truck where it stands leaves the plan as it is, until the next change or search. But if freeing it may let an unused pin be used, there's a new search.
+- The same project always gives the same plan. Pinning or freeing a truck where it stands leaves the plan as it is, halts and all, until the next change or search. But if freeing it may let an unused pin be used, there's a new search. A plan that was kept before there were halts opens with the same trucks, places and order, and is staged afresh.
 - Examples and Open don't ask if the project on show is an unchanged example or the same as the new one. A pin or Search again counts as a change.
 - A truck can't be given a name that differs from another's only in its capitals or spaces.
 - Bending is shown in whole kN·m, rounded toward zero. The share of a limit is rounded up.
