@@ -1,6 +1,7 @@
 // Works out what a load case does from the brief alone, an axle at a time, with the force method.
 // Like that method, it calls none of the model's functions.
 import ./placement { Placement }
+import ./plan { LoadCase }
 import ./project { Project, Sense }
 import ./reference { axle_loads, supports }
 
@@ -91,6 +92,30 @@ pub fn faults(project: Project, arrivals: [Placement]) -> List<Text> {
     for other in arrivals[..index] {
       if other.truck.name == next.truck.name { found.push("repeated") }
       if crowds(project, next, other) { found.push("crowded") }
+    }
+  }
+
+  found
+}
+
+// The trucks that are on the deck at a stage's reading.
+pub fn trucks_at(case: LoadCase, stage: Size) -> List<Placement> {
+  reading = case.readings[stage]
+  var trucks: List<Placement> = case.arrivals[..=reading.arrival]
+  trucks[reading.arrival].front = reading.front
+  trucks
+}
+
+// The trucks that are on the deck at the reading before a stage, at each of its sampled positions,
+// as each of its trucks parks, and at its own reading.
+pub fn moments(project: Project, case: LoadCase, stage: Size) -> List<List<Placement>> {
+  before = if stage == 0 { List<Placement>() } else { trucks_at(case, stage - 1) }
+  after = trucks_at(case, stage)
+  var found: List<List<Placement>> = [before]
+  for index in max(before.size - 1, 0)..after.size {
+    passed = before.get(index).map(halted => sampled_fronts(project, halted).size) else 0
+    for front in sampled_fronts(project, after[index])[passed..] + [after[index].front] {
+      found.push(after[..index] + [Placement { ..after[index], front }])
     }
   }
 

@@ -1,6 +1,7 @@
 // Projects that are drawn at random, with no two spans or axles alike.
 import random
-import ./placement { Placement }
+import ./placement { Placement, front_after }
+import ./plan { LoadCase, Position }
 import ./project {
   Access, Axle, Block, End, Id, Kilonewtons, Metres, Project, Ratio, Section, Span, Truck,
   max_axles, max_lanes,
@@ -79,4 +80,24 @@ pub fn placement(on: Project, edit rng: random.Rng) -> Placement {
     end: End.all[rng.below(2)],
     front: rng.between(-300, on.spans.sum(span => span.length.units) + 300),
   }
+}
+
+// Up to four trucks, which keep no rule. Each may halt, and some share a stage.
+pub fn load_case(on: Project, edit rng: random.Rng) -> LoadCase {
+  arrivals = List.filled_by(rng.between(1, 4), _ => placement(on, edit rng))
+  var readings = List<Position>()
+  for arrival, parked in arrivals {
+    var travel = rng.between(1, on.length())
+    while travel < parked.travel(on.length()) {
+      readings.push(Position { arrival, front: front_after(parked.end, travel, on.length()) })
+      travel += rng.between(on.length() / 10, on.length())
+    }
+
+    if arrival == arrivals.size - 1 or rng.chance(0.5) {
+      readings.push(Position { arrival, front: parked.front })
+    }
+  }
+
+  goals = on.sections.filter(_ => rng.chance(0.6)).map(each => each.id)
+  LoadCase { goals, arrivals, readings }
 }

@@ -1,5 +1,6 @@
 // Small bridges and trucks whose bending can be worked out by hand.
 import ./placement { Placement }
+import ./plan { LoadCase, Position }
 import ./project { Axle, AxleWeight, Bending, Id, Lane, Span, SpanLength, Truck }
 
 pub fn span(length: SpanLength, limit: Bending = 100_000) -> Span {
@@ -47,4 +48,16 @@ pub fn from_left(truck: Truck, front: Int, lane: Lane = 0) -> Placement {
 
 pub fn from_right(truck: Truck, front: Int, lane: Lane = 0) -> Placement {
   Placement { truck, lane, end: :right, front }
+}
+
+// A case with no halts, whose stages have this many of its trucks.
+pub fn staged(arrivals: List<Placement>, sizes: [Size], goals: List<Id> = []) -> LoadCase {
+  readings = sizes.map(size => Position { arrival: size - 1, front: arrivals[size - 1].front })
+  LoadCase { goals, arrivals, readings }
+}
+
+// A case whose readings are each a truck's place in the order, and where its front axle is.
+pub fn read_at(arrivals: List<Placement>, places: [(Size, Int)], goals: List<Id> = []) -> LoadCase {
+  readings = places.map(((arrival, front)) => Position { arrival, front })
+  LoadCase { goals, arrivals, readings }
 }

@@ -2,23 +2,17 @@
 // for whole stages and each part of a truck, what must never happen in any plan.
 import ./placement { Placement, bending_under }
 import ./plan { LoadCase, Plan }
-import ./rules { is_within, may_drive_on }
+import ./rules { is_within }
 
 pub proof fn no_stage_is_overloaded(plan: Plan, case: LoadCase, stage: Size) {
-  require plan.cases.has(case), stage < case.stage_sizes.size
+  require plan.cases.has(case), stage < case.readings.size
   claim every check in plan.site.checks {
     is_within(check, bending_under(check.line, case.stage(stage)))
-  }
-
-  // A stage is the moment when its last truck has parked.
-  spec size = case.stage_sizes[stage]
-  if size > 0 {
-    prove may_drive_on(plan.site, case.arrivals[..size - 1], case.arrivals[size - 1])
   }
 }
 
 pub proof fn no_stage_repeats_or_crowds_a_truck(plan: Plan, case: LoadCase, stage: Size) {
-  require plan.cases.has(case), stage < case.stage_sizes.size
+  require plan.cases.has(case), stage < case.readings.size
 
   spec trucks = case.stage(stage)
   claim every later in 0..trucks.size {
@@ -27,6 +21,40 @@ pub proof fn no_stage_repeats_or_crowds_a_truck(plan: Plan, case: LoadCase, stag
         and are_apart(trucks[earlier], trucks[later], plan.site.project.gap.units)
     }
   }
+}
+
+// The trucks that had parked stay where they are.
+pub proof fn every_stage_adds_a_truck_or_moves_one_forward(
+  plan: Plan,
+  case: LoadCase,
+  stage: Size,
+) {
+  require plan.cases.has(case), 0 < stage < case.readings.size
+
+  spec before = case.stage(stage - 1)
+  spec after = case.stage(stage)
+  spec last = before.size - 1
+  claim after.size >= before.size and every index in 0..last { after[index] == before[index] }
+  claim is_on_the_way(before[last], after[last])
+  claim after.size > before.size or after[last].front != before[last].front
+}
+
+// Only the truck that came on last can be short of its final place, and in the end none is.
+pub proof fn trucks_finish_one_at_a_time(plan: Plan, case: LoadCase, stage: Size) {
+  require plan.cases.has(case), stage < case.readings.size
+
+  spec trucks = case.stage(stage)
+  spec last = trucks.size - 1
+  claim 0 <= last < case.arrivals.size and is_on_the_way(trucks[last], case.arrivals[last])
+  claim every index in 0..last { trucks[index] == case.arrivals[index] }
+  claim if stage == case.readings.size - 1 { trucks == case.arrivals }
+}
+
+pub proof fn no_truck_halts_more_than_twenty_times(plan: Plan, case: LoadCase, arrival: Size) {
+  require plan.cases.has(case), arrival < case.arrivals.size
+  claim case.readings.count(
+    at => at.arrival == arrival and at.front != case.arrivals[arrival].front
+  ) <= 20
 }
 
 // `passing` is the later truck anywhere on its way to where it parks.
@@ -51,9 +79,10 @@ pub proof fn no_truck_enters_a_block(
   require plan.cases.has(case), arrival < case.arrivals.size
   require is_on_the_way(passing, case.arrivals[arrival])
 
-  spec is_parked = passing.front == case.arrivals[arrival].front
+  spec is_standing = passing.front == case.arrivals[arrival].front
+    or any at in case.readings { at.arrival == arrival and at.front == passing.front }
   claim every block in plan.site.project.blocks {
-    if (is_parked or not block.can_cross) and (block.lane is none or block.lane == passing.lane) {
+    if (is_standing or not block.can_cross) and (block.lane is none or block.lane == passing.lane) {
       every at: Int {
         if block.from.units <= at <= block.to.units or block.to.units <= at <= block.from.units {
           not covers(passing, at)

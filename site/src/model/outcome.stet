@@ -27,14 +27,15 @@ pub fn Target.for_section(spans: [Span], section: Section) -> Target? {
 pub data StageIndex { case: Size, stage: Size }
 
 // `bending` is the most in the target's sense at any stage, in N·m, and `best` is the first stage
-// that has it. What a truck does on its way doesn't count, since nobody takes readings then.
+// that has it. A truck on its way only counts where it halts, since nobody takes readings
+// elsewhere.
 pub data Outcome { bending: Int, best: StageIndex?, percent: Int }
 
 pub fn Outcome.is_reached(self) -> Bool { @percent >= 100 }
 
 fn Target.bending_at(self, case: LoadCase, stage: Size) -> Int {
   // `outcome` and its claims both use this, so it says separately what it has to be.
-  claim result * @sense.sign == bending_under(@line, case.arrivals[..case.stage_sizes[stage]])
+  claim result * @sense.sign == bending_under(@line, case.trucks_at(case.readings[stage]))
 
   bending = bending_under(@line, case.stage(stage))
   if @sense is :sagging { bending } else { -bending }
@@ -42,12 +43,12 @@ fn Target.bending_at(self, case: LoadCase, stage: Size) -> Int {
 
 pub fn Target.outcome(self, cases: [LoadCase]) -> Outcome {
   claim every case in cases {
-    every stage in 0..case.stage_sizes.size { @bending_at(case, stage) <= result.bending }
+    every stage in 0..case.readings.size { @bending_at(case, stage) <= result.bending }
   }
 
   claim match result.best {
     some(best) => best.case < cases.size
-      and best.stage < cases[best.case].stage_sizes.size
+      and best.stage < cases[best.case].readings.size
       and result.bending == @bending_at(cases[best.case], best.stage)
     none => result.bending == 0
   }
@@ -59,7 +60,7 @@ pub fn Target.outcome(self, cases: [LoadCase]) -> Outcome {
   var bending = 0
   var best: StageIndex? = none
   for index, case in cases {
-    for stage in 0..case.stage_sizes.size {
+    for stage in 0..case.readings.size {
       reached = @bending_at(case, stage)
       if reached > bending {
         (bending, best) = (reached, StageIndex { case: index, stage })

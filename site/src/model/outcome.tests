@@ -1,12 +1,9 @@
-import ./fixtures { from_left, roller, span }
+import ./fixtures { from_left, read_at, roller, span, staged }
 
 // On a 20 m span, these stages bend the middle by 250, then 500, and then 750 kN·m.
 fn two_cases() -> List<LoadCase> {
   (middle, quarter) = (from_left(roller(1), 1000), from_left(roller(2), 500))
-  [
-    LoadCase { goals: [], arrivals: [quarter], stage_sizes: [1] },
-    LoadCase { goals: [], arrivals: [middle, quarter], stage_sizes: [1, 2] },
-  ]
+  [staged([quarter], [1]), staged([middle, quarter], [1, 2])]
 }
 
 fn at_middle(sense: Sense, bending: Bending) -> Target {
@@ -27,4 +24,10 @@ test "bending the wrong way achieves nothing, and nor does an empty plan" {
   nothing = Outcome { bending: 0, best: none, percent: 0 }
   expect at_middle(:hogging, 100).outcome(two_cases()) == nothing
   expect at_middle(:sagging, 100).outcome([]) == nothing
+}
+
+test "a halt counts like any stage, though a place that's only passed doesn't" {
+  case = read_at([from_left(roller(1), 1800)], [(0, 750), (0, 1800)])
+  expect at_middle(:sagging, 500).outcome([case])
+    == Outcome { bending: 375_000, best: StageIndex { case: 0, stage: 0 }, percent: 75 }
 }

@@ -16,13 +16,9 @@ pub proof fn sections_and_tenth_points_are_checked(site: Site, at: Int) {
 }
 
 pub proof fn no_stage_exceeds_an_entered_limit(plan: Plan, case: LoadCase, stage: Size) {
-  require plan.cases.has(case), stage < case.stage_sizes.size
+  require plan.cases.has(case), stage < case.readings.size
   claim every check in plan.site.checks {
-    is_bearable(
-      plan.site.project,
-      check.line.section,
-      bending_under(check.line, case.arrivals[..case.stage_sizes[stage]]),
-    )
+    is_bearable(plan.site.project, check.line.section, bending_under(check.line, case.stage(stage)))
   }
 
   harms.no_stage_is_overloaded(plan, case, stage)

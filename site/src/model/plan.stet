@@ -1,51 +1,88 @@
 // A plan can only hold load cases that keep the rules, so the search that proposes them needs no
 // proof of its own.
-import ./placement { Placement }
+import ./placement { Front, Placement }
 import ./project { Id }
-import ./rules { Refusal, may_drive_on }
+import ./rules { Refusal, may_drive_on, may_park }
 import ./site { Site }
 
-// Trucks drive on to an empty deck one at a time, in the order of `arrivals`. Each stage is a pause
-// for readings, when as many of them as its size have parked. `goals` are the sections that it's
-// for.
-pub data LoadCase { goals: List<Id>, arrivals: List<Placement>, stage_sizes: List<Size> }
-  where stage_sizes.all(size => size <= arrivals.size)
+// For one truck, in one case.
+pub const max_halts = 20
 
-pub spec fn LoadCase.is_staged(self) -> Bool {
-  not @arrivals.is_empty() and stages_grow_to(@stage_sizes, @arrivals.size)
+// How far a load case has got. The truck with this place in the order has its front axle at
+// `front`, and those before it have parked.
+pub data Position { arrival: Size, front: Front }
+
+// Trucks drive on to an empty deck one at a time, in the order of `arrivals`, which are their final
+// places. Each of the `readings` ends a stage, and is a halt if its truck has further to go.
+// `goals` are the sections that the case is for.
+pub data LoadCase { goals: List<Id>, arrivals: List<Placement>, readings: List<Position> }
+  where readings.all(reading => reading.arrival < arrivals.size)
+
+pub fn LoadCase.final_place(self, arrival: Size) -> Position {
+  Position { arrival, front: @arrivals[arrival].front }
 }
 
-// Every stage adds a truck, and the last has them all.
-pub spec fn stages_grow_to(sizes: [Size], trucks: Int) -> Bool {
-  (every stage, size in sizes {
-    size > 0 and every earlier in 0..stage { sizes[earlier] < size }
-  }) and (sizes.last() else 0) == trucks
+pub fn LoadCase.is_final(self, at: Position) -> Bool { at.front == @arrivals[at.arrival].front }
+
+pub fn LoadCase.comes_before(self, one: Position, other: Position) -> Bool {
+  if one.arrival != other.arrival { return one.arrival < other.arrival }
+  if @arrivals[one.arrival].end is :left {
+    one.front < other.front
+  } else {
+    one.front > other.front
+  }
 }
 
-// The trucks that are on the deck at a stage.
-pub fn LoadCase.stage(self, index: Size) -> [Placement] { @arrivals[..@stage_sizes[index]] }
+pub fn LoadCase.halts(self, arrival: Size) -> List<Position> {
+  @readings.filter(reading => reading.arrival == arrival and not @is_final(reading))
+}
+
+// Every stage adds a truck or moves one forward, and the last has them all in their final places.
+pub fn LoadCase.is_staged(self) -> Bool {
+  if @arrivals.is_empty() or @readings.last() != @final_place(@arrivals.size - 1) { return false }
+  for stage, reading in @readings {
+    if @comes_before(@final_place(reading.arrival), reading) { return false }
+    if not @readings[..stage].all(earlier => @comes_before(earlier, reading)) { return false }
+    if @halts(reading.arrival).size > max_halts { return false }
+  }
+
+  true
+}
+
+// The truck that came on last.
+pub fn LoadCase.latest(self, at: Position) -> Placement {
+  Placement { ..@arrivals[at.arrival], front: at.front }
+}
+
+// The trucks that are on the deck, in the order that they came on.
+pub fn LoadCase.trucks_at(self, at: Position) -> List<Placement> {
+  @arrivals[..at.arrival] + [@latest(at)]
+}
+
+// The trucks that are on the deck at a stage's reading.
+pub fn LoadCase.stage(self, index: Size) -> List<Placement> { @trucks_at(@readings[index]) }
 
 // The trucks that drive on in a stage.
 pub fn LoadCase.newcomers(self, index: Size) -> [Placement] {
-  claim if @is_staged() { not result.is_empty() }
-  claim @stage(index) == if index == 0 { result } else { @stage(index - 1) + result }
-
-  @stage(index)[if index == 0 { 0 } else { @stage_sizes[index - 1] }..]
+  first = if index == 0 { 0 } else { @readings[index - 1].arrival + 1 }
+  @arrivals[first..=@readings[index].arrival]
 }
 
 pub fn LoadCase.stages_before(self, index: Size) -> List<List<Placement>> {
   List.filled_by(index, earlier => @stage(earlier))
 }
 
-// The stage in which a truck drives on.
-pub fn LoadCase.stage_of(self, arrival: Size) -> Size {
-  claim if @is_staged() and arrival < @arrivals.size {
-    result < @stage_sizes.size
-      and arrival < @stage_sizes[result]
-      and (result == 0 or @stage_sizes[result - 1] <= arrival)
+// The stage that gets to this position.
+pub fn LoadCase.stage_of(self, at: Position) -> Size {
+  claim if @is_staged()
+      and at.arrival < @arrivals.size
+      and not @comes_before(@final_place(at.arrival), at) {
+    result < @readings.size
+      and not @comes_before(@readings[result], at)
+      and (result == 0 or @comes_before(@readings[result - 1], at))
   }
 
-  @stage_sizes.count(size => size <= arrival)
+  @readings.partition_point(reading => @comes_before(reading, at))
 }
 
 pub data Refused { arrival: Size, reason: Refusal }
@@ -54,8 +91,14 @@ pub spec fn is_allowed(site: Site, arrivals: [Placement]) -> Bool {
   every index in 0..arrivals.size { may_drive_on(site, arrivals[..index], arrivals[index]) }
 }
 
+// A truck that halts is held to every rule of parking.
+pub spec fn may_take_readings(site: Site, case: LoadCase) -> Bool {
+  every at in case.readings { may_park(site, case.arrivals[..at.arrival], case.latest(at)) }
+}
+
 pub type Plan { pub readonly site: Site, pub readonly cases: List<LoadCase> }
   claim every case in @cases { is_allowed(@site, case.arrivals) }
+  claim every case in @cases { may_take_readings(@site, case) }
   claim every case in @cases { case.is_staged() }
 
 pub fn Plan.new(take site: Site) -> Plan {
@@ -65,13 +108,26 @@ pub fn Plan.new(take site: Site) -> Plan {
 }
 
 pub fn Plan.add(edit self, case: LoadCase) fails Refused {
-  proved require case.is_staged()
+  require case.is_staged()
   claim identical(@site, old @site)
-  claim succeeds == is_allowed(@site, case.arrivals)
+  claim succeeds == (is_allowed(@site, case.arrivals) and may_take_readings(@site, case))
   claim if succeeds { @cases == old @cases + [case] } else { @cases == old @cases }
 
   if first_refused(@site, case.arrivals) is some(refused) { fail refused }
+  if first_refused_reading(@site, case) is some(refused) { fail refused }
   @cases.push(case)
+}
+
+fn first_refused_reading(site: Site, case: LoadCase) -> Refused? {
+  claim (result is none) == may_take_readings(site, case)
+
+  for at in case.readings {
+    if rules.refusal_to_park(site, case.arrivals[..at.arrival], case.latest(at)) is some(reason) {
+      return Refused { arrival: at.arrival, reason }
+    }
+  }
+
+  none
 }
 
 pub fn first_refused(site: Site, arrivals: [Placement]) -> Refused? {

@@ -1,11 +1,11 @@
 // What each stage of a load case does to the deck, for the drawing and the field sheet.
 import ./beam { Influence }
 import ./placement { Placement, bending_under }
-import ./plan { LoadCase }
+import ./plan { LoadCase, Position }
 import ./project { Project, Sense, support_at }
 import ./rules
 import ./site { Check, Site, check_at, per_kilo }
-import ./timeline { Frame }
+import ./timeline
 
 // The extremes of bending at a check while a stage's trucks drive on and park, in N·m.
 pub data Swing { at: Int, lowest: Int, highest: Int }
@@ -36,8 +36,10 @@ pub fn Usage.new(check: Check, bending: Int) -> Usage {
 
 pub fn review_stages(site: Site, case: LoadCase) -> List<StageReview> {
   film = timeline.frames(site, case)
-  List.filled_by(case.stage_sizes.size, stage => {
-    drive = film.filter(frame => frame.stage == stage)
+  List.filled_by(case.readings.size, stage => {
+    // A stage starts from the reading before it.
+    drive = case.readings[max(stage - 1, 0)..stage]
+      + film.filter(frame => frame.stage == stage).map(frame => frame.at)
     swings = site.checks.map(check => swing(check, case, drive))
     StageReview {
       swings,
@@ -84,13 +86,13 @@ fn rise(project: Project, case: LoadCase, stage: Size) -> Int {
   most
 }
 
-fn swing(check: Check, case: LoadCase, film: [Frame]) -> Swing {
+fn swing(check: Check, case: LoadCase, drive: [Position]) -> Swing {
   standing =
     List.filled_by(case.arrivals.size, count => bending_under(check.line, case.arrivals[..count]))
-  var lowest = standing[film[0].arrival], highest = standing[film[0].arrival]
-  for frame in film {
-    moving = case.arrivals[frame.arrival]
-    bending = standing[frame.arrival] + check.line.bending(moving.truck, moving.end, frame.front)
+  var lowest = Int.max_value(), highest = Int.min_value()
+  for at in drive {
+    moving = case.arrivals[at.arrival]
+    bending = standing[at.arrival] + check.line.bending(moving.truck, moving.end, at.front)
     (lowest, highest) = (min(lowest, bending), max(highest, bending))
   }
 

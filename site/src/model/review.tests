@@ -1,14 +1,13 @@
 import random
 import ./audit
 import ./drawn
-import ./fixtures { from_left, from_right, low_loader, roller, span, van }
+import ./fixtures { from_left, from_right, low_loader, read_at, roller, span, staged, van }
 import ./project { Section }
 
 test "a stage's review has the worst of its own trucks' drive, on top of those before" {
   site = Site(Project { name: "Test", spans: [span(20, limit: 900)] })
   arrivals: List<placement.Placement> = [from_left(roller(1), 1600), from_left(roller(2), 200)]
-  [first, second] = review_stages(site, LoadCase { goals: [], arrivals, stage_sizes: [1, 2] })
-    else panic("there are two stages")
+  [first, second] = review_stages(site, staged(arrivals, [1, 2])) else panic("there are two stages")
 
   // The first truck passes the middle, where it gives 500 kN·m, and then leaves 200 there.
   expect first.swings[5] == Swing { at: 1000, lowest: 0, highest: 500_000 }
@@ -17,9 +16,16 @@ test "a stage's review has the worst of its own trucks' drive, on top of those b
   expect second.tightest == Usage { at: 1600, sense: :sagging, percent: 40 }
 }
 
+test "a stage that follows a halt ranges from there, and not from the deck without that truck" {
+  site = Site(Project { name: "Test", spans: [span(20, limit: 900)] })
+  case = read_at([from_left(roller(1), 1800)], [(0, 233), (0, 1300), (0, 1800)])
+  expect review_stages(site, case).map(stage => (stage.swings[5].lowest, stage.swings[5].highest))
+    == [(0, 116_500), (116_500, 500_000), (100_000, 350_000)]
+}
+
 test "hogging is measured against its own limit" {
   spans: List<project.Span> = [project.Span { ..span(20), hogging_limit: 200 }, span(20)]
-  case = LoadCase { goals: [], arrivals: [from_left(roller(1), 1000)], stage_sizes: [1] }
+  case = staged([from_left(roller(1), 1000)], [1])
   expect review_stages(Site(Project { name: "Test", spans }), case)[0].tightest
     == Usage { at: 2000, sense: :hogging, percent: 94 }
 }
@@ -34,11 +40,7 @@ test "the diagram has a corner under each axle that's on the deck" {
 test "a peak between two tenth points is found, and a stage's rise is its own trucks' share" {
   sections: List<Section> = [Section { id: 1, name: "A", at: 10, target: 1000 }]
   site = Site(Project { name: "Test", spans: [span(20, limit: 460)], sections })
-  case = LoadCase {
-    goals: [1],
-    arrivals: [from_left(roller(1), 100), from_left(roller(2), 901)],
-    stage_sizes: [1, 2],
-  }
+  case = staged([from_left(roller(1), 100), from_left(roller(2), 901)], [1, 2], goals: [1])
 
   stages = review_stages(site, case)
   expect stages.map(stage => stage.rise) == [5, 46]
@@ -60,23 +62,8 @@ test "a peak under a rear axle is found" {
   // The sixth axle is at 8.5 m. The left reaction is 280.75 kN, and the three axles behind take off
   // 90 × 7 + 80 × 5 + 70 × 2, which leaves 1,216.4 kN·m. The tenth point at 8 m has 1,196.
   site = Site(Project { name: "Test", spans: [span(20, limit: 1200)] })
-  case = LoadCase { goals: [], arrivals: [from_left(low_loader(1), 1950)], stage_sizes: [1] }
+  case = staged([from_left(low_loader(1), 1950)], [1])
   expect review_stages(site, case)[0].unchecked == Usage { at: 850, sense: :sagging, percent: 102 }
-}
-
-// Up to four trucks, which keep no rule, in stages of one or two.
-fn draw_case(project: Project, edit rng: random.Rng) -> LoadCase {
-  arrivals = List.filled_by(rng.between(1, 4), _ => drawn.placement(project, edit rng))
-  var stage_sizes = List<Size>()
-  while stage_sizes.last() != arrivals.size {
-    stage_sizes.push(min((stage_sizes.last() else 0) + rng.between(1, 2), arrivals.size))
-  }
-
-  LoadCase {
-    goals: project.sections.filter(_ => rng.chance(0.6)).map(section => section.id),
-    arrivals,
-    stage_sizes,
-  }
 }
 
 // Whether a percentage is this share, rounded up. The margin is for the model's own rounding.
@@ -87,11 +74,11 @@ fn is_rounded_up(percent: Int, share: F64) -> Bool {
 test "a stage's nearest limit is the one that the audit finds on its drive" {
   var rng = random.new(each(0..100))
   project = drawn.project(edit rng)
-  case = draw_case(project, edit rng)
+  case = drawn.load_case(project, edit rng)
   for stage, review in review_stages(Site(project), case) {
     var most = 0.0
-    for size in (case.stage_sizes[..stage].last() else 0) + 1..=case.stage_sizes[stage] {
-      most = max(most, audit.usage_of_drive(project, case.arrivals[..size]))
+    for trucks in audit.moments(project, case, stage) {
+      most = max(most, audit.usage(project, trucks, audit.checked_places(project)))
     }
 
     expect is_rounded_up(review.tightest.percent, most)
@@ -103,10 +90,10 @@ test "a parked stage is flagged just when some centimetre of the deck is beyond 
   var rng = random.new(1), flagged = 0, clear = 0
   for _ in 0..40 {
     project = Project { ..drawn.project(edit rng), sections: [] }
-    case = draw_case(project, edit rng)
+    case = drawn.load_case(project, edit rng)
     everywhere = List.filled_by(project.length() + 1, at => at)
     for stage, review in review_stages(Site(project), case) {
-      most = audit.usage(project, case.arrivals[..case.stage_sizes[stage]], everywhere)
+      most = audit.usage(project, audit.trucks_at(case, stage), everywhere)
       match review.unchecked {
         some(peak) => {
           expect most > 1.0 and is_rounded_up(peak.percent, most)
@@ -126,13 +113,14 @@ test "a parked stage is flagged just when some centimetre of the deck is beyond 
 test "a stage's rise is the most that it adds to one of its own case's targets" {
   var rng = random.new(each(0..100))
   project = drawn.project(edit rng)
-  case = draw_case(project, edit rng)
+  case = drawn.load_case(project, edit rng)
   for stage, review in review_stages(Site(project), case) {
     var most = 0.0
     for section in project.sections {
       if not case.goals.has(section.id) { continue }
-      (before, after) = (case.stage_sizes[..stage].last() else 0, case.stage_sizes[stage])
-      added = audit.bendings(project, case.arrivals[before..after], [section.at.units])[0]
+      (before, after) =
+        (case.readings[..stage].last()?.arrival else -1, case.readings[stage].arrival)
+      added = audit.bendings(project, case.arrivals[before + 1..=after], [section.at.units])[0]
       share = added / F64((section.target else continue) * 1000)
       most = max(most, if section.sense is :sagging { share } else { -share })
     }

@@ -1,4 +1,4 @@
-// Decides whether one more truck may drive on. The spec functions say what the engineer is
+// Decides whether one more truck may drive on, or halt. The spec functions say what the engineer is
 // promised, and are kept apart from the code that's proved to agree with them.
 import ./placement { Placement, bending_under, front_after }
 import ./project { Name, Sense }
@@ -62,6 +62,13 @@ pub spec fn may_drive_on(site: Site, parked: [Placement], next: Placement) -> Bo
     and every check in site.checks { keeps_limit(site, check, parked, next) }
 }
 
+// Whether `next` may stand here, leaving aside the bending on its way.
+pub spec fn may_park(site: Site, parked: [Placement], next: Placement) -> Bool {
+  has_room(site, parked, next)
+    and parked.size < Size.max_items()
+    and every check in site.checks { is_within(check, bending_under(check.line, parked + [next])) }
+}
+
 // Says why `next` can't join the trucks that are parked, or returns none if it can.
 pub fn refusal(site: Site, parked: [Placement], next: Placement) -> Refusal? {
   claim (result is none) == may_drive_on(site, parked, next)
@@ -70,6 +77,20 @@ pub fn refusal(site: Site, parked: [Placement], next: Placement) -> Refusal? {
   travels = sampling.travels(site, next.truck, next.end, next.travel(site.project.length()))
   for check in site.checks {
     if overload(site, check, parked, next, travels) is some(sense) {
+      return :overload(check.at(), sense)
+    }
+  }
+
+  none
+}
+
+pub fn refusal_to_park(site: Site, parked: [Placement], next: Placement) -> Refusal? {
+  claim (result is none) == may_park(site, parked, next)
+
+  if lack_of_room(site, parked, next) is some(reason) { return reason }
+  trucks = parked + [next]
+  for check in site.checks {
+    if exceeded(check, bending_under(check.line, trucks)) is some(sense) {
       return :overload(check.at(), sense)
     }
   }

@@ -1,10 +1,9 @@
 // Looks for a good arrangement by simulated annealing. It takes every change that lowers the cost,
 // and some that don't, fewer and fewer of them as it cools.
 import random
-import ../model/plan { stages_grow_to }
 import ./catalog { Catalog, Choice }
 import ./moves
-import ./rating { Goal, Rating, rate }
+import ./rating { Goal, Rating, rate, stages_grow_to }
 
 const rounds = 4
 const tries_a_round = 4000

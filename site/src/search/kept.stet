@@ -3,7 +3,7 @@
 // read.
 import ../model/pinning
 import ../model/placement { Placement }
-import ../model/plan { LoadCase, Plan, stages_grow_to }
+import ../model/plan { LoadCase, Plan, Position }
 import ../model/project { KeptCase, Project }
 import ../model/site { Site }
 import ./pins
@@ -13,7 +13,7 @@ pub fn keep(cases: [LoadCase]) -> List<KeptCase> {
   cases.map(case => KeptCase {
     goals: case.goals,
     arrivals: case.arrivals.map(parked => pinning.pin_for(case.goals[0], parked)),
-    stage_sizes: case.stage_sizes,
+    stage_sizes: case.readings.map(at => at.arrival + 1),
   })
 }
 
@@ -36,10 +36,7 @@ fn load_case(project: Project, kept: KeptCase) -> LoadCase? {
   has_goals = kept.goals.all(
     id => project.sections.any(section => section.id == id and section.target is not none)
   )
-  if kept.goals.is_empty() or not has_goals or not is_staged(kept.stage_sizes, kept.arrivals.size) {
-    return none
-  }
-
+  if kept.goals.is_empty() or not has_goals { return none }
   var arrivals = List<Placement>()
   for place in kept.arrivals {
     if place.section != kept.goals[0] { return none }
@@ -48,18 +45,14 @@ fn load_case(project: Project, kept: KeptCase) -> LoadCase? {
     )
   }
 
-  LoadCase { goals: kept.goals, arrivals, stage_sizes: kept.stage_sizes }
-}
-
-// Every stage adds a truck, and the last has them all.
-fn is_staged(sizes: [Size], trucks: Size) -> Bool {
-  claim result == (trucks > 0 and stages_grow_to(sizes, trucks))
-
-  var before = 0
-  for size in sizes {
-    if size <= before { return false }
-    before = size
+  var readings = List<Position>()
+  for size in kept.stage_sizes {
+    readings.push(Position {
+      arrival: try Size.of(size - 1),
+      front: (try arrivals.get(size - 1)).front,
+    })
   }
 
-  before == trucks and trucks > 0
+  case = LoadCase { goals: kept.goals, arrivals, readings }
+  if case.is_staged() { case } else { none }
 }

@@ -1,13 +1,9 @@
-import ../model/fixtures { from_left, roller, span }
+import ../model/fixtures { from_left, roller, span, staged }
 import ../model/project { Pin, Section }
 import ./pins { BrokenPin }
 
 fn two_stages() -> LoadCase {
-  LoadCase {
-    goals: [1],
-    arrivals: [from_left(roller(1), 1000), from_left(roller(2), 500)],
-    stage_sizes: [1, 2],
-  }
+  staged([from_left(roller(1), 1000), from_left(roller(2), 500)], [1, 2], goals: [1])
 }
 
 fn kept_project() -> Project {

@@ -1,5 +1,4 @@
 // How good an arrangement of trucks is, and how it divides into stages.
-import ../model/plan { stages_grow_to }
 import ../model/project { Id, Section }
 import ../model/site { Site, per_kilo }
 import ./catalog { Catalog, Choice }
@@ -25,6 +24,13 @@ pub data Rating {
   stage_sizes: List<Size>,
   jumps: F64,
   driving: F64,
+}
+
+// Every stage adds a truck, and the last has them all.
+pub spec fn stages_grow_to(sizes: [Size], trucks: Int) -> Bool {
+  (every stage, size in sizes {
+    size > 0 and every earlier in 0..stage { sizes[earlier] < size }
+  }) and (sizes.last() else 0) == trucks
 }
 
 pub fn rate(catalog: Catalog, goals: [Goal], choices: [Choice]) -> Rating {

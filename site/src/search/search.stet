@@ -2,7 +2,7 @@
 // merged wherever one can do the work of both in fewer stages. The same project always gives the
 // same plan.
 import random
-import ../model/plan { LoadCase, Plan }
+import ../model/plan { LoadCase, Plan, Position }
 import ../model/project { Id, Project, Truck }
 import ../model/site { Site }
 import ./anneal { Draft, anneal }
@@ -108,10 +108,14 @@ fn does_the_work_of(both: Draft, host: Draft, guest: Draft) -> Bool {
 
 fn Search.add_to_plan(edit self, section: Id) {
   draft = @drafts[@draft_for(section) else return]
+  arrivals = draft.choices.map(choice => @catalog.placement(choice))
   case = LoadCase {
     goals: draft.goals.map(goal => goal.section),
-    arrivals: draft.choices.map(choice => @catalog.placement(choice)),
-    stage_sizes: draft.rating.stage_sizes,
+    arrivals,
+    readings: draft.rating.stage_sizes.map(size => Position {
+      arrival: size - 1,
+      front: arrivals[size - 1].front,
+    }),
   }
 
   @proposal.plan.add(case) catch _ { panic("the search proposed a load case that breaks a rule") }

@@ -2,7 +2,7 @@ import ../model/audit
 import ../model/drawn
 import ../model/editing
 import ../model/examples { Example }
-import ../model/fixtures { from_left, roller, span, van }
+import ../model/fixtures { from_left, roller, span, staged, van }
 import ../model/outcome { Target }
 import ../model/pinning
 import ../model/project { Block, FrontPosition, Pin, Section, Span }
@@ -13,7 +13,7 @@ fn percents(plan: Plan) -> List<Int> {
   targets.map(target => target.outcome(plan.cases).percent)
 }
 
-fn stage_count(plan: Plan) -> Int { plan.cases.sum(case => case.stage_sizes.size) }
+fn stage_count(plan: Plan) -> Int { plan.cases.sum(case => case.readings.size) }
 
 // Each roller can bend the middle of this span by at most 500 kN·m.
 fn simple_span(target: project.Bending, limit: project.Bending = 9000) -> Project {
@@ -233,7 +233,7 @@ test "on any bridge, each pin is kept or reported, and the last stage has every 
   var rng = random.new(each(0..60))
   project = draw_project(edit rng)
   proposal = propose(project)
-  for case in proposal.plan.cases { expect case.stage_sizes.last() == case.arrivals.size }
+  for case in proposal.plan.cases { expect case.stage(case.readings.size - 1) == case.arrivals }
 
   for each_pin in project.pins {
     case = proposal.plan.cases.first_where(case => case.goals[0] == each_pin.section)
@@ -250,8 +250,8 @@ test "on any bridge, each pin is kept or reported, and the last stage has every 
 fn audited_percents(project: Project, section: Section, cases: [LoadCase]) -> List<List<F64>> {
   target = F64(section.target else panic("it has a target"))
     * if section.sense is :sagging { 10.0 } else { -10.0 }
-  cases.map(case => case.stage_sizes.map(size => {
-    audit.bendings(project, case.arrivals[..size], [section.at.units])[0] / target
+  cases.map(case => List.filled_by(case.readings.size, stage => {
+    audit.bendings(project, audit.trucks_at(case, stage), [section.at.units])[0] / target
   }))
 }
 
@@ -259,8 +259,10 @@ fn expect_to_pass_audit(project: Project, plan: Plan) {
   expect plan.site.project == project
   for case in plan.cases {
     expect audit.faults(project, case.arrivals) == []
-    expect case.stage_sizes.last() == case.arrivals.size
-    for stage, size in case.stage_sizes { expect size > (case.stage_sizes[..stage].max() else 0) }
+    expect audit.trucks_at(case, case.readings.size - 1) == case.arrivals
+    turns =
+      case.readings.map(at => (at.arrival, case.arrivals[at.arrival].end.direction * at.front))
+    for stage in 1..turns.size { expect turns[stage - 1] < turns[stage] }
   }
 
   for section in project.sections {
@@ -286,8 +288,8 @@ test "on any bridge, the plan passes the audit of its limits, spacing and percen
     plan = propose(project).plan
     expect_to_pass_audit(project, plan)
     at_a_limit += plan.cases.count(
-      case => case.stage_sizes.any(
-        size => audit.usage_of_drive(project, case.arrivals[..size]) > 0.99
+      case => case.readings.any(
+        at => audit.usage_of_drive(project, case.arrivals[..=at.arrival]) > 0.99
       )
     )
     merged += plan.cases.count(case => case.goals.size > 1)
@@ -334,7 +336,7 @@ fn best_of_one_truck(project: Project) -> Int {
   for route, way in catalog.routes {
     for stop in 0..way.stops.size {
       alone = catalog.placement(catalog.choose(route, stop, 0))
-      case = LoadCase { goals: [], arrivals: [alone], stage_sizes: [1] }
+      case = staged([alone], [1])
       percent = target.outcome([case]).percent
       if percent > best and plan.first_refused(site, case.arrivals) is none { best = percent }
     }

@@ -69,7 +69,7 @@ view CaseSheet(index: Size, case: LoadCase, stages: List<StageReview>) {
       project={@project}
       chart={Chart { scale, axis: Axis(200.0, @project, stages) }}
       trucks={case.arrivals}
-      earlier={case.stages_before(case.stage_sizes.size - 1)}
+      earlier={case.stages_before(case.readings.size - 1)}
       swings={[]}
     />
     <Block listing={sheet_listings.moves(index, case, stages)}/>

@@ -65,8 +65,8 @@ pub fn trucks(project: Project) -> Listing {
 pub fn moves(index: Size, case: LoadCase, stages: [StageReview]) -> Listing {
   var rows = List<List<Text>>()
   for arrival, parked in case.arrivals {
-    stage = case.stage_of(arrival)
-    is_hold = case.stage_sizes.has(arrival + 1)
+    stage = case.stage_of(case.final_place(arrival))
+    is_hold = case.readings.has(case.final_place(arrival))
     rows.push([
       wording.stage_number(index, stage),
       "{parked.truck.name}",

@@ -23,12 +23,20 @@ pub live position = min(@chosen_frame else @film.size, @film.size - 1)
 pub live frame = @film.get(@position)
 
 pub live trucks = if @case is some(case) and @frame is some(frame) {
-  frame.trucks(case)
+  case.trucks_at(frame.at)
 } else {
   []
 }
 
-pub live moving_truck = if @case is some(case) { @frame?.moving_truck(case) } else { none }
+// The truck that's short of its final place, whether it's driving or has halted.
+pub live moving_truck: Id? = if @case is some(case)
+    and @frame is some(frame)
+    and not case.is_final(frame.at) {
+  case.arrivals[frame.at.arrival].truck.id
+} else {
+  none
+}
+
 pub live stage = @frame?.stage else 0
 pub live review = planner.reviews.get(@case_index)?.get(@stage)
 pub live earlier_stages = @case.map(shown => shown.stages_before(@stage)) else []
@@ -57,7 +65,7 @@ pub fn toggle_playing() {
 
 // How long it takes to get to the next frame. They're unevenly spaced, and a truck keeps one speed.
 fn time_to_next_ms() -> F64 {
-  (here, next) = (@film[@position], @film[@position + 1])
+  (here, next) = (@film[@position].at, @film[@position + 1].at)
   distance = if here.arrival == next.arrival { (next.front - here.front).abs() } else { 0 }
   crossing_time_ms * F64(distance) / F64(planner.site.project.length())
 }

@@ -13,7 +13,7 @@ pub fn words(label: Str) -> Heading { Heading { label } }
 pub fn number(label: Str) -> Heading { Heading { label, is_number: true } }
 
 pub fn predictions(project: Project, index: Size, case: LoadCase) -> Listing {
-  stages = List.filled_by(case.stage_sizes.size, stage => stage)
+  stages = List.filled_by(case.readings.size, stage => stage)
   var rows = List<List<Text>>()
   for at, section in project.sections {
     line = Influence(project.spans, section.at.units)

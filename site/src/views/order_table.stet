@@ -29,7 +29,7 @@ pub view OrderTable(case: LoadCase) {
   live rows = List.filled_by(case.arrivals.size, arrival => Row {
     arrival,
     truck: case.arrivals[arrival].truck.id,
-    stage: wording.stage_number(playback.case_index, case.stage_of(arrival)),
+    stage: wording.stage_number(playback.case_index, case.stage_of(case.final_place(arrival))),
   })
 
   live table = data_table.table(@rows, row => "{row.truck}", columns)

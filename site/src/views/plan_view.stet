@@ -101,7 +101,7 @@ view CaseTabs() {
 fn headline() -> Text {
   if planner.is_searching { return "Searching…" }
   if planner.cases.is_empty() { return "No plan yet" }
-  stages = planner.cases.sum(case => case.stage_sizes.size).with_noun("stage", "stages")
+  stages = planner.cases.sum(case => case.readings.size).with_noun("stage", "stages")
   "{stages} in {planner.cases.size.with_noun("load case", "load cases")}"
 }
 

@@ -16,7 +16,7 @@ pub view StageBar(case: LoadCase) {
       }
     </button>
     <div class="stages" role="group" aria-label="Stages">
-      for stage in 0..case.stage_sizes.size {
+      for stage in 0..case.readings.size {
         number = wording.stage_number(playback.case_index, stage)
         <button
           aria-label="Stage {number}"
@@ -52,5 +52,5 @@ fn moment(case: LoadCase) -> Text {
   frame = playback.frame else return ""
   number = wording.stage_number(playback.case_index, frame.stage)
   if frame.is_reading { return "Stage {number}: hold for readings" }
-  "Stage {number}: {case.arrivals[frame.arrival].truck.name} driving on, at {wording.metres(frame.front)}"
+  "Stage {number}: {case.arrivals[frame.at.arrival].truck.name} driving on, at {wording.metres(frame.at.front)}"
 }
