@@ -118,11 +118,9 @@ test "each section's bending is predicted for each stage" {
 
 test "a truck that's more than the preferred rise is pointed out" {
   expect open_project(pinned_span()).count(css(".cautions li")) == 0
-  expect open_project(project.Project { ..pinned_span(), stage_rise: 44 })
+  expect open_project(project.Project { ..pinned_span(), stage_rise: 55 })
       .texts(css(".cautions li"))
-    == [
-      "Stage 1.2 adds 45% of a target with one truck, which is more than the 44% that you prefer.",
-    ]
+    == ["Stage 1.1 rises by 56% at Middle, which is more than the 55% that you prefer."]
 }
 
 test "a peak beyond the limit between checked sections is pointed out" {

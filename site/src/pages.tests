@@ -25,12 +25,12 @@ pub fn pin(truck: Id, front: FrontPosition, lane: Lane = 0) -> Pin {
 }
 
 // The pins leave the search no choice but their order, which the lane settles: T1 gives 300 kN·m at
-// the middle, T2 gives 400 and T3 gives 200.
+// the middle, T2 gives 400 and T3 gives 200. The rise allows for T1's 500 as it passes.
 pub fn pinned_span(target: Bending = 900) -> Project {
   Project {
     ..simple_span(target: target),
     pins: [pin(1, 14), pin(2, 8), pin(3, 4)],
-    stage_rise: 50,
+    stage_rise: 60,
   }
 }
 

@@ -122,6 +122,36 @@ pub fn moments(project: Project, case: LoadCase, stage: Size) -> List<List<Place
   found
 }
 
+// For each stage of each case, its rise at each section, where 1 is the whole target. That's 0 if
+// the section has no target, or stays below its level read.
+pub fn rises(project: Project, cases: [LoadCase]) -> List<List<List<F64>>> {
+  var levels = project.sections.map(_ => 0.0)
+  cases.map(case => List.filled_by(case.readings.size, stage => {
+    var found = project.sections.map(_ => 0.0)
+    for trucks in moments(project, case, stage) {
+      for index, share in shares(project, trucks) {
+        found[index] = max(found[index], share - levels[index])
+      }
+    }
+
+    for index, share in shares(project, trucks_at(case, stage)) {
+      levels[index] = max(levels[index], share)
+    }
+
+    found
+  }))
+}
+
+// How much of each section's target these trucks give it.
+fn shares(project: Project, trucks: [Placement]) -> List<F64> {
+  all = bendings(project, trucks, project.sections.map(section => section.at.units))
+  List.filled_by(all.size, index => {
+    section = project.sections[index]
+    share = all[index] / (1000.0 * F64(section.target else return 0.0))
+    if section.sense is :sagging { share } else { -share }
+  })
+}
+
 fn has_a_way_on(project: Project, next: Placement) -> Bool {
   length = supports(project.spans)[project.spans.size]
   project.trucks.has(next.truck)

@@ -33,7 +33,7 @@ pub data Outcome { bending: Int, best: StageIndex?, percent: Int }
 
 pub fn Outcome.is_reached(self) -> Bool { @percent >= 100 }
 
-fn Target.bending_at(self, case: LoadCase, stage: Size) -> Int {
+pub fn Target.bending_at(self, case: LoadCase, stage: Size) -> Int {
   // `outcome` and its claims both use this, so it says separately what it has to be.
   claim result * @sense.sign == bending_under(@line, case.trucks_at(case.readings[stage]))
 

@@ -1,10 +1,11 @@
 // What each stage of a load case does to the deck, for the drawing and the field sheet.
 import ./beam { Influence }
+import ./rise { Rise }
 import ./placement { Placement, bending_under }
 import ./plan { LoadCase, Position }
 import ./project { Project, Sense, support_at }
 import ./rules
-import ./site { Check, Site, check_at, per_kilo }
+import ./site { Check, Site, check_at }
 import ./timeline
 
 // The extremes of bending at a check while a stage's trucks drive on and park, in N·m.
@@ -14,9 +15,9 @@ pub data Swing { at: Int, lowest: Int, highest: Int }
 pub data Usage { at: Int, sense: Sense, percent: Int }
 
 // `tightest` is the nearest that a checked section comes to a limit, and `unchecked` is the worst
-// place between them that's beyond one once the trucks have parked. `rise` is the most that the
-// stage adds to any of its case's goals, as a percentage that's rounded up.
-pub data StageReview { swings: List<Swing>, tightest: Usage, unchecked: Usage?, rise: Int }
+// place between them that's beyond one once the trucks have parked. `rise` is at the target's
+// section where the stage is steepest.
+pub data StageReview { swings: List<Swing>, tightest: Usage, unchecked: Usage?, rise: Rise? }
 
 pub fn Usage.new(check: Check, bending: Int) -> Usage {
   claim result.at == check.line.section and (result.sense is :hogging) == (bending < 0)
@@ -34,8 +35,10 @@ pub fn Usage.new(check: Check, bending: Int) -> Usage {
   Usage { at: check.at(), sense, percent: (bending.abs() * 100).ceil_div(check.limit(sense)) }
 }
 
-pub fn review_stages(site: Site, case: LoadCase) -> List<StageReview> {
+// `earlier` are the cases that come before this one.
+pub fn review_stages(site: Site, earlier: [LoadCase], case: LoadCase) -> List<StageReview> {
   film = timeline.frames(site, case)
+  rises = rise.steepest(site.project, earlier, case, film)
   List.filled_by(case.readings.size, stage => {
     // A stage starts from the reading before it.
     drive = case.readings[max(stage - 1, 0)..stage]
@@ -45,7 +48,7 @@ pub fn review_stages(site: Site, case: LoadCase) -> List<StageReview> {
       swings,
       tightest: tightest(site, swings),
       unchecked: worst_unchecked(site.project, case.stage(stage)),
-      rise: rise(site.project, case, stage),
+      rise: rises[stage],
     }
   })
 }
@@ -70,20 +73,6 @@ fn worst_unchecked(project: Project, trucks: [Placement]) -> Usage? {
   })
 
   beyond.max_by(usage => usage.percent)
-}
-
-fn rise(project: Project, case: LoadCase, stage: Size) -> Int {
-  var most = 0
-  for section in project.sections {
-    if not case.goals.has(section.id) { continue }
-    added = bending_under(Influence(project.spans, section.at.units), case.newcomers(stage))
-    most = max(
-      most,
-      (section.sense.sign * added * 100).ceil_div((section.target else continue) * per_kilo),
-    )
-  }
-
-  most
 }
 
 fn swing(check: Check, case: LoadCase, drive: [Position]) -> Swing {

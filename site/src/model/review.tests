@@ -7,7 +7,8 @@ import ./project { Section }
 test "a stage's review has the worst of its own trucks' drive, on top of those before" {
   site = Site(Project { name: "Test", spans: [span(20, limit: 900)] })
   arrivals: List<placement.Placement> = [from_left(roller(1), 1600), from_left(roller(2), 200)]
-  [first, second] = review_stages(site, staged(arrivals, [1, 2])) else panic("there are two stages")
+  [first, second] =
+    review_stages(site, [], staged(arrivals, [1, 2])) else panic("there are two stages")
 
   // The first truck passes the middle, where it gives 500 kN·m, and then leaves 200 there.
   expect first.swings[5] == Swing { at: 1000, lowest: 0, highest: 500_000 }
@@ -19,14 +20,15 @@ test "a stage's review has the worst of its own trucks' drive, on top of those b
 test "a stage that follows a halt ranges from there, and not from the deck without that truck" {
   site = Site(Project { name: "Test", spans: [span(20, limit: 900)] })
   case = read_at([from_left(roller(1), 1800)], [(0, 233), (0, 1300), (0, 1800)])
-  expect review_stages(site, case).map(stage => (stage.swings[5].lowest, stage.swings[5].highest))
+  expect review_stages(site, [], case)
+      .map(stage => (stage.swings[5].lowest, stage.swings[5].highest))
     == [(0, 116_500), (116_500, 500_000), (100_000, 350_000)]
 }
 
 test "hogging is measured against its own limit" {
   spans: List<project.Span> = [project.Span { ..span(20), hogging_limit: 200 }, span(20)]
   case = staged([from_left(roller(1), 1000)], [1])
-  expect review_stages(Site(Project { name: "Test", spans }), case)[0].tightest
+  expect review_stages(Site(Project { name: "Test", spans }), [], case)[0].tightest
     == Usage { at: 2000, sense: :hogging, percent: 94 }
 }
 
@@ -42,8 +44,8 @@ test "a peak between two tenth points is found, and a stage's rise is its own tr
   site = Site(Project { name: "Test", spans: [span(20, limit: 460)], sections })
   case = staged([from_left(roller(1), 100), from_left(roller(2), 901)], [1, 2], goals: [1])
 
-  stages = review_stages(site, case)
-  expect stages.map(stage => stage.rise) == [5, 46]
+  stages = review_stages(site, [], case)
+  expect stages.map(stage => stage.rise?.percent()) == [5, 46]
 
   // Under T2, that's 495.1 kN·m from itself and 54.95 from T1.
   expect stages.map(stage => stage.unchecked)
@@ -63,7 +65,8 @@ test "a peak under a rear axle is found" {
   // 90 × 7 + 80 × 5 + 70 × 2, which leaves 1,216.4 kN·m. The tenth point at 8 m has 1,196.
   site = Site(Project { name: "Test", spans: [span(20, limit: 1200)] })
   case = staged([from_left(low_loader(1), 1950)], [1])
-  expect review_stages(site, case)[0].unchecked == Usage { at: 850, sense: :sagging, percent: 102 }
+  expect review_stages(site, [], case)[0].unchecked
+    == Usage { at: 850, sense: :sagging, percent: 102 }
 }
 
 // Whether a percentage is this share, rounded up. The margin is for the model's own rounding.
@@ -75,7 +78,7 @@ test "a stage's nearest limit is the one that the audit finds on its drive" {
   var rng = random.new(each(0..100))
   project = drawn.project(edit rng)
   case = drawn.load_case(project, edit rng)
-  for stage, review in review_stages(Site(project), case) {
+  for stage, review in review_stages(Site(project), [], case) {
     var most = 0.0
     for trucks in audit.moments(project, case, stage) {
       most = max(most, audit.usage(project, trucks, audit.checked_places(project)))
@@ -92,7 +95,7 @@ test "a parked stage is flagged just when some centimetre of the deck is beyond 
     project = Project { ..drawn.project(edit rng), sections: [] }
     case = drawn.load_case(project, edit rng)
     everywhere = List.filled_by(project.length() + 1, at => at)
-    for stage, review in review_stages(Site(project), case) {
+    for stage, review in review_stages(Site(project), [], case) {
       most = audit.usage(project, audit.trucks_at(case, stage), everywhere)
       match review.unchecked {
         some(peak) => {
@@ -110,21 +113,42 @@ test "a parked stage is flagged just when some centimetre of the deck is beyond 
   expect flagged >= 10 and clear >= 10
 }
 
-test "a stage's rise is the most that it adds to one of its own case's targets" {
+test "a stage's rise is the audit's steepest, at any target and after any cases" {
   var rng = random.new(each(0..100))
   project = drawn.project(edit rng)
-  case = drawn.load_case(project, edit rng)
-  for stage, review in review_stages(Site(project), case) {
-    var most = 0.0
-    for section in project.sections {
-      if not case.goals.has(section.id) { continue }
-      (before, after) =
-        (case.readings[..stage].last()?.arrival else -1, case.readings[stage].arrival)
-      added = audit.bendings(project, case.arrivals[before + 1..=after], [section.at.units])[0]
-      share = added / F64((section.target else continue) * 1000)
-      most = max(most, if section.sense is :sagging { share } else { -share })
+  cases = List.filled_by(2, _ => drawn.load_case(project, edit rng))
+  for index, audited in audit.rises(project, cases) {
+    for stage, review in review_stages(Site(project), cases[..index], cases[index]) {
+      most = audited[stage].max() else 0.0
+      expect is_rounded_up(review.rise?.percent() else 0, most)
+      if review.rise is some(rise) { expect audited[stage][rise.section] > most - 0.0002 }
     }
-
-    expect is_rounded_up(review.rise, most)
   }
+}
+
+fn rises(sections: List<Section>, earlier: [LoadCase], case: LoadCase) -> List<(project.Id, Int)?> {
+  site = Site(Project { name: "Test", spans: [span(20)], sections })
+  review_stages(site, earlier, case)
+    .map(stage => stage.rise.map(rise => (rise.section, rise.percent())))
+}
+
+const middle = Section { id: 1, name: "Middle", at: 10, target: 500 }
+
+test "a rise counts a place that's passed, though only a reading raises the level" {
+  case = read_at([from_left(roller(1), 1800)], [(0, 750), (0, 1600), (0, 1800)])
+  expect rises([middle], [], case) == [(1, 75), (1, 25), none]
+  expect rises([middle], [case], case) == [none, (1, 25), none]
+}
+
+test "a rise is in its target's sense, and a section with no target has none" {
+  sections: List<Section> = [
+    Section { ..middle, sense: :hogging },
+    Section { id: 2, name: "B", at: 5 },
+  ]
+  expect rises(sections, [], staged([from_left(roller(1), 1000)], [1])) == [none]
+}
+
+test "the steepest section is named, though another's rise is rounded to the same" {
+  sections: List<Section> = [Section { ..middle, target: 501 }, Section { ..middle, id: 2 }]
+  expect rises(sections, [], staged([from_left(roller(1), 1000)], [1])) == [(2, 100)]
 }

@@ -206,14 +206,14 @@ const general_notes: List<Text> = [
 const peak_caution = "Stage 1.1 reaches 102% of the sagging limit at 9.00 m, which is between checked sections. Add a section there, or lower the span's limit."
 
 const rise_caution =
-  "Stage 2.1 adds 107% of a target with one truck, which is more than the 102% that you prefer."
+  "Stage 1.1 rises by 107% at Fifth, which is more than the 102% that you prefer."
 
 test "the sheet has its unused pins and each case's cautions, on the screen and on paper" {
   tab = open_with_warnings()
   if each(false, true) { tab.set_printing(true) }
   expect tab.texts(css(".sheet > .notes li")) == general_notes
-  expect tab.texts(css(".case:nth-of-type(1) .notes li")) == [peak_caution]
-  expect tab.texts(css(".case:nth-of-type(2) .notes li")) == [rise_caution]
+  expect tab.texts(css(".case:nth-of-type(1) .notes li")) == [rise_caution, peak_caution]
+  expect tab.texts(css(".case:nth-of-type(2) .notes li")) == []
   for note in general_notes + [peak_caution, rise_caution, disclaimer, "Draft"] {
     expect tab.is_visible(note)
   }
@@ -245,7 +245,7 @@ test "the CSV file has every table of every case" {
 }
 
 test "the CSV file ends with the notes, the unused pins and the cautions" {
-  notes = general_notes + [peak_caution, rise_caution, disclaimer]
+  notes = general_notes + [rise_caution, peak_caution, disclaimer]
   lines = download(open_with_warnings())
   expect lines[lines.size - notes.size..] == notes
 }

@@ -14,7 +14,10 @@ pub var percent_done: Int? = 0
 pub live site = @proposal.plan.site
 pub live cases = @proposal.plan.cases
 pub live broken_pins = @proposal.broken_pins
-pub live reviews = @cases.map(case => review.review_stages(@site, case))
+
+pub live reviews =
+  List.filled_by(@cases.size, index => review.review_stages(@site, @cases[..index], @cases[index]))
+
 pub live is_searching = @percent_done is not none or @site.project != workspace.project
 
 // The last plan can be steered during a search, unless it's for another bridge, fleet or target.

@@ -35,9 +35,9 @@ pub fn cautions(project: Project, index: Size, stages: [StageReview]) -> List<Te
   var found = List<Text>()
   for stage, review in stages {
     name = "Stage {wording.stage_number(index, stage)}"
-    if review.rise > project.stage_rise {
+    if review.rise is some(rise) and rise.percent() > project.stage_rise {
       found.push(
-        "{name} adds {review.rise}% of a target with one truck, which is more than the {project.stage_rise}% that you prefer."
+        "{name} rises by {wording.rise(project, rise)}, which is more than the {project.stage_rise}% that you prefer."
       )
     }
 

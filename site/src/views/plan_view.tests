@@ -48,10 +48,12 @@ test "the second case has its own stages, order and predictions" {
 }
 
 test "the second case has its own cautions, and a rise of just what's preferred isn't one" {
-  tab = open_second_case()
-  expect tab.texts(css(".cautions li")) == [
-    "Stage 2.1 adds 80% of a target with one truck, which is more than the 50% that you prefer.",
-  ]
+  // The first case has read 375 kN·m at the pier, and the second goes on to 487.5.
+  caution = "Stage 2.2 rises by 30% at Pier, which is more than the 29% that you prefer."
+  stage_rise = each(29, 30)
+  tab = open_project(Project { ..west_and_pier(), stage_rise })
+  tab.click("Case 2: Pier")
+  expect tab.texts(css(".cautions li")) == if stage_rise == 29 { [caution] } else { [] }
 }
 
 test "a stage of the second case has its own bending and its own margin" {

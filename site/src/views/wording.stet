@@ -4,6 +4,7 @@ import ../model/placement { Placement }
 import ../model/plan { LoadCase }
 import ../model/project { Id, Metres, Project, Section }
 import ../model/review { Usage }
+import ../model/rise { Rise }
 import ../model/rules { Refusal }
 import ../model/site { check_at, per_kilo }
 import ../search/pins { BrokenPin }
@@ -28,6 +29,10 @@ pub fn truck_names(trucks: [Placement]) -> Text {
 
 pub fn usage(used: Usage) -> Text {
   "{used.percent}% of the {used.sense.name} limit at {metres(used.at)}"
+}
+
+pub fn rise(project: Project, steepest: Rise?) -> Text {
+  steepest.map(most => "{most.percent()}% at {section_name(project, most.section)}") else "0%"
 }
 
 pub fn verdict(section: Section, outcome: Outcome, deck_length: Int) -> Text {
