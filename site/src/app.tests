@@ -2,7 +2,7 @@ import test_tabs { becomes_true, css, open_tab, wait }
 import ./model/fixtures { roller }
 import ./model/project
 import ./pages {
-  drawing_width, finish_search, open_project, pin, pinned_span, simple_span, two_cases,
+  drawing_width, finish_search, open_project, pin, pinned_span, simple_span, two_cases, with_halts,
 }
 
 with test_tabs
@@ -84,6 +84,29 @@ test "Play starts from an empty deck, holds at each stage, and stops at the end"
 
   wait(1s)
   expect tab.is_visible("Play") and tab.texts(css(".diagram .figure")) == ["900"]
+}
+
+test "a stage that ends at a halt is drawn and predicted with its truck there" {
+  tab = open_project(with_halts())
+  expect tab.texts(css(".stages small"))
+    == ["+ T1 halts at 3.33 m", "T1 halts at 8.00 m", "T1 parks + T2 halts at 17.00 m", "T2 parks"]
+  expect tab.texts(css(".predictions td")) == ["A: Middle", "1,000", "83", "400", "675", "1,175"]
+  tab.click("Stage 1.3")
+  expect tab.is_visible(css("[aria-label='T2 in lane 2 from the right, front axle at 17.00 m']"))
+  expect tab.texts(css(".diagram .figure, .moment"))
+    == ["675", "Stage 1.3: hold for readings, with T2 halted at 17.00 m"]
+}
+
+test "the slider and Play stop at a halt that isn't at a step" {
+  at_the_halt = "Stage 1.1: hold for readings, with T1 halted at 3.33 m"
+  tab = open_project(with_halts())
+  tab.type("Sampled position", "7")
+  expect tab.texts(css(".diagram .figure, .moment")) == ["83", at_the_halt]
+  tab.type("Sampled position", "0")
+  tab.click("Play")
+  expect becomes_true(2s, () => tab.is_visible(at_the_halt))
+  wait(800ms)
+  expect tab.is_visible(at_the_halt)
 }
 
 test "choosing a stage stops the playing" {

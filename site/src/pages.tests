@@ -1,8 +1,10 @@
 // What the page's tests share.
 import json
 import test_tabs { BrowserTab, becomes_true, css, open_blank_tab }
-import ./model/fixtures { roller, span }
-import ./model/project { Bending, FrontPosition, Id, Lane, Pin, Project, Section }
+import ./model/fixtures { roller, span, van }
+import ./model/project {
+  Bending, FrontPosition, Id, KeptCase, KeptHalt, Lane, Pin, Project, Section,
+}
 
 // A 20 m span, on which each of these 100 kN point loads bends the middle by 50 kN·m for every
 // metre that it stands from the nearer abutment.
@@ -84,4 +86,20 @@ pub fn two_cases() -> Project {
 pub fn drawing_width(tab: BrowserTab) -> Int {
   view_box = tab.attribute(css(".deck"), "viewBox") else panic("there's no deck")
   view_box.split(' ').list()[2].to_int() else panic("its width isn't whole")
+}
+
+// T1 halts twice, and the stage in which it parks ends at T2's halt. The middle reads 83.25, 400,
+// 675 and 1,175 kN·m.
+pub fn with_halts() -> Project {
+  arrivals: List<Pin> = [pin(1, 12), Pin { ..pin(2, 9, lane: 1), end: :right }]
+  halts: List<KeptHalt> = [
+    KeptHalt { truck: 1, front: 3.33 },
+    KeptHalt { truck: 1, front: 8 },
+    KeptHalt { truck: 2, front: 17 },
+  ]
+  Project {
+    ..simple_span(target: 1000),
+    trucks: [van(1), van(2)],
+    kept: [KeptCase { goals: [1], arrivals, stage_sizes: [2], halts }],
+  }
 }

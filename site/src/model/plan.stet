@@ -37,6 +37,14 @@ pub fn LoadCase.halts(self, arrival: Size) -> List<Position> {
   @readings.filter(reading => reading.arrival == arrival and not @is_final(reading))
 }
 
+// Each halt and final place, in order.
+pub fn LoadCase.stops(self) -> List<Position> {
+  var found = List<Position>()
+  for arrival in 0..@arrivals.size { found += @halts(arrival) + [@final_place(arrival)] }
+
+  found
+}
+
 // Every stage adds a truck or moves one forward, and the last has them all in their final places.
 pub fn LoadCase.is_staged(self) -> Bool {
   if @arrivals.is_empty() or @readings.last() != @final_place(@arrivals.size - 1) { return false }

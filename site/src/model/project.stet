@@ -92,8 +92,17 @@ pub data Block is Json {
 // Holds a truck in one place, in the load case for the section that has this id.
 pub data Pin is Json { section: Id, truck: Id, lane: Lane, end: End, front: FrontPosition }
 
-// A load case that's to stay as it is, with each truck's place in the form of a pin.
-pub data KeptCase is Json { goals: List<Id>, arrivals: List<Pin>, stage_sizes: List<Size> }
+pub data KeptHalt is Json { truck: Id, front: FrontPosition }
+
+// A load case that's to stay as it is, with each truck's final place in the form of a pin.
+// `stage_sizes` has the number of trucks at each reading that isn't a halt. `halts` is none if it
+// was saved before there were any.
+pub data KeptCase is Json {
+  goals: List<Id>,
+  arrivals: List<Pin>,
+  stage_sizes: List<Size>,
+  halts: List<KeptHalt>? = none,
+}
 
 pub data Project {
   name: Name,

@@ -4,7 +4,7 @@
 import ../model/pinning
 import ../model/placement { Placement }
 import ../model/plan { LoadCase, Plan, Position }
-import ../model/project { KeptCase, Project }
+import ../model/project { KeptCase, KeptHalt, Metres, Project }
 import ../model/site { Site }
 import ./pins
 import ./search { Proposal }
@@ -13,7 +13,11 @@ pub fn keep(cases: [LoadCase]) -> List<KeptCase> {
   cases.map(case => KeptCase {
     goals: case.goals,
     arrivals: case.arrivals.map(parked => pinning.pin_for(case.goals[0], parked)),
-    stage_sizes: case.readings.map(at => at.arrival + 1),
+    stage_sizes: case.readings.filter(at => case.is_final(at)).map(at => at.arrival + 1),
+    halts: case.readings.filter(at => not case.is_final(at)).map(at => KeptHalt {
+      truck: case.arrivals[at.arrival].truck.id,
+      front: Metres.units(at.front),
+    }),
   })
 }
 
@@ -53,6 +57,12 @@ fn load_case(project: Project, kept: KeptCase) -> LoadCase? {
     })
   }
 
+  for halt in kept.halts else [] {
+    arrival = try arrivals.find_where(parked => parked.truck.id == halt.truck)
+    readings.push(Position { arrival, front: halt.front.units })
+  }
+
+  readings.sort_by(at => (at.arrival, arrivals[at.arrival].end.direction * at.front))
   case = LoadCase { goals: kept.goals, arrivals, readings }
   if case.is_staged() { case } else { none }
 }

@@ -1,5 +1,5 @@
-import ../model/fixtures { from_left, roller, span, staged }
-import ../model/project { Pin, Section }
+import ../model/fixtures { from_left, from_right, read_at, roller, span, staged }
+import ../model/project { Block, Pin, Section }
 import ./pins { BrokenPin }
 
 fn two_stages() -> LoadCase {
@@ -18,6 +18,27 @@ fn kept_project() -> Project {
 
 test "a kept plan comes back as it was" {
   expect restore(Site(kept_project()))?.plan.cases == [two_stages()]
+}
+
+test "so do its halts, from either end" {
+  arrivals: List<Placement> = [from_left(roller(1), 1000), from_right(roller(2), 1500)]
+  case =
+    read_at(arrivals, [(0, 233), (0, 500), (0, 1000), (1, 1901), (1, 1700), (1, 1500)], goals: [1])
+  expect restore(Site(Project { ..kept_project(), kept: keep([case]) }))?.plan.cases == [case]
+}
+
+test "a kept plan whose halt breaks a rule is thrown away" {
+  sound = Project { ..kept_project(), blocks: [Block { id: 1, from: 2, to: 3 }] }
+  halt = each(
+    KeptHalt { truck: 1, front: 1.99 },
+    KeptHalt { truck: 1, front: 2 },
+    KeptHalt { truck: 1, front: 0 },
+    KeptHalt { truck: 1, front: 10 },
+    KeptHalt { truck: 2, front: 6 },
+    KeptHalt { truck: 3, front: 1 },
+  )
+  restored = restore(Site(Project { ..sound, kept: [KeptCase { ..sound.kept[0], halts: [halt] }] }))
+  expect (restored is none) == (halt.front != 1.99)
 }
 
 test "a kept plan that no longer fits its project is thrown away" {

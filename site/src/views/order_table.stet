@@ -1,4 +1,5 @@
-// The loading order of a case. Changing where a truck parks pins it there.
+// The loading order of a case, with a row for each halt and final place. Changing where a truck
+// parks pins it there.
 import fields
 import icons { Icon }
 import extra/data_table { column }
@@ -6,14 +7,16 @@ import ../drawing/truck_shape { paint }
 import ../model/pinning
 import ../model/placement { Placement }
 import ../model/plan { LoadCase }
-import ../model/project { FrontPosition, Metres }
+import ../model/project { FrontPosition, Metres, Truck }
 import ../state/pins
 import ../state/planner
 import ../state/playback
 import ./number_input { NumberInput }
+import ./text_table { one_page }
 import ./wording
 
-data Row { arrival: Size, truck: Size, stage: Text }
+// `id` follows the truck, so that its fields keep the focus through a search.
+data Row { id: Text, index: Size, stage: Text }
 Row is fields.Fields
 
 const columns: List<data_table.Column> = [
@@ -22,28 +25,41 @@ const columns: List<data_table.Column> = [
   column("end", "Drives on from", has_data: false),
   column("lane", "Lane", has_data: false),
   column("front", "Front axle (m)", has_data: false),
+  column("last", "Last axle (m)", has_data: false),
+  column("rise", "Steepest rise", has_data: false),
   column("pin", "Pin", has_data: false),
 ]
 
 pub view OrderTable(case: LoadCase) {
-  live rows = List.filled_by(case.arrivals.size, arrival => Row {
-    arrival,
-    truck: case.arrivals[arrival].truck.id,
-    stage: wording.stage_number(playback.case_index, case.stage_of(case.final_place(arrival))),
+  live stops = case.stops()
+  live rows = List.filled_by(@stops.size, index => {
+    at = @stops[index]
+    truck = case.arrivals[at.arrival].truck.id
+    Row {
+      id: if case.is_final(at) { "{truck}" } else { "{truck} at {at.front}" },
+      index,
+      stage: wording.stage_number(playback.case_index, case.stage_of(at)),
+    }
   })
 
-  live table = data_table.table(@rows, row => "{row.truck}", columns)
+  live table = data_table.table(@rows, row => row.id, columns, one_page)
   live spares = planner.site.project.trucks.filter(
     truck => not case.arrivals.any(parked => parked.truck.id == truck.id)
   )
 
   <data_table.Table table={@table} label="Loading order" class="order" cards={false}>
     view cell(row, field) {
-      parked = case.arrivals.get(row.arrival) else return
+      at = @stops.get(row.index) else return
       if field == "stage" {
         {row.stage}
+      } else if field == "rise" {
+        review = planner.reviews.get(playback.case_index)?.get(case.readings.find(at) else return)
+          else return
+        {wording.rise(planner.site.project, review.rise)}
+      } else if case.is_final(at) {
+        <OrderCell parked={pins.intended(case.latest(at))} field={field}/>
       } else {
-        <OrderCell parked={pins.intended(parked)} field={field}/>
+        <HaltCell halted={case.latest(at)} field={field}/>
       }
     }
   </data_table.Table>
@@ -61,14 +77,27 @@ pub view OrderTable(case: LoadCase) {
   </footer>
 }
 
+view TruckName(truck: Truck) {
+  <span class="truck-name"><span class="swatch paint-{paint(truck.id)}"></span>{truck.name}</span>
+}
+
+view HaltCell(halted: Placement, field: Str) {
+  match field {
+    "name" => <TruckName truck={halted.truck}/>
+    "end" => <span class="fixed">"The {halted.end.name}"</span>
+    "lane" => <span class="fixed">"{halted.lane + 1}"</span>
+    "front" => <span class="fixed front">"{Metres.units(halted.front)}"</span>
+    "last" => "{Metres.units(halted.last_axle())}"
+    else => <span class="badge halt">"Halt"</span>
+  }
+}
+
 view OrderCell(parked: Placement, field: Str) {
   name = parked.truck.name
   front: FrontPosition = Metres.units(parked.front)
 
   match field {
-    "name" => <span class="truck-name">
-      <span class="swatch paint-{paint(parked.truck.id)}"></span>{name}
-    </span>
+    "name" => <TruckName truck={parked.truck}/>
     "end" => <select
       aria-label="End for {name}"
       value={parked.end}
@@ -91,6 +120,7 @@ view OrderCell(parked: Placement, field: Str) {
       value={front}
       on.change={pins.pin(Placement { ..parked, front: value.units })}
     />
+    "last" => "{Metres.units(parked.last_axle())}"
     else => <button
       class="small pin"
       aria-label="Pin {name}"

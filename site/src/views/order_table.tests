@@ -3,6 +3,7 @@ import ../model/fixtures { span }
 import ../model/project { Pin, Project }
 import ../pages {
   enter, finish_search, open_project, pin, pinned_span, saved_project, simple_span, two_cases,
+  with_halts,
 }
 
 with test_tabs
@@ -13,6 +14,18 @@ test "the table lists the trucks in the order that they drive on" {
     == ["1.1", "T1", "1.1", "T2", "1.2", "T3"]
   expect ["T1", "T2", "T3"].map(name => tab.value("Front axle of {name}"))
     == ["14.00", "8.00", "4.00"]
+}
+
+test "a halt has a row with its axles and no field, and each reading has its rise" {
+  tab = open_project(with_halts())
+  expect tab.texts(css(".order tr:has(.halt) td")).chunks(8).map(row => row.join("|")) == [
+    "1.1|T1|The left|1|3.33|-0.67|9% at Middle|Halt",
+    "1.2|T1|The left|1|8.00|4.00|32% at Middle|Halt",
+    "1.3|T2|The right|2|17.00|21.00|28% at Middle|Halt",
+  ]
+  expect tab.count(css(".order tr:has(.halt) :is(input, select, button)")) == 0
+  expect tab.texts(css(".order tr:has(input) td:is(:nth-child(1), :nth-child(6), :nth-child(7))"))
+    == ["1.3", "8.00", "", "1.4", "13.00", "50% at Middle"]
 }
 
 test "typing a position pins the truck there, and the others make up the target" {

@@ -24,7 +24,7 @@ pub view StageBar(case: LoadCase) {
           on.click={playback.show_stage(playback.case_index, stage)}
         >
           <strong>{number}</strong>
-          <small>"+ {wording.truck_names(case.newcomers(stage))}"</small>
+          <small>{moves(case, stage)}</small>
         </button>
       }
     </div>
@@ -43,6 +43,20 @@ pub view StageBar(case: LoadCase) {
   </div>
 }
 
+// As in "T1 parks + T2, T3 halts at 2.50 m".
+fn moves(case: LoadCase, stage: Size) -> Text {
+  (at, newcomers) = (case.readings[stage], case.newcomers(stage))
+  var words = List<Text>()
+  if stage > 0 and not case.is_final(case.readings[stage - 1]) {
+    words.push(case.latest(case.readings[stage - 1]).truck.name)
+    if case.is_final(at) or not newcomers.is_empty() { words.push("parks") }
+  }
+
+  if not newcomers.is_empty() { words.push("+ {wording.truck_names(newcomers)}") }
+  if not case.is_final(at) { words.push("halts at {wording.metres(at.front)}") }
+  words.join(" ")
+}
+
 fn moment(case: LoadCase) -> Text {
   if gesture.dragged_truck is some(dragged) {
     return "Trying {dragged.truck.name} at {wording.metres(dragged.front)}: not checked yet"
@@ -51,6 +65,8 @@ fn moment(case: LoadCase) -> Text {
   if planner.is_searching { return "Not checked yet" }
   frame = playback.frame else return ""
   number = wording.stage_number(playback.case_index, frame.stage)
-  if frame.is_reading { return "Stage {number}: hold for readings" }
-  "Stage {number}: {case.arrivals[frame.at.arrival].truck.name} driving on, at {wording.metres(frame.at.front)}"
+  (name, place) = (case.arrivals[frame.at.arrival].truck.name, wording.metres(frame.at.front))
+  if not frame.is_reading { return "Stage {number}: {name} driving on, at {place}" }
+  if case.is_final(frame.at) { return "Stage {number}: hold for readings" }
+  "Stage {number}: hold for readings, with {name} halted at {place}"
 }
