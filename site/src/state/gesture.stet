@@ -14,9 +14,13 @@ pub const snap = 25
 // A place on the deck.
 pub data Spot { at: Int, lane: Lane }
 
+// A truck that the pointer is on, in its final place. If it's drawn at a halt, it can be clicked
+// but not dragged.
+pub data Grip { parked: Placement, is_halted: Bool }
+
 // `from` is where the pointer went down, and `truck` is the one that it went down on. A drag with
 // no truck marks out a block.
-data Drag { pointer: Int, from: Spot, to: Spot, truck: Placement? }
+data Drag { pointer: Int, from: Spot, to: Spot, truck: Grip? }
 
 var drag: Drag? = none
 
@@ -29,7 +33,9 @@ pub live marked_block = @drag?.block(planner.site.project.length())
 fn Drag.distance(self) -> Int { (@to.at - @from.at + snap / 2).floor_div(snap) * snap }
 
 fn Drag.moved_truck(self, deck_length: Int) -> Placement? {
-  truck = try @truck
+  grip = try @truck
+  if grip.is_halted { return none }
+  truck = grip.parked
   if @distance() == 0 { return Placement { ..truck, lane: @to.lane } }
   pinning.moved_to(Placement { ..truck, lane: @to.lane }, truck.front + @distance(), deck_length)
 }
@@ -48,7 +54,7 @@ fn on_deck(at: Int, deck_length: Int) -> Metres {
 
 pub fn toggle_blocking() { (@is_blocking, @drag) = (not @is_blocking, none) }
 
-pub fn press(pointer: Int, spot: Spot, truck: Placement?) {
+pub fn press(pointer: Int, spot: Spot, truck: Grip?) {
   if @drag is not none or not planner.can_steer or (truck is none and not @is_blocking) { return }
   playback.pause()
   @drag = Drag { pointer, from: spot, to: spot, truck: if @is_blocking { none } else { truck } }
@@ -63,7 +69,9 @@ pub fn release(pointer: Int) {
   held = @drag else return
   if held.pointer != pointer { return }
   if @dragged_truck is some(moved) {
-    if held.truck == moved { pins.toggle(moved) } else { pins.pin(moved) }
+    if held.truck?.parked == moved { pins.toggle(moved) } else { pins.pin(moved) }
+  } else if held.truck is some(grip) {
+    if held.distance() == 0 and held.to.lane == held.from.lane { pins.toggle(grip.parked) }
   } else if @marked_block is some(block) {
     workspace.change(it => editing.add_block(edit it, block.low(), block.high(), block.lane))
     @is_blocking = false

@@ -37,6 +37,13 @@ pub live moving_truck: Id? = if @case is some(case)
   none
 }
 
+// The final place of the truck that has halted.
+pub live halted_truck = if @frame is some(frame) and frame.is_reading and @moving_truck is not none {
+  @case?.arrivals.get(frame.at.arrival)
+} else {
+  none
+}
+
 pub live stage = @frame?.stage else 0
 pub live review = planner.reviews.get(@case_index)?.get(@stage)
 pub live earlier_stages = @case.map(shown => shown.stages_before(@stage)) else []

@@ -4,7 +4,7 @@ import ../drawing/deck_layout { DeckLayout }
 import ../model/pinning
 import ../model/placement { Placement }
 import ../model/project { Project }
-import ../state/gesture { Spot }
+import ../state/gesture { Grip, Spot }
 import ../state/pins
 import ../state/planner
 import ../state/playback
@@ -13,7 +13,7 @@ import ./wording
 
 pub view DeckEditor(layout: DeckLayout, trucks: List<Placement>) {
   // A truck hears of a press just before the deck, which knows where the pointer is.
-  var pressed: Placement? = none
+  var pressed: Grip? = none
 
   // A new block shows at once, though the plan hasn't caught up with it.
   live project = Project { ..planner.site.project, blocks: workspace.project.blocks }
@@ -35,27 +35,34 @@ pub view DeckEditor(layout: DeckLayout, trucks: List<Placement>) {
   >
     if gesture.marked_block is some(block) { <BlockShape block={block} layout={layout}/> }
     for parked in trucks key parked.truck.id {
-      is_parked = playback.moving_truck != parked.truck.id
+      grip = grip_on(parked)
       <g
         class="truck"
-        class.parked={is_parked}
+        class.parked={grip?.is_halted == false}
+        class.halted={grip?.is_halted == true}
         role="button"
         tabindex="0"
         aria-label={wording.placement(parked)}
         aria-pressed={pins.is_pinned(parked)}
-        aria-disabled={not is_parked}
-        on.pointerdown={if is_parked { @pressed = parked }}
-        on.keydown={if is_parked { press_key(event, parked) }}
+        aria-disabled={grip is none}
+        on.pointerdown={@pressed = grip}
+        on.keydown={press_key(event, grip else return)}
       >
         <TruckInLane
           parked={parked}
           fleet={@project.trucks}
           layout={layout}
-          is_pinned={is_parked and pins.is_pinned(parked)}
+          is_pinned={grip is not none and pins.is_pinned(parked)}
         />
       </g>
     }
   </Deck>
+}
+
+// There's none on a truck that's driving.
+fn grip_on(drawn: Placement) -> Grip? {
+  if playback.moving_truck != drawn.truck.id { return Grip { parked: drawn, is_halted: false } }
+  Grip { parked: try playback.halted_truck, is_halted: true }
 }
 
 fn spot_of(event: PointerEvent, layout: DeckLayout) -> Spot {
@@ -63,8 +70,9 @@ fn spot_of(event: PointerEvent, layout: DeckLayout) -> Spot {
   Spot { at: layout.scale.place(event.x * zoom), lane: layout.lane_at(event.y * zoom) }
 }
 
-fn press_key(event: KeyEvent, parked: Placement) {
-  project = planner.site.project
+fn press_key(event: KeyEvent, grip: Grip) {
+  if grip.is_halted and event.key is not "Enter" | " " { return }
+  (project, parked) = (planner.site.project, grip.parked)
   step = if event.shift { 4 * gesture.snap } else { gesture.snap }
   match event.key {
     "ArrowLeft" => pins.pin(pinning.moved_to(parked, parked.front - step, project.length()))

@@ -4,6 +4,7 @@ import ../model/fixtures { roller, span }
 import ../model/project { Block, Project, Section, Truck }
 import ../pages {
   drawing_width, finish_search, open_project, pin, pinned_span, saved_project, simple_span,
+  with_halts,
 }
 
 with test_tabs
@@ -64,6 +65,36 @@ test "a truck that's still driving on can't be pinned" {
   tab.type("Sampled position", "10")
   tab.press_in(css(".truck"), "right")
   expect saved_project(tab) == pinned_span()
+}
+
+test "a click on a halted truck pins or frees its final place, and keeps the halts" {
+  tab = open_project(with_halts())
+  stages = tab.texts(css(".stages small, .predictions td"))
+  for is_pinned in [true, false] {
+    tab.click("Stage 1.2")
+    start_drag(tab, (7.0, 0), (7.0, 0))
+    tab.pointer_up()
+    expect saved_project(tab).pins == if is_pinned { [pin(1, 12)] } else { [] }
+    tab.reload()
+    finish_search(tab)
+    expect tab.texts(css(".stages small, .predictions td")) == stages
+  }
+}
+
+test "a halt can't be dragged, or moved by the keys, though Enter pins its final place" {
+  tab = open_project(with_halts())
+  tab.click("Stage 1.2")
+  for to in [(10.0, 0), (7.0, 1)] {
+    start_drag(tab, (7.0, 0), to)
+    expect tab.texts(css(".diagram .figure")) == ["400"]
+    tab.pointer_up()
+  }
+
+  for key in ["left", "right", "down"] { tab.press_in(css(".truck"), key) }
+
+  expect saved_project(tab) == with_halts()
+  tab.press_in(css(".truck"), "enter")
+  expect saved_project(tab).pins == [pin(1, 12)]
 }
 
 test "an area is blocked by dragging, in one lane or in all" {
