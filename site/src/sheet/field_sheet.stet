@@ -5,6 +5,7 @@ import ../drawing/axis { Axis }
 import ../drawing/deck { Deck, TruckInLane }
 import ../drawing/deck_layout { DeckLayout }
 import ../drawing/diagram { Chart, Diagram }
+import ../drawing/halt_marks { HaltMarks }
 import ../drawing/scale { Scale }
 import ../model/plan { LoadCase }
 import ../model/review { StageReview }
@@ -63,7 +64,11 @@ view CaseSheet(index: Size, case: LoadCase, stages: List<StageReview>) {
       for parked in case.arrivals key parked.truck.id {
         <TruckInLane parked={parked} fleet={@project.trucks} layout={layout}/>
       }
+      <HaltMarks index={index} case={case} layout={layout}/>
     </Deck>
+    if case.readings.any(at => not case.is_final(at)) {
+      <p class="hint">"▲ is a truck's front axle at a halt, with its stage where there's room."</p>
+    }
     <Diagram
       aria-label="Bending at each stage of case {index + 1}"
       project={@project}
@@ -72,7 +77,7 @@ view CaseSheet(index: Size, case: LoadCase, stages: List<StageReview>) {
       earlier={case.stages_before(case.readings.size - 1)}
       swings={[]}
     />
-    <Block listing={sheet_listings.moves(index, case, stages)}/>
+    <Block listing={sheet_listings.moves(@project, index, case, stages)}/>
     <Block listing={listings.predictions(@project, index, case)}/>
     <Notes notes={listings.cautions(@project, index, stages)}/>
   </section>
@@ -100,8 +105,11 @@ fn download_csv() {
   ]
   var notes = sheet_listings.assumptions(@project) + @broken_pins
   for index, case in planner.cases {
-    tables.push(sheet_listings.moves(index, case, planner.reviews[index]))
-    tables.push(listings.predictions(@project, index, case))
+    // A spreadsheet would read a bare 1.10 as 1.1.
+    tables.push(
+      sheet_listings.moves(@project, index, case, planner.reviews[index], prefix: "Stage ")
+    )
+    tables.push(listings.predictions(@project, index, case, prefix: "Stage "))
     notes += listings.cautions(@project, index, planner.reviews[index])
   }
 

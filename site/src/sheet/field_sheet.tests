@@ -3,7 +3,7 @@ import random
 import test_tabs { BrowserTab, css }
 import ../model/fixtures { low_loader, roller, span, van }
 import ../model/project { Block, KeptCase, Metres, Pin, Project, Section, Span, Truck }
-import ../pages { finish_search, open_project, pin, pinned_span, simple_span }
+import ../pages { finish_search, open_project, pin, pinned_span, simple_span, with_halts }
 
 with test_tabs
 
@@ -34,6 +34,10 @@ fn cells(tab: BrowserTab, title: Str) -> Text {
   tab.texts(css("table[aria-label^='{title}'] td")).join("|")
 }
 
+const zero_reading = "Start||||||Take a zero reading||"
+
+fn last_reading(trucks: Str) -> Text { "End||||||Back out {trucks}, and read the empty deck||" }
+
 test "the sheet has the targets, the trucks and the rules" {
   tab = open_sheet()
   expect cells(tab, "Sections")
@@ -49,8 +53,10 @@ test "the sheet says where each truck parks, and what the gauges should read" {
   tab = open_sheet()
   expect cells(tab, "Loading order")
     == [
-      "1.1|T2|left|2|2.00|2.00|Take readings|9% of the sagging limit at 2.00 m",
-      "1.2|T1|right|2|12.00|16.00|Take readings|28% of the sagging limit at 12.00 m",
+      zero_reading,
+      "1.1|T2|left|2|2.00|2.00|Take readings|10% at Middle|9% of the sagging limit at 2.00 m",
+      "1.2|T1|right|2|12.00|16.00|Take readings|40% at Middle|28% of the sagging limit at 12.00 m",
+      last_reading("T1, T2"),
     ].join("|")
   expect cells(tab, "Predicted") == "A: Middle|1,000|100|500|B: Quarter||150|350"
 }
@@ -58,7 +64,7 @@ test "the sheet says where each truck parks, and what the gauges should read" {
 test "trucks that share a stage have one reading between them" {
   tab = open_project(Project { ..pinned_span(), stage_rise: 80 })
   tab.click("Field sheet")
-  expect tab.texts(css("table[aria-label^=Loading] td:nth-child(7)"))
+  expect tab.texts(css("table[aria-label^=Loading] td:nth-child(7)"))[1..4]
     == ["Next truck", "Take readings", "Take readings"]
 }
 
@@ -77,7 +83,9 @@ test "the CSV file has the same figures, as plain numbers" {
   lines = tab.downloads()[0].text().lines()
   expect lines.has("T1,150.0,50.0 · 100.0,4.00,1.25,2.00")
   expect lines.has("A: Middle,1000,100,500")
-  expect lines.has("1.2,T1,right,2,12.00,16.00,Take readings,28% of the sagging limit at 12.00 m")
+  expect lines.has(
+    "Stage 1.2,T1,right,2,12.00,16.00,Take readings,40% at Middle,28% of the sagging limit at 12.00 m"
+  )
 }
 
 test "only the sheet is printed" {
@@ -122,8 +130,7 @@ fn rows(tab: BrowserTab, table: Str) -> List<Text> {
     + tab.texts(css("{table} td")).chunks(headings.size).map(row => row.join("|"))
 }
 
-const order_headings =
-  "Stage|Truck|From|Lane|Front axle (m)|Last axle (m)|Then|Nearest to a limit in this stage"
+const order_headings = "Stage|Truck|From|Lane|Front axle (m)|Last axle (m)|Then|Steepest rise|Nearest to a limit in this stage"
 
 // At the middle, T3 gives 500 kN·m, T2's front axle 75 and T1's first four axles 190. At the
 // quarter point they give 250, 112.5 and 95. In case 2, T1 gives 1,100 and 940, and 1,166 at 8 m.
@@ -132,18 +139,46 @@ test "each case has its own trucks, stages and readings, with every last axle be
   expect tab.texts(css(".case h3")) == ["Case 1: Middle", "Case 2: Quarter"]
   expect rows(tab, ".case:nth-of-type(1) table[aria-label='Loading order for case 1']") == [
     order_headings,
-    "1.1|T3|left|1|10.00|10.00|Next truck|",
-    "1.1|T2|left|1|3.00|-1.00|Take readings|29% of the sagging limit at 10.00 m",
-    "1.2|T1|right|2|12.00|30.00|Take readings|39% of the sagging limit at 10.00 m",
+    zero_reading,
+    "1.1|T3|left|1|10.00|10.00|Next truck||",
+    "1.1|T2|left|1|3.00|-1.00|Take readings|77% at Middle|29% of the sagging limit at 10.00 m",
+    "1.2|T1|right|2|12.00|30.00|Take readings|26% at Middle|39% of the sagging limit at 10.00 m",
+    last_reading("T1, T2, T3"),
   ]
-  expect rows(tab, ".case:nth-of-type(2) table[aria-label='Loading order for case 2']")
-    == [order_headings, "2.1|T1|left|1|19.00|1.00|Take readings|59% of the sagging limit at 8.00 m"]
+  expect rows(tab, ".case:nth-of-type(2) table[aria-label='Loading order for case 2']") == [
+    order_headings,
+    zero_reading,
+    "2.1|T1|left|1|19.00|1.00|Take readings|51% at Quarter|59% of the sagging limit at 8.00 m",
+    last_reading("T1"),
+  ]
   expect rows(tab, ".case:nth-of-type(1) table[aria-label^='Predicted bending in case 1']")
     == ["Section|Target|1.1|1.2", "A: Middle|750|575|765", "B: Quarter|950|362|457"]
   expect rows(tab, ".case:nth-of-type(2) table[aria-label^='Predicted bending in case 2']")
     == ["Section|Target|2.1", "A: Middle|750|1,100", "B: Quarter|950|940"]
   expect tab.texts(css("table[aria-label^=Sections] td:last-child"))
     == ["146%. Reached at stage 2.1", "98%. Not reached: best at stage 2.1"]
+}
+
+test "the sheet and the CSV file have a row for each halt, and the drawing has a mark" {
+  tab = open_project(with_halts())
+  tab.click("Field sheet")
+  expected: List<Text> = [
+    "1.1|T1|left|1|3.33|-0.67|Halt for readings|9% at Middle|7% of the sagging limit at 4.00 m",
+    "1.2|T1|left|1|8.00|4.00|Halt for readings|32% at Middle|24% of the sagging limit at 8.00 m",
+    "1.3|T1|left|1|12.00|8.00|Next truck||",
+    "1.3|T2|right|2|17.00|21.00|Halt for readings|28% at Middle|35% of the sagging limit at 8.00 m",
+    "1.4|T2|right|2|9.00|13.00|Take readings|50% at Middle|59% of the sagging limit at 10.00 m",
+  ]
+  expect rows(tab, "table[aria-label^=Loading]")[2..7] == expected
+  expect download(tab).filter(row => row.starts_with("Stage 1."))
+    == expected.map(row => "Stage {row}")
+      + ["Stage 1.4 rises by 50% at Middle, which is more than the 40% that you prefer."]
+
+  // The deck starts 130 pixels in, a metre is 30 pixels, and the lanes end 97 and 160 down.
+  expect tab.texts(css(".halt-mark")) == ["1.1", "1.2", "1.3"]
+  for place in ["229.", "370 97", "640 160"] {
+    expect tab.count(css(".halt-mark[transform^='translate({place}']")) == 1
+  }
 }
 
 test "each case has its own drawings" {
@@ -195,6 +230,8 @@ fn open_with_warnings() -> BrowserTab {
 const general_notes: List<Text> = [
   "Positions are from the left abutment. Sagging is positive, and all bending is what the trucks add.",
   "Each case starts from an empty deck. Trucks drive on forward, one at a time, and back out in the reverse order.",
+  "After a halt for readings, a truck goes on forward in its lane. The next starts once it's in its final place.",
+  "A stage's rise is how far it takes a section above its highest earlier reading, in any case, as a share of its target.",
   "Keep at least 2.50 m between the bodies of trucks in a lane, parked and on the way.",
   "Limits were checked at each section and tenth point, every 0.75 m of each drive and whenever an axle stands on any of those places.",
   "Span 1 is 20.00 m, with a relative stiffness of 1.50 and limits of 490 kN·m sagging and 1,200 hogging.",
@@ -233,15 +270,21 @@ fn download(tab: BrowserTab) -> List<Text> {
     .filter(row => not row.is_empty())
 }
 
+fn as_in_csv(cell: Str) -> Text {
+  if cell is "1.1" | "1.2" | "2.1" { "Stage {cell}" } else { cell }
+}
+
 test "the CSV file has every table of every case" {
   tab = open_two_cases()
   var expected = List<Text>()
   for title in tab.texts(css(".sheet h4")) {
-    expected += [title] + rows(tab, "table[aria-label='{title}']")
-      .map(row => row.replace("1,100", "1100").replace("2,000", "2000"))
+    expected += [title]
+      + rows(tab, "table[aria-label='{title}']")
+        .map(row => row.replace("1,100", "1100").replace("2,000", "2000"))
+        .map(row => row.split('|').list().map(as_in_csv).join("|"))
   }
 
-  expect expected.size == 25 and download(tab)[1..=25] == expected
+  expect expected.size == 29 and download(tab)[1..=29] == expected
 }
 
 test "the CSV file ends with the notes, the unused pins and the cautions" {
@@ -262,7 +305,7 @@ test "the sheet lists every span and every area, and the limits at the end of th
   })
 
   tab.click("Field sheet")
-  expect tab.texts(css(".sheet > .notes li"))[4..] == [
+  expect tab.texts(css(".sheet > .notes li"))[6..] == [
     "Span 1 is 20.00 m, with a relative stiffness of 1.00 and limits of 900 kN·m sagging and 800 hogging.",
     "Span 2 is 12.50 m, with a relative stiffness of 0.50 and limits of 700 kN·m sagging and 600 hogging.",
     "No parking from 1.00 m to 2.00 m in lane 2.",

@@ -62,23 +62,41 @@ pub fn trucks(project: Project) -> Listing {
   }
 }
 
-pub fn moves(index: Size, case: LoadCase, stages: [StageReview]) -> Listing {
-  var rows = List<List<Text>>()
-  for arrival, parked in case.arrivals {
-    stage = case.stage_of(case.final_place(arrival))
-    is_hold = case.readings.has(case.final_place(arrival))
-    rows.push([
-      wording.stage_number(index, stage),
-      "{parked.truck.name}",
-      parked.end.name,
-      "{parked.lane + 1}",
-      "{Metres.units(parked.front)}",
-      "{Metres.units(parked.last_axle())}",
-      if is_hold { "Take readings" } else { "Next truck" },
-      if is_hold { wording.usage(stages[stage].tightest) } else { "" },
-    ])
+// `prefix` goes before each stage's number.
+pub fn moves(
+  project: Project,
+  index: Size,
+  case: LoadCase,
+  stages: [StageReview],
+  prefix: Str = "",
+) -> Listing {
+  var rows: List<List<Text>> = [empty_deck("Start", "Take a zero reading")]
+  for at in case.stops() {
+    (stage, standing) = (case.stage_of(at), case.latest(at))
+    review = stages[stage]
+    place: List<Text> = [
+      "{prefix}{wording.stage_number(index, stage)}",
+      "{standing.truck.name}",
+      standing.end.name,
+      "{standing.lane + 1}",
+      "{Metres.units(standing.front)}",
+      "{Metres.units(standing.last_axle())}",
+    ]
+    then: List<Text> = if case.readings[stage] == at {
+      [
+        if case.is_final(at) { "Take readings" } else { "Halt for readings" },
+        wording.rise(project, review.rise),
+        wording.usage(review.tightest),
+      ]
+    } else {
+      ["Next truck", "", ""]
+    }
+
+    rows.push(place + then)
   }
 
+  order_out = wording.truck_names(case.arrivals.reversed())
+  rows.push(empty_deck("End", "Back out {order_out}, and read the empty deck"))
   Listing {
     title: "Loading order for case {index + 1}",
     headings: [
@@ -89,17 +107,23 @@ pub fn moves(index: Size, case: LoadCase, stages: [StageReview]) -> Listing {
       number("Front axle (m)"),
       number("Last axle (m)"),
       words("Then"),
+      words("Steepest rise"),
       words("Nearest to a limit in this stage"),
     ],
     rows,
   }
 }
 
+// A row of the loading order that isn't a stage.
+fn empty_deck(when: Str, then: Str) -> List<Text> { [when, "", "", "", "", "", then, "", ""] }
+
 // What the plan rests on, and what the crew has to keep to.
 pub fn assumptions(project: Project) -> List<Text> {
   var lines: List<Text> = [
     "Positions are from the left abutment. Sagging is positive, and all bending is what the trucks add.",
     "Each case starts from an empty deck. Trucks drive on forward, one at a time, and back out in the reverse order.",
+    "After a halt for readings, a truck goes on forward in its lane. The next starts once it's in its final place.",
+    "A stage's rise is how far it takes a section above its highest earlier reading, in any case, as a share of its target.",
     "Keep at least {project.gap} m between the bodies of trucks in a lane, parked and on the way.",
     "Limits were checked at each section and tenth point, every {project.sample_step} m of each drive and whenever an axle stands on any of those places.",
   ]

@@ -23,9 +23,10 @@ fn read_centimetres(cell: Str) -> Int { (Metres.read(cell) else panic("that isn'
 
 // The trucks that are on the deck at each of a case's readings.
 fn follow_order(tab: BrowserTab, project: Project, number: Int) -> List<List<Placement>> {
-  var parked = List<Placement>(), readings = List<List<Placement>>()
-  for row in read_table(tab, "Loading order for case {number}") {
-    [stage, name, from, lane, front, last, then, _] = row else panic("a row has eight cells")
+  var parked = List<Placement>(), readings = List<List<Placement>>(), halted: Placement? = none
+  rows = read_table(tab, "Loading order for case {number}")
+  for row in rows[1..rows.size - 1] {
+    [stage, name, from, lane, front, last, then, _, _] = row else panic("a row has nine cells")
     next = Placement {
       truck: project.trucks.first_where(truck => truck.name == name) else panic("no such truck"),
       lane: (lane.to_int() else panic("no such lane")) - 1,
@@ -35,12 +36,21 @@ fn follow_order(tab: BrowserTab, project: Project, number: Int) -> List<List<Pla
 
     expect stage == "{number}.{readings.size + 1}"
     expect reference.axle_loads(next).last()?.at == read_centimetres(last)
-    parked.push(next)
-    if then == "Take readings" { readings.push(parked) }
+    if halted is some(before) {
+      expect before == Placement { ..next, front: before.front }
+      expect (next.front - before.front) * next.end.direction > 0
+    }
+
+    expect audit.faults(project, parked + [next]) == []
+    if then != "Next truck" { readings.push(parked + [next]) }
+    halted = if then == "Halt for readings" { next } else { none }
+    if halted is none { parked.push(next) }
   }
 
   expect readings.last() == parked
-  expect audit.faults(project, parked) == []
+  order_out = parked.reversed().map(each => each.truck.name).join(", ")
+  expect rows[0][6] == "Take a zero reading"
+  expect rows[rows.size - 1][6] == "Back out {order_out}, and read the empty deck"
   readings
 }
 

@@ -12,7 +12,8 @@ pub fn words(label: Str) -> Heading { Heading { label } }
 
 pub fn number(label: Str) -> Heading { Heading { label, is_number: true } }
 
-pub fn predictions(project: Project, index: Size, case: LoadCase) -> Listing {
+// `prefix` goes before each stage's number.
+pub fn predictions(project: Project, index: Size, case: LoadCase, prefix: Str = "") -> Listing {
   stages = List.filled_by(case.readings.size, stage => stage)
   var rows = List<List<Text>>()
   for at, section in project.sections {
@@ -25,7 +26,7 @@ pub fn predictions(project: Project, index: Size, case: LoadCase) -> Listing {
   Listing {
     title: "Predicted bending in case {index + 1} (kN·m)",
     headings: [words("Section"), number("Target")]
-      + stages.map(stage => number(wording.stage_number(index, stage))),
+      + stages.map(stage => number("{prefix}{wording.stage_number(index, stage)}")),
     rows,
   }
 }

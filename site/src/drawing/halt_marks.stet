@@ -1,0 +1,35 @@
+// Where a case's trucks halt, for the drawing that has them in their final places.
+import ../model/plan { LoadCase }
+import ../views/wording
+import ./deck_layout { DeckLayout }
+import ./truck_shape { paint }
+
+// In pixels.
+const label_width = 30.0
+
+data Mark { key stage: Size, truck: Size, lane: Int, x: F64, has_label: Bool }
+
+// `index` is the case's place in the plan.
+pub view HaltMarks(index: Size, case: LoadCase, layout: DeckLayout) {
+  for mark in marks(case, layout) {
+    <g
+      class="halt-mark paint-{paint(mark.truck)}"
+      transform="translate({mark.x} {layout.lane_top(mark.lane + 1)})"
+    >
+      <polygon points="0,-10 4.5,-1 -4.5,-1"/>
+      if mark.has_label { <text y="-13">{wording.stage_number(index, mark.stage)}</text> }
+    </g>
+  }
+}
+
+fn marks(case: LoadCase, layout: DeckLayout) -> List<Mark> {
+  var found = List<Mark>()
+  for stage, at in case.readings {
+    if case.is_final(at) { continue }
+    (halted, x) = (case.arrivals[at.arrival], layout.scale.x(at.front))
+    is_crowded = found.any(other => other.has_label and other.lane == halted.lane and (other.x - x).abs() < label_width)
+    found.push(Mark { stage, truck: halted.truck.id, lane: halted.lane, x, has_label: not is_crowded })
+  }
+
+  found
+}
