@@ -17,7 +17,9 @@ pub view HaltMarks(index: Size, case: LoadCase, layout: DeckLayout) {
       transform="translate({mark.x} {layout.lane_top(mark.lane + 1)})"
     >
       <polygon points="0,-10 4.5,-1 -4.5,-1"/>
-      if mark.has_label { <text y="-13">{wording.stage_number(index, mark.stage)}</text> }
+      if mark.has_label {
+        <text y="-13">{wording.stage_number(index, mark.stage)}</text>
+      }
     </g>
   }
 }
@@ -27,8 +29,16 @@ fn marks(case: LoadCase, layout: DeckLayout) -> List<Mark> {
   for stage, at in case.readings {
     if case.is_final(at) { continue }
     (halted, x) = (case.arrivals[at.arrival], layout.scale.x(at.front))
-    is_crowded = found.any(other => other.has_label and other.lane == halted.lane and (other.x - x).abs() < label_width)
-    found.push(Mark { stage, truck: halted.truck.id, lane: halted.lane, x, has_label: not is_crowded })
+    is_crowded = found.any(
+      other => other.has_label and other.lane == halted.lane and (other.x - x).abs() < label_width
+    )
+    found.push(Mark {
+      stage,
+      truck: halted.truck.id,
+      lane: halted.lane,
+      x,
+      has_label: not is_crowded,
+    })
   }
 
   found

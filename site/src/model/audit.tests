@@ -142,6 +142,68 @@ pub fn rises(project: Project, cases: [LoadCase]) -> List<List<List<F64>>> {
   }))
 }
 
+// The margin is for the model's rounding, with targets of at least 100 kN·m.
+const rise_margin = rounding / 100_000.0
+
+pub fn is_steep(project: Project, stage_rises: [F64], margin: F64 = rise_margin) -> Bool {
+  stage_rises.any(rise => rise > F64(project.stage_rise) / 100.0 + margin)
+}
+
+// The rules for halts that these cases break.
+pub fn staging_faults(project: Project, cases: [LoadCase]) -> List<Text> {
+  var found = List<Text>()
+  for index, stages in rises(project, cases) {
+    case = cases[index]
+    for stage, reading in case.readings {
+      trucks = trucks_at(case, stage)
+      is_halt = trucks != case.arrivals[..trucks.size]
+      halts_before = case.readings[..stage].count(other => other.arrival == reading.arrival)
+      if is_halt and not may_stand(project, trucks) { found.push("halts where it can't park") }
+      if is_halt and halts_before >= 20 { found.push("too many halts") }
+      if is_halt and not is_needed(project, cases, index, stage) { found.push("needless halt") }
+      if is_steep(project, stages[stage])
+          and halts_before < 20
+          and could_halt(project, case, stage) {
+        found.push("needlessly steep")
+      }
+    }
+  }
+
+  found
+}
+
+// Whether the last of these trucks may stand where it is.
+fn may_stand(project: Project, trucks: [Placement]) -> Bool {
+  last = trucks[trucks.size - 1]
+  has_a_way_on(project, last)
+    and not is_in_a_block(project, last)
+    and usage(project, trucks, checked_places(project)) <= 1.0
+}
+
+// Whether some stage would be steep, or steeper, without this reading.
+fn is_needed(project: Project, cases: [LoadCase], index: Size, stage: Size) -> Bool {
+  var without: List<LoadCase> = cases[..=index]
+  _ = without[index].readings.remove(stage)
+  is_steep(project, rises(project, without)[index][stage], margin: -rise_margin)
+}
+
+// Whether a stage passes any place where its last truck could have stood for a reading.
+fn could_halt(project: Project, case: LoadCase, stage: Size) -> Bool {
+  var trucks = trucks_at(case, stage)
+  last = trucks.size - 1
+  before = if stage == 0 { List<Placement>() } else { trucks_at(case, stage - 1) }
+  length = supports(project.spans)[project.spans.size]
+  from = before.get(last).map(halted => Int(halted.front))
+    else if trucks[last].end is :left { 0 } else { length }
+  to = Int(trucks[last].front)
+  for front in min(from, to) + 1..max(from, to) {
+    trucks[last].front = front
+    if may_stand(project, trucks) { return true }
+  }
+
+  false
+}
+
 // How much of each section's target these trucks give it.
 fn shares(project: Project, trucks: [Placement]) -> List<F64> {
   all = bendings(project, trucks, project.sections.map(section => section.at.units))

@@ -3,11 +3,12 @@
 // read.
 import ../model/pinning
 import ../model/placement { Placement }
-import ../model/plan { LoadCase, Plan, Position }
+import ../model/plan { LoadCase, Plan, Position, first_refused }
 import ../model/project { KeptCase, KeptHalt, Metres, Project }
 import ../model/site { Site }
 import ./pins
 import ./search { Proposal }
+import ./staging { Order }
 
 pub fn keep(cases: [LoadCase]) -> List<KeptCase> {
   cases.map(case => KeptCase {
@@ -28,19 +29,22 @@ pub fn restore(site: Site) -> Proposal? {
   project = site.project
   if project.kept.is_empty() { return none }
   broken_pins = try pins.explain_unused(site, project.kept.flat_map(case => case.arrivals))
+  var orders = List<Order>()
+  for case in project.kept { orders.push(try order_of(project, case)) }
+
   var plan = Plan(site)
-  for case in project.kept {
-    plan.add(try load_case(project, case)) catch _ { return none }
+  for case in try load_cases(site, orders) {
+    plan.add(case) catch _ { return none }
   }
 
   Proposal { plan, broken_pins }
 }
 
-fn load_case(project: Project, kept: KeptCase) -> LoadCase? {
+fn order_of(project: Project, kept: KeptCase) -> Order? {
   has_goals = kept.goals.all(
     id => project.sections.any(section => section.id == id and section.target is not none)
   )
-  if kept.goals.is_empty() or not has_goals { return none }
+  if kept.goals.is_empty() or not has_goals or kept.arrivals.is_empty() { return none }
   var arrivals = List<Placement>()
   for place in kept.arrivals {
     if place.section != kept.goals[0] { return none }
@@ -49,6 +53,26 @@ fn load_case(project: Project, kept: KeptCase) -> LoadCase? {
     )
   }
 
+  Order { goals: kept.goals, arrivals }
+}
+
+// A plan that was kept before there were halts is staged afresh.
+fn load_cases(site: Site, orders: [Order]) -> List<LoadCase>? {
+  if site.project.kept.any(case => case.halts is none) {
+    if orders.any(order => first_refused(site, order.arrivals) is not none) { return none }
+    return staging.stage(site, orders).cases
+  }
+
+  var cases = List<LoadCase>()
+  for index, order in orders {
+    cases.push(try with_kept_stages(order, site.project.kept[index]))
+  }
+
+  cases
+}
+
+fn with_kept_stages(order: Order, kept: KeptCase) -> LoadCase? {
+  arrivals = order.arrivals
   var readings = List<Position>()
   for size in kept.stage_sizes {
     readings.push(Position {
@@ -63,6 +87,6 @@ fn load_case(project: Project, kept: KeptCase) -> LoadCase? {
   }
 
   readings.sort_by(at => (at.arrival, arrivals[at.arrival].end.direction * at.front))
-  case = LoadCase { goals: kept.goals, arrivals, readings }
+  case = LoadCase { goals: order.goals, arrivals, readings }
   if case.is_staged() { case } else { none }
 }

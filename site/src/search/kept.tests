@@ -27,6 +27,13 @@ test "so do its halts, from either end" {
   expect restore(Site(Project { ..kept_project(), kept: keep([case]) }))?.plan.cases == [case]
 }
 
+test "a plan that was kept before there were halts is staged afresh, unless it breaks a rule" {
+  project = Project { ..kept_project(), kept: [KeptCase { ..kept_project().kept[0], halts: none }] }
+  expect restore(Site(project))?.plan.cases
+    == [read_at(two_stages().arrivals, [(0, 560), (0, 1000), (1, 500)], goals: [1])]
+  expect restore(Site(Project { ..project, spans: [span(20, limit: 749)] })) is none
+}
+
 test "a kept plan whose halt breaks a rule is thrown away" {
   sound = Project { ..kept_project(), blocks: [Block { id: 1, from: 2, to: 3 }] }
   halt = each(

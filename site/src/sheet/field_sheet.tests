@@ -22,7 +22,7 @@ fn open_sheet() -> BrowserTab {
       Section { id: 2, name: "Quarter", at: 5, hogging_limit: 70 },
     ],
     blocks: [Block { id: 1, from: 8, to: 6.5, lane: 0, can_cross: false }],
-    kept: [KeptCase { goals: [1], arrivals, stage_sizes: [1, 2] }],
+    kept: [KeptCase { goals: [1], arrivals, stage_sizes: [1, 2], halts: [] }],
     stage_rise: 45,
   })
 
@@ -113,8 +113,8 @@ fn open_two_cases() -> BrowserTab {
       Section { id: 2, name: "Quarter", at: 5, target: 950 },
     ],
     kept: [
-      KeptCase { goals: [1], arrivals: first, stage_sizes: [2, 3] },
-      KeptCase { goals: [2], arrivals: second, stage_sizes: [1] },
+      KeptCase { goals: [1], arrivals: first, stage_sizes: [2, 3], halts: [] },
+      KeptCase { goals: [2], arrivals: second, stage_sizes: [1], halts: [] },
     ],
     stage_rise: 200,
   })

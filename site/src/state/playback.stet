@@ -38,7 +38,9 @@ pub live moving_truck: Id? = if @case is some(case)
 }
 
 // The final place of the truck that has halted.
-pub live halted_truck = if @frame is some(frame) and frame.is_reading and @moving_truck is not none {
+pub live halted_truck = if @frame is some(frame)
+    and frame.is_reading
+    and @moving_truck is not none {
   @case?.arrivals.get(frame.at.arrival)
 } else {
   none

@@ -23,8 +23,8 @@ fn west_and_pier() -> Project {
       Section { id: 2, name: "Pier", at: 20, sense: :hogging, target: 375 },
     ],
     kept: [
-      KeptCase { goals: [1], arrivals: first, stage_sizes: [1, 2] },
-      KeptCase { goals: [2], arrivals: second, stage_sizes: [1, 2] },
+      KeptCase { goals: [1], arrivals: first, stage_sizes: [1, 2], halts: [] },
+      KeptCase { goals: [2], arrivals: second, stage_sizes: [1, 2], halts: [] },
     ],
     stage_rise: 50,
   }

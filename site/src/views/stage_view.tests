@@ -120,7 +120,7 @@ test "a truck is drawn in its lane, with a wheel at each axle" {
   tab = open_project(Project {
     ..simple_span(),
     trucks: [low_loader(1)],
-    kept: [KeptCase { goals: [1], arrivals: [pin(1, 19, lane: 1)], stage_sizes: [1] }],
+    kept: [KeptCase { goals: [1], arrivals: [pin(1, 19, lane: 1)], stage_sizes: [1], halts: [] }],
   })
 
   // The second lane's road is 63 pixels below the first's, and a metre is 30 pixels.
