@@ -139,11 +139,13 @@ test "each section's bending is predicted for each stage" {
   )
 }
 
-test "a truck that's more than the preferred rise is pointed out" {
-  expect open_project(pinned_span()).count(css(".cautions li")) == 0
-  expect open_project(project.Project { ..pinned_span(), stage_rise: 55 })
-      .texts(css(".cautions li"))
-    == ["Stage 1.1 rises by 56% at Middle, which is more than the 55% that you prefer."]
+test "a stage that's more than the preferred rise is pointed out" {
+  // T1 can't halt until it has passed the middle, where it gives 500 kN·m.
+  stage_rise = each(55, 56)
+  blocks: List<project.Block> = [project.Block { id: 1, from: 0, to: 13 }]
+  tab = open_project(project.Project { ..pinned_span(), trucks: [roller(1)], blocks, stage_rise })
+  caution = "Stage 1.1 rises by 56% at Middle, which is more than the 55% that you prefer."
+  expect tab.texts(css(".cautions li")) == if stage_rise == 55 { [caution] } else { [] }
 }
 
 test "a peak beyond the limit between checked sections is pointed out" {

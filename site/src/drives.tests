@@ -16,6 +16,7 @@ fn weak_section(limit: Bending) -> Project {
       Section { id: 2, name: "Weak", at: 7.5, sagging_limit: limit },
     ],
     sample_step: 5,
+    stage_rise: 200,
   }
 }
 

@@ -22,6 +22,9 @@ pub fn single_lane() -> Project {
   Project { name: "Single lane", spans: [span(20, limit: 3000)], lanes: 1, access: :left }
 }
 
+// Its target takes all three trucks.
+pub fn full_span() -> Project { simple_span(target: 1200) }
+
 pub fn pin(truck: Id, front: FrontPosition, lane: Lane = 0) -> Pin {
   Pin { section: 1, truck, lane, end: :left, front }
 }

@@ -3,7 +3,7 @@
 import random
 import ./catalog { Catalog, Choice }
 import ./moves
-import ./rating { Goal, Rating, rate, stages_grow_to }
+import ./rating { Goal, Rating, rate }
 
 const rounds = 4
 const tries_a_round = 4000
@@ -12,12 +12,7 @@ const coolest = 0.3
 const strictness = 100.0
 
 // A load case that's being worked on.
-pub type Draft {
-  pub readonly goals: List<Goal>,
-  pub readonly choices: List<Choice>,
-  pub readonly rating: Rating,
-}
-  claim stages_grow_to(@rating.stage_sizes, @choices.size)
+pub data Draft { goals: List<Goal>, choices: List<Choice>, rating: Rating }
 
 // Returns the best safe arrangement that it meets, which has all the pinned trucks of `start`. It
 // may pass through unsafe ones on the way, since that's often the short way round a tight limit.

@@ -8,10 +8,6 @@ fn catalog_for(project: Project) -> Catalog {
   catalog
 }
 
-fn goals_of(catalog: Catalog) -> List<Goal> {
-  catalog.site.project.sections.filter_map(section => Goal.for_section(catalog.site, section))
-}
-
 // The most of a goal that any two trucks can safely reach in one lane, found by trying every pair.
 fn most_by_brute_force(catalog: Catalog) -> F64 {
   var singles = List<Choice>(), most = 0.0
@@ -19,7 +15,7 @@ fn most_by_brute_force(catalog: Catalog) -> F64 {
     for stop in 0..way.stops.size { singles.push(catalog.choose(route, stop, 0)) }
   }
 
-  goals = goals_of(catalog)
+  goals = catalog.goals
   for first in singles {
     for second in singles {
       if catalog.routes[first.route].truck.id >= catalog.routes[second.route].truck.id { continue }
@@ -49,7 +45,7 @@ test "for a target that's out of reach, it comes within 1% of the best pair of p
   })
 
   var rng = random.new(1)
-  draft = anneal(catalog, goals_of(catalog), [], edit rng) else panic("an empty deck is safe")
+  draft = anneal(catalog, catalog.goals, [], edit rng) else panic("an empty deck is safe")
   expect draft.rating.is_safe()
   expect draft.rating.shares[0] >= most_by_brute_force(catalog) - 0.01
 }
@@ -63,7 +59,7 @@ test "a pinned truck that's too heavy alone is kept if another can balance it" {
   expect not rate(catalog, [], [pin]).is_safe()
 
   var rng = random.new(1)
-  draft = anneal(catalog, goals_of(catalog), [pin], edit rng) else panic("none was found")
+  draft = anneal(catalog, catalog.goals, [pin], edit rng) else panic("none was found")
   expect draft.choices.size == 2 and draft.choices[1] == pin
   expect draft.choices[0].footprint.low > 2000
 }

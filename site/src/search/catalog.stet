@@ -4,6 +4,7 @@ import ../model/placement { Footprint, Placement, front_after }
 import ../model/project { End, Lane, Truck }
 import ../model/sampling
 import ../model/site { Site }
+import ./rating { Goal }
 
 // Stops are a multiple of this apart, in centimetres, which is easy to mark on a deck.
 const finest_pitch = 25
@@ -13,15 +14,27 @@ const most_stops = 400
 // from the abutment up to and including this stop.
 pub data Stop { front: Int, parked: List<F64>, highest: List<F64>, lowest: List<F64> }
 
+// The stops on either side of a stretch of a lane where a truck can't stand. There's none before
+// one that starts at the abutment.
+pub data Leap { lane: Lane, before: Size?, after: Size }
+
 // One truck's stops from one end, in the order that it passes them.
-pub data Route { truck: Truck, end: End, pitch: Int, stops: List<Stop> }
+pub data Route { truck: Truck, end: End, pitch: Int, stops: List<Stop>, leaps: List<Leap> }
 
 // A truck's part in an arrangement, by its indexes in the catalog.
 pub data Choice { route: Size, stop: Size, footprint: Footprint }
 
-pub type Catalog { pub readonly site: Site, pub readonly routes: List<Route> }
+// `goals` are all the project's targets, since the rise applies to them in every case.
+pub type Catalog {
+  pub readonly site: Site,
+  pub readonly goals: List<Goal>,
+  pub readonly routes: List<Route>,
+}
 
-pub fn Catalog.new(take site: Site) -> Catalog { Catalog { site, routes: [] } }
+pub fn Catalog.new(take site: Site) -> Catalog {
+  goals = site.project.sections.filter_map(section => Goal.for_section(site, section))
+  Catalog { site, goals, routes: [] }
+}
 
 pub fn Catalog.add_truck(edit self, truck: Truck) {
   reach = @site.project.length() + truck.length()
@@ -29,14 +42,16 @@ pub fn Catalog.add_truck(edit self, truck: Truck) {
   travels = List.filled_by((reach - 1) / pitch, index => (index + 1) * pitch)
   for end in End.all {
     if not @site.project.access.allows(end) { continue }
-    @routes.push(Route { truck, end, pitch, stops: sweep(@site, truck, end, travels) })
+    stops = sweep(@site, truck, end, travels)
+    @routes.push(Route { truck, end, pitch, stops, leaps: leaps(@site, truck, end, stops) })
   }
 }
 
-// A pin may be anywhere, so it gets a route of its own. That has a single stop, and no pitch.
+// A pin may be anywhere, so it gets a route of its own. That has a single stop and no pitch, and
+// its leaps are left out, since no search can avoid them.
 pub fn Catalog.add_pin(edit self, pin: Placement) -> Choice {
   stops = sweep(@site, pin.truck, pin.end, [pin.travel(@site.project.length())])
-  @routes.push(Route { truck: pin.truck, end: pin.end, pitch: 0, stops })
+  @routes.push(Route { truck: pin.truck, end: pin.end, pitch: 0, stops, leaps: [] })
   @choose(@routes.size - 1, 0, pin.lane)
 }
 
@@ -82,6 +97,21 @@ fn sweep(site: Site, truck: Truck, end: End, travels: [Int]) -> List<Stop> {
   }
 
   stops
+}
+
+fn leaps(site: Site, truck: Truck, end: End, stops: [Stop]) -> List<Leap> {
+  var found = List<Leap>()
+  for lane in 0..site.project.lanes {
+    var before: Size? = none
+    for index, stop in stops {
+      footprint = Footprint(truck, lane, end, stop.front)
+      if site.project.blocks.any(block => footprint.is_barred_by(block)) { continue }
+      if index > 0 and before != index - 1 { found.push(Leap { lane, before, after: index }) }
+      before = index
+    }
+  }
+
+  found
 }
 
 fn bendings(site: Site, truck: Truck, end: End, front: Int) -> List<F64> {

@@ -1,7 +1,8 @@
-// How good an arrangement of trucks is, and how it divides into stages.
+// How good an arrangement of trucks is.
 import ../model/project { Id, Section }
 import ../model/site { Site, per_kilo }
 import ./catalog { Catalog, Choice }
+import ./estimate { Estimate, estimate }
 
 // A target at one of the site's checks. `bending` is in N·m, and is negative for hogging.
 pub data Goal { section: Id, check: Size, bending: F64 }
@@ -14,28 +15,18 @@ pub fn Goal.for_section(site: Site, section: Section) -> Goal? {
 }
 
 // `shares` is how much of each goal the last stage reaches, where 1 is all of it, and `overshoot`
-// is how far past them the trucks ever go. `usage` is the most of any limit that's used. `jumps`
-// adds up how far single trucks go beyond the rise that's wanted for a stage, and `driving` is how
-// far they all go, in lengths of their routes.
+// is how far past them the trucks ever go. `usage` is the most of any limit that's used, and
+// `driving` is how far they all go, in lengths of their routes.
 pub data Rating {
   shares: List<F64>,
   overshoot: F64,
   usage: F64,
-  stage_sizes: List<Size>,
-  jumps: F64,
+  trucks: Size,
+  staging: Estimate,
   driving: F64,
 }
 
-// Every stage adds a truck, and the last has them all.
-pub spec fn stages_grow_to(sizes: [Size], trucks: Int) -> Bool {
-  (every stage, size in sizes {
-    size > 0 and every earlier in 0..stage { sizes[earlier] < size }
-  }) and (sizes.last() else 0) == trucks
-}
-
 pub fn rate(catalog: Catalog, goals: [Goal], choices: [Choice]) -> Rating {
-  claim stages_grow_to(result.stage_sizes, choices.size)
-
   var shares = List<F64>(), overshoot = 0.0
   for goal in goals {
     var share = 0.0, peak = 1.0
@@ -50,13 +41,12 @@ pub fn rate(catalog: Catalog, goals: [Goal], choices: [Choice]) -> Rating {
     overshoot += peak - 1.0
   }
 
-  (stage_sizes, jumps) = divide_into_stages(catalog, goals, choices)
   Rating {
     shares,
     overshoot,
     usage: usage(catalog, choices),
-    stage_sizes,
-    jumps,
+    trucks: choices.size,
+    staging: estimate(catalog, choices),
     driving: driving(catalog, choices),
   }
 }
@@ -79,14 +69,23 @@ fn Rating.misses(self) -> (Int, Int) {
 // them. The rest decides between arrangements that are otherwise as good. An overload earns
 // nothing, since the shares are scaled back as if the trucks were light enough to be safe.
 pub fn Rating.cost(self) -> F64 {
-  var cost = 8.0 * F64(@stage_sizes.size) + 2.0 * F64(@stage_sizes.last() else 0)
+  // A case has to be worth its first stage.
+  var cost = 8.0 * F64(min(@trucks, 1)) + 2.0 * F64(@trucks), achieved = 0.0
   for share in @shares {
     safe_share = share / max(1.0, @usage)
     if safe_share < 1.0 { cost += 30.0 + 1000.0 * (1.0 - safe_share) }
+    achieved += safe_share.clamp(0.0, 1.0) / F64(@shares.size)
   }
 
-  if @jumps > 0.0 { cost += 12.0 + 400.0 * @jumps }
-  cost + 30.0 * @overshoot + 5.0 * @usage + @driving
+  cost + achieved * @staging_cost() + 30.0 * @overshoot + 5.0 * @usage + @driving
+}
+
+// A small target elsewhere can call for a great many stages, or for steep ones. So this levels off,
+// and is charged in proportion to what's achieved, or the search would hold the trucks back.
+fn Rating.staging_cost(self) -> F64 {
+  jumps = @staging.jumps
+  steepness = if jumps > 0.0 { 24.0 + 150.0 * jumps / (jumps + 0.4) } else { 0.0 }
+  60.0 * ((5.0 + F64(max(@staging.stages, 1))) / 6.0).ln() + steepness
 }
 
 // The search spends most of its time here.
@@ -113,39 +112,4 @@ fn driving(catalog: Catalog, choices: [Choice]) -> F64 {
   }
 
   total
-}
-
-// A stage takes trucks for as long as no goal rises by more than is wanted. It always takes one.
-fn divide_into_stages(catalog: Catalog, goals: [Goal], choices: [Choice]) -> (List<Size>, F64) {
-  claim stages_grow_to(result.0, choices.size)
-
-  wanted = F64(catalog.site.project.stage_rise) / 100.0
-  var sizes = List<Size>(), jumps = 0.0, start: Size = 0
-  while start < choices.size {
-    jumps += max(0.0, rise(catalog, goals, choices[start..start + 1]) - wanted)
-    var end: Size = start + 1
-    while end < choices.size and rise(catalog, goals, choices[start..end + 1]) <= wanted {
-      end += 1
-    }
-
-    sizes.push(end)
-    start = end
-  }
-
-  (sizes, jumps)
-}
-
-// The largest share of any goal that these trucks add.
-fn rise(catalog: Catalog, goals: [Goal], choices: [Choice]) -> F64 {
-  var most = 0.0
-  for goal in goals {
-    var added = 0.0
-    for choice in choices {
-      added += catalog.routes[choice.route].stops[choice.stop].parked[goal.check]
-    }
-
-    most = max(most, added / goal.bending)
-  }
-
-  most
 }

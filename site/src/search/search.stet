@@ -2,7 +2,7 @@
 // merged wherever one can do the work of both in fewer stages. The same project always gives the
 // same plan.
 import random
-import ../model/plan { LoadCase, Plan, Position }
+import ../model/plan { LoadCase, Plan }
 import ../model/project { Id, Project, Truck }
 import ../model/site { Site }
 import ./anneal { Draft, anneal }
@@ -10,18 +10,20 @@ import ./catalog { Catalog }
 import ./kept
 import ./pins { BrokenPin }
 import ./rating { Goal, rate }
+import ./staging { Order, Staging }
 
 pub data Proposal { plan: Plan, broken_pins: List<BrokenPin> }
 
 // The work is cut into short jobs, so that a page can draw between them. A draft is known by the
 // section of its first goal, which is the one that any pins belong to.
-type Job = tabulate(Truck) | solve(Goal) | merge(Id, Id) | check(Id)
+type Job = tabulate(Truck) | solve(Goal) | merge(Id, Id) | stage | check(Size)
 
 pub type Search {
   catalog: Catalog,
   jobs: List<Job>,
   jobs_done: Size = 0,
   drafts: List<Draft> = [],
+  staged: List<LoadCase> = [],
   pub readonly proposal: Proposal,
 }
   // Arrangements are rated on the same site that the plan checks them on.
@@ -36,15 +38,16 @@ pub fn Search.new(project: Project) -> Search {
     return Search { catalog: Catalog(site), jobs: [], proposal }
   }
 
-  goals = project.sections.filter_map(section => Goal.for_section(site, section))
+  catalog = Catalog(site)
+  goals = catalog.goals
   var jobs = project.trucks.map(truck => Job.tabulate(truck)) + goals.map(goal => Job.solve(goal))
   for index, goal in goals {
     for earlier in goals[..index] { jobs.push(:merge(earlier.section, goal.section)) }
   }
 
-  for goal in goals { jobs.push(:check(goal.section)) }
-
-  Search { catalog: Catalog(site), jobs, proposal: Proposal { plan: Plan(site), broken_pins: [] } }
+  jobs.push(:stage)
+  jobs += List.filled_by(goals.size, index => Job.check(index))
+  Search { catalog, jobs, proposal: Proposal { plan: Plan(site), broken_pins: [] } }
 }
 
 pub fn Search.is_done(self) -> Bool { @jobs_done == @jobs.size }
@@ -65,7 +68,8 @@ pub fn Search.advance(edit self) {
       if not draft.choices.is_empty() { @drafts.push(draft) }
     }
     :merge(first, second) => @merge(first, second, edit rng)
-    :check(section) => @add_to_plan(section)
+    :stage => @staged = @stage(@drafts).cases
+    :check(index) => @add_to_plan(index)
   }
 
   @jobs_done += 1
@@ -90,34 +94,32 @@ fn Search.merge(edit self, first: Id, second: Id, edit rng: random.Rng) {
   // time.
   if rate(@catalog, goals, @drafts[host_index].choices).shares.any(share => share < 0.0) { return }
   both = anneal(@catalog, goals, @drafts[host_index].choices, edit rng) else return
-  if not does_the_work_of(both, @drafts[host_index], @drafts[guest_index]) { return }
+  if not @does_the_work_of(both, host_index, guest_index) { return }
   @drafts[host_index] = both
   _ = @drafts.remove(guest_index)
 }
 
 // Stages are never saved by giving up part of a target, or by loading less gently.
-fn does_the_work_of(both: Draft, host: Draft, guest: Draft) -> Bool {
+fn Search.does_the_work_of(self, both: Draft, host: Size, guest: Size) -> Bool {
   if both.choices.is_empty() { return false }
-  for index, share in host.rating.shares + guest.rating.shares {
+  for index, share in @drafts[host].rating.shares + @drafts[guest].rating.shares {
     if both.rating.shares[index] < min(share, 1.0) { return false }
   }
 
-  both.rating.jumps <= host.rating.jumps + guest.rating.jumps
-    and both.rating.stage_sizes.size < host.rating.stage_sizes.size + guest.rating.stage_sizes.size
+  together = @stage([copy both])
+  apart = @stage([@drafts[min(host, guest)], @drafts[max(host, guest)]])
+  together.excess <= apart.excess and together.stage_count() < apart.stage_count()
 }
 
-fn Search.add_to_plan(edit self, section: Id) {
-  draft = @drafts[@draft_for(section) else return]
-  arrivals = draft.choices.map(choice => @catalog.placement(choice))
-  case = LoadCase {
+fn Search.stage(self, drafts: [Draft]) -> Staging {
+  staging.stage(@catalog.site, drafts.map(draft => Order {
     goals: draft.goals.map(goal => goal.section),
-    arrivals,
-    readings: draft.rating.stage_sizes.map(size => Position {
-      arrival: size - 1,
-      front: arrivals[size - 1].front,
-    }),
-  }
+    arrivals: draft.choices.map(choice => @catalog.placement(choice)),
+  }))
+}
 
+fn Search.add_to_plan(edit self, index: Size) {
+  case = @staged.get(index) else return
   @proposal.plan.add(case) catch _ { panic("the search proposed a load case that breaks a rule") }
 }
 

@@ -62,14 +62,15 @@ test "a target is reached steeply, if blocks leave no gentler way" {
   // Wherever it may park, a roller gives over 400 kN·m.
   blocks: List<Block> = [Block { id: 1, from: 0, to: 8 }, Block { id: 2, from: 12, to: 20 }]
   plan = propose(Project { ..simple_span(100), blocks }).plan
-  expect percents(plan) == [412] and stage_count(plan) == 1
+  expect percents(plan) == [412] and plan.cases[0].readings.map(at => at.front) == [801, 825]
 }
 
 test "part of a target is achieved, though the truck goes far beyond it on its way" {
-  // The roller gives 500 kN·m as it passes the middle, and 12.5 at the only stop that's left.
+  // The roller gives 500 kN·m as it passes the middle, and 19.5 at the first place where it may
+  // halt.
   project = Project { ..simple_span(20), access: :left, lanes: 1 }
   plan = propose(Project { ..project, blocks: [Block { id: 1, from: 0, to: 19.6 }] }).plan
-  expect percents(plan) == [62]
+  expect percents(plan) == [97]
 }
 
 test "there's no load case where no truck can help" {
@@ -169,10 +170,32 @@ test "two cases are merged if one serves both, but not at the cost of a target" 
 }
 
 test "two cases aren't merged if that would load a section less gently" {
-  // Each roller that the middle needs would add all of the quarter point's target at once.
-  project = Project { ..with_quarter(simple_span(1000), 250), stage_rise: 50 }
-  trucks = project.trucks[..each(2, 4)]
-  expect goals_of(propose(Project { ..project, trucks }).plan) == [[1], [2]]
+  // One case would need two trucks, which would need both lanes. The second has no gentle way on.
+  project = Project { ..with_quarter(simple_span(500), 375), access: :left, gap: 100 }
+  expect goals_of(propose(project).plan) == [[1, 2]]
+  blocks: List<Block> = [
+    Block { id: 1, from: 0, to: 6, lane: 1 },
+    Block { id: 2, from: 11, to: 20 },
+  ]
+  expect goals_of(propose(Project { ..project, blocks }).plan) == [[1], [2]]
+}
+
+test "a truck takes the lane where no area forces a steep stage" {
+  lane = each(0, 1)
+  project = Project {
+    ..simple_span(500),
+    access: :left,
+    blocks: [Block { id: 1, from: 1, to: 8, lane }],
+  }
+
+  plan = propose(project).plan
+  expect percents(plan) == [100] and plan.cases[0].arrivals.all(parked => parked.lane != lane)
+}
+
+test "a small target elsewhere doesn't hold the trucks back, however many stages it calls for" {
+  (target, percent) = each((1700, 100), (3400, 50), (17_000, 10))
+  project = Project { ..with_quarter(simple_span(target), 20), stage_rise: 10 }
+  expect percents(propose(project).plan)[0] == percent
 }
 
 test "a merged case keeps the pins of either target, and two with pins stay apart" {
@@ -257,6 +280,7 @@ fn audited_percents(project: Project, section: Section, cases: [LoadCase]) -> Li
 
 fn expect_to_pass_audit(project: Project, plan: Plan) {
   expect plan.site.project == project
+  expect audit.staging_faults(project, plan.cases) == []
   for case in plan.cases {
     expect audit.faults(project, case.arrivals) == []
     expect audit.trucks_at(case, case.readings.size - 1) == case.arrivals

@@ -52,7 +52,7 @@ pub view SiteForm() {
     />
   </Field>
   <p class="hint">
-    "A smaller rise gives gentler stages, and more of them. If one truck alone adds more, the plan says so."
+    "A smaller rise gives gentler stages, and more of them. Trucks halt for readings to keep it at every target, and the plan says where they can't."
   </p>
 
   <h3>"Blocked areas"</h3>

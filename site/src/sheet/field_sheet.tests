@@ -199,8 +199,8 @@ test "a truck's axles are listed front first" {
   ]
 }
 
-// T1 at 9 m gives 495 kN·m under itself and 450 at the middle. T2 at 4 m gives 320 under itself.
-// T3's two pins can't be used.
+// T1 at 9 m gives 495 kN·m under itself and 450 at the middle. T2 at 4 m gives 320 under itself,
+// and can't halt on its way. T3's two pins can't be used.
 fn open_with_warnings() -> BrowserTab {
   tab = open_project(Project {
     name: "Warnings",
@@ -208,10 +208,10 @@ fn open_with_warnings() -> BrowserTab {
     access: :left,
     trucks: [roller(1), roller(2), roller(3)],
     sections: [
-      Section { id: 1, name: "Middle", at: 10, target: 450 },
       Section { id: 2, name: "Fifth", at: 4, target: 300 },
+      Section { id: 1, name: "Middle", at: 10, target: 450 },
     ],
-    blocks: [Block { id: 1, from: 16, to: 18 }],
+    blocks: [Block { id: 1, from: 0, to: 3.99 }],
     pins: [
       pin(1, 9),
       pin(3, 7),
@@ -235,12 +235,12 @@ const general_notes: List<Text> = [
   "Keep at least 2.50 m between the bodies of trucks in a lane, parked and on the way.",
   "Limits were checked at each section and tenth point, every 0.75 m of each drive and whenever an axle stands on any of those places.",
   "Span 1 is 20.00 m, with a relative stiffness of 1.50 and limits of 490 kN·m sagging and 1,200 hogging.",
-  "No parking from 16.00 m to 18.00 m in any lane.",
-  "The pin for T3 at 7.00 m in lane 1, for Middle, isn't used: it's too close to T1, or can't get past it.",
+  "No parking from 0.00 m to 3.99 m in any lane.",
   "The pin for T3 at 19.00 m in lane 2, for Fifth, isn't used: trucks can't drive on from that end.",
+  "The pin for T3 at 7.00 m in lane 1, for Middle, isn't used: it's too close to T1, or can't get past it.",
 ]
 
-const peak_caution = "Stage 1.1 reaches 102% of the sagging limit at 9.00 m, which is between checked sections. Add a section there, or lower the span's limit."
+const peak_caution = "Stage 2.1 reaches 102% of the sagging limit at 9.00 m, which is between checked sections. Add a section there, or lower the span's limit."
 
 const rise_caution =
   "Stage 1.1 rises by 107% at Fifth, which is more than the 102% that you prefer."
@@ -249,8 +249,8 @@ test "the sheet has its unused pins and each case's cautions, on the screen and 
   tab = open_with_warnings()
   if each(false, true) { tab.set_printing(true) }
   expect tab.texts(css(".sheet > .notes li")) == general_notes
-  expect tab.texts(css(".case:nth-of-type(1) .notes li")) == [rise_caution, peak_caution]
-  expect tab.texts(css(".case:nth-of-type(2) .notes li")) == []
+  expect tab.texts(css(".case:nth-of-type(1) .notes li")) == [rise_caution]
+  expect tab.texts(css(".case:nth-of-type(2) .notes li")) == [peak_caution]
   for note in general_notes + [peak_caution, rise_caution, disclaimer, "Draft"] {
     expect tab.is_visible(note)
   }

@@ -3,8 +3,8 @@ import test_tabs { BrowserTab, css }
 import ../model/fixtures { roller, span }
 import ../model/project { Block, Project, Section, Truck }
 import ../pages {
-  drawing_width, finish_search, open_project, pin, pinned_span, saved_project, simple_span,
-  with_halts,
+  drawing_width, finish_search, full_span, open_project, pin, pinned_span, saved_project,
+  simple_span, with_halts,
 }
 
 with test_tabs
@@ -120,7 +120,7 @@ test "a click with no drag blocks nothing, and doesn't pin the truck under it" {
 }
 
 test "searching again finds another arrangement, and Undo brings back the first" {
-  tab = open_project(simple_span())
+  tab = open_project(full_span())
   fronts = ["T1", "T2", "T3"].map(name => tab.value("Front axle of {name}"))
   tab.click("Search again")
   finish_search(tab)

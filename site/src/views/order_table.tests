@@ -2,8 +2,8 @@ import test_tabs { css }
 import ../model/fixtures { span }
 import ../model/project { Pin, Project }
 import ../pages {
-  enter, finish_search, open_project, pin, pinned_span, saved_project, simple_span, two_cases,
-  with_halts,
+  enter, finish_search, full_span, open_project, pin, pinned_span, saved_project, simple_span,
+  two_cases, with_halts,
 }
 
 with test_tabs
@@ -29,7 +29,7 @@ test "a halt has a row with its axles and no field, and each reading has its ris
 }
 
 test "typing a position pins the truck there, and the others make up the target" {
-  tab = open_project(simple_span())
+  tab = open_project(full_span())
   enter(tab, "Front axle of T2", "6.4")
   expect saved_project(tab).pins.map(each => (each.truck, each.front)) == [(2, 6.4)]
   expect tab.count(css(".truck[aria-label^=T2][aria-label$='at 6.40 m']")) == 1
@@ -88,7 +88,7 @@ fn fronts(tab: test_tabs.BrowserTab) -> List<Text> {
 }
 
 test "pinning trucks where they stand moves nothing, even after a reload, until the next search" {
-  tab = open_project(simple_span())
+  tab = open_project(full_span())
   before = fronts(tab)
   for name in ["T1", "T2", "T2"] {
     tab.click("Pin {name}")
@@ -104,7 +104,7 @@ test "pinning trucks where they stand moves nothing, even after a reload, until 
 }
 
 test "pinning a truck where it stands moves nothing, though another pin can't be used" {
-  tab = open_project(Project { ..simple_span(), pins: [pin(3, 25)] })
+  tab = open_project(Project { ..full_span(), pins: [pin(3, 25)] })
   before = fronts(tab)
   tab.click("Pin T1")
   finish_search(tab)

@@ -55,6 +55,7 @@ fn open_pier_test() -> BrowserTab {
     ],
     blocks: [Block { id: 1, from: 31, to: 25, lane: 1 }],
     pins: [Pin { section: 1, truck: 1, lane: 0, end: :right, front: 10 }],
+    stage_rise: 200,
   })
 }
 
