@@ -1,6 +1,6 @@
 // Makes a plan for a project. Each target first gets a load case of its own, and then two cases are
-// merged wherever one can do the work of both in fewer stages. The same project always gives the
-// same plan.
+// merged wherever one can do the work of both in fewer stages. Last, the whole test is staged. The
+// same project always gives the same plan.
 import random
 import ../model/plan { LoadCase, Plan }
 import ../model/project { Id, Project, Truck }
@@ -115,6 +115,7 @@ fn Search.stage(self, drafts: [Draft]) -> Staging {
   staging.stage(@catalog.site, drafts.map(draft => Order {
     goals: draft.goals.map(goal => goal.section),
     arrivals: draft.choices.map(choice => @catalog.placement(choice)),
+    is_optional: not @has_pins(draft.goals[0].section),
   }))
 }
 

@@ -7,8 +7,9 @@ import ../model/project { Id, Project }
 import ../model/site { Site, per_kilo }
 import ./halts { Drive, highest }
 
-// A load case that has no stages yet. Its trucks have to be allowed to drive on in this order.
-pub data Order { goals: List<Id>, arrivals: List<Placement> }
+// A load case that has no stages yet. Its trucks have to be allowed to drive on in this order. One
+// that's optional is left out if earlier cases reach all its goals.
+pub data Order { goals: List<Id>, arrivals: List<Placement>, is_optional: Bool = false }
 
 // `excess` adds up how many percent the stages go beyond the preferred rise.
 pub data Staging { cases: List<LoadCase>, excess: Int }
@@ -19,9 +20,20 @@ pub fn stage(site: Site, orders: [Order]) -> Staging {
   targets =
     site.project.sections.filter_map(section => Target.for_section(site.project.spans, section))
   var staging = Staging { cases: [], excess: 0 }, levels = targets.map(_ => 0)
-  for order in orders { staging.add(site, targets, order, edit levels) }
+  for order in orders {
+    hosts = order.goals.filter_map(goal => staging.first_to_reach(target_of(site.project, goal)))
+    if order.is_optional and hosts.size == order.goals.size {
+      for index, host in hosts { staging.cases[host].goals.push(order.goals[index]) }
+    } else {
+      staging.add(site, targets, order, edit levels)
+    }
+  }
 
   staging
+}
+
+fn Staging.first_to_reach(self, target: Target) -> Size? {
+  @cases.find_where(case => target.outcome([case]).is_reached())
 }
 
 fn Staging.add(edit self, site: Site, targets: [Target], order: Order, edit levels: List<Int>) {

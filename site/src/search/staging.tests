@@ -87,6 +87,28 @@ test "each truck has twenty halts of its own" {
   expect found[40..] == [(1, 400), (1, 1000)]
 }
 
+test "a case is left out if earlier ones reach all its targets, which each join the first that does" {
+  sections = List.filled_by(5, index => Section {
+    id: index + 1,
+    name: "S{index + 1}",
+    at: project.Metres.units([1000, 400, 200, 400, 1600][index]),
+    target: [500, 320, 180, 200, 321][index],
+  })
+
+  site = Site(Project { ..simple_span(stage_rise: 200), sections })
+
+  // From 10 m, S4 has just its 200 kN·m. From 2 m, S3 has its 180. Nothing gives S5 its 321.
+  (last, is_optional, expected) =
+    each(([3, 4], true, "1 4, 2 3"), ([3, 4], false, "1, 2, 3 4"), ([4, 5], true, "1, 2, 4 5"))
+  orders: List<Order> = [
+    Order { goals: [1], arrivals: abreast([1000]), is_optional: true },
+    Order { goals: [2], arrivals: abreast([400, 200]), is_optional: true },
+    Order { goals: last.map(id => Size(id)), arrivals: abreast([200]), is_optional },
+  ]
+  cases = stage(site, orders).cases
+  expect cases.map(case => case.goals.map(id => "{id}").join(" ")).join(", ") == expected
+}
+
 fn draw_order(project: Project, edit rng: random.Rng) -> Order? {
   var arrivals = List<Placement>()
   for _ in 0..16 {

@@ -1,0 +1,164 @@
+// Trucks that halt for readings, as the engineer sees them.
+import csv
+import test_tabs { BrowserTab, css }
+import ./model/fixtures { roller, tipper }
+import ./model/project { Bending, Block, Pin, Project, Section, StageRise }
+import ./pages { finish_search, open_project, open_saved, pin, saved_project, single_lane }
+
+with test_tabs
+
+// 100 kN at x metres from either end bends S1 by 50x kN·m.
+fn one_roller(target: Bending = 500, stage_rise: StageRise = 25) -> Project {
+  Project {
+    ..single_lane(),
+    trucks: [roller(1)],
+    sections: [Section { id: 1, name: "S1", at: 10, target }],
+    pins: [pin(1, 10)],
+    gap: 1,
+    stage_rise,
+  }
+}
+
+fn two_tippers(target: Bending, stage_rise: StageRise) -> Project {
+  Project {
+    ..one_roller(target: target, stage_rise: stage_rise),
+    lanes: 2,
+    trucks: [tipper(1), tipper(2)],
+    pins: [],
+  }
+}
+
+fn halts(tab: BrowserTab) -> List<Text> { tab.texts(css(".order .fixed.front")) }
+
+fn rises(tab: BrowserTab) -> List<Text> { tab.texts(css(".order td:nth-child(7)")) }
+
+fn cautions(tab: BrowserTab) -> List<Text> { tab.texts(css(".cautions li")) }
+
+fn verdicts(tab: BrowserTab) -> List<Text> { tab.texts(css(".percent, .verdict")) }
+
+test "one truck halts to load a section in four steps, between two readings of the empty deck" {
+  tab = open_project(one_roller())
+  expect halts(tab) == ["2.50", "5.00", "7.50"] and tab.value("Front axle of T1") == "10.00"
+  expect tab.texts(css(".predictions td")) == ["A: S1", "500", "125", "250", "375", "500"]
+  expect verdicts(tab) == ["100%", "Reached at stage 1.4"] and cautions(tab) == []
+  expect tab.is_visible("4 stages in 1 load case")
+  tab.click("Field sheet")
+  expect tab.texts(css("table[aria-label^=Loading] td:is(:first-child, :nth-child(7))")) == [
+    "Start", "Take a zero reading",
+    "1.1", "Halt for readings",
+    "1.2", "Halt for readings",
+    "1.3", "Halt for readings",
+    "1.4", "Take readings",
+    "End", "Back out T1, and read the empty deck",
+  ]
+}
+
+test "it doesn't halt if the rise allows for all of it" {
+  tab = open_project(one_roller(stage_rise: 100))
+  expect halts(tab) == [] and tab.is_visible("1 stage in 1 load case") and cautions(tab) == []
+}
+
+test "a truck that passes a section halts for it, though not to reach its target" {
+  tab = open_project(Project { ..one_roller(), pins: [pin(1, 18)] })
+  expect halts(tab) == ["2.50", "5.00", "7.50"] and rises(tab) == List.filled(4, "25% at S1")
+  expect tab.texts(css(".predictions td:last-child")) == ["100"] and cautions(tab) == []
+  expect verdicts(tab) == ["75%", "Not reached: best at stage 1.3"]
+}
+
+test "a truck doesn't halt in a blocked area" {
+  tab = open_project(Project { ..one_roller(), blocks: [Block { id: 1, from: 4, to: 6 }] })
+  expect halts(tab) == ["2.50", "3.99", "6.49", "8.99"] and cautions(tab) == []
+}
+
+test "an area that's too long forces one steep stage, which has a caution everywhere" {
+  tab = open_project(Project { ..one_roller(), blocks: [Block { id: 1, from: 2, to: 6 }] })
+  caution = "Stage 1.2 rises by 41% at S1, which is more than the 25% that you prefer."
+  expect halts(tab) == ["1.99", "6.01", "8.51"] and cautions(tab) == [caution]
+  tab.click("Field sheet")
+  tab.click("Download CSV")
+  expect tab.texts(css(".case .notes li")) == [caution]
+  expect tab.downloads()[0].text().contains(caution)
+}
+
+test "a case halts for another's target, which then needs no halt of its own" {
+  tab = open_project(Project {
+    ..one_roller(),
+    sections: one_roller().sections + [Section { id: 2, name: "S2", at: 5, target: 375 }],
+    pins: [pin(1, 10), Pin { ..pin(1, 5), section: 2 }],
+  })
+
+  expect halts(tab) == ["1.25", "2.50", "3.75", "6.25", "8.75"] and cautions(tab) == []
+  expect verdicts(tab) == ["100%", "Reached at stage 1.6", "100%", "Reached at stage 2.1"]
+  tab.click("Case 2: S2")
+  expect halts(tab) == [] and rises(tab) == ["9% at S2"] and cautions(tab) == []
+}
+
+test "a reading that's below the level read has a rise of 0%" {
+  tab = open_project(Project {
+    ..one_roller(),
+    sections: one_roller().sections + [Section { id: 2, name: "S2", at: 10, target: 100 }],
+    pins: [pin(1, 10), Pin { ..pin(1, 2), section: 2 }],
+  })
+
+  tab.click("Case 2: S2")
+  expect rises(tab) == ["0%"]
+}
+
+test "a target that an earlier case reaches joins that case" {
+  project = two_tippers(1800, 40)
+  tab = open_project(Project {
+    ..project,
+    sections: project.sections + [Section { id: 2, name: "S2", at: 5, target: 500 }],
+  })
+
+  expect tab.texts(css(".case-tabs [role=tab]")) == ["Case 1: S1 + S2"]
+  expect tab.count(css(".target")) == 2 and tab.count(css(".target.missed")) == 0
+  expect rises(tab).all(rise => (rise.cut('%').0.to_int() else 0) <= 40) and cautions(tab) == []
+}
+
+test "pinning a truck at a halt pins its final place, and every stage outlasts a reload" {
+  tab = open_project(two_tippers(2000, 30))
+  expect verdicts(tab) == ["100%", "Reached at stage 1.4"] and cautions(tab) == []
+  expect tab.is_visible("4 stages in 1 load case")
+  stages = css(".stages small, .predictions td, .order td:not(:last-child)")
+  before = tab.texts(stages)
+  tab.click("Stage 1.1")
+  name = tab.texts(css(".truck.halted text"))[0]
+  final_place = tab.value("Front axle of {name}")
+  tab.click(css(".truck.halted"))
+  tab.reload()
+  finish_search(tab)
+  expect saved_project(tab).pins.map(each => "T{each.truck} {each.front}")
+    == ["{name} {final_place}"]
+  expect tab.texts(stages) == before
+}
+
+// As the page wrote it before there were halts.
+const saved_without_halts = `{"name":"Old","spans":[{"length":20.00,"stiffness":1.00,"sagging_limit":3000,"hogging_limit":3000}],"lanes":2,"access":"left","trucks":[{"id":1,"name":"T1","front_weight":68.0,"rear_axles":[{"spacing":3.80,"weight":96.5},{"spacing":1.35,"weight":96.5}],"front_overhang":1.50,"rear_overhang":1.80},{"id":2,"name":"T2","front_weight":68.0,"rear_axles":[{"spacing":3.80,"weight":96.5},{"spacing":1.35,"weight":96.5}],"front_overhang":1.50,"rear_overhang":1.80}],"sections":[{"id":1,"name":"S1","at":10.00,"sense":"sagging","target":2000}],"blocks":[],"pins":[{"section":1,"truck":1,"lane":0,"end":"left","front":15.75}],"kept":[{"goals":[1],"arrivals":[{"section":1,"truck":1,"lane":0,"end":"left","front":15.75},{"section":1,"truck":2,"lane":1,"end":"left","front":12.25}],"stage_sizes":[1,2]}],"gap":1.00,"sample_step":0.50,"stage_rise":30,"seed":0}`
+
+test "a plan that was kept before there were halts has the same places and order, in new stages" {
+  tab = open_saved(saved_without_halts)
+  expect tab.texts(css(".order tr:has(input) td:is(:nth-child(2), :last-child)"))
+    == ["T1", "Pinned", "T2", "Pin"]
+  expect ["Front axle of T1", "Lane for T1", "Front axle of T2", "Lane for T2"].map(
+    label => tab.value(label)
+  ) == ["15.75", "0", "12.25", "1"]
+  expect tab.is_visible("4 stages in 1 load case") and cautions(tab) == []
+}
+
+test "a truck that runs out of halts goes on to its final place, with a caution" {
+  tab = open_project(one_roller(target: 100, stage_rise: 10))
+  expect halts(tab) == List.filled_by(20, index => "{project.Metres.units(20 * (index + 1))}")
+  expect cautions(tab)
+    == ["Stage 1.21 rises by 300% at S1, which is more than the 10% that you prefer."]
+}
+
+test "no stage in the CSV file can be read as a number" {
+  tab = open_project(one_roller(target: 100, stage_rise: 10))
+  tab.click("Field sheet")
+  tab.click("Download CSV")
+  rows = csv.rows(tab.downloads()[0].text(), ',').map(row => row.map(cell => "{cell}"))
+  names = List.filled_by(21, index => "Stage 1.{index + 1}")
+  expect rows.filter(row => row.get(1) == "T1").map(row => row[0]) == names
+  expect rows.has(["Section", "Target"] + names)
+}
