@@ -182,9 +182,15 @@ fn may_stand(project: Project, trucks: [Placement]) -> Bool {
 
 // Whether some stage would be steep, or steeper, without this reading.
 fn is_needed(project: Project, cases: [LoadCase], index: Size, stage: Size) -> Bool {
-  var without: List<LoadCase> = cases[..=index]
+  var without: List<LoadCase> = cases
   _ = without[index].readings.remove(stage)
-  is_steep(project, rises(project, without)[index][stage], margin: -rise_margin)
+  after = rises(project, without)
+  is_steep(project, after[index][stage], margin: -rise_margin)
+    or count_steep(project, after) > count_steep(project, rises(project, cases))
+}
+
+pub fn count_steep(project: Project, all: [List<List<F64>>]) -> Int {
+  all.sum(stages => stages.count(stage => is_steep(project, stage)))
 }
 
 // Whether a stage passes any place where its last truck could have stood for a reading.

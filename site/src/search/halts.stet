@@ -3,11 +3,12 @@
 import ../model/outcome { Target }
 import ../model/placement { Footprint, Front, Placement, bending_under, front_after }
 import ../model/plan { max_halts }
+import ../model/project { Project }
 import ../model/rules
 import ../model/sampling
 import ../model/site { Site, per_kilo }
 
-data Sample { travel: Int, bendings: List<Int> }
+pub data Sample { travel: Int, bendings: List<Int> }
 
 // `next` drives on while the others are parked. `standing` is their bending without it, and its
 // last sample is at its final place.
@@ -20,9 +21,19 @@ pub type Drive {
   samples: List<Sample>,
 }
 
+// A stage that goes beyond the preferred rise. It starts at this travel with these levels read, and
+// takes the sections to `peaks`.
+pub data Steep { from: Int, levels: List<Int>, peaks: List<Int> }
+
 // `levels` have been read by the last of the halts. `excess` adds up how many percent each stage
 // goes beyond the preferred rise, at each section.
-pub data Creep { halts: List<Front>, levels: List<Int>, excess: Int, ends_steeply: Bool }
+pub data Creep {
+  halts: List<Front> = [],
+  levels: List<Int>,
+  steep: List<Steep> = [],
+  excess: Int = 0,
+  ends_steeply: Bool = false,
+}
 
 pub fn Drive.new(site: Site, targets: [Target], parked: [Placement], next: Placement) -> Drive {
   standing = targets.map(target => target.sense.sign * bending_under(target.line, parked))
@@ -34,20 +45,22 @@ pub fn Drive.new(site: Site, targets: [Target], parked: [Placement], next: Place
   drive
 }
 
-pub fn Drive.final_bendings(self) -> List<Int> { @samples[@samples.size - 1].bendings }
+pub fn Drive.last(self) -> read Sample { @samples[@samples.size - 1] }
 
-// Goes as far as the rise allows in each stage, starting from these levels.
-pub fn Drive.creep(self, levels: List<Int>) -> Creep {
-  stop = @samples[@samples.size - 1].travel
-  var creep = Creep { halts: [], levels, excess: 0, ends_steeply: false }, from = 0
+// Goes as far as the rise allows in each stage, starting from these levels. It also halts at each
+// travel that's asked for, while it has halts left.
+pub fn Drive.creep(self, levels: List<Int>, asked: [Int]) -> Creep {
+  var creep = Creep { levels }, from = 0
   loop {
     ahead = @samples[@samples.partition_point(sample => sample.travel <= from)..]
-    steep =
-      ahead.first_where(sample => @excess(creep.levels, sample.bendings) > 0) else return creep
-    to = if creep.halts.size == max_halts {
-      stop
-    } else {
-      @last_gentle_halt(from, steep.travel, creep.levels) else @first_halt(from, stop) else stop
+    has_halts = creep.halts.size < max_halts
+    due = asked.filter(travel => has_halts and travel > from).min() else @last().travel
+    to = match ahead.first_where(
+      sample => sample.travel <= due and @excess(creep.levels, sample.bendings) > 0
+    ) {
+      some(steep) if has_halts =>
+        @last_gentle_halt(from, steep.travel, creep.levels) else @first_halt(from, due) else due
+      else => due
     }
 
     var peaks = @bendings(to)
@@ -55,11 +68,21 @@ pub fn Drive.creep(self, levels: List<Int>) -> Creep {
       peaks = highest(peaks, sample.bendings)
     }
 
-    creep.excess += @excess(creep.levels, peaks)
-    if to == stop { return Creep { ..creep, ends_steeply: true } }
+    excess = @excess(creep.levels, peaks)
+    if excess > 0 {
+      creep.steep.push(Steep { from, levels: creep.levels, peaks })
+    }
+
+    creep.excess += excess
+    if to == @last().travel { return Creep { ..creep, ends_steeply: excess > 0 } }
     creep.halts.push(@front(to))
     (creep.levels, from) = (highest(creep.levels, @bendings(to)), to)
   }
+}
+
+// The sampled positions where the truck could be read, up to this travel.
+pub fn Drive.clear_samples(self, until: Int) -> List<Sample> {
+  @samples.filter(sample => 0 < sample.travel <= until and not @is_blocked(sample.travel))
 }
 
 pub fn highest(one: [Int], other: [Int]) -> List<Int> {
@@ -108,10 +131,15 @@ fn Drive.bendings(self, travel: Int) -> List<Int> {
 fn Drive.excess(self, levels: [Int], bendings: [Int]) -> Int {
   var total = 0
   for index, target in @targets {
-    whole = target.bending * per_kilo
-    beyond = (bendings[index] - levels[index]) * 100 - @site.project.stage_rise * whole
-    if beyond > 0 { total += beyond.ceil_div(whole) }
+    total += excess_of(@site.project, target, bendings[index] - levels[index])
   }
 
   total
+}
+
+// How many percent a rise in N·m is beyond the preferred one, rounded up.
+pub fn excess_of(project: Project, target: Target, rise: Int) -> Int {
+  whole = target.bending * per_kilo
+  beyond = rise * 100 - project.stage_rise * whole
+  if beyond > 0 { beyond.ceil_div(whole) } else { 0 }
 }

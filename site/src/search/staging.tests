@@ -69,6 +69,52 @@ test "a steep stage has no truck that it needn't have" {
   expect readings(project, abreast([100, 601, 100])) == [(0, 100), (1, 601), (2, 100)]
 }
 
+// The first truck has to halt at 7.50 m, and could then pass the middle's peak of 500 kN·m unread.
+// The second can't halt until it gives 600, in its own case or on top of the first's 100.
+test "a truck halts at a peak if that's what keeps a later crossing of an area gentle" {
+  project = Project {
+    ..simple_span(),
+    trucks: [roller(1), roller(2), roller(3, weight: 120)],
+    blocks: [Block { id: 1, from: 0, to: 9.99, lane: 1 }],
+  }
+
+  first = from_left(roller(1), 1800)
+  orders: List<Order> = each(
+    [Order { goals: [1], arrivals: [first, from_left(roller(2), 1000, lane: 1)] }],
+    [
+      Order { goals: [1], arrivals: [first] },
+      Order { goals: [1], arrivals: [from_left(roller(3, weight: 120), 1000, lane: 1)] },
+    ],
+  )
+  staging = stage(Site(project), orders)
+  expect staging.cases[0].halts(0).map(at => at.front) == [250, 500, 750, 1000]
+  expect staging.excess == 0
+}
+
+test "but not if that crossing would be steep all the same" {
+  heavy = roller(2, weight: 106)
+  project = Project {
+    ..simple_span(),
+    trucks: [roller(1), heavy],
+    blocks: [Block { id: 1, from: 0, to: 9.99, lane: 1 }],
+  }
+
+  expect readings(project, [from_left(roller(1), 1800), from_left(heavy, 1000, lane: 1)])
+    == [(0, 250), (0, 500), (0, 750), (1, 1000)]
+}
+
+test "a truck halts at its own first peak, to cross an area on the second" {
+  // The pier has 99.8 kN·m from 4.29 m and 187.8 from 11.5 m, and then 207 from inside the area.
+  project = Project {
+    ..simple_span(stage_rise: 50),
+    spans: [span(20), span(21)],
+    sections: [Section { id: 1, name: "Pier", at: 20, sense: :hogging, target: 200 }],
+    blocks: [Block { id: 1, from: 21, to: 35 }],
+  }
+
+  expect fronts(project, from_left(roller(1), 3800)) == [429, 1150, 3800]
+}
+
 test "a truck halts short of where it would be beyond a limit between two sampled positions" {
   // The pier has over 96 kN·m from 5.55 to 5.99 m, and the rise would allow 5.77 m.
   project = Project {
@@ -131,8 +177,7 @@ test "on any bridge, halts keep the rules, and keep the rise unless an area or t
 
     expect audit.staging_faults(project, plan.cases) == []
     halts += plan.cases.sum(case => case.readings.count(at => not case.is_final(at)))
-    steep += audit.rises(project, plan.cases)
-      .sum(stages => stages.count(rises => audit.is_steep(project, rises)))
+    steep += audit.count_steep(project, audit.rises(project, plan.cases))
   }
 
   expect halts >= 200 and steep >= 10
