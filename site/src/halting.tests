@@ -1,8 +1,8 @@
 // Trucks that halt for readings, as the engineer sees them.
 import csv
 import test_tabs { BrowserTab, css }
-import ./model/fixtures { roller, tipper }
-import ./model/project { Bending, Block, Pin, Project, Section, StageRise }
+import ./model/fixtures { roller, span, tipper }
+import ./model/project { Bending, Block, Pin, Project, Section, StageRise, Truck }
 import ./pages { finish_search, open_project, open_saved, pin, saved_project, single_lane }
 
 with test_tabs
@@ -161,4 +161,61 @@ test "no stage in the CSV file can be read as a number" {
   names = List.filled_by(21, index => "Stage 1.{index + 1}")
   expect rows.filter(row => row.get(1) == "T1").map(row => row[0]) == names
   expect rows.has(["Section", "Target"] + names)
+}
+
+// 42 stages, which is more than a table has on a page unless it's told otherwise.
+fn two_rollers() -> Project {
+  Project {
+    ..one_roller(target: 100, stage_rise: 10),
+    lanes: 2,
+    trucks: [
+      roller(1),
+      Truck { ..roller(2, weight: 999), name: "Hired articulated tipper number 1042" },
+    ],
+    spans: [span(20)],
+    pins: [pin(1, 10), pin(2, 10, lane: 1)],
+  }
+}
+
+fn fits(tab: BrowserTab, selector: Str, width: Int) -> Bool {
+  boxes = tab.bounding_boxes(css(selector))
+  not boxes.is_empty()
+    and boxes.all(box => box.width > 0.0 and 0.0 <= box.x <= F64(width) - box.width)
+}
+
+fn predicted_stages(tab: BrowserTab) -> List<Text> {
+  tab.texts(css("table[aria-label^=Predicted] th:nth-child(n + 3)"))
+}
+
+test "a long case's stages, positions, pins and predictions all fit the screen's width" {
+  set_time_limit(2m)
+  (project, count) = each((one_roller(target: 100, stage_rise: 10), 21), (two_rollers(), 42))
+  names = List.filled_by(count, index => "1.{index + 1}")
+  tab = open_project(project)
+  for width in [360, 390, 820, 1010, 1280] {
+    tab.resize(width, 800)
+    expect tab.texts(css(".order td:first-child")) == names and predicted_stages(tab) == names
+    expect fits(
+      tab,
+      ".stages button, .order :is(td, input, select, button), .predictions td",
+      width - 16,
+    )
+    expect not tab.overflows_horizontally(css("html"))
+    tab.click("Field sheet")
+    if width <= 800 { expect fits(tab, ".case :is(th, td)", width - 16) }
+    tab.click("Back to plan")
+  }
+}
+
+test "a long case prints in full within A4's width" {
+  set_time_limit(2m)
+  (project, count) = each((one_roller(target: 100, stage_rise: 10), 21), (two_rollers(), 42))
+  names = List.filled_by(count, index => "1.{index + 1}")
+  tab = open_project(project)
+  tab.click("Field sheet")
+
+  tab.set_printing(true)
+  tab.resize(718, 1000)
+  expect tab.texts(css("table[aria-label^=Loading] td:first-child")) == ["Start"] + names + ["End"]
+  expect predicted_stages(tab) == names and fits(tab, ".sheet :is(th, td)", 718)
 }

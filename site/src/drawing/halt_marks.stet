@@ -1,4 +1,5 @@
 // Where a case's trucks halt, for the drawing that has them in their final places.
+import ../model/placement { Placement }
 import ../model/plan { LoadCase }
 import ../views/wording
 import ./deck_layout { DeckLayout }
@@ -31,7 +32,7 @@ fn marks(case: LoadCase, layout: DeckLayout) -> List<Mark> {
     (halted, x) = (case.arrivals[at.arrival], layout.scale.x(at.front))
     is_crowded = found.any(
       other => other.has_label and other.lane == halted.lane and (other.x - x).abs() < label_width
-    )
+    ) or case.arrivals.any(parked => parked.lane == halted.lane and hides_name(parked, layout, x))
     found.push(Mark {
       stage,
       truck: halted.truck.id,
@@ -42,4 +43,10 @@ fn marks(case: LoadCase, layout: DeckLayout) -> List<Mark> {
   }
 
   found
+}
+
+// A label only fits below a truck's name if the truck is drawn tall.
+fn hides_name(parked: Placement, layout: DeckLayout, x: F64) -> Bool {
+  layout.truck_height < 40.0
+    and (layout.scale.x(parked.footprint().middle()) - x).abs() < 1.5 * label_width
 }

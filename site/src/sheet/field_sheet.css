@@ -25,9 +25,19 @@
 .sheet > footer { display: grid; grid-template-columns: 2fr 1fr; gap: 2rem; margin-top: 2.5rem }
 .sheet > footer span { padding-top: 0.2rem; border-top: 1px solid var(--foreground); font-size: 0.85rem }
 
+/* On a phone, what to do at a place goes below it, so that a halt isn't out of sight. */
+@media screen and (width <= 800px) {
+  .moves :global(:is(table, thead, tbody)) { display: block }
+  .moves :global(tr) { display: grid; grid-template-columns: repeat(6, minmax(0, 1fr)); gap: 0 0.25rem; padding: 0.3rem 0.6rem; border-bottom: 1px solid var(--border) }
+  .moves :global(tr > :is(th, td):nth-child(n)) { padding: 0; border: 0; box-shadow: none; overflow-wrap: anywhere }
+  .moves :global(tr > :is(:nth-child(7), :nth-child(8))) { grid-column: span 3 }
+  .moves :global(tr > :nth-child(9)) { grid-column: span 6 }
+}
+
 @media print {
   .sheet-tools { display: none }
   .sheet { display: block; max-width: none; padding: 0; border: 0; font-size: 9.5pt; print-color-adjust: exact }
   .sheet > * + * { margin-top: 0.8rem }
+  .sheet :global(tr) { break-inside: avoid }
   .case { break-before: page; padding-top: 0; border: 0 }
 }

@@ -10,12 +10,14 @@ import ../drawing/scale { Scale }
 import ../model/plan { LoadCase }
 import ../model/review { StageReview }
 import ../state/planner
+import ../state/screen
 import ../views/listings
 import ../views/text_table { Listing, TextTable }
 import ../views/wording
 import ./sheet_listings
 
 const drawing_width = 860.0
+const paper_width = 680  // A4, less margins of 15 mm.
 const disclaimer = "This draft comes from a simple continuous beam model, with no dead load, impact or sharing between girders. The engineer in charge has to check it before it's used."
 
 live project = planner.site.project
@@ -52,6 +54,10 @@ pub view FieldSheet() {
 view CaseSheet(index: Size, case: LoadCase, stages: List<StageReview>) {
   scale = Scale(drawing_width, @project.length())
   layout = DeckLayout(scale, @project.lanes)
+  predictions = listings.in_parts(
+    listings.predictions(@project, index, case),
+    min(screen.sheet_width, paper_width),
+  )
 
   <section class="case">
     <h3>"Case {index + 1}: {wording.case_title(@project, case)}"</h3>
@@ -66,9 +72,6 @@ view CaseSheet(index: Size, case: LoadCase, stages: List<StageReview>) {
       }
       <HaltMarks index={index} case={case} layout={layout}/>
     </Deck>
-    if case.readings.any(at => not case.is_final(at)) {
-      <p class="hint">"▲ is a truck's front axle at a halt, with its stage where there's room."</p>
-    }
     <Diagram
       aria-label="Bending at each stage of case {index + 1}"
       project={@project}
@@ -77,14 +80,19 @@ view CaseSheet(index: Size, case: LoadCase, stages: List<StageReview>) {
       earlier={case.stages_before(case.readings.size - 1)}
       swings={[]}
     />
-    <Block listing={sheet_listings.moves(@project, index, case, stages)}/>
-    <Block listing={listings.predictions(@project, index, case)}/>
+    if case.readings.any(at => not case.is_final(at)) {
+      <p class="hint">"▲ is a truck's front axle at a halt, with its stage where there's room."</p>
+    }
+    <Block class="moves" listing={sheet_listings.moves(@project, index, case, stages)}/>
+    for part, listing in predictions key part {
+      <Block listing={listing}/>
+    }
     <Notes notes={listings.cautions(@project, index, stages)}/>
   </section>
 }
 
-view Block(listing: Listing) {
-  <div class="listing">
+view Block(listing: Listing, ...div) {
+  <div class="listing" ...>
     <h4>{listing.title}</h4>
     <TextTable listing={listing}/>
   </div>

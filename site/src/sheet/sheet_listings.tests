@@ -70,11 +70,13 @@ fn expect_sound_sheet(project: Project) -> Size {
   tab.click("Field sheet")
   cases = List.filled_by(tab.count(css(".case")), index => follow_order(tab, project, index + 1))
   for index, readings in cases {
-    predictions = read_table(tab, "Predicted bending in case {index + 1}")
+    // A long case's predictions take several tables.
+    tables = "table[aria-label^='Predicted bending in case {index + 1}']"
     for at, section in project.sections {
-      expect predictions[at].size == 2 + readings.size
+      predictions = tab.texts(css("{tables} tr:nth-child({at + 1}) td:nth-child(n + 3)"))
+      expect predictions.size == readings.size
       for stage, trucks in readings {
-        expect is_cut_from(read_number(predictions[at][2 + stage]), gauge(project, section, trucks))
+        expect is_cut_from(read_number(predictions[stage]), gauge(project, section, trucks))
       }
     }
   }

@@ -8,6 +8,9 @@ import ../model/site { per_kilo }
 import ./text_table { Heading, Listing }
 import ./wording
 
+// The pixels that are left for a section's name, which may wrap.
+const name_width = 90
+
 pub fn words(label: Str) -> Heading { Heading { label } }
 
 pub fn number(label: Str) -> Heading { Heading { label, is_number: true } }
@@ -29,6 +32,28 @@ pub fn predictions(project: Project, index: Size, case: LoadCase, prefix: Str = 
       + stages.map(stage => number("{prefix}{wording.stage_number(index, stage)}")),
     rows,
   }
+}
+
+// Divides predictions among as many tables as it takes to fit this many pixels. Each has the
+// section and the target, and some of the stages.
+pub fn in_parts(whole: Listing, width: Int) -> List<Listing> {
+  longest = whole.rows.flat_map(row => row[1..].map(cell => cell.char_count())).max() else 0
+  column_width = 8 * max(longest, 5) + 14
+  room = max((width - name_width) / column_width - 1, 1)
+  stages = whole.headings.size - 2
+  each = stages.ceil_div(stages.ceil_div(room))
+  List.filled_by(stages.ceil_div(each), part => {
+    (from, to) = (2 + part * each, 2 + min((part + 1) * each, stages))
+    Listing {
+      title: if part == 0 {
+        whole.title
+      } else {
+        "{whole.title}, from stage {whole.headings[from].label}"
+      },
+      headings: whole.headings[..2] + whole.headings[from..to],
+      rows: whole.rows.map(row => row[..2] + row[from..to]),
+    }
+  })
 }
 
 // What the engineer might not expect of a case, though it keeps every rule.

@@ -88,7 +88,7 @@ view HaltCell(halted: Placement, field: Str) {
     "lane" => <span class="fixed">"{halted.lane + 1}"</span>
     "front" => <span class="fixed front">"{Metres.units(halted.front)}"</span>
     "last" => "{Metres.units(halted.last_axle())}"
-    else => <span class="badge halt">"Halt"</span>
+    else => <span class="halt">"Halt"</span>
   }
 }
 

@@ -16,6 +16,9 @@
 
 .details { display: flex; flex-wrap: wrap; align-items: start; gap: 1rem }
 .details > * { flex: 1 1 auto; min-width: 0 }
+.details > .loading { flex-basis: 48.5rem; container-type: inline-size }
+.predictions :global(td:first-child) { white-space: normal; overflow-wrap: anywhere }
+.predictions + .predictions { border-top: 2px solid var(--border) }
 .tightest { width: 0; min-width: 100%; padding: 0.6rem 0.85rem }
 
 @media (width > 1000px) {

@@ -5,6 +5,7 @@ import ../model/plan { LoadCase }
 import ../state/gesture
 import ../state/planner
 import ../state/playback
+import ../state/screen
 import ../state/workspace
 import ./listings
 import ./notices { BrokenPins, Cautions }
@@ -66,13 +67,15 @@ view CaseDetails(index: Size, case: LoadCase) {
 
   <Cautions index={index}/>
   <div class="details">
-    <section class="panel" aria-labelledby="order">
+    <section class="panel loading" aria-labelledby="order">
       <h3 id="order">"Loading order for case {index + 1}"</h3>
       <OrderTable case={case}/>
     </section>
     <section class="panel" aria-labelledby="predictions">
       <h3 id="predictions">{@predictions.title}</h3>
-      <TextTable class="predictions" listing={@predictions}/>
+      for part, listing in listings.in_parts(@predictions, screen.panel_width) key part {
+        <TextTable class="predictions" listing={listing}/>
+      }
       if playback.review is some(review) {
         <p class="hint tightest">
           "Stage {wording.stage_number(index, playback.stage)} comes nearest to a limit with {wording.usage(review.tightest)}, counting its drive on."

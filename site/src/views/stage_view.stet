@@ -8,21 +8,8 @@ import ../state/gesture
 import ../state/pins
 import ../state/planner
 import ../state/playback
+import ../state/screen
 import ./deck_editor { DeckEditor }
-
-var window_width = Window.size().0
-
-task follow_window {
-  loop {
-    await Window.wait_for(["resize"])
-    @window_width = Window.size().0
-  }
-}
-
-// About the width that the style sheet gives the drawings, so that their text is a readable size.
-live width = F64(
-  (if @window_width > 1000 { @window_width - 400 } else { @window_width - 30 }).clamp(340, 1400)
-)
 
 live trucks = playback.trucks.map(as_drawn)
 
@@ -37,7 +24,7 @@ fn as_drawn(planned: Placement) -> Placement {
 
 pub view StageView() {
   live project = planner.site.project
-  live layout = DeckLayout(Scale(@width, @project.length()), @project.lanes)
+  live layout = DeckLayout(Scale(screen.drawing_width, @project.length()), @project.lanes)
   live axis = Axis(250.0, @project, planner.reviews.flat_map(stages => stages))
 
   <DeckEditor layout={@layout} trucks={@trucks}/>
