@@ -35,9 +35,16 @@ pub fn Outcome.is_reached(self) -> Bool { @percent >= 100 }
 
 pub fn Target.bending_at(self, case: LoadCase, stage: Size) -> Int {
   // `outcome` and its claims both use this, so it says separately what it has to be.
-  claim result * @sense.sign == bending_under(@line, case.trucks_at(case.readings[stage]))
+  spec reading = case.readings[stage]
+  spec last = case.arrivals[reading.arrival]
+  claim result * @sense.sign
+    == bending_under(@line, case.arrivals[..reading.arrival])
+      + @line.bending(last.truck, last.end, reading.front)
 
-  bending = bending_under(@line, case.stage(stage))
+  at = case.readings[stage]
+  latest = case.arrivals[at.arrival]
+  bending = bending_under(@line, case.arrivals[..at.arrival])
+    + @line.bending(latest.truck, latest.end, at.front)
   if @sense is :sagging { bending } else { -bending }
 }
 

@@ -2,10 +2,11 @@
 import ./beam { Influence }
 import ./rise { Rise }
 import ./placement { Placement, bending_under }
-import ./plan { LoadCase, Position }
+import ./plan { LoadCase, Plan, Position }
 import ./project { Project, Sense, support_at }
 import ./rules
 import ./site { Check, Site, check_at }
+import ./steepness
 import ./timeline
 
 // The extremes of bending at a check while a stage's trucks drive on and park, in N·m.
@@ -35,10 +36,30 @@ pub fn Usage.new(check: Check, bending: Int) -> Usage {
   Usage { at: check.at(), sense, percent: (bending.abs() * 100).ceil_div(check.limit(sense)) }
 }
 
+pub fn review_plan(plan: Plan) -> List<List<StageReview>> {
+  // No stage is steeper than its review says.
+  claim result.size == plan.cases.size and every index, case in plan.cases {
+    result[index].size == case.readings.size and every stage, review in result[index] {
+      steepness.is_within_percent(
+        plan.site,
+        plan.cases[..index],
+        case,
+        stage,
+        review.rise?.percent() else 0,
+      )
+    }
+  }
+
+  List.filled_by(
+    plan.cases.size,
+    index => review_stages(plan.site, plan.cases[..index], plan.cases[index]),
+  )
+}
+
 // `earlier` are the cases that come before this one.
 pub fn review_stages(site: Site, earlier: [LoadCase], case: LoadCase) -> List<StageReview> {
   film = timeline.frames(site, case)
-  rises = rise.steepest(site.project, earlier, case, film)
+  rises = rise.steepest(site, earlier, case)
   List.filled_by(case.readings.size, stage => {
     // A stage starts from the reading before it.
     drive = case.readings[max(stage - 1, 0)..stage]

@@ -15,9 +15,7 @@ pub live site = @proposal.plan.site
 pub live cases = @proposal.plan.cases
 pub live broken_pins = @proposal.broken_pins
 
-pub live reviews =
-  List.filled_by(@cases.size, index => review.review_stages(@site, @cases[..index], @cases[index]))
-
+pub live reviews = review.review_plan(@proposal.plan)
 pub live is_searching = @percent_done is not none or @site.project != workspace.project
 
 // The last plan can be steered during a search, unless it's for another bridge, fleet or target.

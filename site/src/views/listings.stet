@@ -4,6 +4,7 @@ import ../model/placement { bending_under }
 import ../model/plan { LoadCase }
 import ../model/project { Project }
 import ../model/review { StageReview }
+import ../model/rise { Rise }
 import ../model/site { per_kilo }
 import ./text_table { Heading, Listing }
 import ./wording
@@ -58,21 +59,28 @@ pub fn in_parts(whole: Listing, width: Int) -> List<Listing> {
 
 // What the engineer might not expect of a case, though it keeps every rule.
 pub fn cautions(project: Project, index: Size, stages: [StageReview]) -> List<Text> {
+  claim every stage, review in stages {
+    if review.rise is some(rise) and rise.percent() > project.stage_rise {
+      result.has(steep_caution(project, index, stage, rise))
+    }
+  }
+
   var found = List<Text>()
   for stage, review in stages {
-    name = "Stage {wording.stage_number(index, stage)}"
     if review.rise is some(rise) and rise.percent() > project.stage_rise {
-      found.push(
-        "{name} rises by {wording.rise(project, rise)}, which is more than the {project.stage_rise}% that you prefer."
-      )
+      found.push(steep_caution(project, index, stage, rise))
     }
 
     if review.unchecked is some(peak) {
       found.push(
-        "{name} reaches {wording.usage(peak)}, which is between checked sections. Add a section there, or lower the span's limit."
+        "Stage {wording.stage_number(index, stage)} reaches {wording.usage(peak)}, which is between checked sections. Add a section there, or lower the span's limit."
       )
     }
   }
 
   found
+}
+
+fn steep_caution(project: Project, index: Size, stage: Size, rise: Rise) -> Text {
+  "Stage {wording.stage_number(index, stage)} rises by {wording.rise(project, rise)}, which is more than the {project.stage_rise}% that you prefer."
 }
