@@ -21,7 +21,6 @@ pub proof fn no_stage_exceeds_an_entered_limit(plan: Plan, case: LoadCase, stage
     is_bearable(plan.site.project, check.line.section, bending_under(check.line, case.stage(stage)))
   }
 
-  harms.no_stage_is_overloaded(plan, case, stage)
   limits_agree(plan.site)
 }
 

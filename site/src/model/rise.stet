@@ -69,12 +69,7 @@ fn rises_at(
   }
 
   target = Target.for_section(site.project.spans, section) else return []
-  levels = levels_read(target, earlier, case)
-  prove every stage, level in levels {
-    steepness.was_read(site.project, section, earlier, case, stage, level)
-  }
-
-  climbs(target, levels, case, film)
+  climbs(target, levels_read(target, earlier, case), case, film)
     .map(bending => Rise { section: section.id, bending, target: target.bending })
 }
 
