@@ -38,6 +38,7 @@
   .sheet-tools { display: none }
   .sheet { display: block; max-width: none; padding: 0; border: 0; font-size: 9.5pt; print-color-adjust: exact }
   .sheet > * + * { margin-top: 0.8rem }
+  .moves { break-inside: auto }
   .sheet :global(tr) { break-inside: avoid }
   .case { break-before: page; padding-top: 0; border: 0 }
 }
