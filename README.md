@@ -36,12 +36,13 @@ The search only proposes. The page shows a `Plan`, which is a type that can't ho
 
 ### Proved, for every project
 
-- **No stage exceeds a limit at a checked section.** Nor does any truck on its way, at each sampled position from its abutment on, with the earlier ones parked. A drive is sampled at every step, and whenever any of the truck's axles stands on any checked section. The checked sections include yours and every tenth point of every span, and each has the tightest of the limits that you entered for that place.
+- **No stage exceeds a limit at a checked section,** whether its trucks have parked or one has halted. Nor does any truck on its way, at each sampled position from its abutment on, with the earlier ones parked. A drive is sampled at every step, and whenever any of the truck's axles stands on any checked section. The checked sections include yours and every tenth point of every span, and each has the tightest of the limits that you entered for that place.
 - **Every axle of every truck counts toward the bending,** with its own weight and at its own place.
 - **Trucks keep their spacing.** No part of a truck's body comes within the minimum spacing of another's in its lane, parked or anywhere on its way. A body runs from nose to tail, by the overhangs that you entered.
 - **A truck appears at most once in a stage.** It's one of yours, in a lane that exists, and comes from an end that's open.
-- **No part of a body parks in a blocked area,** or enters one that's closed. Touching its edge counts as being in it.
-- **Each stage adds at least one truck to the one before, and the last has all of its case's trucks.**
+- **No part of a body parks or halts in a blocked area,** or enters one that's closed. Touching its edge counts as being in it.
+- **Each stage adds a truck or moves one forward, and the last has all of its case's trucks in their final places.** Only the truck that came on last can be at a halt, and none halts more than 20 times in a case.
+- **No stage's rise is understated, and one that's over yours is among its case's cautions.** That covers every section with a target, at the reading and at each sampled position, from the level read in all earlier stages and cases. That a rise isn't overstated, and names the right section, is only tested.
 - **A search's plan is for the project that it was given,** and so is a plan that's kept with a saved project.
 - **The check accepts every load case that keeps the rules in `rules.stet`.** The two share their helpers, so that those rules are no stricter than the ones above is only tested.
 - **A target's percentage is that of the plan's best stage, rounded down,** at your section and in its sense. It counts as reached only if that stage has all of it.
@@ -50,13 +51,13 @@ The search only proposes. The page shows a `Plan`, which is a type that can't ho
 ### Where the proofs stop
 
 - **At the influence line,** which gives a section's bending for one unit load. The proofs take its figures as they are, so that they're those of an elastic beam is only tested. Each truck's bending is rounded to a whole N·m before it's added up and compared with a limit.
-- **At the `Plan`.** That the page searches the project that you entered, and shows that plan's own figures, is only tested.
+- **At the `Plan`.** That the page searches the project that you entered, and shows that plan's own figures and cautions, is only tested.
 - **At what's safe.** An empty plan keeps every rule, so that the search finds a useful one is only tested.
 - **At calls that return.** It isn't proved that the search or the model always finishes without an error.
 
 ### Checked at run time
 
-- Each load case goes through the proved check as it's added to a plan. If the search ever proposed one that was refused, it would stop with an error and not show it.
+- Each load case goes through the proved check as it's added to a plan. So do its halts and the order of its stages. If the search ever proposed one that was refused, it would stop with an error and not show it.
 - A plan that's kept with a project is checked again whenever it's read. If it fails, there's a new search.
 - While the plan's project differs from the one that you've entered, the page says "Searching…" and withholds the field sheet.
 - A number that's typed or read from a file is refused if it's out of range. A field then says what it takes, as its tooltip does.
@@ -65,11 +66,12 @@ The search only proposes. The page shows a `Plan`, which is a type that can't ho
 
 - **The beam model.** It's compared with textbook results, and with a second method on generated beams, for trucks of one to nine axles all the way across.
 - **The search:** that it reaches targets, keeps pins or reports them, and uses few and gentle stages. It's a randomized search and may miss the best plan, so a target that isn't reached may still be reachable. On small cases it's compared with trying every arrangement.
-- **Finding what to warn of:** the place where a stage comes nearest to a limit, a peak between checked sections, and a steep stage. These are compared with the second method.
+- **Where trucks halt:** that they keep the rise wherever they can, that no halt is needless, and which cases are left out.
+- **Finding what to warn of:** the place where a stage comes nearest to a limit, and a peak between checked sections. These are compared with the second method.
 - **That Examples and Open ask before replacing your work,** and that each number field takes just what it says.
 - **All that the page shows:** its drawings, slider, tables, cautions and field sheet, on the screen, on paper and as CSV. A truck that you're dragging or have just moved is drawn before it's checked, and is labelled so.
 
-An **audit** also works out whole plans' limits, spacing and percentages again, an axle at a time and by the second method. It's run on the examples' plans, on those of generated projects, and on the trucks as a crew would park them from the field sheet's text.
+An **audit** also works out whole plans' limits, spacing, rises, halts and percentages again, an axle at a time and by the second method. It's run on the examples' plans, on those of generated projects, and on the trucks as a crew would park them from the field sheet's text.
 
 ## The model, and choices that the brief left open
 
@@ -81,6 +83,12 @@ An **audit** also works out whole plans' limits, spacing and percentages again, 
 - A body is drawn at its entered length, unless that's under 18 pixels. It then gets a longer tail.
 - Trucks drive on forward in one lane and never overtake. They back out in the reverse order, which retraces the positions that were checked.
 - The rise is a preference, and not a limit. The search would rather load steeply, or go well past a target, than miss it.
+- A truck doesn't halt just to save a stage, so three trucks of 30% take three stages with a rise of 50%, and not two. Nor does it halt just to reach a target that it passes.
+- A truck goes as far as the rise allows in each stage. But it also halts at a sampled peak, even in an earlier case, if that reading keeps a later stage gentle.
+- If a target is so small that a single centimetre is steep, a truck halts at each centimetre until it runs out of halts, with a caution each time.
+- A truck is always read in its final place if its case's target would otherwise get less, as when a counterweight follows it.
+- A case whose only pins can't be used still counts as having pins, so it isn't left out. Nor is a case of a kept plan.
+- The CSV writes "Stage 1.10", which a spreadsheet can't read as a number. It has a case's predictions in one table, where the screen and the sheet divide them to fit.
 - Only the limits bound how far a plan goes past a target. If blocked areas leave no gentler way, a small target may be reached at 400%, with a caution.
 - A pin belongs to one load case, and is removed with its truck or with that case's first target, even if the target is only left blank. One that would break a rule isn't used, and is reported with the reason. Of two pins that clash, the older is kept. Of pins that overload the deck between them, as many of the oldest are kept as the search can use together, in any order and with free trucks to balance them.
 - The last plan stays on show during a search. It can't be steered meanwhile if the project's name, the list of trucks or the sections' positions have changed.
@@ -88,7 +96,7 @@ An **audit** also works out whole plans' limits, spacing and percentages again, 
 - Examples and Open don't ask if the project on show is an unchanged example or the same as the new one. A pin or Search again counts as a change.
 - A truck can't be given a name that differs from another's only in its capitals or spaces.
 - Bending is shown in whole kN·m, rounded toward zero. The share of a limit is rounded up.
-- There's room for 8 spans of up to 150 m, 4 lanes, 12 trucks of up to 9 axles, and 12 sections. An example takes about a second to search, and the largest project about fifteen, or minutes if it's full of pins that can't be used.
+- There's room for 8 spans of up to 150 m, 4 lanes, 12 trucks of up to 9 axles, and 12 sections. An example takes about a second to search, and the largest project about fifteen. It can take half a minute if every truck is pinned in every case, or minutes if it's full of pins that can't be used.
 
 ## The code
 
@@ -96,16 +104,17 @@ It's all in site/src.
 
 | Folder | What it has |
 |-|-|
-| model | The project, the beam, the sampled positions and the rules, with most of the claims. harms and overloads say what no plan may do. |
-| search | Simulated annealing for each target, and the merging of load cases. Its claims are about stages, and which project a plan is for. |
+| model | The project, the beam, the sampled positions and the rules, with most of the claims. harms and overloads say what no plan may do, and steepness says what a rise is. |
+| search | Simulated annealing for each target, the merging of load cases, and their halts and stages. Its claims are about which project a plan is for. |
 | state | The saved project and its history, the running search, playback and gestures. |
 | setup, views, drawing, sheet | The forms, the plan's screen, its SVG and the field sheet. |
 
-In model, reference.tests is the second method and audit.tests is the audit. They, harms.stet and overloads.stet repeat some of the model's definitions on purpose, so that one slip can't be in both. Don't merge them with it.
+In model, reference.tests is the second method and audit.tests is the audit. They, harms.stet, overloads.stet and steepness.stet repeat some of the model's definitions on purpose, so that one slip can't be in both. Don't merge them with it.
 
 The page uses Stet's look, data_table, undo, uploads, icons, tabs, menus, dialog, toasts, notices, tooltips and shortcuts. It leaves out these parts:
 
 - **sortable,** since the loading order is the search's to choose.
 - **zoomable,** since a drag on the drawing moves a truck.
 - **panes,** since the setup has a natural width, and goes below the plan on a phone.
+- **data_table's cards** for the loading order on a phone, since a card for each of twenty halts would be too long. Its rows take two lines.
 - **data_table's grid** for the setup, whose trucks have different numbers of axles. Those are forms.
