@@ -70,8 +70,11 @@ pub fn LoadCase.trucks_at(self, at: Position) -> List<Placement> {
 // The trucks that are on the deck at a stage's reading.
 pub fn LoadCase.stage(self, index: Size) -> List<Placement> { @trucks_at(@readings[index]) }
 
-// The trucks that drive on in a stage.
+// The trucks that drive on in a stage. There are none if it only moves one forward.
 pub fn LoadCase.newcomers(self, index: Size) -> [Placement] {
+  claim @arrivals[..=@readings[index].arrival]
+    == if index == 0 { result } else { @arrivals[..=@readings[index - 1].arrival] + result }
+
   first = if index == 0 { 0 } else { @readings[index - 1].arrival + 1 }
   @arrivals[first..=@readings[index].arrival]
 }
