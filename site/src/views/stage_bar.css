@@ -9,7 +9,7 @@
 }
 .play { min-width: 6rem }
 
-.stages { display: flex; flex-wrap: wrap; gap: 0.35rem; max-height: 9rem; overflow-y: auto; margin: -4px; padding: 4px }
+.stages { display: flex; flex-wrap: wrap; gap: 0.35rem; max-height: 12.5rem; overflow-y: auto; margin: -4px; padding: 4px }
 .stages button { gap: 0.4rem; max-width: 100%; padding-inline: 0.65rem; text-align: start; white-space: normal }
 .stages button[aria-pressed="true"] { border-color: var(--ring); background: var(--selected); box-shadow: 0 0 0 1px var(--ring) }
 
