@@ -22,13 +22,23 @@ stet release        # writes the site to site/dist
 
 ## Halts and the rise
 
-- A truck may halt for readings at any whole centimetre where it could park, and then goes on forward in its lane. Each halt ends a stage, and counts toward targets like any other. The next truck starts once this one is in its final place.
+- A truck may halt for readings wherever it could park, which is to the centimetre unless there are chalk marks, and then goes on forward in its lane. Each halt ends a stage, and counts toward targets like any other. The next truck starts once this one is in its final place.
 - The rise applies to every section with a target, in the target's sense, through the whole test. A section's **level read** is the most that it had at any earlier reading, in any case, and starts at 0. A stage's **rise** there is the most that it has in the stage, at the reading or at any sampled position, less the level read, as a percentage of the target. Exactly your rise is allowed.
 - A truck halts only to keep the rise, and at most 20 times in a case. After that it goes on to its final place. Where a blocked area forces a steep stage, it halts at the last place before the area and the first after it.
 - Each reading gives its stage's steepest rise, rounded up and never below 0%. A stage that's steeper than you prefer has a caution on the plan, the sheet and the CSV, which names the section.
 - The search puts reaching targets first, and then looks for gentle stages and few of them, counting halts. A case with no pins is left out if earlier cases reach all its targets, and each of those joins the first case that reaches it.
 - A pin holds a truck's final place, and pinned trucks halt too. A halt can't be typed or dragged. Clicking a halted truck pins or frees its final place.
 - On the sheet and the CSV, each case begins with a zero reading, and ends with backing out and reading the empty deck. These aren't stages.
+
+## Chalk marks
+
+- **Chalk marks every,** on the Site tab, is Off, 0.25 m, 0.50 m or 1.00 m. It's saved with the project, and changing it is a change like any other. It's Off in the examples, a blank project and anything that was saved before there were marks.
+- Marks are whole multiples of that distance from the left abutment, whichever end a truck comes from. They go on past both ends of the deck.
+- A truck's front axle parks and halts on marks, and every prediction, rise and percentage is for those positions. The search chooses among them for free trucks.
+- A pinned truck parks at the mark nearest its pin. Halfway between two, it takes the one that it comes to first. The pin remembers the position that you gave it, and the truck goes back there when you turn marks off.
+- In each stage a truck goes to the furthest mark that your rise allows, or to the next mark if none does. The other rules for halts stand.
+- A dragged truck lands on a mark. An arrow key moves it by one mark, or four with Shift.
+- The sheet and the CSV say how far apart the marks are, unless they're off.
 
 ## The rules, and what's proved
 
