@@ -87,6 +87,7 @@ pub fn faults(project: Project, arrivals: [Placement]) -> List<Text> {
   var found = List<Text>()
   for index, next in arrivals {
     if not has_a_way_on(project, next) { found.push("no way on") }
+    if not is_on_a_mark(project, next) { found.push("between marks") }
     if is_in_a_block(project, next) { found.push("blocked") }
     if usage_of_drive(project, arrivals[..index + 1]) > 1.0 { found.push("overloaded") }
     for other in arrivals[..index] {
@@ -175,7 +176,8 @@ pub fn staging_faults(project: Project, cases: [LoadCase]) -> List<Text> {
 // Whether the last of these trucks may stand where it is.
 fn may_stand(project: Project, trucks: [Placement]) -> Bool {
   last = trucks[trucks.size - 1]
-  has_a_way_on(project, last)
+  is_on_a_mark(project, last)
+    and has_a_way_on(project, last)
     and not is_in_a_block(project, last)
     and usage(project, trucks, checked_places(project)) <= 1.0
 }
@@ -227,6 +229,16 @@ fn has_a_way_on(project: Project, next: Placement) -> Bool {
     and (project.access is :both or project.access.name == next.end.name)
     and axle_loads(next).any(axle => axle.at > 0)
     and axle_loads(next).any(axle => axle.at < length)
+}
+
+fn is_on_a_mark(project: Project, parked: Placement) -> Bool {
+  cents = parked.front.abs() % 100
+  match project.marks {
+    :off => true
+    :every_25_cm => cents is 0 | 25 | 50 | 75
+    :every_50_cm => cents is 0 | 50
+    :every_metre => cents == 0
+  }
 }
 
 // Where a truck's nose and tail are.

@@ -1,5 +1,6 @@
 // The rules are about one truck's arrival, and go by the room that it takes up. These say again,
 // for whole stages and each part of a truck, what must never happen in any plan.
+import ./marks { Marks }
 import ./placement { Placement, bending_under }
 import ./plan { LoadCase, Plan }
 import ./rules { is_within }
@@ -89,6 +90,26 @@ pub proof fn no_truck_enters_a_block(
         }
       }
     }
+  }
+}
+
+// This is each place where a driver is told to stop, and each that a prediction is for.
+pub proof fn no_truck_stops_between_marks(plan: Plan, case: LoadCase) {
+  require plan.cases.has(case)
+
+  spec marks = plan.site.project.marks
+  claim every at in case.stops() { is_chalked(marks, at.front) }
+  claim every stage in 0..case.readings.size {
+    every standing in case.stage(stage) { is_chalked(marks, standing.front) }
+  }
+}
+
+spec fn is_chalked(marks: Marks, at: Int) -> Bool {
+  match marks {
+    :off => true
+    :every_25_cm => at % 25 == 0
+    :every_50_cm => at % 50 == 0
+    :every_metre => at % 100 == 0
   }
 }
 

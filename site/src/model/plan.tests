@@ -37,6 +37,17 @@ test "a truck can't halt off the deck, or in an area that it may cross" {
   plan.add(read_at(arrivals, [(0, 1), (0, 399), (0, 601), (0, 1000)]))
 }
 
+test "a truck can't halt between two marks" {
+  var plan = Plan(Site(Project { ..empty_plan().site.project, marks: :every_metre }))
+  arrivals: List<Placement> = [from_left(roller(1), 1000)]
+  expect plan.add(read_at(arrivals, [(0, 250), (0, 1000)])) fails Refused {
+    arrival: 0,
+    reason: :between_marks,
+  }
+
+  plan.add(read_at(arrivals, [(0, 200), (0, 1000)]))
+}
+
 test "a truck can't halt beyond a limit, though it may pass there between two sampled positions" {
   // The pier has 96 kN·m from the tenth point at 6 m, and 96.2 from 5.77 m.
   spans = List.filled(2, project.Span { ..span(10), hogging_limit: 96 })

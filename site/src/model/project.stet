@@ -1,5 +1,6 @@
 // Everything that the engineer enters. The limits on counts keep a search to about fifteen seconds.
 import json { Json }
+import ./marks { Marks }
 
 pub const max_spans = 8
 pub const max_lanes = 4
@@ -117,6 +118,7 @@ pub data Project {
   gap: Gap = 3,
   sample_step: SampleStep = 0.5,
   stage_rise: StageRise = 40,
+  marks: Marks = :off,
   seed: u32 = 0,
 }
   where 1 <= spans.size <= max_spans

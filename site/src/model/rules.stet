@@ -10,6 +10,7 @@ pub type Refusal =
   | no_such_lane
   | end_closed
   | off_deck
+  | between_marks
   | blocked
   | already_on
   | too_close(other: Name)
@@ -50,6 +51,7 @@ pub spec fn has_room(site: Site, parked: [Placement], next: Placement) -> Bool {
     and next.lane < project.lanes
     and project.access.allows(next.end)
     and next.is_on_deck(project.length())
+    and project.marks.has(next.front)
     and (every block in project.blocks { not next.footprint().is_barred_by(block) })
     and every other in parked {
       other.truck.id != next.truck.id
@@ -107,6 +109,7 @@ pub fn lack_of_room(site: Site, parked: [Placement], next: Placement) -> Refusal
   if next.lane >= project.lanes { return :no_such_lane }
   if not project.access.allows(next.end) { return :end_closed }
   if not next.is_on_deck(project.length()) { return :off_deck }
+  if not project.marks.has(next.front) { return :between_marks }
   if project.blocks.any(block => footprint.is_barred_by(block)) { return :blocked }
   for other in parked {
     if other.truck.id == next.truck.id { return :already_on }

@@ -29,6 +29,17 @@ test "a nose or a tail alone doesn't put a truck on the deck" {
   }
 }
 
+test "a front axle parks on a mark, from either end and beyond the deck" {
+  site = Site(Project { ..yard(), spans: [span(20.3)], marks: :every_50_cm })
+  for parked in [from_left(van(1), 1050), from_left(van(1), 2150), from_right(van(1), -150)] {
+    expect refusal(site, [], parked) is none
+    for off_by in [-1, 1, 25, 30] {
+      expect refusal(site, [], Placement { ..parked, front: parked.front + off_by })
+        == :between_marks
+    }
+  }
+}
+
 test "a truck can't be on the deck twice, even in another lane" {
   expect refusal(Site(yard()), [from_left(van(1), 3000)], from_left(van(1), 900, lane: 1))
     == :already_on

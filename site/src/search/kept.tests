@@ -54,6 +54,11 @@ test "a kept plan that no longer fits its project is thrown away" {
     Project { ..sound, spans: [span(20, limit: 749)] },
     Project { ..sound, trucks: [roller(1)] },
     Project { ..sound, sections: [] },
+    Project {
+      ..sound,
+      marks: :every_metre,
+      kept: keep([staged([from_left(roller(1), 950)], [1], goals: [1])]),
+    },
     Project { ..sound, pins: [Pin { section: 1, truck: 1, lane: 0, end: :left, front: 11 }] },
     Project { ..sound, kept: [KeptCase { ..sound.kept[0], stage_sizes: [1, 3] }] },
     Project { ..sound, kept: [KeptCase { ..sound.kept[0], stage_sizes: [2, 2] }] },

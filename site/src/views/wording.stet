@@ -82,6 +82,7 @@ fn refusal(reason: Refusal) -> Text {
     :no_such_lane => "there's no such lane"
     :end_closed => "trucks can't drive on from that end"
     :off_deck => "that's off the deck"
+    :between_marks => "that's between two chalk marks"
     :blocked => "a blocked area is in the way"
     :already_on => "that truck is pinned twice"
     :too_close(other) => "it's too close to {other}, or can't get past it"
