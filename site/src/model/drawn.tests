@@ -1,5 +1,6 @@
 // Projects that are drawn at random, with no two spans or axles alike.
 import random
+import ./marks { Marks }
 import ./placement { Placement, front_after }
 import ./plan { LoadCase, Position }
 import ./project {
@@ -31,7 +32,7 @@ pub fn truck(id: Id, axles: Size, edit rng: random.Rng) -> Truck {
 }
 
 // Its limits are low enough for the trucks to reach, and so are some of its targets.
-pub fn project(edit rng: random.Rng) -> Project {
+pub fn project(edit rng: random.Rng, has_marks: Bool = false) -> Project {
   deck = spans(rng.between(1, 4), edit rng)
   length = deck.sum(span => span.length.units)
   Project {
@@ -46,6 +47,7 @@ pub fn project(edit rng: random.Rng) -> Project {
     sample_step: Metres.units(rng.between(25, 300)),
     stage_rise: rng.between(20, 90),
     seed: u32(rng.below(1000)),
+    marks: if has_marks { Marks.all[rng.between(1, Marks.all.size - 1)] } else { :off },
   }
 }
 

@@ -11,14 +11,15 @@ import ../model/site { Site, per_kilo }
 pub data Sample { travel: Int, bendings: List<Int> }
 
 // `next` drives on while the others are parked. `standing` is their bending without it, and its
-// last sample is at its final place.
+// last sample is at its final place. `at_marks` are the chalk marks on its way, if there are any.
 pub type Drive {
   site: read Site,
   targets: [Target],
   parked: [Placement],
   next: read Placement,
   pub readonly standing: List<Int>,
-  samples: List<Sample>,
+  samples: List<Sample> = [],
+  at_marks: List<Sample> = [],
 }
 
 // A stage that goes beyond the preferred rise. It starts at this travel with these levels read, and
@@ -37,11 +38,14 @@ pub data Creep {
 
 pub fn Drive.new(site: Site, targets: [Target], parked: [Placement], next: Placement) -> Drive {
   standing = targets.map(target => target.sense.sign * bending_under(target.line, parked))
-  var drive = Drive { site, targets, parked, next, standing, samples: [] }
-  stop = next.travel(site.project.length())
-  drive.samples = (sampling.travels(site, next.truck, next.end, stop) + [stop]).map(
-    travel => Sample { travel, bendings: drive.bendings(travel) }
-  )
+  var drive = Drive { site, targets, parked, next, standing }
+  (stop, marks) = (next.travel(site.project.length()), site.project.marks)
+  drive.samples = (sampling.travels(site, next.truck, next.end, stop) + [stop]).map(travel => drive.sample(travel))
+  if marks is not :off {
+    // Its final place is on a mark, so the others are counted back from there.
+    drive.at_marks = List.filled_by(stop / marks.spacing + 1, count => drive.sample(stop % marks.spacing + count * marks.spacing))
+  }
+
   drive
 }
 
@@ -55,11 +59,9 @@ pub fn Drive.creep(self, levels: List<Int>, asked: [Int]) -> Creep {
     ahead = @samples[@samples.partition_point(sample => sample.travel <= from)..]
     has_halts = creep.halts.size < max_halts
     due = asked.filter(travel => has_halts and travel > from).min() else @last().travel
-    to = match ahead.first_where(
-      sample => sample.travel <= due and @excess(creep.levels, sample.bendings) > 0
-    ) {
+    to = match @first_steep(ahead, due, creep.levels) {
       some(steep) if has_halts =>
-        @last_gentle_halt(from, steep.travel, creep.levels) else @first_halt(from, due) else due
+        @last_gentle_halt(from, steep, creep.levels) else @first_halt(from, due) else due
       else => due
     }
 
@@ -80,18 +82,30 @@ pub fn Drive.creep(self, levels: List<Int>, asked: [Int]) -> Creep {
   }
 }
 
-// The sampled positions where the truck could be read, up to this travel.
+// The places to look for a peak where the truck could be read, up to this travel. They're the marks,
+// or the sampled positions if there are none.
 pub fn Drive.clear_samples(self, until: Int) -> List<Sample> {
-  @samples.filter(sample => 0 < sample.travel <= until and not @is_blocked(sample.travel))
+  places = if @site.project.marks is :off { @samples[..] } else { @at_marks[..] }
+  places.filter(sample => 0 < sample.travel <= until and @is_clear(sample.travel))
 }
 
 pub fn highest(one: [Int], other: [Int]) -> List<Int> {
   List.filled_by(one.size, index => max(one[index], other[index]))
 }
 
+// Where a stage that's to end at `due` would first be steep. A mark needn't be a sampled position.
+fn Drive.first_steep(self, ahead: [Sample], due: Int, levels: [Int]) -> Int? {
+  for sample in ahead {
+    if sample.travel >= due { break }
+    if @excess(levels, sample.bendings) > 0 { return sample.travel }
+  }
+
+  if @excess(levels, @bendings(due)) > 0 { due } else { none }
+}
+
 fn Drive.last_gentle_halt(self, after: Int, before: Int, levels: [Int]) -> Int? {
   for travel in reverse after + 1..before {
-    if @is_blocked(travel) or @excess(levels, @bendings(travel)) > 0 { continue }
+    if not @is_clear(travel) or @excess(levels, @bendings(travel)) > 0 { continue }
     if @may_halt(travel) { return travel }
   }
 
@@ -100,25 +114,29 @@ fn Drive.last_gentle_halt(self, after: Int, before: Int, levels: [Int]) -> Int? 
 
 fn Drive.first_halt(self, after: Int, before: Int) -> Int? {
   for travel in after + 1..before {
-    if not @is_blocked(travel) and @may_halt(travel) { return travel }
+    if @is_clear(travel) and @may_halt(travel) { return travel }
   }
 
   none
 }
 
-fn Drive.may_halt(self, travel: Int) -> Bool {
+pub fn Drive.may_halt(self, travel: Int) -> Bool {
   rules.refusal_to_park(@site, @parked, Placement { ..@next, front: @front(travel) }) is none
 }
 
 // This is part of `may_halt`, but is quick enough to ask of every centimetre of a long area.
-fn Drive.is_blocked(self, travel: Int) -> Bool {
-  footprint = Footprint(@next.truck, @next.lane, @next.end, @front(travel))
-  @site.project.blocks.any(block => footprint.is_barred_by(block))
+fn Drive.is_clear(self, travel: Int) -> Bool {
+  front = @front(travel)
+  if not @site.project.marks.has(front) { return false }
+  footprint = Footprint(@next.truck, @next.lane, @next.end, front)
+  not @site.project.blocks.any(block => footprint.is_barred_by(block))
 }
 
 fn Drive.front(self, travel: Int) -> Front {
   front_after(@next.end, travel, @site.project.length())
 }
+
+fn Drive.sample(self, travel: Int) -> Sample { Sample { travel, bendings: @bendings(travel) } }
 
 fn Drive.bendings(self, travel: Int) -> List<Int> {
   front = @front(travel)

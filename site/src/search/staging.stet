@@ -101,13 +101,17 @@ fn Pass.add(edit self, index: Size, order: Order) {
 
     has_halts = creep.halts.size < max_halts
     for steep in creep.steep {
-      if has_halts { @note_peaks(index, arrival, drive.clear_samples(steep.from)) }
+      if has_halts {
+        @note_peaks(index, arrival, drive, drive.clear_samples(steep.from))
+      }
+
       if @remedy(steep) is some(spots) { @remedies.push(spots) }
     }
 
     @note_peaks(
       index,
       arrival,
+      drive,
       if has_halts { drive.clear_samples(drive.last().travel) } else { [drive.last()] },
     )
   }
@@ -115,12 +119,20 @@ fn Pass.add(edit self, index: Size, order: Order) {
   @staging.cases.push(case)
 }
 
-fn Pass.note_peaks(edit self, order: Size, arrival: Size, samples: [Sample]) {
-  for sample in samples {
-    for index, bending in sample.bendings {
-      if bending <= (@peaks[index]?.bending else 0) { continue }
-      @peaks[index] = Peak { bending, spot: Spot { order, arrival, travel: sample.travel } }
+// A mark between two sampled positions may be beyond a limit, and the next best is then the peak.
+fn Pass.note_peaks(edit self, order: Size, arrival: Size, drive: Drive, samples: [Sample]) {
+  for index, edit peak in @peaks {
+    var higher = List<Peak>()
+    for sample in samples {
+      if sample.bendings[index] <= (peak?.bending else 0) { continue }
+      higher.push(Peak {
+        bending: sample.bendings[index],
+        spot: Spot { order, arrival, travel: sample.travel },
+      })
     }
+
+    higher.sort_by(each => -each.bending)
+    peak = higher.first_where(each => drive.may_halt(each.spot.travel)) else continue
   }
 }
 

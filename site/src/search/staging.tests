@@ -1,9 +1,11 @@
 import random
 import ../model/audit
+import ../model/beam
 import ../model/drawn
 import ../model/fixtures { from_left, from_right, roller, span }
+import ../model/marks { Marks }
 import ../model/plan { Plan, first_refused }
-import ../model/project { Bending, Block, Section, Span, StageRise }
+import ../model/project { Bending, Block, Metres, Section, Span, StageRise }
 
 // 100 kN at x metres from either end bends the middle by 50x kN·m.
 fn simple_span(target: Bending = 500, stage_rise: StageRise = 25) -> Project {
@@ -155,10 +157,125 @@ test "a case is left out if earlier ones reach all its targets, which each join 
   expect cases.map(case => case.goals.map(id => "{id}").join(" ")).join(", ") == expected
 }
 
+test "a truck goes to the furthest mark that the rise allows, counted from the left abutment" {
+  project = Project { ..simple_span(), marks: :every_metre }
+  expect fronts(project, from_left(roller(1), 1000)) == [200, 400, 600, 800, 1000]
+  expect fronts(Project { ..project, spans: [span(20.3)] }, from_right(roller(1), 1000))
+    == [1800, 1600, 1400, 1200, 1000]
+}
+
+test "it goes to the next mark if the rise allows none" {
+  project = Project { ..simple_span(target: 100), marks: :every_metre }
+  expect fronts(project, from_left(roller(1), 300)) == [100, 200, 300]
+}
+
+test "it halts at the last mark before an area and the first after it" {
+  project = Project {
+    ..simple_span(),
+    marks: :every_50_cm,
+    blocks: [Block { id: 1, from: 2, to: 6 }],
+  }
+
+  expect fronts(project, from_left(roller(1), 1000)) == [150, 650, 900, 1000]
+}
+
+test "it halts at the mark with the most by a peak, though no mark there is a sampled position" {
+  // The middle has 497 kN·m from 10 m. The second truck can't stop until it gives 597.
+  heavy = roller(2, weight: 120)
+  project = Project {
+    ..simple_span(target: 560),
+    spans: [span(20.3)],
+    trucks: [roller(1), heavy],
+    sections: [Section { id: 1, name: "Middle", at: 10.2, target: 560 }],
+    blocks: [Block { id: 1, from: 0, to: 9.99, lane: 1 }],
+    marks: :every_metre,
+  }
+
+  staging = stage(Site(project), [
+    Order { goals: [1], arrivals: [from_right(roller(1), 200)] },
+    Order { goals: [1], arrivals: [from_left(heavy, 1000, lane: 1)] },
+  ])
+  expect staging.cases[0].halts(0).map(at => at.front) == [1800, 1600, 1400, 1200, 1000]
+  expect staging.excess == 0
+}
+
+test "a mark that's beyond a limit isn't taken for a peak" {
+  // The pier has over 96 kN·m from 5.55 to 5.99 m, and just 96 from 6 m.
+  project = Project {
+    ..simple_span(),
+    spans: List.filled(2, Span { ..span(10), hogging_limit: 96 }),
+    sections: [Section { id: 1, name: "Near", at: 12, sense: :hogging, target: 100 }],
+    sample_step: 5,
+    marks: :every_25_cm,
+  }
+
+  site = Site(project)
+  pass = Pass(site, [Order { goals: [1], arrivals: [from_left(roller(1), 900)] }], [])
+  expect pass.peaks[0]?.spot.travel == 600
+}
+
+// The ticket's rule, for a truck alone on the deck, with one target and no blocked area.
+fn marks_by_walking(project: Project, parked: Placement, spacing: Int) -> List<Int> {
+  section = project.sections[0]
+  line = beam.Influence(project.spans, section.at.units)
+  allowed = project.stage_rise * 10 * (section.target else panic("it has a target"))
+  sampled = Set.of(audit.sampled_fronts(project, parked))
+  var stops = List<Int>(), level = 0
+  var front = if parked.end is :left { 0 } else { project.length() }
+  while front != parked.front {
+    var reach: Int? = none, is_gentle = true
+    while front != parked.front and (is_gentle or reach is none) {
+      front += if parked.end is :left { 1 } else { -1 }
+      is_within = line.bending(parked.truck, parked.end, front) - level <= allowed
+      if sampled.has(front) { is_gentle = is_gentle and is_within }
+      if front % spacing == 0 and (reach is none or (is_gentle and is_within)) { reach = front }
+    }
+
+    front = if stops.size == 20 { parked.front } else { reach else panic("it parks on a mark") }
+    stops.push(front)
+    level = max(level, line.bending(parked.truck, parked.end, front))
+  }
+
+  stops
+}
+
+test "on any single span, a truck stops at the marks that a walk along the deck finds" {
+  var rng = random.new(1), halts = 0
+  for _ in 0..300 {
+    (marks, spacing) =
+      [(Marks.every_25_cm, 25), (Marks.every_50_cm, 50), (Marks.every_metre, 100)][rng.below(3)]
+    (length, truck) = (rng.between(1000, 3000), drawn.truck(1, rng.between(1, 2), edit rng))
+    project = Project {
+      ..simple_span(stage_rise: rng.between(10, 50)),
+      spans: [span(Metres.units(length))],
+      trucks: [truck],
+      sections: [
+        Section {
+          id: 1,
+          name: "S",
+          at: Metres.units(rng.below(length)),
+          target: rng.between(20, 600),
+        },
+      ],
+      sample_step: Metres.units(rng.between(25, 300)),
+      marks,
+    }
+
+    front = rng.between(1, (length - 1) / spacing) * spacing
+    parked = if rng.chance(0.5) { from_left(truck, front) } else { from_right(truck, front) }
+    expect fronts(project, parked) == marks_by_walking(project, parked, spacing)
+    halts += fronts(project, parked).size - 1
+  }
+
+  expect halts >= 600
+}
+
 fn draw_order(project: Project, edit rng: random.Rng) -> Order? {
   var arrivals = List<Placement>()
   for _ in 0..16 {
-    tried = arrivals + [drawn.placement(project, edit rng)]
+    next = drawn.placement(project, edit rng)
+    tried =
+      arrivals + [Placement { ..next, front: next.front - next.front % project.marks.spacing }]
     if first_refused(Site(project), tried) is none { arrivals = tried }
   }
 
@@ -168,9 +285,14 @@ fn draw_order(project: Project, edit rng: random.Rng) -> Order? {
 
 test "on any bridge, halts keep the rules, and keep the rise unless an area or the count forbids" {
   set_time_limit(3m)
+  has_marks = each(false, true)
   var rng = random.new(1), halts = 0, steep = 0
   for _ in 0..150 {
-    project = Project { ..drawn.project(edit rng), stage_rise: rng.between(10, 30) }
+    project = Project {
+      ..drawn.project(edit rng, has_marks: has_marks),
+      stage_rise: rng.between(10, 30),
+    }
+
     orders = [0, 1].filter_map(_ => draw_order(project, edit rng))
     var plan = Plan(Site(project))
     for case in stage(plan.site, orders).cases { plan.add(case) }
