@@ -1,4 +1,5 @@
 // Making and finding pins.
+import ./marks { Marks }
 import ./placement { Placement }
 import ./project { End, Id, Metres, Pin, Project, Truck }
 import ./rules
@@ -16,6 +17,11 @@ pub fn pin_for(section: Id, parked: Placement) -> Pin {
 
 pub fn placement_of(pin: Pin, truck: Truck) -> Placement {
   Placement { truck, lane: pin.lane, end: pin.end, front: pin.front.units }
+}
+
+// A pinned truck parks at the mark nearest its pin, which keeps the position that it was given.
+pub fn at_mark(pinned: Placement, marks: Marks) -> Placement {
+  Placement { ..pinned, front: marks.nearest(pinned.front, pinned.end) }
 }
 
 // Whether a pin would be for the same bridge, truck and section in both projects.

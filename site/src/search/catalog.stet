@@ -7,6 +7,7 @@ import ../model/site { Site }
 import ./rating { Goal }
 
 // Stops are a multiple of this apart, in centimetres, which is easy to mark on a deck.
+// Chalk marks may be further apart.
 const finest_pitch = 25
 const most_stops = 400
 
@@ -38,12 +39,24 @@ pub fn Catalog.new(take site: Site) -> Catalog {
 
 pub fn Catalog.add_truck(edit self, truck: Truck) {
   reach = @site.project.length() + truck.length()
-  pitch = reach.ceil_div(most_stops * finest_pitch) * finest_pitch
-  travels = List.filled_by((reach - 1) / pitch, index => (index + 1) * pitch)
+  finest = max(finest_pitch, @site.project.marks.spacing)
+  pitch = reach.ceil_div(most_stops * finest) * finest
   for end in End.all {
     if not @site.project.access.allows(end) { continue }
+    start = @start(end)
+    travels = List.filled_by((reach - start - 1) / pitch, index => start + (index + 1) * pitch)
     stops = sweep(@site, truck, end, travels)
     @routes.push(Route { truck, end, pitch, stops, leaps: leaps(@site, truck, end, stops) })
+  }
+}
+
+// The travel that a route's stops are counted from. That's the last mark before the deck, since the
+// right abutment may be between two.
+fn Catalog.start(self, end: End) -> Int {
+  if end is :left {
+    0
+  } else {
+    -(-@site.project.length()).floor_mod(@site.project.marks.spacing)
   }
 }
 
@@ -68,7 +81,8 @@ pub fn Catalog.choose_near(self, route: Size, middle: Int, lane: Lane) -> Choice
   way = @routes[route]
   to_middle = if way.end is :left { middle } else { @site.project.length() - middle }
   travel = to_middle + (way.truck.to_tail() - way.truck.front_overhang.units) / 2
-  @choose(route, ((travel + way.pitch / 2) / way.pitch - 1).clamp(0, way.stops.size - 1), lane)
+  stop = (travel - @start(way.end) + way.pitch / 2) / way.pitch - 1
+  @choose(route, stop.clamp(0, way.stops.size - 1), lane)
 }
 
 pub fn Catalog.placement(self, choice: Choice) -> Placement {

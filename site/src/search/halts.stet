@@ -40,10 +40,15 @@ pub fn Drive.new(site: Site, targets: [Target], parked: [Placement], next: Place
   standing = targets.map(target => target.sense.sign * bending_under(target.line, parked))
   var drive = Drive { site, targets, parked, next, standing }
   (stop, marks) = (next.travel(site.project.length()), site.project.marks)
-  drive.samples = (sampling.travels(site, next.truck, next.end, stop) + [stop]).map(travel => drive.sample(travel))
+  drive.samples = (sampling.travels(site, next.truck, next.end, stop) + [stop]).map(
+    travel => drive.sample(travel)
+  )
   if marks is not :off {
     // Its final place is on a mark, so the others are counted back from there.
-    drive.at_marks = List.filled_by(stop / marks.spacing + 1, count => drive.sample(stop % marks.spacing + count * marks.spacing))
+    drive.at_marks = List.filled_by(
+      stop / marks.spacing + 1,
+      count => drive.sample(stop % marks.spacing + count * marks.spacing),
+    )
   }
 
   drive
@@ -82,8 +87,8 @@ pub fn Drive.creep(self, levels: List<Int>, asked: [Int]) -> Creep {
   }
 }
 
-// The places to look for a peak where the truck could be read, up to this travel. They're the marks,
-// or the sampled positions if there are none.
+// The places to look for a peak where the truck could be read, up to this travel. They're the
+// marks, or the sampled positions if there are none.
 pub fn Drive.clear_samples(self, until: Int) -> List<Sample> {
   places = if @site.project.marks is :off { @samples[..] } else { @at_marks[..] }
   places.filter(sample => 0 < sample.travel <= until and @is_clear(sample.travel))

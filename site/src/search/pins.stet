@@ -66,8 +66,8 @@ pub fn explain_unused(site: Site, places: [Pin]) -> List<BrokenPin>? {
   var used = List<Held>(), broken = List<BrokenPin>()
   for pin in site.project.pins {
     truck = try site.project.trucks.first_where(each => each.id == pin.truck)
-    placement = pinning.placement_of(pin, truck)
-    if places.has(pin) {
+    placement = pinning.at_mark(pinning.placement_of(pin, truck), site.project.marks)
+    if places.has(pinning.pin_for(pin.section, placement)) {
       used.push(Held { pin, placement })
       continue
     }
@@ -85,7 +85,7 @@ fn pins_with_room(site: Site, pins: [Pin]) -> (List<Held>, List<BrokenPin>) {
   var held = List<Held>(), crowded = List<BrokenPin>()
   for pin in pins {
     truck = site.project.trucks.first_where(each => each.id == pin.truck) else continue
-    placement = pinning.placement_of(pin, truck)
+    placement = pinning.at_mark(pinning.placement_of(pin, truck), site.project.marks)
     match pinning.clash(site, held.map(each => each.placement), placement) {
       some(reason) => crowded.push(BrokenPin { pin, reason })
       none => held.push(Held { pin, placement })

@@ -3,6 +3,7 @@ import ../model/drawn
 import ../model/editing
 import ../model/examples { Example }
 import ../model/fixtures { from_left, roller, span, staged, van }
+import ../model/marks { Marks }
 import ../model/outcome { Target }
 import ../model/pinning
 import ../model/project { Block, FrontPosition, Pin, Section, Span }
@@ -88,6 +89,32 @@ test "pinned trucks stay put, in whichever order they were pinned" {
   arrivals = proposal.plan.cases[0].arrivals
   expect arrivals.has(from_left(roller(1), 237)) and arrivals.has(from_left(roller(2), 1601))
   expect percents(proposal.plan) == [100] and proposal.broken_pins.is_empty()
+}
+
+test "a free truck takes the best mark, from either end" {
+  access = each(project.Access.left, project.Access.right)
+  plan = propose(Project {
+    ..simple_span(9000),
+    spans: [span(20.3)],
+    access,
+    trucks: [roller(1)],
+    sections: [Section { id: 1, name: "Middle", at: 10.3, target: 9000 }],
+    marks: :every_metre,
+  }).plan
+
+  expect plan.cases[0].arrivals.map(parked => parked.front) == [1000]
+}
+
+test "pins are judged at their marks" {
+  // As they're given, the first two are too close together, and the second two aren't.
+  project = Project { ..simple_span(1000), gap: 2.5, marks: :every_metre }
+  apart = propose(Project { ..project, pins: [pin(1, 5.4), pin(2, 7.6)] })
+  expect apart.broken_pins == []
+  expect [from_left(roller(1), 500), from_left(roller(2), 800)].all(
+    parked => apart.plan.cases[0].arrivals.has(parked)
+  )
+  crowded = propose(Project { ..project, pins: [pin(1, 4.6), pin(2, 7.4)] })
+  expect crowded.broken_pins == [BrokenPin { pin: pin(2, 7.4), reason: :too_close("T1") }]
 }
 
 test "a pin that crowds an earlier one is reported, and the earlier one is kept" {
@@ -300,15 +327,17 @@ fn expect_to_pass_audit(project: Project, plan: Plan) {
 }
 
 test "the examples' plans pass the audit" {
-  project = each(Example.viaduct, Example.overpass, Example.creek).project()
+  example = each(Example.viaduct, Example.overpass, Example.creek)
+  project = Project { ..example.project(), marks: each(Marks.all) }
   expect_to_pass_audit(project, propose(project).plan)
 }
 
 test "on any bridge, the plan passes the audit of its limits, spacing and percentages" {
   set_time_limit(3m)
+  has_marks = each(false, true)
   var rng = random.new(1), at_a_limit = 0, merged = 0, reached = 0, missed = 0
   for _ in 0..60 {
-    project = drawn.project(edit rng)
+    project = drawn.project(edit rng, has_marks: has_marks)
     plan = propose(project).plan
     expect_to_pass_audit(project, plan)
     at_a_limit += plan.cases.count(
@@ -327,9 +356,10 @@ test "on any bridge, the plan passes the audit of its limits, spacing and percen
 
 test "on any bridge, a plan that's kept comes back with the same pins unused, for the same reasons" {
   set_time_limit(120s)
+  has_marks = each(false, true)
   var rng = random.new(1), unused = 0
   for _ in 0..40 {
-    var project = drawn.project(edit rng)
+    var project = drawn.project(edit rng, has_marks: has_marks)
     for _ in 0..6 {
       pinning.set(edit project, pinning.pin_for(rng.below(2), drawn.placement(project, edit rng)))
     }
