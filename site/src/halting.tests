@@ -1,40 +1,14 @@
 // Trucks that halt for readings, as the engineer sees them.
 import csv
 import test_tabs { BrowserTab, css }
-import ./model/fixtures { roller, span, tipper }
-import ./model/project { Bending, Block, Pin, Project, Section, StageRise, Truck }
-import ./pages { finish_search, open_project, open_saved, pin, saved_project, single_lane }
+import ./model/fixtures { roller, span }
+import ./model/project { Block, Pin, Project, Section, Truck }
+import ./pages {
+  cautions, finish_search, halts, one_roller, open_project, open_saved, pin, rises, saved_project,
+  two_tippers, verdicts,
+}
 
 with test_tabs
-
-// 100 kN at x metres from either end bends S1 by 50x kN·m.
-fn one_roller(target: Bending = 500, stage_rise: StageRise = 25) -> Project {
-  Project {
-    ..single_lane(),
-    trucks: [roller(1)],
-    sections: [Section { id: 1, name: "S1", at: 10, target }],
-    pins: [pin(1, 10)],
-    gap: 1,
-    stage_rise,
-  }
-}
-
-fn two_tippers(target: Bending, stage_rise: StageRise) -> Project {
-  Project {
-    ..one_roller(target: target, stage_rise: stage_rise),
-    lanes: 2,
-    trucks: [tipper(1), tipper(2)],
-    pins: [],
-  }
-}
-
-fn halts(tab: BrowserTab) -> List<Text> { tab.texts(css(".order .fixed.front")) }
-
-fn rises(tab: BrowserTab) -> List<Text> { tab.texts(css(".order td:nth-child(7)")) }
-
-fn cautions(tab: BrowserTab) -> List<Text> { tab.texts(css(".cautions li")) }
-
-fn verdicts(tab: BrowserTab) -> List<Text> { tab.texts(css(".percent, .verdict")) }
 
 test "one truck halts to load a section in four steps, between two readings of the empty deck" {
   tab = open_project(one_roller())

@@ -1,9 +1,9 @@
 // What the page's tests share.
 import json
 import test_tabs { BrowserTab, becomes_true, css, open_blank_tab }
-import ./model/fixtures { roller, span, van }
+import ./model/fixtures { roller, span, tipper, van }
 import ./model/project {
-  Bending, FrontPosition, Id, KeptCase, KeptHalt, Lane, Pin, Project, Section,
+  Bending, FrontPosition, Id, KeptCase, KeptHalt, Lane, Pin, Project, Section, StageRise,
 }
 
 // A 20 m span, on which each of these 100 kN point loads bends the middle by 50 kN·m for every
@@ -106,3 +106,32 @@ pub fn with_halts() -> Project {
     kept: [KeptCase { goals: [1], arrivals, stage_sizes: [2], halts }],
   }
 }
+
+// 100 kN at x metres from either end bends S1 by 50x kN·m.
+pub fn one_roller(target: Bending = 500, stage_rise: StageRise = 25) -> Project {
+  Project {
+    ..single_lane(),
+    trucks: [roller(1)],
+    sections: [Section { id: 1, name: "S1", at: 10, target }],
+    pins: [pin(1, 10)],
+    gap: 1,
+    stage_rise,
+  }
+}
+
+pub fn two_tippers(target: Bending, stage_rise: StageRise) -> Project {
+  Project {
+    ..one_roller(target: target, stage_rise: stage_rise),
+    lanes: 2,
+    trucks: [tipper(1), tipper(2)],
+    pins: [],
+  }
+}
+
+pub fn halts(tab: BrowserTab) -> List<Text> { tab.texts(css(".order .fixed.front")) }
+
+pub fn rises(tab: BrowserTab) -> List<Text> { tab.texts(css(".order td:nth-child(7)")) }
+
+pub fn cautions(tab: BrowserTab) -> List<Text> { tab.texts(css(".cautions li")) }
+
+pub fn verdicts(tab: BrowserTab) -> List<Text> { tab.texts(css(".percent, .verdict")) }

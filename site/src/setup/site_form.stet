@@ -1,5 +1,6 @@
 import icons { Icon }
 import ../model/editing
+import ../model/marks { Marks }
 import ../model/project { Access, Block, max_lanes }
 import ../state/workspace { change }
 import ../views/number_input { NumberInput }
@@ -53,6 +54,14 @@ pub view SiteForm() {
   </Field>
   <p class="hint">
     "A smaller rise gives gentler stages, and more of them. Trucks halt for readings to keep it at every target, and the plan says where they can't."
+  </p>
+  <Field label="Chalk marks every">
+    <select aria-label="Chalk marks every" value={@project.marks} on.change={change(it => it.marks = value)}>
+      for marks in Marks.all { <option value={marks.name}>{marks.label}</option> }
+    </select>
+  </Field>
+  <p class="hint">
+    "Front axles park and halt on marks, which are measured from the left abutment. A pinned truck takes the mark nearest its pin."
   </p>
 
   <h3>"Blocked areas"</h3>

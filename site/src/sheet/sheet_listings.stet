@@ -127,6 +127,13 @@ pub fn assumptions(project: Project) -> List<Text> {
     "Keep at least {project.gap} m between the bodies of trucks in a lane, parked and on the way.",
     "Limits were checked at each section and tenth point, every {project.sample_step} m of each drive and whenever an axle stands on any of those places.",
   ]
+  if project.marks is not :off {
+    lines.insert(
+      1,
+      "Front axles stop on marks every {wording.metres(project.marks.spacing)} from the left abutment.",
+    )
+  }
+
   for index, span in project.spans {
     limits = "{span.sagging_limit.with_commas()} kN·m sagging and {span.hogging_limit.with_commas()} hogging"
     lines.push(

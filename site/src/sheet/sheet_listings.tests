@@ -3,6 +3,8 @@ import random
 import test_tabs { BrowserTab, css }
 import ../model/audit
 import ../model/drawn
+import ../model/editing
+import ../model/pinning
 import ../model/placement { Placement }
 import ../model/project { End, Section }
 import ../model/reference
@@ -100,4 +102,20 @@ test "a crew that follows the sheet keeps the rules, and gets the readings and p
   var rng = random.new(1)
   case_counts = List.filled_by(14, _ => expect_sound_sheet(drawn.project(edit rng)))
   expect case_counts.count(count => count > 1) >= 3
+}
+
+test "so does one that stops on chalk marks, though the pins are between them" {
+  set_time_limit(3m)
+  var rng = random.new(2), cases = 0
+  for _ in 0..10 {
+    var project = drawn.project(edit rng, has_marks: true)
+    for _ in 0..4 {
+      pinning.set(edit project, pinning.pin_for(0, drawn.placement(project, edit rng)))
+    }
+
+    editing.drop_stale_pins(edit project)
+    cases += expect_sound_sheet(project)
+  }
+
+  expect cases >= 10
 }

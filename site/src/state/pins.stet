@@ -20,10 +20,15 @@ fn honoured_pin(truck: Id) -> Pin? {
 
 pub fn is_pinned(parked: Placement) -> Bool { honoured_pin(parked.truck.id) is not none }
 
+// Where a truck's pin has it, which may be between marks.
+fn as_pinned(truck: Truck) -> Placement? {
+  honoured_pin(truck.id).map(pin => pinning.placement_of(pin, truck))
+}
+
 // Where a truck is to be. While a search catches up with a new pin, that isn't where the plan has
 // it.
 pub fn intended(parked: Placement) -> Placement {
-  honoured_pin(parked.truck.id).map(pin => pinning.placement_of(pin, parked.truck)) else parked
+  as_pinned(parked.truck).map(pinned => pinning.at_mark(pinned, workspace.project.marks)) else parked
 }
 
 pub fn pin(parked: Placement) {

@@ -72,7 +72,9 @@ pub fn section_problem(project: Project, section: Section) -> Text? {
 pub fn broken_pin(project: Project, broken: BrokenPin) -> Text {
   pin = broken.pin
   truck = project.trucks.first_where(each => each.id == pin.truck)?.name else "A truck"
-  place = "{pin.front} m in lane {pin.lane + 1}"
+  mark = project.marks.nearest(pin.front.units, pin.end)
+  rounded = if mark == pin.front.units { "" } else { " (the mark at {metres(mark)})" }
+  place = "{pin.front} m{rounded} in lane {pin.lane + 1}"
   "The pin for {truck} at {place}, for {section_name(project, pin.section)}, isn't used: {refusal(broken.reason)}."
 }
 
