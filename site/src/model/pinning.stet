@@ -57,11 +57,18 @@ pub fn facing(parked: Placement, end: End) -> Placement {
   }
 }
 
-// Moves a truck along, but not so far that its last axle leaves the deck.
-pub fn moved_to(parked: Placement, front: Int, deck_length: Int) -> Placement {
-  reach = deck_length + parked.truck.length() - 25
-  travel = (if parked.end is :left { front } else { deck_length - front }).clamp(25, reach)
-  Placement { ..parked, front: placement.front_after(parked.end, travel, deck_length) }
+// Moves a truck along to the nearest mark, but not so far that its last axle leaves the deck.
+pub fn moved_to(parked: Placement, front: Int, deck_length: Int, marks: Marks) -> Placement {
+  (length, spacing) = (parked.truck.length(), marks.spacing)
+  (low, high) = if parked.end is :left { (0, deck_length + length) } else { (-length, deck_length) }
+
+  // The search may use any mark that's on the deck, however near to its end.
+  margin = if marks is :off { 25 } else { 1 }
+  (first, last) = ((low + margin).ceil_div(spacing), (high - margin).floor_div(spacing))
+  Placement {
+    ..parked,
+    front: marks.nearest(front, parked.end).clamp(first * spacing, last * spacing),
+  }
 }
 
 // The place nearest to `at` where a truck has room beside those that are there.

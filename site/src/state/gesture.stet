@@ -1,5 +1,6 @@
 // What the pointer is doing on the deck. Nothing is saved until it's let go.
 import ../model/editing
+import ../model/marks { Marks }
 import ../model/pinning
 import ../model/placement { Placement }
 import ../model/project { Block, Lane, Metres }
@@ -27,17 +28,18 @@ var drag: Drag? = none
 // Whether the next drag marks out a block.
 pub var is_blocking = false
 
-pub live dragged_truck = @drag?.moved_truck(planner.site.project.length())
+pub live dragged_truck = @drag?.moved_truck(planner.site.project.length(), workspace.project.marks)
 pub live marked_block = @drag?.block(planner.site.project.length())
 
 fn Drag.distance(self) -> Int { (@to.at - @from.at + snap / 2).floor_div(snap) * snap }
 
-fn Drag.moved_truck(self, deck_length: Int) -> Placement? {
+fn Drag.moved_truck(self, deck_length: Int, marks: Marks) -> Placement? {
   grip = try @truck
   if grip.is_halted { return none }
-  truck = grip.parked
-  if @distance() == 0 { return Placement { ..truck, lane: @to.lane } }
-  pinning.moved_to(Placement { ..truck, lane: @to.lane }, truck.front + @distance(), deck_length)
+  truck = Placement { ..grip.parked, lane: @to.lane }
+  if @distance() == 0 { return truck }
+  distance = if marks is :off { @distance() } else { @to.at - @from.at }
+  pinning.moved_to(truck, truck.front + distance, deck_length, marks)
 }
 
 // A drag that crosses from one lane to another blocks them all.
@@ -64,12 +66,19 @@ pub fn follow(pointer: Int, spot: Spot) {
   if edit @drag is some(held) and held.pointer == pointer { held.to = spot }
 }
 
-// A truck that's let go where it was has been clicked, which pins or frees it.
+// A truck that's let go where it was has been clicked, which pins or frees it. That's judged
+// without the marks, since a short drag falls back to the same one and mustn't free the truck.
 pub fn release(pointer: Int) {
   held = @drag else return
   if held.pointer != pointer { return }
   if @dragged_truck is some(moved) {
-    if held.truck?.parked == moved { pins.toggle(moved) } else { pins.pin(moved) }
+    if held.truck?.parked == held.moved_truck(planner.site.project.length(), :off) {
+      pins.toggle(moved)
+    } else if held.distance() == 0 {
+      pins.change_lane(moved, moved.lane)
+    } else {
+      pins.pin(moved)
+    }
   } else if held.truck is some(grip) {
     if held.distance() == 0 and held.to.lane == held.from.lane { pins.toggle(grip.parked) }
   } else if @marked_block is some(block) {

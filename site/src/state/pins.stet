@@ -3,7 +3,7 @@ import widgets/toasts
 import ../model/editing
 import ../model/pinning
 import ../model/placement { Placement }
-import ../model/project { Id, Pin, Truck }
+import ../model/project { End, Id, Lane, Pin, Truck }
 import ../search/kept
 import ../search/pins { may_keep_out }
 import ./planner
@@ -35,6 +35,15 @@ pub fn pin(parked: Placement) {
   id = @section else return
   playback.show_case(playback.case_index)
   workspace.change(it => pinning.set(edit it, pinning.pin_for(id, parked)))
+}
+
+// These start from the pin's own position and not from its mark, so that it isn't forgotten.
+pub fn change_lane(parked: Placement, lane: Lane) {
+  pin(Placement { ..(as_pinned(parked.truck) else parked), lane })
+}
+
+pub fn change_end(parked: Placement, end: End) {
+  pin(pinning.facing(as_pinned(parked.truck) else parked, end))
 }
 
 // Pins a truck where it stands, or frees it. A plan that's up to date still holds, so it's kept,

@@ -73,12 +73,13 @@ fn spot_of(event: PointerEvent, layout: DeckLayout) -> Spot {
 fn press_key(event: KeyEvent, grip: Grip) {
   if grip.is_halted and event.key is not "Enter" | " " { return }
   (project, parked) = (planner.site.project, grip.parked)
-  step = if event.shift { 4 * gesture.snap } else { gesture.snap }
+  marks = workspace.project.marks
+  step = max(gesture.snap, marks.spacing) * if event.shift { 4 } else { 1 }
   match event.key {
-    "ArrowLeft" => pins.pin(pinning.moved_to(parked, parked.front - step, project.length()))
-    "ArrowRight" => pins.pin(pinning.moved_to(parked, parked.front + step, project.length()))
-    "ArrowUp" => pins.pin(Placement { ..parked, lane: max(parked.lane - 1, 0) })
-    "ArrowDown" => pins.pin(Placement { ..parked, lane: min(parked.lane + 1, project.lanes - 1) })
+    "ArrowLeft" => pins.pin(pinning.moved_to(parked, parked.front - step, project.length(), marks))
+    "ArrowRight" => pins.pin(pinning.moved_to(parked, parked.front + step, project.length(), marks))
+    "ArrowUp" => pins.change_lane(parked, max(parked.lane - 1, 0))
+    "ArrowDown" => pins.change_lane(parked, min(parked.lane + 1, project.lanes - 1))
     "Enter" | " " => pins.toggle(parked)
     else => return
   }

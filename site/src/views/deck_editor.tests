@@ -1,10 +1,11 @@
 import json
 import test_tabs { BrowserTab, css }
 import ../model/fixtures { roller, span }
-import ../model/project { Block, Project, Section, Truck }
+import ../model/marks { Marks }
+import ../model/project { Block, FrontPosition, Pin, Project, Section, Truck }
 import ../pages {
-  drawing_width, finish_search, full_span, open_project, pin, pinned_span, saved_project,
-  simple_span, with_halts,
+  choose, drawing_width, finish_search, full_span, one_roller, open_project, pin, pinned_span,
+  saved_project, simple_span, with_halts,
 }
 
 with test_tabs
@@ -58,6 +59,58 @@ test "the arrow keys move a truck, however fast they're pressed" {
   for key in ["right", "right", "shift+right", "left", "down", "down"] { tab.press(key) }
 
   expect saved_project(tab).pins[2] == pin(1, 15.25, lane: 1)
+}
+
+fn on_marks(front: FrontPosition) -> Project {
+  Project { ..one_roller(stage_rise: 100), pins: [pin(1, front)], marks: :every_metre }
+}
+
+test "with marks, an arrow key moves a truck by one or four, and a drag ends on one" {
+  tab = open_project(on_marks(10))
+  tab.press_in(css(".truck"), "right")
+  expect saved_project(tab).pins == [pin(1, 11)]
+  tab.press_in(css(".truck"), "shift+left")
+  expect saved_project(tab).pins == [pin(1, 7)]
+  finish_search(tab)
+  start_drag(tab, (6.75, 0), (9.05, 0))
+  expect tab.texts(css(".moment")) == ["Trying T1 at 9.00 m: not checked yet"]
+  tab.pointer_up()
+  expect saved_project(tab).pins == [pin(1, 9)]
+}
+
+test "an arrow key moves a truck from its mark, and not from its pin" {
+  (marks, moved) =
+    each((Marks.every_25_cm, 1000), (Marks.every_50_cm, 1000), (Marks.every_metre, 1100))
+  tab = open_project(Project { ..on_marks(9.7), marks })
+  tab.press_in(css(".truck"), "right")
+  expect saved_project(tab).pins.map(each => each.front.units) == [moved]
+}
+
+test "a drag that falls back to the same mark doesn't free the truck, as a click does" {
+  tab = open_project(on_marks(10))
+  for to in [10.15, 9.35] {
+    start_drag(tab, (9.75, 0), (to, 0))
+    tab.pointer_up()
+    expect saved_project(tab) == on_marks(10)
+  }
+
+  start_drag(tab, (9.75, 0), (9.75, 0))
+  tab.pointer_up()
+  expect saved_project(tab).pins == []
+}
+
+test "a pin keeps its position between marks as its truck changes lane or end" {
+  tab = open_project(Project { ..on_marks(9.5), lanes: 2, access: :both })
+  start_drag(tab, (8.75, 0), (8.75, 1))
+  tab.pointer_up()
+  expect saved_project(tab).pins == [pin(1, 9.5, lane: 1)]
+  tab.press_in(css(".truck"), "up")
+  expect saved_project(tab).pins == [pin(1, 9.5)]
+  choose(tab, "Lane for T1", "2")
+  expect tab.value("Front axle of T1") == "9.00"
+  choose(tab, "End for T1", "The right")
+  expect saved_project(tab).pins == [Pin { ..pin(1, 9.5, lane: 1), end: :right }]
+  expect tab.value("Front axle of T1") == "10.00"
 }
 
 test "a truck that's still driving on can't be pinned" {

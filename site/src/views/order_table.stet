@@ -4,7 +4,6 @@ import fields
 import icons { Icon }
 import extra/data_table { column }
 import ../drawing/truck_shape { paint }
-import ../model/pinning
 import ../model/placement { Placement }
 import ../model/plan { LoadCase }
 import ../model/project { FrontPosition, Metres, Truck }
@@ -101,7 +100,7 @@ view OrderCell(parked: Placement, field: Str) {
     "end" => <select
       aria-label="End for {name}"
       value={parked.end}
-      on.change={pins.pin(pinning.facing(parked, value))}
+      on.change={pins.change_end(parked, value)}
     >
       <option value="left">"The left"</option>
       <option value="right">"The right"</option>
@@ -109,7 +108,7 @@ view OrderCell(parked: Placement, field: Str) {
     "lane" => <select
       aria-label="Lane for {name}"
       value={parked.lane}
-      on.change={pins.pin(Placement { ..parked, lane: value })}
+      on.change={pins.change_lane(parked, value)}
     >
       for lane in 0..planner.site.project.lanes { <option value="{lane}">"{lane + 1}"</option> }
     </select>
