@@ -12,8 +12,20 @@ const finest_pitch = 25
 const most_stops = 400
 
 // Each list has a bending for each of the site's checks. `highest` and `lowest` are the extremes
-// from the abutment up to and including this stop.
-pub data Stop { front: Int, parked: List<F64>, highest: List<F64>, lowest: List<F64> }
+// from the abutment up to and including this stop. `jumps` adds up how far the truck has gone
+// beyond the preferred rise between one chalk mark and the next, in whole targets.
+pub data Stop {
+  front: Int,
+  parked: List<F64>,
+  highest: List<F64>,
+  lowest: List<F64>,
+  jumps: F64 = 0.0,
+}
+
+// The most that a truck gives a goal on its way here.
+pub fn Stop.peak(self, goal: Goal) -> F64 {
+  if goal.bending > 0.0 { @highest[goal.check] } else { -@lowest[goal.check] }
+}
 
 // The stops on either side of a stretch of a lane where a truck can't stand. There's none before
 // one that starts at the abutment.
@@ -45,7 +57,8 @@ pub fn Catalog.add_truck(edit self, truck: Truck) {
     if not @site.project.access.allows(end) { continue }
     start = @start(end)
     travels = List.filled_by((reach - start - 1) / pitch, index => start + (index + 1) * pitch)
-    stops = sweep(@site, truck, end, travels)
+    var stops = sweep(@site, truck, end, travels)
+    if @site.project.marks is not :off { @note_jumps(edit stops, pitch) }
     @routes.push(Route { truck, end, pitch, stops, leaps: leaps(@site, truck, end, stops) })
   }
 }
@@ -57,6 +70,20 @@ fn Catalog.start(self, end: End) -> Int {
     0
   } else {
     -(-@site.project.length()).floor_mod(@site.project.marks.spacing)
+  }
+}
+
+// On a long deck there are several marks from one stop to the next, which share its rise.
+fn Catalog.note_jumps(self, edit stops: List<Stop>, pitch: Int) {
+  wanted = F64(@site.project.stage_rise * pitch / @site.project.marks.spacing) / 100.0
+  var levels = @goals.map(_ => 0.0), total = 0.0
+  for edit stop in stops {
+    for index, goal in @goals {
+      total += max(0.0, (stop.peak(goal) - levels[index]) / goal.bending.abs() - wanted)
+      levels[index] = stop.peak(goal)
+    }
+
+    stop.jumps = total
   }
 }
 

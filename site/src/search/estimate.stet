@@ -1,8 +1,7 @@
 // Guesses how an arrangement will be staged, quickly enough for every try of the search. It takes
 // all the targets' sections to rise together, and takes no other case to have read them.
 import ../model/plan { max_halts }
-import ./catalog { Catalog, Choice, Stop }
-import ./rating { Goal }
+import ./catalog { Catalog, Choice }
 
 // `jumps` adds up how far steep stages go beyond the preferred rise, in whole targets.
 pub data Estimate { stages: Int, jumps: F64 }
@@ -21,7 +20,7 @@ pub fn estimate(catalog: Catalog, choices: [Choice]) -> Estimate {
     var rise = 0.0, after_reading = 0.0
     for index, goal in catalog.goals {
       (gauge, size) = (gauges[index], goal.bending.abs())
-      top = gauge.standing + peak(goal, stop)
+      top = gauge.standing + stop.peak(goal)
       rise = max(rise, (top - gauge.level) / size)
       after_reading = max(after_reading, (top - max(gauge.level, gauge.standing)) / size)
     }
@@ -36,10 +35,11 @@ pub fn estimate(catalog: Catalog, choices: [Choice]) -> Estimate {
     halts = min(halts_for(rise, wanted), max_halts)
     found.stages += halts
     found.jumps += max(0.0, rise - F64(halts + 1) * wanted) + leaps(catalog, choice, gauges, wanted)
+    found.jumps += stop.jumps
     for index, goal in catalog.goals {
       edit gauge = gauges[index]
       if halts > 0 {
-        to_go = max(0.0, gauge.standing + peak(goal, stop) - gauge.level)
+        to_go = max(0.0, gauge.standing + stop.peak(goal) - gauge.level)
         gauge.level += to_go * F64(halts) * wanted / rise
       }
 
@@ -56,11 +56,6 @@ fn halts_for(rise: F64, wanted: F64) -> Int {
   (rise / wanted - 1e-9).floor().to_int_clamped(0, max_halts + 1)
 }
 
-// The most that a truck gives a goal on its way to a stop.
-fn peak(goal: Goal, stop: Stop) -> F64 {
-  if goal.bending > 0.0 { stop.highest[goal.check] } else { -stop.lowest[goal.check] }
-}
-
 // How far a truck goes beyond the rise that's wanted as it crosses areas where it can't halt.
 fn leaps(catalog: Catalog, choice: Choice, gauges: [Gauge], wanted: F64) -> F64 {
   way = catalog.routes[choice.route]
@@ -69,8 +64,8 @@ fn leaps(catalog: Catalog, choice: Choice, gauges: [Gauge], wanted: F64) -> F64 
     if leap.lane != choice.footprint.lane or leap.after > choice.stop { continue }
     for index, goal in catalog.goals {
       gauge = gauges[index]
-      before = gauge.standing + (leap.before.map(stop => peak(goal, way.stops[stop])) else 0.0)
-      after = gauge.standing + peak(goal, way.stops[leap.after])
+      before = gauge.standing + (leap.before.map(stop => way.stops[stop].peak(goal)) else 0.0)
+      after = gauge.standing + way.stops[leap.after].peak(goal)
       total += max(0.0, (after - max(before, gauge.level)) / goal.bending.abs() - wanted)
     }
   }

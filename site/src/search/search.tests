@@ -219,6 +219,21 @@ test "a truck takes the lane where no area forces a steep stage" {
   expect percents(plan) == [100] and plan.cases[0].arrivals.all(parked => parked.lane != lane)
 }
 
+test "a truck comes from the far end if each mark from the near one would be steep" {
+  // The section gains 80 kN·m a metre from the left and 20 from the right, and 64 are allowed.
+  (marks, end) = each((Marks.every_50_cm, project.End.left), (Marks.every_metre, project.End.right))
+  sections: List<Section> = [Section { id: 1, name: "A", at: 4, target: 320 }]
+  plan = propose(Project {
+    ..simple_span(320),
+    trucks: [roller(1)],
+    sections,
+    stage_rise: 20,
+    marks,
+  }).plan
+
+  expect plan.cases[0].arrivals.map(parked => (parked.end, parked.front)) == [(end, 400)]
+}
+
 test "a small target elsewhere doesn't hold the trucks back, however many stages it calls for" {
   (target, percent) = each((1700, 100), (3400, 50), (17_000, 10))
   project = Project { ..with_quarter(simple_span(target), 20), stage_rise: 10 }
@@ -471,6 +486,7 @@ test "the largest project gets a plan" {
       target: 25_000,
     }),
     sample_step: 0.25,
+    marks: each(Marks.off, Marks.every_25_cm),
   }
 
   expect percents(propose(largest).plan).all(percent => percent >= 100)

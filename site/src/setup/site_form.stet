@@ -56,7 +56,11 @@ pub view SiteForm() {
     "A smaller rise gives gentler stages, and more of them. Trucks halt for readings to keep it at every target, and the plan says where they can't."
   </p>
   <Field label="Chalk marks every">
-    <select aria-label="Chalk marks every" value={@project.marks} on.change={change(it => it.marks = value)}>
+    <select
+      aria-label="Chalk marks every"
+      value={@project.marks}
+      on.change={change(it => it.marks = value)}
+    >
       for marks in Marks.all { <option value={marks.name}>{marks.label}</option> }
     </select>
   </Field>

@@ -28,7 +28,8 @@ fn as_pinned(truck: Truck) -> Placement? {
 // Where a truck is to be. While a search catches up with a new pin, that isn't where the plan has
 // it.
 pub fn intended(parked: Placement) -> Placement {
-  as_pinned(parked.truck).map(pinned => pinning.at_mark(pinned, workspace.project.marks)) else parked
+  as_pinned(parked.truck).map(pinned => pinning.at_mark(pinned, workspace.project.marks))
+    else parked
 }
 
 pub fn pin(parked: Placement) {
