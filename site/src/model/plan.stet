@@ -39,8 +39,17 @@ pub fn LoadCase.halts(self, arrival: Size) -> List<Position> {
 
 // Each halt and final place, in order.
 pub fn LoadCase.stops(self) -> List<Position> {
+  claim every at in @readings { result.has(at) }
+  claim every at in result {
+    @readings.has(at) or (at.arrival < @arrivals.size and @is_final(at))
+  }
+
   var found = List<Position>()
-  for arrival in 0..@arrivals.size { found += @halts(arrival) + [@final_place(arrival)] }
+  for arrival in 0..@arrivals.size {
+    invariant every at in @readings { at.arrival >= arrival or found.has(at) }
+
+    found += @halts(arrival) + [@final_place(arrival)]
+  }
 
   found
 }
