@@ -51,6 +51,8 @@ The search only proposes. The page shows a `Plan`, which is a type that can't ho
 - **Trucks keep their spacing.** No part of a truck's body comes within the minimum spacing of another's in its lane, parked or anywhere on its way. A body runs from nose to tail, by the overhangs that you entered.
 - **A truck appears at most once in a stage.** It's one of yours, in a lane that exists, and comes from an end that's open.
 - **No part of a body parks or halts in a blocked area,** or enters one that's closed. Touching its edge counts as being in it.
+- **With marks on, every front axle that parks or halts is on a mark,** in each stage and each row of the loading order. Every reading has a row, at the reading's own position.
+- **The mark that's found for a position is the nearest,** or the first that a truck comes to of two. That a pinned truck parks there is only tested.
 - **Each stage adds a truck or moves one forward, and the last has all of its case's trucks in their final places.** Only the truck that came on last can be at a halt, and none halts more than 20 times in a case.
 - **No stage's rise is understated, and one that's over yours is among its case's cautions.** That covers every section with a target, at the reading and at each sampled position, from the level read in all earlier stages and cases. That a rise isn't overstated, and names the right section, is only tested.
 - **A search's plan is for the project that it was given,** and so is a plan that's kept with a saved project.
@@ -76,12 +78,12 @@ The search only proposes. The page shows a `Plan`, which is a type that can't ho
 
 - **The beam model.** It's compared with textbook results, and with a second method on generated beams, for trucks of one to nine axles all the way across.
 - **The search:** that it reaches targets, keeps pins or reports them, and uses few and gentle stages. It's a randomized search and may miss the best plan, so a target that isn't reached may still be reachable. On small cases it's compared with trying every arrangement.
-- **Where trucks halt:** that they keep the rise wherever they can, that no halt is needless, and which cases are left out.
+- **Where trucks halt:** that they keep the rise wherever they can, that no halt is needless, that they go to the furthest mark that the rise allows, and which cases are left out.
 - **Finding what to warn of:** the place where a stage comes nearest to a limit, and a peak between checked sections. These are compared with the second method.
 - **That Examples and Open ask before replacing your work,** and that each number field takes just what it says.
 - **All that the page shows:** its drawings, slider, tables, cautions and field sheet, on the screen, on paper and as CSV. A truck that you're dragging or have just moved is drawn before it's checked, and is labelled so.
 
-An **audit** also works out whole plans' limits, spacing, rises, halts and percentages again, an axle at a time and by the second method. It's run on the examples' plans, on those of generated projects, and on the trucks as a crew would park them from the field sheet's text.
+An **audit** also works out whole plans' limits, spacing, marks, rises, halts and percentages again, an axle at a time and by the second method. It's run on the examples' plans, on those of generated projects, and on the trucks as a crew would park them from the field sheet's text, each with marks and without.
 
 ## The model, and choices that the brief left open
 
@@ -94,13 +96,16 @@ An **audit** also works out whole plans' limits, spacing, rises, halts and perce
 - Trucks drive on forward in one lane and never overtake. They back out in the reverse order, which retraces the positions that were checked.
 - The rise is a preference, and not a limit. The search would rather load steeply, or go well past a target, than miss it.
 - A truck doesn't halt just to save a stage, so three trucks of 30% take three stages with a rise of 50%, and not two. Nor does it halt just to reach a target that it passes.
-- A truck goes as far as the rise allows in each stage. But it also halts at a sampled peak, even in an earlier case, if that reading keeps a later stage gentle.
-- If a target is so small that a single centimetre is steep, a truck halts at each centimetre until it runs out of halts, with a caution each time.
+- A truck goes as far as the rise allows in each stage. But it also halts at a sampled peak, even in an earlier case, if that reading keeps a later stage gentle. With marks, that's the mark where the section has the most.
+- If a target is so small that a single centimetre or mark is steep, a truck halts at each one until it runs out of halts, with a caution each time.
 - A truck is always read in its final place if its case's target would otherwise get less, as when a counterweight follows it.
 - A case whose only pins can't be used still counts as having pins, so it isn't left out. Nor is a case of a kept plan.
 - The CSV writes "Stage 1.10", which a spreadsheet can't read as a number. It has a case's predictions in one table, where the screen and the sheet divide them to fit.
 - Only the limits bound how far a plan goes past a target. If blocked areas leave no gentler way, a small target may be reached at 400%, with a caution.
 - A pin belongs to one load case, and is removed with its truck or with that case's first target, even if the target is only left blank. One that would break a rule isn't used, and is reported with the reason. Of two pins that clash, the older is kept. Of pins that overload the deck between them, as many of the oldest are kept as the search can use together, in any order and with free trucks to balance them.
+- A pin is judged at its mark. If it can't be used there, the notice names that mark, and no other is tried.
+- The loading order shows a pinned truck's mark, and not its pin's own position. Changing its lane or end starts from the pin's own position. A drag along the deck or a left or right arrow starts from the mark, and puts the pin on a mark. A short drag that falls back to the same mark pins the truck there, and doesn't free it.
+- The search tries at most about 400 places for a truck from each end, so on a long deck it skips marks. That starts at about 100 m with marks every 0.25 m, and 400 m with marks every 1.00 m. Pins and halts may use any mark.
 - The last plan stays on show during a search. It can't be steered meanwhile if the project's name, the list of trucks or the sections' positions have changed.
 - The same project always gives the same plan. Pinning or freeing a truck where it stands leaves the plan as it is, halts and all, until the next change or search. But if freeing it may let an unused pin be used, there's a new search. A plan that was kept before there were halts opens with the same trucks, places and order, and is staged afresh.
 - Examples and Open don't ask if the project on show is an unchanged example or the same as the new one. A pin or Search again counts as a change.
@@ -114,7 +119,7 @@ It's all in site/src.
 
 | Folder | What it has |
 |-|-|
-| model | The project, the beam, the sampled positions and the rules, with most of the claims. harms and overloads say what no plan may do, and steepness says what a rise is. |
+| model | The project, the beam, the chalk marks, the sampled positions and the rules, with most of the claims. harms and overloads say what no plan may do, and steepness says what a rise is. |
 | search | Simulated annealing for each target, the merging of load cases, and their halts and stages. Its claims are about which project a plan is for. |
 | state | The saved project and its history, the running search, playback and gestures. |
 | setup, views, drawing, sheet | The forms, the plan's screen, its SVG and the field sheet. |
