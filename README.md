@@ -42,30 +42,34 @@ stet release        # writes the site to site/dist
 
 ## The rules, and what's proved
 
-The search only proposes. The page shows a `Plan`, which is a type that can't hold a load case that breaks these rules.
+The search only proposes. A load case gets into the plan only if it passes a check, and the proofs are about the plans that do.
+
+The **checked sections** are your own and every tenth point of every span. Each has the tightest of the limits that you entered for that place. A drive's **sampled positions** are at every step that you set, from the abutment on, and wherever one of the truck's axles stands on a checked section.
 
 ### Proved, for every project
 
-- **No stage exceeds a limit at a checked section,** whether its trucks have parked or one has halted. Nor does any truck on its way, at each sampled position from its abutment on, with the earlier ones parked. A drive is sampled at every step, and whenever any of the truck's axles stands on any checked section. The checked sections include yours and every tenth point of every span, and each has the tightest of the limits that you entered for that place.
+- **No limit is exceeded at a checked section,** when trucks park or halt, or at any sampled position as one drives on.
 - **Every axle of every truck counts toward the bending,** with its own weight and at its own place.
 - **Trucks keep their spacing.** No part of a truck's body comes within the minimum spacing of another's in its lane, parked or anywhere on its way. A body runs from nose to tail, by the overhangs that you entered.
 - **A truck appears at most once in a stage.** It's one of yours, in a lane that exists, and comes from an end that's open.
 - **No part of a body parks or halts in a blocked area,** or enters one that's closed. Touching its edge counts as being in it.
-- **With marks on, every front axle that parks or halts is on a mark,** in each stage and each row of the loading order. Every reading has a row, at the reading's own position.
-- **The mark that's found for a position is the nearest,** or the first that a truck comes to of two. That a pinned truck parks there is only tested.
-- **Each stage adds a truck or moves one forward, and the last has all of its case's trucks in their final places.** Only the truck that came on last can be at a halt, and none halts more than 20 times in a case.
-- **No stage's rise is understated, and one that's over yours is among its case's cautions.** That covers every section with a target, at the reading and at each sampled position, from the level read in all earlier stages and cases. That a rise isn't overstated, and names the right section, is only tested.
-- **A search's plan is for the project that it was given,** and so is a plan that's kept with a saved project.
-- **The check accepts every load case that keeps the rules in `rules.stet`.** The two share their helpers, so that those rules are no stricter than the ones above is only tested.
-- **A target's percentage is that of the plan's best stage, rounded down,** at your section and in its sense. It counts as reached only if that stage has all of it.
-- **The share of a limit that a bending uses is rounded up,** so it's over 100% just when the limit is exceeded. It names that limit's place and sense.
+- **With marks on, every front axle that parks or halts is on a mark.**
+- **A pinned truck parks at the mark nearest its pin,** or the first that it comes to of two. Finding that mark is proved. That the truck parks there is only tested.
+- **Each stage brings on more trucks or moves one forward, and a case ends with all its trucks in their final places.** Only the truck that came on last can be at a halt, and none halts more than 20 times in a case.
+- **The loading order lists every halt and final place, in order.** It's proved that it has the position of every reading. Its order, and the rows for trucks that park with no reading, are only tested.
+- **No stage's rise is understated at any section with a target, and a stage that's steeper than you prefer gets a caution.** That a rise isn't overstated, and names the right section, is only tested.
+- **A plan is checked against the project that was searched,** or the one that it was saved with.
+- **The check refuses only what breaks a rule.** That's proved for the rules as the code states them. That they're no stricter than this list is only tested.
+- **A target's percentage is that of the plan's best reading, rounded down,** at your section and in its sense. It counts as reached only if that reading has all of it.
+- **The share of a limit that a bending uses is rounded up,** so it's over 100% just when the limit is exceeded. Finding where a stage comes nearest to a limit is only tested.
 
 ### Where the proofs stop
 
-- **At the influence line,** which gives a section's bending for one unit load. The proofs take its figures as they are, so that they're those of an elastic beam is only tested. Each truck's bending is rounded to a whole N·m before it's added up and compared with a limit.
-- **At the `Plan`.** That the page searches the project that you entered, and shows that plan's own figures and cautions, is only tested.
-- **At what's safe.** An empty plan keeps every rule, so that the search finds a useful one is only tested.
-- **At calls that return.** It isn't proved that the search or the model always finishes without an error.
+- **Between checked sections, and between sampled positions.** A span's limit can be exceeded there. You get a caution if that happens at a reading. You get none if it happens while a truck drives on, or where one parks and the next follows with no reading.
+- **At the beam model.** The proofs take as given the bending that one load causes at a section. That it's right for an elastic beam is only tested. Each truck's bending is rounded to a whole N·m before it's added up and compared with a limit.
+- **At what you see.** The proofs are about the plan. That the page searches the project that you entered is only tested, and so is that the screen, the sheet and the CSV give that plan's positions, predictions, percentages and cautions.
+- **At how good a plan is.** An empty plan keeps every rule, so it's only tested that the search reaches your targets and follows your pins.
+- **At errors.** It isn't proved that the search or the model always finishes without one.
 
 ### Checked at run time
 
@@ -88,7 +92,7 @@ An **audit** also works out whole plans' limits, spacing, marks, rises, halts an
 ## The model, and choices that the brief left open
 
 - The deck is one elastic beam on rigid supports, with a stiffness for each span. Every lane loads it in full. There's no dead load, impact, skew or sharing between girders, so targets and limits are for the bending that the trucks add. Units are metres and kN.
-- Nothing is promised between checked sections, or between sampled positions. If a parked stage goes beyond a span's limit between sections, the plan and the sheet say so. They don't if a truck does that on its way.
+- Nothing is promised between checked sections, or between sampled positions. "Where the proofs stop" says when there's a caution.
 - A section's own limit can tighten its span's, but not loosen it. A pier has the tighter of its two spans' limits.
 - Spacing and blocked areas go by bodies, and exactly the minimum spacing is allowed. Bending, pins and the sheet's positions go by axles. A truck may park with some axles off the deck, but a nose or a tail alone doesn't put it on.
 - An overhang is from 0 to 10 m. A project that was saved before there were any opens with overhangs of 0 and its own spacing, so enter them before you rely on its plan.
