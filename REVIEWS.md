@@ -40,3 +40,43 @@ All of it was on the released site in Chromium.
 - **Pinning every truck where it stands, and then searching again,** on 508 bridges with tight limits. No pin or reached target was lost.
 - **The page:** drags at 1,400 and 390 pixels and off the drawing, arrow keys between searches, numbers in German and French, a formula and quotes as names, the same file twice, files that are empty or cut short, full storage, and two tabs.
 - **Times:** the first example took under 2 s, and eight spans with 12 tippers and 12 targets 5 to 10 s. With 144 pins that can't be used it took 27 s, and the page froze for up to 2.5 s at a time.
+
+## 2027-01-09, at c5834e5
+
+This review looked where the one above didn't: touch, paper, and input that overlaps a search. I found three more bugs, all in clicking or dragging a truck on the drawing. Each pins a truck somewhere that wasn't meant, and Undo takes it back. None gives an unsafe plan or a wrong figure. The three bugs above are still open.
+
+Each bug's input starts from the first example, unchanged. There T2 parks at 40.75 m in lane 2, in a plan of 6 stages in 2 cases.
+
+### Bugs, worst first
+
+**1. A tap that wobbles by a pixel moves the truck, and rearranges the plan.**
+- Input: on a touch screen 390 pixels wide, tap T2, with the finger sliding 1 pixel to the right before it lifts. The browser counts that as a click. I used Chromium's emulated touch, and not a phone.
+- Right: T2 is pinned at 40.75 m and nothing else moves, as with a perfectly still tap. README says that a click pins a truck where it stands, and that this leaves the plan as it is.
+- Seen: T2 is pinned at 41.00 m, and a new search changes the place or the lane of all five other trucks. Half a pixel is enough. With 3 pixels it's pinned at 41.50 m, and the plan has 7 stages in 3 cases. The same tap on a pinned T2 moves its pin to 41.00 m and doesn't free it. With a mouse at 1,400 pixels wide, it takes 2 pixels.
+
+**2. A level drag changes lane if a search ends during it.**
+- Input: in a window of 1,024 by 768, drag T2 by its middle 10 pixels to the right, and let go. While the page says "Searching…", take it by its middle again. Drag it 10 more to the right, with no movement up or down, and let go after the search has ended.
+- Right: it's pinned at 43.75 m in lane 2, since it was only dragged along the deck.
+- Seen: it's pinned at 43.75 m in lane 1. The drawing jumps up by 26 pixels when a search starts, and back down when it ends. It jumps by 5 at 1,100 pixels wide, and not at all at 1,280.
+
+**3. Clicking the top of a pin's head moves the truck to the next lane.**
+- Input: at 1,400 pixels wide, click T2 to pin it. Then, with the mouse still, click in the top 2 pixels of the pin's round head, which is 8 pixels tall.
+- Right: T2 is freed and the plan stays, as happens lower on the head. A click frees a pinned truck.
+- Seen: T2 is pinned at 40.75 m in lane 1, and a new search gives 7 stages. T4 changes lane in the same way.
+
+### For the owner to decide
+
+1. **Should the page warn when tippers have no overhangs?** README says to enter them in a project that was saved before there were any, but the page doesn't. Open such a file with one 20 m lane, two tippers, a spacing of 3 m and a sagging target of 1,600 at 10 m. With entry from the left and a rise of 200%, the sheet leaves 3.10 m between T1's last axle and T2's first. A 1.80 m tail and a 1.50 m nose would overlap. The only sign is 0.00 for each overhang.
+2. **Should going far past a target get a caution?** Take a 20 m span with limits of 3,000, two lanes, entry from the left, two tippers and a rise of 40%. With sagging targets of 1,800 at 10 m and 500 at 5 m, the second is "272%. Reached", with no caution. README says that only the limits bound this.
+3. **Should Ctrl+Z in a field undo the change at once?** In the first example, type 4000 over span 1's sagging limit of 3100, press Enter, and then Ctrl+Z. The field shows 3100, but the plan and the sheet keep 4,000 until you leave the field. The Undo button acts at once.
+
+### What I tried
+
+All of it was on the released site in Chromium.
+
+- **258 runs of up to ten random actions,** by mouse and keyboard, often during a search: fields, lists, drags, pins, areas, Play, Undo and Redo. After each run, the form, cards, tables and drawings were the same as after a reload, and there was no error.
+- **Printing to A4 as a PDF,** in light and dark, and with names that have words of up to 20 characters. Nothing was cut off on the pages that I looked at.
+- **Targets that are known to be reachable:** on 381 generated bridges with areas and tight limits, I asked for 40% to 97% of what an earlier search had reached, often beside a second target. One was missed, at 99%.
+- **Times with small rises, marks and areas:** 187 projects of up to 8 spans, 12 trucks and 12 targets all finished. The slowest took 23 s on a busy machine, and the page never froze for over a second.
+- **Typing:** a position while a search ends, refused numbers and names, and numbers in five more languages. No number was misread. A half-typed position is dropped if the search takes its truck out of the case.
+- **The rest:** dragging and blocking by touch, Escape during a drag, widths down to 320 pixels, and a saved project that's cut short.
