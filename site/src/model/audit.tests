@@ -107,6 +107,18 @@ pub fn trucks_at(case: LoadCase, stage: Size) -> List<Placement> {
   trucks
 }
 
+// The trucks that are on the deck each time that one parks or halts in a stage.
+pub fn standstills(case: LoadCase, stage: Size) -> List<List<Placement>> {
+  before = if stage == 0 { List<Placement>() } else { trucks_at(case, stage - 1) }
+  after = trucks_at(case, stage)
+  var found = List<List<Placement>>()
+  for index, standing in after {
+    if before.get(index) != standing { found.push(after[..=index]) }
+  }
+
+  found
+}
+
 // The trucks that are on the deck at the reading before a stage, at each of its sampled positions,
 // as each of its trucks parks, and at its own reading.
 pub fn moments(project: Project, case: LoadCase, stage: Size) -> List<List<Placement>> {

@@ -50,10 +50,29 @@ pub fn review_plan(plan: Plan) -> List<List<StageReview>> {
     }
   }
 
+  // Nor is any limit exceeded further, wherever one of its trucks halts or parks.
+  claim every index, case in plan.cases {
+    every stage, review in result[index] {
+      reports_every_peak(plan.site.project, case, stage, review.unchecked)
+    }
+  }
+
   List.filled_by(
     plan.cases.size,
     index => review_stages(plan.site, plan.cases[..index], plan.cases[index]),
   )
+}
+
+spec fn reports_every_peak(project: Project, case: LoadCase, stage: Int, peak: Usage?) -> Bool {
+  every stop in case.stops() {
+    if case.stage_of(stop) == stage {
+      every corner in corners(project, case.trucks_at(stop)) {
+        check = check_at(project, corner.0)
+        rules.is_within(check, corner.1)
+          or (peak is some(worst) and Usage(check, corner.1).percent <= worst.percent)
+      }
+    }
+  }
 }
 
 // `earlier` are the cases that come before this one.

@@ -88,19 +88,23 @@ test "a stage's nearest limit is the one that the audit finds on its drive" {
   }
 }
 
-test "a parked stage is flagged just when some centimetre of the deck is beyond its limit" {
+test "a stage is flagged at its worst just when trucks stand with some centimetre beyond a limit" {
   set_time_limit(2m)
-  var rng = random.new(1), flagged = 0, clear = 0
-  for _ in 0..40 {
+  var rng = random.new(1), flagged = 0, clear = 0, unread = 0
+  for _ in 0..80 {
     project = Project { ..drawn.project(edit rng), sections: [] }
     case = drawn.load_case(project, edit rng)
     everywhere = List.filled_by(project.length() + 1, at => at)
     for stage, review in review_stages(Site(project), [], case) {
-      most = audit.usage(project, audit.trucks_at(case, stage), everywhere)
+      standstills = audit.standstills(case, stage)
+      shares = standstills.map(trucks => audit.usage(project, trucks, everywhere))
+      most = shares.max() else panic("a stage ends with the trucks standing")
       match review.unchecked {
         some(peak) => {
           expect most > 1.0 and is_rounded_up(peak.percent, most)
+          expect standstills.any(trucks => audit.usage(project, trucks, [peak.at]) > most - 0.0001)
           flagged += 1
+          if shares.last() != most { unread += 1 }
         }
         none => {
           expect most <= 1.0
@@ -110,7 +114,7 @@ test "a parked stage is flagged just when some centimetre of the deck is beyond 
     }
   }
 
-  expect flagged >= 10 and clear >= 10
+  expect flagged >= 10 and clear >= 10 and unread >= 2
 }
 
 test "a stage's rise is the audit's steepest, at any target and after any cases" {

@@ -3,7 +3,7 @@ import ../model/beam { Influence }
 import ../model/placement { bending_under }
 import ../model/plan { LoadCase }
 import ../model/project { Project }
-import ../model/review { StageReview }
+import ../model/review { StageReview, Usage }
 import ../model/rise { Rise }
 import ../model/site { per_kilo }
 import ./text_table { Heading, Listing }
@@ -65,20 +65,24 @@ pub fn cautions(project: Project, index: Size, stages: [StageReview]) -> List<Te
     }
   }
 
+  claim every stage, review in stages {
+    if review.unchecked is some(peak) { result.has(peak_caution(index, stage, peak)) }
+  }
+
   var found = List<Text>()
   for stage, review in stages {
     if review.rise is some(rise) and rise.percent() > project.stage_rise {
       found.push(steep_caution(project, index, stage, rise))
     }
 
-    if review.unchecked is some(peak) {
-      found.push(
-        "Stage {wording.stage_number(index, stage)} reaches {wording.usage(peak)}, which is between checked sections. Add a section there, or lower the span's limit."
-      )
-    }
+    if review.unchecked is some(peak) { found.push(peak_caution(index, stage, peak)) }
   }
 
   found
+}
+
+fn peak_caution(index: Size, stage: Size, peak: Usage) -> Text {
+  "Stage {wording.stage_number(index, stage)} reaches {wording.usage(peak)}, which is between checked sections. Add a section there, or lower the span's limit."
 }
 
 fn steep_caution(project: Project, index: Size, stage: Size, rise: Rise) -> Text {
