@@ -40,6 +40,11 @@ stet release        # writes the site to site/dist
 - A dragged truck lands on a mark. An arrow key moves it by one mark, or four with Shift.
 - The sheet and the CSV say how far apart the marks are, unless they're off.
 
+## Cautions and targets
+
+- A span's limit can be exceeded between checked sections. If it is when a truck halts or parks, with a reading or without, that stage has a caution on the plan, the sheet and the CSV. It has one at most, for its worst peak. A truck on its way gets none.
+- A truck that parks belongs to the stage in which it gets there, so the next stage doesn't repeat its caution.
+
 ## The rules, and what's proved
 
 The search only proposes. A load case gets into the plan only if it passes a check, and the proofs are about the plans that do.
@@ -58,6 +63,7 @@ The **checked sections** are your own and every tenth point of every span. Each 
 - **Each stage brings on more trucks or moves one forward, and a case ends with all its trucks in their final places.** Only the truck that came on last can be at a halt, and none halts more than 20 times in a case.
 - **The loading order lists every halt and final place, in order.** It's proved that it has the position of every reading. Its order, and the rows for trucks that park with no reading, are only tested.
 - **No stage's rise is understated at any section with a target, and a stage that's steeper than you prefer gets a caution.** That a rise isn't overstated, and names the right section, is only tested.
+- **Whenever a truck halts or parks with a limit exceeded at a corner of the bending diagram, that stage gets a caution,** for at least that percentage. That the corners are at every axle and support, that no other place is worse, and that a caution isn't overstated or needless, are only tested.
 - **A plan is checked against the project that was searched,** or the one that it was saved with.
 - **The check refuses only what breaks a rule.** That's proved for the rules as the code states them. That they're no stricter than this list is only tested.
 - **A target's percentage is that of the plan's best reading, rounded down,** at your section and in its sense. It counts as reached only if that reading has all of it.
@@ -65,7 +71,7 @@ The **checked sections** are your own and every tenth point of every span. Each 
 
 ### Where the proofs stop
 
-- **Between checked sections, and between sampled positions.** A span's limit can be exceeded there. You get a caution if that happens at a reading. You get none if it happens while a truck drives on, or where one parks and the next follows with no reading.
+- **Between checked sections, and between sampled positions.** A span's limit can be exceeded there. You get a caution if that happens where a truck halts or parks, and none if it happens while one drives on.
 - **At the beam model.** The proofs take as given the bending that one load causes at a section. That it's right for an elastic beam is only tested. Each truck's bending is rounded to a whole N·m before it's added up and compared with a limit.
 - **At what you see.** The proofs are about the plan. That the page searches the project that you entered is only tested, and so is that the screen, the sheet and the CSV give that plan's positions, predictions, percentages and cautions.
 - **At how good a plan is.** An empty plan keeps every rule, so it's only tested that the search reaches your targets and follows your pins.

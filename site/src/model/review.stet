@@ -16,8 +16,8 @@ pub data Swing { at: Int, lowest: Int, highest: Int }
 pub data Usage { at: Int, sense: Sense, percent: Int }
 
 // `tightest` is the nearest that a checked section comes to a limit, and `unchecked` is the worst
-// place between them that's beyond one once the trucks have parked. `rise` is at the target's
-// section where the stage is steepest.
+// place between them that's beyond one as any of the stage's trucks halts or parks. `rise` is at
+// the target's section where the stage is steepest.
 pub data StageReview { swings: List<Swing>, tightest: Usage, unchecked: Usage?, rise: Rise? }
 
 pub fn Usage.new(check: Check, bending: Int) -> Usage {
@@ -87,7 +87,7 @@ pub fn review_stages(site: Site, earlier: [LoadCase], case: LoadCase) -> List<St
     StageReview {
       swings,
       tightest: tightest(site, swings),
-      unchecked: worst_unchecked(site.project, case.stage(stage)),
+      unchecked: worst_unchecked(site.project, case, stage),
       rise: rises[stage],
     }
   })
@@ -106,13 +106,43 @@ fn tightest(site: Site, swings: [Swing]) -> Usage {
   nearest
 }
 
-fn worst_unchecked(project: Project, trucks: [Placement]) -> Usage? {
-  beyond = corners(project, trucks).filter_map(((at, bending)) => {
-    check = check_at(project, at)
-    if rules.exceeded(check, bending) is none { none } else { some(Usage(check, bending)) }
-  })
+fn worst_unchecked(project: Project, case: LoadCase, stage: Size) -> Usage? {
+  claim reports_every_peak(project, case, stage, result)
 
-  beyond.max_by(usage => usage.percent)
+  var found = List<Peak>()
+  stops = case.stops()
+  for index, stop in stops {
+    invariant every done in stops[..index] {
+      if case.stage_of(done) == stage { has_every_peak(project, case.trucks_at(done), found) }
+    }
+
+    if case.stage_of(stop) == stage { found += peaks(project, case.trucks_at(stop)) }
+  }
+
+  // Peaks that are shown as the same percentage are told apart by their millionths.
+  worst = try found.max_by(peak => (peak.usage.percent, peak.millionths))
+  prove every peak in found { peak.usage.percent <= worst.usage.percent }
+  worst.usage
+}
+
+data Peak { usage: Usage, millionths: Int }
+
+spec fn has_every_peak(project: Project, trucks: [Placement], found: [Peak]) -> Bool {
+  every corner in corners(project, trucks) {
+    check = check_at(project, corner.0)
+    rules.is_within(check, corner.1) or any peak in found { peak.usage == Usage(check, corner.1) }
+  }
+}
+
+// The corners that are beyond a limit.
+fn peaks(project: Project, trucks: [Placement]) -> List<Peak> {
+  claim has_every_peak(project, trucks, result)
+
+  corners(project, trucks).filter_map(((at, bending)) => {
+    check = check_at(project, at)
+    limit = check.limit(try rules.exceeded(check, bending))
+    Peak { usage: Usage(check, bending), millionths: bending.abs() * 1_000_000 / limit }
+  })
 }
 
 fn swing(check: Check, case: LoadCase, drive: [Position]) -> Swing {

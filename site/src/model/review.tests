@@ -69,6 +69,14 @@ test "a peak under a rear axle is found" {
     == Usage { at: 850, sense: :sagging, percent: 102 }
 }
 
+test "of two peaks that are rounded to the same percentage, the worse is named" {
+  // There's 963 kN·m under the roller at 9 m, and 967.2 under the one at 9.6 m.
+  site = Site(Project { name: "Test", spans: [span(20, limit: 960)] })
+  case = staged([from_left(roller(1), 960), from_left(roller(2), 900, lane: 1)], [2])
+  expect review_stages(site, [], case)[0].unchecked
+    == Usage { at: 960, sense: :sagging, percent: 101 }
+}
+
 // Whether a percentage is this share, rounded up. The margin is for the model's own rounding.
 fn is_rounded_up(percent: Int, share: F64) -> Bool {
   share * 100.0 - 0.02 <= F64(percent) < share * 100.0 + 1.02
@@ -91,7 +99,7 @@ test "a stage's nearest limit is the one that the audit finds on its drive" {
 test "a stage is flagged at its worst just when trucks stand with some centimetre beyond a limit" {
   set_time_limit(2m)
   var rng = random.new(1), flagged = 0, clear = 0, unread = 0
-  for _ in 0..80 {
+  for _ in 0..300 {
     project = Project { ..drawn.project(edit rng), sections: [] }
     case = drawn.load_case(project, edit rng)
     everywhere = List.filled_by(project.length() + 1, at => at)
