@@ -27,9 +27,9 @@ pub fn Target.for_section(spans: [Span], section: Section) -> Target? {
 pub data StageIndex { case: Size, stage: Size }
 
 // `bending` is the most in the target's sense at any stage, in N·m, and `best` is the first stage
-// that has it. A truck on its way only counts where it halts, since nobody takes readings
-// elsewhere.
-pub data Outcome { bending: Int, best: StageIndex?, percent: Int }
+// that has it. `reached_at` is the first that has all of the target. A truck on its way only counts
+// where it halts, since nobody takes readings elsewhere.
+pub data Outcome { bending: Int, best: StageIndex?, reached_at: StageIndex?, percent: Int }
 
 pub fn Outcome.is_reached(self) -> Bool { @percent >= 100 }
 
@@ -64,6 +64,21 @@ pub fn Target.outcome(self, cases: [LoadCase]) -> Outcome {
   claim result.percent * @bending * 10 <= result.bending < (result.percent + 1) * @bending * 10
   claim result.is_reached() == (result.bending >= @bending * 1000)
 
+  // The stage that's named as reaching the target has all of it, and no earlier stage does.
+  claim (result.reached_at is not none) == result.is_reached()
+  claim if result.reached_at is some(first) {
+    first.case < cases.size
+      and first.stage < cases[first.case].readings.size
+      and @bending_at(cases[first.case], first.stage) >= @bending * 1000
+      and every index in 0..=first.case {
+        every stage in 0..cases[index].readings.size {
+          if index < first.case or stage < first.stage {
+            @bending_at(cases[index], stage) < @bending * 1000
+          }
+        }
+      }
+  }
+
   var bending = 0
   var best: StageIndex? = none
   for index, case in cases {
@@ -75,7 +90,8 @@ pub fn Target.outcome(self, cases: [LoadCase]) -> Outcome {
     }
   }
 
-  Outcome { bending, best, percent: percent_of(bending, @bending * per_kilo) }
+  reached_at = if bending >= @bending * per_kilo { best } else { none }
+  Outcome { bending, best, reached_at, percent: percent_of(bending, @bending * per_kilo) }
 }
 
 // Rounds toward zero.

@@ -12,7 +12,7 @@ fn at_middle(sense: Sense, bending: Bending) -> Target {
 
 test "a target is measured against the best stage of any case" {
   expect at_middle(:sagging, 1000).outcome(two_cases())
-    == Outcome { bending: 750_000, best: StageIndex { case: 1, stage: 1 }, percent: 75 }
+    == Outcome { bending: 750_000, best: StageIndex { case: 1, stage: 1 }, reached_at: none, percent: 75 }
 }
 
 test "a near miss isn't rounded up to a hit" {
@@ -21,7 +21,7 @@ test "a near miss isn't rounded up to a hit" {
 }
 
 test "bending the wrong way achieves nothing, and nor does an empty plan" {
-  nothing = Outcome { bending: 0, best: none, percent: 0 }
+  nothing = Outcome { bending: 0, best: none, reached_at: none, percent: 0 }
   expect at_middle(:hogging, 100).outcome(two_cases()) == nothing
   expect at_middle(:sagging, 100).outcome([]) == nothing
 }
@@ -29,5 +29,5 @@ test "bending the wrong way achieves nothing, and nor does an empty plan" {
 test "a halt counts like any stage, though a place that's only passed doesn't" {
   case = read_at([from_left(roller(1), 1800)], [(0, 750), (0, 1800)])
   expect at_middle(:sagging, 500).outcome([case])
-    == Outcome { bending: 375_000, best: StageIndex { case: 0, stage: 0 }, percent: 75 }
+    == Outcome { bending: 375_000, best: StageIndex { case: 0, stage: 0 }, reached_at: none, percent: 75 }
 }

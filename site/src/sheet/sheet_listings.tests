@@ -83,6 +83,11 @@ fn expect_sound_sheet(project: Project) -> Size {
     }
   }
 
+  var stages = List<Text>()
+  for index, readings in cases {
+    stages += List.filled_by(readings.size, stage => "{index + 1}.{stage + 1}")
+  }
+
   for at, row in read_table(tab, "Sections and targets") {
     section = project.sections[at]
     target = F64(section.target else continue) * if section.sense is :sagging { 1.0 } else { -1.0 }
@@ -91,6 +96,11 @@ fn expect_sound_sheet(project: Project) -> Size {
     percent = read_number(row[5].cut('%').0)
     expect is_cut_from(percent, 100.0 * max(0.0, shares.max() else 0.0))
     expect row[5].contains("Not reached") == (percent < 100.0)
+    if shares.find_where(share => share >= 1.0) is some(first) {
+      best = shares.find_where(share => shares.all(other => other <= share)) else panic("one is")
+      later = if best > first { ", best at stage {stages[best]}" } else { "" }
+      expect row[5].cut(' ').1 == "Reached at stage {stages[first]}{later}"
+    }
   }
 
   tab.close()

@@ -39,11 +39,8 @@ pub fn verdict(section: Section, outcome: Outcome, deck_length: Int) -> Text {
   if section.at.units > deck_length { return "Not reached: it's off the deck" }
   best = outcome.best else return "Not reached"
   stage = stage_number(best.case, best.stage)
-  if outcome.is_reached() {
-    "Reached at stage {stage}"
-  } else {
-    "Not reached: best at stage {stage}"
-  }
+  first = outcome.reached_at else return "Not reached: best at stage {stage}"
+  "Reached at stage {stage_number(first.case, first.stage)}"
 }
 
 pub fn section_name(project: Project, id: Id) -> Text {
