@@ -44,6 +44,7 @@ stet release        # writes the site to site/dist
 
 - A span's limit can be exceeded between checked sections. If it is when a truck halts or parks, with a reading or without, that stage has a caution on the plan, the sheet and the CSV. It has one at most, for its worst peak. A truck on its way gets none.
 - A truck that parks belongs to the stage in which it gets there, so the next stage doesn't repeat its caution.
+- A target is reached at the first reading of the whole test that has all of it, and exactly the target counts. If a later reading has more, the card, the sheet and the CSV name both, as in "Reached at stage 1.4, best at stage 1.10". The percentage, the bending and the stage that a click on the card shows are the best reading's.
 
 ## The rules, and what's proved
 
@@ -67,13 +68,14 @@ The **checked sections** are your own and every tenth point of every span. Each 
 - **A plan is checked against the project that was searched,** or the one that it was saved with.
 - **The check refuses only what breaks a rule.** That's proved for the rules as the code states them. That they're no stricter than this list is only tested.
 - **A target's percentage is that of the plan's best reading, rounded down,** at your section and in its sense. It counts as reached only if that reading has all of it.
+- **The stage that reaches a target has all of it, and no earlier stage does,** in any case.
 - **The share of a limit that a bending uses is rounded up,** so it's over 100% just when the limit is exceeded. Finding where a stage comes nearest to a limit is only tested.
 
 ### Where the proofs stop
 
 - **Between checked sections, and between sampled positions.** A span's limit can be exceeded there. You get a caution if that happens where a truck halts or parks, and none if it happens while one drives on.
 - **At the beam model.** The proofs take as given the bending that one load causes at a section. That it's right for an elastic beam is only tested. Each truck's bending is rounded to a whole N·m before it's added up and compared with a limit.
-- **At what you see.** The proofs are about the plan. That the page searches the project that you entered is only tested, and so is that the screen, the sheet and the CSV give that plan's positions, predictions, percentages and cautions.
+- **At what you see.** The proofs are about the plan. That the page searches the project that you entered is only tested, and so is that the screen, the sheet and the CSV give that plan's positions, predictions, percentages, stages and cautions.
 - **At how good a plan is.** An empty plan keeps every rule, so it's only tested that the search reaches your targets and follows your pins.
 - **At errors.** It isn't proved that the search or the model always finishes without one.
 

@@ -80,17 +80,17 @@ pub fn Target.outcome(self, cases: [LoadCase]) -> Outcome {
   }
 
   var bending = 0
-  var best: StageIndex? = none
+  var best: StageIndex? = none, reached_at: StageIndex? = none
   for index, case in cases {
     for stage in 0..case.readings.size {
       reached = @bending_at(case, stage)
       if reached > bending {
         (bending, best) = (reached, StageIndex { case: index, stage })
+        if reached_at is none and reached >= @bending * per_kilo { reached_at = best }
       }
     }
   }
 
-  reached_at = if bending >= @bending * per_kilo { best } else { none }
   Outcome { bending, best, reached_at, percent: percent_of(bending, @bending * per_kilo) }
 }
 

@@ -11,8 +11,12 @@ fn at_middle(sense: Sense, bending: Bending) -> Target {
 }
 
 test "a target is measured against the best stage of any case" {
-  expect at_middle(:sagging, 1000).outcome(two_cases())
-    == Outcome { bending: 750_000, best: StageIndex { case: 1, stage: 1 }, reached_at: none, percent: 75 }
+  expect at_middle(:sagging, 1000).outcome(two_cases()) == Outcome {
+    bending: 750_000,
+    best: StageIndex { case: 1, stage: 1 },
+    reached_at: none,
+    percent: 75,
+  }
 }
 
 test "a near miss isn't rounded up to a hit" {
@@ -28,6 +32,10 @@ test "bending the wrong way achieves nothing, and nor does an empty plan" {
 
 test "a halt counts like any stage, though a place that's only passed doesn't" {
   case = read_at([from_left(roller(1), 1800)], [(0, 750), (0, 1800)])
-  expect at_middle(:sagging, 500).outcome([case])
-    == Outcome { bending: 375_000, best: StageIndex { case: 0, stage: 0 }, reached_at: none, percent: 75 }
+  expect at_middle(:sagging, 500).outcome([case]) == Outcome {
+    bending: 375_000,
+    best: StageIndex { case: 0, stage: 0 },
+    reached_at: none,
+    percent: 75,
+  }
 }

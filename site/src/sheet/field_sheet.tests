@@ -156,7 +156,7 @@ test "each case has its own trucks, stages and readings, with every last axle be
   expect rows(tab, ".case:nth-of-type(2) table[aria-label^='Predicted bending in case 2']")
     == ["Section|Target|2.1", "A: Middle|750|1,100", "B: Quarter|950|940"]
   expect tab.texts(css("table[aria-label^=Sections] td:last-child"))
-    == ["146%. Reached at stage 2.1", "98%. Not reached: best at stage 2.1"]
+    == ["146%. Reached at stage 1.2, best at stage 2.1", "98%. Not reached: best at stage 2.1"]
 }
 
 test "the sheet and the CSV file have a row for each halt, and the drawing has a mark" {

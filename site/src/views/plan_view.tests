@@ -79,7 +79,7 @@ test "a target's card has its best stage, which needn't be the last, and shows i
     "Reached at stage 1.1",
     "130%",
     "487 of 375 kN·m hogging",
-    "Reached at stage 2.2",
+    "Reached at stage 1.2, best at stage 2.2",
   ]
   tab.click("West: 101% of its target")
   expect tab.texts(css(".truck text, .moment")) == ["T1", "Stage 1.1: hold for readings"]

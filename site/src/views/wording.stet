@@ -40,7 +40,8 @@ pub fn verdict(section: Section, outcome: Outcome, deck_length: Int) -> Text {
   best = outcome.best else return "Not reached"
   stage = stage_number(best.case, best.stage)
   first = outcome.reached_at else return "Not reached: best at stage {stage}"
-  "Reached at stage {stage_number(first.case, first.stage)}"
+  later = if best == first { "" } else { ", best at stage {stage}" }
+  "Reached at stage {stage_number(first.case, first.stage)}{later}"
 }
 
 pub fn section_name(project: Project, id: Id) -> Text {
