@@ -1,14 +1,18 @@
 // Clicking, tapping and dragging a truck, measured in the screen's pixels.
 import json
+import random
 import test_tabs { BrowserTab, css, open_blank_tab }
 import ./model/examples { Example }
-import ./model/project { FrontPosition, Id, Lane, Project }
-import ./pages { drawing_width, finish_search, saved_project }
+import ./model/fixtures { span, tipper }
+import ./model/marks { Marks }
+import ./model/project { FrontPosition, Id, Lane, Pin, Project }
+import ./pages { drawing_width, finish_search, pin, saved_project, simple_span }
 
 with test_tabs
 
 table Device | width: Int {
   phone      | 390
+  laptop     | 1024
   desktop    | 1400
 }
 
@@ -30,7 +34,7 @@ fn press(tab: BrowserTab, device: Device, part: Str, within: (F64, F64), path: [
   from = ((box.x + within.0 * box.width).round(), (box.y + within.1 * box.height).round())
   for index, (right, down) in [(0.0, 0.0)] + path {
     (x, y) = ((from.0 + right - deck.x) * zoom, (from.1 + down - deck.y) * zoom)
-    if device is :desktop {
+    if device is not :phone {
       tab.point_at(css(".deck"), x, y)
       if index == 0 { tab.pointer_down() }
     } else if index == 0 {
@@ -40,7 +44,7 @@ fn press(tab: BrowserTab, device: Device, part: Str, within: (F64, F64), path: [
     }
   }
 
-  if device is :desktop { tab.pointer_up() } else { tab.finger_up() }
+  if device is not :phone { tab.pointer_up() } else { tab.finger_up() }
 }
 
 fn slide_t2(tab: BrowserTab, device: Device, path: [F64]) {
@@ -83,4 +87,60 @@ test "a drag that comes back to its start pins a truck and never frees it, and a
 
   slide_t2(tab, :desktop, [10.0])
   expect pins(tab) == [(2, 41.75, 1)]
+}
+
+// A pixel is at least 17 cm of this deck, and the lanes are as thin as they get.
+fn long_span(marks: Marks) -> Project {
+  Project {
+    ..simple_span(target: 9000),
+    spans: [span(150)],
+    lanes: 3,
+    trucks: [tipper(1), tipper(2)],
+    pins: [pin(1, 90.3, lane: 1), Pin { ..pin(2, 40.6, lane: 2), end: :right }],
+    stage_rise: 200,
+    marks,
+  }
+}
+
+// Three places that are each within 6 pixels of the start.
+fn wobble(edit rng: random.Rng) -> List<(F64, F64)> {
+  var path = List<(F64, F64)>()
+  while path.size < 3 {
+    (right, down) = (rng.between(-6, 6), rng.between(-6, 6))
+    if right * right + down * down < 36 { path.push((F64(right), F64(down))) }
+  }
+
+  path
+}
+
+test "no press that stays within 6 pixels moves a truck, wherever on it that begins" {
+  set_time_limit(3m)
+  device = each(Device.all)
+  var rng = random.new(device.width)
+  tab = open_on(device, long_span(each(Marks.off, Marks.every_metre)))
+  before = loading_orders(tab)
+  for _ in 0..10 {
+    truck = ".truck[aria-label^=T{rng.between(1, 2)}]"
+    was_pinned = tab.attribute(css(truck), "aria-pressed") == "true"
+    (part, within) = if was_pinned and rng.chance(0.5) {
+      ("{truck} .pin circle", (0.5, 0.2))
+    } else {
+      ("{truck} .body", (0.2 + 0.6 * rng.float(), 0.1 + 0.8 * rng.float()))
+    }
+
+    press(tab, device, part, within, wobble(edit rng))
+    expect tab.attribute(css(truck), "aria-pressed") == "{not was_pinned}"
+    expect not tab.is_visible("Searching…") and loading_orders(tab) == before
+  }
+}
+
+test "no press that goes further frees a truck or forgets its pin, however near its start it ends" {
+  set_time_limit(3m)
+  device = each(Device.all)
+  project = long_span(each(Marks.off, Marks.every_metre))
+  tab = open_on(device, project)
+  for furthest in [(7.0, 0.0), (-5.0, 4.0), (40.0, 0.0)] {
+    press(tab, device, ".truck[aria-label^=T1] .body", (0.5, 0.5), [furthest, (0.0, 0.0)])
+    expect saved_project(tab) == project
+  }
 }
