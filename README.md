@@ -46,6 +46,11 @@ stet release        # writes the site to site/dist
 - A truck that parks belongs to the stage in which it gets there, so the next stage doesn't repeat its caution.
 - A target is reached at the first reading of the whole test that has all of it, and exactly the target counts. If a later reading has more, the card, the sheet and the CSV name both, as in "Reached at stage 1.4, best at stage 1.10". The percentage, the bending and the stage that a click on the card shows are the best reading's.
 
+## Pinning
+
+- A press on a truck that stays within 6 screen pixels of where it began is a click, by mouse or by touch. It pins or frees the truck in its place and lane.
+- Once a press has gone further it's a drag, measured from where it began. A drag never frees a truck. If it comes back to its start, it pins a free truck there and leaves a pinned one as it was.
+
 ## The rules, and what's proved
 
 The search only proposes. A load case gets into the plan only if it passes a check, and the proofs are about the plans that do.

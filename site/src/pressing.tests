@@ -144,3 +144,11 @@ test "no press that goes further frees a truck or forgets its pin, however near 
     expect saved_project(tab) == project
   }
 }
+
+test "exactly 6 pixels is a click, and 7 is a drag that's measured from its start" {
+  // Seven pixels are 1.25 m, to the nearest 25 cm.
+  (slide, expected) = each((6.0, none), (7.0, some(9155)))
+  tab = open_on(:desktop, long_span(:off))
+  press(tab, :desktop, ".truck[aria-label^=T1] .body", (0.5, 0.5), [(slide, 0.0)])
+  expect saved_project(tab).pins.first_where(each => each.truck == 1)?.front.units == expected
+}

@@ -12,16 +12,20 @@ import ./workspace
 // In centimetres, like the search's own stops.
 pub const snap = 25
 
-// A place on the deck.
-pub data Spot { at: Int, lane: Lane }
+// How far a click may slide, in the screen's pixels.
+const most_slide = 6.0
+
+// A place on the deck, and the pixel of the window that it was at. The drawing may shift under a
+// pointer that's still.
+pub data Spot { at: Int, lane: Lane, x: F64, y: F64 }
 
 // A truck that the pointer is on, in its final place. If it's drawn at a halt, it can be clicked
 // but not dragged.
 pub data Grip { parked: Placement, is_halted: Bool }
 
 // `from` is where the pointer went down, and `truck` is the one that it went down on. A drag with
-// no truck marks out a block.
-data Drag { pointer: Int, from: Spot, to: Spot, truck: Grip? }
+// no truck marks out a block. One with a truck is a click until it has slid too far.
+data Drag { pointer: Int, from: Spot, to: Spot, truck: Grip?, is_click: Bool = true }
 
 var drag: Drag? = none
 
@@ -36,6 +40,7 @@ fn Drag.distance(self) -> Int { (@to.at - @from.at + snap / 2).floor_div(snap) *
 fn Drag.moved_truck(self, deck_length: Int, marks: Marks) -> Placement? {
   grip = try @truck
   if grip.is_halted { return none }
+  if @is_click { return grip.parked }
   truck = Placement { ..grip.parked, lane: @to.lane }
   if @distance() == 0 { return truck }
   distance = if marks is :off { @distance() } else { @to.at - @from.at }
@@ -63,24 +68,31 @@ pub fn press(pointer: Int, spot: Spot, truck: Grip?) {
 }
 
 pub fn follow(pointer: Int, spot: Spot) {
-  if edit @drag is some(held) and held.pointer == pointer { held.to = spot }
+  if edit @drag is some(held) and held.pointer == pointer {
+    held.to = spot
+    if (spot.x - held.from.x).hypot(spot.y - held.from.y) > most_slide { held.is_click = false }
+  }
 }
 
-// A truck that's let go where it was has been clicked, which pins or frees it. That's judged
-// without the marks, since a short drag falls back to the same one and mustn't free the truck.
+// Whether a truck is let go where it was. That's judged without the marks, since a short drag that
+// falls back to the same one puts the pin on it.
+fn Drag.is_back(self, grip: Grip, deck_length: Int) -> Bool {
+  if grip.is_halted { return @distance() == 0 and @to.lane == @from.lane }
+  @moved_truck(deck_length, :off) == grip.parked
+}
+
+// A click pins or frees a truck where it stands. A drag never frees one.
 pub fn release(pointer: Int) {
   held = @drag else return
   if held.pointer != pointer { return }
-  if @dragged_truck is some(moved) {
-    if held.truck?.parked == held.moved_truck(planner.site.project.length(), :off) {
-      pins.toggle(moved)
-    } else if held.distance() == 0 {
-      pins.change_lane(moved, moved.lane)
-    } else {
-      pins.pin(moved)
+  if held.truck is some(grip) {
+    if held.is_click {
+      pins.toggle(grip.parked)
+    } else if held.is_back(grip, planner.site.project.length()) {
+      if not pins.is_pinned(grip.parked) { pins.toggle(grip.parked) }
+    } else if @dragged_truck is some(moved) {
+      if held.distance() == 0 { pins.change_lane(moved, moved.lane) } else { pins.pin(moved) }
     }
-  } else if held.truck is some(grip) {
-    if held.distance() == 0 and held.to.lane == held.from.lane { pins.toggle(grip.parked) }
   } else if @marked_block is some(block) {
     workspace.change(it => editing.add_block(edit it, block.low(), block.high(), block.lane))
     @is_blocking = false

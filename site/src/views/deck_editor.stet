@@ -67,7 +67,12 @@ fn grip_on(drawn: Placement) -> Grip? {
 
 fn spot_of(event: PointerEvent, layout: DeckLayout) -> Spot {
   zoom = layout.scale.width / event.width
-  Spot { at: layout.scale.place(event.x * zoom), lane: layout.lane_at(event.y * zoom) }
+  Spot {
+    at: layout.scale.place(event.x * zoom),
+    lane: layout.lane_at(event.y * zoom),
+    x: event.client_x,
+    y: event.client_y,
+  }
 }
 
 fn press_key(event: KeyEvent, grip: Grip) {
