@@ -1,12 +1,12 @@
-// Clicking, tapping and dragging a truck, measured in the screen's pixels.
+// Clicking, tapping and dragging a truck, and holding its pin button, on real screens.
 import json
 import random
-import test_tabs { BrowserTab, css, open_blank_tab }
+import test_tabs { BrowserTab, css, open_blank_tab, wait }
 import ./model/examples { Example }
 import ./model/fixtures { span, tipper }
 import ./model/marks { Marks }
 import ./model/project { FrontPosition, Id, Lane, Pin, Project }
-import ./pages { drawing_width, finish_search, pin, saved_project, simple_span }
+import ./pages { drawing_width, enter, finish_search, pin, saved_project, simple_span }
 
 with test_tabs
 
@@ -151,4 +151,43 @@ test "exactly 6 pixels is a click, and 7 is a drag that's measured from its star
   tab = open_on(:desktop, long_span(:off))
   press(tab, :desktop, ".truck[aria-label^=T1] .body", (0.5, 0.5), [(slide, 0.0)])
   expect saved_project(tab).pins.first_where(each => each.truck == 1)?.front.units == expected
+}
+
+// The pointer stays where it is on the screen, whatever the page does meanwhile.
+fn hold(tab: BrowserTab, device: Device, target: Str, time: Duration) {
+  if device is :phone {
+    tab.finger_down(target, 20.0, 10.0)
+  } else {
+    tab.hover(target)
+    tab.pointer_down()
+  }
+
+  wait(time)
+  if device is :phone { tab.finger_up() } else { tab.pointer_up() }
+  finish_search(tab)
+}
+
+test "Pin takes the position that's just been typed and Pinned frees, however long they're held" {
+  set_time_limit(3m)
+  tab = open_on(:desktop, Example.viaduct.project())
+  enter(tab, "Front axle of T2", "42")
+  entered = loading_orders(tab)
+  tab.click("Undo")
+  for time in [0s, 300ms, 3s] {
+    finish_search(tab)
+    tab.type("Front axle of T2", "42")
+    hold(tab, :desktop, "Pin T2", time)
+    expect pins(tab) == [(2, 42, 1)] and loading_orders(tab) == entered
+    tab.click("Undo")
+    expect saved_project(tab) == Example.viaduct.project()
+  }
+
+  finish_search(tab)
+  for time in [0s, 3s] {
+    tab.click("Pin T2")
+    expect tab.texts(css(".order [aria-pressed=true]")) == ["Pinned"]
+    tab.type("Front axle of T2", "41")
+    hold(tab, :desktop, "Pin T2", time)
+    expect pins(tab) == []
+  }
 }
