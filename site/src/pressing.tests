@@ -6,7 +6,7 @@ import ./model/examples { Example }
 import ./model/fixtures { span, tipper }
 import ./model/marks { Marks }
 import ./model/project { FrontPosition, Id, Lane, Pin, Project }
-import ./pages { drawing_width, enter, finish_search, pin, saved_project, simple_span }
+import ./pages { drawing_width, enter, finish_search, pin, pinned_span, saved_project, simple_span }
 
 with test_tabs
 
@@ -190,4 +190,77 @@ test "Pin takes the position that's just been typed and Pinned frees, however lo
     hold(tab, :desktop, "Pin T2", time)
     expect pins(tab) == []
   }
+}
+
+// T3 drives on last, and stands at 4 m whether it's pinned or not.
+fn open_last_in_line(device: Device, is_pinned: Bool) -> BrowserTab {
+  tab = open_on(device, Project { ..pinned_span(), lanes: 1, gap: 1 })
+  if not is_pinned { tab.click("Pin T3") }
+  expect tab.value("Front axle of T3") == "4.00"
+  tab
+}
+
+fn pin_of_t3(tab: BrowserTab) -> Int? {
+  saved_project(tab).pins.first_where(each => each.truck == 3)?.front.units
+}
+
+test "a pin button does what it showed, whatever was typed and wherever the search moves its row" {
+  set_time_limit(3m)
+  (device, was_pinned) = (each(Device.all), each(false, true))
+
+  // These are no change, not a number, a place that puts T3's row first, and one off the deck.
+  for (typed, front) in [("4.00", 400), ("x", 400), ("18", 1800), ("25", 2500)] {
+    for time in [0s, 3s] {
+      tab = open_last_in_line(device, was_pinned)
+      tab.type("Front axle of T3", typed)
+      hold(tab, device, "Pin T3", time)
+      expect (typed, time, pin_of_t3(tab)) == (typed, time, if was_pinned { none } else { front })
+      expect pins(tab)[..2] == [(1, 14, 0), (2, 8, 0)]
+      tab.close()
+    }
+  }
+}
+
+test "so it does if an earlier search ends while it's held, by the pointer or by a key" {
+  (front, by_key) = (each("18", "25"), each(false, true))
+  tab = open_last_in_line(:desktop, false)
+  tab.type("Front axle of T3", front)
+  tab.press("enter")
+  if by_key {
+    tab.focus("Pin T3")
+    tab.key_down("space")
+    wait(3s)
+    tab.key_up("space")
+  } else {
+    hold(tab, :desktop, "Pin T3", 3s)
+  }
+
+  expect pin_of_t3(tab) is none
+}
+
+test "Enter that's held on the button acts once" {
+  tab = open_last_in_line(:desktop, false)
+  tab.focus("Pin T3")
+  tab.key_down("enter")
+  tab.key_repeat("enter")
+  tab.key_up("enter")
+  expect pin_of_t3(tab) == 400
+}
+
+test "a press that slides off the button does nothing" {
+  tab = open_last_in_line(:desktop, each(false, true))
+  before = saved_project(tab)
+  tab.hover("Pin T3")
+  tab.pointer_down()
+  tab.point_at("Pin T2", 20.0, 10.0)
+  tab.pointer_up()
+  expect saved_project(tab) == before
+}
+
+test "a click on the truck itself doesn't throw away a position that's just been typed either" {
+  (device, was_pinned) = (each(Device.phone, Device.desktop), each(false, true))
+  tab = open_last_in_line(device, was_pinned)
+  tab.type("Front axle of T3", "5")
+  press(tab, device, ".truck[aria-label^=T3] .body", (0.5, 0.5), [])
+  expect pin_of_t3(tab) == if was_pinned { none } else { 500 }
 }
