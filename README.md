@@ -50,6 +50,7 @@ stet release        # writes the site to site/dist
 
 - A press on a truck that stays within 6 screen pixels of where it began is a click, by mouse or by touch. It pins or frees the truck in its place and lane.
 - Once a press has gone further it's a drag, measured from where it began. A drag never frees a truck. If it comes back to its start, it pins a free truck there and leaves a pinned one as it was.
+- A row's button does what it showed when you pressed it, however long you hold it, and even if a search moves the row meanwhile. "Pin" leaves the truck pinned, at the position that you've just typed if there is one, and "Pinned" frees it. So does a click on the truck. A press that slides off the button doesn't count, though what you typed does.
 
 ## The rules, and what's proved
 

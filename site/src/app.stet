@@ -6,6 +6,7 @@ import widgets/tooltips
 import ./setup/setup { Setup }
 import ./sheet/field_sheet { FieldSheet }
 import ./state/gesture
+import ./state/pin_button
 import ./state/workspace
 import ./views/number_input { RefusedNumbers }
 import ./views/plan_view { PlanView }
@@ -37,6 +38,8 @@ view Page() {
       :redo => workspace.redo_change()
       :cancel => gesture.cancel()
     }}
+    on.pointerup={pin_button.release(event)}
+    on.pointerleave={pin_button.abandon()}
   >
     <TopBar/>
     <Setup/>

@@ -264,3 +264,12 @@ test "a click on the truck itself doesn't throw away a position that's just been
   press(tab, device, ".truck[aria-label^=T3] .body", (0.5, 0.5), [])
   expect pin_of_t3(tab) == if was_pinned { none } else { 500 }
 }
+
+test "a position that has been entered or left is over with, so the next click frees the truck" {
+  (key, target) = (each("enter", "tab"), each("Pin T3", css(".truck[aria-label^=T3] .body")))
+  tab = open_last_in_line(:desktop, false)
+  tab.type("Front axle of T3", "5")
+  tab.press(key)
+  hold(tab, :desktop, target, 0s)
+  expect pin_of_t3(tab) is none
+}

@@ -4,7 +4,7 @@ import ../model/marks { Marks }
 import ../model/pinning
 import ../model/placement { Placement }
 import ../model/project { Block, Lane, Metres }
-import ./pins
+import ./pins { Press }
 import ./planner
 import ./playback
 import ./workspace
@@ -25,7 +25,7 @@ pub data Grip { parked: Placement, is_halted: Bool }
 
 // `from` is where the pointer went down, and `truck` is the one that it went down on. A drag with
 // no truck marks out a block. One with a truck is a click until it has slid too far.
-data Drag { pointer: Int, from: Spot, to: Spot, truck: Grip?, is_click: Bool = true }
+data Drag { pointer: Int, from: Spot, to: Spot, truck: Grip?, press: Press?, is_click: Bool = true }
 
 var drag: Drag? = none
 
@@ -34,6 +34,8 @@ pub var is_blocking = false
 
 pub live dragged_truck = @drag?.moved_truck(planner.site.project.length(), workspace.project.marks)
 pub live marked_block = @drag?.block(planner.site.project.length())
+
+pub fn is_click(right: F64, down: F64) -> Bool { right.hypot(down) <= most_slide }
 
 fn Drag.distance(self) -> Int { (@to.at - @from.at + snap / 2).floor_div(snap) * snap }
 
@@ -64,13 +66,15 @@ pub fn toggle_blocking() { (@is_blocking, @drag) = (not @is_blocking, none) }
 pub fn press(pointer: Int, spot: Spot, truck: Grip?) {
   if @drag is not none or not planner.can_steer or (truck is none and not @is_blocking) { return }
   playback.pause()
-  @drag = Drag { pointer, from: spot, to: spot, truck: if @is_blocking { none } else { truck } }
+  grip = if @is_blocking { none } else { truck }
+  pressed = grip.map(held => pins.press(held.parked))
+  @drag = Drag { pointer, from: spot, to: spot, truck: grip, press: pressed }
 }
 
 pub fn follow(pointer: Int, spot: Spot) {
   if edit @drag is some(held) and held.pointer == pointer {
     held.to = spot
-    if (spot.x - held.from.x).hypot(spot.y - held.from.y) > most_slide { held.is_click = false }
+    if not is_click(spot.x - held.from.x, spot.y - held.from.y) { held.is_click = false }
   }
 }
 
@@ -85,11 +89,11 @@ fn Drag.is_back(self, grip: Grip, deck_length: Int) -> Bool {
 pub fn release(pointer: Int) {
   held = @drag else return
   if held.pointer != pointer { return }
-  if held.truck is some(grip) {
+  if held.truck is some(grip) and held.press is some(pressed) {
     if held.is_click {
-      pins.toggle(grip.parked)
+      pins.click(pressed)
     } else if held.is_back(grip, planner.site.project.length()) {
-      if not pins.is_pinned(grip.parked) { pins.toggle(grip.parked) }
+      if not pressed.was_pinned { pins.click(pressed) }
     } else if @dragged_truck is some(moved) {
       if held.distance() == 0 { pins.change_lane(moved, moved.lane) } else { pins.pin(moved) }
     }

@@ -7,6 +7,7 @@ import ../drawing/truck_shape { paint }
 import ../model/placement { Placement }
 import ../model/plan { LoadCase }
 import ../model/project { FrontPosition, Metres, Truck }
+import ../state/pin_button
 import ../state/pins
 import ../state/planner
 import ../state/playback
@@ -117,17 +118,28 @@ view OrderCell(parked: Placement, field: Str) {
       label="Front axle of {name}"
       takes={:front_position}
       value={front}
-      on.change={pins.pin(Placement { ..parked, front: value.units })}
+      on.change={pins.type_front(parked, value)}
     />
     "last" => "{Metres.units(parked.last_axle())}"
     else => <button
       class="small pin"
       aria-label="Pin {name}"
       aria-pressed={pins.is_pinned(parked)}
-      on.click={pins.toggle(parked)}
+      on.pointerdown={pin_button.press(event, parked)}
+      on.pointerup={pin_button.release(event, over: parked.truck.id)}
+      on.touchend={event.prevent_default()}  // A tap's click could land on what has moved here.
+      on.keydown={press_key(event, parked)}
+      on.click={if event.click_count == 0 { pins.toggle(parked) }}
     >
       <Icon name={icons.pin}/>
       if pins.is_pinned(parked) { "Pinned" } else { "Pin" }
     </button>
   }
+}
+
+// A key acts as it goes down, and only once. That leaves `on.click` for a screen reader's clicks.
+fn press_key(event: KeyEvent, parked: Placement) {
+  if event.key is not "Enter" | " " { return }
+  event.prevent_default()
+  if not event.repeat { pins.toggle(parked) }
 }
