@@ -1,9 +1,10 @@
 import test_tabs { css }
-import ../model/fixtures { span }
-import ../model/project { Pin, Project }
+import ../model/fixtures { span, tipper }
+import ../model/marks { Marks }
+import ../model/project { Metres, Pin, Project, Section, SpanLength }
 import ../pages {
-  enter, finish_search, full_span, open_project, pin, pinned_span, saved_project, simple_span,
-  two_cases, with_halts,
+  enter, finish_search, full_span, one_roller, open_project, pin, pinned_span, saved_project,
+  simple_span, two_cases, unused_pins, with_halts,
 }
 
 with test_tabs
@@ -81,6 +82,39 @@ test "a spare truck is pinned in the case that's on show, which stays on show" {
   expect tab.is_visible("Loading order for case 2")
   tab.click("Remove the pins of every case")
   expect saved_project(tab).pins.is_empty()
+}
+
+// T1's nose is at 6.50 m, so T2's tail can be at 7.50 m, with its last axle at 9.30 m.
+fn one_tipper_pinned(length: SpanLength) -> Project {
+  Project {
+    ..one_roller(stage_rise: 200),
+    spans: [span(length, limit: 3000)],
+    trucks: [tipper(1), tipper(2)],
+    sections: [Section { id: 1, name: "S1", at: 6, target: 200 }],
+    pins: [pin(1, 5)],
+  }
+}
+
+test "a spare truck comes on at the nearest centimetre or mark, though its front is off the deck" {
+  (length, marks, front) = each(
+    (1200, Marks.off, 1445),
+    (1200, Marks.every_50_cm, 1450),
+    (1200, Marks.every_metre, 1500),
+    (2000, Marks.off, 1445),
+  )
+  tab = open_project(Project { ..one_tipper_pinned(Metres.units(length)), marks })
+  tab.click("Bring on T2")
+  finish_search(tab)
+  expect saved_project(tab).pins == [pin(1, 5), pin(2, Metres.units(front))]
+  expect tab.texts(css(".order [aria-pressed=true]")) == ["Pinned", "Pinned"]
+  expect unused_pins(tab) == []
+}
+
+test "a spare truck that wouldn't have an axle on the deck has no room" {
+  tab = open_project(one_tipper_pinned(9))
+  tab.click("Bring on T2")
+  expect tab.is_visible("There's no room on the deck for T2.")
+  expect saved_project(tab).pins == [pin(1, 5)]
 }
 
 fn fronts(tab: test_tabs.BrowserTab) -> List<Text> {
