@@ -99,6 +99,14 @@ pub fn faults(project: Project, arrivals: [Placement]) -> List<Text> {
   found
 }
 
+// Whether a truck has room to park among others, if it may drive on before or after each of them.
+pub fn has_room(project: Project, others: [Placement], next: Placement) -> Bool {
+  is_on_a_mark(project, next)
+    and has_a_way_on(project, next)
+    and not is_in_a_block(project, next)
+    and others.all(other => not crowds(project, next, other) or not crowds(project, other, next))
+}
+
 // The trucks that are on the deck at a stage's reading.
 pub fn trucks_at(case: LoadCase, stage: Size) -> List<Placement> {
   reading = case.readings[stage]

@@ -73,6 +73,13 @@ pub fn moved_to(parked: Placement, front: Int, deck_length: Int, marks: Marks) -
 
 // The place nearest to `at` where a truck has room beside those that are there.
 pub fn free_place(site: Site, others: [Placement], truck: Truck, at: Int) -> Placement? {
+  claim if result is some(found) { found.truck == truck and fits(site, others, found) }
+  claim every place: Placement {
+    if identical(place.truck, truck) and fits(site, others, place) {
+      result is some(found) and (found.front - at).abs() <= (place.front - at).abs()
+    }
+  }
+
   fronts = List.filled_by(site.project.length() / 50, index => (index + 1) * 50)
   for front in fronts.sorted_by(each => (each - at).abs()) {
     for lane in 0..site.project.lanes {
@@ -86,8 +93,16 @@ pub fn free_place(site: Site, others: [Placement], truck: Truck, at: Int) -> Pla
   none
 }
 
+spec fn fits(site: Site, others: [Placement], next: Placement) -> Bool {
+  rules.has_room(site, [], next) and every other in others {
+    rules.has_room(site, [next], other) or rules.has_room(site, [other], next)
+  }
+}
+
 // Why there's no room for `next` among these trucks, in whichever order they drive on.
 pub fn clash(site: Site, others: [Placement], next: Placement) -> rules.Refusal? {
+  claim (result is none) == fits(site, others, next)
+
   if rules.lack_of_room(site, [], next) is some(reason) { return reason }
   for other in others {
     if rules.lack_of_room(site, [copy next], other) is none { continue }
