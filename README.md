@@ -51,6 +51,7 @@ stet release        # writes the site to site/dist
 - A press on a truck that stays within 6 screen pixels of where it began is a click, by mouse or by touch. It pins or frees the truck in its place and lane.
 - Once a press has gone further it's a drag, measured from where it began. A drag never frees a truck. If it comes back to its start, it pins a free truck there and leaves a pinned one as it was.
 - A row's button does what it showed when you pressed it, however long you hold it, and even if a search moves the row meanwhile. "Pin" leaves the truck pinned, at the position that you've just typed if there is one, and "Pinned" frees it. So does a click on the truck. A press that slides off the button doesn't count, though what you typed does.
+- **Bring on** pins a spare truck wherever the spacing, blocked areas and open ends let it park beside the case's other trucks, pinned or free, even with some axles off the deck. It takes the place whose front axle is nearest the case's first section, to the centimetre, or on a mark if marks are on. Ties go to the left, then to the first lane, and then to the left end. Limits are judged afterwards, as for any pin.
 
 ## The rules, and what's proved
 
@@ -75,6 +76,7 @@ The **checked sections** are your own and every tenth point of every span. Each 
 - **The check refuses only what breaks a rule.** That's proved for the rules as the code states them. That they're no stricter than this list is only tested.
 - **A target's percentage is that of the plan's best reading, rounded down,** at your section and in its sense. It counts as reached only if that reading has all of it.
 - **The stage that reaches a target has all of it, and no earlier stage does,** in any case.
+- **Bring on finds a place with room if there is one, and none is nearer.** That's for the rules of room as the code states them. How ties go, and that the page asks with the right trucks and section, are only tested.
 - **The share of a limit that a bending uses is rounded up,** so it's over 100% just when the limit is exceeded. Finding where a stage comes nearest to a limit is only tested.
 
 ### Where the proofs stop

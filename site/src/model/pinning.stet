@@ -1,6 +1,6 @@
 // Making and finding pins.
 import ./marks { Marks }
-import ./placement { Placement }
+import ./placement { Front, Placement }
 import ./project { End, Id, Metres, Pin, Project, Truck }
 import ./rules
 import ./site { Site }
@@ -71,7 +71,8 @@ pub fn moved_to(parked: Placement, front: Int, deck_length: Int, marks: Marks) -
   }
 }
 
-// The place nearest to `at` where a truck has room beside those that are there.
+// The place whose front axle is nearest to `at`, where a truck has room beside those that are
+// there. Ties go to the left, then to the first lane, and then to the left end.
 pub fn free_place(site: Site, others: [Placement], truck: Truck, at: Int) -> Placement? {
   claim if result is some(found) { found.truck == truck and fits(site, others, found) }
   claim every place: Placement {
@@ -80,13 +81,54 @@ pub fn free_place(site: Site, others: [Placement], truck: Truck, at: Int) -> Pla
     }
   }
 
-  fronts = List.filled_by(site.project.length() / 50, index => (index + 1) * 50)
-  for front in fronts.sorted_by(each => (each - at).abs()) {
-    for lane in 0..site.project.lanes {
-      for end in End.all {
-        candidate = Placement { truck: copy truck, lane, end, front }
-        if clash(site, others, candidate) is none { return candidate }
+  places = stopping_places(site.project, truck)
+  spec unsorted = places
+  prove every place: Placement {
+    if identical(place.truck, truck) and fits(site, others, place) { unsorted.has(place.front) }
+  }
+
+  fronts = places.sorted_by(each => (each - at).abs())
+  prove every front in unsorted { fronts.has(front) }
+  for index, front in fronts {
+    invariant every place: Placement {
+      if identical(place.truck, truck) and fits(site, others, place) {
+        any later in index..fronts.size { fronts[later] == place.front }
       }
+    }
+
+    if free_lane(site, others, truck, front) is some(found) { return found }
+  }
+
+  none
+}
+
+// From left to right, the marks or centimetres at which a front axle may leave its truck on the
+// deck.
+fn stopping_places(project: Project, truck: Truck) -> List<Int> {
+  spec reach = truck.length()
+  claim every front: Int {
+    result.has(front) == (-reach <= front < project.length() + reach and project.marks.has(front))
+  }
+
+  (low, high) = (-truck.length(), project.length() + truck.length())
+  all = List.filled_by(high - low, index => low + index)
+  prove every front in low..high { all[front - low] == front }
+  all.filter(front => project.marks.has(front))
+}
+
+// The first lane and end that have room for a truck with its front axle here.
+fn free_lane(site: Site, others: [Placement], truck: Truck, front: Front) -> Placement? {
+  claim match result {
+    some(found) => found.truck == truck and found.front == front and fits(site, others, found)
+    none => every place: Placement {
+      not (identical(place.truck, truck) and place.front == front and fits(site, others, place))
+    }
+  }
+
+  for lane in 0..site.project.lanes {
+    for end in End.all {
+      candidate = Placement { truck: copy truck, lane, end, front }
+      if clash(site, others, candidate) is none { return candidate }
     }
   }
 
