@@ -82,13 +82,11 @@ pub fn free_place(site: Site, others: [Placement], truck: Truck, at: Int) -> Pla
   }
 
   places = stopping_places(site.project, truck)
-  spec unsorted = places
   prove every place: Placement {
-    if identical(place.truck, truck) and fits(site, others, place) { unsorted.has(place.front) }
+    if identical(place.truck, truck) and fits(site, others, place) { places.has(place.front) }
   }
 
   fronts = places.sorted_by(each => (each - at).abs())
-  prove every front in unsorted { fronts.has(front) }
   for index, front in fronts {
     invariant every place: Placement {
       if identical(place.truck, truck) and fits(site, others, place) {

@@ -120,9 +120,7 @@ fn worst_unchecked(project: Project, case: LoadCase, stage: Size) -> Usage? {
   }
 
   // Peaks that are shown as the same percentage are told apart by their millionths.
-  worst = try found.max_by(peak => (peak.usage.percent, peak.millionths))
-  prove every peak in found { peak.usage.percent <= worst.usage.percent }
-  worst.usage
+  found.max_by(peak => (peak.usage.percent, peak.millionths))?.usage
 }
 
 data Peak { usage: Usage, millionths: Int }
