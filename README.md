@@ -48,7 +48,7 @@ stet release        # writes the site to site/dist
 
 ## Pinning
 
-- A press on a truck that stays within 6 screen pixels of where it began is a click, by mouse or by touch. It pins or frees the truck in its place and lane.
+- A press on a truck that stays within 6 screen pixels of where it began is a click, by mouse or by touch. It pins or frees the truck in its place and lane, and the plan stays as it is. Trucks only move afterwards if a search was already under way, or if freeing that one may let an unused pin be used.
 - Once a press has gone further it's a drag, measured from where it began. A drag never frees a truck. If it comes back to its start, it pins a free truck there and leaves a pinned one as it was.
 - A row's button does what it showed when you pressed it, however long you hold it, and even if a search moves the row meanwhile. "Pin" leaves the truck pinned, at the position that you've just typed if there is one, and "Pinned" frees it. So does a click on the truck. A press that slides off the button doesn't count, though what you typed does.
 - **Bring on** pins a spare truck wherever the spacing, blocked areas and open ends let it park beside the case's other trucks, pinned or free, even with some axles off the deck. It takes the place whose front axle is nearest the case's first section, to the centimetre, or on a mark if marks are on. Ties go to the left, then to the first lane, and then to the left end. Limits are judged afterwards, as for any pin.
@@ -75,7 +75,7 @@ The **checked sections** are your own and every tenth point of every span. Each 
 - **A plan is checked against the project that was searched,** or the one that it was saved with.
 - **The check refuses only what breaks a rule.** That's proved for the rules as the code states them. That they're no stricter than this list is only tested.
 - **A target's percentage is that of the plan's best reading, rounded down,** at your section and in its sense. It counts as reached only if that reading has all of it.
-- **The stage that reaches a target has all of it, and no earlier stage does,** in any case.
+- **The stage that reaches a target has all of it, and no earlier stage of the whole test does.** One is named just when the target is reached.
 - **Bring on finds a place with room if there is one, and none is nearer.** That's for the rules of room as the code states them. How ties go, and that the page asks with the right trucks and section, are only tested.
 - **The share of a limit that a bending uses is rounded up,** so it's over 100% just when the limit is exceeded. Finding where a stage comes nearest to a limit is only tested.
 
@@ -100,6 +100,7 @@ The **checked sections** are your own and every tenth point of every span. Each 
 - **The search:** that it reaches targets, keeps pins or reports them, and uses few and gentle stages. It's a randomized search and may miss the best plan, so a target that isn't reached may still be reachable. On small cases it's compared with trying every arrangement.
 - **Where trucks halt:** that they keep the rise wherever they can, that no halt is needless, that they go to the furthest mark that the rise allows, and which cases are left out.
 - **Finding what to warn of:** the place where a stage comes nearest to a limit, and a peak between checked sections. These are compared with the second method.
+- **Clicks, taps, drags and the pin button,** in Chromium, with a mouse and with emulated touch.
 - **That Examples and Open ask before replacing your work,** and that each number field takes just what it says.
 - **All that the page shows:** its drawings, slider, tables, cautions and field sheet, on the screen, on paper and as CSV. A truck that you're dragging or have just moved is drawn before it's checked, and is labelled so.
 
@@ -126,12 +127,29 @@ An **audit** also works out whole plans' limits, spacing, marks, rises, halts an
 - A pin is judged at its mark. If it can't be used there, the notice names that mark, and no other is tried.
 - The loading order shows a pinned truck's mark, and not its pin's own position. Changing its lane or end starts from the pin's own position. A drag along the deck or a left or right arrow starts from the mark, and puts the pin on a mark. A short drag that falls back to the same mark pins the truck there, and doesn't free it.
 - The search tries at most about 400 places for a truck from each end, so on a long deck it skips marks. That starts at about 100 m with marks every 0.25 m, and 400 m with marks every 1.00 m. Pins and halts may use any mark.
-- The last plan stays on show during a search. It can't be steered meanwhile if the project's name, the list of trucks or the sections' positions have changed.
+- The last plan stays on show during a search. It can't be steered meanwhile if the project's name, the list of trucks or the sections' positions have changed. Bring on looks for room in that plan, by the site's rules as they were for it.
 - The same project always gives the same plan. Pinning or freeing a truck where it stands leaves the plan as it is, halts and all, until the next change or search. But if freeing it may let an unused pin be used, there's a new search. A plan that was kept before there were halts opens with the same trucks, places and order, and is staged afresh.
 - Examples and Open don't ask if the project on show is an unchanged example or the same as the new one. A pin or Search again counts as a change.
 - A truck can't be given a name that differs from another's only in its capitals or spaces.
 - Bending is shown in whole kN·m, rounded toward zero. The share of a limit is rounded up.
 - There's room for 8 spans of up to 150 m, 4 lanes, 12 trucks of up to 9 axles, and 12 sections. An example takes about a second to search, and the largest project about fifteen. It can take half a minute if every truck is pinned in every case, or minutes if it's full of pins that can't be used.
+
+## Known limits
+
+REVIEWS.md has the inputs for most of these.
+
+- The page doesn't warn of trucks with no overhangs, as in a project that was saved before there were any. Their real bodies may overlap where the sheet parks them.
+- There's no caution for going far past a target, unless a stage is steep.
+- The search can narrowly miss a target that a pin would reach, as when it skips the best mark on a long deck.
+- With marks, a truck often halts just before a stage that's steep anyway.
+- Blanking a case's first target removes its pins without a word, even if the case serves another. Only Undo brings them back.
+- Two sections can have the same name, and then case titles and rises don't tell them apart.
+- Typing the very text that a position's field already shows, and pressing Enter, does nothing. It doesn't pin a free truck, or put a pin that's between marks on its mark.
+- A half-typed position is dropped if a search takes its truck out of the case.
+- Ctrl+Z in a field brings back its text, but the plan only follows when you leave the field. The Undo button acts at once.
+- In a window of about 1,024 to 1,100 pixels, the drawing jumps as a search starts and ends, so a level drag that's under way can change lane. So can one that starts on the very top of a pin's head, which is in the lane above. A click does neither.
+- Long names with no spaces aren't broken on paper, and can make the loading order wider than A4.
+- The page can freeze for a few seconds at a time on the largest projects, if they're full of pins that can't be used. Bring on takes up to two seconds to find that the longest deck has no room.
 
 ## The code
 
