@@ -149,7 +149,7 @@ REVIEWS.md has the inputs for most of these.
 - Ctrl+Z in a field brings back its text, but the plan only follows when you leave the field. The Undo button acts at once.
 - In a window of about 1,024 to 1,100 pixels, the drawing jumps as a search starts and ends, so a level drag that's under way can change lane. So can one that starts on the very top of a pin's head, which is in the lane above. A click does neither.
 - Long names with no spaces aren't broken on paper, and can make the loading order wider than A4.
-- The page can freeze for a few seconds at a time on the largest projects, if they're full of pins that can't be used. Bring on takes up to two seconds to find that the longest deck has no room.
+- The page can freeze for a few seconds at a time on the largest projects. Bring on takes up to two seconds to find that the longest deck has no room.
 
 ## The code
 
