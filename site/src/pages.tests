@@ -119,6 +119,16 @@ pub fn one_roller(target: Bending = 500, stage_rise: StageRise = 25) -> Project 
   }
 }
 
+// Two rollers face each other across S1. Between them, the deck has 800 kN·m everywhere.
+pub fn facing_rollers() -> Project {
+  Project {
+    ..one_roller(target: 800, stage_rise: 200),
+    access: :both,
+    trucks: [roller(1), roller(2)],
+    pins: [pin(1, 8), Pin { ..pin(2, 12), end: :right }],
+  }
+}
+
 pub fn two_tippers(target: Bending, stage_rise: StageRise) -> Project {
   Project {
     ..one_roller(target: target, stage_rise: stage_rise),

@@ -6,7 +6,9 @@ import ./model/examples { Example }
 import ./model/fixtures { span, tipper }
 import ./model/marks { Marks }
 import ./model/project { FrontPosition, Id, Lane, Pin, Project }
-import ./pages { drawing_width, enter, finish_search, pin, pinned_span, saved_project, simple_span }
+import ./pages {
+  drawing_width, enter, facing_rollers, finish_search, pin, pinned_span, saved_project, simple_span,
+}
 
 with test_tabs
 
@@ -272,4 +274,43 @@ test "a position that has been entered or left is over with, so the next click f
   tab.press(key)
   hold(tab, :desktop, target, 0s)
   expect pin_of_t3(tab) is none
+}
+
+test "a position that's typed for one truck counts, though it's another's button that's pressed" {
+  tab = open_on(:desktop, facing_rollers())
+  tab.type("Front axle of T2", "13")
+  hold(tab, :desktop, "Pin T1", each(0s, 2s))
+  expect saved_project(tab).pins == [Pin { ..pin(2, 13), end: :right }]
+  expect tab.is_visible("T2 in lane 1 from the right, front axle at 13.00 m")
+  expect ["Pin T1", "Pin T2"].flat_map(button => tab.texts(button)) == ["Pin", "Pinned"]
+}
+
+test "a press with the right button changes nothing, on a truck or on its pin button" {
+  tab = open_on(:desktop, facing_rollers())
+  tab.right_click(each(css(".truck[aria-label^=T1] .body"), "Pin T1"))
+  expect saved_project(tab) == facing_rollers() and tab.is_disabled("Undo")
+}
+
+test "a drag by touch that the browser cancels changes nothing" {
+  tab = open_on(:desktop, facing_rollers())
+  left = F64(drawing_width(tab) - 600) / 2.0
+  tab.finger_down(css(".deck"), left + 232.5, 65.0)
+  tab.finger_move(css(".deck"), left + 172.5, 65.0)
+  expect tab.texts(css(".moment")) == ["Trying T1 at 6.00 m: not checked yet"]
+  tab.cancel_touch()
+  expect tab.texts(css(".moment")) == ["Stage 1.1: hold for readings"]
+  expect saved_project(tab) == facing_rollers() and tab.is_disabled("Undo")
+}
+
+test "a second finger neither takes over a drag nor ends it" {
+  tab = open_on(:desktop, facing_rollers())
+  left = F64(drawing_width(tab) - 600) / 2.0
+  tab.finger_down(css(".deck"), left + 232.5, 65.0)
+  tab.finger_move(css(".deck"), left + 172.5, 65.0)
+  tab.finger_down(css(".deck"), left + 367.5, 65.0, finger: 2)
+  tab.finger_move(css(".deck"), left + 427.5, 65.0, finger: 2)
+  tab.finger_up(finger: 2)
+  expect saved_project(tab) == facing_rollers()
+  tab.finger_up()
+  expect saved_project(tab).pins == [Pin { ..pin(2, 12), end: :right }, pin(1, 6)]
 }
