@@ -3,6 +3,10 @@
 import json { Json }
 import ./project { End }
 
+// In centimetres. The search and the engineer move a truck by multiples of this, which is easy to
+// measure out on a deck.
+pub const finest_step = 25
+
 // With no marks, a truck may stop at any whole centimetre.
 pub table Marks | spacing: Int | label: Str {
   off           | 1            | "Off"
@@ -12,6 +16,9 @@ pub table Marks | spacing: Int | label: Str {
 }
 
 pub Marks is Json
+
+// How far it is from one place to the next, for the search and for an arrow key.
+pub fn Marks.step(self) -> Int { max(finest_step, @spacing) }
 
 pub fn Marks.has(self, at: Int) -> Bool { at % @spacing == 0 }
 

@@ -6,9 +6,6 @@ import ../model/sampling
 import ../model/site { Site }
 import ./rating { Goal }
 
-// Stops are a multiple of this apart, in centimetres, which is easy to mark on a deck.
-// Chalk marks may be further apart.
-const finest_pitch = 25
 const most_stops = 400
 
 // Each list has a bending for each of the site's checks. `highest` and `lowest` are the extremes
@@ -51,8 +48,8 @@ pub fn Catalog.new(take site: Site) -> Catalog {
 
 pub fn Catalog.add_truck(edit self, truck: Truck) {
   reach = @site.project.length() + truck.length()
-  finest = max(finest_pitch, @site.project.marks.spacing)
-  pitch = reach.ceil_div(most_stops * finest) * finest
+  step = @site.project.marks.step()
+  pitch = reach.ceil_div(most_stops * step) * step
   for end in End.all {
     if not @site.project.access.allows(end) { continue }
     start = @start(end)

@@ -4,6 +4,7 @@ import ../model/pinning
 import ../model/placement { Placement }
 import ../model/plan
 import ../model/project { Pin, Project }
+import ../model/room
 import ../model/rules { Refusal }
 import ../model/site { Site }
 import ./anneal { Draft, anneal }
@@ -73,7 +74,7 @@ pub fn explain_unused(site: Site, places: [Pin]) -> List<BrokenPin>? {
     }
 
     older = used.filter(each => each.pin.section == pin.section).map(each => each.placement)
-    reason = pinning.clash(site, older, placement) else try overload(site, older + [placement])
+    reason = room.clash(site, older, placement) else try overload(site, older + [placement])
     broken.push(BrokenPin { pin, reason })
   }
 
@@ -86,7 +87,7 @@ fn pins_with_room(site: Site, pins: [Pin]) -> (List<Held>, List<BrokenPin>) {
   for pin in pins {
     truck = site.project.trucks.first_where(each => each.id == pin.truck) else continue
     placement = pinning.at_mark(pinning.placement_of(pin, truck), site.project.marks)
-    match pinning.clash(site, held.map(each => each.placement), placement) {
+    match room.clash(site, held.map(each => each.placement), placement) {
       some(reason) => crowded.push(BrokenPin { pin, reason })
       none => held.push(Held { pin, placement })
     }

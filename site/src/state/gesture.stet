@@ -1,16 +1,13 @@
 // What the pointer is doing on the deck. Nothing is saved until it's let go.
 import ../model/editing
-import ../model/marks { Marks }
-import ../model/pinning
+import ../model/marks { Marks, finest_step }
+import ../model/moving
 import ../model/placement { Placement }
 import ../model/project { Block, Lane, Metres }
 import ./pins { Press }
 import ./planner
 import ./playback
 import ./workspace
-
-// In centimetres, like the search's own stops.
-pub const snap = 25
 
 // How far a click may slide, in the screen's pixels.
 const most_slide = 6.0
@@ -37,7 +34,7 @@ pub live marked_block = @drag?.block(planner.site.project.length())
 
 pub fn is_click(right: F64, down: F64) -> Bool { right.hypot(down) <= most_slide }
 
-fn Drag.distance(self) -> Int { (@to.at - @from.at + snap / 2).floor_div(snap) * snap }
+fn Drag.distance(self) -> Int { (@to.at - @from.at + finest_step / 2).floor_div(finest_step) * finest_step }
 
 fn Drag.moved_truck(self, deck_length: Int, marks: Marks) -> Placement? {
   grip = try @truck
@@ -46,7 +43,7 @@ fn Drag.moved_truck(self, deck_length: Int, marks: Marks) -> Placement? {
   truck = Placement { ..grip.parked, lane: @to.lane }
   if @distance() == 0 { return truck }
   distance = if marks is :off { @distance() } else { @to.at - @from.at }
-  pinning.moved_to(truck, truck.front + distance, deck_length, marks)
+  moving.moved_to(truck, truck.front + distance, deck_length, marks)
 }
 
 // A drag that crosses from one lane to another blocks them all.
@@ -58,7 +55,7 @@ fn Drag.block(self, deck_length: Int) -> Block? {
 }
 
 fn on_deck(at: Int, deck_length: Int) -> Metres {
-  Metres.units(((at + snap / 2).floor_div(snap) * snap).clamp(0, deck_length))
+  Metres.units(((at + finest_step / 2).floor_div(finest_step) * finest_step).clamp(0, deck_length))
 }
 
 pub fn toggle_blocking() { (@is_blocking, @drag) = (not @is_blocking, none) }

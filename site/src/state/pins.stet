@@ -2,9 +2,11 @@
 import browser
 import widgets/toasts
 import ../model/editing
+import ../model/moving
 import ../model/pinning
 import ../model/placement { Placement }
 import ../model/project { End, FrontPosition, Id, Lane, Pin, Truck }
+import ../model/room
 import ../search/kept
 import ../search/pins { may_keep_out }
 import ./planner
@@ -64,7 +66,7 @@ pub fn change_lane(parked: Placement, lane: Lane) {
 }
 
 pub fn change_end(parked: Placement, end: End) {
-  pin(pinning.facing(as_pinned(parked.truck) else parked, end))
+  pin(moving.facing(as_pinned(parked.truck) else parked, end))
 }
 
 fn as_shown(parked: Placement) -> Press { Press { parked, was_pinned: is_pinned(parked) } }
@@ -121,7 +123,7 @@ pub fn remove_all() { workspace.change(it => it.pins.clear()) }
 pub fn bring_on(truck: Truck) {
   case = playback.case else return
   at = planner.site.project.sections.first_where(each => each.id == case.goals[0])?.at.units else 0
-  match pinning.free_place(planner.site, case.arrivals.map(intended), truck, at) {
+  match room.free_place(planner.site, case.arrivals.map(intended), truck, at) {
     some(place) => pin(place)
     none => toasts.show("There's no room on the deck for {truck.name}.", kind: :warning)
   }

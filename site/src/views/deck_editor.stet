@@ -1,7 +1,7 @@
 // The deck, where trucks are dragged to pin them and areas are marked out to block them.
 import ../drawing/deck { BlockShape, Deck, TruckInLane }
 import ../drawing/deck_layout { DeckLayout }
-import ../model/pinning
+import ../model/moving
 import ../model/placement { Placement }
 import ../model/project { Project }
 import ../state/gesture { Grip, Spot }
@@ -79,10 +79,10 @@ fn press_key(event: KeyEvent, grip: Grip) {
   if grip.is_halted and event.key is not "Enter" | " " { return }
   (project, parked) = (planner.site.project, grip.parked)
   marks = workspace.project.marks
-  step = max(gesture.snap, marks.spacing) * if event.shift { 4 } else { 1 }
+  step = marks.step() * if event.shift { 4 } else { 1 }
   match event.key {
-    "ArrowLeft" => pins.pin(pinning.moved_to(parked, parked.front - step, project.length(), marks))
-    "ArrowRight" => pins.pin(pinning.moved_to(parked, parked.front + step, project.length(), marks))
+    "ArrowLeft" => pins.pin(moving.moved_to(parked, parked.front - step, project.length(), marks))
+    "ArrowRight" => pins.pin(moving.moved_to(parked, parked.front + step, project.length(), marks))
     "ArrowUp" => pins.change_lane(parked, max(parked.lane - 1, 0))
     "ArrowDown" => pins.change_lane(parked, min(parked.lane + 1, project.lanes - 1))
     "Enter" | " " => pins.toggle(parked)
