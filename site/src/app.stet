@@ -5,8 +5,8 @@ import widgets/toasts
 import widgets/tooltips
 import ./setup/setup { Setup }
 import ./sheet/field_sheet { FieldSheet }
-import ./state/gesture
-import ./state/pin_button
+import ./state/blocking
+import ./state/press { Pointer }
 import ./state/workspace
 import ./views/number_input { RefusedNumbers }
 import ./views/plan_view { PlanView }
@@ -22,9 +22,14 @@ const commands: List<Command<Shortcut>> = [
 
 var shows_sheet = false
 
+fn cancel_drag() {
+  press.abandon_truck()
+  blocking.turn_off()
+}
+
 // The deck goes out of sight, so it would never hear the end of a drag.
 fn toggle_sheet() {
-  gesture.cancel()
+  cancel_drag()
   @shows_sheet = not @shows_sheet
 }
 
@@ -36,10 +41,10 @@ view Page() {
     on.keydown={match @listener.press(event, commands) else return {
       :undo => workspace.undo_change()
       :redo => workspace.redo_change()
-      :cancel => gesture.cancel()
+      :cancel => cancel_drag()
     }}
-    on.pointerup={pin_button.release(event)}
-    on.pointerleave={pin_button.abandon()}
+    on.pointerup={press.release_button(Pointer(event))}
+    on.pointerleave={press.abandon_button()}
   >
     <TopBar/>
     <Setup/>

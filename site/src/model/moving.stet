@@ -1,7 +1,14 @@
 // Where a truck ends up when the engineer turns it round, or moves it by a drag or a key.
 import ./marks { Marks, finest_step }
 import ./placement { Placement }
-import ./project { End }
+import ./project { End, Lane }
+
+// A place that's pointed at. `at` is from the left abutment, and may be beyond either end.
+pub data DeckPoint { at: Int, lane: Lane }
+
+pub fn to_nearest_step(length: Int) -> Int {
+  (length + finest_step / 2).floor_div(finest_step) * finest_step
+}
 
 // The same stretch of lane between its outer axles, with the truck coming from this end.
 pub fn facing(parked: Placement, end: End) -> Placement {

@@ -1,11 +1,10 @@
 // Pins trucks in the load case that's on show.
-import browser
 import widgets/toasts
 import ../model/editing
 import ../model/moving
 import ../model/pinning
 import ../model/placement { Placement }
-import ../model/project { End, FrontPosition, Id, Lane, Pin, Truck }
+import ../model/project { End, Id, Lane, Pin, Project, Truck }
 import ../model/room
 import ../search/kept
 import ../search/pins { may_keep_out }
@@ -15,16 +14,6 @@ import ./workspace
 
 // A case's pins belong to its first goal.
 live section = if planner.can_steer { playback.case?.goals.first() } else { none }
-
-// A truck as it was shown when it, or its pin button, was pressed.
-pub data Press { parked: Placement, was_pinned: Bool }
-
-// A truck as it was shown before its position was typed. Pressing anything makes that take effect,
-// and the page may hear of the press only afterwards, but in the same instant. Once that's over, a
-// new press has nothing to do with it.
-data Typing { before: Press, is_over: Bool = false }
-
-var typing: Typing? = none
 
 fn honoured_pin(truck: Id) -> Pin? {
   pin = try pinning.find(workspace.project, try @section, truck)
@@ -51,15 +40,6 @@ pub fn pin(parked: Placement) {
   workspace.change(it => pinning.set(edit it, pinning.pin_for(id, parked)))
 }
 
-pub action type_front(parked: Placement, front: FrontPosition) {
-  restart if running
-
-  @typing = Typing { before: as_shown(parked) }
-  pin(Placement { ..parked, front: front.units })
-  await sleep(0s)
-  if edit @typing is some(typed) { typed.is_over = true }
-}
-
 // These start from the pin's own position and not from its mark, so that it isn't forgotten.
 pub fn change_lane(parked: Placement, lane: Lane) {
   pin(Placement { ..(as_pinned(parked.truck) else parked), lane })
@@ -69,53 +49,40 @@ pub fn change_end(parked: Placement, end: End) {
   pin(moving.facing(as_pinned(parked.truck) else parked, end))
 }
 
-fn as_shown(parked: Placement) -> Press { Press { parked, was_pinned: is_pinned(parked) } }
-
-fn before_typing(truck: Truck) -> Press? {
-  typed = try @typing
-  if typed.before.parked.truck.id == truck.id { typed.before } else { none }
+pub fn toggle(parked: Placement) {
+  if is_pinned(parked) { free(parked) } else { pin_in_place(parked) }
 }
 
-pub fn press(parked: Placement) -> Press {
-  if @typing?.is_over == true { @typing = none }
-  shown = before_typing(parked.truck) else as_shown(parked)
-
-  // A finger wouldn't leave the field until after its tap.
-  if browser.document.active_element is some(focused) { focused.blur() }
-  shown
-}
-
-// Frees a truck that was shown as pinned. One that wasn't is pinned where it stood, unless a
-// position has just been typed for it.
-pub fn click(pressed: Press) {
-  if pressed.was_pinned or before_typing(pressed.parked.truck) is none {
-    set_pinned(pressed.parked, not pressed.was_pinned)
-  }
-}
-
-pub fn toggle(parked: Placement) { set_pinned(parked, not is_pinned(parked)) }
-
-// Pins a truck where it stands, or frees it. A plan that's up to date still holds, so it's kept,
-// unless another pin may have been waiting for this one to go.
-fn set_pinned(parked: Placement, should_pin: Bool) {
+pub fn pin_in_place(parked: Placement) {
   id = @section else return
-  var next = copy workspace.project, needs_search = planner.is_searching
-  if should_pin {
-    pinning.set(edit next, pinning.pin_for(id, parked))
-  } else {
-    held = pinning.find(next, id, parked.truck.id) else return
-    needs_search = needs_search or may_keep_out(next, held, planner.broken_pins)
-    pinning.unpin(edit next, id, parked.truck.id)
-  }
+  var next = copy workspace.project
+  pinning.set(edit next, pinning.pin_for(id, parked))
+  save_in_place(next, needs_search: false)
+}
 
-  next.kept = if needs_search { [] } else { kept.keep(planner.cases) }
+// There's a new search if another pin may have been waiting for this one to go.
+pub fn free(parked: Placement) {
+  id = @section else return
+  var next = copy workspace.project
+  freed = pinning.find(next, id, parked.truck.id) else return
+  needs_search = may_keep_out(next, freed, planner.broken_pins)
+  pinning.unpin(edit next, id, parked.truck.id)
+  save_in_place(next, needs_search: needs_search)
+}
+
+// Saves a change to the pins that moves no truck. A plan that's up to date still holds, so it's
+// kept.
+fn save_in_place(take next: Project, needs_search: Bool) {
+  next.kept = if needs_search or planner.is_searching { [] } else { kept.keep(planner.cases) }
   editing.drop_stale_pins(edit next)
   playback.show_case(playback.case_index)
   workspace.replace_project(next)
 }
 
 // Its notice may be from the last search, so this leaves any other pin that the truck has by now.
-pub fn remove(held: Pin) { workspace.change(it => it.pins.retain(each => each != held)) }
+pub fn remove(unused: Pin) {
+  workspace.change(it => it.pins.retain(each => each != unused))
+}
 
 pub fn remove_all() { workspace.change(it => it.pins.clear()) }
 

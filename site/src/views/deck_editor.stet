@@ -1,15 +1,19 @@
 // The deck, where trucks are dragged to pin them and areas are marked out to block them.
 import ../drawing/deck { BlockShape, Deck, TruckInLane }
 import ../drawing/deck_layout { DeckLayout }
-import ../model/moving
+import ../model/moving { DeckPoint }
 import ../model/placement { Placement }
 import ../model/project { Project }
-import ../state/gesture { Grip, Spot }
+import ../state/blocking
 import ../state/pins
 import ../state/planner
 import ../state/playback
+import ../state/press { Pointer }
 import ../state/workspace
 import ./wording
+
+// A truck that can be pressed, in its final place. It may be drawn at a halt.
+data Grip { parked: Placement, is_halted: Bool }
 
 pub view DeckEditor(layout: DeckLayout, trucks: List<Placement>) {
   // A truck hears of a press just before the deck, which knows where the pointer is.
@@ -22,18 +26,25 @@ pub view DeckEditor(layout: DeckLayout, trucks: List<Placement>) {
     project={@project}
     layout={layout}
     class="editor"
-    class.blocking={gesture.is_blocking}
+    class.blocking={blocking.is_on}
     role="group"
     aria-label="The deck"
-    on.pointerdown={
-      truck = @pressed.take()
-      if event.button == 0 { gesture.press(event.id, spot_of(event, layout), truck) }
+    on.pointerdown={begin(event, layout, @pressed.take())}
+    on.pointermove={
+      point = point_of(event, layout)
+      press.follow(Pointer(event), point)
+      blocking.follow(event.id, point)
     }
-    on.pointermove={gesture.follow(event.id, spot_of(event, layout))}
-    on.pointerup={gesture.release(event.id)}
-    on.pointercancel={gesture.abandon()}
+    on.pointerup={
+      press.release_truck(Pointer(event))
+      blocking.release(event.id)
+    }
+    on.pointercancel={
+      press.abandon_truck()
+      blocking.abandon()
+    }
   >
-    if gesture.marked_block is some(block) { <BlockShape block={block} layout={layout}/> }
+    if blocking.marked_block is some(block) { <BlockShape block={block} layout={layout}/> }
     for parked in trucks key parked.truck.id {
       grip = grip_on(parked)
       <g
@@ -65,14 +76,20 @@ fn grip_on(drawn: Placement) -> Grip? {
   Grip { parked: try playback.halted_truck, is_halted: true }
 }
 
-fn spot_of(event: PointerEvent, layout: DeckLayout) -> Spot {
-  zoom = layout.scale.width / event.width
-  Spot {
-    at: layout.scale.place(event.x * zoom),
-    lane: layout.lane_at(event.y * zoom),
-    x: event.client_x,
-    y: event.client_y,
+// `under` is the truck that the pointer went down on.
+fn begin(event: PointerEvent, layout: DeckLayout, under: Grip?) {
+  if event.button != 0 { return }
+  point = point_of(event, layout)
+  if blocking.is_on {
+    blocking.begin(event.id, point)
+  } else if under is some(grip) {
+    press.begin_on_truck(Pointer(event), point, grip.parked, grip.is_halted)
   }
+}
+
+fn point_of(event: PointerEvent, layout: DeckLayout) -> DeckPoint {
+  zoom = layout.scale.width / event.width
+  DeckPoint { at: layout.scale.place(event.x * zoom), lane: layout.lane_at(event.y * zoom) }
 }
 
 fn press_key(event: KeyEvent, grip: Grip) {

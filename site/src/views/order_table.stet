@@ -7,10 +7,10 @@ import ../drawing/truck_shape { paint }
 import ../model/placement { Placement }
 import ../model/plan { LoadCase }
 import ../model/project { FrontPosition, Metres, Truck }
-import ../state/pin_button
 import ../state/pins
 import ../state/planner
 import ../state/playback
+import ../state/press { Pointer }
 import ./number_input { NumberInput }
 import ./text_table { one_page }
 import ./wording
@@ -118,15 +118,15 @@ view OrderCell(parked: Placement, field: Str) {
       label="Front axle of {name}"
       takes={:front_position}
       value={front}
-      on.change={pins.type_front(parked, value)}
+      on.change={press.type_front(parked, value)}
     />
     "last" => "{Metres.units(parked.last_axle())}"
     else => <button
       class="small pin"
       aria-label="Pin {name}"
       aria-pressed={pins.is_pinned(parked)}
-      on.pointerdown={pin_button.press(event, parked)}
-      on.pointerup={pin_button.release(event, over: parked.truck.id)}
+      on.pointerdown={if event.button == 0 { press.begin_on_button(Pointer(event), parked) }}
+      on.pointerup={press.release_button(Pointer(event), over: parked.truck.id)}
       on.touchend={event.prevent_default()}  // A tap's click could land on what has moved here.
       on.keydown={press_key(event, parked)}
       on.click={if event.click_count == 0 { pins.toggle(parked) }}

@@ -2,9 +2,10 @@
 import icons { Icon }
 import widgets/tabs
 import ../model/plan { LoadCase }
-import ../state/gesture
+import ../state/blocking
 import ../state/planner
 import ../state/playback
+import ../state/press
 import ../state/screen
 import ../state/workspace
 import ./listings
@@ -22,7 +23,7 @@ pub view PlanView() {
     <div class="advice">
       if planner.percent_done is some(percent) {
         <progress aria-label="Search" max="100" value={percent}></progress>
-      } else if planner.broken_pins.is_empty() or gesture.is_blocking {
+      } else if planner.broken_pins.is_empty() or blocking.is_on {
         <p class="hint">{advice()}</p>
       } else {
         <p class="warning">
@@ -46,8 +47,11 @@ pub view PlanView() {
         if not planner.cases.is_empty() { <CaseTabs/> }
         <button
           class="small"
-          aria-pressed={gesture.is_blocking}
-          on.click={gesture.toggle_blocking()}
+          aria-pressed={blocking.is_on}
+          on.click={
+            press.abandon_truck()
+            blocking.toggle()
+          }
         >
           <Icon name={icons.construction}/>"Block off an area"
         </button>
@@ -110,7 +114,7 @@ fn headline() -> Text {
 
 fn advice() -> Text {
   project = planner.site.project
-  if gesture.is_blocking {
+  if blocking.is_on {
     return "Drag along a lane, or across lanes to block them all. Escape cancels."
   }
 

@@ -1,9 +1,9 @@
 // The controls that step or play through a load case.
 import icons { Icon }
 import ../model/plan { LoadCase }
-import ../state/gesture
 import ../state/planner
 import ../state/playback
+import ../state/press
 import ./wording
 
 pub view StageBar(case: LoadCase) {
@@ -58,7 +58,7 @@ fn moves(case: LoadCase, stage: Size) -> Text {
 }
 
 fn moment(case: LoadCase) -> Text {
-  if gesture.dragged_truck is some(dragged) {
+  if press.dragged_truck is some(dragged) {
     return "Trying {dragged.truck.name} at {wording.metres(dragged.front)}: not checked yet"
   }
 

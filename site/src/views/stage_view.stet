@@ -4,10 +4,10 @@ import ../drawing/deck_layout { DeckLayout }
 import ../drawing/diagram { Chart, Diagram, Legend }
 import ../drawing/scale { Scale }
 import ../model/placement { Placement }
-import ../state/gesture
 import ../state/pins
 import ../state/planner
 import ../state/playback
+import ../state/press
 import ../state/screen
 import ./deck_editor { DeckEditor }
 
@@ -15,7 +15,7 @@ live trucks = playback.trucks.map(as_drawn)
 
 // A truck is drawn where it's being put, before a search has checked that.
 fn as_drawn(planned: Placement) -> Placement {
-  if gesture.dragged_truck is some(dragged) and dragged.truck.id == planned.truck.id {
+  if press.dragged_truck is some(dragged) and dragged.truck.id == planned.truck.id {
     return dragged
   }
 
