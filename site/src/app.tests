@@ -1,9 +1,8 @@
 import test_tabs { becomes_true, css, open_tab, wait }
-import ./model/fixtures { roller }
+import ./model/fixtures { pin, roller }
 import ./model/project
-import ./pages {
-  drawing_width, finish_search, open_project, pin, pinned_span, simple_span, two_cases, with_halts,
-}
+import ./pages { drawing_width, finish_search, open_project }
+import ./testing/projects { pinned_span, simple_span, two_cases, with_halts }
 
 with test_tabs
 

@@ -1,12 +1,13 @@
 // Trucks whose bodies reach beyond their axles.
 import test_tabs
-import ./model/fixtures { tipper }
+import ./model/fixtures { pin, tipper }
 import ./model/project { Block, Pin, Project, Section }
-import ./pages { open_project, open_saved, pin, saved_project, single_lane, unused_pins }
+import ./pages { open_project, open_saved, saved_project, unused_pins }
+import ./testing/projects { single_lane }
 
 with test_tabs
 
-fn two_tippers() -> Project {
+fn tippers_in_one_lane() -> Project {
   Project {
     ..single_lane(),
     trucks: [tipper(1), tipper(2)],
@@ -29,19 +30,19 @@ const too_close = "it's too close to T1, or can't get past it."
 const blocked = "a blocked area is in the way."
 
 test "a nose may be just the minimum spacing from the tail ahead" {
-  expect fate(two_tippers(), [pin(1, 18), pin(2, 8.55)]) == "8.55"
-  expect fate(two_tippers(), [pin(1, 18), pin(2, 8.56)]) == too_close
+  expect fate(tippers_in_one_lane(), [pin(1, 18), pin(2, 8.55)]) == "8.55"
+  expect fate(tippers_in_one_lane(), [pin(1, 18), pin(2, 8.56)]) == too_close
 }
 
 test "or from the nose of a truck that faces it" {
-  project = Project { ..two_tippers(), access: :both }
+  project = Project { ..tippers_in_one_lane(), access: :both }
   expect fate(project, [pin(1, 8), Pin { ..pin(2, 12), end: :right }]) == "12.00"
   expect fate(project, [pin(1, 8), Pin { ..pin(2, 11.99), end: :right }]) == too_close
 }
 
 test "a nose can't touch a closed area" {
   project = Project {
-    ..two_tippers(),
+    ..tippers_in_one_lane(),
     blocks: [Block { id: 1, from: 12, to: 14, can_cross: false }],
   }
 
@@ -50,7 +51,7 @@ test "a nose can't touch a closed area" {
 }
 
 test "a tail can't stay on the edge of an area that may be crossed" {
-  project = Project { ..two_tippers(), blocks: [Block { id: 1, from: 4, to: 6 }] }
+  project = Project { ..tippers_in_one_lane(), blocks: [Block { id: 1, from: 4, to: 6 }] }
   expect fate(project, [pin(1, 12.96)]) == "12.96"
   expect fate(project, [pin(1, 12.95)]) == blocked
 }

@@ -1,12 +1,13 @@
 // Trucks that stop on chalk marks, as the engineer sees them.
 import test_tabs { BrowserTab, css }
 import ./model/examples { Example }
-import ./model/fixtures { span, tipper }
+import ./model/fixtures { pin, span, tipper }
 import ./model/project { Pin, Project, Section }
 import ./pages {
-  cautions, choose, enter, finish_search, halts, one_roller, open_project, open_saved, pin,
-  saved_project, two_tippers, unused_pins, verdicts,
+  cautions, choose, enter, finish_search, halts, open_project, open_saved, saved_project,
+  unused_pins, verdicts,
 }
+import ./testing/projects { one_roller, tippers_in_two_lanes }
 
 with test_tabs
 
@@ -100,7 +101,7 @@ test "a click frees a truck whose pin is between marks, and leaves it where it s
 
 test "pinning a truck where it stands moves nothing, though another's pin is between marks" {
   tab = open_project(Project {
-    ..two_tippers(2000, 30),
+    ..tippers_in_two_lanes(2000, 30),
     marks: :every_metre,
     pins: [pin(1, 15.25)],
   })
@@ -158,7 +159,7 @@ test "it's the front axle that's on a mark, and the prediction is for where the 
 }
 
 test "free trucks reach a target on marks, which outlast a pin and a reload with every stage" {
-  tab = open_project(two_tippers(2000, 30))
+  tab = open_project(tippers_in_two_lanes(2000, 30))
   chalk(tab, "1.00 m")
   expect verdicts(tab)[1].starts_with("Reached") and cautions(tab) == []
   fronts = halts(tab) + ["T1", "T2"].map(name => tab.value("Front axle of {name}"))

@@ -1,8 +1,9 @@
 // Drives whose worst bending falls between two steps.
 import test_tabs { css, wait }
-import ./model/fixtures { low_loader, roller, span }
+import ./model/fixtures { low_loader, pin, roller, span }
 import ./model/project { Axle, Bending, KeptCase, Project, Section, Span, Truck }
-import ./pages { open_project, pin, single_lane, unused_pins }
+import ./pages { open_project, unused_pins }
+import ./testing/projects { single_lane }
 
 with test_tabs
 

@@ -1,12 +1,12 @@
 // Trucks that halt for readings, as the engineer sees them.
 import csv
 import test_tabs { BrowserTab, css }
-import ./model/fixtures { roller, span }
+import ./model/fixtures { pin, roller, span }
 import ./model/project { Block, Pin, Project, Section, Truck }
 import ./pages {
-  cautions, finish_search, halts, one_roller, open_project, open_saved, pin, rises, saved_project,
-  two_tippers, verdicts,
+  cautions, finish_search, halts, open_project, open_saved, rises, saved_project, verdicts,
 }
+import ./testing/projects { one_roller, tippers_in_two_lanes }
 
 with test_tabs
 
@@ -79,7 +79,7 @@ test "a reading that's below the level read has a rise of 0%" {
 }
 
 test "a target that an earlier case reaches joins that case" {
-  project = two_tippers(1800, 40)
+  project = tippers_in_two_lanes(1800, 40)
   tab = open_project(Project {
     ..project,
     sections: project.sections + [Section { id: 2, name: "S2", at: 5, target: 500 }],
@@ -91,7 +91,7 @@ test "a target that an earlier case reaches joins that case" {
 }
 
 test "pinning a truck at a halt pins its final place, and every stage outlasts a reload" {
-  tab = open_project(two_tippers(2000, 30))
+  tab = open_project(tippers_in_two_lanes(2000, 30))
   expect verdicts(tab) == ["100%", "Reached at stage 1.4"] and cautions(tab) == []
   expect tab.is_visible("4 stages in 1 load case")
   stages = css(".stages small, .predictions td, .order td:not(:last-child)")

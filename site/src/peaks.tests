@@ -1,9 +1,10 @@
 // The caution for a peak between checked sections, as the engineer sees it.
 import csv
 import test_tabs { BrowserTab, css }
-import ./model/fixtures { roller, span }
+import ./model/fixtures { pin, roller, span }
 import ./model/project { Bending, Project, Section, Span, StageRise }
-import ./pages { cautions, one_roller, open_project, pin, verdicts }
+import ./pages { cautions, open_project, verdicts }
+import ./testing/projects { one_roller }
 
 with test_tabs
 

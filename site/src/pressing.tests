@@ -3,12 +3,11 @@ import json
 import random
 import test_tabs { BrowserTab, css, open_blank_tab, wait }
 import ./model/examples { Example }
-import ./model/fixtures { span, tipper }
+import ./model/fixtures { pin, span, tipper }
 import ./model/marks { Marks }
 import ./model/project { FrontPosition, Id, Lane, Pin, Project }
-import ./pages {
-  drawing_width, enter, facing_rollers, finish_search, pin, pinned_span, saved_project, simple_span,
-}
+import ./pages { drawing_width, enter, finish_search, saved_project }
+import ./testing/projects { facing_rollers, pinned_span, simple_span }
 
 with test_tabs
 

@@ -1,8 +1,10 @@
 // The stage that's named as reaching a target, as the engineer sees it.
 import csv
 import test_tabs { BrowserTab, css }
+import ./model/fixtures { pin }
 import ./model/project { Pin, Project, Section }
-import ./pages { one_roller, open_project, pin, verdicts }
+import ./pages { open_project, verdicts }
+import ./testing/projects { one_roller }
 
 with test_tabs
 

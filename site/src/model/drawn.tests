@@ -1,11 +1,12 @@
 // Projects that are drawn at random, with no two spans or axles alike.
 import random
+import ./fixtures { roller, van }
 import ./marks { Marks }
 import ./placement { Placement, front_after }
 import ./plan { LoadCase, Position }
 import ./project {
-  Access, Axle, Block, End, Id, Kilonewtons, Metres, Project, Ratio, Section, Span, Truck,
-  max_axles, max_lanes,
+  Access, Axle, Block, End, Id, Kilonewtons, Metres, Pin, Project, Ratio, Section, Sense, Span,
+  Truck, max_axles, max_lanes, support_at,
 }
 
 pub fn spans(count: Size, edit rng: random.Rng) -> List<Span> {
@@ -71,6 +72,46 @@ fn block(id: Id, length: Int, edit rng: random.Rng) -> Block {
     to: Metres.units(from + rng.between(-300, 300)),
     lane: if rng.chance(0.7) { rng.below(2) } else { none },
     can_cross: rng.chance(0.7),
+  }
+}
+
+// Input that `project` never has, for the search to cope with: pins that may be anywhere, spans
+// down to 2 m, limits that one truck exceeds, tiny targets and sections that are off the deck.
+pub fn awkward_project(edit rng: random.Rng) -> Project {
+  deck = List.filled_by(rng.between(1, 3), _ => Span {
+    length: Metres.units(rng.between(200, 3000)),
+    sagging_limit: rng.between(50, 1500),
+    hogging_limit: rng.between(50, 1500),
+  })
+
+  length = support_at(deck, deck.size)
+  sections = List.filled_by(2, id => Section {
+    id,
+    name: "S{id}",
+    at: Metres.units(rng.below(length + 100)),
+    sense: Sense.all[rng.below(2)],
+    target: rng.between(1, 1500),
+  })
+
+  pins = List.filled_by(rng.below(4), _ => Pin {
+    section: rng.below(2),
+    truck: rng.below(3),
+    lane: rng.below(2),
+    end: End.all[rng.below(2)],
+    front: Metres.units(rng.below(length + 600) - 300),
+  })
+
+  from = Metres.units(rng.below(length))
+  Project {
+    name: "Test",
+    spans: deck,
+    lanes: rng.between(1, 2),
+    access: Access.all[rng.below(3)],
+    trucks: [van(0), van(1), roller(2)],
+    sections,
+    blocks: [Block { id: 1, from, to: from + 2, lane: rng.below(2), can_cross: rng.chance(0.5) }],
+    pins,
+    sample_step: Metres.units(rng.between(25, 500)),
   }
 }
 

@@ -1,7 +1,9 @@
 // Small bridges and trucks whose bending can be worked out by hand.
 import ./placement { Placement }
 import ./plan { LoadCase, Position }
-import ./project { Axle, AxleWeight, Bending, Id, Lane, Span, SpanLength, Truck }
+import ./project {
+  Axle, AxleWeight, Bending, FrontPosition, Id, Lane, Pin, Span, SpanLength, Truck,
+}
 
 pub fn span(length: SpanLength, limit: Bending = 100_000) -> Span {
   Span { length, sagging_limit: limit, hogging_limit: limit }
@@ -48,6 +50,11 @@ pub fn from_left(truck: Truck, front: Int, lane: Lane = 0) -> Placement {
 
 pub fn from_right(truck: Truck, front: Int, lane: Lane = 0) -> Placement {
   Placement { truck, lane, end: :right, front }
+}
+
+// From the left, in the case for the section whose id is 1.
+pub fn pin(truck: Id, front: FrontPosition, lane: Lane = 0) -> Pin {
+  Pin { section: 1, truck, lane, end: :left, front }
 }
 
 // A case with no halts, whose stages have this many of its trucks.

@@ -1,12 +1,6 @@
 import ../model/fixtures { from_left, span, van }
 import ../model/project { Project, Section }
-import ../model/site { Site }
-
-fn catalog_for(project: Project) -> Catalog {
-  var catalog = Catalog(Site(project))
-  for truck in project.trucks { catalog.add_truck(truck) }
-  catalog
-}
+import ../testing/catalogs { catalog_for }
 
 // The most of a goal that any two trucks can safely reach in one lane, found by trying every pair.
 fn most_by_brute_force(catalog: Catalog) -> F64 {

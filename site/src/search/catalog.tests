@@ -1,22 +1,21 @@
 import ../model/fixtures { span, tipper }
 import ../model/marks { Marks }
 import ../model/project { Project, Span }
+import ../testing/catalogs { catalog_for }
 
-fn catalog_for(spans: List<Span>, marks: Marks) -> Catalog {
-  var catalog = Catalog(Site(Project { name: "Test", spans, marks, sample_step: 5 }))
-  catalog.add_truck(tipper(1))
-  catalog
+fn one_tipper_on(spans: List<Span>, marks: Marks) -> Catalog {
+  catalog_for(Project { name: "Test", spans, trucks: [tipper(1)], marks, sample_step: 5 })
 }
 
 test "a route has every mark at which its truck is on the deck" {
-  routes = catalog_for([span(20.3)], :every_metre).routes
+  routes = one_tipper_on([span(20.3)], :every_metre).routes
   expect routes[0].stops.map(stop => stop.front) == List.filled_by(25, index => 100 + 100 * index)
   expect routes[1].stops.map(stop => stop.front) == List.filled_by(26, index => 2000 - 100 * index)
 }
 
 test "on the shortest deck and a long one, each stop is on a mark and is found again from its truck's middle" {
   spans = each(List.filled(1, span(2.01)), List.filled(3, span(149.37)))
-  catalog = catalog_for(spans, each(Marks.all))
+  catalog = one_tipper_on(spans, each(Marks.all))
   for route, way in catalog.routes {
     for stop in 0..way.stops.size {
       choice = catalog.choose(route, stop, 0)

@@ -2,11 +2,13 @@ import ../model/audit
 import ../model/drawn
 import ../model/editing
 import ../model/examples { Example }
-import ../model/fixtures { from_left, roller, span, staged, van }
+import ../model/fixtures { from_left, pin, roller, span, staged, van }
 import ../model/marks { Marks }
 import ../model/outcome { Target }
 import ../model/pinning
-import ../model/project { Block, FrontPosition, Pin, Section, Span }
+import ../model/project { Bending, Block, Pin, Section, Span }
+import ../testing/catalogs { catalog_for }
+import ../testing/projects { simple_span }
 
 fn percents(plan: Plan) -> List<Int> {
   project = plan.site.project
@@ -17,17 +19,11 @@ fn percents(plan: Plan) -> List<Int> {
 fn stage_count(plan: Plan) -> Int { plan.cases.sum(case => case.readings.size) }
 
 // Each roller can bend the middle of this span by at most 500 kN·m.
-fn simple_span(target: project.Bending, limit: project.Bending = 9000) -> Project {
+fn four_rollers(target: Bending, limit: Bending = 9000) -> Project {
   Project {
-    name: "Test",
-    spans: [span(20, limit: limit)],
+    ..simple_span(target: target, limit: limit),
     trucks: [roller(1), roller(2), roller(3), roller(4)],
-    sections: [Section { id: 1, name: "Middle", at: 10, target }],
   }
-}
-
-fn pin(truck: Id, front: FrontPosition) -> Pin {
-  Pin { section: 1, truck, lane: 0, end: :left, front }
 }
 
 test "the examples reach their targets, with two of them sharing a load case" {
@@ -40,52 +36,52 @@ test "the examples reach their targets, with two of them sharing a load case" {
 
 test "a target takes the fewest stages that the rise allows" {
   (stage_rise, stages) = each((100, 1), (60, 2), (40, 3), (30, 4))
-  plan = propose(Project { ..simple_span(1000), stage_rise }).plan
+  plan = propose(Project { ..four_rollers(1000), stage_rise }).plan
   expect percents(plan) == [100] and stage_count(plan) == stages
 }
 
 test "with too few trucks, they all go where they help most" {
   // Two lanes each have rollers at 10 m and 7 m, or at 8.5 m and 11.5 m, which give 850 kN·m.
-  expect percents(propose(simple_span(3400)).plan) == [50]
+  expect percents(propose(four_rollers(3400)).plan) == [50]
 }
 
 test "a limit holds a target back, and is used to the full" {
-  expect percents(propose(simple_span(1000, limit: 750)).plan) == [75]
+  expect percents(propose(four_rollers(1000, limit: 750)).plan) == [75]
 }
 
 test "trucks stay out of a block" {
   // The nearest stops are 6.75 m and 13.25 m, which each give 337.5 kN·m.
-  plan = propose(Project { ..simple_span(2700), blocks: [Block { id: 1, from: 7, to: 13 }] }).plan
+  plan = propose(Project { ..four_rollers(2700), blocks: [Block { id: 1, from: 7, to: 13 }] }).plan
   expect percents(plan) == [50]
 }
 
 test "a target is reached steeply, if blocks leave no gentler way" {
   // Wherever it may park, a roller gives over 400 kN·m.
   blocks: List<Block> = [Block { id: 1, from: 0, to: 8 }, Block { id: 2, from: 12, to: 20 }]
-  plan = propose(Project { ..simple_span(100), blocks }).plan
+  plan = propose(Project { ..four_rollers(100), blocks }).plan
   expect percents(plan) == [412] and plan.cases[0].readings.map(at => at.front) == [801, 825]
 }
 
 test "part of a target is achieved, though the truck goes far beyond it on its way" {
   // The roller gives 500 kN·m as it passes the middle, and 19.5 at the first place where it may
   // halt.
-  project = Project { ..simple_span(20), access: :left, lanes: 1 }
+  project = Project { ..four_rollers(20), access: :left, lanes: 1 }
   plan = propose(Project { ..project, blocks: [Block { id: 1, from: 0, to: 19.6 }] }).plan
   expect percents(plan) == [97]
 }
 
 test "there's no load case where no truck can help" {
   project = each(
-    Project { ..simple_span(1000), trucks: [] },
-    Project { ..simple_span(1000), blocks: [Block { id: 1, from: 0, to: 20 }] },
-    Project { ..simple_span(1000), sections: [Section { id: 1, name: "Off", at: 25, target: 9 }] },
-    Project { ..simple_span(1000), sections: [] },
+    Project { ..four_rollers(1000), trucks: [] },
+    Project { ..four_rollers(1000), blocks: [Block { id: 1, from: 0, to: 20 }] },
+    Project { ..four_rollers(1000), sections: [Section { id: 1, name: "Off", at: 25, target: 9 }] },
+    Project { ..four_rollers(1000), sections: [] },
   )
   expect propose(project).plan.cases.is_empty()
 }
 
 test "pinned trucks stay put, in whichever order they were pinned" {
-  proposal = propose(Project { ..simple_span(1000), pins: [pin(1, 2.37), pin(2, 16.01)] })
+  proposal = propose(Project { ..four_rollers(1000), pins: [pin(1, 2.37), pin(2, 16.01)] })
   arrivals = proposal.plan.cases[0].arrivals
   expect arrivals.has(from_left(roller(1), 237)) and arrivals.has(from_left(roller(2), 1601))
   expect percents(proposal.plan) == [100] and proposal.broken_pins.is_empty()
@@ -94,7 +90,7 @@ test "pinned trucks stay put, in whichever order they were pinned" {
 test "a free truck takes the best mark, from either end" {
   access = each(project.Access.left, project.Access.right)
   plan = propose(Project {
-    ..simple_span(9000),
+    ..four_rollers(9000),
     spans: [span(20.3)],
     access,
     trucks: [roller(1)],
@@ -107,7 +103,7 @@ test "a free truck takes the best mark, from either end" {
 
 test "pins are judged at their marks" {
   // As they're given, the first two are too close together, and the second two aren't.
-  project = Project { ..simple_span(1000), gap: 2.5, marks: :every_metre }
+  project = Project { ..four_rollers(1000), gap: 2.5, marks: :every_metre }
   apart = propose(Project { ..project, pins: [pin(1, 5.4), pin(2, 7.6)] })
   expect apart.broken_pins == []
   expect [from_left(roller(1), 500), from_left(roller(2), 800)].all(
@@ -118,13 +114,13 @@ test "pins are judged at their marks" {
 }
 
 test "a pin that crowds an earlier one is reported, and the earlier one is kept" {
-  proposal = propose(Project { ..simple_span(1000), pins: [pin(1, 5), pin(2, 7.99)] })
+  proposal = propose(Project { ..four_rollers(1000), pins: [pin(1, 5), pin(2, 7.99)] })
   expect proposal.broken_pins == [BrokenPin { pin: pin(2, 7.99), reason: :too_close("T1") }]
   expect proposal.plan.cases[0].arrivals.has(from_left(roller(1), 500))
 }
 
 test "a pin that overloads the deck is reported" {
-  proposal = propose(Project { ..simple_span(400, limit: 499), pins: [pin(1, 10)] })
+  proposal = propose(Project { ..four_rollers(400, limit: 499), pins: [pin(1, 10)] })
   expect proposal.broken_pins == [BrokenPin { pin: pin(1, 10), reason: :overload(1000, :sagging) }]
   expect percents(proposal.plan) == [100]
 }
@@ -132,7 +128,7 @@ test "a pin that overloads the deck is reported" {
 test "of two pins that overload the deck between them, the older is kept" {
   // Either is safe alone. Together they give 760 kN·m at 8 m.
   (older, newer) = each((pin(1, 6), pin(2, 10)), (pin(2, 10), pin(1, 6)))
-  proposal = propose(Project { ..simple_span(700, limit: 750), pins: [older, newer] })
+  proposal = propose(Project { ..four_rollers(700, limit: 750), pins: [older, newer] })
   expect proposal.broken_pins == [BrokenPin { pin: newer, reason: :overload(800, :sagging) }]
   expect proposal.plan.cases[0].arrivals.has(from_left(roller(older.truck), older.front.units))
 }
@@ -142,7 +138,7 @@ test "older pins that balance each other are kept, though one is too heavy alone
   pins: List<Pin> = [pin(1, 8), Pin { ..pin(2, 28), end: :right }, Pin { ..pin(3, 8), lane: 1 }]
   spans: List<Span> = [span(20, limit: 400), span(20, limit: 500)]
   proposal =
-    propose(Project { ..simple_span(300), spans, trucks: [roller(1), roller(2), roller(3)], pins })
+    propose(Project { ..four_rollers(300), spans, trucks: [roller(1), roller(2), roller(3)], pins })
   expect proposal.broken_pins.map(broken => broken.pin) == [pins[2]]
 }
 
@@ -150,7 +146,7 @@ test "older pins that are only safe in another order outlast a newer one that's 
   // T1 has further to go, but T2 can't pass it at 8 m, and so has to drive on first.
   older: List<Pin> = [Pin { ..pin(1, 8), end: :right, lane: 1 }, pin(2, 19)]
   project = Project {
-    ..simple_span(400),
+    ..four_rollers(400),
     spans: [span(20, limit: 600), span(20, limit: 600)],
     trucks: [roller(1), roller(2), roller(3, weight: 900)],
     pins: older + [pin(3, 10)],
@@ -162,7 +158,7 @@ test "older pins that are only safe in another order outlast a newer one that's 
 
 test "an older pin that a free truck balances outlasts a newer one that's too heavy" {
   project = Project {
-    ..simple_span(400),
+    ..four_rollers(400),
     spans: [Span { ..span(20), sagging_limit: 480 }, span(20)],
     trucks: [van(1), van(2), roller(3, weight: 900)],
     pins: [pin(1, 12), Pin { ..pin(3, 10), lane: 1 }],
@@ -174,12 +170,12 @@ test "an older pin that a free truck balances outlasts a newer one that's too he
 }
 
 test "a pin that isn't used is in no other pin's way" {
-  proposal = propose(Project { ..simple_span(400, limit: 499), pins: [pin(1, 10), pin(2, 8)] })
+  proposal = propose(Project { ..four_rollers(400, limit: 499), pins: [pin(1, 10), pin(2, 8)] })
   expect proposal.broken_pins == [BrokenPin { pin: pin(1, 10), reason: :overload(1000, :sagging) }]
   expect proposal.plan.cases[0].arrivals == [from_left(roller(2), 800)]
 }
 
-fn with_quarter(project: Project, target: project.Bending) -> Project {
+fn with_quarter(project: Project, target: Bending) -> Project {
   Project {
     ..project,
     sections: project.sections + [Section { id: 2, name: "Quarter", at: 5, target }],
@@ -191,14 +187,14 @@ fn goals_of(plan: Plan) -> List<List<Id>> { plan.cases.map(case => case.goals) }
 test "two cases are merged if one serves both, but not at the cost of a target" {
   // A roller gives 375 kN·m at the quarter point only if it stands there, and 250 from the middle.
   (quarter, cases) = each((250, 1), (375, 2))
-  project = Project { ..with_quarter(simple_span(500), quarter), trucks: [roller(1)] }
+  project = Project { ..with_quarter(four_rollers(500), quarter), trucks: [roller(1)] }
   plan = propose(Project { ..project, stage_rise: 200 }).plan
   expect plan.cases.size == cases and percents(plan) == [100, 100]
 }
 
 test "two cases aren't merged if that would load a section less gently" {
   // One case would need two trucks, which would need both lanes. The second has no gentle way on.
-  project = Project { ..with_quarter(simple_span(500), 375), access: :left, gap: 100 }
+  project = Project { ..with_quarter(four_rollers(500), 375), access: :left, gap: 100 }
   expect goals_of(propose(project).plan) == [[1, 2]]
   blocks: List<Block> = [
     Block { id: 1, from: 0, to: 6, lane: 1 },
@@ -210,7 +206,7 @@ test "two cases aren't merged if that would load a section less gently" {
 test "a truck takes the lane where no area forces a steep stage" {
   lane = each(0, 1)
   project = Project {
-    ..simple_span(500),
+    ..four_rollers(500),
     access: :left,
     blocks: [Block { id: 1, from: 1, to: 8, lane }],
   }
@@ -224,7 +220,7 @@ test "a truck comes from the far end if each mark from the near one would be ste
   (marks, end) = each((Marks.every_50_cm, project.End.left), (Marks.every_metre, project.End.right))
   sections: List<Section> = [Section { id: 1, name: "A", at: 4, target: 320 }]
   plan = propose(Project {
-    ..simple_span(320),
+    ..four_rollers(320),
     trucks: [roller(1)],
     sections,
     stage_rise: 20,
@@ -236,12 +232,12 @@ test "a truck comes from the far end if each mark from the near one would be ste
 
 test "a small target elsewhere doesn't hold the trucks back, however many stages it calls for" {
   (target, percent) = each((1700, 100), (3400, 50), (17_000, 10))
-  project = Project { ..with_quarter(simple_span(target), 20), stage_rise: 10 }
+  project = Project { ..with_quarter(four_rollers(target), 20), stage_rise: 10 }
   expect percents(propose(project).plan)[0] == percent
 }
 
 test "a merged case keeps the pins of either target, and two with pins stay apart" {
-  project = Project { ..with_quarter(simple_span(500), 250), stage_rise: 200 }
+  project = Project { ..with_quarter(four_rollers(500), 250), stage_rise: 200 }
   second = Pin { ..pin(2, 10), section: 2 }
   merged = propose(Project { ..project, pins: [second] }).plan
   expect goals_of(merged) == [[2, 1]] and merged.cases[0].arrivals == [from_left(roller(2), 1000)]
@@ -251,52 +247,14 @@ test "a merged case keeps the pins of either target, and two with pins stay apar
 }
 
 test "the same project gives the same plan" {
-  expect propose(simple_span(900)).plan.cases == propose(simple_span(900)).plan.cases
-}
-
-fn draw_project(edit rng: random.Rng) -> Project {
-  spans = List.filled_by(rng.between(1, 3), _ => Span {
-    length: project.Metres.units(rng.between(200, 3000)),
-    sagging_limit: rng.between(50, 1500),
-    hogging_limit: rng.between(50, 1500),
-  })
-
-  length = project.support_at(spans, spans.size)
-  sections = List.filled_by(2, id => Section {
-    id,
-    name: "S{id}",
-    at: project.Metres.units(rng.below(length + 100)),
-    sense: project.Sense.all[rng.below(2)],
-    target: rng.between(1, 1500),
-  })
-
-  pins = List.filled_by(rng.below(4), _ => Pin {
-    section: rng.below(2),
-    truck: rng.below(3),
-    lane: rng.below(2),
-    end: project.End.all[rng.below(2)],
-    front: project.Metres.units(rng.below(length + 600) - 300),
-  })
-
-  from = project.Metres.units(rng.below(length))
-  Project {
-    name: "Test",
-    spans,
-    lanes: rng.between(1, 2),
-    access: project.Access.all[rng.below(3)],
-    trucks: [van(0), van(1), roller(2)],
-    sections,
-    blocks: [Block { id: 1, from, to: from + 2, lane: rng.below(2), can_cross: rng.chance(0.5) }],
-    pins,
-    sample_step: project.Metres.units(rng.between(25, 500)),
-  }
+  expect propose(four_rollers(900)).plan.cases == propose(four_rollers(900)).plan.cases
 }
 
 // A search panics if the plan turns down one of its cases, so this tests that the two agree too.
 test "on any bridge, each pin is kept or reported, and the last stage has every truck" {
   set_time_limit(120s)
   var rng = random.new(each(0..60))
-  project = draw_project(edit rng)
+  project = drawn.awkward_project(edit rng)
   proposal = propose(project)
   for case in proposal.plan.cases { expect case.stage(case.readings.size - 1) == case.arrivals }
 
@@ -399,9 +357,8 @@ test "on any bridge, a plan that's kept comes back with the same pins unused, fo
 fn best_of_one_truck(project: Project) -> Int {
   site = Site(project)
   target = Target.for_section(project.spans, project.sections[0]) else panic("it has a target")
-  var catalog = Catalog(site), best = 0
-  for truck in project.trucks { catalog.add_truck(truck) }
-
+  catalog = catalog_for(project)
+  var best = 0
   for route, way in catalog.routes {
     for stop in 0..way.stops.size {
       alone = catalog.placement(catalog.choose(route, stop, 0))
@@ -466,7 +423,7 @@ test "on any bridge, a newer pin costs no older one its place, and moves nothing
 
 test "trucks come from the nearer end, where it makes no other difference" {
   sections: List<Section> = [Section { id: 1, name: "A", at: 16, target: 900 }]
-  plan = propose(Project { ..simple_span(900), trucks: [roller(1)], sections }).plan
+  plan = propose(Project { ..four_rollers(900), trucks: [roller(1)], sections }).plan
   expect plan.cases[0].arrivals.map(parked => (parked.end, parked.front)) == [(:right, 1600)]
 }
 

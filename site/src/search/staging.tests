@@ -6,17 +6,11 @@ import ../model/fixtures { from_left, from_right, roller, span }
 import ../model/marks { Marks }
 import ../model/plan { Plan, first_refused }
 import ../model/project { Bending, Block, Metres, Section, Span, StageRise }
+import ../testing/projects { simple_span }
 
 // 100 kN at x metres from either end bends the middle by 50x kN·m.
-fn simple_span(target: Bending = 500, stage_rise: StageRise = 25) -> Project {
-  Project {
-    name: "Test",
-    spans: [span(20)],
-    lanes: 3,
-    trucks: [roller(1), roller(2), roller(3)],
-    sections: [Section { id: 1, name: "Middle", at: 10, target }],
-    stage_rise,
-  }
+fn three_lanes(target: Bending = 500, stage_rise: StageRise = 25) -> Project {
+  Project { ..simple_span(target: target, limit: 100_000), lanes: 3, stage_rise }
 }
 
 // Each reading's place in the order and its front axle, for one case that's for the first section.
@@ -34,40 +28,40 @@ fn abreast(places: [Int]) -> List<Placement> {
 }
 
 test "a truck goes as far as the rise allows, to the centimetre and from either end" {
-  expect fronts(simple_span(), from_left(roller(1), 1000)) == [250, 500, 750, 1000]
-  expect fronts(simple_span(target: 499), from_right(roller(1), 1000))
+  expect fronts(three_lanes(), from_left(roller(1), 1000)) == [250, 500, 750, 1000]
+  expect fronts(three_lanes(target: 499), from_right(roller(1), 1000))
     == [1751, 1502, 1253, 1004, 1000]
 }
 
 test "trucks share a stage for as long as it stays gentle" {
-  expect readings(simple_span(), abreast([100, 150, 200])) == [(1, 150), (2, 200)]
+  expect readings(three_lanes(), abreast([100, 150, 200])) == [(1, 150), (2, 200)]
 }
 
 test "a truck doesn't halt just to save a stage" {
   // With a halt at 5 m, these would take two stages.
-  expect readings(simple_span(stage_rise: 50), abreast([300, 300, 300]))
+  expect readings(three_lanes(stage_rise: 50), abreast([300, 300, 300]))
     == [(0, 300), (1, 300), (2, 300)]
 }
 
 test "but a truck that has to halt may share a stage with the one before" {
-  expect readings(simple_span(stage_rise: 40), abreast([500, 500]))
+  expect readings(three_lanes(stage_rise: 40), abreast([500, 500]))
     == [(0, 400), (1, 300), (1, 500)]
 }
 
 test "a truck is read where it parks if the next would take a target's bending off" {
-  project = Project { ..simple_span(target: 400, stage_rise: 200), spans: [span(20), span(20)] }
+  project = Project { ..three_lanes(target: 400, stage_rise: 200), spans: [span(20), span(20)] }
   expect readings(project, [from_left(roller(1), 1000), from_right(roller(2), 3000)])
     == [(0, 1000), (1, 3000)]
 }
 
 test "an area is only in the way in its own lane, and a truck halts on either side of it" {
-  project = Project { ..simple_span(), blocks: [Block { id: 1, from: 2, to: 6, lane: 1 }] }
+  project = Project { ..three_lanes(), blocks: [Block { id: 1, from: 2, to: 6, lane: 1 }] }
   expect fronts(project, from_left(roller(1), 1000)) == [250, 500, 750, 1000]
   expect fronts(project, from_left(roller(1), 1000, lane: 1)) == [199, 601, 851, 1000]
 }
 
 test "a steep stage has no truck that it needn't have" {
-  project = Project { ..simple_span(), blocks: [Block { id: 1, from: 0, to: 6, lane: 1 }] }
+  project = Project { ..three_lanes(), blocks: [Block { id: 1, from: 0, to: 6, lane: 1 }] }
   expect readings(project, abreast([100, 601, 100])) == [(0, 100), (1, 601), (2, 100)]
 }
 
@@ -75,7 +69,7 @@ test "a steep stage has no truck that it needn't have" {
 // The second can't halt until it gives 600, in its own case or on top of the first's 100.
 test "a truck halts at a peak if that's what keeps a later crossing of an area gentle" {
   project = Project {
-    ..simple_span(),
+    ..three_lanes(),
     trucks: [roller(1), roller(2), roller(3, weight: 120)],
     blocks: [Block { id: 1, from: 0, to: 9.99, lane: 1 }],
   }
@@ -96,7 +90,7 @@ test "a truck halts at a peak if that's what keeps a later crossing of an area g
 test "but not if that crossing would be steep all the same" {
   heavy = roller(2, weight: 106)
   project = Project {
-    ..simple_span(),
+    ..three_lanes(),
     trucks: [roller(1), heavy],
     blocks: [Block { id: 1, from: 0, to: 9.99, lane: 1 }],
   }
@@ -108,7 +102,7 @@ test "but not if that crossing would be steep all the same" {
 test "a truck halts at its own first peak, to cross an area on the second" {
   // The pier has 99.8 kN·m from 4.29 m and 187.8 from 11.5 m, and then 207 from inside the area.
   project = Project {
-    ..simple_span(stage_rise: 50),
+    ..three_lanes(stage_rise: 50),
     spans: [span(20), span(21)],
     sections: [Section { id: 1, name: "Pier", at: 20, sense: :hogging, target: 200 }],
     blocks: [Block { id: 1, from: 21, to: 35 }],
@@ -120,7 +114,7 @@ test "a truck halts at its own first peak, to cross an area on the second" {
 test "a truck halts short of where it would be beyond a limit between two sampled positions" {
   // The pier has over 96 kN·m from 5.55 to 5.99 m, and the rise would allow 5.77 m.
   project = Project {
-    ..simple_span(stage_rise: 50),
+    ..three_lanes(stage_rise: 50),
     spans: List.filled(2, Span { ..span(10), hogging_limit: 96 }),
     sections: [Section { id: 1, name: "Near", at: 7, target: 212 }],
     sample_step: 5,
@@ -130,7 +124,7 @@ test "a truck halts short of where it would be beyond a limit between two sample
 }
 
 test "each truck has twenty halts of its own" {
-  found = readings(simple_span(target: 100, stage_rise: 10), abreast([1000, 1000]))
+  found = readings(three_lanes(target: 100, stage_rise: 10), abreast([1000, 1000]))
   expect found.size == 42 and found[19..=21] == [(0, 400), (0, 1000), (1, 20)]
   expect found[40..] == [(1, 400), (1, 1000)]
 }
@@ -143,7 +137,7 @@ test "a case is left out if earlier ones reach all its targets, which each join 
     target: [500, 320, 180, 200, 321][index],
   })
 
-  site = Site(Project { ..simple_span(stage_rise: 200), sections })
+  site = Site(Project { ..three_lanes(stage_rise: 200), sections })
 
   // From 10 m, S4 has just its 200 kN·m. From 2 m, S3 has its 180. Nothing gives S5 its 321.
   (last, is_optional, expected) =
@@ -158,20 +152,20 @@ test "a case is left out if earlier ones reach all its targets, which each join 
 }
 
 test "a truck goes to the furthest mark that the rise allows, counted from the left abutment" {
-  project = Project { ..simple_span(), marks: :every_metre }
+  project = Project { ..three_lanes(), marks: :every_metre }
   expect fronts(project, from_left(roller(1), 1000)) == [200, 400, 600, 800, 1000]
   expect fronts(Project { ..project, spans: [span(20.3)] }, from_right(roller(1), 1000))
     == [1800, 1600, 1400, 1200, 1000]
 }
 
 test "it goes to the next mark if the rise allows none" {
-  project = Project { ..simple_span(target: 100), marks: :every_metre }
+  project = Project { ..three_lanes(target: 100), marks: :every_metre }
   expect fronts(project, from_left(roller(1), 300)) == [100, 200, 300]
 }
 
 test "it halts at the last mark before an area and the first after it" {
   project = Project {
-    ..simple_span(),
+    ..three_lanes(),
     marks: :every_50_cm,
     blocks: [Block { id: 1, from: 2, to: 6 }],
   }
@@ -183,7 +177,7 @@ test "it halts at the mark with the most by a peak, though no mark there is a sa
   // The middle has 497 kN·m from 10 m. The second truck can't stop until it gives 597.
   heavy = roller(2, weight: 120)
   project = Project {
-    ..simple_span(target: 560),
+    ..three_lanes(target: 560),
     spans: [span(20.3)],
     trucks: [roller(1), heavy],
     sections: [Section { id: 1, name: "Middle", at: 10.2, target: 560 }],
@@ -202,7 +196,7 @@ test "it halts at the mark with the most by a peak, though no mark there is a sa
 test "a mark that's beyond a limit isn't taken for a peak" {
   // The pier has over 96 kN·m from 5.55 to 5.99 m, and just 96 from 6 m.
   project = Project {
-    ..simple_span(),
+    ..three_lanes(),
     spans: List.filled(2, Span { ..span(10), hogging_limit: 96 }),
     sections: [Section { id: 1, name: "Near", at: 12, sense: :hogging, target: 100 }],
     sample_step: 5,
@@ -214,7 +208,8 @@ test "a mark that's beyond a limit isn't taken for a peak" {
   expect pass.peaks[0]?.spot.travel == 600
 }
 
-// The ticket's rule, for a truck alone on the deck, with one target and no blocked area.
+// In each stage a truck goes to the furthest mark that the rise allows, or to the next mark if none
+// does. This is for a truck alone on the deck, with one target and no blocked area.
 fn marks_by_walking(project: Project, parked: Placement, spacing: Int) -> List<Int> {
   section = project.sections[0]
   line = beam.Influence(project.spans, section.at.units)
@@ -246,7 +241,7 @@ test "on any single span, a truck stops at the marks that a walk along the deck 
       [(Marks.every_25_cm, 25), (Marks.every_50_cm, 50), (Marks.every_metre, 100)][rng.below(3)]
     (length, truck) = (rng.between(1000, 3000), drawn.truck(1, rng.between(1, 2), edit rng))
     project = Project {
-      ..simple_span(stage_rise: rng.between(10, 50)),
+      ..three_lanes(stage_rise: rng.between(10, 50)),
       spans: [span(Metres.units(length))],
       trucks: [truck],
       sections: [

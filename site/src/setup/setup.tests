@@ -1,9 +1,8 @@
 import test_tabs { css, open_tab }
 import ../model/fixtures { low_loader, span, van }
 import ../model/project { Axle, Block, Project, Section, Span }
-import ../pages {
-  choose, enter, finish_search, open_project, pinned_span, saved_project, simple_span,
-}
+import ../pages { choose, enter, finish_search, open_project, saved_project }
+import ../testing/projects { pinned_span, simple_span }
 
 with test_tabs
 

@@ -1,9 +1,10 @@
 import csv
 import random
 import test_tabs { BrowserTab, css }
-import ../model/fixtures { low_loader, roller, span, van }
+import ../model/fixtures { low_loader, pin, roller, span, van }
 import ../model/project { Block, KeptCase, Metres, Pin, Project, Section, Span, Truck }
-import ../pages { finish_search, open_project, pin, pinned_span, simple_span, with_halts }
+import ../pages { finish_search, open_project }
+import ../testing/projects { pinned_span, simple_span, with_halts }
 
 with test_tabs
 
@@ -98,7 +99,7 @@ test "only the sheet is printed" {
 }
 
 // The two cases differ in their trucks, their order, their ends and their number of stages.
-fn open_two_cases() -> BrowserTab {
+fn open_unlike_cases() -> BrowserTab {
   first: List<Pin> = [
     Pin { section: 1, truck: 3, lane: 0, end: :left, front: 10 },
     Pin { section: 1, truck: 2, lane: 0, end: :left, front: 3 },
@@ -135,7 +136,7 @@ const order_headings = "Stage|Truck|From|Lane|Front axle (m)|Last axle (m)|Then|
 // At the middle, T3 gives 500 kN·m, T2's front axle 75 and T1's first four axles 190. At the
 // quarter point they give 250, 112.5 and 95. In case 2, T1 gives 1,100 and 940, and 1,166 at 8 m.
 test "each case has its own trucks, stages and readings, with every last axle behind its front" {
-  tab = open_two_cases()
+  tab = open_unlike_cases()
   expect tab.texts(css(".case h3")) == ["Case 1: Middle", "Case 2: Quarter"]
   expect rows(tab, ".case:nth-of-type(1) table[aria-label='Loading order for case 1']") == [
     order_headings,
@@ -182,7 +183,7 @@ test "the sheet and the CSV file have a row for each halt, and the drawing has a
 }
 
 test "each case has its own drawings" {
-  tab = open_two_cases()
+  tab = open_unlike_cases()
   drawn = [1, 2].map(number => {
     case = ".case:nth-of-type({number})"
     labels = tab.texts(css("{case} .shape text, {case} .figure")).join(" ")
@@ -193,7 +194,7 @@ test "each case has its own drawings" {
 }
 
 test "a truck's axles are listed front first" {
-  expect rows(open_two_cases(), "table[aria-label=Trucks]")[..2] == [
+  expect rows(open_unlike_cases(), "table[aria-label=Trucks]")[..2] == [
     "Truck|Gross (kN)|Axles, front first (kN)|Spacings (m)|Front overhang (m)|Rear overhang (m)",
     "T1|450.0|10.0 · 20.0 · 30.0 · 40.0 · 50.0 · 60.0 · 70.0 · 80.0 · 90.0|3.00 · 1.00 · 2.00 · 4.00 · 1.00 · 2.00 · 3.00 · 2.00|0.00|0.00",
   ]
@@ -257,7 +258,7 @@ test "the sheet has its unused pins and each case's cautions, on the screen and 
 }
 
 test "every table and drawing is on the paper" {
-  tab = open_two_cases()
+  tab = open_unlike_cases()
   parts = css(".sheet :is(table, .deck, .diagram)")
   tab.set_printing(true)
   expect tab.bounding_boxes(parts).count(box => box.height > 0.0) == 10
@@ -275,7 +276,7 @@ fn as_in_csv(cell: Str) -> Text {
 }
 
 test "the CSV file has every table of every case" {
-  tab = open_two_cases()
+  tab = open_unlike_cases()
   var expected = List<Text>()
   for title in tab.texts(css(".sheet h4")) {
     expected += [title]

@@ -1,12 +1,10 @@
 import json
 import test_tabs { BrowserTab, css }
-import ../model/fixtures { roller, span }
+import ../model/fixtures { pin, roller, span }
 import ../model/marks { Marks }
-import ../model/project { Block, FrontPosition, Pin, Project, Section, Truck }
-import ../pages {
-  choose, drawing_width, finish_search, full_span, one_roller, open_project, pin, pinned_span,
-  saved_project, simple_span, with_halts,
-}
+import ../model/project { Block, FrontPosition, Pin, Section, Truck }
+import ../pages { choose, drawing_width, finish_search, open_project, saved_project }
+import ../testing/projects { full_span, one_roller, pinned_span, simple_span, with_halts }
 
 with test_tabs
 

@@ -1,7 +1,8 @@
 import test_tabs { BrowserTab, css, open_blank_tab }
 import ../model/fixtures { tipper }
 import ../model/project { Block, Project }
-import ../pages { open_project, saved_project, simple_span }
+import ../pages { open_project, saved_project }
+import ../testing/projects { simple_span }
 
 with test_tabs
 

@@ -1,10 +1,10 @@
 import test_tabs { css }
-import ../model/fixtures { span, tipper }
+import ../model/fixtures { pin, span, tipper }
 import ../model/marks { Marks }
-import ../model/project { Metres, Pin, Project, Section, SpanLength }
-import ../pages {
-  enter, finish_search, full_span, one_roller, open_project, pin, pinned_span, saved_project,
-  simple_span, two_cases, unused_pins, with_halts,
+import ../model/project { Pin, Project, Section, SpanLength }
+import ../pages { enter, finish_search, open_project, saved_project, unused_pins }
+import ../testing/projects {
+  full_span, one_roller, pinned_span, simple_span, two_cases, with_halts,
 }
 
 with test_tabs

@@ -1,8 +1,9 @@
 // The plan's screen for a case that isn't the first, and for a target that's hogging.
 import test_tabs { BrowserTab, css }
-import ../model/fixtures { roller }
+import ../model/fixtures { pin, roller }
 import ../model/project { KeptCase, Pin, Project, Section, Span }
-import ../pages { finish_search, open_project, pin, pinned_span, saved_project }
+import ../pages { finish_search, open_project, saved_project }
+import ../testing/projects { pinned_span }
 
 with test_tabs
 

@@ -1,6 +1,8 @@
 import test_tabs { BrowserTab, css, open_tab }
+import ../model/fixtures { pin }
 import ../model/pinning
-import ../pages { enter, finish_search, open_project, pin, pinned_span, saved_project, simple_span }
+import ../pages { enter, finish_search, open_project, saved_project }
+import ../testing/projects { pinned_span, simple_span }
 
 with test_tabs
 

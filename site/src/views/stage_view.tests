@@ -1,9 +1,10 @@
 // Reads the drawings back, in metres and kN·m.
 import csv
 import test_tabs { BrowserTab, css }
-import ../model/fixtures { low_loader, roller, span, tipper }
+import ../model/fixtures { low_loader, pin, roller, span, tipper }
 import ../model/project { Block, KeptCase, Pin, Project, Section, Span, Truck }
-import ../pages { open_project, pin, pinned_span, saved_project, simple_span }
+import ../pages { open_project, saved_project }
+import ../testing/projects { pinned_span, simple_span }
 
 with test_tabs
 
