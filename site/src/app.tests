@@ -1,7 +1,7 @@
 import test_tabs { becomes_true, css, open_tab, wait }
 import ./model/fixtures { pin, roller }
 import ./model/project
-import ./pages { drawing_width, finish_search, open_project }
+import ./testing/page { cautions, drawing_width, finish_search, open_project }
 import ./testing/projects { pinned_span, simple_span, two_cases, with_halts }
 
 with test_tabs
@@ -144,7 +144,7 @@ test "a stage that's more than the preferred rise is pointed out" {
   blocks: List<project.Block> = [project.Block { id: 1, from: 0, to: 13 }]
   tab = open_project(project.Project { ..pinned_span(), trucks: [roller(1)], blocks, stage_rise })
   caution = "Stage 1.1 rises by 56% at Middle, which is more than the 55% that you prefer."
-  expect tab.texts(css(".cautions li")) == if stage_rise == 55 { [caution] } else { [] }
+  expect cautions(tab) == if stage_rise == 55 { [caution] } else { [] }
 }
 
 test "a peak beyond the limit between checked sections is pointed out" {
@@ -155,7 +155,7 @@ test "a peak beyond the limit between checked sections is pointed out" {
     stage_rise: 100,
   })
 
-  expect tab.texts(css(".cautions li")) == [
+  expect cautions(tab) == [
     "Stage 1.1 reaches 102% of the sagging limit at 9.00 m, which is between checked sections. Add a section there, or lower the span's limit.",
   ]
 }

@@ -2,7 +2,7 @@
 import test_tabs
 import ./model/fixtures { pin, tipper }
 import ./model/project { Block, Pin, Project, Section }
-import ./pages { open_project, open_saved, saved_project, unused_pins }
+import ./testing/page { open_project, open_saved, saved_project, unused_pins }
 import ./testing/projects { single_lane }
 
 with test_tabs

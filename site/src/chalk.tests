@@ -3,9 +3,9 @@ import test_tabs { BrowserTab, css }
 import ./model/examples { Example }
 import ./model/fixtures { pin, span, tipper }
 import ./model/project { Pin, Project, Section }
-import ./pages {
-  cautions, choose, enter, finish_search, halts, open_project, open_saved, saved_project,
-  unused_pins, verdicts,
+import ./testing/page {
+  cautions, choose, csv_rows, enter, finish_search, halt_places, open_project, open_saved,
+  predictions, saved_project, unused_pins, verdicts, with_bars,
 }
 import ./testing/projects { one_roller, tippers_in_two_lanes }
 
@@ -15,8 +15,6 @@ fn chalk(tab: BrowserTab, every_so_far: Str) {
   tab.click("Site")
   choose(tab, "Chalk marks every", every_so_far)
 }
-
-fn readings(tab: BrowserTab) -> List<Text> { tab.texts(css(".predictions td:nth-child(n + 3)")) }
 
 fn stages(tab: BrowserTab) -> List<Text> {
   tab.texts(css(".stages small, .predictions td, .order td:not(:last-child)"))
@@ -32,10 +30,11 @@ test "a truck halts and parks on the marks that are chosen" {
   chalk(tab, "1.00 m")
   expect tab.texts(css("[aria-label='Chalk marks every'] option"))
     == ["Off", "0.25 m", "0.50 m", "1.00 m"]
-  expect halts(tab) == ["2.00", "4.00", "6.00", "8.00"] and tab.value("Front axle of T1") == "10.00"
-  expect readings(tab) == ["100", "200", "300", "400", "500"] and cautions(tab) == []
+  expect halt_places(tab) == ["2.00", "4.00", "6.00", "8.00"]
+    and tab.value("Front axle of T1") == "10.00"
+  expect predictions(tab) == ["100", "200", "300", "400", "500"] and cautions(tab) == []
   chalk(tab, "0.50 m")
-  expect halts(tab) == ["2.50", "5.00", "7.50"]
+  expect halt_places(tab) == ["2.50", "5.00", "7.50"]
 }
 
 test "the sheet and the CSV say how far apart the marks are, unless they're off" {
@@ -43,7 +42,6 @@ test "the sheet and the CSV say how far apart the marks are, unless they're off"
   tab = open_project(one_roller())
   chalk(tab, choice)
   tab.click("Field sheet")
-  tab.click("Download CSV")
   expected: List<Text> = if choice == "Off" {
     []
   } else {
@@ -51,12 +49,7 @@ test "the sheet and the CSV say how far apart the marks are, unless they're off"
   }
 
   expect tab.texts(css(".notes li")).filter(note => note.contains("marks")) == expected
-  expect tab.downloads()[0]
-      .text()
-      .lines()
-      .filter(line => line.contains("marks"))
-      .map(line => "{line.trim()}")
-    == expected
+  expect with_bars(csv_rows(tab)).filter(row => row.contains("marks")) == expected
 }
 
 fn half_metres() -> Project {
@@ -129,15 +122,15 @@ test "marks are counted from the left abutment for a truck from the right" {
     marks: :every_metre,
   })
 
-  expect halts(tab) == ["18.00", "16.00", "14.00", "12.00"]
+  expect halt_places(tab) == ["18.00", "16.00", "14.00", "12.00"]
     and tab.value("Front axle of T1") == "10.00"
-  expect readings(tab) == ["116", "218", "319", "421", "492"] and cautions(tab) == []
+  expect predictions(tab) == ["116", "218", "319", "421", "492"] and cautions(tab) == []
   expect verdicts(tab) == ["98%", "Not reached: best at stage 1.5"]
 }
 
 test "a truck goes on to the next mark though that's steep, with a caution" {
   tab = open_project(Project { ..one_roller(target: 100), pins: [pin(1, 2)], marks: :every_metre })
-  expect halts(tab) == ["1.00"] and tab.value("Front axle of T1") == "2.00"
+  expect halt_places(tab) == ["1.00"] and tab.value("Front axle of T1") == "2.00"
   expect cautions(tab) == ["1.1", "1.2"].map(
     stage => "Stage {stage} rises by 50% at S1, which is more than the 25% that you prefer."
   )
@@ -151,7 +144,7 @@ test "it's the front axle that's on a mark, and the prediction is for where the 
     marks: :every_50_cm,
   })
 
-  expect readings(tab) == ["1,103"] and verdicts(tab) == ["110%", "Reached at stage 1.1"]
+  expect predictions(tab) == ["1,103"] and verdicts(tab) == ["110%", "Reached at stage 1.1"]
   tab.click("Field sheet")
   expect tab.texts(
     css("table[aria-label^=Loading] tr:nth-child(2) td:is(:nth-child(5), :nth-child(6))")
@@ -162,7 +155,7 @@ test "free trucks reach a target on marks, which outlast a pin and a reload with
   tab = open_project(tippers_in_two_lanes(2000, 30))
   chalk(tab, "1.00 m")
   expect verdicts(tab)[1].starts_with("Reached") and cautions(tab) == []
-  fronts = halts(tab) + ["T1", "T2"].map(name => tab.value("Front axle of {name}"))
+  fronts = halt_places(tab) + ["T1", "T2"].map(name => tab.value("Front axle of {name}"))
   expect fronts.size > 2 and fronts.all(front => front.ends_with(".00"))
   before = stages(tab)
   tab.click("Pin T1")
@@ -180,7 +173,7 @@ test "a plan that was kept before there were marks opens as it was, and Undo bri
   tab.click("Site")
   before = stages(tab)
   expect tab.value("Chalk marks every") == "off" and tab.is_visible("4 stages in 1 load case")
-  expect halts(tab) == ["7.90", "7.90"]
+  expect halt_places(tab) == ["7.90", "7.90"]
     and before[before.size - 2..] == ["T1 at 15.25", "T2 at 11.25"]
   chalk(tab, "1.00 m")
   expect tab.value("Front axle of T1") == "15.00"

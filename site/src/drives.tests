@@ -2,7 +2,7 @@
 import test_tabs { css, wait }
 import ./model/fixtures { low_loader, pin, roller, span }
 import ./model/project { Axle, Bending, KeptCase, Project, Section, Span, Truck }
-import ./pages { open_project, unused_pins }
+import ./testing/page { open_project, unused_pins, verdicts }
 import ./testing/projects { single_lane }
 
 with test_tabs
@@ -29,7 +29,7 @@ test "a truck stops short of a section that it would overload between two steps"
   })
 
   expect tab.value("Front axle of T1") == "6.00"
-  expect tab.texts(css(".percent, .verdict")) == ["40%", "Not reached: best at stage 1.1"]
+  expect verdicts(tab) == ["40%", "Not reached: best at stage 1.1"]
 }
 
 test "a stage's nearest limit counts the moment when an axle is on the section" {

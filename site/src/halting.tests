@@ -1,10 +1,10 @@
 // Trucks that halt for readings, as the engineer sees them.
-import csv
 import test_tabs { BrowserTab, css }
 import ./model/fixtures { pin, roller, span }
 import ./model/project { Block, Pin, Project, Section, Truck }
-import ./pages {
-  cautions, finish_search, halts, open_project, open_saved, rises, saved_project, verdicts,
+import ./testing/page {
+  cautions, csv_rows, finish_search, halt_places, open_project, open_saved, saved_project,
+  stage_rises, verdicts,
 }
 import ./testing/projects { one_roller, tippers_in_two_lanes }
 
@@ -12,7 +12,7 @@ with test_tabs
 
 test "one truck halts to load a section in four steps, between two readings of the empty deck" {
   tab = open_project(one_roller())
-  expect halts(tab) == ["2.50", "5.00", "7.50"] and tab.value("Front axle of T1") == "10.00"
+  expect halt_places(tab) == ["2.50", "5.00", "7.50"] and tab.value("Front axle of T1") == "10.00"
   expect tab.texts(css(".predictions td")) == ["A: S1", "500", "125", "250", "375", "500"]
   expect verdicts(tab) == ["100%", "Reached at stage 1.4"] and cautions(tab) == []
   expect tab.is_visible("4 stages in 1 load case")
@@ -29,29 +29,29 @@ test "one truck halts to load a section in four steps, between two readings of t
 
 test "it doesn't halt if the rise allows for all of it" {
   tab = open_project(one_roller(stage_rise: 100))
-  expect halts(tab) == [] and tab.is_visible("1 stage in 1 load case") and cautions(tab) == []
+  expect halt_places(tab) == [] and tab.is_visible("1 stage in 1 load case") and cautions(tab) == []
 }
 
 test "a truck that passes a section halts for it, though not to reach its target" {
   tab = open_project(Project { ..one_roller(), pins: [pin(1, 18)] })
-  expect halts(tab) == ["2.50", "5.00", "7.50"] and rises(tab) == List.filled(4, "25% at S1")
+  expect halt_places(tab) == ["2.50", "5.00", "7.50"]
+    and stage_rises(tab) == List.filled(4, "25% at S1")
   expect tab.texts(css(".predictions td:last-child")) == ["100"] and cautions(tab) == []
   expect verdicts(tab) == ["75%", "Not reached: best at stage 1.3"]
 }
 
 test "a truck doesn't halt in a blocked area" {
   tab = open_project(Project { ..one_roller(), blocks: [Block { id: 1, from: 4, to: 6 }] })
-  expect halts(tab) == ["2.50", "3.99", "6.49", "8.99"] and cautions(tab) == []
+  expect halt_places(tab) == ["2.50", "3.99", "6.49", "8.99"] and cautions(tab) == []
 }
 
 test "an area that's too long forces one steep stage, which has a caution everywhere" {
   tab = open_project(Project { ..one_roller(), blocks: [Block { id: 1, from: 2, to: 6 }] })
   caution = "Stage 1.2 rises by 41% at S1, which is more than the 25% that you prefer."
-  expect halts(tab) == ["1.99", "6.01", "8.51"] and cautions(tab) == [caution]
+  expect halt_places(tab) == ["1.99", "6.01", "8.51"] and cautions(tab) == [caution]
   tab.click("Field sheet")
-  tab.click("Download CSV")
   expect tab.texts(css(".case .notes li")) == [caution]
-  expect tab.downloads()[0].text().contains(caution)
+  expect csv_rows(tab).has([caution])
 }
 
 test "a case halts for another's target, which then needs no halt of its own" {
@@ -61,10 +61,10 @@ test "a case halts for another's target, which then needs no halt of its own" {
     pins: [pin(1, 10), Pin { ..pin(1, 5), section: 2 }],
   })
 
-  expect halts(tab) == ["1.25", "2.50", "3.75", "6.25", "8.75"] and cautions(tab) == []
+  expect halt_places(tab) == ["1.25", "2.50", "3.75", "6.25", "8.75"] and cautions(tab) == []
   expect verdicts(tab) == ["100%", "Reached at stage 1.6", "100%", "Reached at stage 2.1"]
   tab.click("Case 2: S2")
-  expect halts(tab) == [] and rises(tab) == ["9% at S2"] and cautions(tab) == []
+  expect halt_places(tab) == [] and stage_rises(tab) == ["9% at S2"] and cautions(tab) == []
 }
 
 test "a reading that's below the level read has a rise of 0%" {
@@ -75,7 +75,7 @@ test "a reading that's below the level read has a rise of 0%" {
   })
 
   tab.click("Case 2: S2")
-  expect rises(tab) == ["0%"]
+  expect stage_rises(tab) == ["0%"]
 }
 
 test "a target that an earlier case reaches joins that case" {
@@ -87,7 +87,8 @@ test "a target that an earlier case reaches joins that case" {
 
   expect tab.texts(css(".case-tabs [role=tab]")) == ["Case 1: S1 + S2"]
   expect tab.count(css(".target")) == 2 and tab.count(css(".target.missed")) == 0
-  expect rises(tab).all(rise => (rise.cut('%').0.to_int() else 0) <= 40) and cautions(tab) == []
+  expect stage_rises(tab).all(rise => (rise.cut('%').0.to_int() else 0) <= 40)
+    and cautions(tab) == []
 }
 
 test "pinning a truck at a halt pins its final place, and every stage outlasts a reload" {
@@ -122,7 +123,7 @@ test "a plan that was kept before there were halts has the same places and order
 
 test "a truck that runs out of halts goes on to its final place, with a caution" {
   tab = open_project(one_roller(target: 100, stage_rise: 10))
-  expect halts(tab) == List.filled_by(20, index => "{project.Metres.units(20 * (index + 1))}")
+  expect halt_places(tab) == List.filled_by(20, index => "{project.Metres.units(20 * (index + 1))}")
   expect cautions(tab)
     == ["Stage 1.21 rises by 300% at S1, which is more than the 10% that you prefer."]
 }
@@ -130,8 +131,7 @@ test "a truck that runs out of halts goes on to its final place, with a caution"
 test "no stage in the CSV file can be read as a number" {
   tab = open_project(one_roller(target: 100, stage_rise: 10))
   tab.click("Field sheet")
-  tab.click("Download CSV")
-  rows = csv.rows(tab.downloads()[0].text(), ',').map(row => row.map(cell => "{cell}"))
+  rows = csv_rows(tab)
   names = List.filled_by(21, index => "Stage 1.{index + 1}")
   expect rows.filter(row => row.get(1) == "T1").map(row => row[0]) == names
   expect rows.has(["Section", "Target"] + names)

@@ -1,9 +1,8 @@
 // The caution for a peak between checked sections, as the engineer sees it.
-import csv
 import test_tabs { BrowserTab, css }
 import ./model/fixtures { pin, roller, span }
 import ./model/project { Bending, Project, Section, Span, StageRise }
-import ./pages { cautions, open_project, verdicts }
+import ./testing/page { cautions, csv_rows, open_project, verdicts, with_bars }
 import ./testing/projects { one_roller }
 
 with test_tabs
@@ -27,10 +26,7 @@ fn expect_cautions(tab: BrowserTab, expected: List<Text>) {
   expect cautions(tab) == expected
   tab.click("Field sheet")
   expect tab.texts(css(".case .notes li")) == expected
-  tab.click("Download CSV")
-  expect csv.rows(tab.downloads()[0].text(), ',')
-      .map(row => row.join("|"))
-      .filter(row => row.contains("between checked sections"))
+  expect with_bars(csv_rows(tab)).filter(row => row.contains("between checked sections"))
     == expected
 }
 

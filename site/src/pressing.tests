@@ -1,31 +1,16 @@
 // Clicking, tapping and dragging a truck, and holding its pin button, on real screens.
-import json
 import random
-import test_tabs { BrowserTab, css, open_blank_tab, wait }
+import test_tabs { BrowserTab, css, wait }
 import ./model/examples { Example }
 import ./model/fixtures { pin, span, tipper }
 import ./model/marks { Marks }
 import ./model/project { FrontPosition, Id, Lane, Pin, Project }
-import ./pages { drawing_width, enter, finish_search, saved_project }
+import ./testing/page {
+  Device, drawing_width, enter, finish_search, open_project, saved_project, type_in,
+}
 import ./testing/projects { facing_rollers, pinned_span, simple_span }
 
 with test_tabs
-
-table Device | width: Int {
-  phone      | 390
-  laptop     | 1024
-  desktop    | 1400
-}
-
-fn open_on(device: Device, project: Project) -> BrowserTab {
-  tab = open_blank_tab()
-  if device is :phone { tab.add_touch_screen() }
-  tab.store(:local, "project", json.encode(project))
-  tab.resize(device.width, 900)
-  tab.visit("/")
-  finish_search(tab)
-  tab
-}
 
 // Presses a truck's part, this far across and down it, and lets go after sliding by each of `path`,
 // which are in pixels from there.
@@ -68,7 +53,7 @@ fn loading_orders(tab: BrowserTab) -> List<Text> {
 test "a tap or a click that slides a little pins a truck where it stands, and another frees it" {
   set_time_limit(2m)
   (device, slide) = each((Device.phone, 3.0), (Device.desktop, 5.0))
-  tab = open_on(device, Example.viaduct.project())
+  tab = open_project(Example.viaduct.project(), on: device)
   before = loading_orders(tab)
   slide_t2(tab, device, [slide])
   expect pins(tab) == [(2, 40.75, 1)]
@@ -79,7 +64,7 @@ test "a tap or a click that slides a little pins a truck where it stands, and an
 
 test "a drag that comes back to its start pins a truck and never frees it, and a short one moves it" {
   set_time_limit(2m)
-  tab = open_on(:desktop, Example.viaduct.project())
+  tab = open_project(Example.viaduct.project(), on: :desktop)
   before = loading_orders(tab)
   for _ in 0..2 {
     slide_t2(tab, :desktop, [30.0, 0.0])
@@ -118,7 +103,7 @@ test "no press that stays within 6 pixels moves a truck, wherever on it that beg
   set_time_limit(3m)
   device = each(Device.all)
   var rng = random.new(device.width)
-  tab = open_on(device, long_span(each(Marks.off, Marks.every_metre)))
+  tab = open_project(long_span(each(Marks.off, Marks.every_metre)), on: device)
   before = loading_orders(tab)
   for _ in 0..10 {
     truck = ".truck[aria-label^=T{rng.between(1, 2)}]"
@@ -139,7 +124,7 @@ test "no press that goes further frees a truck or forgets its pin, however near 
   set_time_limit(3m)
   device = each(Device.all)
   project = long_span(each(Marks.off, Marks.every_metre))
-  tab = open_on(device, project)
+  tab = open_project(project, on: device)
   for furthest in [(7.0, 0.0), (-5.0, 4.0), (40.0, 0.0)] {
     press(tab, device, ".truck[aria-label^=T1] .body", (0.5, 0.5), [furthest, (0.0, 0.0)])
     expect saved_project(tab) == project
@@ -149,7 +134,7 @@ test "no press that goes further frees a truck or forgets its pin, however near 
 test "exactly 6 pixels is a click, and 7 is a drag that's measured from its start" {
   // Seven pixels are 1.25 m, to the nearest 25 cm.
   (slide, expected) = each((6.0, none), (7.0, some(9155)))
-  tab = open_on(:desktop, long_span(:off))
+  tab = open_project(long_span(:off), on: :desktop)
   press(tab, :desktop, ".truck[aria-label^=T1] .body", (0.5, 0.5), [(slide, 0.0)])
   expect saved_project(tab).pins.first_where(each => each.truck == 1)?.front.units == expected
 }
@@ -170,7 +155,7 @@ fn hold(tab: BrowserTab, device: Device, target: Str, time: Duration) {
 
 test "Pin takes the position that's just been typed and Pinned frees, however long they're held" {
   set_time_limit(3m)
-  tab = open_on(:desktop, Example.viaduct.project())
+  tab = open_project(Example.viaduct.project(), on: :desktop)
   enter(tab, "Front axle of T2", "42")
   entered = loading_orders(tab)
   tab.click("Undo")
@@ -195,7 +180,7 @@ test "Pin takes the position that's just been typed and Pinned frees, however lo
 
 // T3 drives on last, and stands at 4 m whether it's pinned or not.
 fn open_last_in_line(device: Device, is_pinned: Bool) -> BrowserTab {
-  tab = open_on(device, Project { ..pinned_span(), lanes: 1, gap: 1 })
+  tab = open_project(Project { ..pinned_span(), lanes: 1, gap: 1 }, on: device)
   if not is_pinned { tab.click("Pin T3") }
   expect tab.value("Front axle of T3") == "4.00"
   tab
@@ -225,8 +210,7 @@ test "a pin button does what it showed, whatever was typed and wherever the sear
 test "so it does if an earlier search ends while it's held, by the pointer or by a key" {
   (front, by_key) = (each("18", "25"), each(false, true))
   tab = open_last_in_line(:desktop, false)
-  tab.type("Front axle of T3", front)
-  tab.press("enter")
+  type_in(tab, "Front axle of T3", front)
   if by_key {
     tab.focus("Pin T3")
     tab.key_down("space")
@@ -276,7 +260,7 @@ test "a position that has been entered or left is over with, so the next click f
 }
 
 test "a position that's typed for one truck counts, though it's another's button that's pressed" {
-  tab = open_on(:desktop, facing_rollers())
+  tab = open_project(facing_rollers(), on: :desktop)
   tab.type("Front axle of T2", "13")
   hold(tab, :desktop, "Pin T1", each(0s, 2s))
   expect saved_project(tab).pins == [Pin { ..pin(2, 13), end: :right }]
@@ -285,13 +269,13 @@ test "a position that's typed for one truck counts, though it's another's button
 }
 
 test "a press with the right button changes nothing, on a truck or on its pin button" {
-  tab = open_on(:desktop, facing_rollers())
+  tab = open_project(facing_rollers(), on: :desktop)
   tab.right_click(each(css(".truck[aria-label^=T1] .body"), "Pin T1"))
   expect saved_project(tab) == facing_rollers() and tab.is_disabled("Undo")
 }
 
 test "a drag by touch that the browser cancels changes nothing" {
-  tab = open_on(:desktop, facing_rollers())
+  tab = open_project(facing_rollers(), on: :desktop)
   left = F64(drawing_width(tab) - 600) / 2.0
   tab.finger_down(css(".deck"), left + 232.5, 65.0)
   tab.finger_move(css(".deck"), left + 172.5, 65.0)
@@ -302,7 +286,7 @@ test "a drag by touch that the browser cancels changes nothing" {
 }
 
 test "a second finger neither takes over a drag nor ends it" {
-  tab = open_on(:desktop, facing_rollers())
+  tab = open_project(facing_rollers(), on: :desktop)
   left = F64(drawing_width(tab) - 600) / 2.0
   tab.finger_down(css(".deck"), left + 232.5, 65.0)
   tab.finger_move(css(".deck"), left + 172.5, 65.0)

@@ -1,9 +1,8 @@
 // The stage that's named as reaching a target, as the engineer sees it.
-import csv
 import test_tabs { BrowserTab, css }
 import ./model/fixtures { pin }
 import ./model/project { Pin, Project, Section }
-import ./pages { open_project, verdicts }
+import ./testing/page { csv_rows, open_project, predictions, verdicts }
 import ./testing/projects { one_roller }
 
 with test_tabs
@@ -14,17 +13,13 @@ fn expect_achieved(tab: BrowserTab, targets: [(Str, Str)]) {
   expected = targets.map(((percent, verdict)) => "{percent}. {verdict}")
   tab.click("Field sheet")
   expect tab.texts(css("table[aria-label^=Sections] td:last-child")) == expected
-  tab.click("Download CSV")
-  expect csv.rows(tab.downloads()[0].text(), ',')
-      .filter_map(row => row.last())
-      .filter(cell => cell.contains("at stage"))
+  expect csv_rows(tab).filter_map(row => row.last()).filter(cell => cell.contains("at stage"))
     == expected
 }
 
 test "a target is reached at the first reading that has all of it, and its card shows the best" {
   tab = open_project(one_roller(target: 200))
-  expect tab.texts(css(".predictions td:nth-child(n + 3)"))
-    == List.filled_by(10, stage => "{50 * (stage + 1)}")
+  expect predictions(tab) == List.filled_by(10, stage => "{50 * (stage + 1)}")
   expect tab.texts(css(".amount")) == ["500 of 200 kN·m sagging"]
   tab.click("Stage 1.1")
   tab.click("S1: 250% of its target")

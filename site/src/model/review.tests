@@ -138,7 +138,11 @@ test "a stage's rise is the audit's steepest, at any target and after any cases"
   }
 }
 
-fn rises(sections: List<Section>, earlier: [LoadCase], case: LoadCase) -> List<(project.Id, Int)?> {
+fn steepest_rises(
+  sections: List<Section>,
+  earlier: [LoadCase],
+  case: LoadCase,
+) -> List<(project.Id, Int)?> {
   site = Site(Project { name: "Test", spans: [span(20)], sections })
   review_stages(site, earlier, case)
     .map(stage => stage.rise.map(rise => (rise.section, rise.percent())))
@@ -148,8 +152,8 @@ const middle = Section { id: 1, name: "Middle", at: 10, target: 500 }
 
 test "a rise counts a place that's passed, though only a reading raises the level" {
   case = read_at([from_left(roller(1), 1800)], [(0, 750), (0, 1600), (0, 1800)])
-  expect rises([middle], [], case) == [(1, 75), (1, 25), none]
-  expect rises([middle], [case], case) == [none, (1, 25), none]
+  expect steepest_rises([middle], [], case) == [(1, 75), (1, 25), none]
+  expect steepest_rises([middle], [case], case) == [none, (1, 25), none]
 }
 
 test "a rise is in its target's sense, and a section with no target has none" {
@@ -157,10 +161,10 @@ test "a rise is in its target's sense, and a section with no target has none" {
     Section { ..middle, sense: :hogging },
     Section { id: 2, name: "B", at: 5 },
   ]
-  expect rises(sections, [], staged([from_left(roller(1), 1000)], [1])) == [none]
+  expect steepest_rises(sections, [], staged([from_left(roller(1), 1000)], [1])) == [none]
 }
 
 test "the steepest section is named, though another's rise is rounded to the same" {
   sections: List<Section> = [Section { ..middle, target: 501 }, Section { ..middle, id: 2 }]
-  expect rises(sections, [], staged([from_left(roller(1), 1000)], [1])) == [(2, 100)]
+  expect steepest_rises(sections, [], staged([from_left(roller(1), 1000)], [1])) == [(2, 100)]
 }

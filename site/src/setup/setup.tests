@@ -1,7 +1,7 @@
 import test_tabs { css, open_tab }
 import ../model/fixtures { low_loader, span, van }
 import ../model/project { Axle, Block, Project, Section, Span }
-import ../pages { choose, enter, finish_search, open_project, saved_project }
+import ../testing/page { choose, enter, finish_search, open_project, saved_project, verdicts }
 import ../testing/projects { pinned_span, simple_span }
 
 with test_tabs
@@ -131,7 +131,7 @@ test "a target that can't be met as it's entered says why" {
   expect tab.is_visible("This target is above the sagging limit here, which is 2,000 kN·m.")
   enter(tab, "Position of section A", "20.01")
   expect tab.is_visible("This is off the deck, which ends at 20.00 m.")
-  expect tab.texts(css(".percent, .verdict")) == ["0%", "Not reached: it's off the deck"]
+  expect verdicts(tab) == ["0%", "Not reached: it's off the deck"]
 }
 
 test "the site's rules are saved, and the plan keeps them" {

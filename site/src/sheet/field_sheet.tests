@@ -1,9 +1,10 @@
-import csv
 import random
 import test_tabs { BrowserTab, css }
 import ../model/fixtures { low_loader, pin, roller, span, van }
 import ../model/project { Block, KeptCase, Metres, Pin, Project, Section, Span, Truck }
-import ../pages { finish_search, open_project }
+import ../testing/page {
+  csv_file, csv_rows, finish_search, open_project, table_rows, type_in, with_bars,
+}
 import ../testing/projects { pinned_span, simple_span, with_halts }
 
 with test_tabs
@@ -31,19 +32,18 @@ fn open_sheet() -> BrowserTab {
   tab
 }
 
-fn cells(tab: BrowserTab, title: Str) -> Text {
-  tab.texts(css("table[aria-label^='{title}'] td")).join("|")
-}
-
 const zero_reading = "Start||||||Take a zero reading||"
 
 fn last_reading(trucks: Str) -> Text { "End||||||Back out {trucks}, and read the empty deck||" }
 
 test "the sheet has the targets, the trucks and the rules" {
   tab = open_sheet()
-  expect cells(tab, "Sections")
-    == "A: Middle|10.00|2,000|2,000|1,000 sagging|50%. Not reached: best at stage 1.2|B: Quarter|5.00|2,000|70|None|"
-  expect cells(tab, "Trucks") == "T1|150.0|50.0 · 100.0|4.00|1.25|2.00|T2|100.0|100.0||0.00|0.00"
+  expect with_bars(table_rows(tab, "Sections"))[1..] == [
+    "A: Middle|10.00|2,000|2,000|1,000 sagging|50%. Not reached: best at stage 1.2",
+    "B: Quarter|5.00|2,000|70|None|",
+  ]
+  expect with_bars(table_rows(tab, "Trucks"))[1..]
+    == ["T1|150.0|50.0 · 100.0|4.00|1.25|2.00", "T2|100.0|100.0||0.00|0.00"]
   expect tab.is_visible("No parking or driving from 6.50 m to 8.00 m in lane 1.")
   expect tab.is_visible(
     "Keep at least 3.00 m between the bodies of trucks in a lane, parked and on the way."
@@ -52,14 +52,14 @@ test "the sheet has the targets, the trucks and the rules" {
 
 test "the sheet says where each truck parks, and what the gauges should read" {
   tab = open_sheet()
-  expect cells(tab, "Loading order")
-    == [
-      zero_reading,
-      "1.1|T2|left|2|2.00|2.00|Take readings|10% at Middle|9% of the sagging limit at 2.00 m",
-      "1.2|T1|right|2|12.00|16.00|Take readings|40% at Middle|28% of the sagging limit at 12.00 m",
-      last_reading("T1, T2"),
-    ].join("|")
-  expect cells(tab, "Predicted") == "A: Middle|1,000|100|500|B: Quarter||150|350"
+  expect with_bars(table_rows(tab, "Loading order"))[1..] == [
+    zero_reading,
+    "1.1|T2|left|2|2.00|2.00|Take readings|10% at Middle|9% of the sagging limit at 2.00 m",
+    "1.2|T1|right|2|12.00|16.00|Take readings|40% at Middle|28% of the sagging limit at 12.00 m",
+    last_reading("T1, T2"),
+  ]
+  expect with_bars(table_rows(tab, "Predicted"))[1..]
+    == ["A: Middle|1,000|100|500", "B: Quarter||150|350"]
 }
 
 test "trucks that share a stage have one reading between them" {
@@ -71,8 +71,7 @@ test "trucks that share a stage have one reading between them" {
 
 test "the sheet is never shown for a project that has changed since" {
   tab = open_sheet()
-  tab.type("Length of span 1", "22")
-  tab.press("enter")
+  type_in(tab, "Length of span 1", "22")
   expect not tab.is_visible("Print")
   finish_search(tab)
   expect tab.is_visible("Print") and tab.has_text(css(".sheet"), "Span 1 is 22.00 m")
@@ -80,8 +79,7 @@ test "the sheet is never shown for a project that has changed since" {
 
 test "the CSV file has the same figures, as plain numbers" {
   tab = open_sheet()
-  tab.click("Download CSV")
-  lines = tab.downloads()[0].text().lines()
+  lines = csv_file(tab).text().lines()
   expect lines.has("T1,150.0,50.0 · 100.0,4.00,1.25,2.00")
   expect lines.has("A: Middle,1000,100,500")
   expect lines.has(
@@ -124,13 +122,6 @@ fn open_unlike_cases() -> BrowserTab {
   tab
 }
 
-// A table's rows, headings first, with a bar between cells.
-fn rows(tab: BrowserTab, table: Str) -> List<Text> {
-  headings = tab.texts(css("{table} th"))
-  [headings.join("|")]
-    + tab.texts(css("{table} td")).chunks(headings.size).map(row => row.join("|"))
-}
-
 const order_headings = "Stage|Truck|From|Lane|Front axle (m)|Last axle (m)|Then|Steepest rise|Nearest to a limit in this stage"
 
 // At the middle, T3 gives 500 kN·m, T2's front axle 75 and T1's first four axles 190. At the
@@ -138,7 +129,8 @@ const order_headings = "Stage|Truck|From|Lane|Front axle (m)|Last axle (m)|Then|
 test "each case has its own trucks, stages and readings, with every last axle behind its front" {
   tab = open_unlike_cases()
   expect tab.texts(css(".case h3")) == ["Case 1: Middle", "Case 2: Quarter"]
-  expect rows(tab, ".case:nth-of-type(1) table[aria-label='Loading order for case 1']") == [
+  (first, second) = (".case:nth-of-type(1)", ".case:nth-of-type(2)")
+  expect with_bars(table_rows(tab, "Loading order for case 1", within: first)) == [
     order_headings,
     zero_reading,
     "1.1|T3|left|1|10.00|10.00|Next truck||",
@@ -146,15 +138,15 @@ test "each case has its own trucks, stages and readings, with every last axle be
     "1.2|T1|right|2|12.00|30.00|Take readings|26% at Middle|39% of the sagging limit at 10.00 m",
     last_reading("T1, T2, T3"),
   ]
-  expect rows(tab, ".case:nth-of-type(2) table[aria-label='Loading order for case 2']") == [
+  expect with_bars(table_rows(tab, "Loading order for case 2", within: second)) == [
     order_headings,
     zero_reading,
     "2.1|T1|left|1|19.00|1.00|Take readings|51% at Quarter|59% of the sagging limit at 8.00 m",
     last_reading("T1"),
   ]
-  expect rows(tab, ".case:nth-of-type(1) table[aria-label^='Predicted bending in case 1']")
+  expect with_bars(table_rows(tab, "Predicted bending in case 1", within: first))
     == ["Section|Target|1.1|1.2", "A: Middle|750|575|765", "B: Quarter|950|362|457"]
-  expect rows(tab, ".case:nth-of-type(2) table[aria-label^='Predicted bending in case 2']")
+  expect with_bars(table_rows(tab, "Predicted bending in case 2", within: second))
     == ["Section|Target|2.1", "A: Middle|750|1,100", "B: Quarter|950|940"]
   expect tab.texts(css("table[aria-label^=Sections] td:last-child"))
     == ["146%. Reached at stage 1.2, best at stage 2.1", "98%. Not reached: best at stage 2.1"]
@@ -170,8 +162,8 @@ test "the sheet and the CSV file have a row for each halt, and the drawing has a
     "1.3|T2|right|2|17.00|21.00|Halt for readings|28% at Middle|35% of the sagging limit at 8.00 m",
     "1.4|T2|right|2|9.00|13.00|Take readings|50% at Middle|59% of the sagging limit at 10.00 m",
   ]
-  expect rows(tab, "table[aria-label^=Loading]")[2..7] == expected
-  expect download(tab).filter(row => row.starts_with("Stage 1."))
+  expect with_bars(table_rows(tab, "Loading"))[2..7] == expected
+  expect with_bars(csv_rows(tab)).filter(row => row.starts_with("Stage 1."))
     == expected.map(row => "Stage {row}")
       + ["Stage 1.4 rises by 50% at Middle, which is more than the 40% that you prefer."]
 
@@ -194,7 +186,7 @@ test "each case has its own drawings" {
 }
 
 test "a truck's axles are listed front first" {
-  expect rows(open_unlike_cases(), "table[aria-label=Trucks]")[..2] == [
+  expect with_bars(table_rows(open_unlike_cases(), "Trucks"))[..2] == [
     "Truck|Gross (kN)|Axles, front first (kN)|Spacings (m)|Front overhang (m)|Rear overhang (m)",
     "T1|450.0|10.0 · 20.0 · 30.0 · 40.0 · 50.0 · 60.0 · 70.0 · 80.0 · 90.0|3.00 · 1.00 · 2.00 · 4.00 · 1.00 · 2.00 · 3.00 · 2.00|0.00|0.00",
   ]
@@ -264,33 +256,24 @@ test "every table and drawing is on the paper" {
   expect tab.bounding_boxes(parts).count(box => box.height > 0.0) == 10
 }
 
-fn download(tab: BrowserTab) -> List<Text> {
-  tab.click("Download CSV")
-  csv.rows(tab.downloads()[0].text(), ',')
-    .map(row => row.join("|"))
-    .filter(row => not row.is_empty())
-}
-
 fn as_in_csv(cell: Str) -> Text {
-  if cell is "1.1" | "1.2" | "2.1" { "Stage {cell}" } else { cell }
+  if cell is "1.1" | "1.2" | "2.1" { return "Stage {cell}" }
+  cell.replace("1,100", "1100").replace("2,000", "2000")
 }
 
 test "the CSV file has every table of every case" {
   tab = open_unlike_cases()
   var expected = List<Text>()
   for title in tab.texts(css(".sheet h4")) {
-    expected += [title]
-      + rows(tab, "table[aria-label='{title}']")
-        .map(row => row.replace("1,100", "1100").replace("2,000", "2000"))
-        .map(row => row.split('|').list().map(as_in_csv).join("|"))
+    expected += [title] + with_bars(table_rows(tab, title).map(row => row.map(as_in_csv)))
   }
 
-  expect expected.size == 29 and download(tab)[1..=29] == expected
+  expect expected.size == 29 and with_bars(csv_rows(tab))[1..=29] == expected
 }
 
 test "the CSV file ends with the notes, the unused pins and the cautions" {
   notes = general_notes + [rise_caution, peak_caution, disclaimer]
-  lines = download(open_with_warnings())
+  lines = with_bars(csv_rows(open_with_warnings()))
   expect lines[lines.size - notes.size..] == notes
 }
 
@@ -312,7 +295,7 @@ test "the sheet lists every span and every area, and the limits at the end of th
     "No parking from 1.00 m to 2.00 m in lane 2.",
     "No parking from 25.00 m to 26.00 m in any lane.",
   ]
-  expect rows(tab, "table[aria-label^=Sections]") == [
+  expect with_bars(table_rows(tab, "Sections")) == [
     "Section|From left (m)|Sagging limit (kN·m)|Hogging limit (kN·m)|Target (kN·m)|Achieved",
     "A: End|32.50|700|600|None|",
     "B: Off|32.51|||None|",

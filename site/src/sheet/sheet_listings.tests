@@ -8,14 +8,9 @@ import ../model/pinning
 import ../model/placement { Placement }
 import ../model/project { End, Section }
 import ../model/reference
-import ../pages { open_project }
+import ../testing/page { open_project, table_rows }
 
 with test_tabs
-
-fn read_table(tab: BrowserTab, title: Str) -> List<List<Text>> {
-  table = "table[aria-label^='{title}']"
-  tab.texts(css("{table} td")).chunks(tab.count(css("{table} th"))).map(row => row)
-}
 
 fn read_number(cell: Str) -> F64 {
   cell.replace(",", "").replace("−", "-").to_float() else panic("that isn't a number")
@@ -26,7 +21,7 @@ fn read_centimetres(cell: Str) -> Int { (Metres.read(cell) else panic("that isn'
 // The trucks that are on the deck at each of a case's readings.
 fn follow_order(tab: BrowserTab, project: Project, number: Int) -> List<List<Placement>> {
   var parked = List<Placement>(), readings = List<List<Placement>>(), halted: Placement? = none
-  rows = read_table(tab, "Loading order for case {number}")
+  rows = table_rows(tab, "Loading order for case {number}")[1..]
   for row in rows[1..rows.size - 1] {
     [stage, name, from, lane, front, last, then, _, _] = row else panic("a row has nine cells")
     next = Placement {
@@ -88,7 +83,7 @@ fn expect_sound_sheet(project: Project) -> Size {
     stages += List.filled_by(readings.size, stage => "{index + 1}.{stage + 1}")
   }
 
-  for at, row in read_table(tab, "Sections and targets") {
+  for at, row in table_rows(tab, "Sections and targets")[1..] {
     section = project.sections[at]
     target = F64(section.target else continue) * if section.sense is :sagging { 1.0 } else { -1.0 }
     shares =

@@ -3,7 +3,9 @@ import test_tabs { BrowserTab, css }
 import ../model/fixtures { pin, roller, span }
 import ../model/marks { Marks }
 import ../model/project { Block, FrontPosition, Pin, Section, Truck }
-import ../pages { choose, drawing_width, finish_search, open_project, saved_project }
+import ../testing/page {
+  choose, drawing_width, final_places, finish_search, open_project, saved_project, type_in,
+}
 import ../testing/projects { full_span, one_roller, pinned_span, simple_span, with_halts }
 
 with test_tabs
@@ -172,13 +174,13 @@ test "a click with no drag blocks nothing, and doesn't pin the truck under it" {
 
 test "searching again finds another arrangement, and Undo brings back the first" {
   tab = open_project(full_span())
-  fronts = ["T1", "T2", "T3"].map(name => tab.value("Front axle of {name}"))
+  fronts = final_places(tab)
   tab.click("Search again")
   finish_search(tab)
-  expect ["T1", "T2", "T3"].map(name => tab.value("Front axle of {name}")) != fronts
+  expect final_places(tab) != fronts
   tab.click("Undo")
   finish_search(tab)
-  expect ["T1", "T2", "T3"].map(name => tab.value("Front axle of {name}")) == fronts
+  expect final_places(tab) == fronts
 }
 
 test "a drag is dropped if the field sheet is opened in the middle of it" {
@@ -216,10 +218,7 @@ fn steer(tab: BrowserTab, control: Control) {
     }
     :arrow => tab.press_in(css(".truck[aria-label^=T1]"), "right")
     :pin => tab.click("Pin T1")
-    :front => {
-      tab.type("Front axle of T1", "12")
-      tab.press("enter")
-    }
+    :front => type_in(tab, "Front axle of T1", "12")
     :lane => tab.type("Lane for T1", "2")
     :end => tab.type("End for T1", "The right")
     :bring_on => tab.click("Bring on T3")

@@ -1,15 +1,10 @@
 import test_tabs { BrowserTab, css, open_blank_tab }
 import ../model/fixtures { tipper }
 import ../model/project { Block, Project }
-import ../pages { open_project, saved_project }
+import ../testing/page { open_project, saved_project, type_in }
 import ../testing/projects { simple_span }
 
 with test_tabs
-
-fn type_in(tab: BrowserTab, label: Str, text: Str) {
-  tab.type(label, text)
-  tab.press("enter")
-}
 
 // What the page says of the field with this label, or "" if it has refused nothing.
 fn refusal(tab: BrowserTab, label: Str) -> Text {

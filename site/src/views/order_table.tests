@@ -2,7 +2,9 @@ import test_tabs { css }
 import ../model/fixtures { pin, span, tipper }
 import ../model/marks { Marks }
 import ../model/project { Pin, Project, Section, SpanLength }
-import ../pages { enter, finish_search, open_project, saved_project, unused_pins }
+import ../testing/page {
+  enter, final_places, finish_search, open_project, saved_project, unused_pins,
+}
 import ../testing/projects {
   full_span, one_roller, pinned_span, simple_span, two_cases, with_halts,
 }
@@ -13,8 +15,7 @@ test "the table lists the trucks in the order that they drive on" {
   tab = open_project(Project { ..pinned_span(), stage_rise: 80 })
   expect tab.texts(css(".order tbody td:nth-child(-n + 2)"))
     == ["1.1", "T1", "1.1", "T2", "1.2", "T3"]
-  expect ["T1", "T2", "T3"].map(name => tab.value("Front axle of {name}"))
-    == ["14.00", "8.00", "4.00"]
+  expect final_places(tab) == ["14.00", "8.00", "4.00"]
 }
 
 test "a halt has a row with its axles and no field, and each reading has its rise" {
@@ -117,13 +118,9 @@ test "a spare truck that wouldn't have an axle on the deck has no room" {
   expect saved_project(tab).pins == [pin(1, 5)]
 }
 
-fn fronts(tab: test_tabs.BrowserTab) -> List<Text> {
-  ["T1", "T2", "T3"].map(name => tab.value("Front axle of {name}"))
-}
-
 test "pinning trucks where they stand moves nothing, even after a reload, until the next search" {
   tab = open_project(full_span())
-  before = fronts(tab)
+  before = final_places(tab)
   for name in ["T1", "T2", "T2"] {
     tab.click("Pin {name}")
     expect not tab.is_visible("Searching…")
@@ -131,18 +128,18 @@ test "pinning trucks where they stand moves nothing, even after a reload, until 
 
   tab.reload()
   finish_search(tab)
-  expect fronts(tab) == before and saved_project(tab).pins.size == 1
+  expect final_places(tab) == before and saved_project(tab).pins.size == 1
   tab.click("Search again")
   finish_search(tab)
-  expect saved_project(tab).kept.is_empty() and fronts(tab)[0] == before[0]
+  expect saved_project(tab).kept.is_empty() and final_places(tab)[0] == before[0]
 }
 
 test "pinning a truck where it stands moves nothing, though another pin can't be used" {
   tab = open_project(Project { ..full_span(), pins: [pin(3, 25)] })
-  before = fronts(tab)
+  before = final_places(tab)
   tab.click("Pin T1")
   finish_search(tab)
-  expect fronts(tab) == before
+  expect final_places(tab) == before
   expect tab.texts(css("[role=alert] span"))
     == ["The pin for T3 at 25.00 m in lane 1, for Middle, isn't used: that's off the deck."]
 }

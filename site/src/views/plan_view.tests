@@ -2,7 +2,7 @@
 import test_tabs { BrowserTab, css }
 import ../model/fixtures { pin, roller }
 import ../model/project { KeptCase, Pin, Project, Section, Span }
-import ../pages { finish_search, open_project, saved_project }
+import ../testing/page { cautions, finish_search, open_project, saved_project, type_in }
 import ../testing/projects { pinned_span }
 
 with test_tabs
@@ -54,7 +54,7 @@ test "the second case has its own cautions, and a rise of just what's preferred 
   stage_rise = each(29, 30)
   tab = open_project(Project { ..west_and_pier(), stage_rise })
   tab.click("Case 2: Pier")
-  expect tab.texts(css(".cautions li")) == if stage_rise == 29 { [caution] } else { [] }
+  expect cautions(tab) == if stage_rise == 29 { [caution] } else { [] }
 }
 
 test "a stage of the second case has its own bending and its own margin" {
@@ -120,8 +120,7 @@ test "a case that serves two targets is named for both" {
 
 test "a truck that's just been moved is drawn there, and labelled until it's been checked" {
   tab = open_project(pinned_span())
-  tab.type("Front axle of T1", "12")
-  tab.press("enter")
+  type_in(tab, "Front axle of T1", "12")
   expect tab.texts(css(".diagram .figure, .moment")) == ["1,000", "Not checked yet"]
   finish_search(tab)
   expect tab.texts(css(".diagram .figure, .moment")) == ["1,000", "Stage 1.3: hold for readings"]
@@ -129,8 +128,7 @@ test "a truck that's just been moved is drawn there, and labelled until it's bee
 
 test "pinning a truck during a search doesn't keep the plan of the project before" {
   tab = open_project(pinned_span())
-  tab.type("Length of span 1", "22")
-  tab.press("enter")
+  type_in(tab, "Length of span 1", "22")
   tab.click("Pin T3")
   expect saved_project(tab).pins.size == 2 and saved_project(tab).kept.is_empty()
 }

@@ -1,7 +1,7 @@
 import test_tabs { BrowserTab, css, open_tab }
 import ../model/fixtures { pin }
 import ../model/pinning
-import ../pages { enter, finish_search, open_project, saved_project }
+import ../testing/page { enter, finish_search, open_project, saved_project }
 import ../testing/projects { pinned_span, simple_span }
 
 with test_tabs

@@ -1,9 +1,8 @@
 // Reads the drawings back, in metres and kN·m.
-import csv
 import test_tabs { BrowserTab, css }
 import ../model/fixtures { low_loader, pin, roller, span, tipper }
 import ../model/project { Block, KeptCase, Pin, Project, Section, Span, Truck }
-import ../pages { open_project, saved_project }
+import ../testing/page { csv_rows, open_project, saved_project }
 import ../testing/projects { pinned_span, simple_span }
 
 with test_tabs
@@ -89,9 +88,7 @@ test "a block is drawn where it lies, and a truck faces away from its end" {
 test "hogging is a plain negative number in the CSV file" {
   tab = open_pier_test()
   tab.click("Field sheet")
-  tab.click("Download CSV")
-  rows = csv.rows(tab.downloads()[0].text(), ',')
-  expect rows.any(row => row.join("|") == "A: Pier|-280|-300")
+  expect csv_rows(tab).has(["A: Pier", "-280", "-300"])
 }
 
 // A number from each of the elements that match, in order.
