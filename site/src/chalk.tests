@@ -7,7 +7,7 @@ import ./testing/page {
   cautions, choose, csv_rows, enter, finish_search, halt_places, open_project, open_saved,
   predictions, saved_project, unused_pins, verdicts, with_bars,
 }
-import ./testing/projects { one_roller, tippers_in_two_lanes }
+import ./testing/projects { on_half_metre_marks, one_roller, tippers_in_two_lanes }
 
 with test_tabs
 
@@ -52,10 +52,6 @@ test "the sheet and the CSV say how far apart the marks are, unless they're off"
   expect with_bars(csv_rows(tab)).filter(row => row.contains("marks")) == expected
 }
 
-fn half_metres() -> Project {
-  Project { ..one_roller(stage_rise: 100), marks: :every_50_cm }
-}
-
 test "a pinned truck parks at the nearest mark, or the first that it comes to of two" {
   (front, end, parked, percent) = each(
     (project.Metres.units(980), project.End.left, "10.00", "100%"),
@@ -63,7 +59,7 @@ test "a pinned truck parks at the nearest mark, or the first that it comes to of
     (project.Metres.units(975), project.End.right, "10.00", "100%"),
   )
   tab = open_project(Project {
-    ..half_metres(),
+    ..on_half_metre_marks(),
     access: :both,
     pins: [Pin { ..pin(1, front), end }],
   })
@@ -73,7 +69,7 @@ test "a pinned truck parks at the nearest mark, or the first that it comes to of
 }
 
 test "a pin remembers its position through a reload, until marks are turned off" {
-  tab = open_project(half_metres())
+  tab = open_project(on_half_metre_marks())
   for typed in ["9.6", "9.7"] {
     enter(tab, "Front axle of T1", typed)
     expect tab.value("Front axle of T1") == "9.50"
@@ -87,7 +83,7 @@ test "a pin remembers its position through a reload, until marks are turned off"
 }
 
 test "a click frees a truck whose pin is between marks, and leaves it where it stands" {
-  tab = open_project(Project { ..half_metres(), pins: [pin(1, 9.7)] })
+  tab = open_project(Project { ..on_half_metre_marks(), pins: [pin(1, 9.7)] })
   tab.click("Pin T1")
   expect saved_project(tab).pins == [] and tab.value("Front axle of T1") == "9.50"
 }
@@ -106,7 +102,7 @@ test "pinning a truck where it stands moves nothing, though another's pin is bet
 }
 
 test "a pin that can't be used at its mark says which mark that is" {
-  tab = open_project(Project { ..half_metres(), pins: [pin(1, 0.2)] })
+  tab = open_project(Project { ..on_half_metre_marks(), pins: [pin(1, 0.2)] })
   expect unused_pins(tab) == [
     "The pin for T1 at 0.20 m (the mark at 0.00 m) in lane 1, for S1, isn't used: that's off the deck.",
   ]

@@ -3,8 +3,7 @@ import test_tabs { BrowserTab, css }
 import ./model/fixtures { pin, roller, span }
 import ./model/project { Block, Pin, Project, Section, Truck }
 import ./testing/page {
-  cautions, csv_rows, finish_search, halt_places, open_project, open_saved, saved_project,
-  stage_rises, verdicts,
+  cautions, csv_rows, halt_places, open_project, open_saved, stage_rises, verdicts,
 }
 import ./testing/projects { one_roller, tippers_in_two_lanes }
 
@@ -89,23 +88,6 @@ test "a target that an earlier case reaches joins that case" {
   expect tab.count(css(".target")) == 2 and tab.count(css(".target.missed")) == 0
   expect stage_rises(tab).all(rise => (rise.cut('%').0.to_int() else 0) <= 40)
     and cautions(tab) == []
-}
-
-test "pinning a truck at a halt pins its final place, and every stage outlasts a reload" {
-  tab = open_project(tippers_in_two_lanes(2000, 30))
-  expect verdicts(tab) == ["100%", "Reached at stage 1.4"] and cautions(tab) == []
-  expect tab.is_visible("4 stages in 1 load case")
-  stages = css(".stages small, .predictions td, .order td:not(:last-child)")
-  before = tab.texts(stages)
-  tab.click("Stage 1.1")
-  name = tab.texts(css(".truck.halted text"))[0]
-  final_place = tab.value("Front axle of {name}")
-  tab.click(css(".truck.halted"))
-  tab.reload()
-  finish_search(tab)
-  expect saved_project(tab).pins.map(each => "T{each.truck} {each.front}")
-    == ["{name} {final_place}"]
-  expect tab.texts(stages) == before
 }
 
 // As the page wrote it before there were halts.

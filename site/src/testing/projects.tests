@@ -1,6 +1,6 @@
 // Small projects that several files of tests start from.
 import ../model/fixtures { pin, roller, span, tipper, van }
-import ../model/project { Bending, KeptCase, KeptHalt, Pin, Project, Section, StageRise }
+import ../model/project { Bending, FrontPosition, KeptCase, KeptHalt, Pin, Project, Section, StageRise }
 
 // A 20 m span, on which each of these 100 kN point loads bends the middle by 50 kN·m for every
 // metre that it stands from the nearer abutment.
@@ -72,6 +72,14 @@ pub fn one_roller(target: Bending = 500, stage_rise: StageRise = 25) -> Project 
     gap: 1,
     stage_rise,
   }
+}
+
+pub fn on_metre_marks(front: FrontPosition) -> Project {
+  Project { ..one_roller(stage_rise: 100), pins: [pin(1, front)], marks: :every_metre }
+}
+
+pub fn on_half_metre_marks() -> Project {
+  Project { ..one_roller(stage_rise: 100), marks: :every_50_cm }
 }
 
 // Two rollers face each other across S1. Between them, the deck has 800 kN·m everywhere.
