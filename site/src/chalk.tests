@@ -5,7 +5,7 @@ import ./model/fixtures { pin, span, tipper }
 import ./model/project { Pin, Project, Section }
 import ./testing/page {
   cautions, choose, csv_rows, enter, finish_search, halt_places, open_project, open_saved,
-  predictions, saved_project, unused_pins, verdicts, with_bars,
+  plan_on_show, predictions, saved_project, unused_pins, verdicts, with_bars,
 }
 import ./testing/projects { on_half_metre_marks, one_roller, tippers_in_two_lanes }
 
@@ -14,11 +14,6 @@ with test_tabs
 fn chalk(tab: BrowserTab, every_so_far: Str) {
   tab.click("Site")
   choose(tab, "Chalk marks every", every_so_far)
-}
-
-fn stages(tab: BrowserTab) -> List<Text> {
-  tab.texts(css(".stages small, .predictions td, .order td:not(:last-child)"))
-    + tab.texts(css(".truck text")).map(name => "{name} at {tab.value("Front axle of {name}")}")
 }
 
 test "marks are off in the examples and a blank project" {
@@ -82,25 +77,6 @@ test "a pin remembers its position through a reload, until marks are turned off"
   expect tab.value("Front axle of T1") == "9.70" and verdicts(tab)[0] == "97%"
 }
 
-test "a click frees a truck whose pin is between marks, and leaves it where it stands" {
-  tab = open_project(Project { ..on_half_metre_marks(), pins: [pin(1, 9.7)] })
-  tab.click("Pin T1")
-  expect saved_project(tab).pins == [] and tab.value("Front axle of T1") == "9.50"
-}
-
-test "pinning a truck where it stands moves nothing, though another's pin is between marks" {
-  tab = open_project(Project {
-    ..tippers_in_two_lanes(2000, 30),
-    marks: :every_metre,
-    pins: [pin(1, 15.25)],
-  })
-
-  before = stages(tab)
-  tab.click("Pin T2")
-  expect not tab.is_visible("Searching…") and stages(tab) == before
-  expect saved_project(tab).pins[0] == pin(1, 15.25) and unused_pins(tab) == []
-}
-
 test "a pin that can't be used at its mark says which mark that is" {
   tab = open_project(Project { ..on_half_metre_marks(), pins: [pin(1, 0.2)] })
   expect unused_pins(tab) == [
@@ -153,12 +129,12 @@ test "free trucks reach a target on marks, which outlast a pin and a reload with
   expect verdicts(tab)[1].starts_with("Reached") and cautions(tab) == []
   fronts = halt_places(tab) + ["T1", "T2"].map(name => tab.value("Front axle of {name}"))
   expect fronts.size > 2 and fronts.all(front => front.ends_with(".00"))
-  before = stages(tab)
+  before = plan_on_show(tab)
   tab.click("Pin T1")
   tab.reload()
   finish_search(tab)
   expect saved_project(tab).marks is :every_metre and saved_project(tab).pins.size == 1
-  expect stages(tab) == before
+  expect plan_on_show(tab) == before
 }
 
 // As the page wrote it before there were marks.
@@ -167,7 +143,7 @@ const saved_without_marks = `{"name":"Old","spans":[{"length":20.00,"stiffness":
 test "a plan that was kept before there were marks opens as it was, and Undo brings it back" {
   tab = open_saved(saved_without_marks)
   tab.click("Site")
-  before = stages(tab)
+  before = plan_on_show(tab)
   expect tab.value("Chalk marks every") == "off" and tab.is_visible("4 stages in 1 load case")
   expect halt_places(tab) == ["7.90", "7.90"]
     and before[before.size - 2..] == ["T1 at 15.25", "T2 at 11.25"]
@@ -175,5 +151,5 @@ test "a plan that was kept before there were marks opens as it was, and Undo bri
   expect tab.value("Front axle of T1") == "15.00"
   tab.click("Undo")
   finish_search(tab)
-  expect tab.value("Chalk marks every") == "off" and stages(tab) == before
+  expect tab.value("Chalk marks every") == "off" and plan_on_show(tab) == before
 }

@@ -34,7 +34,7 @@ pub fn intended(parked: Placement) -> Placement {
     else parked
 }
 
-pub fn pin(parked: Placement) {
+pub fn pin_at(parked: Placement) {
   id = @section else return
   playback.show_case(playback.case_index)
   workspace.change(it => pinning.set(edit it, pinning.pin_for(id, parked)))
@@ -42,11 +42,11 @@ pub fn pin(parked: Placement) {
 
 // These start from the pin's own position and not from its mark, so that it isn't forgotten.
 pub fn change_lane(parked: Placement, lane: Lane) {
-  pin(Placement { ..(as_pinned(parked.truck) else parked), lane })
+  pin_at(Placement { ..(as_pinned(parked.truck) else parked), lane })
 }
 
 pub fn change_end(parked: Placement, end: End) {
-  pin(moving.facing(as_pinned(parked.truck) else parked, end))
+  pin_at(moving.facing(as_pinned(parked.truck) else parked, end))
 }
 
 pub fn toggle(parked: Placement) {
@@ -91,7 +91,7 @@ pub fn bring_on(truck: Truck) {
   case = playback.case else return
   at = planner.site.project.sections.first_where(each => each.id == case.goals[0])?.at.units else 0
   match room.free_place(planner.site, case.arrivals.map(intended), truck, at) {
-    some(place) => pin(place)
+    some(place) => pin_at(place)
     none => toasts.show("There's no room on the deck for {truck.name}.", kind: :warning)
   }
 }

@@ -79,7 +79,7 @@ fn carry_out(effect: Effect, parked: Placement) {
     // A position that has just been typed has pinned it already.
     :pin_in_place => if before_typing(parked.truck) is none { pins.pin_in_place(parked) }
     :change_lane(lane) => pins.change_lane(parked, lane)
-    :pin_at(moved) => pins.pin(moved)
+    :pin_at(moved) => pins.pin_at(moved)
   }
 }
 
@@ -151,7 +151,7 @@ pub action type_front(parked: Placement, front: FrontPosition) {
   restart if running
 
   @typing = Typing { before: as_shown(parked) }
-  pins.pin(Placement { ..parked, front: front.units })
+  pins.pin_at(Placement { ..parked, front: front.units })
 
   // The page may hear of that press only after this, but in the same instant. So wait for the
   // instant to pass, and then any press is a later one.

@@ -73,6 +73,12 @@ pub fn predictions(tab: BrowserTab) -> List<Text> {
   tab.texts(css(".predictions td:nth-child(n + 3)"))
 }
 
+// All that the screen gives of a case's stages, predictions and places.
+pub fn plan_on_show(tab: BrowserTab) -> List<Text> {
+  tab.texts(css(".stages small, .predictions td, .order td:not(:last-child)"))
+    + tab.texts(css(".truck text")).map(name => "{name} at {tab.value("Front axle of {name}")}")
+}
+
 pub fn cautions(tab: BrowserTab) -> List<Text> { tab.texts(css(".cautions li")) }
 
 // Each target's percentage, and whether it's reached.

@@ -98,8 +98,10 @@ fn press_key(event: KeyEvent, grip: Grip) {
   marks = workspace.project.marks
   step = marks.step() * if event.shift { 4 } else { 1 }
   match event.key {
-    "ArrowLeft" => pins.pin(moving.moved_to(parked, parked.front - step, project.length(), marks))
-    "ArrowRight" => pins.pin(moving.moved_to(parked, parked.front + step, project.length(), marks))
+    "ArrowLeft" =>
+      pins.pin_at(moving.moved_to(parked, parked.front - step, project.length(), marks))
+    "ArrowRight" =>
+      pins.pin_at(moving.moved_to(parked, parked.front + step, project.length(), marks))
     "ArrowUp" => pins.change_lane(parked, max(parked.lane - 1, 0))
     "ArrowDown" => pins.change_lane(parked, min(parked.lane + 1, project.lanes - 1))
     "Enter" | " " => pins.toggle(parked)

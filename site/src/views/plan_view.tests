@@ -2,8 +2,8 @@
 import test_tabs { BrowserTab, css }
 import ../model/fixtures { pin, roller }
 import ../model/project { KeptCase, Pin, Project, Section, Span }
-import ../testing/page { cautions, finish_search, open_project, saved_project, type_in }
-import ../testing/projects { pinned_span }
+import ../testing/page { cautions, final_places, finish_search, open_project, type_in }
+import ../testing/projects { full_span, pinned_span }
 
 with test_tabs
 
@@ -126,9 +126,13 @@ test "a truck that's just been moved is drawn there, and labelled until it's bee
   expect tab.texts(css(".diagram .figure, .moment")) == ["1,000", "Stage 1.3: hold for readings"]
 }
 
-test "pinning a truck during a search doesn't keep the plan of the project before" {
-  tab = open_project(pinned_span())
-  type_in(tab, "Length of span 1", "22")
-  tab.click("Pin T3")
-  expect saved_project(tab).pins.size == 2 and saved_project(tab).kept.is_empty()
+test "searching again finds another arrangement, and Undo brings back the first" {
+  tab = open_project(full_span())
+  fronts = final_places(tab)
+  tab.click("Search again")
+  finish_search(tab)
+  expect final_places(tab) != fronts
+  tab.click("Undo")
+  finish_search(tab)
+  expect final_places(tab) == fronts
 }

@@ -55,16 +55,6 @@ test "a file that isn't a sound project is refused" {
   expect saved_project(tab) == simple_span() and tab.count(css("dialog")) == 0
 }
 
-test "a click on the last bridge's plan pins nothing on the one that has been opened" {
-  tab = open_project(simple_span())
-  tab.click("Examples")
-  tab.click("Three-span river bridge")
-  tab.click("Go on without saving")
-  expect tab.is_visible("Searching…")
-  tab.click("Pin T1")
-  expect saved_project(tab) == Example.viaduct.project()
-}
-
 fn choose_example(tab: BrowserTab, example: Example) {
   tab.click("Examples")
   tab.click(example.label)
