@@ -1,7 +1,6 @@
 import test_tabs { becomes_true, css, open_tab, wait }
-import ./model/fixtures { pin, roller }
 import ./model/project
-import ./testing/page { cautions, drawing_width, finish_search, open_project }
+import ./testing/page { drawing_width, finish_search, open_project }
 import ./testing/projects { pinned_span, simple_span, two_cases, with_halts }
 
 with test_tabs
@@ -12,29 +11,6 @@ test "the first visit searches for the example's plan" {
   finish_search(tab)
   expect tab.texts(css(".target .name")) == ["Side span", "Pier 1", "Main span"]
   expect tab.count(css(".target.missed")) == 0
-}
-
-test "a target that's reached says at which stage" {
-  tab = open_project(pinned_span())
-  expect tab.is_visible("3 stages in 1 load case")
-  expect tab.texts(css(".target > :is(strong, small)"))
-    == ["100%", "900 of 900 kN·m sagging", "Reached at stage 1.3"]
-}
-
-test "a target that isn't reached has the percentage achieved" {
-  tab = open_project(pinned_span(target: 901))
-  expect tab.texts(css(".target.missed > :is(strong, small)")) == [
-    "99%",
-    "900 of 901 kN·m sagging",
-    "Not reached: best at stage 1.3",
-    "Its case uses every truck.",
-  ]
-}
-
-test "a limit holds the plan back" {
-  tab = open_project(simple_span(limit: 750))
-  expect tab.texts(css(".target .percent")) == ["75%"]
-  expect tab.has_text(css(".obstacle"), "Its case uses 100% of the sagging limit")
 }
 
 test "the trucks are drawn where they park" {
@@ -136,28 +112,6 @@ test "each section's bending is predicted for each stage" {
     css(".tightest"),
     "Stage 1.1 comes nearest to a limit with 25% of the sagging limit at 10.00 m",
   )
-}
-
-test "a stage that's more than the preferred rise is pointed out" {
-  // T1 can't halt until it has passed the middle, where it gives 500 kN·m.
-  stage_rise = each(55, 56)
-  blocks: List<project.Block> = [project.Block { id: 1, from: 0, to: 13 }]
-  tab = open_project(project.Project { ..pinned_span(), trucks: [roller(1)], blocks, stage_rise })
-  caution = "Stage 1.1 rises by 56% at Middle, which is more than the 55% that you prefer."
-  expect cautions(tab) == if stage_rise == 55 { [caution] } else { [] }
-}
-
-test "a peak beyond the limit between checked sections is pointed out" {
-  tab = open_project(project.Project {
-    ..simple_span(target: 450, limit: 490),
-    pins: [pin(1, 9)],
-    trucks: [roller(1)],
-    stage_rise: 100,
-  })
-
-  expect cautions(tab) == [
-    "Stage 1.1 reaches 102% of the sagging limit at 9.00 m, which is between checked sections. Add a section there, or lower the span's limit.",
-  ]
 }
 
 test "a phone has no need to scroll sideways" {

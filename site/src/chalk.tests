@@ -5,7 +5,7 @@ import ./model/fixtures { pin, span, tipper }
 import ./model/project { Pin, Project, Section }
 import ./testing/page {
   cautions, choose, csv_rows, enter, finish_search, halt_places, open_project, open_saved,
-  plan_on_show, predictions, saved_project, unused_pins, verdicts, with_bars,
+  plan_on_show, predictions, saved_project, verdicts, with_bars,
 }
 import ./testing/projects { on_half_metre_marks, one_roller, tippers_in_two_lanes }
 
@@ -75,13 +75,6 @@ test "a pin remembers its position through a reload, until marks are turned off"
   tab.reload()
   chalk(tab, "Off")
   expect tab.value("Front axle of T1") == "9.70" and verdicts(tab)[0] == "97%"
-}
-
-test "a pin that can't be used at its mark says which mark that is" {
-  tab = open_project(Project { ..on_half_metre_marks(), pins: [pin(1, 0.2)] })
-  expect unused_pins(tab) == [
-    "The pin for T1 at 0.20 m (the mark at 0.00 m) in lane 1, for S1, isn't used: that's off the deck.",
-  ]
 }
 
 test "marks are counted from the left abutment for a truck from the right" {

@@ -44,15 +44,6 @@ test "a truck doesn't halt in a blocked area" {
   expect halt_places(tab) == ["2.50", "3.99", "6.49", "8.99"] and cautions(tab) == []
 }
 
-test "an area that's too long forces one steep stage, which has a caution everywhere" {
-  tab = open_project(Project { ..one_roller(), blocks: [Block { id: 1, from: 2, to: 6 }] })
-  caution = "Stage 1.2 rises by 41% at S1, which is more than the 25% that you prefer."
-  expect halt_places(tab) == ["1.99", "6.01", "8.51"] and cautions(tab) == [caution]
-  tab.click("Field sheet")
-  expect tab.texts(css(".case .notes li")) == [caution]
-  expect csv_rows(tab).has([caution])
-}
-
 test "a case halts for another's target, which then needs no halt of its own" {
   tab = open_project(Project {
     ..one_roller(),

@@ -1,6 +1,6 @@
 // Small projects that several files of tests start from.
 import ../model/fixtures { pin, roller, span, tipper, van }
-import ../model/project { Bending, FrontPosition, KeptCase, KeptHalt, Pin, Project, Section, StageRise }
+import ../model/project { Bending, FrontPosition, KeptCase, KeptHalt, Pin, Project, Section, Span, StageRise }
 
 // A 20 m span, on which each of these 100 kN point loads bends the middle by 50 kN·m for every
 // metre that it stands from the nearer abutment.
@@ -54,6 +54,30 @@ pub fn two_cases() -> Project {
     ],
     pins: [pin(1, 10), Pin { section: 2, truck: 2, lane: 1, end: :right, front: 30 }],
     stage_rise: 200,
+  }
+}
+
+// A load P at the middle of one of two equal spans gives 13PL/64 under itself, -3PL/32 at the pier
+// and half of that at the other middle. So T2 takes some of T1's bending off West in case 1.
+pub fn west_and_pier() -> Project {
+  first: List<Pin> = [pin(1, 10), Pin { section: 1, truck: 2, lane: 1, end: :right, front: 30 }]
+  second: List<Pin> = [
+    Pin { section: 2, truck: 3, lane: 1, end: :right, front: 30 },
+    Pin { section: 2, truck: 1, lane: 0, end: :left, front: 10 },
+  ]
+  Project {
+    name: "West and pier",
+    spans: List.filled(2, Span { length: 20, sagging_limit: 1000, hogging_limit: 500 }),
+    trucks: [roller(1), roller(2), roller(3, weight: 160)],
+    sections: [
+      Section { id: 1, name: "West", at: 10, target: 400 },
+      Section { id: 2, name: "Pier", at: 20, sense: :hogging, target: 375 },
+    ],
+    kept: [
+      KeptCase { goals: [1], arrivals: first, stage_sizes: [1, 2], halts: [] },
+      KeptCase { goals: [2], arrivals: second, stage_sizes: [1, 2], halts: [] },
+    ],
+    stage_rise: 50,
   }
 }
 

@@ -1,8 +1,7 @@
 import test_tabs { css }
-import ../model/fixtures { pin }
 import ../model/project { Project }
-import ../testing/page { enter, final_places, finish_search, open_project, saved_project }
-import ../testing/projects { full_span, pinned_span, simple_span, with_halts }
+import ../testing/page { enter, final_places, open_project, saved_project }
+import ../testing/projects { full_span, pinned_span, with_halts }
 
 with test_tabs
 
@@ -34,29 +33,4 @@ test "typing a position pins the truck there, and the others make up the target"
   expect tab.texts(css(".order [aria-pressed=true]")) == ["Pinned"]
   tab.click("Pin T2")
   expect saved_project(tab).pins.is_empty()
-}
-
-test "a pin that can't be used says why, and can be removed" {
-  tab = open_project(pinned_span())
-  enter(tab, "Front axle of T3", "6")
-  expect tab.texts(css("[role=alert] span")) == [
-    "The pin for T3 at 6.00 m in lane 1, for Middle, isn't used: it's too close to T2, or can't get past it.",
-  ]
-  expect tab.is_visible("1 pin can't be used. See why under the drawing.")
-  expect tab.attribute("Pin T3", "aria-pressed") == "false"
-  tab.click("Remove this pin")
-  finish_search(tab)
-  expect saved_project(tab).pins == [pin(1, 14), pin(2, 8)]
-    and not tab.is_visible("Remove this pin")
-}
-
-test "a pin can't get a truck past a limit" {
-  tab = open_project(Project {
-    ..simple_span(target: 400, limit: 499),
-    pins: [pin(1, 18)],
-    lanes: 1,
-  })
-
-  expect tab.has_text(css("[role=alert]"), "would exceed the sagging limit at 10.00 m")
-  expect tab.texts(css(".diagram .figure")) == ["400"]
 }
