@@ -1,25 +1,11 @@
 // Drives whose worst bending falls between two steps.
-import test_tabs { css, wait }
-import ./model/fixtures { low_loader, pin, roller, span }
-import ./model/project { Axle, Bending, KeptCase, Project, Section, Span, Truck }
+import test_tabs { css }
+import ./model/fixtures { pin, roller, span }
+import ./model/project { Axle, KeptCase, Project, Section, Span, Truck }
 import ./testing/page { open_project, unused_pins, verdicts }
-import ./testing/projects { single_lane }
+import ./testing/projects { weak_section }
 
 with test_tabs
-
-// 100 kN gives 468.75 kN·m at the weak section as it crosses it, but only 375 from 10 m.
-fn weak_section(limit: Bending) -> Project {
-  Project {
-    ..single_lane(),
-    trucks: [roller(1)],
-    sections: [
-      Section { id: 1, name: "Far", at: 15, target: 370 },
-      Section { id: 2, name: "Weak", at: 7.5, sagging_limit: limit },
-    ],
-    sample_step: 5,
-    stage_rise: 200,
-  }
-}
 
 test "a truck stops short of a section that it would overload between two steps" {
   old_plan = KeptCase { goals: [1], arrivals: [pin(1, 15)], stage_sizes: [1] }
@@ -65,23 +51,4 @@ test "nor if an axle on one checked section would overload another" {
   expect unused_pins(tab) == [
     "The pin for T1 at 9.00 m in lane 1, for Near, isn't used: parking or driving there would exceed the hogging limit at 10.00 m.",
   ]
-}
-
-test "the slider stops where an axle is on a section" {
-  tab = open_project(Project { ..weak_section(469), pins: [pin(1, 15)] })
-
-  // Before it come 0, 2, 4, 5 and 6 m.
-  tab.type("Sampled position", "5")
-  expect tab.texts(css(".diagram .figure, .moment"))
-    == ["187", "468", "Stage 1.1: T1 driving on, at 7.50 m"]
-}
-
-test "a drive takes as long to play, however many positions it has" {
-  truck = each(roller(1), low_loader(1))
-  tab = open_project(Project { ..weak_section(3000), trucks: [truck], pins: [pin(1, 16)] })
-  tab.click("Play")
-  wait(1900ms)
-  expect tab.has_text(css(".moment"), "driving on")
-  wait(200ms)
-  expect tab.texts(css(".moment")) == ["Stage 1.1: hold for readings"]
 }

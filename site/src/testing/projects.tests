@@ -86,6 +86,20 @@ pub fn single_lane() -> Project {
   Project { name: "Single lane", spans: [span(20, limit: 3000)], lanes: 1, access: :left }
 }
 
+// 100 kN gives 468.75 kN·m at the weak section as it crosses it, but only 375 from 10 m.
+pub fn weak_section(limit: Bending) -> Project {
+  Project {
+    ..single_lane(),
+    trucks: [roller(1)],
+    sections: [
+      Section { id: 1, name: "Far", at: 15, target: 370 },
+      Section { id: 2, name: "Weak", at: 7.5, sagging_limit: limit },
+    ],
+    sample_step: 5,
+    stage_rise: 200,
+  }
+}
+
 // 100 kN at x metres from either end bends S1 by 50x kN·m.
 pub fn one_roller(target: Bending = 500, stage_rise: StageRise = 25) -> Project {
   Project {

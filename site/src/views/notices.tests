@@ -15,8 +15,8 @@ with test_tabs
 test "a stage that's more than the preferred rise is pointed out" {
   // T1 can't halt until it has passed the middle, where it gives 500 kN·m.
   stage_rise = each(55, 56)
-  blocks: List<project.Block> = [project.Block { id: 1, from: 0, to: 13 }]
-  tab = open_project(project.Project { ..pinned_span(), trucks: [roller(1)], blocks, stage_rise })
+  blocks: List<Block> = [Block { id: 1, from: 0, to: 13 }]
+  tab = open_project(Project { ..pinned_span(), trucks: [roller(1)], blocks, stage_rise })
   caution = "Stage 1.1 rises by 56% at Middle, which is more than the 55% that you prefer."
   expect cautions(tab) == if stage_rise == 55 { [caution] } else { [] }
 }
@@ -40,7 +40,7 @@ test "an area that's too long forces one steep stage, which has a caution everyw
 }
 
 test "a peak beyond the limit between checked sections is pointed out" {
-  tab = open_project(project.Project {
+  tab = open_project(Project {
     ..simple_span(target: 450, limit: 490),
     pins: [pin(1, 9)],
     trucks: [roller(1)],

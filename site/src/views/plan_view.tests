@@ -1,10 +1,37 @@
-// The plan's screen for a case that isn't the first, and for a target that's hogging.
+// The plan's screen: its cases, their predictions and nearest limits, and Search again.
 import test_tabs { BrowserTab, css }
-import ../model/project { KeptCase }
-import ../testing/page { final_places, finish_search, open_project, type_in }
-import ../testing/projects { full_span, pinned_span, west_and_pier }
+import ../model/project { KeptCase, Project, Section }
+import ../testing/page { final_places, finish_search, open_project }
+import ../testing/projects { full_span, pinned_span, two_cases, west_and_pier }
 
 with test_tabs
+
+test "a tab or a target's card shows its load case" {
+  tab = open_project(two_cases())
+  expect tab.texts(css(".case-tabs [role=tab]")) == ["Case 1: West", "Case 2: East"]
+  tab.click("Case 2: East")
+  expect tab.texts(css(".truck text")) == ["T2"]
+  tab.click("West: 101% of its target")
+  expect tab.texts(css(".truck text")) == ["T1"]
+}
+
+test "each section's bending is predicted for each stage" {
+  quarter = Section { id: 2, name: "Quarter", at: 5 }
+  tab = open_project(Project { ..pinned_span(), sections: pinned_span().sections + [quarter] })
+
+  expect tab.texts(css(".predictions th")) == ["Section", "Target", "1.1", "1.2", "1.3"]
+  expect tab.texts(css(".predictions td"))
+    == ["A: Middle", "900", "300", "700", "900", "B: Quarter", "", "150", "450", "750"]
+  expect tab.has_text(
+    css(".tightest"),
+    "Stage 1.3 comes nearest to a limit with 48% of the sagging limit at 8.00 m",
+  )
+  tab.click("Stage 1.1")
+  expect tab.has_text(
+    css(".tightest"),
+    "Stage 1.1 comes nearest to a limit with 25% of the sagging limit at 10.00 m",
+  )
+}
 
 fn open_second_case() -> BrowserTab {
   tab = open_project(west_and_pier())
@@ -42,14 +69,6 @@ test "a case that serves two targets is named for both" {
   var project = west_and_pier()
   project.kept = [KeptCase { ..project.kept[0], goals: [1, 2] }]
   expect open_project(project).texts(css(".case-tabs [role=tab]")) == ["Case 1: West + Pier"]
-}
-
-test "a truck that's just been moved is drawn there, and labelled until it's been checked" {
-  tab = open_project(pinned_span())
-  type_in(tab, "Front axle of T1", "12")
-  expect tab.texts(css(".diagram .figure, .moment")) == ["1,000", "Not checked yet"]
-  finish_search(tab)
-  expect tab.texts(css(".diagram .figure, .moment")) == ["1,000", "Stage 1.3: hold for readings"]
 }
 
 test "searching again finds another arrangement, and Undo brings back the first" {

@@ -2,7 +2,9 @@
 import test_tabs { BrowserTab, css }
 import ../model/fixtures { low_loader, pin, roller, span, tipper }
 import ../model/project { Block, KeptCase, Pin, Project, Section, Span, Truck }
-import ../testing/page { csv_rows, open_project, saved_project }
+import ../testing/page {
+  csv_rows, drawing_width, finish_search, open_project, saved_project, type_in,
+}
 import ../testing/projects { pinned_span, simple_span }
 
 with test_tabs
@@ -127,6 +129,24 @@ test "a truck is drawn in its lane, with a wheel at each axle" {
   expect tab.attribute(css(".shape"), "transform") == "translate({left + 570.0} 156)"
   expect numbers(tab, ".wheel", "cx").map(x => metres(tab, left - x))
     == [0, 3, 4, 6, 10, 11, 13, 16, 18]
+}
+
+test "the trucks are drawn where they park" {
+  tab = open_project(pinned_span())
+  expect tab.is_visible(css("[aria-label='T2 in lane 1 from the left, front axle at 8.00 m']"))
+
+  // The deck is 600 pixels long, in the middle of the drawing.
+  left = (drawing_width(tab) - 600) / 2
+  expect tab.attribute(css(".shape.paint-1"), "transform") == "translate({left + 420} 93)"
+  expect tab.attribute(css(".shape.paint-3"), "transform") == "translate({left + 120} 93)"
+}
+
+test "a truck that's just been moved is drawn there, and labelled until it's been checked" {
+  tab = open_project(pinned_span())
+  type_in(tab, "Front axle of T1", "12")
+  expect tab.texts(css(".diagram .figure, .moment")) == ["1,000", "Not checked yet"]
+  finish_search(tab)
+  expect tab.texts(css(".diagram .figure, .moment")) == ["1,000", "Stage 1.3: hold for readings"]
 }
 
 // Where the drawing has a truck's tail and nose, in pixels ahead of its front axle.
