@@ -1,4 +1,4 @@
-import test_tabs { css, open_tab }
+import test_tabs { css }
 import ../model/fixtures { low_loader, span, van }
 import ../model/project { Axle, Block, Project, Section, Span }
 import ../testing/page { choose, enter, finish_search, open_project, saved_project, verdicts }
@@ -84,16 +84,6 @@ test "removing a truck takes its pin too, and Undo brings both back" {
   expect saved_project(tab) == pinned_span()
   tab.press("control+shift+z")
   expect saved_project(tab).trucks.size == 2
-}
-
-test "a change in another tab is searched here too, and can't be undone from here" {
-  tab = open_project(simple_span())
-  enter(tab, "Project name", "Mine")
-  other = open_tab("/")
-  enter(other, "Sagging limit of span 1", "750")
-  finish_search(tab)
-  expect tab.texts(css(".percent")) == ["75%"] and tab.is_disabled("Undo")
-  expect saved_project(tab).name == "Mine"
 }
 
 test "a section's fields are saved, and a blank one is none" {

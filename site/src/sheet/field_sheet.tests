@@ -5,7 +5,7 @@ import ../model/project { Block, KeptCase, Metres, Pin, Project, Section, Span, 
 import ../testing/page {
   csv_file, csv_rows, finish_search, open_project, table_rows, type_in, with_bars,
 }
-import ../testing/projects { pinned_span, simple_span, with_halts }
+import ../testing/projects { one_roller, over_a_pier, pinned_span, simple_span, with_halts }
 
 with test_tabs
 
@@ -85,6 +85,21 @@ test "the CSV file has the same figures, as plain numbers" {
   expect lines.has(
     "Stage 1.2,T1,right,2,12.00,16.00,Take readings,40% at Middle,28% of the sagging limit at 12.00 m"
   )
+}
+
+test "hogging is a plain negative number in the CSV file" {
+  tab = open_project(over_a_pier())
+  tab.click("Field sheet")
+  expect csv_rows(tab).has(["A: Pier", "-280", "-300"])
+}
+
+test "no stage in the CSV file can be read as a number" {
+  tab = open_project(one_roller(target: 100, stage_rise: 10))
+  tab.click("Field sheet")
+  rows = csv_rows(tab)
+  names = List.filled_by(21, index => "Stage 1.{index + 1}")
+  expect rows.filter(row => row.get(1) == "T1").map(row => row[0]) == names
+  expect rows.has(["Section", "Target"] + names)
 }
 
 test "only the sheet is printed" {

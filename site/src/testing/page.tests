@@ -46,6 +46,11 @@ pub fn choose(tab: BrowserTab, label: Str, option: Str) {
   finish_search(tab)
 }
 
+pub fn choose_marks(tab: BrowserTab, every_so_far: Str) {
+  tab.click("Site")
+  choose(tab, "Chalk marks every", every_so_far)
+}
+
 // What the page says of each pin that isn't used.
 pub fn unused_pins(tab: BrowserTab) -> List<Text> { tab.texts(css(".notice span")) }
 

@@ -1,6 +1,6 @@
 // Small projects that several files of tests start from.
 import ../model/fixtures { pin, roller, span, tipper, van }
-import ../model/project { Bending, FrontPosition, KeptCase, KeptHalt, Pin, Project, Section, Span, StageRise }
+import ../model/project { Bending, Block, FrontPosition, KeptCase, KeptHalt, Pin, Project, Section, Span, StageRise }
 
 // A 20 m span, on which each of these 100 kN point loads bends the middle by 50 kN·m for every
 // metre that it stands from the nearer abutment.
@@ -78,6 +78,22 @@ pub fn west_and_pier() -> Project {
       KeptCase { goals: [2], arrivals: second, stage_sizes: [1, 2], halts: [] },
     ],
     stage_rise: 50,
+  }
+}
+
+// 160 kN crosses the second of two 20 m spans, and parks in the middle of the first. That gives
+// 13PL/64 under it and -3PL/32 at the pier.
+pub fn over_a_pier() -> Project {
+  Project {
+    name: "Pier",
+    spans: List.filled(2, Span { length: 20, sagging_limit: 1000, hogging_limit: 500 }),
+    trucks: [roller(1, weight: 160)],
+    sections: [
+      Section { id: 1, name: "Pier", at: 20, sense: :hogging, target: 280, hogging_limit: 400 },
+    ],
+    blocks: [Block { id: 1, from: 31, to: 25, lane: 1 }],
+    pins: [Pin { section: 1, truck: 1, lane: 0, end: :right, front: 10 }],
+    stage_rise: 200,
   }
 }
 

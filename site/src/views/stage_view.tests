@@ -1,11 +1,9 @@
 // Reads the drawings back, in metres and kN·m.
 import test_tabs { BrowserTab, css }
 import ../model/fixtures { low_loader, pin, roller, span, tipper }
-import ../model/project { Block, KeptCase, Pin, Project, Section, Span, Truck }
-import ../testing/page {
-  csv_rows, drawing_width, finish_search, open_project, saved_project, type_in,
-}
-import ../testing/projects { pinned_span, simple_span }
+import ../model/project { KeptCase, Project, Span, Truck }
+import ../testing/page { drawing_width, finish_search, open_project, saved_project, type_in }
+import ../testing/projects { over_a_pier, pinned_span, simple_span }
 
 with test_tabs
 
@@ -45,24 +43,8 @@ test "the diagram has the bending of this stage and of those before" {
   expect number(tab, ".diagram .goal", "cy") == number(tab, ".diagram .reading", "cy")
 }
 
-// 160 kN crosses the second of two 20 m spans, and parks in the middle of the first. That gives
-// 13PL/64 under it and -3PL/32 at the pier.
-fn open_pier_test() -> BrowserTab {
-  open_project(Project {
-    name: "Pier",
-    spans: List.filled(2, Span { length: 20, sagging_limit: 1000, hogging_limit: 500 }),
-    trucks: [roller(1, weight: 160)],
-    sections: [
-      Section { id: 1, name: "Pier", at: 20, sense: :hogging, target: 280, hogging_limit: 400 },
-    ],
-    blocks: [Block { id: 1, from: 31, to: 25, lane: 1 }],
-    pins: [Pin { section: 1, truck: 1, lane: 0, end: :right, front: 10 }],
-    stage_rise: 200,
-  })
-}
-
 test "hogging is drawn above the beam, with its own target and limits" {
-  tab = open_pier_test()
+  tab = open_project(over_a_pier())
   expect read_line(tab, ".diagram .bending") == ["0: 0", "10: 650", "20: -300", "40: 0"]
   expect bending(tab, number(tab, ".diagram .goal", "cy")) == -280
   expect bending(tab, number(tab, ".own-limit", "y1")) == -400
@@ -72,25 +54,19 @@ test "hogging is drawn above the beam, with its own target and limits" {
 
 test "the band has the extremes of the drive on" {
   // The pier's worst is 0.0962 PL, and half of that reaches the middle of the other span.
-  band = read_line(open_pier_test(), ".diagram .swing")
+  band = read_line(open_project(over_a_pier()), ".diagram .swing")
   expect ["10: 650", "10: -150", "20: 0", "20: -310", "30: 650", "30: -150"].all(
     point => band.has(point)
   )
 }
 
 test "a block is drawn where it lies, and a truck faces away from its end" {
-  tab = open_pier_test()
+  tab = open_project(over_a_pier())
   (left, across) = (number(tab, ".block rect", "x"), number(tab, ".block rect", "width"))
   expect (metres(tab, left), metres(tab, left + across)) == (25, 31)
   expect number(tab, ".block rect", "y") > number(tab, ".lane-line", "y1")
   expect metres(tab, number(tab, ".flag circle", "cx")) == 20
   expect tab.attribute(css(".shape > g:first-child"), "transform") == "scale(-1 1)"
-}
-
-test "hogging is a plain negative number in the CSV file" {
-  tab = open_pier_test()
-  tab.click("Field sheet")
-  expect csv_rows(tab).has(["A: Pier", "-280", "-300"])
 }
 
 // A number from each of the elements that match, in order.

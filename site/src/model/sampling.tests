@@ -1,9 +1,9 @@
 // Drives whose worst bending falls between two steps.
 import test_tabs { css }
-import ./model/fixtures { pin, roller, span }
-import ./model/project { Axle, KeptCase, Project, Section, Span, Truck }
-import ./testing/page { open_project, unused_pins, verdicts }
-import ./testing/projects { weak_section }
+import ../testing/page { open_project, unused_pins, verdicts }
+import ../testing/projects { weak_section }
+import ./fixtures { pin, roller, span }
+import ./project { Axle, KeptCase, Project, Section, Span }
 
 with test_tabs
 
