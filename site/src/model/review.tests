@@ -77,6 +77,24 @@ test "of two peaks that are rounded to the same percentage, the worse is named" 
     == Usage { at: 960, sense: :sagging, percent: 101 }
 }
 
+test "of two peaks within the same millionth of a limit, the first is named" {
+  // The roller at 10.01 m has 1 N·m more under it, and a millionth is 9.
+  site = Site(Project { name: "Test", spans: [span(20, limit: 9000)] })
+  arrivals: List<Placement> = [
+    from_left(roller(1, weight: 1000), 1001),
+    from_left(roller(2, weight: 999.9), 999, lane: 1),
+  ]
+  expect corners(site.project, arrivals)[1..3] == [(999, 9_989_500), (1001, 9_989_501)]
+  expect review_stages(site, [], staged(arrivals, [2]))[0].unchecked?.at == 999
+}
+
+test "the checked section that's nearest to a limit is named, though only by part of a millionth" {
+  // There's 800.32 kN·m at 8 m, and 800.48 at 12 m.
+  site = Site(Project { name: "Test", spans: [span(20, limit: 1_000_000)] })
+  case = staged([from_left(roller(1), 800), from_right(roller(2, weight: 100.1), 1200)], [2])
+  expect review_stages(site, [], case)[0].tightest.at == 1200
+}
+
 // Whether a percentage is this share, rounded up. The margin is for the model's own rounding.
 fn is_rounded_up(percent: Int, share: F64) -> Bool {
   share * 100.0 - 0.02 <= F64(percent) < share * 100.0 + 1.02

@@ -1,8 +1,8 @@
 import test_tabs { css }
-import ../model/fixtures { low_loader, span, van }
+import ../model/fixtures { low_loader, roller, span, van }
 import ../model/project { Axle, Block, Project, Section, Span }
 import ../testing/page { choose, enter, finish_search, open_project, saved_project, verdicts }
-import ../testing/projects { pinned_span, simple_span }
+import ../testing/projects { facing_rollers, pinned_span, simple_span }
 
 with test_tabs
 
@@ -40,6 +40,31 @@ test "a truck's axles are entered one by one, and add up" {
   expect tab.texts(css(".gross")) == ["100.0 kN", "251.5 kN", "100.0 kN"]
   tab.click("Take an axle off T2")
   expect saved_project(tab).trucks[1].rear_axles == [Axle { spacing: 4.2, weight: 90 }]
+}
+
+test "a truck has from one axle to nine" {
+  tab = open_project(facing_rollers())
+  tab.click("Trucks")
+  expect tab.is_disabled("Take an axle off T1")
+  for _ in 0..8 { tab.click("Add an axle to T1") }
+
+  expect tab.texts(css(".gross")) == ["900.0 kN", "100.0 kN"]
+  expect tab.is_disabled("Add an axle to T1") and tab.is_enabled("Take an axle off T1")
+}
+
+test "once there's no room for another span, truck or section, its button says so" {
+  (form, noun, most) =
+    each(("Bridge", "span", 8), ("Trucks", "truck", 12), ("Targets", "section", 12))
+  tab = open_project(Project {
+    name: "Nearly full",
+    spans: List.filled(7, span(20)),
+    trucks: List.filled_by(11, id => roller(id)),
+    sections: List.filled_by(11, id => Section { id, name: "S{id}", at: 10 }),
+  })
+
+  tab.click(form)
+  tab.click("Add a {noun}")
+  expect tab.is_disabled("There's room for {most} {noun}s")
 }
 
 test "a truck's overhangs are saved, and the next truck has them too" {

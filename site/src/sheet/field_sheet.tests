@@ -5,7 +5,9 @@ import ../model/project { Block, KeptCase, Metres, Pin, Project, Section, Span, 
 import ../testing/page {
   csv_file, csv_rows, finish_search, open_project, table_rows, type_in, with_bars,
 }
-import ../testing/projects { one_roller, over_a_pier, pinned_span, simple_span, with_halts }
+import ../testing/projects {
+  facing_rollers, one_roller, over_a_pier, pinned_span, simple_span, with_halts,
+}
 
 with test_tabs
 
@@ -69,12 +71,26 @@ test "trucks that share a stage have one reading between them" {
     == ["Next truck", "Take readings", "Take readings"]
 }
 
+test "of places that are equally near to a limit, the sheet names the leftmost" {
+  tab = open_project(facing_rollers())
+  tab.click("Field sheet")
+  expect table_rows(tab, "Loading order")[1..].map(row => row[8])
+    == ["", "", "27% of the sagging limit at 8.00 m", ""]
+}
+
 test "the sheet is never shown for a project that has changed since" {
   tab = open_sheet()
   type_in(tab, "Length of span 1", "22")
   expect not tab.is_visible("Print")
   finish_search(tab)
   expect tab.is_visible("Print") and tab.has_text(css(".sheet"), "Span 1 is 22.00 m")
+}
+
+test "the CSV file is called field-sheet.csv, and begins with the project's name" {
+  tab = open_project(Project { ..facing_rollers(), name: "Test" })
+  tab.click("Field sheet")
+  expect csv_file(tab).name == "field-sheet.csv"
+  expect csv_rows(tab)[0] == ["Test: draft field sheet"]
 }
 
 test "the CSV file has the same figures, as plain numbers" {

@@ -1,16 +1,26 @@
 // The cautions for a steep stage and for a peak, and the notice of a pin that isn't used.
 import test_tabs { BrowserTab, css }
 import ../model/fixtures { pin, roller, span }
-import ../model/project { Bending, Block, Project, Section, Span, StageRise }
+import ../model/project { Bending, Block, Pin, Project, Section, Span, StageRise }
 import ../testing/page {
-  cautions, csv_rows, enter, finish_search, halt_places, open_project, saved_project, unused_pins,
-  verdicts, with_bars,
+  cautions, choose, csv_rows, enter, finish_search, halt_places, open_project, saved_project,
+  unused_pins, verdicts, with_bars,
 }
 import ../testing/projects {
-  on_half_metre_marks, one_roller, pinned_span, simple_span, west_and_pier,
+  facing_rollers, on_half_metre_marks, one_roller, pinned_span, simple_span, west_and_pier,
 }
 
 with test_tabs
+
+// These are all the cautions, in order, on the plan, the sheet and the CSV.
+fn expect_cautions(tab: BrowserTab, expected: List<Text>) {
+  expect cautions(tab) == expected
+  tab.click("Field sheet")
+  expect tab.texts(css(".case .notes li")) == expected
+  expect with_bars(csv_rows(tab))
+      .filter(row => row.contains("between checked sections") or row.contains("rises by"))
+    == expected
+}
 
 test "a stage that's more than the preferred rise is pointed out" {
   // T1 can't halt until it has passed the middle, where it gives 500 kN·m.
@@ -33,10 +43,8 @@ test "the second case has its own cautions, and a rise of just what's preferred 
 test "an area that's too long forces one steep stage, which has a caution everywhere" {
   tab = open_project(Project { ..one_roller(), blocks: [Block { id: 1, from: 2, to: 6 }] })
   caution = "Stage 1.2 rises by 41% at S1, which is more than the 25% that you prefer."
-  expect halt_places(tab) == ["1.99", "6.01", "8.51"] and cautions(tab) == [caution]
-  tab.click("Field sheet")
-  expect tab.texts(css(".case .notes li")) == [caution]
-  expect csv_rows(tab).has([caution])
+  expect halt_places(tab) == ["1.99", "6.01", "8.51"]
+  expect_cautions(tab, [caution])
 }
 
 test "a peak beyond the limit between checked sections is pointed out" {
@@ -67,14 +75,6 @@ fn caution_at_29_m(percent: Int) -> Text {
   "Stage 1.1 reaches {percent}% of the sagging limit at 29.00 m, which is between checked sections. Add a section there, or lower the span's limit."
 }
 
-fn expect_cautions(tab: BrowserTab, expected: List<Text>) {
-  expect cautions(tab) == expected
-  tab.click("Field sheet")
-  expect tab.texts(css(".case .notes li")) == expected
-  expect with_bars(csv_rows(tab)).filter(row => row.contains("between checked sections"))
-    == expected
-}
-
 test "a truck that parks over a limit gets a caution, though the next follows with no reading" {
   (limit, percent) = each((365, some(107)), (389, some(101)), (390, none))
   tab = open_project(parked_between_sections(limit, 200))
@@ -86,6 +86,22 @@ test "if it's read there, only that stage has the caution, though it stays as th
   tab = open_project(parked_between_sections(365, 100))
   expect tab.is_visible("2 stages in 1 load case")
   expect_cautions(tab, [caution_at_29_m(107)])
+}
+
+test "a stage that's both steep and over a limit has both cautions, with the rise first" {
+  tab = open_project(Project {
+    ..one_roller(target: 450, stage_rise: 50),
+    spans: [span(20, limit: 490)],
+    access: :both,
+    blocks: [Block { id: 1, from: 0, to: 8.99 }],
+    pins: [pin(1, 9)],
+  })
+
+  expect tab.is_visible("1 stage in 1 load case")
+  expect_cautions(tab, [
+    "Stage 1.1 rises by 100% at S1, which is more than the 50% that you prefer.",
+    "Stage 1.1 reaches 102% of the sagging limit at 9.00 m, which is between checked sections. Add a section there, or lower the span's limit.",
+  ])
 }
 
 test "a pin that can't be used says why, and can be removed" {
@@ -100,6 +116,19 @@ test "a pin that can't be used says why, and can be removed" {
   finish_search(tab)
   expect saved_project(tab).pins == [pin(1, 14), pin(2, 8)]
     and not tab.is_visible("Remove this pin")
+}
+
+test "a pin whose lane is taken away says so, and is used again when the lane comes back" {
+  in_lane_2 = Pin { ..pin(2, 12, lane: 1), end: :right }
+  tab = open_project(Project { ..facing_rollers(), lanes: 2, pins: [pin(1, 8), in_lane_2] })
+  tab.click("Site")
+  choose(tab, "Lanes", "1")
+  expect unused_pins(tab)
+    == ["The pin for T2 at 12.00 m in lane 2, for S1, isn't used: there's no such lane."]
+  expect verdicts(tab)[1] == "Reached at stage 1.1"
+  choose(tab, "Lanes", "2")
+  expect unused_pins(tab) == [] and tab.texts("Pin T2") == ["Pinned"]
+  expect tab.is_visible("T2 in lane 2 from the right, front axle at 12.00 m")
 }
 
 test "a pin can't get a truck past a limit" {

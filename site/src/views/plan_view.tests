@@ -1,8 +1,9 @@
 // The plan's screen: its cases, their predictions and nearest limits, and Search again.
 import test_tabs { BrowserTab, css }
+import ../model/fixtures { roller }
 import ../model/project { KeptCase, Project, Section }
 import ../testing/page { final_places, finish_search, open_project }
-import ../testing/projects { full_span, pinned_span, two_cases, west_and_pier }
+import ../testing/projects { facing_rollers, full_span, pinned_span, two_cases, west_and_pier }
 
 with test_tabs
 
@@ -80,4 +81,22 @@ test "searching again finds another arrangement, and Undo brings back the first"
   tab.click("Undo")
   finish_search(tab)
   expect final_places(tab) == fronts
+}
+
+test "there's no plan if no truck can bend a section the right way, and every screen says so" {
+  tab = open_project(Project {
+    ..facing_rollers(),
+    trucks: [roller(1)],
+    sections: [Section { id: 1, name: "S1", at: 10, sense: :hogging, target: 500 }],
+    pins: [],
+  })
+
+  expect tab.texts(css(".plan-heading :is(h2, p)")) == [
+    "No plan yet",
+    "The search found no way toward a target within your limits and blocked areas.",
+  ]
+  expect tab.texts(css(".target > :is(strong, small)"))
+    == ["0%", "0 of 500 kN·m hogging", "Not reached"]
+  tab.click("Field sheet")
+  expect tab.is_visible("There are no load cases in this plan.")
 }
