@@ -57,13 +57,13 @@ pub fn Drive.new(site: Site, targets: [Target], parked: [Placement], next: Place
 pub fn Drive.last(self) -> read Sample { @samples[@samples.size - 1] }
 
 // Goes as far as the rise allows in each stage, starting from these levels. It also halts at each
-// travel that's asked for, while it has halts left.
-pub fn Drive.creep(self, levels: List<Int>, asked: [Int]) -> Creep {
+// of `asked_travels`, while it has halts left.
+pub fn Drive.creep(self, levels: List<Int>, asked_travels: [Int]) -> Creep {
   var creep = Creep { levels }, from = 0
   loop {
     ahead = @samples[@samples.partition_point(sample => sample.travel <= from)..]
     has_halts = creep.halts.size < max_halts
-    due = asked.filter(travel => has_halts and travel > from).min() else @last().travel
+    due = asked_travels.filter(travel => has_halts and travel > from).min() else @last().travel
     to = match @first_steep(ahead, due, creep.levels) {
       some(steep) if has_halts =>
         @last_gentle_halt(from, steep, creep.levels) else @first_halt(from, due) else due
@@ -87,11 +87,16 @@ pub fn Drive.creep(self, levels: List<Int>, asked: [Int]) -> Creep {
   }
 }
 
-// The places to look for a peak where the truck could be read, up to this travel. They're the
-// marks, or the sampled positions if there are none.
-pub fn Drive.clear_samples(self, until: Int) -> List<Sample> {
+// The places to look for a peak where the truck could be read, in order. They're the marks, or the
+// sampled positions if there are none.
+pub fn Drive.clear_samples(self) -> List<Sample> {
   places = if @site.project.marks is :off { @samples[..] } else { @at_marks[..] }
-  places.filter(sample => 0 < sample.travel <= until and @is_clear(sample.travel))
+  places.filter(sample => sample.travel > 0 and @is_clear(sample.travel))
+}
+
+// Whether a rise in N·m is within the preferred one, for the target with this index.
+pub fn Drive.is_gentle(self, target: Size, rise: Int) -> Bool {
+  excess_of(@site.project, @targets[target], rise) == 0
 }
 
 pub fn highest(one: [Int], other: [Int]) -> List<Int> {
@@ -161,7 +166,7 @@ fn Drive.excess(self, levels: [Int], bendings: [Int]) -> Int {
 }
 
 // How many percent a rise in N·m is beyond the preferred one, rounded up.
-pub fn excess_of(project: Project, target: Target, rise: Int) -> Int {
+fn excess_of(project: Project, target: Target, rise: Int) -> Int {
   whole = target.bending * per_kilo
   beyond = rise * 100 - project.stage_rise * whole
   if beyond > 0 { beyond.ceil_div(whole) } else { 0 }

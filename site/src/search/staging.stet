@@ -2,10 +2,11 @@
 // as few halts as keep the rise, and then lets trucks share a stage wherever they can.
 import ../model/outcome { Target }
 import ../model/placement { Placement, bending_under }
-import ../model/plan { LoadCase, Position, max_halts }
+import ../model/plan { LoadCase, Position }
 import ../model/project { Id, Project }
 import ../model/site { Site, per_kilo }
-import ./halts { Drive, Sample, Steep, excess_of, highest }
+import ./halts { Creep, Drive, highest }
+import ./hindsight { Hindsight, ReadingPlace, Turn }
 
 // A load case that has no stages yet. Its trucks have to be allowed to drive on in this order. One
 // that's optional is left out if earlier cases reach all its goals.
@@ -16,45 +17,44 @@ pub data Staging { cases: List<LoadCase>, excess: Int }
 
 pub fn Staging.stage_count(self) -> Int { @cases.sum(case => case.readings.size) }
 
-// A place for a reading, by its case among the orders and its truck in that case.
-data Spot { order: Size, arrival: Size, travel: Int }
-
-// The most that a target's section has had anywhere that it could have been read.
-data Peak { bending: Int, spot: Spot }
-
-// One pass through the test, which takes a reading at each spot that's `asked` for. Each of the
-// `remedies` has the spots where readings would have spared it a steep stage.
+// One pass through the test, which takes the `extra_readings` as well as those that it needs.
+// `levels` are the targets' levels read so far.
 type Pass {
   site: read Site,
   targets: List<Target>,
-  asked: List<Spot>,
+  extra_readings: List<ReadingPlace>,
   levels: List<Int>,
-  peaks: List<Peak?>,
+  hindsight: Hindsight,
   staging: Staging = Staging { cases: [], excess: 0 },
-  remedies: List<List<Spot>> = [],
 }
+
+// The readings that one truck's drive takes. It may wait for a reading of the truck before, in that
+// one's final place, then it creeps from halt to halt, and it may be read as it parks. `levels`
+// have been read by then.
+data Leg { waits_for_reading: Bool, creep: Creep, is_read_parked: Bool, levels: List<Int> }
 
 // A truck that goes as far as it can may pass a peak unread, and leave too low a level for a later
 // crossing of a blocked area. So the test is staged again with a reading there, to see if it helps.
 pub fn stage(site: Site, orders: [Order]) -> Staging {
-  var best = Pass(site, orders, []), tried = List<List<Spot>>()
+  var best = Pass(site, orders, []), tried = List<List<ReadingPlace>>()
   loop {
-    remedy = copy (best.remedies.first_where(each => not tried.has(each)) else return best.staging)
-    next = Pass(site, orders, copy best.asked + remedy)
+    remedies = best.hindsight.remedies
+    remedy = copy (remedies.first_where(each => not tried.has(each)) else return best.staging)
+    next = Pass(site, orders, copy best.extra_readings + remedy)
     if next.staging.excess < best.staging.excess { best = next }
     tried.push(remedy)
   }
 }
 
-fn Pass.new(site: Site, orders: [Order], asked: List<Spot>) -> Pass {
+fn Pass.new(site: Site, orders: [Order], extra_readings: List<ReadingPlace>) -> Pass {
   project = site.project
   targets = project.sections.filter_map(section => Target.for_section(project.spans, section))
   var pass = Pass {
     site,
     targets,
-    asked,
+    extra_readings,
     levels: targets.map(_ => 0),
-    peaks: List.filled(targets.size, none),
+    hindsight: Hindsight(targets.size),
   }
 
   for index, order in orders {
@@ -75,78 +75,49 @@ fn Staging.first_to_reach(self, target: Target) -> Size? {
 
 fn Pass.add(edit self, index: Size, order: Order) {
   var case = LoadCase { goals: order.goals, arrivals: order.arrivals, readings: [] }
-  needed = order.goals.map(goal => best_arrival(target_of(@site.project, goal), order.arrivals))
+  always_read = always_read_in(@site.project, order)
   targets = copy @targets
   for arrival, next in order.arrivals {
+    turn = Turn { order: index, arrival }
     drive = Drive(@site, targets, order.arrivals[..arrival], next)
-    asked =
-      @asked.filter(spot => (spot.order, spot.arrival) == (index, arrival)).map(spot => spot.travel)
-
-    // The truck before is read in its final place if that spares this one a halt or a steep stage.
-    var creep = drive.creep(@levels, asked)
-    after_reading = drive.creep(highest(@levels, drive.standing), asked)
-    if (after_reading.excess, after_reading.halts.size) < (creep.excess, creep.halts.size) {
-      case.readings.push(case.final_place(arrival - 1))
-      creep = after_reading
-    }
-
-    case.readings += creep.halts.map(front => Position { arrival, front })
-    @staging.excess += creep.excess
-    @levels = creep.levels
-    is_needed = needed.has(arrival) or asked.has(drive.last().travel)
-    if creep.ends_steeply or is_needed or arrival == order.arrivals.size - 1 {
-      case.readings.push(case.final_place(arrival))
-      @levels = highest(@levels, drive.last().bendings)
-    }
-
-    has_halts = creep.halts.size < max_halts
-    for steep in creep.steep {
-      if has_halts {
-        @note_peaks(index, arrival, drive, drive.clear_samples(steep.from))
-      }
-
-      if @remedy(steep) is some(spots) { @remedies.push(spots) }
-    }
-
-    @note_peaks(
-      index,
-      arrival,
-      drive,
-      if has_halts { drive.clear_samples(drive.last().travel) } else { [drive.last()] },
-    )
+    asked_travels = @extra_readings.filter(place => place.turn == turn).map(place => place.travel)
+    leg = Leg(drive, @levels, asked_travels, is_always_read: always_read.has(arrival))
+    case.readings += leg.readings(case, arrival)
+    @levels = leg.levels
+    @staging.excess += leg.creep.excess
+    @hindsight.learn(turn, drive, leg.creep)
   }
 
   @staging.cases.push(case)
 }
 
-// A mark between two sampled positions may be beyond a limit, and the next best is then the peak.
-fn Pass.note_peaks(edit self, order: Size, arrival: Size, drive: Drive, samples: [Sample]) {
-  for index, edit peak in @peaks {
-    var higher = List<Peak>()
-    for sample in samples {
-      if sample.bendings[index] <= (peak?.bending else 0) { continue }
-      higher.push(Peak {
-        bending: sample.bendings[index],
-        spot: Spot { order, arrival, travel: sample.travel },
-      })
-    }
+fn Leg.new(drive: Drive, levels: List<Int>, asked_travels: [Int], is_always_read: Bool) -> Leg {
+  // A truck only waits if that spares it a halt or a steep stage.
+  at_once = drive.creep(levels, asked_travels)
+  after_reading = drive.creep(highest(levels, drive.standing), asked_travels)
+  waits_for_reading =
+    (after_reading.excess, after_reading.halts.size) < (at_once.excess, at_once.halts.size)
+  creep = if waits_for_reading { after_reading } else { at_once }
 
-    higher.sort_by(each => -each.bending)
-    peak = higher.first_where(each => drive.may_halt(each.spot.travel)) else continue
-  }
+  parked = drive.last()
+  is_read_parked = is_always_read or creep.ends_steeply or asked_travels.has(parked.travel)
+  levels_after = if is_read_parked { highest(creep.levels, parked.bendings) } else { creep.levels }
+  Leg { waits_for_reading, creep, is_read_parked, levels: levels_after }
 }
 
-// Returns none if the stage would be steep even so.
-fn Pass.remedy(self, steep: Steep) -> List<Spot>? {
-  var spots = List<Spot>()
-  for index, target in @targets {
-    if excess_of(@site.project, target, steep.peaks[index] - steep.levels[index]) == 0 { continue }
-    peak = try @peaks[index]
-    if excess_of(@site.project, target, steep.peaks[index] - peak.bending) > 0 { return none }
-    spots.push(peak.spot)
-  }
+fn Leg.readings(self, case: LoadCase, arrival: Size) -> List<Position> {
+  var found = List<Position>()
+  if @waits_for_reading { found.push(case.final_place(arrival - 1)) }
+  found += @creep.halts.map(front => Position { arrival, front })
+  if @is_read_parked { found.push(case.final_place(arrival)) }
+  found
+}
 
-  spots
+// The trucks that are read in their final places whatever the rise: the last, and the best for each
+// of the case's targets.
+fn always_read_in(project: Project, order: Order) -> List<Int> {
+  order.goals.map(goal => Int(best_arrival(target_of(project, goal), order.arrivals)))
+    + [order.arrivals.size - 1]
 }
 
 fn target_of(project: Project, goal: Id) -> Target {

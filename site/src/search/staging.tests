@@ -205,7 +205,7 @@ test "a mark that's beyond a limit isn't taken for a peak" {
 
   site = Site(project)
   pass = Pass(site, [Order { goals: [1], arrivals: [from_left(roller(1), 900)] }], [])
-  expect pass.peaks[0]?.spot.travel == 600
+  expect pass.hindsight.high_points[0]?.place.travel == 600
 }
 
 // In each stage a truck goes to the furthest mark that the rise allows, or to the next mark if none
