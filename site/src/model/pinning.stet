@@ -1,4 +1,4 @@
-// Making and finding pins.
+// Making and finding pins, and where they park their trucks.
 import ./marks { Marks }
 import ./placement { Placement }
 import ./project { Id, Metres, Pin, Project, Truck }
@@ -20,6 +20,12 @@ pub fn placement_of(pin: Pin, truck: Truck) -> Placement {
 // A pinned truck parks at the mark nearest its pin, which keeps the position that it was given.
 pub fn at_mark(pinned: Placement, marks: Marks) -> Placement {
   Placement { ..pinned, front: marks.nearest(pinned.front, pinned.end) }
+}
+
+// Where a pin parks its truck, or none if the project has no such truck.
+pub fn place_for(project: Project, pin: Pin) -> Placement? {
+  truck = try project.trucks.first_where(each => each.id == pin.truck)
+  at_mark(placement_of(pin, truck), project.marks)
 }
 
 // Whether a pin would be for the same bridge, truck and section in both projects.

@@ -28,8 +28,11 @@ pub fn Stop.peak(self, goal: Goal) -> F64 {
 // one that starts at the abutment.
 pub data Leap { lane: Lane, before: Size?, after: Size }
 
+// A free truck's stops are `pitch` centimetres apart. A pinned truck has just one.
+pub type RouteKind = free(pitch: Int) | pinned
+
 // One truck's stops from one end, in the order that it passes them.
-pub data Route { truck: Truck, end: End, pitch: Int, stops: List<Stop>, leaps: List<Leap> }
+pub data Route { truck: Truck, end: End, kind: RouteKind, stops: List<Stop>, leaps: List<Leap> }
 
 // A truck's part in an arrangement, by its indexes in the catalog.
 pub data Choice { route: Size, stop: Size, footprint: Footprint }
@@ -56,7 +59,13 @@ pub fn Catalog.add_truck(edit self, truck: Truck) {
     travels = List.filled_by((reach - start - 1) / pitch, index => start + (index + 1) * pitch)
     var stops = sweep(@site, truck, end, travels)
     if @site.project.marks is not :off { @note_jumps(edit stops, pitch) }
-    @routes.push(Route { truck, end, pitch, stops, leaps: leaps(@site, truck, end, stops) })
+    @routes.push(Route {
+      truck,
+      end,
+      kind: :free(pitch),
+      stops,
+      leaps: leaps(@site, truck, end, stops),
+    })
   }
 }
 
@@ -84,15 +93,15 @@ fn Catalog.note_jumps(self, edit stops: List<Stop>, pitch: Int) {
   }
 }
 
-// A pin may be anywhere, so it gets a route of its own. That has a single stop and no pitch, and
-// its leaps are left out, since no search can avoid them.
+// A pin may be anywhere, so it gets a route of its own. Its leaps are left out, since no search
+// can avoid them.
 pub fn Catalog.add_pin(edit self, pin: Placement) -> Choice {
   stops = sweep(@site, pin.truck, pin.end, [pin.travel(@site.project.length())])
-  @routes.push(Route { truck: pin.truck, end: pin.end, pitch: 0, stops, leaps: [] })
+  @routes.push(Route { truck: pin.truck, end: pin.end, kind: :pinned, stops, leaps: [] })
   @choose(@routes.size - 1, 0, pin.lane)
 }
 
-pub fn Route.is_pin(self) -> Bool { @pitch == 0 }
+pub fn Route.is_pin(self) -> Bool { @kind is :pinned }
 
 pub fn Catalog.choose(self, route: Size, stop: Size, lane: Lane) -> Choice {
   way = @routes[route]
@@ -103,9 +112,10 @@ pub fn Catalog.choose(self, route: Size, stop: Size, lane: Lane) -> Choice {
 // The stop of a route that's nearest to having the middle of the truck's body at `middle`.
 pub fn Catalog.choose_near(self, route: Size, middle: Int, lane: Lane) -> Choice {
   way = @routes[route]
+  :free(pitch) = way.kind else panic("a pinned truck has no other stop")
   to_middle = if way.end is :left { middle } else { @site.project.length() - middle }
   travel = to_middle + (way.truck.to_tail() - way.truck.front_overhang.units) / 2
-  stop = (travel - @start(way.end) + way.pitch / 2) / way.pitch - 1
+  stop = (travel - @start(way.end) + pitch / 2) / pitch - 1
   @choose(route, stop.clamp(0, way.stops.size - 1), lane)
 }
 

@@ -14,7 +14,21 @@ import ./rating { Goal, rate }
 // A pin that the plan can't honour.
 pub data BrokenPin { pin: Pin, reason: Refusal }
 
-data Held { pin: Pin, placement: Placement }
+data PlacedPin { pin: Pin, placement: Placement }
+
+fn PlacedPin.of(project: Project, pin: Pin) -> PlacedPin? {
+  PlacedPin { pin, placement: try pinning.place_for(project, pin) }
+}
+
+// The trucks of the older pins that are in the same load case.
+fn PlacedPin.rivals(self, older: [PlacedPin]) -> List<Placement> {
+  older.filter(each => each.pin.section == @pin.section).map(each => each.placement)
+}
+
+// Why it has no room. Of two pins that clash, the older one is kept.
+fn PlacedPin.clash(self, site: Site, older: [PlacedPin]) -> Refusal? {
+  room.clash(site, @rivals(older), @placement)
+}
 
 // A pin that would break a rule is added to `broken`, and its truck is free to go elsewhere.
 pub fn solve(
@@ -26,18 +40,18 @@ pub fn solve(
   var pins = catalog.site.project.pins.filter(pin => pin.section == goal.section)
   loop {
     // This starts afresh each time, since a pin that's given up may make room for a newer one.
-    (held, crowded) = pins_with_room(catalog.site, pins)
-    choices = held.map(each => catalog.add_pin(each.placement))
+    (placed, crowded) = pins_with_room(catalog.site, pins)
+    choices = placed.map(each => catalog.add_pin(each.placement))
     if arrange(catalog, goal, choices, rng) is some(draft) {
       broken += crowded
       return draft
     }
 
     index = first_too_many(catalog, goal, choices, rng)
-    reason = overload(catalog.site, held[..index + 1].map(each => each.placement))
+    reason = overload(catalog.site, placed[..index + 1].map(each => each.placement))
       else panic("pins that are safe by themselves are an arrangement")
-    broken.push(BrokenPin { pin: held[index].pin, reason })
-    pins.retain(pin => pin != held[index].pin)
+    broken.push(BrokenPin { pin: placed[index].pin, reason })
+    pins.retain(pin => pin != placed[index].pin)
   }
 }
 
@@ -64,36 +78,32 @@ pub fn may_keep_out(project: Project, pin: Pin, unused: [BrokenPin]) -> Bool {
 // Says why each of the project's pins that isn't among `places` can't be used. Returns none if one
 // of them is safe with just the older ones, furthest first.
 pub fn explain_unused(site: Site, places: [Pin]) -> List<BrokenPin>? {
-  var used = List<Held>(), broken = List<BrokenPin>()
+  var used = List<PlacedPin>(), broken = List<BrokenPin>()
   for pin in site.project.pins {
-    truck = try site.project.trucks.first_where(each => each.id == pin.truck)
-    placement = pinning.at_mark(pinning.placement_of(pin, truck), site.project.marks)
-    if places.has(pinning.pin_for(pin.section, placement)) {
-      used.push(Held { pin, placement })
+    next = try PlacedPin.of(site.project, pin)
+    if places.has(pinning.pin_for(pin.section, next.placement)) {
+      used.push(next)
       continue
     }
 
-    older = used.filter(each => each.pin.section == pin.section).map(each => each.placement)
-    reason = room.clash(site, older, placement) else try overload(site, older + [placement])
+    reason = next.clash(site, used) else try overload(site, next.rivals(used) + [next.placement])
     broken.push(BrokenPin { pin, reason })
   }
 
   broken
 }
 
-// The pins that have room, oldest first, and the rest. Of two that clash, the older one is kept.
-fn pins_with_room(site: Site, pins: [Pin]) -> (List<Held>, List<BrokenPin>) {
-  var held = List<Held>(), crowded = List<BrokenPin>()
-  for pin in pins {
-    truck = site.project.trucks.first_where(each => each.id == pin.truck) else continue
-    placement = pinning.at_mark(pinning.placement_of(pin, truck), site.project.marks)
-    match room.clash(site, held.map(each => each.placement), placement) {
-      some(reason) => crowded.push(BrokenPin { pin, reason })
-      none => held.push(Held { pin, placement })
+// The pins that have room, oldest first, and the rest.
+fn pins_with_room(site: Site, pins: [Pin]) -> (List<PlacedPin>, List<BrokenPin>) {
+  var placed = List<PlacedPin>(), crowded = List<BrokenPin>()
+  for next in pins.filter_map(pin => PlacedPin.of(site.project, pin)) {
+    match next.clash(site, placed) {
+      some(reason) => crowded.push(BrokenPin { pin: next.pin, reason })
+      none => placed.push(next)
     }
   }
 
-  (held, crowded)
+  (placed, crowded)
 }
 
 fn in_driving_order(catalog: Catalog, choices: [Choice]) -> List<Choice> {
