@@ -1,6 +1,7 @@
 // A plan can only hold load cases that keep the rules, so the search that proposes them needs no
 // proof of its own.
-import ./placement { Front, Placement }
+import ./beam { Influence }
+import ./placement { Front, Placement, bending_under }
 import ./project { Id }
 import ./rules { Refusal, may_drive_on, may_park }
 import ./site { Site }
@@ -74,6 +75,11 @@ pub fn LoadCase.latest(self, at: Position) -> Placement {
 // The trucks that are on the deck, in the order that they came on.
 pub fn LoadCase.trucks_at(self, at: Position) -> List<Placement> {
   @arrivals[..at.arrival] + [@latest(at)]
+}
+
+// For each truck, the bending from those that have parked before it drives on, in N·m.
+pub fn LoadCase.standing_bendings(self, line: Influence) -> List<Int> {
+  List.filled_by(@arrivals.size, arrival => bending_under(line, @arrivals[..arrival]))
 }
 
 // The trucks that are on the deck at a stage's reading.

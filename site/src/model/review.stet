@@ -12,29 +12,34 @@ import ./timeline
 // The extremes of bending at a check while a stage's trucks drive on and park, in N·m.
 pub data Swing { at: Int, lowest: Int, highest: Int }
 
-// How much of a limit is used. It's rounded up, so that the margin is never overstated.
-pub data Usage { at: Int, sense: Sense, percent: Int }
+// The share of a limit that's used, which is `used` out of `limit`. Both are sizes, in N·m.
+pub data Usage { at: Int, sense: Sense, used: Int, limit: Int } where limit > 0
 
-// `tightest` is the nearest that a checked section comes to a limit, and `unchecked` is the worst
+// `tightest` is the nearest that a checked section comes to a limit. `peak_over_limit` is the worst
 // place between them that's beyond one as any of the stage's trucks halts or parks. `rise` is at
 // the target's section where the stage is steepest.
-pub data StageReview { swings: List<Swing>, tightest: Usage, unchecked: Usage?, rise: Rise? }
+pub data StageReview { swings: List<Swing>, tightest: Usage, peak_over_limit: Usage?, rise: Rise? }
 
 pub fn Usage.new(check: Check, bending: Int) -> Usage {
   claim result.at == check.line.section and (result.sense is :hogging) == (bending < 0)
 
   spec limit = if bending < 0 { check.hogging_limit } else { check.sagging_limit }
   claim if limit > 0 {
-    (result.percent - 1) * limit < bending.abs() * 100 <= result.percent * limit
+    (result.percent() - 1) * limit < bending.abs() * 100 <= result.percent() * limit
   }
 
   claim if check.sagging_limit > 0 and check.hogging_limit > 0 {
-    (result.percent > 100) == not rules.is_within(check, bending)
+    (result.percent() > 100) == not rules.is_within(check, bending)
   }
 
   sense = if bending < 0 { Sense.hogging } else { Sense.sagging }
-  Usage { at: check.at(), sense, percent: (bending.abs() * 100).ceil_div(check.limit(sense)) }
+  Usage { at: check.at(), sense, used: bending.abs(), limit: check.limit(sense) }
 }
+
+// It's rounded up, so that the margin is never overstated.
+pub fn Usage.percent(self) -> Int { (@used * 100).ceil_div(@limit) }
+
+fn Usage.is_more_than(self, other: Usage) -> Bool { @used * other.limit > other.used * @limit }
 
 pub fn review_plan(plan: Plan) -> List<List<StageReview>> {
   // No stage is steeper than its review says.
@@ -50,10 +55,11 @@ pub fn review_plan(plan: Plan) -> List<List<StageReview>> {
     }
   }
 
-  // Nor is any limit exceeded further, wherever one of its trucks halts or parks.
+  // Wherever one of a stage's trucks halts or parks, no corner of the diagram is further over a
+  // limit than the peak that its review reports.
   claim every index, case in plan.cases {
     every stage, review in result[index] {
-      reports_every_peak(plan.site.project, case, stage, review.unchecked)
+      reports_every_peak(plan.site.project, case, stage, review.peak_over_limit)
     }
   }
 
@@ -69,7 +75,7 @@ spec fn reports_every_peak(project: Project, case: LoadCase, stage: Int, peak: U
       every corner in corners(project, case.trucks_at(stop)) {
         check = check_at(project, corner.0)
         rules.is_within(check, corner.1)
-          or (peak is some(worst) and Usage(check, corner.1).percent <= worst.percent)
+          or (peak is some(worst) and Usage(check, corner.1).percent() <= worst.percent())
       }
     }
   }
@@ -87,65 +93,62 @@ pub fn review_stages(site: Site, earlier: [LoadCase], case: LoadCase) -> List<St
     StageReview {
       swings,
       tightest: tightest(site, swings),
-      unchecked: worst_unchecked(site.project, case, stage),
+      peak_over_limit: worst_peak(site.project, case, stage),
       rise: rises[stage],
     }
   })
 }
 
+// Of checked sections that are equally near to a limit, this is the leftmost.
 fn tightest(site: Site, swings: [Swing]) -> Usage {
-  var nearest = Usage(site.checks[0], 0), most = 0.0
+  var nearest = Usage(site.checks[0], 0)
   for index, check in site.checks {
     for bending in [swings[index].lowest, swings[index].highest] {
       usage = Usage(check, bending)
-      share = F64(bending.abs()) / F64(check.limit(usage.sense))
-      if share > most { (nearest, most) = (usage, share) }
+      if usage.is_more_than(nearest) { nearest = usage }
     }
   }
 
   nearest
 }
 
-fn worst_unchecked(project: Project, case: LoadCase, stage: Size) -> Usage? {
+fn worst_peak(project: Project, case: LoadCase, stage: Size) -> Usage? {
   claim reports_every_peak(project, case, stage, result)
 
-  var found = List<Peak>()
+  var found = List<Usage>()
   stops = case.stops()
   for index, stop in stops {
     invariant every done in stops[..index] {
       if case.stage_of(done) == stage { has_every_peak(project, case.trucks_at(done), found) }
     }
 
-    if case.stage_of(stop) == stage { found += peaks(project, case.trucks_at(stop)) }
+    if case.stage_of(stop) == stage { found += peaks_over_limit(project, case.trucks_at(stop)) }
   }
 
-  // Peaks that are shown as the same percentage are told apart by their millionths.
-  found.max_by(peak => (peak.usage.percent, peak.millionths))?.usage
+  // Peaks that are shown as the same percentage are told apart to a millionth of their limits, and
+  // after that the first is named.
+  found.max_by(peak => (peak.percent(), peak.used * 1_000_000 / peak.limit))
 }
 
-data Peak { usage: Usage, millionths: Int }
-
-spec fn has_every_peak(project: Project, trucks: [Placement], found: [Peak]) -> Bool {
+spec fn has_every_peak(project: Project, trucks: [Placement], found: [Usage]) -> Bool {
   every corner in corners(project, trucks) {
     check = check_at(project, corner.0)
-    rules.is_within(check, corner.1) or any peak in found { peak.usage == Usage(check, corner.1) }
+    rules.is_within(check, corner.1) or found.has(Usage(check, corner.1))
   }
 }
 
 // The corners that are beyond a limit.
-fn peaks(project: Project, trucks: [Placement]) -> List<Peak> {
+fn peaks_over_limit(project: Project, trucks: [Placement]) -> List<Usage> {
   claim has_every_peak(project, trucks, result)
 
   corners(project, trucks).filter_map(((at, bending)) => {
     check = check_at(project, at)
-    limit = check.limit(try rules.exceeded(check, bending))
-    Peak { usage: Usage(check, bending), millionths: bending.abs() * 1_000_000 / limit }
+    if rules.exceeded(check, bending) is none { none } else { Usage(check, bending) }
   })
 }
 
 fn swing(check: Check, case: LoadCase, drive: [Position]) -> Swing {
-  standing =
-    List.filled_by(case.arrivals.size, count => bending_under(check.line, case.arrivals[..count]))
+  standing = case.standing_bendings(check.line)
   var lowest = Int.max_value(), highest = Int.min_value()
   for at in drive {
     moving = case.arrivals[at.arrival]

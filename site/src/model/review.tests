@@ -4,6 +4,8 @@ import ./drawn
 import ./fixtures { from_left, from_right, low_loader, read_at, roller, span, staged, van }
 import ./project { Section }
 
+fn as_reported(usage: Usage) -> (Int, Sense, Int) { (usage.at, usage.sense, usage.percent()) }
+
 test "a stage's review has the worst of its own trucks' drive, on top of those before" {
   site = Site(Project { name: "Test", spans: [span(20, limit: 900)] })
   arrivals: List<placement.Placement> = [from_left(roller(1), 1600), from_left(roller(2), 200)]
@@ -12,9 +14,9 @@ test "a stage's review has the worst of its own trucks' drive, on top of those b
 
   // The first truck passes the middle, where it gives 500 kN·m, and then leaves 200 there.
   expect first.swings[5] == Swing { at: 1000, lowest: 0, highest: 500_000 }
-  expect first.tightest == Usage { at: 1000, sense: :sagging, percent: 56 }
+  expect as_reported(first.tightest) == (1000, :sagging, 56)
   expect second.swings[5] == Swing { at: 1000, lowest: 200_000, highest: 300_000 }
-  expect second.tightest == Usage { at: 1600, sense: :sagging, percent: 40 }
+  expect as_reported(second.tightest) == (1600, :sagging, 40)
 }
 
 test "a stage that follows a halt ranges from there, and not from the deck without that truck" {
@@ -28,8 +30,8 @@ test "a stage that follows a halt ranges from there, and not from the deck witho
 test "hogging is measured against its own limit" {
   spans: List<project.Span> = [project.Span { ..span(20), hogging_limit: 200 }, span(20)]
   case = staged([from_left(roller(1), 1000)], [1])
-  expect review_stages(Site(Project { name: "Test", spans }), [], case)[0].tightest
-    == Usage { at: 2000, sense: :hogging, percent: 94 }
+  expect as_reported(review_stages(Site(Project { name: "Test", spans }), [], case)[0].tightest)
+    == (2000, :hogging, 94)
 }
 
 test "the diagram has a corner under each axle that's on the deck" {
@@ -48,8 +50,7 @@ test "a peak between two tenth points is found, and a stage's rise is its own tr
   expect stages.map(stage => stage.rise?.percent()) == [5, 46]
 
   // Under T2, that's 495.1 kN·m from itself and 54.95 from T1.
-  expect stages.map(stage => stage.unchecked)
-    == [none, Usage { at: 901, sense: :sagging, percent: 120 }]
+  expect stages.map(stage => stage.peak_over_limit.map(as_reported)) == [none, (901, :sagging, 120)]
 }
 
 test "the corners are under all nine axles, whichever way the truck faces" {
@@ -65,16 +66,14 @@ test "a peak under a rear axle is found" {
   // 90 × 7 + 80 × 5 + 70 × 2, which leaves 1,216.4 kN·m. The tenth point at 8 m has 1,196.
   site = Site(Project { name: "Test", spans: [span(20, limit: 1200)] })
   case = staged([from_left(low_loader(1), 1950)], [1])
-  expect review_stages(site, [], case)[0].unchecked
-    == Usage { at: 850, sense: :sagging, percent: 102 }
+  expect review_stages(site, [], case)[0].peak_over_limit.map(as_reported) == (850, :sagging, 102)
 }
 
 test "of two peaks that are rounded to the same percentage, the worse is named" {
   // There's 963 kN·m under the roller at 9 m, and 967.2 under the one at 9.6 m.
   site = Site(Project { name: "Test", spans: [span(20, limit: 960)] })
   case = staged([from_left(roller(1), 960), from_left(roller(2), 900, lane: 1)], [2])
-  expect review_stages(site, [], case)[0].unchecked
-    == Usage { at: 960, sense: :sagging, percent: 101 }
+  expect review_stages(site, [], case)[0].peak_over_limit.map(as_reported) == (960, :sagging, 101)
 }
 
 test "of two peaks within the same millionth of a limit, the first is named" {
@@ -85,7 +84,7 @@ test "of two peaks within the same millionth of a limit, the first is named" {
     from_left(roller(2, weight: 999.9), 999, lane: 1),
   ]
   expect corners(site.project, arrivals)[1..3] == [(999, 9_989_500), (1001, 9_989_501)]
-  expect review_stages(site, [], staged(arrivals, [2]))[0].unchecked?.at == 999
+  expect review_stages(site, [], staged(arrivals, [2]))[0].peak_over_limit?.at == 999
 }
 
 test "the checked section that's nearest to a limit is named, though only by part of a millionth" {
@@ -110,7 +109,7 @@ test "a stage's nearest limit is the one that the audit finds on its drive" {
       most = max(most, audit.usage(project, trucks, audit.checked_places(project)))
     }
 
-    expect is_rounded_up(review.tightest.percent, most)
+    expect is_rounded_up(review.tightest.percent(), most)
   }
 }
 
@@ -125,9 +124,9 @@ test "a stage is flagged at its worst just when trucks stand with some centimetr
       standstills = audit.standstills(case, stage)
       shares = standstills.map(trucks => audit.usage(project, trucks, everywhere))
       most = shares.max() else panic("a stage ends with the trucks standing")
-      match review.unchecked {
+      match review.peak_over_limit {
         some(peak) => {
-          expect most > 1.0 and is_rounded_up(peak.percent, most)
+          expect most > 1.0 and is_rounded_up(peak.percent(), most)
           expect standstills.any(trucks => audit.usage(project, trucks, [peak.at]) > most - 0.0001)
           flagged += 1
           if shares.last() != most { unread += 1 }

@@ -100,8 +100,7 @@ fn climbs(target: Target, levels: [Int], case: LoadCase, film: [Frame]) -> List<
     target.sense.sign * total - levels[frame.stage] <= result[frame.stage]
   }
 
-  standing =
-    List.filled_by(case.arrivals.size, count => bending_under(target.line, case.arrivals[..count]))
+  standing = case.standing_bendings(target.line)
   var most = List.filled(levels.size, 0)
   for frame in film {
     moving = case.arrivals[frame.at.arrival]

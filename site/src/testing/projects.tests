@@ -1,6 +1,8 @@
 // Small projects that several files of tests start from.
 import ../model/fixtures { pin, roller, span, tipper, van }
-import ../model/project { Bending, Block, FrontPosition, KeptCase, KeptHalt, Pin, Project, Section, Span, StageRise }
+import ../model/project {
+  Bending, Block, FrontPosition, KeptCase, KeptHalt, Pin, Project, Section, Span, StageRise,
+}
 
 // A 20 m span, on which each of these 100 kN point loads bends the middle by 50 kN·m for every
 // metre that it stands from the nearer abutment.

@@ -66,7 +66,7 @@ pub fn cautions(project: Project, index: Size, stages: [StageReview]) -> List<Te
   }
 
   claim every stage, review in stages {
-    if review.unchecked is some(peak) { result.has(peak_caution(index, stage, peak)) }
+    if review.peak_over_limit is some(peak) { result.has(peak_caution(index, stage, peak)) }
   }
 
   var found = List<Text>()
@@ -75,7 +75,7 @@ pub fn cautions(project: Project, index: Size, stages: [StageReview]) -> List<Te
       found.push(steep_caution(project, index, stage, rise))
     }
 
-    if review.unchecked is some(peak) { found.push(peak_caution(index, stage, peak)) }
+    if review.peak_over_limit is some(peak) { found.push(peak_caution(index, stage, peak)) }
   }
 
   found

@@ -46,8 +46,8 @@ fn obstacle(outcome: Outcome) -> Text? {
   if outcome.is_reached() { return none }
   best = try outcome.best
   reviews = try planner.reviews.get(best.case)
-  tightest = try reviews.map(stage => stage.tightest).max_by(usage => usage.percent)
-  if tightest.percent >= nearly_all { return "Its case uses {wording.usage(tightest)}." }
+  tightest = try reviews.map(stage => stage.tightest).max_by(usage => usage.percent())
+  if tightest.percent() >= nearly_all { return "Its case uses {wording.usage(tightest)}." }
   is_whole_fleet = planner.cases[best.case].arrivals.size == planner.site.project.trucks.size
   if is_whole_fleet { "Its case uses every truck." } else { none }
 }

@@ -27,8 +27,8 @@ pub fn truck_names(trucks: [Placement]) -> Text {
   trucks.map(parked => parked.truck.name).join(", ")
 }
 
-pub fn usage(used: Usage) -> Text {
-  "{used.percent}% of the {used.sense.name} limit at {metres(used.at)}"
+pub fn usage(share: Usage) -> Text {
+  "{share.percent()}% of the {share.sense.name} limit at {metres(share.at)}"
 }
 
 pub fn rise(project: Project, steepest: Rise?) -> Text {
