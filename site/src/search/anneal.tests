@@ -6,7 +6,7 @@ import ../testing/catalogs { catalog_for }
 fn most_by_brute_force(catalog: Catalog) -> F64 {
   var singles = List<Choice>(), most = 0.0
   for route, way in catalog.routes {
-    for stop in 0..way.stops.size { singles.push(catalog.choose(route, stop, 0)) }
+    for berth in 0..way.berths.size { singles.push(catalog.choose(route, berth, 0)) }
   }
 
   goals = catalog.goals

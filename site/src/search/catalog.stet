@@ -1,17 +1,17 @@
-// The places where each truck could stop, with its bending worked out ahead, so that the search can
-// rate an arrangement by adding up a few lists.
+// The berths of each truck, which are the places where the search may park it. Their bending is
+// worked out ahead, so that the search can rate an arrangement by adding up a few lists.
 import ../model/placement { Footprint, Placement, front_after }
 import ../model/project { End, Lane, Truck }
 import ../model/sampling
 import ../model/site { Site }
 import ./rating { Goal }
 
-const most_stops = 400
+const most_berths = 400
 
 // Each list has a bending for each of the site's checks. `highest` and `lowest` are the extremes
-// from the abutment up to and including this stop. `jumps` adds up how far the truck has gone
+// from the abutment up to and including this berth. `jumps` adds up how far the truck has gone
 // beyond the preferred rise between one chalk mark and the next, in whole targets.
-pub data Stop {
+pub data Berth {
   front: Int,
   parked: List<F64>,
   highest: List<F64>,
@@ -20,22 +20,22 @@ pub data Stop {
 }
 
 // The most that a truck gives a goal on its way here.
-pub fn Stop.peak(self, goal: Goal) -> F64 {
+pub fn Berth.peak(self, goal: Goal) -> F64 {
   if goal.bending > 0.0 { @highest[goal.check] } else { -@lowest[goal.check] }
 }
 
-// The stops on either side of a stretch of a lane where a truck can't stand. There's none before
+// The berths on either side of a stretch of a lane where a truck can't stand. There's none before
 // one that starts at the abutment.
 pub data Leap { lane: Lane, before: Size?, after: Size }
 
-// A free truck's stops are `pitch` centimetres apart. A pinned truck has just one.
+// A free truck's berths are `pitch` centimetres apart. A pinned truck has just one.
 pub type RouteKind = free(pitch: Int) | pinned
 
-// One truck's stops from one end, in the order that it passes them.
-pub data Route { truck: Truck, end: End, kind: RouteKind, stops: List<Stop>, leaps: List<Leap> }
+// One truck's berths from one end, in the order that it passes them.
+pub data Route { truck: Truck, end: End, kind: RouteKind, berths: List<Berth>, leaps: List<Leap> }
 
 // A truck's part in an arrangement, by its indexes in the catalog.
-pub data Choice { route: Size, stop: Size, footprint: Footprint }
+pub data Choice { route: Size, berth: Size, footprint: Footprint }
 
 // `goals` are all the project's targets, since the rise applies to them in every case.
 pub type Catalog {
@@ -52,25 +52,25 @@ pub fn Catalog.new(take site: Site) -> Catalog {
 pub fn Catalog.add_truck(edit self, truck: Truck) {
   reach = @site.project.length() + truck.length()
   step = @site.project.marks.step()
-  pitch = reach.ceil_div(most_stops * step) * step
+  pitch = reach.ceil_div(most_berths * step) * step
   for end in End.all {
     if not @site.project.access.allows(end) { continue }
     start = @start(end)
     travels = List.filled_by((reach - start - 1) / pitch, index => start + (index + 1) * pitch)
-    var stops = sweep(@site, truck, end, travels)
-    if @site.project.marks is not :off { @note_jumps(edit stops, pitch) }
+    var berths = sweep(@site, truck, end, travels)
+    if @site.project.marks is not :off { @note_jumps(edit berths, pitch) }
     @routes.push(Route {
       truck,
       end,
       kind: :free(pitch),
-      stops,
-      leaps: leaps(@site, truck, end, stops),
+      berths,
+      leaps: leaps(@site, truck, end, berths),
     })
   }
 }
 
-// The travel that a route's stops are counted from. That's the last mark before the deck, since the
-// right abutment may be between two.
+// The travel that a route's berths are counted from. That's the last mark before the deck, since
+// the right abutment may be between two.
 fn Catalog.start(self, end: End) -> Int {
   if end is :left {
     0
@@ -79,58 +79,58 @@ fn Catalog.start(self, end: End) -> Int {
   }
 }
 
-// On a long deck there are several marks from one stop to the next, which share its rise.
-fn Catalog.note_jumps(self, edit stops: List<Stop>, pitch: Int) {
+// On a long deck there are several marks from one berth to the next, which share its rise.
+fn Catalog.note_jumps(self, edit berths: List<Berth>, pitch: Int) {
   wanted = F64(@site.project.stage_rise * pitch / @site.project.marks.spacing) / 100.0
   var levels = @goals.map(_ => 0.0), total = 0.0
-  for edit stop in stops {
+  for edit berth in berths {
     for index, goal in @goals {
-      total += max(0.0, (stop.peak(goal) - levels[index]) / goal.bending.abs() - wanted)
-      levels[index] = stop.peak(goal)
+      total += max(0.0, (berth.peak(goal) - levels[index]) / goal.bending.abs() - wanted)
+      levels[index] = berth.peak(goal)
     }
 
-    stop.jumps = total
+    berth.jumps = total
   }
 }
 
 // A pin may be anywhere, so it gets a route of its own. Its leaps are left out, since no search
 // can avoid them.
 pub fn Catalog.add_pin(edit self, pin: Placement) -> Choice {
-  stops = sweep(@site, pin.truck, pin.end, [pin.travel(@site.project.length())])
-  @routes.push(Route { truck: pin.truck, end: pin.end, kind: :pinned, stops, leaps: [] })
+  berths = sweep(@site, pin.truck, pin.end, [pin.travel(@site.project.length())])
+  @routes.push(Route { truck: pin.truck, end: pin.end, kind: :pinned, berths, leaps: [] })
   @choose(@routes.size - 1, 0, pin.lane)
 }
 
 pub fn Route.is_pin(self) -> Bool { @kind is :pinned }
 
-pub fn Catalog.choose(self, route: Size, stop: Size, lane: Lane) -> Choice {
+pub fn Catalog.choose(self, route: Size, berth: Size, lane: Lane) -> Choice {
   way = @routes[route]
-  footprint = Footprint(way.truck, lane, way.end, way.stops[stop].front)
-  Choice { route, stop, footprint }
+  footprint = Footprint(way.truck, lane, way.end, way.berths[berth].front)
+  Choice { route, berth, footprint }
 }
 
-// The stop of a route that's nearest to having the middle of the truck's body at `middle`.
+// The berth of a route that's nearest to having the middle of the truck's body at `middle`.
 pub fn Catalog.choose_near(self, route: Size, middle: Int, lane: Lane) -> Choice {
   way = @routes[route]
-  :free(pitch) = way.kind else panic("a pinned truck has no other stop")
+  :free(pitch) = way.kind else panic("a pinned truck has no other berth")
   to_middle = if way.end is :left { middle } else { @site.project.length() - middle }
   travel = to_middle + (way.truck.to_tail() - way.truck.front_overhang.units) / 2
-  stop = (travel - @start(way.end) + pitch / 2) / pitch - 1
-  @choose(route, stop.clamp(0, way.stops.size - 1), lane)
+  berth = (travel - @start(way.end) + pitch / 2) / pitch - 1
+  @choose(route, berth.clamp(0, way.berths.size - 1), lane)
 }
 
 pub fn Catalog.placement(self, choice: Choice) -> Placement {
   way = @routes[choice.route]
-  front = way.stops[choice.stop].front
+  front = way.berths[choice.berth].front
   Placement { truck: way.truck, lane: choice.footprint.lane, end: way.end, front }
 }
 
-// Drives a truck along the deck, and notes a stop at each of `travels`, which are in order.
-fn sweep(site: Site, truck: Truck, end: End, travels: [Int]) -> List<Stop> {
+// Drives a truck along the deck, and notes a berth at each of `travels`, which are in order.
+fn sweep(site: Site, truck: Truck, end: End, travels: [Int]) -> List<Berth> {
   length = site.project.length()
   var highest = List.filled(site.checks.size, 0.0), lowest = List.filled(site.checks.size, 0.0)
   samples = sampling.travels(site, truck, end, travels.last() else 0)
-  var stops = List<Stop>(), passed = 0
+  var berths = List<Berth>(), passed = 0
   for travel in travels {
     while passed < samples.size and samples[passed] < travel {
       passing = bendings(site, truck, end, front_after(end, samples[passed], length))
@@ -139,20 +139,20 @@ fn sweep(site: Site, truck: Truck, end: End, travels: [Int]) -> List<Stop> {
     }
 
     front = front_after(end, travel, length)
-    var stop = Stop { front, parked: bendings(site, truck, end, front), highest, lowest }
-    widen(edit stop.highest, edit stop.lowest, stop.parked)
-    stops.push(stop)
+    var berth = Berth { front, parked: bendings(site, truck, end, front), highest, lowest }
+    widen(edit berth.highest, edit berth.lowest, berth.parked)
+    berths.push(berth)
   }
 
-  stops
+  berths
 }
 
-fn leaps(site: Site, truck: Truck, end: End, stops: [Stop]) -> List<Leap> {
+fn leaps(site: Site, truck: Truck, end: End, berths: [Berth]) -> List<Leap> {
   var found = List<Leap>()
   for lane in 0..site.project.lanes {
     var before: Size? = none
-    for index, stop in stops {
-      footprint = Footprint(truck, lane, end, stop.front)
+    for index, berth in berths {
+      footprint = Footprint(truck, lane, end, berth.front)
       if site.project.blocks.any(block => footprint.is_barred_by(block)) { continue }
       if index > 0 and before != index - 1 { found.push(Leap { lane, before, after: index }) }
       before = index

@@ -14,13 +14,13 @@ pub fn estimate(catalog: Catalog, choices: [Choice]) -> Estimate {
   var gauges = List.filled(catalog.goals.size, Gauge {})
   var found = Estimate { stages: min(choices.size, 1), jumps: 0.0 }
   for choice in choices {
-    stop = catalog.routes[choice.route].stops[choice.stop]
+    berth = catalog.routes[choice.route].berths[choice.berth]
 
     // The most that this truck raises a section, without and with a reading before it starts.
     var rise = 0.0, after_reading = 0.0
     for index, goal in catalog.goals {
       (gauge, size) = (gauges[index], goal.bending.abs())
-      top = gauge.standing + stop.peak(goal)
+      top = gauge.standing + berth.peak(goal)
       rise = max(rise, (top - gauge.level) / size)
       after_reading = max(after_reading, (top - max(gauge.level, gauge.standing)) / size)
     }
@@ -35,15 +35,15 @@ pub fn estimate(catalog: Catalog, choices: [Choice]) -> Estimate {
     halts = min(halts_for(rise, wanted), max_halts)
     found.stages += halts
     found.jumps += max(0.0, rise - F64(halts + 1) * wanted) + leaps(catalog, choice, gauges, wanted)
-    found.jumps += stop.jumps
+    found.jumps += berth.jumps
     for index, goal in catalog.goals {
       edit gauge = gauges[index]
       if halts > 0 {
-        to_go = max(0.0, gauge.standing + stop.peak(goal) - gauge.level)
+        to_go = max(0.0, gauge.standing + berth.peak(goal) - gauge.level)
         gauge.level += to_go * F64(halts) * wanted / rise
       }
 
-      parked = stop.parked[goal.check]
+      parked = berth.parked[goal.check]
       gauge.standing += if goal.bending > 0.0 { parked } else { -parked }
     }
   }
@@ -61,11 +61,11 @@ fn leaps(catalog: Catalog, choice: Choice, gauges: [Gauge], wanted: F64) -> F64 
   way = catalog.routes[choice.route]
   var total = 0.0
   for leap in way.leaps {
-    if leap.lane != choice.footprint.lane or leap.after > choice.stop { continue }
+    if leap.lane != choice.footprint.lane or leap.after > choice.berth { continue }
     for index, goal in catalog.goals {
       gauge = gauges[index]
-      before = gauge.standing + (leap.before.map(stop => way.stops[stop].peak(goal)) else 0.0)
-      after = gauge.standing + way.stops[leap.after].peak(goal)
+      before = gauge.standing + (leap.before.map(berth => way.berths[berth].peak(goal)) else 0.0)
+      after = gauge.standing + way.berths[leap.after].peak(goal)
       total += max(0.0, (after - max(before, gauge.level)) / goal.bending.abs() - wanted)
     }
   }

@@ -30,9 +30,9 @@ pub fn vary(
       _ = choices.remove(index)
       add_truck(catalog, goals, edit choices, edit rng)
     }
-    :nudge => choices[index] = shifted(catalog, choices[index], some_stops(edit rng))
+    :nudge => choices[index] = shifted(catalog, choices[index], some_berths(edit rng))
     :shift_lane =>
-      shift_lane(catalog, edit choices, choices[index].footprint.lane, some_stops(edit rng))
+      shift_lane(catalog, edit choices, choices[index].footprint.lane, some_berths(edit rng))
     :change_lane => choices[index].footprint.lane = rng.below(catalog.site.project.lanes)
     :substitute => substitute(catalog, edit choices, index, edit rng)
     :reorder => choices.swap(index, rng.below(choices.size))
@@ -42,22 +42,22 @@ pub fn vary(
   has_room(catalog, choices)
 }
 
-// Mostly a stop or two either way, and now and then up to sixteen.
-fn some_stops(edit rng: random.Rng) -> Int {
+// Mostly a berth or two either way, and now and then up to sixteen.
+fn some_berths(edit rng: random.Rng) -> Int {
   count = 1 + rng.below(1 << rng.below(5))
   if rng.below(2) == 0 { count } else { -count }
 }
 
-// Moves a truck to the right by a number of stops.
-fn shifted(catalog: Catalog, choice: Choice, stops: Int) -> Choice {
+// Moves a truck to the right by a number of berths.
+fn shifted(catalog: Catalog, choice: Choice, berths: Int) -> Choice {
   way = catalog.routes[choice.route]
-  stop = (choice.stop + stops * way.end.direction).clamp(0, way.stops.size - 1)
-  catalog.choose(choice.route, stop, choice.footprint.lane)
+  berth = (choice.berth + berths * way.end.direction).clamp(0, way.berths.size - 1)
+  catalog.choose(choice.route, berth, choice.footprint.lane)
 }
 
-fn shift_lane(catalog: Catalog, edit choices: List<Choice>, lane: Int, stops: Int) {
+fn shift_lane(catalog: Catalog, edit choices: List<Choice>, lane: Int, berths: Int) {
   for edit choice in choices {
-    if choice.footprint.lane == lane { choice = shifted(catalog, choice, stops) }
+    if choice.footprint.lane == lane { choice = shifted(catalog, choice, berths) }
   }
 }
 
@@ -73,16 +73,16 @@ fn spare_route(catalog: Catalog, choices: [Choice], edit rng: random.Rng) -> Siz
   spare.get(rng.below(max(spare.size, 1)))
 }
 
-// Adds a spare truck at the most helpful of a few stops. With only one to pick from, it may land
+// Adds a spare truck at the most helpful of a few berths. With only one to pick from, it may land
 // where it works against the goals, which is how a counterweight is found.
 fn add_truck(catalog: Catalog, goals: [Goal], edit choices: List<Choice>, edit rng: random.Rng) {
   route = spare_route(catalog, choices, edit rng) else return
-  stops = catalog.routes[route].stops
+  berths = catalog.routes[route].berths
   goal = goals[rng.below(goals.size)]
-  var best = rng.below(stops.size)
+  var best = rng.below(berths.size)
   for _ in 0..rng.below(12) {
-    other = rng.below(stops.size)
-    gain = stops[other].parked[goal.check] - stops[best].parked[goal.check]
+    other = rng.below(berths.size)
+    gain = berths[other].parked[goal.check] - berths[best].parked[goal.check]
     if gain / goal.bending > 0.0 { best = other }
   }
 

@@ -31,10 +31,15 @@ pub fn rate(catalog: Catalog, goals: [Goal], choices: [Choice]) -> Rating {
   for goal in goals {
     var share = 0.0, peak = 1.0
     for choice in choices {
-      stop = catalog.routes[choice.route].stops[choice.stop]
-      extreme = if goal.bending > 0.0 { stop.highest[goal.check] } else { stop.lowest[goal.check] }
+      berth = catalog.routes[choice.route].berths[choice.berth]
+      extreme = if goal.bending > 0.0 {
+        berth.highest[goal.check]
+      } else {
+        berth.lowest[goal.check]
+      }
+
       peak = max(peak, (share + extreme) / goal.bending)
-      share += stop.parked[goal.check]
+      share += berth.parked[goal.check]
     }
 
     shares.push(share / goal.bending)
@@ -92,13 +97,13 @@ fn Rating.staging_cost(self) -> F64 {
 fn usage(catalog: Catalog, choices: [Choice]) -> F64 {
   var standing = List.filled(catalog.site.checks.size, 0.0), most = 0.0
   for choice in choices {
-    stop = catalog.routes[choice.route].stops[choice.stop]
+    berth = catalog.routes[choice.route].berths[choice.berth]
     for index, check in catalog.site.checks {
-      sagging = (standing[index] + stop.highest[index]) / F64(check.sagging_limit)
-      hogging = -(standing[index] + stop.lowest[index]) / F64(check.hogging_limit)
+      sagging = (standing[index] + berth.highest[index]) / F64(check.sagging_limit)
+      hogging = -(standing[index] + berth.lowest[index]) / F64(check.hogging_limit)
       if sagging > most { most = sagging }
       if hogging > most { most = hogging }
-      standing[index] += stop.parked[index]
+      standing[index] += berth.parked[index]
     }
   }
 
@@ -108,7 +113,7 @@ fn usage(catalog: Catalog, choices: [Choice]) -> F64 {
 fn driving(catalog: Catalog, choices: [Choice]) -> F64 {
   var total = 0.0
   for choice in choices {
-    total += F64(choice.stop) / F64(catalog.routes[choice.route].stops.size)
+    total += F64(choice.berth) / F64(catalog.routes[choice.route].berths.size)
   }
 
   total

@@ -35,8 +35,8 @@ test "crossing an area counts as a jump, in that lane alone" {
   }))
 
   catalog.add_truck(roller(1))
-  (stop, lane, percent) = each((39, 1, 10.0), (39, 0, 0.0), (6, 1, 0.0))
-  expect (100.0 * rate(catalog, [], [catalog.choose(0, stop, lane)]).staging.jumps).round()
+  (berth, lane, percent) = each((39, 1, 10.0), (39, 0, 0.0), (6, 1, 0.0))
+  expect (100.0 * rate(catalog, [], [catalog.choose(0, berth, lane)]).staging.jumps).round()
     == percent
 }
 
@@ -45,7 +45,7 @@ test "usage counts the way on, and not only where a truck parks" {
   expect rating.shares == [0.1] and rating.usage == 0.25
 }
 
-test "a stop is rated safe just when the rules would allow it" {
+test "a berth is rated safe just when the rules would allow it" {
   site = Site(Project {
     name: "Test",
     spans: [span(12, limit: 230), span(9, limit: 230)],
@@ -55,8 +55,8 @@ test "a stop is rated safe just when the rules would allow it" {
   var catalog = Catalog(site), allowed = Set<Bool>()
   catalog.add_truck(van(1))
   for route, way in catalog.routes {
-    for stop in 0..way.stops.size {
-      choice = catalog.choose(route, stop, 0)
+    for berth in 0..way.berths.size {
+      choice = catalog.choose(route, berth, 0)
       is_allowed = rules.refusal(site, [], catalog.placement(choice)) is none
       expect rate(catalog, [], [choice]).is_safe() == is_allowed
       _ = allowed.add(is_allowed)

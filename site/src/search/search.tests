@@ -50,7 +50,7 @@ test "a limit holds a target back, and is used to the full" {
 }
 
 test "trucks stay out of a block" {
-  // The nearest stops are 6.75 m and 13.25 m, which each give 337.5 kN·m.
+  // The nearest berths are 6.75 m and 13.25 m, which each give 337.5 kN·m.
   plan = propose(Project { ..four_rollers(2700), blocks: [Block { id: 1, from: 7, to: 13 }] }).plan
   expect percents(plan) == [50]
 }
@@ -360,8 +360,8 @@ fn best_of_one_truck(project: Project) -> Int {
   catalog = catalog_for(project)
   var best = 0
   for route, way in catalog.routes {
-    for stop in 0..way.stops.size {
-      alone = catalog.placement(catalog.choose(route, stop, 0))
+    for berth in 0..way.berths.size {
+      alone = catalog.placement(catalog.choose(route, berth, 0))
       case = staged([alone], [1])
       percent = target.outcome([case]).percent
       if percent > best and plan.first_refused(site, case.arrivals) is none { best = percent }

@@ -5,7 +5,7 @@ import ../drawing/axis { Axis }
 import ../drawing/deck { Deck, TruckInLane }
 import ../drawing/deck_layout { DeckLayout }
 import ../drawing/diagram { Chart, Diagram }
-import ../drawing/halt_marks { HaltMarks }
+import ../drawing/halt_symbols { HaltSymbols }
 import ../drawing/scale { Scale }
 import ../model/plan { LoadCase }
 import ../model/review { StageReview }
@@ -39,8 +39,8 @@ pub view FieldSheet() {
       <span class="badge warning">"Draft"</span>
     </header>
     <p class="hint">{disclaimer}</p>
-    <Block listing={sheet_listings.sections(@project, planner.cases)}/>
-    <Block listing={sheet_listings.trucks(@project)}/>
+    <TitledTable listing={sheet_listings.sections(@project, planner.cases)}/>
+    <TitledTable listing={sheet_listings.trucks(@project)}/>
     <Notes notes={sheet_listings.assumptions(@project) + @broken_pins}/>
     if planner.cases.is_empty() { <p>"There are no load cases in this plan."</p> }
     for index, case in planner.cases key index {
@@ -70,7 +70,7 @@ view CaseSheet(index: Size, case: LoadCase, stages: List<StageReview>) {
       for parked in case.arrivals key parked.truck.id {
         <TruckInLane parked={parked} fleet={@project.trucks} layout={layout}/>
       }
-      <HaltMarks index={index} case={case} layout={layout}/>
+      <HaltSymbols index={index} case={case} layout={layout}/>
     </Deck>
     <Diagram
       aria-label="Bending at each stage of case {index + 1}"
@@ -83,15 +83,15 @@ view CaseSheet(index: Size, case: LoadCase, stages: List<StageReview>) {
     if case.readings.any(at => not case.is_final(at)) {
       <p class="hint">"▲ is a truck's front axle at a halt, with its stage where there's room."</p>
     }
-    <Block class="moves" listing={sheet_listings.moves(@project, index, case, stages)}/>
+    <TitledTable class="moves" listing={sheet_listings.moves(@project, index, case, stages)}/>
     for part, listing in predictions key part {
-      <Block listing={listing}/>
+      <TitledTable listing={listing}/>
     }
     <Notes notes={listings.cautions(@project, index, stages)}/>
   </section>
 }
 
-view Block(listing: Listing, ...div) {
+view TitledTable(listing: Listing, ...div) {
   <div class="listing" ...>
     <h4>{listing.title}</h4>
     <TextTable listing={listing}/>

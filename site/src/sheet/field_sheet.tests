@@ -183,7 +183,7 @@ test "each case has its own trucks, stages and readings, with every last axle be
     == ["146%. Reached at stage 1.2, best at stage 2.1", "98%. Not reached: best at stage 2.1"]
 }
 
-test "the sheet and the CSV file have a row for each halt, and the drawing has a mark" {
+test "the sheet and the CSV file have a row for each halt, and the drawing has a symbol" {
   tab = open_project(with_halts())
   tab.click("Field sheet")
   expected: List<Text> = [
@@ -199,9 +199,9 @@ test "the sheet and the CSV file have a row for each halt, and the drawing has a
       + ["Stage 1.4 rises by 50% at Middle, which is more than the 40% that you prefer."]
 
   // The deck starts 130 pixels in, a metre is 30 pixels, and the lanes end 97 and 160 down.
-  expect tab.texts(css(".halt-mark")) == ["1.1", "1.2", "1.3"]
+  expect tab.texts(css(".halt-symbol")) == ["1.1", "1.2", "1.3"]
   for place in ["229.", "370 97", "640 160"] {
-    expect tab.count(css(".halt-mark[transform^='translate({place}']")) == 1
+    expect tab.count(css(".halt-symbol[transform^='translate({place}']")) == 1
   }
 }
 

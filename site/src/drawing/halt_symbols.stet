@@ -8,32 +8,32 @@ import ./truck_shape { paint }
 // In pixels.
 const label_width = 30.0
 
-data Mark { key stage: Size, truck: Size, lane: Int, x: F64, has_label: Bool }
+data HaltSymbol { key stage: Size, truck: Size, lane: Int, x: F64, has_label: Bool }
 
 // `index` is the case's place in the plan.
-pub view HaltMarks(index: Size, case: LoadCase, layout: DeckLayout) {
-  for mark in marks(case, layout) {
+pub view HaltSymbols(index: Size, case: LoadCase, layout: DeckLayout) {
+  for symbol in symbols(case, layout) {
     <g
-      class="halt-mark paint-{paint(mark.truck)}"
-      transform="translate({mark.x} {layout.lane_top(mark.lane + 1)})"
+      class="halt-symbol paint-{paint(symbol.truck)}"
+      transform="translate({symbol.x} {layout.lane_top(symbol.lane + 1)})"
     >
       <polygon points="0,-10 4.5,-1 -4.5,-1"/>
-      if mark.has_label {
-        <text y="-13">{wording.stage_number(index, mark.stage)}</text>
+      if symbol.has_label {
+        <text y="-13">{wording.stage_number(index, symbol.stage)}</text>
       }
     </g>
   }
 }
 
-fn marks(case: LoadCase, layout: DeckLayout) -> List<Mark> {
-  var found = List<Mark>()
+fn symbols(case: LoadCase, layout: DeckLayout) -> List<HaltSymbol> {
+  var found = List<HaltSymbol>()
   for stage, at in case.readings {
     if case.is_final(at) { continue }
     (halted, x) = (case.arrivals[at.arrival], layout.scale.x(at.front))
     is_crowded = found.any(
       other => other.has_label and other.lane == halted.lane and (other.x - x).abs() < label_width
     ) or case.arrivals.any(parked => parked.lane == halted.lane and hides_name(parked, layout, x))
-    found.push(Mark {
+    found.push(HaltSymbol {
       stage,
       truck: halted.truck.id,
       lane: halted.lane,
