@@ -141,6 +141,6 @@ pub fn load_case(on: Project, edit rng: random.Rng) -> LoadCase {
     }
   }
 
-  goals = on.sections.filter(_ => rng.chance(0.6)).map(each => each.id)
-  LoadCase { goals, arrivals, readings }
+  section_ids = on.sections.filter(_ => rng.chance(0.6)).map(each => each.id)
+  LoadCase { section_ids, arrivals, readings }
 }

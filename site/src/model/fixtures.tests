@@ -58,13 +58,17 @@ pub fn pin(truck: Id, front: FrontPosition, lane: Lane = 0) -> Pin {
 }
 
 // A case with no halts, whose stages have this many of its trucks.
-pub fn staged(arrivals: List<Placement>, sizes: [Size], goals: List<Id> = []) -> LoadCase {
+pub fn staged(arrivals: List<Placement>, sizes: [Size], section_ids: List<Id> = []) -> LoadCase {
   readings = sizes.map(size => Position { arrival: size - 1, front: arrivals[size - 1].front })
-  LoadCase { goals, arrivals, readings }
+  LoadCase { section_ids, arrivals, readings }
 }
 
 // A case whose readings are each a truck's place in the order, and where its front axle is.
-pub fn read_at(arrivals: List<Placement>, places: [(Size, Int)], goals: List<Id> = []) -> LoadCase {
+pub fn read_at(
+  arrivals: List<Placement>,
+  places: [(Size, Int)],
+  section_ids: List<Id> = [],
+) -> LoadCase {
   readings = places.map(((arrival, front)) => Position { arrival, front })
-  LoadCase { goals, arrivals, readings }
+  LoadCase { section_ids, arrivals, readings }
 }

@@ -15,8 +15,8 @@ pub data Position { arrival: Size, front: Front }
 
 // Trucks drive on to an empty deck one at a time, in the order of `arrivals`, which are their final
 // places. Each of the `readings` ends a stage, and is a halt if its truck has further to go.
-// `goals` are the sections that the case is for.
-pub data LoadCase { goals: List<Id>, arrivals: List<Placement>, readings: List<Position> }
+// `section_ids` are the targets that the case is for. Its pins belong to the first.
+pub data LoadCase { section_ids: List<Id>, arrivals: List<Placement>, readings: List<Position> }
   where readings.all(reading => reading.arrival < arrivals.size)
 
 pub fn LoadCase.final_place(self, arrival: Size) -> Position {

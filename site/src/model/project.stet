@@ -96,8 +96,8 @@ pub data Pin is Json { section: Id, truck: Id, lane: Lane, end: End, front: Fron
 pub data KeptHalt is Json { truck: Id, front: FrontPosition }
 
 // A load case that's to stay as it is, with each truck's final place in the form of a pin.
-// `stage_sizes` has the number of trucks at each reading that isn't a halt. `halts` is none if it
-// was saved before there were any.
+// `goals` is the name that its `section_ids` are saved under. `stage_sizes` has the number of
+// trucks at each reading that isn't a halt. `halts` is none if it was saved before there were any.
 pub data KeptCase is Json {
   goals: List<Id>,
   arrivals: List<Pin>,

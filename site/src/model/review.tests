@@ -44,7 +44,7 @@ test "the diagram has a corner under each axle that's on the deck" {
 test "a peak between two tenth points is found, and a stage's rise is its own trucks' share" {
   sections: List<Section> = [Section { id: 1, name: "A", at: 10, target: 1000 }]
   site = Site(Project { name: "Test", spans: [span(20, limit: 460)], sections })
-  case = staged([from_left(roller(1), 100), from_left(roller(2), 901)], [1, 2], goals: [1])
+  case = staged([from_left(roller(1), 100), from_left(roller(2), 901)], [1, 2], section_ids: [1])
 
   stages = review_stages(site, [], case)
   expect stages.map(stage => stage.rise?.percent()) == [5, 46]

@@ -12,8 +12,8 @@ import ./staging { Order }
 
 pub fn keep(cases: [LoadCase]) -> List<KeptCase> {
   cases.map(case => KeptCase {
-    goals: case.goals,
-    arrivals: case.arrivals.map(parked => pinning.pin_for(case.goals[0], parked)),
+    goals: case.section_ids,
+    arrivals: case.arrivals.map(parked => pinning.pin_for(case.section_ids[0], parked)),
     stage_sizes: case.readings.filter(at => case.is_final(at)).map(at => at.arrival + 1),
     halts: case.readings.filter(at => not case.is_final(at)).map(at => KeptHalt {
       truck: case.arrivals[at.arrival].truck.id,
@@ -41,10 +41,10 @@ pub fn restore(site: Site) -> Proposal? {
 }
 
 fn order_of(project: Project, kept: KeptCase) -> Order? {
-  has_goals = kept.goals.all(
+  has_targets = kept.goals.all(
     id => project.sections.any(section => section.id == id and section.target is not none)
   )
-  if kept.goals.is_empty() or not has_goals or kept.arrivals.is_empty() { return none }
+  if kept.goals.is_empty() or not has_targets or kept.arrivals.is_empty() { return none }
   var arrivals = List<Placement>()
   for place in kept.arrivals {
     if place.section != kept.goals[0] { return none }
@@ -53,7 +53,7 @@ fn order_of(project: Project, kept: KeptCase) -> Order? {
     )
   }
 
-  Order { goals: kept.goals, arrivals }
+  Order { section_ids: kept.goals, arrivals }
 }
 
 // A plan that was kept before there were halts is staged afresh.
@@ -87,6 +87,6 @@ fn with_kept_stages(order: Order, kept: KeptCase) -> LoadCase? {
   }
 
   readings.sort_by(at => (at.arrival, arrivals[at.arrival].end.direction * at.front))
-  case = LoadCase { goals: order.goals, arrivals, readings }
+  case = LoadCase { section_ids: order.section_ids, arrivals, readings }
   if case.is_staged() { case } else { none }
 }

@@ -3,7 +3,7 @@ import ../model/project { Block, Pin, Section }
 import ./pins { BrokenPin }
 
 fn two_stages() -> LoadCase {
-  staged([from_left(roller(1), 1000), from_left(roller(2), 500)], [1, 2], goals: [1])
+  staged([from_left(roller(1), 1000), from_left(roller(2), 500)], [1, 2], section_ids: [1])
 }
 
 fn kept_project() -> Project {
@@ -22,15 +22,18 @@ test "a kept plan comes back as it was" {
 
 test "so do its halts, from either end" {
   arrivals: List<Placement> = [from_left(roller(1), 1000), from_right(roller(2), 1500)]
-  case =
-    read_at(arrivals, [(0, 233), (0, 500), (0, 1000), (1, 1901), (1, 1700), (1, 1500)], goals: [1])
+  case = read_at(
+    arrivals,
+    [(0, 233), (0, 500), (0, 1000), (1, 1901), (1, 1700), (1, 1500)],
+    section_ids: [1],
+  )
   expect restore(Site(Project { ..kept_project(), kept: keep([case]) }))?.plan.cases == [case]
 }
 
 test "a plan that was kept before there were halts is staged afresh, unless it breaks a rule" {
   project = Project { ..kept_project(), kept: [KeptCase { ..kept_project().kept[0], halts: none }] }
   expect restore(Site(project))?.plan.cases
-    == [read_at(two_stages().arrivals, [(0, 560), (0, 1000), (1, 500)], goals: [1])]
+    == [read_at(two_stages().arrivals, [(0, 560), (0, 1000), (1, 500)], section_ids: [1])]
   expect restore(Site(Project { ..project, spans: [span(20, limit: 749)] })) is none
 }
 
@@ -57,7 +60,7 @@ test "a kept plan that no longer fits its project is thrown away" {
     Project {
       ..sound,
       marks: :every_metre,
-      kept: keep([staged([from_left(roller(1), 950)], [1], goals: [1])]),
+      kept: keep([staged([from_left(roller(1), 950)], [1], section_ids: [1])]),
     },
     Project { ..sound, pins: [Pin { section: 1, truck: 1, lane: 0, end: :left, front: 11 }] },
     Project { ..sound, kept: [KeptCase { ..sound.kept[0], stage_sizes: [1, 3] }] },

@@ -113,7 +113,7 @@ fn Search.does_the_work_of(self, both: Draft, host: Size, guest: Size) -> Bool {
 
 fn Search.stage(self, drafts: [Draft]) -> Staging {
   staging.stage(@catalog.site, drafts.map(draft => Order {
-    goals: draft.goals.map(goal => goal.section),
+    section_ids: draft.goals.map(goal => goal.section),
     arrivals: draft.choices.map(choice => @catalog.placement(choice)),
     is_optional: not @has_pins(draft.goals[0].section),
   }))

@@ -30,7 +30,7 @@ test "the examples reach their targets, with two of them sharing a load case" {
   (example, stages) = each((Example.viaduct, 6), (Example.creek, 3))
   plan = propose(example.project()).plan
   expect percents(plan).all(percent => 100 <= percent <= 105)
-  expect plan.cases[0].goals == [1, 2]
+  expect plan.cases[0].section_ids == [1, 2]
   expect stage_count(plan) == stages
 }
 
@@ -182,7 +182,7 @@ fn with_quarter(project: Project, target: Bending) -> Project {
   }
 }
 
-fn goals_of(plan: Plan) -> List<List<Id>> { plan.cases.map(case => case.goals) }
+fn sections_by_case(plan: Plan) -> List<List<Id>> { plan.cases.map(case => case.section_ids) }
 
 test "two cases are merged if one serves both, but not at the cost of a target" {
   // A roller gives 375 kN·m at the quarter point only if it stands there, and 250 from the middle.
@@ -195,12 +195,12 @@ test "two cases are merged if one serves both, but not at the cost of a target" 
 test "two cases aren't merged if that would load a section less gently" {
   // One case would need two trucks, which would need both lanes. The second has no gentle way on.
   project = Project { ..with_quarter(four_rollers(500), 375), access: :left, gap: 100 }
-  expect goals_of(propose(project).plan) == [[1, 2]]
+  expect sections_by_case(propose(project).plan) == [[1, 2]]
   blocks: List<Block> = [
     Block { id: 1, from: 0, to: 6, lane: 1 },
     Block { id: 2, from: 11, to: 20 },
   ]
-  expect goals_of(propose(Project { ..project, blocks }).plan) == [[1], [2]]
+  expect sections_by_case(propose(Project { ..project, blocks }).plan) == [[1], [2]]
 }
 
 test "a truck takes the lane where no area forces a steep stage" {
@@ -240,7 +240,8 @@ test "a merged case keeps the pins of either target, and two with pins stay apar
   project = Project { ..with_quarter(four_rollers(500), 250), stage_rise: 200 }
   second = Pin { ..pin(2, 10), section: 2 }
   merged = propose(Project { ..project, pins: [second] }).plan
-  expect goals_of(merged) == [[2, 1]] and merged.cases[0].arrivals == [from_left(roller(2), 1000)]
+  expect sections_by_case(merged) == [[2, 1]]
+    and merged.cases[0].arrivals == [from_left(roller(2), 1000)]
   apart = propose(Project { ..project, pins: [pin(1, 10), second] }).plan
   expect apart.cases.map(case => case.arrivals)
     == [[from_left(roller(1), 1000)], [from_left(roller(2), 1000)]]
@@ -259,7 +260,7 @@ test "on any bridge, each pin is kept or reported, and the last stage has every 
   for case in proposal.plan.cases { expect case.stage(case.readings.size - 1) == case.arrivals }
 
   for each_pin in project.pins {
-    case = proposal.plan.cases.first_where(case => case.goals[0] == each_pin.section)
+    case = proposal.plan.cases.first_where(case => case.section_ids[0] == each_pin.section)
     is_kept = (case?.arrivals else []).any(parked => {
       (parked.truck.id, parked.lane, parked.end, parked.front)
         == (each_pin.truck, each_pin.lane, each_pin.end, each_pin.front.units)
@@ -318,7 +319,7 @@ test "on any bridge, the plan passes the audit of its limits, spacing and percen
         at => audit.usage_of_drive(project, case.arrivals[..=at.arrival]) > 0.99
       )
     )
-    merged += plan.cases.count(case => case.goals.size > 1)
+    merged += plan.cases.count(case => case.section_ids.size > 1)
     reached += percents(plan).count(percent => percent >= 100)
     missed += percents(plan).count(percent => 0 < percent < 100)
   }

@@ -9,8 +9,8 @@ import ./halts { Creep, Drive, highest }
 import ./hindsight { Hindsight, ReadingPlace, Turn }
 
 // A load case that has no stages yet. Its trucks have to be allowed to drive on in this order. One
-// that's optional is left out if earlier cases reach all its goals.
-pub data Order { goals: List<Id>, arrivals: List<Placement>, is_optional: Bool = false }
+// that's optional is left out if earlier cases reach all its targets.
+pub data Order { section_ids: List<Id>, arrivals: List<Placement>, is_optional: Bool = false }
 
 // `excess` adds up how many percent the stages go beyond the preferred rise.
 pub data Staging { cases: List<LoadCase>, excess: Int }
@@ -58,9 +58,11 @@ fn Pass.new(site: Site, orders: [Order], extra_readings: List<ReadingPlace>) -> 
   }
 
   for index, order in orders {
-    hosts = order.goals.filter_map(goal => pass.staging.first_to_reach(target_of(project, goal)))
-    if order.is_optional and hosts.size == order.goals.size {
-      for at, host in hosts { pass.staging.cases[host].goals.push(order.goals[at]) }
+    hosts = order.section_ids.filter_map(id => pass.staging.first_to_reach(target_of(project, id)))
+    if order.is_optional and hosts.size == order.section_ids.size {
+      for at, host in hosts {
+        pass.staging.cases[host].section_ids.push(order.section_ids[at])
+      }
     } else {
       pass.add(index, order)
     }
@@ -74,7 +76,7 @@ fn Staging.first_to_reach(self, target: Target) -> Size? {
 }
 
 fn Pass.add(edit self, index: Size, order: Order) {
-  var case = LoadCase { goals: order.goals, arrivals: order.arrivals, readings: [] }
+  var case = LoadCase { section_ids: order.section_ids, arrivals: order.arrivals, readings: [] }
   always_read = always_read_in(@site.project, order)
   targets = copy @targets
   for arrival, next in order.arrivals {
@@ -116,13 +118,14 @@ fn Leg.readings(self, case: LoadCase, arrival: Size) -> List<Position> {
 // The trucks that are read in their final places whatever the rise: the last, and the best for each
 // of the case's targets.
 fn always_read_in(project: Project, order: Order) -> List<Int> {
-  order.goals.map(goal => Int(best_arrival(target_of(project, goal), order.arrivals)))
+  order.section_ids.map(id => Int(best_arrival(target_of(project, id), order.arrivals)))
     + [order.arrivals.size - 1]
 }
 
-fn target_of(project: Project, goal: Id) -> Target {
-  section = project.sections.first_where(each => each.id == goal) else panic("a goal is a section")
-  Target.for_section(project.spans, section) else panic("a goal has a target")
+fn target_of(project: Project, id: Id) -> Target {
+  section =
+    project.sections.first_where(each => each.id == id) else panic("a case is for a section")
+  Target.for_section(project.spans, section) else panic("a case is for a target")
 }
 
 // The last truck whose parking leaves a target reached, or else as near as it gets. A later one may

@@ -15,7 +15,7 @@ fn three_lanes(target: Bending = 500, stage_rise: StageRise = 25) -> Project {
 
 // Each reading's place in the order and its front axle, for one case that's for the first section.
 fn readings(project: Project, arrivals: List<Placement>) -> List<(Int, Int)> {
-  case = stage(Site(project), [Order { goals: [1], arrivals }]).cases[0]
+  case = stage(Site(project), [Order { section_ids: [1], arrivals }]).cases[0]
   case.readings.map(at => (Int(at.arrival), Int(at.front)))
 }
 
@@ -76,10 +76,10 @@ test "a truck halts at a peak if that's what keeps a later crossing of an area g
 
   first = from_left(roller(1), 1800)
   orders: List<Order> = each(
-    [Order { goals: [1], arrivals: [first, from_left(roller(2), 1000, lane: 1)] }],
+    [Order { section_ids: [1], arrivals: [first, from_left(roller(2), 1000, lane: 1)] }],
     [
-      Order { goals: [1], arrivals: [first] },
-      Order { goals: [1], arrivals: [from_left(roller(3, weight: 120), 1000, lane: 1)] },
+      Order { section_ids: [1], arrivals: [first] },
+      Order { section_ids: [1], arrivals: [from_left(roller(3, weight: 120), 1000, lane: 1)] },
     ],
   )
   staging = stage(Site(project), orders)
@@ -143,12 +143,12 @@ test "a case is left out if earlier ones reach all its targets, which each join 
   (last, is_optional, expected) =
     each(([3, 4], true, "1 4, 2 3"), ([3, 4], false, "1, 2, 3 4"), ([4, 5], true, "1, 2, 4 5"))
   orders: List<Order> = [
-    Order { goals: [1], arrivals: abreast([1000]), is_optional: true },
-    Order { goals: [2], arrivals: abreast([400, 200]), is_optional: true },
-    Order { goals: last.map(id => Size(id)), arrivals: abreast([200]), is_optional },
+    Order { section_ids: [1], arrivals: abreast([1000]), is_optional: true },
+    Order { section_ids: [2], arrivals: abreast([400, 200]), is_optional: true },
+    Order { section_ids: last.map(id => Size(id)), arrivals: abreast([200]), is_optional },
   ]
   cases = stage(site, orders).cases
-  expect cases.map(case => case.goals.map(id => "{id}").join(" ")).join(", ") == expected
+  expect cases.map(case => case.section_ids.map(id => "{id}").join(" ")).join(", ") == expected
 }
 
 test "a truck goes to the furthest mark that the rise allows, counted from the left abutment" {
@@ -186,8 +186,8 @@ test "it halts at the mark with the most by a peak, though no mark there is a sa
   }
 
   staging = stage(Site(project), [
-    Order { goals: [1], arrivals: [from_right(roller(1), 200)] },
-    Order { goals: [1], arrivals: [from_left(heavy, 1000, lane: 1)] },
+    Order { section_ids: [1], arrivals: [from_right(roller(1), 200)] },
+    Order { section_ids: [1], arrivals: [from_left(heavy, 1000, lane: 1)] },
   ])
   expect staging.cases[0].halts(0).map(at => at.front) == [1800, 1600, 1400, 1200, 1000]
   expect staging.excess == 0
@@ -204,7 +204,7 @@ test "a mark that's beyond a limit isn't taken for a peak" {
   }
 
   site = Site(project)
-  pass = Pass(site, [Order { goals: [1], arrivals: [from_left(roller(1), 900)] }], [])
+  pass = Pass(site, [Order { section_ids: [1], arrivals: [from_left(roller(1), 900)] }], [])
   expect pass.hindsight.high_points[0]?.place.travel == 600
 }
 
@@ -274,8 +274,8 @@ fn draw_order(project: Project, edit rng: random.Rng) -> Order? {
     if first_refused(Site(project), tried) is none { arrivals = tried }
   }
 
-  goal = try project.sections.first_where(section => section.target is not none)
-  if arrivals.is_empty() { none } else { Order { goals: [goal.id], arrivals } }
+  section = try project.sections.first_where(each => each.target is not none)
+  if arrivals.is_empty() { none } else { Order { section_ids: [section.id], arrivals } }
 }
 
 test "on any bridge, halts keep the rules, and keep the rise unless an area or the count forbids" {

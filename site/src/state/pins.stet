@@ -12,8 +12,8 @@ import ./planner
 import ./playback
 import ./workspace
 
-// A case's pins belong to its first goal.
-live section = if planner.can_steer { playback.case?.goals.first() } else { none }
+// A case's pins belong to its first target.
+live section = if planner.can_steer { playback.case?.section_ids.first() } else { none }
 
 fn honoured_pin(truck: Id) -> Pin? {
   pin = try pinning.find(workspace.project, try @section, truck)
@@ -89,7 +89,8 @@ pub fn remove_all() { workspace.change(it => it.pins.clear()) }
 // Pins a truck that the case doesn't use, as near to its first section as there's room.
 pub fn bring_on(truck: Truck) {
   case = playback.case else return
-  at = planner.site.project.sections.first_where(each => each.id == case.goals[0])?.at.units else 0
+  at = planner.site.project.sections.first_where(each => each.id == case.section_ids[0])?.at.units
+    else 0
   match room.free_place(planner.site, case.arrivals.map(intended), truck, at) {
     some(place) => pin_at(place)
     none => toasts.show("There's no room on the deck for {truck.name}.", kind: :warning)

@@ -15,7 +15,7 @@ var chosen_frame: Size? = none
 pub var is_playing = false
 
 pub live case_index =
-  planner.cases.find_where(case => case.goals.any(id => @chosen_section == id)) else 0
+  planner.cases.find_where(case => case.section_ids.any(id => @chosen_section == id)) else 0
 
 pub live case = planner.cases.get(@case_index)
 pub live film = @case.map(shown => timeline.frames(planner.site, shown)) else []
@@ -57,7 +57,7 @@ pub fn show_frame(index: Size) { (@chosen_frame, @is_playing) = (index, false) }
 pub fn pause() { @is_playing = false }
 
 pub fn show_case(index: Size) {
-  @chosen_section = planner.cases[index].goals[0]
+  @chosen_section = planner.cases[index].section_ids[0]
   show_last_stage()
 }
 

@@ -50,7 +50,7 @@ pub fn section_name(project: Project, id: Id) -> Text {
 
 pub fn case_title(project: Project, case: LoadCase) -> Text {
   project.sections
-    .filter(section => case.goals.has(section.id))
+    .filter(section => case.section_ids.has(section.id))
     .map(section => section.name)
     .join(" + ")
 }
